@@ -16,11 +16,24 @@ pub type Bitmap {
   // the bits after a row's last pixel are 0.
   stride: Size,
   words: List<u64>,
+
+  // The overlap test moves on by this many rows at a time, wrapping around.
+  row_step: Size,
 }
 
 pub fn Bitmap.new(columns: Size, rows: Size) -> Bitmap {
   stride = columns.ceil_div(64) + lanes
-  Bitmap { columns, rows, stride, words: List.filled(stride * rows, u64(0)) }
+  words = List.filled(stride * rows, u64(0))
+  Bitmap { columns, rows, stride, words, row_step: scattering_step(rows) }
+}
+
+// Neighboring rows are much alike, so an overlap is found soonest by trying rows that are far
+// apart. A step near the golden ratio spreads them evenly, and it reaches every row because it
+// shares no factor with their number.
+fn scattering_step(rows: Size) -> Size {
+  var step = rows * 618 / 1000
+  while step.gcd(rows) > 1 { step += 1 }
+  step
 }
 
 // Everything outside the picture is clear.
@@ -59,4 +72,77 @@ pub simd fn Bitmap.toggle(edit self, piece: Bitmap, at: Pixel) {
       to[k + 1] ^= (from[k + 1] <<% shift) | ((from[k] >> 1) >> (63 - shift))
     }
   }
+}
+
+// The overlap test. Returns a pixel of `piece` that would fall on a set pixel of this picture, or
+// none if there isn't one. It starts with the piece's row `first_row`, which only affects its speed
+// and which pixel it finds.
+pub simd fn Bitmap.find_overlap(self, piece: Bitmap, at: Pixel, first_row: Int) -> Pixel? {
+  require @has_room(piece, at), 0 <= first_row < piece.rows
+  tested claim match result {
+    some(pixel) => piece.is_set(pixel.x, pixel.y) and @is_set(at.x + pixel.x, at.y + pixel.y)
+    none => not @overlaps_by_pixel(piece, at)
+  }
+
+  shift = at.x % 64
+  corner = at.y * @stride + at.x / 64
+  count = piece.columns.ceil_div(64 * lanes) * lanes
+  var y = first_row
+  for _ in 0..piece.rows {
+    mask = piece.words[y * piece.stride..][..count]
+    taken = @words[corner + y * @stride..][..count + 1]
+    if rows_overlap(mask, taken, shift) { return Pixel { x: last_overlap(mask, taken, shift), y } }
+    y += piece.row_step
+    if y >= piece.rows { y -= piece.rows }
+  }
+
+  none
+}
+
+type Shift = Int where 0 <= it < 64
+
+// The 64 pixels that start `shift` pixels into the word `low`, and run on into `high`.
+inline fn window(low: u64, high: u64, shift: Shift) -> u64 {
+  (low >> shift) | ((high <<% 1) <<% (63 - shift))
+}
+
+// Masks a whole row, a vector at a time, and looks at the result only once.
+inline fn rows_overlap(mask: [u64], taken: [u64], shift: Shift) -> Bool {
+  require taken.size == mask.size + 1, mask.size % lanes == 0
+
+  var shared = [u64(0); lanes], at: Size = 0
+  while at + lanes <= mask.size {
+    for k in 0..lanes {
+      shared[k] |= mask[at + k] & window(taken[at + k], taken[at + k + 1], shift)
+    }
+
+    at += lanes
+  }
+
+  var any_shared: u64 = 0
+  for k in 0..lanes { any_shared |= shared[k] }
+  any_shared != 0
+}
+
+// The last column in which two rows overlap.
+inline fn last_overlap(mask: [u64], taken: [u64], shift: Shift) -> Int {
+  require taken.size == mask.size + 1
+
+  for k in reverse 0..mask.size {
+    shared = mask[k] & window(taken[k], taken[k + 1], shift)
+    if shared != 0 { return 64 * k + shared.bit_width() - 1 }
+  }
+
+  panic("the rows were found to overlap")
+}
+
+// The plain check that `find_overlap` has to agree with.
+pub fn Bitmap.overlaps_by_pixel(self, piece: Bitmap, at: Pixel) -> Bool {
+  for y in 0..piece.rows {
+    for x in 0..piece.columns {
+      if piece.is_set(x, y) and @is_set(at.x + x, at.y + y) { return true }
+    }
+  }
+
+  false
 }

@@ -24,3 +24,46 @@ test "toggling lays a piece down, and then lifts it off" (sketch: Sketch, x: Off
   cloth.toggle(piece, at)
   expect cloth == blank
 }
+
+test "the overlap test agrees with a pixel-by-pixel check" (
+  taken: Sketch,
+  sketch: Sketch,
+  x: Offset,
+  y: Bool,
+  first_row: u8,
+) {
+  piece = sketch.draw()
+  var cloth = Bitmap(max(taken.columns, x + piece.columns), 7)
+  cloth.toggle(taken.draw(), Pixel { x: 0, y: 0 })
+  at = Pixel { x, y: Int(y) }
+  found = cloth.find_overlap(piece, at, Int(first_row) % piece.rows)
+  expect (found is not none) == cloth.overlaps_by_pixel(piece, at)
+}
+
+test "one shared pixel is found at every shift, on both sides of each word and vector" {
+  for columns in [1, 64, 65, 256, 257, 513] {
+    for x in 0..=64 {
+      for column in [0, 63, 64, 255, 256, 511, 512].filter(each => each < columns) {
+        var piece = Bitmap(columns, 1), cloth = Bitmap(x + columns, 1)
+        piece.set_run(0, column, column + 1)
+
+        // All the cloth is taken but the pixel that the piece needs, and then that is too.
+        cloth.set_run(0, 0, x + column)
+        cloth.set_run(0, x + column + 1, cloth.columns)
+        expect cloth.find_overlap(piece, Pixel { x, y: 0 }, 0) is none
+        cloth.set_run(0, x + column, x + column + 1)
+        expect cloth.find_overlap(piece, Pixel { x, y: 0 }, 0) == Pixel { x: column, y: 0 }
+      }
+    }
+  }
+}
+
+test "no row is skipped, however many there are" {
+  for rows in 1..=60 {
+    for y in 0..rows {
+      var piece = Bitmap(1, rows)
+      piece.set_run(y, 0, 1)
+      expect piece.find_overlap(piece, Pixel { x: 0, y: 0 }, rows / 2) == Pixel { x: 0, y }
+    }
+  }
+}
