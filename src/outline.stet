@@ -1,0 +1,110 @@
+// The geometry of a piece, in whole micrometers. On the cloth, x runs along the grain.
+
+pub data Point { x: Int, y: Int }
+
+// A curve is replaced by straight edges that stray no more than this from it.
+const curve_tolerance = 50
+
+// Rounding a point to whole micrometers moves it by less than this.
+const rounding_error = 1
+
+// A piece's cloth is all that's inside its seam line, or within `allowance` of it.
+pub data Outline {
+  // The last corner is joined to the first.
+  corners: List<Point> = [],
+  allowance: Size = 0,
+
+  // How far the true seam line may be from these edges. A silhouette is made larger by this much.
+  error: Size = 0,
+}
+
+// How far beyond its edges a piece's cloth may go.
+pub fn Outline.reach(self) -> Int { @allowance + @error }
+
+pub fn Outline.edges(self) -> List<(Point, Point)> {
+  List.filled_by(@corners.size, i => (@corners[i], @corners[(i + 1) % @corners.size]))
+}
+
+// Adds a cubic Bézier curve, which starts at the last corner.
+pub fn Outline.add_curve(edit self, first_handle: Point, second_handle: Point, end: Point) {
+  require not @corners.is_empty()
+
+  start = @corners[@corners.size - 1]
+
+  // With n equal steps, a chord is within |B''| / 8n² of its arc, and |B''| is at most 6 * `bend`.
+  bend = max(bend_at(start, first_handle, second_handle), bend_at(first_handle, second_handle, end))
+  steps = nearest((0.75 * bend / F64(curve_tolerance)).sqrt()) + 1
+  for step in 1..=steps {
+    t = F64(step) / F64(steps)
+    x = bezier(start.x, first_handle.x, second_handle.x, end.x, t)
+    y = bezier(start.y, first_handle.y, second_handle.y, end.y, t)
+    @corners.push(Point { x, y })
+  }
+
+  @error = max(@error, curve_tolerance + rounding_error)
+}
+
+fn bend_at(before: Point, at: Point, after: Point) -> F64 {
+  F64(before.x - 2 * at.x + after.x).hypot(F64(before.y - 2 * at.y + after.y))
+}
+
+fn bezier(a: Int, b: Int, c: Int, d: Int, t: F64) -> Int {
+  s = 1.0 - t
+  nearest(s * s * s * F64(a) + 3.0 * s * t * (s * F64(b) + t * F64(c)) + t * t * t * F64(d))
+}
+
+fn nearest(number: F64) -> Int { number.round().to_int() else panic("measures are finite") }
+
+// Whether all the corners are on one straight line.
+pub fn Outline.is_flat(self) -> Bool {
+  a = @corners.first() else return true
+  b = @corners.first_where(corner => corner != a) else return true
+  @corners.all(c => (b.x - a.x) * (c.y - a.y) == (b.y - a.y) * (c.x - a.x))
+}
+
+// Rotates the outline so that a grain line from `tail` to `head` points along x.
+pub fn Outline.on_grain(self, tail: Point, head: Point) -> Outline {
+  require tail != head
+
+  (dx, dy) = (F64(head.x - tail.x), F64(head.y - tail.y))
+  (cos, sin) = (dx / dx.hypot(dy), dy / dx.hypot(dy))
+  corners = @corners.map(corner => {
+    (x, y) = (F64(corner.x), F64(corner.y))
+    Point { x: nearest(x * cos + y * sin), y: nearest(y * cos - x * sin) }
+  })
+
+  // Quarter turns are exact.
+  is_exact = tail.x == head.x or tail.y == head.y
+  Outline { ..self, corners, error: if is_exact { @error } else { @error + rounding_error } }
+}
+
+// The other piece of a pair. It's reflected in the grain line, so its nap runs the same way.
+pub fn Outline.mirrored(self) -> Outline {
+  Outline { ..self, corners: @corners.map(corner => Point { x: corner.x, y: -corner.y }) }
+}
+
+// The same piece, turned end for end.
+pub fn Outline.turned(self) -> Outline {
+  Outline { ..self, corners: @corners.map(corner => Point { x: -corner.x, y: -corner.y }) }
+}
+
+// The top left and bottom right of the smallest box that holds all of the piece's cloth.
+pub fn Outline.bounds(self) -> (Point, Point) {
+  require not @corners.is_empty()
+
+  var low = @corners[0], high = @corners[0]
+  for corner in @corners {
+    low = Point { x: min(low.x, corner.x), y: min(low.y, corner.y) }
+    high = Point { x: max(high.x, corner.x), y: max(high.y, corner.y) }
+  }
+
+  reach = @reach()
+  (Point { x: low.x - reach, y: low.y - reach }, Point { x: high.x + reach, y: high.y + reach })
+}
+
+// Moves the outline so that its box starts at 0,0.
+pub fn Outline.at_origin(self) -> Outline {
+  (low, _) = @bounds()
+  corners = @corners.map(corner => Point { x: corner.x - low.x, y: corner.y - low.y })
+  Outline { ..self, corners }
+}

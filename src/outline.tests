@@ -1,0 +1,72 @@
+import ./measure { Measure }
+
+data Given { x: Measure, y: Measure }
+
+fn Given.point(self) -> Point { Point { x: @x, y: @y } }
+
+fn polygon(corners: [(Int, Int)]) -> Outline {
+  Outline { corners: corners.map(((x, y)) => Point { x, y }) }
+}
+
+fn distance(a: Point, b: Point) -> F64 { F64(a.x - b.x).hypot(F64(a.y - b.y)) }
+
+fn distance_to_edge(x: F64, y: F64, a: Point, b: Point) -> F64 {
+  (dx, dy, px, py) = (F64(b.x - a.x), F64(b.y - a.y), x - F64(a.x), y - F64(a.y))
+  t = if a == b { 0.0 } else { ((px * dx + py * dy) / (dx * dx + dy * dy)).clamp(0.0, 1.0) }
+  (px - t * dx).hypot(py - t * dy)
+}
+
+// De Casteljau's way to find a point of a curve.
+fn on_curve(a: Int, b: Int, c: Int, d: Int, t: F64) -> F64 {
+  var values = [F64(a), F64(b), F64(c), F64(d)]
+  for count in reverse 1..4 {
+    for i in 0..count { values[i] += t * (values[i + 1] - values[i]) }
+  }
+
+  values[0]
+}
+
+test "a curve is within the stated error of its edges" (a: Given, b: Given, c: Given, d: Given) {
+  var outline = Outline { corners: [a.point()] }
+  outline.add_curve(b.point(), c.point(), d.point())
+  expect outline.corners.last() == d.point()
+  steps = outline.corners.size - 1
+  for step in 0..steps {
+    t = (F64(step) + 0.5) / F64(steps)
+    (x, y) = (on_curve(a.x, b.x, c.x, d.x, t), on_curve(a.y, b.y, c.y, d.y, t))
+    gap = distance_to_edge(x, y, outline.corners[step], outline.corners[step + 1])
+    expect gap <= F64(outline.error)
+  }
+}
+
+test "any grain line ends up along x, and the piece keeps its size and its side" (
+  tail: Given,
+  head: Given,
+  other: Given,
+) {
+  if tail == head { return }
+  before = [tail.point(), head.point(), other.point()]
+  outline = Outline { corners: before }.on_grain(before[0], before[1])
+  after = outline.corners
+  slack = 2.0 * F64(outline.error) + 0.001
+  length = distance(before[0], before[1])
+  expect F64(after[1].x - after[0].x).is_near(length, slack)
+  expect F64(after[1].y - after[0].y).is_near(0.0, slack)
+
+  // The third point is as far along the grain line as it was, and as far to the same side.
+  (dx, dy, x, y) = (head.x - tail.x, head.y - tail.y, other.x - tail.x, other.y - tail.y)
+  expect F64(after[2].x - after[0].x).is_near(F64(dx * x + dy * y) / length, slack)
+  expect F64(after[2].y - after[0].y).is_near(F64(dx * y - dy * x) / length, slack)
+}
+
+test "mirroring, turning and moving to the origin" {
+  outline = polygon([(0, 0), (30, 0), (0, 10)])
+  expect outline.mirrored() == polygon([(0, 0), (30, 0), (0, -10)])
+  expect outline.turned().at_origin() == polygon([(30, 10), (0, 10), (30, 0)])
+  expect Outline { ..outline, allowance: 4, error: 1 }.at_origin().bounds()
+    == (Point { x: 0, y: 0 }, Point { x: 40, y: 20 })
+}
+
+expect polygon([]).is_flat()
+expect polygon([(1, 1), (1, 1), (2, 3), (3, 5)]).is_flat()
+expect not polygon([(1, 1), (1, 1), (2, 3), (3, 4)]).is_flat()
