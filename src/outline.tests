@@ -1,3 +1,4 @@
+import ./geometry { distance_to_edge }
 import ./measure { Measure }
 
 data Given { x: Measure, y: Measure }
@@ -9,12 +10,6 @@ fn polygon(corners: [(Int, Int)]) -> Outline {
 }
 
 fn distance(a: Point, b: Point) -> F64 { F64(a.x - b.x).hypot(F64(a.y - b.y)) }
-
-fn distance_to_edge(x: F64, y: F64, a: Point, b: Point) -> F64 {
-  (dx, dy, px, py) = (F64(b.x - a.x), F64(b.y - a.y), x - F64(a.x), y - F64(a.y))
-  t = if a == b { 0.0 } else { ((px * dx + py * dy) / (dx * dx + dy * dy)).clamp(0.0, 1.0) }
-  (px - t * dx).hypot(py - t * dy)
-}
 
 // De Casteljau's way to find a point of a curve.
 fn on_curve(a: Int, b: Int, c: Int, d: Int, t: F64) -> F64 {

@@ -1,0 +1,68 @@
+import sim
+import ./geometry { distance_between_edges, edges_cross, winds_around }
+
+fn polygon(corners: [(Int, Int)], allowance: Size) -> Outline {
+  Outline { corners: corners.map(((x, y)) => Point { x, y }), allowance }.at_origin()
+}
+
+fn as_text(picture: Bitmap) -> List<Text> {
+  List.filled_by(picture.rows, y => {
+    List.filled_by(picture.columns, x => if picture.is_set(x, y) { "#" } else { "." }).join("")
+  })
+}
+
+test "a piece that ends on a pixel's border takes no more, and a hair over takes a whole pixel" {
+  expect as_text(render(polygon([(0, 0), (3000, 0), (3000, 2000), (0, 2000)], 0))) == ["###", "###"]
+  expect as_text(render(polygon([(0, 0), (3001, 0), (3000, 2000), (0, 2000)], 0)))
+    == ["####", "####"]
+  expect as_text(render(polygon([(0, 0), (3000, 0), (0, 3000)], 0))) == ["###", "##.", "#.."]
+}
+
+test "a sliver that misses every pixel's center is still covered" {
+  expect as_text(render(polygon([(0, 0), (4000, 1), (0, 2)], 0))) == ["####"]
+}
+
+test "the allowance goes around a corner" {
+  expect as_text(render(polygon([(0, 0), (1000, 0), (1000, 1000), (0, 1000)], 4000)))
+    == [".#######."] + List<Text>.filled(7, "#########") + [".#######."]
+}
+
+// Often on a pixel's border or center, or a micrometer from one.
+fn any_measure(pixels: Int) -> Int {
+  Sim.below(pixels) * pixel + sim.one_of([0, 0, 1, 500, 999, Sim.below(pixel)])
+}
+
+// The outlines may be concave, cross themselves and repeat a corner.
+test "a pixel is set if the piece's cloth comes into it, and is clear if that stays away" (n: u8) {
+  corners = List.filled_by(3 + Int(n) % 5, _ => (any_measure(12), any_measure(12)))
+  outline = polygon(corners, sim.one_of([0, any_measure(1), any_measure(5)]))
+  trace(outline)
+  picture = render(outline)
+  edges = outline.edges()
+  for row in -1..=picture.rows {
+    for column in -1..=picture.columns {
+      (x, y) = (column * pixel, row * pixel)
+      square = Outline {
+        corners: [(0, 0), (pixel, 0), (pixel, pixel), (0, pixel)].map(((dx, dy)) => Point {
+          x: x + dx,
+          y: y + dy,
+        }),
+      }
+
+      var gap = F64.infinity(), is_entered = false
+      for (a, b) in edges {
+        is_entered |= x < a.x < x + pixel and y < a.y < y + pixel
+        is_entered |= edges_cross(a, b, square.corners[0], square.corners[2])
+        is_entered |= edges_cross(a, b, square.corners[1], square.corners[3])
+        for (c, d) in square.edges() { gap = min(gap, distance_between_edges(a, b, c, d)) }
+      }
+
+      is_inside = winds_around(edges, Point { x: x + pixel / 2, y: y + pixel / 2 })
+      if is_entered or is_inside or gap < F64(outline.allowance) - 1e-6 {
+        expect picture.is_set(column, row)
+      } else if gap > F64(outline.allowance) + 1e-6 {
+        expect not picture.is_set(column, row)
+      }
+    }
+  }
+}
