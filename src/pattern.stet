@@ -1,0 +1,147 @@
+// Reads a pattern file. README.md describes the format.
+import ./measure { Unit }
+import ./outline { Outline, Point }
+
+const max_count = 10_000
+
+pub type Count = Int where 1 <= it <= max_count
+
+// How many of a piece to cut. Each pair is the piece and its mirror image.
+pub data Quantity { count: Count = 1, is_pairs: Bool = false }
+
+// The outline has been rotated so that its grain line points along x.
+pub data Piece { name: Text, outline: Outline, quantity: Quantity }
+
+pub table Problem | message: Str {
+  unknown_word    | "a line begins with units, allowance, piece, cut, grain, line or curve"
+  no_units        | "give the units first, as in: units cm"
+  bad_units       | "the units can be mm, cm, m or in"
+  bad_name        | "a piece needs a name, with no control characters"
+  outside_piece   | "this belongs after a piece line"
+  repeated        | "this has been given already"
+  bad_number      | "expected a number, such as 12.5, that's within 20 m of 0"
+  bad_allowance   | "expected one allowance, which can't be negative"
+  bad_point       | "expected points, such as 0,12.5"
+  bad_cut         | "expected a count from 1 to 10000, as in: cut 2, or cut 1 pair"
+  bad_grain       | "a grain line is two different points"
+  bad_curve       | "a curve is two handles and an end point, and comes after a line"
+  no_allowance    | "this piece has no seam allowance. If it needs none, write: allowance 0"
+  no_grain        | "this piece has no grain line"
+  no_area         | "this piece's outline encloses no cloth"
+  no_pieces       | "the pattern has no pieces"
+}
+
+pub data Mistake { line: Int, problem: Problem }
+
+// A piece that's still being read.
+type Draft {
+  name: Text,
+  line: Int,
+  outline: Outline = Outline {},
+  allowance: Size? = none,
+  grain: (Point, Point)? = none,
+  quantity: Quantity? = none,
+}
+
+type Reader { unit: Unit? = none, allowance: Size? = none, drafts: List<Draft> = [] }
+
+pub fn parse(text: Str) -> List<Piece> {
+  var reader = Reader {}
+  for index, line in text.trim_prefix("\u{feff}").lines() {
+    reader.read_line(line.trim(), index + 1) catch problem {
+      fail Mistake { line: index + 1, problem }
+    }
+  }
+
+  if reader.drafts.is_empty() { fail Mistake { line: 1, problem: :no_pieces } }
+  reader.drafts.map(draft => {
+    draft.finish(reader.allowance) catch problem { fail Mistake { line: draft.line, problem } }
+  })
+}
+
+fn Reader.read_line(edit self, line: Str, line_number: Int) {
+  keyword = line.words().first() else return
+  if keyword.starts_with("#") { return }
+  rest = line.trim_prefix(keyword).trim()
+  if keyword == "units" {
+    set_once(edit @unit, Unit.parse(rest) else fail Problem.bad_units)
+    return
+  }
+
+  unit = @unit else fail Problem.no_units
+  match keyword {
+    "piece" => @drafts.push(Draft { name: parse_name(rest), line: line_number })
+    "allowance" if @drafts.is_empty() => set_once(edit @allowance, parse_allowance(rest, unit))
+    "allowance" => set_once(edit @current().allowance, parse_allowance(rest, unit))
+    "cut" => set_once(edit @current().quantity, parse_quantity(rest))
+    "grain" => set_once(edit @current().grain, parse_grain(rest, unit))
+    "line" => @current().outline.corners.append(parse_points(rest, unit))
+    "curve" => @current().add_curve(parse_points(rest, unit))
+    else => fail Problem.unknown_word
+  }
+}
+
+fn Reader.current(self) -> edit Draft fails Problem {
+  if @drafts.is_empty() { fail Problem.outside_piece }
+  @drafts[@drafts.size - 1]
+}
+
+fn set_once<T>(edit setting: T?, take value: T) {
+  if setting is not none { fail Problem.repeated }
+  setting = value
+}
+
+fn Draft.add_curve(edit self, points: [Point]) {
+  [first_handle, second_handle, end] = points else fail Problem.bad_curve
+  if @outline.corners.is_empty() { fail Problem.bad_curve }
+  @outline.add_curve(first_handle, second_handle, end)
+}
+
+// A missing allowance or grain line is refused, since a guess could spoil the cloth.
+fn Draft.finish(self, usual_allowance: Size?) -> Piece {
+  allowance = @allowance else usual_allowance else fail Problem.no_allowance
+  (tail, head) = @grain else fail Problem.no_grain
+  if @outline.is_flat() { fail Problem.no_area }
+  outline = Outline { ..@outline, allowance }.on_grain(tail, head)
+  Piece { name: @name, outline, quantity: @quantity else Quantity {} }
+}
+
+// A name goes into messages and an XML file, which can't hold U+FFFE or U+FFFF either.
+fn parse_name(text: Str) -> Text {
+  is_unfit = text.char_list().any(c => c.is_unsafe_to_print() or Int(c) is 0xfffe | 0xffff)
+  if text.is_empty() or is_unfit { fail Problem.bad_name }
+  text
+}
+
+fn parse_allowance(text: Str, unit: Unit) -> Size {
+  [number] = text.words().list() else fail Problem.bad_allowance
+  Size.of(unit.read(number) else fail Problem.bad_number) else fail Problem.bad_allowance
+}
+
+fn parse_quantity(text: Str) -> Quantity {
+  (digits, is_pairs) = match text.words().list() {
+    [number] => (number, false)
+    [number, "pair" | "pairs"] => (number, true)
+    else => fail Problem.bad_cut
+  }
+
+  count = Count.of(digits.parse_digits(10) else fail Problem.bad_cut) else fail Problem.bad_cut
+  Quantity { count, is_pairs }
+}
+
+fn parse_grain(text: Str, unit: Unit) -> (Point, Point) {
+  [tail, head] = parse_points(text, unit) else fail Problem.bad_grain
+  if tail == head { fail Problem.bad_grain }
+  (tail, head)
+}
+
+fn parse_points(text: Str, unit: Unit) -> List<Point> {
+  if text.is_empty() { fail Problem.bad_point }
+  text.words().map(word => {
+    (x, some(y)) = word.cut(',') else fail Problem.bad_point
+    Point {
+      x: unit.read(x) else fail Problem.bad_number,
+      y: unit.read(y) else fail Problem.bad_number,
+    }
+  })
+}

@@ -1,0 +1,63 @@
+const triangle = "grain 0,0 1,0\nline 0,0 3,0 0,2\n"
+const heading = "units cm\nallowance 1\n"
+
+fn corners(piece: Piece) -> List<(Int, Int)> {
+  piece.outline.corners.map(corner => (corner.x, corner.y))
+}
+
+fn mistake_in(text: Str) -> (Int, Problem)? {
+  _ = parse(text) catch mistake { return (mistake.line, mistake.problem) }
+  none
+}
+
+test "a pattern with every kind of line" {
+  pieces = parse("""
+    # A comment.
+    units in
+    allowance 0.625
+
+    piece Sleeve #2, für Zoë
+      cut 2 pairs
+      grain 0,0 0,5
+      line 0,0 1,0
+      line 1,2
+    piece Pocket
+      allowance 0
+      grain 0,0 5,0
+      line 0,0
+      curve 0,1 1,1 1,0
+    """)
+  expect pieces.map(piece => copy piece.name) == ["Sleeve #2, für Zoë", "Pocket"]
+  expect pieces.map(piece => piece.quantity) == [Quantity { count: 2, is_pairs: true }, Quantity {}]
+  expect pieces.map(piece => piece.outline.allowance) == [15_875, 0]
+  expect corners(pieces[0]) == [(0, 0), (0, -25_400), (50_800, -25_400)]
+  expect corners(pieces[1]).size > 10 and corners(pieces[1]).last() == (25_400, 0)
+}
+
+test "a file that was saved on Windows" {
+  text = "{heading}piece A\n{triangle}"
+  expect parse("\u{feff}" + text.replace("\n", "\r\n")) == parse(text)
+}
+
+expect mistake_in("") == (1, :no_pieces)
+expect mistake_in("piece A") == (1, :no_units)
+expect mistake_in("units cubits") == (1, :bad_units)
+expect mistake_in("{heading}{each("units mm", "allowance 2")}") == (3, :repeated)
+expect mistake_in("{heading}sew 2") == (3, :unknown_word)
+expect mistake_in("{heading}{each("cut 2", "line 0,0")}") == (3, :outside_piece)
+expect mistake_in("{heading}piece {each("", "a\u{1b}b", "\u{ffff}")}") == (3, :bad_name)
+expect mistake_in("{heading}piece A\nallowance {each("-1", "", "1 2")}") == (4, :bad_allowance)
+expect mistake_in("{heading}piece A\ncut {each("0", "10001", "2 sets", "")}") == (4, :bad_cut)
+expect mistake_in("{heading}piece A\ngrain {each("0,0", "1,1 1,1")}") == (4, :bad_grain)
+expect mistake_in("{heading}piece A\nline {each("", "1 2")}") == (4, :bad_point)
+expect mistake_in("{heading}piece A\nline {each("x,1", "1,2001", "1,2,3")}") == (4, :bad_number)
+expect mistake_in("{heading}piece A\ncurve 0,0 1,1 2,0") == (4, :bad_curve)
+expect mistake_in("{heading}piece A\nline 0,0\ncurve 1,1 2,0") == (5, :bad_curve)
+expect mistake_in("{heading}piece A\n{triangle}grain 0,0 0,1") == (6, :repeated)
+expect mistake_in("units cm\npiece A\n{triangle}") == (2, :no_allowance)
+expect mistake_in("{heading}piece A\nline 0,0 3,0 0,2") == (3, :no_grain)
+expect mistake_in("{heading}piece A\ngrain 0,0 1,0\nline 0,0 1,1 2,2") == (3, :no_area)
+
+// One piece's allowance isn't passed on to the next.
+expect mistake_in("units cm\npiece A\nallowance 1\n{triangle}piece B\n{triangle}")
+  == (6, :no_allowance)
