@@ -38,7 +38,17 @@ fn scattering_step(rows: Size) -> Size {
 
 // Everything outside the picture is clear.
 pub fn Bitmap.is_set(self, x: Int, y: Int) -> Bool {
+  claim result == @has_pixel(x, y)
+
   0 <= x < @columns and 0 <= y < @rows and ((@words[y * @stride + x / 64] >> (x % 64)) & 1) == 1
+}
+
+// The same, for claims, whose numbers can be of any size.
+pub spec fn Bitmap.has_pixel(self, x: Int, y: Int) -> Bool {
+  0 <= x < @columns
+    and 0 <= y < @rows
+    and @words.get(y * @stride + x / 64) is some(word)
+    and ((word >> (x % 64)) & 1) == 1
 }
 
 // Sets the pixels of row y from `start` up to, but not including, `end`.

@@ -1,0 +1,105 @@
+// A finished plan. The search only proposes placements, and they become a Plan by passing the plain
+// checks here, which use none of the vector code.
+import ./bitmap { Bitmap, Pixel }
+import ./job { Job }
+
+// `shape` is a position in the job's shapes, and `at` is the top left corner of its silhouette.
+pub data Placement { shape: Size, is_turned: Bool, at: Pixel }
+
+// `columns` is the length of cloth that's used.
+pub type Plan {
+  pub readonly job: Job,
+  pub readonly placements: List<Placement>,
+  pub readonly columns: Size,
+}
+  claim every each in @placements { each.shape < @job.shapes.size }
+
+  // Each shape is cut as many times as the job asks.
+  claim every i, shape in @job.shapes { @placements.count(each => each.shape == i) == shape.count }
+
+  // On a cloth with a nap, no piece is turned.
+  claim every each in @placements { not (@job.fabric.has_nap and each.is_turned) }
+
+  // No piece has a pixel off the cloth.
+  claim every each in @placements {
+    every x: Int, y: Int {
+      if covers(@job, each, x, y) { 0 <= x < @columns and 0 <= y < @job.fabric.rows }
+    }
+  }
+
+  // No pixel belongs to two pieces.
+  claim every i in 0..@placements.size, j in 0..i {
+    are_apart(@job, @placements[i], @placements[j])
+  }
+
+spec fn covers(job: Job, placement: Placement, x: Int, y: Int) -> Bool {
+  placement.shape < job.shapes.size
+    and placement.silhouette(job).has_pixel(x - placement.at.x, y - placement.at.y)
+}
+
+spec fn are_apart(job: Job, a: Placement, b: Placement) -> Bool {
+  every x: Int, y: Int { not (covers(job, a, x, y) and covers(job, b, x, y)) }
+}
+
+pub fn Placement.silhouette(self, job: Job) -> read Bitmap {
+  require @shape < job.shapes.size
+
+  job.shapes[@shape].pose(@is_turned).silhouette
+}
+
+pub type Fault = wrong_pieces | against_nap | off_cloth | overlap
+
+pub fn Plan.new(take job: Job, take placements: List<Placement>) -> Plan {
+  if placements.any(each => each.shape >= job.shapes.size) { fail Fault.wrong_pieces }
+  for i, shape in job.shapes {
+    if placements.count(each => each.shape == i) != shape.count { fail Fault.wrong_pieces }
+  }
+
+  if job.fabric.has_nap and placements.any(each => each.is_turned) { fail Fault.against_nap }
+
+  var columns: Size = 0
+  for placement in placements {
+    (picture, at) = (placement.silhouette(job), placement.at)
+    if at.x < 0 or at.y < 0 or at.y > job.fabric.rows - picture.rows { fail Fault.off_cloth }
+    columns = max(columns, at.x + picture.columns)
+  }
+
+  for i in 0..placements.size {
+    for j in 0..i {
+      if share_pixel(job, placements[i], placements[j]) { fail Fault.overlap }
+    }
+  }
+
+  Plan { job, placements, columns }
+}
+
+// Looks at each pixel that's in both pieces' boxes.
+fn share_pixel(job: Job, a: Placement, b: Placement) -> Bool {
+  require a.shape < job.shapes.size, b.shape < job.shapes.size
+  claim if not result { are_apart(job, a, b) }
+
+  (first, second) = (a.silhouette(job), b.silhouette(job))
+  (left, right) = (max(a.at.x, b.at.x), min(a.at.x + first.columns, b.at.x + second.columns))
+  if left >= right { return false }
+  for y in max(a.at.y, b.at.y)..min(a.at.y + first.rows, b.at.y + second.rows) {
+    invariant every column: Int, row: Int {
+      if row < y {
+        not (covers(job, a, column, row) and covers(job, b, column, row))
+      }
+    }
+
+    for x in left..right {
+      invariant every column: Int {
+        if column < x {
+          not (covers(job, a, column, y) and covers(job, b, column, y))
+        }
+      }
+
+      if first.is_set(x - a.at.x, y - a.at.y) and second.is_set(x - b.at.x, y - b.at.y) {
+        return true
+      }
+    }
+  }
+
+  false
+}
