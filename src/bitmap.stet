@@ -156,3 +156,31 @@ pub fn Bitmap.overlaps_by_pixel(self, piece: Bitmap, at: Pixel) -> Bool {
 
   false
 }
+
+// The first column of the run of set pixels that includes `inside`.
+pub fn Bitmap.run_start(self, inside: Pixel) -> Int {
+  require @is_set(inside.x, inside.y)
+
+  row = @words[inside.y * @stride..]
+  var at = inside.x / 64, clear = ~row[at] & (u64.max_value() >> (63 - inside.x % 64))
+  while clear == 0 and at > 0 {
+    at -= 1
+    clear = ~row[at]
+  }
+
+  64 * at + clear.bit_width()
+}
+
+// The column just after that run. The spare words at the end of a row stop the search.
+pub fn Bitmap.run_end(self, inside: Pixel) -> Int {
+  require @is_set(inside.x, inside.y)
+
+  row = @words[inside.y * @stride..]
+  var at = inside.x / 64, clear = ~row[at] & (u64.max_value() <<% (inside.x % 64))
+  while clear == 0 {
+    at += 1
+    clear = ~row[at]
+  }
+
+  64 * at + clear.trailing_zeros()
+}

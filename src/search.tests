@@ -1,0 +1,67 @@
+import sim
+import ./geometry { distance_between_edges, winds_around }
+import ./job { Fabric }
+import ./measure { pixel }
+import ./outline { Outline, Point }
+import ./pattern { Piece, Quantity }
+
+fn job_for(pieces: Str, rows: Size, has_nap: Bool = false) -> Job {
+  Job(pattern.parse("units mm\nallowance 0\n{pieces}"), Fabric { rows, has_nap })
+}
+
+test "squares fill the cloth with no waste" {
+  job = job_for("piece Square\ncut 12\ngrain 0,0 1,0\nline 0,0 10,0 10,10 0,10", rows: 40)
+  expect arrange(job).columns == 30
+}
+
+test "a small piece goes in the hollow of a large one" {
+  pieces = """
+    piece Square
+      grain 0,0 1,0
+      line 0,0 10,0 10,10 0,10
+    piece Arch
+      grain 0,0 1,0
+      line 0,0 30,0 30,70 0,70 0,50 20,50 20,20 0,20
+    """
+  expect arrange(job_for(pieces, rows: 70)).columns == 30
+}
+
+fn any_piece() -> Piece {
+  corners =
+    List.filled_by(3 + Sim.below(3), _ => Point { x: Sim.below(15_000), y: Sim.below(15_000) })
+  outline = Outline { corners, allowance: sim.one_of([1, 1000, 1 + Sim.below(2000)]) }
+  quantity = Quantity { count: 1 + Sim.below(2), is_pairs: Sim.below(2) == 1 }
+  Piece { name: "Scrap", outline, quantity }
+}
+
+fn on_the_cloth(plan: Plan, placement: Placement) -> Outline {
+  outline = plan.job.shapes[placement.shape].pose(placement.is_turned).outline
+  (x, y) = (placement.at.x * pixel, placement.at.y * pixel)
+  Outline {
+    ..outline,
+    corners: outline.corners.map(each => Point { x: each.x + x, y: each.y + y }),
+  }
+}
+
+// This measures the outlines themselves, and looks at no silhouette.
+test "a pixel fit is a real fit" (size: u8, has_nap: Bool) {
+  pieces = List.filled_by(1 + Int(size) % 3, _ => any_piece())
+  rows = 19 + Sim.below(50)
+  plan = arrange(Job(pieces, Fabric { rows, has_nap }))
+  outlines = plan.placements.map(placement => on_the_cloth(plan, placement))
+  for i, outline in outlines {
+    for corner in outline.corners {
+      expect outline.allowance <= corner.x <= plan.columns * pixel - outline.allowance
+      expect outline.allowance <= corner.y <= rows * pixel - outline.allowance
+    }
+
+    for other in outlines[..i] {
+      expect not winds_around(other.edges(), outline.corners[0])
+      expect not winds_around(outline.edges(), other.corners[0])
+      needed = F64(outline.allowance + other.allowance) - 1e-6
+      for (a, b) in outline.edges() {
+        for (c, d) in other.edges() { expect distance_between_edges(a, b, c, d) >= needed }
+      }
+    }
+  }
+}
