@@ -1,9 +1,10 @@
-// cutplan PATTERN --width WIDTH
+// cutplan PATTERN --width WIDTH --out PLAN.svg
 //
-// Arranges a pattern's pieces on cloth, and prints the length to buy.
+// Arranges a pattern's pieces on cloth, draws the plan and prints the length to buy.
 import cli
 import io
 import system
+import ./drawing
 import ./job { Fabric, Job, TooWide }
 import ./measure { Measure }
 import ./pattern { Mistake }
@@ -13,11 +14,14 @@ import ./search
 // Arranges a dressmaker's pattern pieces on cloth, and says how much to buy.
 data Options {
   pattern: cli.File,
-  width: Text,  // the cloth's usable width, such as 140cm or 45in
-  nap: Bool,    // keep every piece the same way up, as for velvet or a one-way print
+  width: Text,    // the cloth's usable width, such as 140cm or 45in
+  out: cli.File,  // where to save the drawing, as SVG
+  nap: Bool,      // keep every piece the same way up, as for velvet or a one-way print
 }
 
-Options is cli.Cli { pattern as "PATTERN", width as "-w --width WIDTH" }
+Options is cli.Cli {
+  pattern as "PATTERN", width as "-w --width WIDTH", out as "-o --out"
+}
 
 const cannot_plan: u8 = 1
 const cannot_start: u8 = 2
@@ -31,14 +35,14 @@ fn parse_width(text: Str) -> Measure {
   fail Failure { exit_code: cannot_start, message }
 }
 
-fn read_job(file: cli.File, fabric: Fabric) -> Job {
-  text = io.read_text(file.path()) catch e {
+fn read_job(options: Options, fabric: Fabric) -> Job {
+  text = io.read_text(options.pattern.path()) catch e {
     fail Failure { exit_code: cannot_start, message: "{e}" }
   }
 
   Job(pattern.parse(text), fabric) catch e {
     message = match e {
-      Mistake(mistake) => "{file.text()}:{mistake.line}: {mistake.problem.message}"
+      Mistake(mistake) => "{options.pattern.text()}:{mistake.line}: {mistake.problem.message}"
       TooWide(piece) =>
         "{piece.name} needs {piece.rows} mm across the grain, and the cloth has {fabric.rows} mm"
     }
@@ -47,15 +51,32 @@ fn read_job(file: cli.File, fabric: Fabric) -> Job {
   }
 }
 
+fn protect_pattern(options: Options) {
+  is_same = io.is_same_file(options.pattern.path(), options.out.path()) catch e {
+    fail Failure { exit_code: cannot_write, message: "{e}" }
+  }
+
+  if is_same {
+    fail Failure { exit_code: cannot_start, message: "--out would replace the pattern" }
+  }
+}
+
 fn summary(plan: Plan) -> Text {
   "Buy {measure.length_to_buy(plan.columns)}.\n"
     + "The plan has {plan.placements.size.with_noun("piece", "pieces")}, and is {plan.columns} mm long.\n"
 }
 
+fn deliver(plan: Plan, out: Path) {
+  io.save(out, drawing.draw(plan))
+  io.with_stdout(add => add(summary(plan)))
+}
+
 fn run(options: Options) {
   fabric = Fabric { rows: measure.rows_across(parse_width(options.width)), has_nap: options.nap }
-  plan = search.arrange(read_job(options.pattern, fabric))
-  io.with_stdout(add => add(summary(plan))) catch e {
+  job = read_job(options, fabric)
+  protect_pattern(options)
+  plan = search.arrange(job)
+  deliver(plan, options.out.path()) catch e {
     fail Failure { exit_code: cannot_write, message: "{e}" }
   }
 }

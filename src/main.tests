@@ -1,5 +1,5 @@
 // These tests run the real main on a simulated machine.
-import server/scenarios { CommandResult, run_command }
+import server/scenarios { CommandResult, read_file, run_command }
 
 const squares = """
   units cm
@@ -19,31 +19,41 @@ fn refusal(exit_code: u8, message: Str) -> CommandResult {
   CommandResult { exit_code, stderr: "cutplan: {message}\n" }
 }
 
-test "it prints the length to buy" with scenarios {
+test "it saves the drawing, and prints the length to buy" with scenarios {
   with_tool(() => {
-    expect run_command("squares --width 12cm") == CommandResult {
+    expect run_command("squares -o plan.svg --width 12cm") == CommandResult {
       stdout: "Buy 0.2 m (1/4 yd).\nThe plan has 4 pieces, and is 120 mm long.\n",
     }
 
+    expect read_file("plan.svg") is some(svg) and svg.count("<title>Square</title>") == 4
+
     // Part of a pixel is no use.
-    expect run_command("squares --width 119.9mm").stdout.contains("240 mm")
+    expect run_command("squares -o plan.svg --width 119.9mm").stdout.contains("240 mm")
   })
 }
 
 test "each refusal says what's wrong" with scenarios {
   with_tool(() => {
-    expect run_command("squares -w 2in")
+    expect run_command("squares -o plan.svg -w 2in")
       == refusal(1, "Square needs 60 mm across the grain, and the cloth has 50 mm")
-    expect run_command("broken -w 1m") == refusal(
+    expect run_command("broken -o plan.svg -w 1m") == refusal(
       1,
       "broken:2: a line begins with units, allowance, piece, cut, grain, line or curve",
     )
-    expect run_command("missing -w 1m") == refusal(2, "\"missing\": no such file or folder")
+    expect run_command("missing -o plan.svg -w 1m")
+      == refusal(2, "\"missing\": no such file or folder")
     for width in ["140", "0cm", "21m"] {
-      expect run_command("squares -w {width}")
+      expect run_command("squares -o plan.svg -w {width}")
         == refusal(2, "--width needs a length from 1mm to 20m, such as 140cm or 45in")
     }
 
     expect run_command("squares").exit_code == 2
+    expect read_file("plan.svg") is none
+
+    expect run_command("squares -o ./squares -w 1m")
+      == refusal(2, "--out would replace the pattern")
+    expect read_file("squares") == squares
+    expect run_command("squares -o nowhere/plan.svg -w 1m")
+      == refusal(3, "\"nowhere/plan.svg\": no such file or folder")
   })
 }

@@ -1,0 +1,122 @@
+// Draws a plan as SVG. One unit is a millimeter of cloth, and 0,0 is the cloth's top left corner.
+import markup
+import ./job { Pose, Shape }
+import ./label { Label }
+import ./measure { in_millimeters }
+import ./plan { Placement, Plan }
+
+const ink = "#33302b"
+
+const colors = [
+  "#f2b5a7", "#a9d3c4", "#f5d98b", "#b3c7ea", "#d9b8dd", "#c8dc9c", "#f6c396", "#a5d8e2", "#eeb4cb",
+  "#cfc6ae",
+]
+
+// The space around the cloth.
+const margin = 50
+const heading_height = 130
+const ruler_height = 90
+const heading_width = 1300
+
+pub fn draw(plan: Plan) -> Text {
+  length = 100 * measure.tenths_of_meter(plan.columns)
+  width = plan.job.fabric.rows
+  page_width = max(length, heading_width) + 2 * margin
+  page_height = heading_height + width + ruler_height
+  title = "Buy {measure.length_to_buy(plan.columns)} of cloth {width} mm wide"
+  nap = if plan.job.fabric.has_nap { "With nap" } else { "Without nap" }
+  page: Html = """
+    <svg xmlns="http://www.w3.org/2000/svg" viewBox="{-margin} {-heading_height} {page_width} {page_height}" font-family="sans-serif" fill="{ink}">
+    <title>{title}</title>
+    <rect x="{-margin}" y="{-heading_height}" width="{page_width}" height="{page_height}" fill="white"/>
+    <text x="0" y="-70" font-size="44">{title}</text>
+    <text x="0" y="-25" font-size="26">{nap}. One layer, right side up. Cut on the solid lines, and sew on the dashed ones.</text>
+    <rect id="cloth" width="{length}" height="{width}" fill="#ebe7df"/>
+    {ruler(length, width)}{pieces(plan)}</svg>
+    """
+  page.xml() + "\n"
+}
+
+// A mark every 10 cm along the cloth's bottom edge, with a number at each half meter and at the
+// end.
+fn ruler(length: Int, y: Int) -> List<Html> {
+  var marks = List<Html>()
+  for x in 0..=length by 100 {
+    is_numbered = x % 500 == 0 or x == length
+    end = y + if is_numbered { 28 } else { 14 }
+    marks.push("""
+      <line x1="{x}" y1="{y}" x2="{x}" y2="{end}" stroke="{ink}" stroke-width="2"/>
+
+      """)
+    if is_numbered {
+      marks.push("""
+        <text x="{x}" y="{y + 60}" font-size="26" text-anchor="middle">{x / 1000}.{x % 1000 / 100} m</text>
+
+        """)
+    }
+  }
+
+  marks
+}
+
+fn pieces(plan: Plan) -> List<Html> {
+  // A mirror image comes right after its original, and has the same color.
+  var shades = List<Str>(), originals = 0
+  for shape in plan.job.shapes {
+    if not shape.is_mirrored { originals += 1 }
+    shades.push(colors[(originals - 1) % colors.size])
+  }
+
+  plan.placements.map(each => piece(plan.job.shapes[each.shape], each, shades[each.shape]))
+}
+
+fn piece(shape: Shape, placement: Placement, color: Str) -> Html {
+  pose = shape.pose(placement.is_turned)
+  name = if shape.is_mirrored { "{shape.name} (mirror)" } else { shape.name }
+  place = label.place(pose.silhouette, name.char_count())
+  """
+    <g transform="translate({placement.at.x} {placement.at.y})">
+    <title>{name}</title>
+    {lines(pose, color)}
+    <text x="{place.center.x}" y="{place.center.y}" font-size="{place.size.to_fixed(1)}" text-anchor="middle">{name}</text>
+    {grain_arrow(place, placement.is_turned)}
+    </g>
+
+    """
+}
+
+// A stroke with round joins covers just what's within half its width of a line. So the first one
+// is the piece with its allowance, and the second leaves only its rim showing, as the cutting line.
+fn lines(pose: Pose, color: Str) -> Html {
+  points = pose.outline.corners.map(at => "{in_millimeters(at.x)},{in_millimeters(at.y)}").join(" ")
+  allowance = pose.outline.allowance
+  if allowance == 0 {
+    return """
+      <polygon points="{points}" fill="{color}" stroke="{ink}"/>
+      """
+  }
+
+  rim = min(2 * measure.millimeter, allowance / 2)
+  (outer, inner) = (in_millimeters(2 * allowance), in_millimeters(2 * (allowance - rim)))
+  """
+    <polygon points="{points}" stroke="{ink}" stroke-width="{outer}" stroke-linejoin="round"/>
+    <polygon points="{points}" fill="{color}" stroke="{color}" stroke-width="{inner}" stroke-linejoin="round"/>
+    <polygon points="{points}" fill="none" stroke="{ink}" stroke-dasharray="8 6"/>
+    """
+}
+
+// It points the way that the pattern's grain line does.
+fn grain_arrow(place: Label, is_turned: Bool) -> Html {
+  unit = if is_turned { -place.size } else { place.size }
+  points = [(-1.3, 0.0), (1.3, 0.0), (0.9, -0.25), (1.3, 0.0), (0.9, 0.25)].map(
+    ((along, across)) => {
+      x = F64(place.center.x) + along * unit
+      y = F64(place.center.y) + (0.6 + across) * place.size
+      "{x.to_fixed(1)},{y.to_fixed(1)}"
+    }
+  )
+
+  """
+    <polyline points="{points.join(" ")}" fill="none" stroke="{ink}" stroke-width="{(place.size / 14.0).to_fixed(1)}" stroke-linejoin="round"/>
+    """
+}

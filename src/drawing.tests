@@ -1,0 +1,24 @@
+import ./bitmap { Pixel }
+import ./job { Fabric, Job }
+import ./pattern
+
+fn one_wedge(name: Str, allowance: Str, is_turned: Bool) -> Text {
+  text = "units mm\nallowance {allowance}\npiece {name}\ngrain 0,0 1,0\nline 0,0 60,0 0,40"
+  job = Job(pattern.parse(text), Fabric { rows: 90, has_nap: false })
+  draw(Plan(job, [Placement { shape: 0, is_turned, at: Pixel { x: 50, y: 7 } }]))
+}
+
+test "a piece is drawn where it was placed, with its allowance, on the cloth to buy" {
+  svg = one_wedge("Wedge", "2.5", is_turned: true)
+  expect svg.contains(`<rect id="cloth" width="200" height="90"`)
+  expect svg.contains(`<g transform="translate(50 7)">`)
+  expect svg.contains(`points="62.5,42.5 2.5,42.5 62.5,2.5" stroke="#33302b" stroke-width="5"`)
+}
+
+test "a piece with no allowance has no seam line" {
+  expect one_wedge("Wedge", "0", is_turned: false).count("<polygon") == 1
+}
+
+test "a name can't break the file" {
+  expect one_wedge("<Cuff> & tab", "1", is_turned: false).contains(">&lt;Cuff&gt; &amp; tab</text>")
+}
