@@ -8,7 +8,8 @@ fn block(columns: Size, rows: Size) -> Bitmap {
 
 test "sliding skips no position that fits" (taken: Sketch, sketch: Sketch, start: u8) {
   piece = sketch.draw()
-  var cloth = Cloth(1000, 6)
+  var cloth = Cloth(6)
+  cloth.unroll(1000)
   cloth.toggle(taken.draw(), Pixel { x: 0, y: 0 })
   last = 1000 - piece.columns
   var expected: Int? = none
@@ -20,11 +21,15 @@ test "sliding skips no position that fits" (taken: Sketch, sketch: Sketch, start
 }
 
 test "a piece goes snugly beside another, from either edge" {
-  var cloth = Cloth(30, 100)
+  var cloth = Cloth(100)
   cloth.toggle(block(10, 45), Pixel { x: 0, y: 0 })
-  expect cloth.find_spot(block(10, 20), from_bottom: false, end: 30) == Pixel { x: 0, y: 45 }
-  expect cloth.find_spot(block(10, 20), from_bottom: true, end: 30) == Pixel { x: 0, y: 80 }
-  expect cloth.find_spot(block(10, 55), from_bottom: false, end: 30) == Pixel { x: 0, y: 45 }
-  expect cloth.find_spot(block(10, 56), from_bottom: false, end: 20) == Pixel { x: 10, y: 0 }
-  expect cloth.find_spot(block(10, 56), from_bottom: false, end: 19) is none
+  expect cloth.find_spot(block(10, 20), from_bottom: false, first: 0, last: 20)
+    == Pixel { x: 0, y: 45 }
+  expect cloth.find_spot(block(10, 20), from_bottom: true, first: 0, last: 20)
+    == Pixel { x: 0, y: 80 }
+  expect cloth.find_spot(block(10, 55), from_bottom: false, first: 0, last: 20)
+    == Pixel { x: 0, y: 45 }
+  expect cloth.find_spot(block(10, 56), from_bottom: false, first: 0, last: 10)
+    == Pixel { x: 10, y: 0 }
+  expect cloth.find_spot(block(10, 56), from_bottom: false, first: 0, last: 9) is none
 }

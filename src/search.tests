@@ -34,7 +34,7 @@ fn any_piece() -> Piece {
   Piece { name: "Scrap", outline, quantity }
 }
 
-fn on_the_cloth(plan: Plan, placement: Placement) -> Outline {
+fn on_the_cloth(plan: Plan, placement: plan.Placement) -> Outline {
   outline = plan.job.shapes[placement.shape].pose(placement.is_turned).outline
   (x, y) = (placement.at.x * pixel, placement.at.y * pixel)
   Outline {
