@@ -14,7 +14,7 @@ pub fn Step.placement(self) -> Placement {
   Placement { shape: @choice.shape, is_turned: @choice.is_turned, at: @at }
 }
 
-fn Choice.silhouette(self, job: Job) -> read Bitmap {
+pub fn Choice.silhouette(self, job: Job) -> read Bitmap {
   job.shapes[@shape].pose(@is_turned).silhouette
 }
 

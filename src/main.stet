@@ -14,9 +14,10 @@ import ./search
 // Arranges a dressmaker's pattern pieces on cloth, and says how much to buy.
 data Options {
   pattern: cli.File,
-  width: Text,    // the cloth's usable width, such as 140cm or 45in
-  out: cli.File,  // where to save the drawing, as SVG
-  nap: Bool,      // keep every piece the same way up, as for velvet or a one-way print
+  width: Text,               // the cloth's usable width, such as 140cm or 45in
+  out: cli.File,             // where to save the drawing, as SVG
+  nap: Bool,                 // keep every piece the same way up, as for velvet or a one-way print
+  trials: Size = 1_000_000,  // about how many placements to try; more may save cloth
 }
 
 Options is cli.Cli {
@@ -75,7 +76,7 @@ fn run(options: Options) {
   fabric = Fabric { rows: measure.rows_across(parse_width(options.width)), has_nap: options.nap }
   job = read_job(options, fabric)
   protect_pattern(options)
-  plan = search.arrange(job)
+  plan = search.arrange(job, options.trials)
   deliver(plan, options.out.path()) catch e {
     fail Failure { exit_code: cannot_write, message: "{e}" }
   }

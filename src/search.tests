@@ -11,7 +11,7 @@ fn job_for(pieces: Str, rows: Size, has_nap: Bool = false) -> Job {
 
 test "squares fill the cloth with no waste" {
   job = job_for("piece Square\ncut 12\ngrain 0,0 1,0\nline 0,0 10,0 10,10 0,10", rows: 40)
-  expect arrange(job).columns == 30
+  expect arrange(job, trials: 0).columns == 30
 }
 
 test "a small piece goes in the hollow of a large one" {
@@ -23,7 +23,31 @@ test "a small piece goes in the hollow of a large one" {
       grain 0,0 1,0
       line 0,0 30,0 30,70 0,70 0,50 20,50 20,20 0,20
     """
-  expect arrange(job_for(pieces, rows: 70)).columns == 30
+  expect arrange(job_for(pieces, rows: 70), trials: 0).columns == 30
+}
+
+const wedges = "piece Wedge\ncut 2\ngrain 0,0 1,0\nline 0,0 40,0 0,20"
+
+test "two wedges nest head to toe, unless the cloth has a nap" {
+  expect arrange(job_for(wedges, rows: 21), trials: 5000).columns == 40
+  with_nap = arrange(job_for(wedges, rows: 21, has_nap: true), trials: 5000)
+  expect with_nap.columns == 78 and with_nap.placements.all(each => not each.is_turned)
+}
+
+test "the search finds a better order than largest first" {
+  // These fill two strips of 60 mm, as 30 + 30 and 20 + 20 + 20.
+  pieces = """
+    piece Long
+      cut 2
+      grain 0,0 1,0
+      line 0,0 30,0 30,5 0,5
+    piece Short
+      cut 3
+      grain 0,0 1,0
+      line 0,0 20,0 20,5 0,5
+    """
+  expect arrange(job_for(pieces, rows: 10), trials: 0).columns == 70
+  expect arrange(job_for(pieces, rows: 10), trials: 20_000).columns == 60
 }
 
 fn any_piece() -> Piece {
@@ -47,7 +71,7 @@ fn on_the_cloth(plan: Plan, placement: plan.Placement) -> Outline {
 test "a pixel fit is a real fit" (size: u8, has_nap: Bool) {
   pieces = List.filled_by(1 + Int(size) % 3, _ => any_piece())
   rows = 19 + Sim.below(50)
-  plan = arrange(Job(pieces, Fabric { rows, has_nap }))
+  plan = arrange(Job(pieces, Fabric { rows, has_nap }), trials: 2000)
   outlines = plan.placements.map(placement => on_the_cloth(plan, placement))
   for i, outline in outlines {
     for corner in outline.corners {
