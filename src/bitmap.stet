@@ -94,16 +94,30 @@ pub simd fn Bitmap.find_overlap(self, piece: Bitmap, at: Pixel, first_row: Int) 
     none => not @overlaps_by_pixel(piece, at)
   }
 
+  // Pieces up to a meter long get a copy of the loop in which a row is unrolled.
+  match piece.columns.ceil_div(64 * lanes) {
+    1 => @scan_rows(piece, at, first_row, lanes)
+    2 => @scan_rows(piece, at, first_row, 2 * lanes)
+    3 => @scan_rows(piece, at, first_row, 3 * lanes)
+    4 => @scan_rows(piece, at, first_row, 4 * lanes)
+    vectors => @scan_rows(piece, at, first_row, vectors * lanes)
+  }
+}
+
+// `count` is the number of words to mask in each row.
+inline fn Bitmap.scan_rows(self, piece: Bitmap, at: Pixel, first_row: Size, count: Size) -> Pixel? {
+  require @has_room(piece, at), first_row < piece.rows
+
   shift = at.x % 64
-  corner = at.y * @stride + at.x / 64
-  count = piece.columns.ceil_div(64 * lanes) * lanes
+  below = @words[at.y * @stride + at.x / 64..]
   var y = first_row
   for _ in 0..piece.rows {
-    mask = piece.words[y * piece.stride..][..count]
-    taken = @words[corner + y * @stride..][..count + 1]
+    (from, under) = (y * piece.stride, y * @stride)
+    mask = piece.words[from..from + count]
+    taken = below[under..under + count + 1]
     if rows_overlap(mask, taken, shift) { return Pixel { x: last_overlap(mask, taken, shift), y } }
-    y += piece.row_step
-    if y >= piece.rows { y -= piece.rows }
+    next = y + piece.row_step
+    y = if next >= piece.rows { next - piece.rows } else { next }
   }
 
   none

@@ -41,9 +41,9 @@ test "the overlap test agrees with a pixel-by-pixel check" (
 }
 
 test "one shared pixel is found at every shift, on both sides of each word and vector" {
-  for columns in [1, 64, 65, 256, 257, 513] {
+  for columns in [1, 64, 65, 256, 257, 513, 769, 1025] {
     for x in 0..=64 {
-      for column in [0, 63, 64, 255, 256, 511, 512].filter(each => each < columns) {
+      for column in [0, 63, 64, 255, 256, 511, 512, 768, 1024].filter(each => each < columns) {
         var piece = Bitmap(columns, 1), cloth = Bitmap(x + columns, 1)
         piece.set_run(0, column, column + 1)
 
@@ -59,9 +59,10 @@ test "one shared pixel is found at every shift, on both sides of each word and v
 }
 
 test "no row is skipped, however many there are" {
+  columns = each(1, 257, 513, 769, 1025)
   for rows in 1..=60 {
     for y in 0..rows {
-      var piece = Bitmap(1, rows)
+      var piece = Bitmap(columns, rows)
       piece.set_run(y, 0, 1)
       expect piece.find_overlap(piece, Pixel { x: 0, y: 0 }, rows / 2) == Pixel { x: 0, y }
     }

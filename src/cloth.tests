@@ -9,9 +9,9 @@ fn block(columns: Size, rows: Size) -> Bitmap {
 test "sliding skips no position that fits" (taken: Sketch, sketch: Sketch, start: u8) {
   piece = sketch.draw()
   var cloth = Cloth(6)
-  cloth.unroll(1000)
+  cloth.unroll(1400)
   cloth.toggle(taken.draw(), Pixel { x: 0, y: 0 })
-  last = 1000 - piece.columns
+  last = 1400 - piece.columns
   var expected: Int? = none
   for x in reverse Int(start)..=last {
     if cloth.taken.find_overlap(piece, Pixel { x, y: 0 }, 0) is none { expected = x }

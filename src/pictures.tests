@@ -1,8 +1,8 @@
 // Generated bitmaps for tests.
 import ./bitmap { Bitmap }
 
-// Up to three vectors long.
-type Columns = Int where 1 <= it <= 700
+// Up to five vectors long.
+type Columns = Int where 1 <= it <= 1100
 type Rows = Int where 1 <= it <= 6
 
 pub data Stroke { y: u8, start: u16, length: u8 }
