@@ -32,7 +32,8 @@ fn search(job: Job, trials: Size) -> List<Step> {
   // The seed is fixed, so that the same job always gets the same plan.
   var rng = random.new(1), current = copy layout.steps, best = copy layout.steps
   var spent = layout.trials()
-  while spent < trials {
+  longest_piece = job.shapes.map(shape => shape.upright.silhouette.columns).max() else 0
+  while spent < trials and length(job, best) > longest_piece {
     goal = length(job, best) - goal_lead
     temperature = first_temperature * (1.0 - F64(spent) / F64(trials))
     allowed = overhang(job, current, goal) + tolerance(edit rng, temperature, job.fabric.rows)

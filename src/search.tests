@@ -34,6 +34,10 @@ test "two wedges nest head to toe, unless the cloth has a nap" {
   expect with_nap.columns == 78 and with_nap.placements.all(each => not each.is_turned)
 }
 
+test "the search stops once the plan is as short as its longest piece" {
+  expect arrange(job_for(wedges, rows: 21), trials: 1 << 50).columns == 40
+}
+
 test "the search finds a better order than largest first" {
   // These fill two strips of 60 mm, as 30 + 30 and 20 + 20 + 20.
   pieces = """
