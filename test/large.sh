@@ -1,0 +1,25 @@
+#!/bin/sh
+# Runs the built program, $PROGRAM, at the limits: the most copies, and the largest measurements.
+set -eu
+
+cat > patches <<END
+units cm
+allowance 0.5
+piece Patch
+  cut 10000 pairs
+  grain 0,0 0,1
+  line 0,0 9,0 9,9 0,9
+END
+"$PROGRAM" patches --width 1m --out plan.svg > out
+grep -F 'Buy 200.0 m' out
+test "$(grep -c '<g ' plan.svg)" = 20000
+
+cat > backdrop <<END
+units m
+allowance 0
+piece Backdrop
+  grain 0,0 1,0
+  line -20,-10 20,-9 20,10 -20,9
+END
+"$PROGRAM" backdrop --width 20m --out plan.svg > out
+grep -F 'Buy 40.0 m' out
