@@ -13,7 +13,7 @@ pub data Pose { outline: Outline, silhouette: Bitmap }
 // A pair makes two shapes. Both poses keep the grain line along the cloth, and there are no others.
 pub data Shape { name: Text, is_mirrored: Bool, count: Count, upright: Pose, turned: Pose }
 
-pub data Job { fabric: Fabric, shapes: List<Shape> }
+pub type Job { pub readonly fabric: Fabric, pub readonly shapes: List<Shape> }
 
 // `rows` is the width that the piece needs.
 pub data TooWide { name: Text, rows: Int }
