@@ -15,3 +15,17 @@
 5. The fast overlap test gives the same answer as a pixel-by-pixel check.
 6. I get just the pieces that the pattern asks for, and only a pair has a mirror image.
 7. The drawing shows the pieces where the plan puts them.
+
+## Other rules
+- The same pattern and options always give the same plan. More trials usually give a shorter one,
+  but not always.
+- The first layout is always finished, however few trials are asked for.
+- Every measurement is within 20 m of 0, and is read to the nearest thousandth of a millimeter.
+- A piece with no grain line, no allowance or no area is refused, and so is a setting that's given
+  twice. Two pieces may have the same name.
+- A piece that's too wide for the cloth is refused, even if it would fit across the grain.
+- A piece with a curve or a slanted grain line gets up to 0.052 mm more all around, to cover rounding.
+- A seam line may cross itself. The piece is then all that it winds around.
+- The drawing replaces any file of that name, except the pattern itself.
+- The exit code is 1 for a mistake in the pattern or a piece that's too wide, 2 for a bad option or a
+  pattern that can't be read, and 3 if the output can't be written.
