@@ -12,13 +12,21 @@ pub type Bitmap {
   pub readonly columns: Size,
   pub readonly rows: Size,
 
-  // Each row ends with `lanes` spare words, so that a vector that starts in a row stays in it. All
-  // the bits after a row's last pixel are 0.
+  // Each row ends with `lanes` spare words, so that a vector that starts in a row stays in it.
   stride: Size,
   words: List<u64>,
 
   // The overlap test moves on by this many rows at a time, wrapping around.
   row_step: Size,
+}
+  claim @stride == @columns.ceil_div(64) + lanes and @words.size == @stride * @rows
+  claim @rows == 0 or (@row_step <= @rows and @row_step.gcd(@rows) == 1)
+
+  // All the bits after a row's last pixel are 0.
+  tested claim every i, word in @words { fits_in(word, @columns - 64 * (i % @stride)) }
+
+spec fn fits_in(word: u64, bits: Int) -> Bool {
+  if bits <= 0 { word == 0 } else { bits >= 64 or word >> bits == 0 }
 }
 
 pub fn Bitmap.new(columns: Size, rows: Size) -> Bitmap {
@@ -31,6 +39,8 @@ pub fn Bitmap.new(columns: Size, rows: Size) -> Bitmap {
 // apart. A step near the golden ratio spreads them evenly, and it reaches every row because it
 // shares no factor with their number.
 fn scattering_step(rows: Size) -> Size {
+  claim rows == 0 or (result <= rows and result.gcd(rows) == 1)
+
   var step = rows * 618 / 1000
   while step.gcd(rows) > 1 { step += 1 }
   step
