@@ -12,18 +12,21 @@ pub type Bitmap {
   pub readonly columns: Size,
   pub readonly rows: Size,
 
-  // Each row ends with `lanes` spare words, so that a vector that starts in a row stays in it.
+  // There are `lanes` spare words before and after each row, so that a vector that's partly in a
+  // row reaches no other.
   stride: Size,
   words: List<u64>,
 
   // The overlap test moves on by this many rows at a time, wrapping around.
-  row_step: Size,
+  pub readonly row_step: Size,
 }
-  claim @stride == @columns.ceil_div(64) + lanes and @words.size == @stride * @rows
+  claim @stride == @columns.ceil_div(64) + lanes and @words.size == lanes + @stride * @rows
   claim @rows == 0 or (@row_step <= @rows and @row_step.gcd(@rows) == 1)
 
-  // All the bits after a row's last pixel are 0.
-  tested claim every i, word in @words { fits_in(word, @columns - 64 * (i % @stride)) }
+  // All the bits that aren't pixels are 0.
+  tested claim every i, word in @words {
+    fits_in(word, if i < lanes { 0 } else { @columns - 64 * ((i - lanes) % @stride) })
+  }
 
 spec fn fits_in(word: u64, bits: Int) -> Bool {
   if bits <= 0 { word == 0 } else { bits >= 64 or word >> bits == 0 }
@@ -31,7 +34,7 @@ spec fn fits_in(word: u64, bits: Int) -> Bool {
 
 pub fn Bitmap.new(columns: Size, rows: Size) -> Bitmap {
   stride = columns.ceil_div(64) + lanes
-  words = List.filled(stride * rows, u64(0))
+  words = List.filled(lanes + stride * rows, u64(0))
   Bitmap { columns, rows, stride, words, row_step: scattering_step(rows) }
 }
 
@@ -46,18 +49,21 @@ fn scattering_step(rows: Size) -> Size {
   step
 }
 
+// The position of row y's first word.
+inline fn Bitmap.row_at(self, y: Int) -> Int { lanes + y * @stride }
+
 // Everything outside the picture is clear.
 pub fn Bitmap.is_set(self, x: Int, y: Int) -> Bool {
   claim result == @has_pixel(x, y)
 
-  0 <= x < @columns and 0 <= y < @rows and ((@words[y * @stride + x / 64] >> (x % 64)) & 1) == 1
+  0 <= x < @columns and 0 <= y < @rows and ((@words[@row_at(y) + x / 64] >> (x % 64)) & 1) == 1
 }
 
 // The same, for claims, whose numbers can be of any size.
 pub spec fn Bitmap.has_pixel(self, x: Int, y: Int) -> Bool {
   0 <= x < @columns
     and 0 <= y < @rows
-    and @words.get(y * @stride + x / 64) is some(word)
+    and @words.get(lanes + y * @stride + x / 64) is some(word)
     and ((word >> (x % 64)) & 1) == 1
 }
 
@@ -68,7 +74,7 @@ pub fn Bitmap.set_run(edit self, y: Int, start: Int, end: Int) {
   var x = start
   while x < end {
     count = min(64 - x % 64, end - x)
-    @words[y * @stride + x / 64] |= (u64.max_value() >> (64 - count)) << (x % 64)
+    @words[@row_at(y) + x / 64] |= (u64.max_value() >> (64 - count)) << (x % 64)
     x += count
   }
 }
@@ -85,8 +91,8 @@ pub simd fn Bitmap.toggle(edit self, piece: Bitmap, at: Pixel) {
   shift = at.x % 64
   count = piece.columns.ceil_div(64)
   for y in 0..piece.rows {
-    from = piece.words[y * piece.stride..][..count + 1]
-    edit to = @words[(at.y + y) * @stride + at.x / 64..][..count + 1]
+    from = piece.words[piece.row_at(y)..][..count + 1]
+    edit to = @words[@row_at(at.y + y) + at.x / 64..][..count + 1]
     to[0] ^= from[0] <<% shift
     for k in 0..count {
       to[k + 1] ^= (from[k + 1] <<% shift) | ((from[k] >> 1) >> (63 - shift))
@@ -119,10 +125,10 @@ inline fn Bitmap.scan_rows(self, piece: Bitmap, at: Pixel, first_row: Size, coun
   require @has_room(piece, at), first_row < piece.rows
 
   shift = at.x % 64
-  below = @words[at.y * @stride + at.x / 64..]
+  below = @words[@row_at(at.y) + at.x / 64..]
   var y = first_row
   for _ in 0..piece.rows {
-    (from, under) = (y * piece.stride, y * @stride)
+    (from, under) = (piece.row_at(y), y * @stride)
     mask = piece.words[from..from + count]
     taken = below[under..under + count + 1]
     if rows_overlap(mask, taken, shift) { return Pixel { x: last_overlap(mask, taken, shift), y } }
@@ -170,6 +176,41 @@ inline fn last_overlap(mask: [u64], taken: [u64], shift: Shift) -> Int {
   panic("the rows were found to overlap")
 }
 
+// The overlap test for one row of two pictures. This one's row y lies on `other`, with its first
+// pixel at `at`. Masks the vector that ends with the word of `column`, which both pictures have.
+pub inline fn Bitmap.overlaps_near(self, y: Int, other: Bitmap, at: Pixel, column: Int) -> Bool {
+  first = (column >> 6) - (lanes - 1)
+  (from, under) = (@row_at(y) + first, other.row_at(at.y) + first + (at.x >> 6))
+  rows_overlap(@words[from..from + lanes], other.words[under..under + lanes + 1], at.x & 63)
+}
+
+// The last column in which those two rows overlap. They have no pixel in common before `start` or
+// from `end` on, and both pictures have the columns between.
+pub inline fn Bitmap.last_shared(
+  self,
+  y: Int,
+  other: Bitmap,
+  at: Pixel,
+  start: Int,
+  end: Int,
+) -> Int? {
+  require 0 <= start < end
+
+  var word: Int = (end - 1) >> 6
+  while 64 * word + 63 >= start {
+    first = word - (lanes - 1)
+    (from, under) = (@row_at(y) + first, other.row_at(at.y) + first + (at.x >> 6))
+    (mask, taken) = (@words[from..from + lanes], other.words[under..under + lanes + 1])
+    if rows_overlap(mask, taken, at.x & 63) {
+      return 64 * first + last_overlap(mask, taken, at.x & 63)
+    }
+
+    word -= lanes
+  }
+
+  none
+}
+
 // The plain check that `find_overlap` has to agree with.
 pub fn Bitmap.overlaps_by_pixel(self, piece: Bitmap, at: Pixel) -> Bool {
   for y in 0..piece.rows {
@@ -185,7 +226,7 @@ pub fn Bitmap.overlaps_by_pixel(self, piece: Bitmap, at: Pixel) -> Bool {
 pub fn Bitmap.run_start(self, inside: Pixel) -> Int {
   require @is_set(inside.x, inside.y)
 
-  row = @words[inside.y * @stride..]
+  row = @words[@row_at(inside.y)..]
   var at = inside.x / 64, clear = ~row[at] & (u64.max_value() >> (63 - inside.x % 64))
   while clear == 0 and at > 0 {
     at -= 1
@@ -199,7 +240,7 @@ pub fn Bitmap.run_start(self, inside: Pixel) -> Int {
 pub fn Bitmap.run_end(self, inside: Pixel) -> Int {
   require @is_set(inside.x, inside.y)
 
-  row = @words[inside.y * @stride..]
+  row = @words[@row_at(inside.y)..]
   var at = inside.x / 64, clear = ~row[at] & (u64.max_value() <<% (inside.x % 64))
   while clear == 0 {
     at += 1
@@ -207,4 +248,14 @@ pub fn Bitmap.run_end(self, inside: Pixel) -> Int {
   }
 
   64 * at + clear.trailing_zeros()
+}
+
+// Row y's first set column and the column just after its last, unless the row is blank.
+pub fn Bitmap.extent(self, y: Int) -> (Int, Int)? {
+  require 0 <= y < @rows
+
+  row = @words[@row_at(y)..][..@stride - lanes]
+  (first, last) =
+    (try row.find_where(word => word != 0), try row.find_last_where(word => word != 0))
+  (64 * first + row[first].trailing_zeros(), 64 * last + row[last].bit_width())
 }

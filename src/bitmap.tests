@@ -68,3 +68,31 @@ test "no row is skipped, however many there are" {
     }
   }
 }
+
+test "masking two rows agrees with a pixel-by-pixel check" (a: Sketch, b: Sketch, place: u16) {
+  (piece, other) = (a.draw(), b.draw())
+  x = Int(place) % (piece.columns + other.columns - 1) - (piece.columns - 1)
+  (start, end) = (max(-x, 0), min(piece.columns, other.columns - x))
+  for y in 0..piece.rows {
+    for other_y in 0..other.rows {
+      at = Pixel { x, y: other_y }
+      shared = List.filled_by(piece.columns, column => column).filter(column => {
+        piece.is_set(column, y) and other.is_set(x + column, other_y)
+      })
+
+      expect piece.last_shared(y, other, at, start, end) == shared.last()
+      for column in start..end by 61 {
+        is_near = shared.any(each => 0 <= column / 64 - each / 64 < lanes)
+        expect piece.overlaps_near(y, other, at, column) == is_near
+      }
+    }
+  }
+}
+
+test "a row's extent is from its first pixel to its last" (sketch: Sketch) {
+  picture = sketch.draw()
+  for y in 0..picture.rows {
+    set = List.filled_by(picture.columns, x => x).filter(x => sketch.covers(x, y))
+    expect picture.extent(y) == set.first().map(first => (first, set[set.size - 1] + 1))
+  }
+}
