@@ -17,7 +17,7 @@ const lane_spacing = 64
 pub fn Cloth.new(rows: Size) -> Cloth { Cloth { taken: Bitmap(0, rows) } }
 
 // Takes more cloth from the bolt, if there are fewer columns than this on the table.
-fn Cloth.unroll(edit self, columns: Size) {
+pub fn Cloth.unroll(edit self, columns: Size) {
   if columns <= @taken.columns { return }
   var longer = Bitmap(columns + columns / 4, @taken.rows)
   longer.toggle(@taken, Pixel { x: 0, y: 0 })
@@ -33,7 +33,7 @@ pub fn Cloth.toggle(edit self, piece: Bitmap, at: Pixel) {
 
 // Slides a piece along the cloth from `start`, and returns the first x where it fits, if that's no
 // more than `last`.
-fn Cloth.slide(edit self, piece: Bitmap, start: Pixel, last: Int) -> Int? {
+pub fn Cloth.slide(edit self, piece: Bitmap, start: Pixel, last: Int) -> Int? {
   var x = start.x, row = piece.rows / 2
   while x <= last {
     @trials += 1

@@ -1,0 +1,74 @@
+// A silhouette with the extent of each of its rows, which tells which rows are worth masking.
+import ./bitmap { Bitmap, Pixel }
+
+// Extents are kept in 16 bits, so a larger silhouette can't have a stencil.
+pub const max_columns = 8000
+pub const max_rows = 20_000
+
+// Extents are compared this many rows at a time.
+pub const sweep = 32
+
+// An extent is counted in half pixels, so that an odd start can mark a row that has gaps in it.
+pub type Halves = i16 where -2 * max_columns <= it <= 2 * max_columns
+
+pub type Columns = i32 where 1 <= it <= max_columns
+pub type Rows = i32 where 1 <= it <= max_rows
+pub type Row = u16 where it < max_rows
+
+pub type Stencil {
+  pub readonly picture: read Bitmap,
+  pub readonly columns: Columns,
+  pub readonly rows: Rows,
+
+  // These three are by row, and go on with a sweep of blank rows. A blank row ends so far to the
+  // left that it meets no other.
+  pub readonly starts: List<Halves>,
+  pub readonly ends: List<Halves>,
+
+  // A row's rank is twice its position in `order`.
+  pub readonly ranks: List<u16>,
+
+  // The order in which the overlap test takes the rows, as `Bitmap.find_overlap` does.
+  pub readonly order: List<Row>,
+}
+  where
+    order.size == Int(rows),
+    starts.size == order.size + sweep,
+    ends.size == starts.size,
+    ranks.size == starts.size
+
+pub fn is_possible(picture: Bitmap) -> Bool {
+  1 <= picture.columns <= max_columns and 1 <= picture.rows <= max_rows
+}
+
+pub fn Stencil.new(picture: Bitmap) -> Stencil {
+  require is_possible(picture)
+
+  rows = picture.rows
+  var starts = List<Halves>.filled(rows + sweep, 0)
+  var ends = List<Halves>.filled(rows + sweep, -2 * max_columns)
+  for y in 0..rows {
+    (start, end) = picture.extent(y) else continue
+    has_gaps = picture.run_end(Pixel { x: start, y }) < end
+    (starts[y], ends[y]) = (i16(2 * start + Int(has_gaps)), i16(2 * end))
+  }
+
+  var order = List<Row>.filled(rows, 0), ranks = List.filled(rows + sweep, u16(0)), y = 0
+  for i in 0..rows {
+    (order[i], ranks[y]) = (u16(y), u16(2 * i))
+    next = y + picture.row_step
+    y = if next >= rows { next - rows } else { next }
+  }
+
+  Stencil { picture, columns: i32(picture.columns), rows: i32(rows), starts, ends, ranks, order }
+}
+
+// The same as the picture's `run_start` and `run_end`, but quicker in a row with no gaps.
+pub inline fn Stencil.run_start(self, inside: Pixel) -> Int {
+  start = @starts[inside.y]
+  if start & 1 == 0 { start >> 1 } else { @picture.run_start(inside) }
+}
+
+pub inline fn Stencil.run_end(self, inside: Pixel) -> Int {
+  if @starts[inside.y] & 1 == 0 { @ends[inside.y] >> 1 } else { @picture.run_end(inside) }
+}
