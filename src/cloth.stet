@@ -12,7 +12,7 @@ pub type Cloth {
 }
 
 // A piece is first tried at every 64th position across the cloth.
-const lane_spacing = 64
+pub const lane_spacing = 64
 
 pub fn Cloth.new(rows: Size) -> Cloth { Cloth { taken: Bitmap(0, rows) } }
 

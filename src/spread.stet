@@ -10,7 +10,8 @@ import ./stencil { Halves, Row, Stencil, max_columns, sweep }
 pub const max_pieces = 64
 
 // A position along the cloth or across it. The pieces fit in this end to end.
-pub type Place = i32 where 0 <= it <= (max_pieces + 1) * max_columns
+pub const max_place = (max_pieces + 1) * max_columns
+pub type Place = i32 where 0 <= it <= max_place
 
 // A piece on the cloth. It has its own borrow of the extents, which saves the hot loops a step.
 data Laid { starts: [Halves], ends: [Halves], stencil: read Stencil, x: Place, y: Place }

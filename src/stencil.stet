@@ -31,8 +31,7 @@ pub type Stencil {
   // The order in which the overlap test takes the rows, as `Bitmap.find_overlap` does.
   pub readonly order: List<Row>,
 }
-  where
-    order.size == Int(rows),
+  where order.size == Int(rows),
     starts.size == order.size + sweep,
     ends.size == starts.size,
     ranks.size == starts.size
