@@ -1,7 +1,7 @@
 // A job whose pieces are few and short enough for a Spread, with a stencil for each of its poses.
 import ./job { Job }
 import ./layout { Choice }
-import ./spread { max_pieces }
+import ./boxes { max_pieces }
 import ./stencil { Stencil }
 
 pub type Kit {

@@ -1,51 +1,29 @@
 // The cloth as a short list of the pieces on it. Its slides make just the trials that a Cloth's do,
 // but laying a piece costs nothing, and a row is only masked where another's extent meets it.
 import hint
-import masks
 import cpu/simd512
 import ./bitmap { Pixel }
+import ./boxes { Boxes, Place, max_pieces }
 import ./stencil { Halves, Row, Stencil, max_columns, sweep }
-
-// A set of pieces is a u64, with a bit for each.
-pub const max_pieces = 64
-
-// A position along the cloth or across it. The pieces fit in this end to end.
-pub const max_place = (max_pieces + 1) * max_columns
-pub type Place = i32 where 0 <= it <= max_place
 
 // A piece on the cloth. It has its own borrow of the extents, which saves the hot loops a step.
 data Laid { starts: [Halves], ends: [Halves], stencil: read Stencil, x: Place, y: Place }
   where sweep < starts.size <= 1 << 15, ends.size == starts.size
 
-// Where each piece's box starts and ends in one direction. An unused one ends at 0.
-type Spans {
-  starts: [i32; max_pieces] = [0; max_pieces],
-  ends: [i32; max_pieces] = [0; max_pieces],
-}
-
-// The set of the first `count` spans that meet the one from `start` up to `end`.
-inline fn Spans.meeting(self, count: Int, start: i32, end: i32) -> u64 {
-  low = u64(masks.bitmask_x32(k => (@starts[k] < end) & (@ends[k] > start)))
-  if count <= 32 { return low }
-  low | (u64(masks.bitmask_x32(k => (@starts[k + 32] < end) & (@ends[k + 32] > start))) << 32)
-}
-
-pub type Spread { laid: List<Laid> = [], along: Spans = Spans {}, across: Spans = Spans {} }
+pub type Spread { laid: List<Laid> = [], boxes: Boxes = Boxes() }
 
 pub fn Spread.new() -> Spread { Spread {} }
 
 // Lays a piece in a free spot.
 pub fn Spread.push(edit self, piece: Stencil, x: Place, y: Place) {
-  require @laid.size < max_pieces
   from piece
 
-  i = @laid.size
-  (@along.starts[i], @along.ends[i]) = (x, x + piece.columns)
-  (@across.starts[i], @across.ends[i]) = (y, y + piece.rows)
+  @boxes.push(piece, x, y)
   @laid.push(Laid { starts: piece.starts, ends: piece.ends, stencil: piece, x, y })
 }
 
 // How a piece slid along row `y` from `start`. It was last tried at `tried`, and came to `stop`.
+// That depended only on the pieces whose boxes met its own along the way.
 pub data Slide { y: u16, start: Place, tried: Place, stop: Place, trials: u32 }
 
 pub inline fn Slide.has_fit(self) -> Bool { @stop == @tried }
@@ -57,7 +35,7 @@ pub simd fn Spread.slide(self, piece: Stencil, start: Place, y: Place, last: Pla
   hint.no_inline()
   simd512.enable()
   laid = @laid[..]
-  band = @across.meeting(laid.size, y, y + piece.rows)
+  band = @boxes.in_rows(y, y + piece.rows)
   var x = start, row: Row = u16(piece.rows / 2), trials = 0
 
   // A run of taken cloth can go on into the next piece. So after a skip, this is the column of the
@@ -65,7 +43,7 @@ pub simd fn Spread.slide(self, piece: Stencil, start: Place, y: Place, last: Pla
   var joint = no_joint
   loop {
     trials += 1
-    near = band & @along.meeting(laid.size, x, x + piece.columns)
+    near = @boxes.in_columns(band, x, x + piece.columns)
     var rows_left = Int(piece.rows), skip = 0
     loop {
       meeting = find_meeting(laid, near, piece, x, y, row)

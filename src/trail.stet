@@ -1,0 +1,119 @@
+// A record of how pieces were laid, down to each slide. Most of an attempt's slides pass nothing
+// that has moved since an earlier one, so it can take their results from that one's trail.
+import ./boxes { Boxes, Place, max_pieces }
+import ./kit { Kit }
+import ./layout { Choice, Step }
+import ./spread { Slide }
+import ./stencil { Stencil }
+
+// The search for one piece's spot, whose slides start at `first_slide`. Searches of the same kind
+// have the same stencil, edge and first column, and so begin with the same slides.
+data Search { kind: Int, first_slide: Size }
+
+// A piece on the cloth. Two that are equal take the same pixels.
+data Laid { stencil: u8, y: u16, x: Place }
+
+pub type Trail {
+  pub readonly steps: List<Step> = [],
+  laid: List<Laid> = [],
+
+  // There's one for each step, and one more if the last piece found no spot.
+  searches: List<Search> = [],
+  slides: List<Slide> = [],
+}
+
+pub fn Trail.new() -> Trail { Trail {} }
+
+// The trail of just the first `count` steps.
+pub fn Trail.prefix(self, count: Size) -> Trail {
+  end = @searches.get(count)?.first_slide else @slides.size
+  var trail = Trail {}
+  trail.steps.reserve(@steps.size)
+  trail.laid.reserve(@steps.size)
+  trail.searches.reserve(@steps.size)
+  trail.slides.reserve(@slides.size)
+  trail.steps.extend(@steps[..count])
+  trail.laid.extend(@laid[..count])
+  trail.searches.extend(@searches[..count])
+  trail.slides.extend(@slides[..end])
+  trail
+}
+
+pub fn search_kind(kit: Kit, choice: Choice, first: Int) -> Int {
+  (2 * first + Int(choice.from_bottom)) * 256 + kit.number(choice)
+}
+
+// Stands for a slide that wasn't made. No piece can start in its row.
+const no_slide = Slide { y: u16.max_value(), start: 0, tried: 0, stop: 0, trials: 0 }
+
+// Starts a search, and returns the places for its slides.
+pub fn Trail.add_search(edit self, kind: Int, slides: Size) -> edit [Slide] {
+  first_slide = @slides.size
+  @searches.push(Search { kind, first_slide })
+  @slides.grow_by(slides, no_slide)
+  @slides[first_slide..]
+}
+
+pub fn Trail.add_step(edit self, kit: Kit, step: Step) {
+  @steps.push(step)
+  @laid.push(Laid { stencil: kit.number(step.choice), y: u16(step.at.y), x: i32(step.at.x) })
+}
+
+// Finds the search of this kind that was made nearest to the point that `next` has come to, and
+// returns its slides, and any after them. `moved` gets the pieces that were on one of the two
+// cloths and not the other.
+pub fn Trail.precedent(self, kit: Kit, next: Trail, kind: Int, edit moved: Boxes) -> [Slide]? {
+  from self
+
+  var found: Int? = none
+  for i, search in @searches {
+    if search.kind == kind
+        and (found is none
+          or (i - next.laid.size).abs() < ((found else 0) - next.laid.size).abs()) {
+      found = i
+    }
+  }
+
+  count = try found
+  (before, now) = (@laid[..count], next.laid[..])
+  var same = 0
+  while same < min(before.size, now.size) and before[same] == now[same] { same += 1 }
+  if before.size + now.size - 2 * same > max_pieces { return none }
+
+  moved.clear()
+  var stayed: u64 = 0
+  for piece in now[same..] {
+    if before[same..].find(piece) is some(i) {
+      stayed |= u64(1) << i
+    } else {
+      moved.push(kit.stencils[piece.stencil], piece.x, i32(piece.y))
+    }
+  }
+
+  for i, piece in before[same..] {
+    if (stayed >> i) & 1 == 0 {
+      moved.push(kit.stencils[piece.stencil], piece.x, i32(piece.y))
+    }
+  }
+
+  @slides[@searches[count].first_slide..]
+}
+
+// Whether this slide would be made again, from `start` in row y and with `last` as its limit, now
+// that some pieces have moved.
+pub inline fn would_repeat(
+  slide: Slide,
+  moved: Boxes,
+  piece: Stencil,
+  start: Place,
+  y: Place,
+  last: Place,
+) -> Bool {
+  in_the_way =
+    moved.in_columns(moved.in_rows(y, y + piece.rows), start, slide.tried + piece.columns)
+  (in_the_way == 0)
+    & (i32(slide.y) == y)
+    & (slide.start == start)
+    & (slide.tried <= last)
+    & (slide.has_fit() | (slide.stop > last))
+}
