@@ -2,13 +2,15 @@
 // would, and counts as many trials.
 import cpu/simd512
 import ./bitmap { Pixel }
-import ./boxes { Boxes, Place, max_place }
+import ./boxes { Place, max_place }
 import ./cloth { lane_spacing }
 import ./kit { Kit }
 import ./layout { Choice, Step }
 import ./spread { Slide, Spread }
 import ./stencil { Stencil }
-import ./trail { Trail, would_repeat }
+import ./trail { Precedent, Trail }
+
+pub type Outcome = unfinished | kept | dropped
 
 pub type Attempt {
   choices: List<Choice>,
@@ -18,6 +20,10 @@ pub type Attempt {
   spare: Int,
   pub readonly trail: Trail,
   pub readonly trials: Int = 0,
+  pub readonly outcome: Outcome = :unfinished,
+
+  // If it had been allowed up to this much less, it would have gone just the same way.
+  pub readonly slack: Int,
 }
 
 // It starts with the steps of `base` whose choices are the same. `allowed` is the area that all the
@@ -32,18 +38,23 @@ pub fn Attempt.new(
   var same = 0
   while same < base.steps.size and choices[same] == base.steps[same].choice { same += 1 }
   spare = allowed - base.steps[..same].sum(step => step.overhang(kit.job, goal))
-  Attempt { choices, goal, spare, trail: base.prefix(same) }
+  Attempt { choices, goal, spare, trail: base.prefix(same), slack: spare }
 }
 
-// Lays the rest of the pieces, and returns false as soon as too much would hang over the goal.
-pub fn Attempt.run(edit self, kit: Kit, base: Trail) -> Bool {
-  var cloth = Spread(), moved = Boxes()
+pub fn Attempt.into_trail(take self) -> Trail { @trail }
+
+// Lays up to `count` more pieces. It's dropped as soon as too much would hang over the goal. The
+// two trails only save it work, and can be any of the same kit's.
+pub fn Attempt.advance(edit self, kit: Kit, count: Int, earlier: Trail, base: Trail) {
+  require @outcome is :unfinished
+
+  var cloth = Spread(@choices.size), first_hint = Precedent(), second_hint = Precedent()
   for step in @trail.steps {
     cloth.push(kit.stencil(step.choice), i32(step.at.x), i32(step.at.y))
   }
 
-  while @trail.steps.size < @choices.size {
-    choice = @choices[@trail.steps.size]
+  for i in @trail.steps.size..min(@trail.steps.size + count, @choices.size) {
+    choice = @choices[i]
     piece = kit.stencil(choice)
     twin = @trail.steps.last_where(step => {
       step.choice.shape == choice.shape and step.choice.is_turned == choice.is_turned
@@ -53,19 +64,37 @@ pub fn Attempt.run(edit self, kit: Kit, base: Trail) -> Bool {
     last = min(@goal + @spare / piece.rows - piece.columns, max_place)
     room = kit.job.fabric.rows - piece.rows
     kind = trail.search_kind(kit, choice, first)
-    earlier = base.precedent(kit, @trail, kind, edit moved) else []
+    first_hint.find(kit, earlier, @trail, kind)
+    second_hint.find(kit, base, @trail, kind)
+    slider = Slider { cloth, piece, first_hint, second_hint }
     edit slides = @trail.add_search(kind, lanes(room) + nudges)
-    spot =
-      find_spot(cloth, piece, room, choice.from_bottom, first, last, earlier, moved, edit slides)
-    @trials += slides.sum(slide => Int(slide.trials))
-    at = spot else return false
+    spot = slider.find_spot(room, choice.from_bottom, first, last, edit slides)
+    var furthest: Place = 0
+    for slide in slides {
+      @trials += slide.trials
+      furthest = max(furthest, slide.tried)
+    }
+
+    // With less to spare, `last` could come before a trial that was made.
+    needed = if first > last {
+      0
+    } else {
+      max(Int(furthest) + piece.columns - @goal, 0) * piece.rows
+    }
+
+    @slack = min(@slack, @spare - needed)
+    at = spot else {
+      @outcome = :dropped
+      return
+    }
+
     cloth.push(piece, i32(at.x), i32(at.y))
     step = Step { choice, at }
     @spare -= step.overhang(kit.job, @goal)
     @trail.add_step(kit, step)
   }
 
-  true
+  if @trail.steps.size == @choices.size { @outcome = :kept }
 }
 
 fn lanes(room: Int) -> Int { room.ceil_div(lane_spacing) + 1 }
@@ -73,17 +102,22 @@ fn lanes(room: Int) -> Int { room.ceil_div(lane_spacing) + 1 }
 // There's one each way, at each step from half a lane down to a pixel.
 const nudges = 2 * (lane_spacing / 2).bit_width()
 
+// Slides one piece on the cloth, unless a precedent knows how that would go.
+data Slider {
+  cloth: read Spread,
+  piece: read Stencil,
+  first_hint: read Precedent,
+  second_hint: read Precedent,
+}
+
 // The same as `Cloth.find_spot`, for a piece that leaves `room` rows of the cloth's width. It
-// writes each lane's slide and each nudge's in `slides`, and looks for it first in `earlier`.
-simd fn find_spot(
-  cloth: Spread,
-  piece: Stencil,
+// writes each lane's slide and each nudge's in `slides`.
+simd fn Slider.find_spot(
+  self,
   room: Int,
   from_bottom: Bool,
   first: Int,
   last: Int,
-  earlier: [Slide],
-  moved: Boxes,
   edit slides: [Slide],
 ) -> Pixel? {
   simd512.enable()
@@ -92,7 +126,7 @@ simd fn find_spot(
     if best_x <= first { break }
     offset = min(lane * lane_spacing, room)
     y = if from_bottom { room - offset } else { offset }
-    slide = recall_or_slide(cloth, piece, i32(first), i32(y), i32(best_x - 1), earlier, lane, moved)
+    slide = @slide(lane, i32(first), i32(y), i32(best_x - 1))
     slides[lane] = slide
     if slide.has_fit() { (best_x, best_offset) = (slide.stop, offset) }
   }
@@ -108,7 +142,7 @@ simd fn find_spot(
     if offset < 0 or offset > room or start > limit { continue }
     y = if from_bottom { room - offset } else { offset }
     i = slides.size - nudges + nudge
-    slide = recall_or_slide(cloth, piece, i32(start), i32(y), i32(limit), earlier, i, moved)
+    slide = @slide(i, i32(start), i32(y), i32(limit))
     slides[i] = slide
     if slide.has_fit() { (best_x, best_offset) = (slide.stop, offset) }
   }
@@ -116,19 +150,8 @@ simd fn find_spot(
   Pixel { x: best_x, y: if from_bottom { room - best_offset } else { best_offset } }
 }
 
-inline fn recall_or_slide(
-  cloth: Spread,
-  piece: Stencil,
-  start: Place,
-  y: Place,
-  last: Place,
-  earlier: [Slide],
-  i: Size,
-  moved: Boxes,
-) -> Slide {
-  if i < earlier.size and would_repeat(earlier[i], moved, piece, start, y, last) {
-    return earlier[i]
-  }
-
-  cloth.slide(piece, start, y, last)
+inline fn Slider.slide(self, i: Size, start: Place, y: Place, last: Place) -> Slide {
+  @first_hint.recall(i, @piece, start, y, last)
+    else @second_hint.recall(i, @piece, start, y, last)
+    else @cloth.slide(@piece, start, y, last)
 }

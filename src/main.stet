@@ -2,6 +2,7 @@
 //
 // Arranges a pattern's pieces on cloth, draws the plan and prints the length to buy.
 import cli
+import cores
 import io
 import system
 import ./drawing
@@ -76,7 +77,7 @@ fn run(options: Options) {
   fabric = Fabric { rows: measure.rows_across(parse_width(options.width)), has_nap: options.nap }
   job = read_job(options, fabric)
   protect_pattern(options)
-  plan = search.arrange(job, options.trials)
+  plan = search.arrange(job, options.trials, cores.count())
   deliver(plan, options.out.path()) catch e {
     fail Failure { exit_code: cannot_write, message: "{e}" }
   }

@@ -8,17 +8,18 @@ import ./layout { Choice, Layout, Step }
 import ./plan { Plan }
 import ./quick_search
 
-// Stops after about this many trial placements, but always finishes its first layout.
-pub fn arrange(take job: Job, trials: Size) -> Plan {
+// Stops after about this many trial placements, but always finishes its first layout. The plan
+// doesn't depend on how many cores there are.
+pub fn arrange(take job: Job, trials: Size, cores: Int = 1) -> Plan {
   require not job.shapes.is_empty()
 
-  placements = search(job, trials).map(step => step.placement())
+  placements = search(job, trials, cores).map(step => step.placement())
   Plan(job, placements) catch fault { panic("the search broke a rule: {fault}") }
 }
 
-fn search(job: Job, trials: Size) -> List<Step> {
+fn search(job: Job, trials: Size, cores: Int) -> List<Step> {
   if Kit.of(job) is some(kit) {
-    quick_search.search(kit, trials)
+    quick_search.search(kit, trials, cores)
   } else {
     plain_search(job, trials)
   }

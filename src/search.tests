@@ -98,7 +98,8 @@ test "a pixel fit is a real fit" (size: u8, has_nap: Bool) {
 test "the quick search gives the plain one's steps" (size: u8) {
   job = any_job(pieces: 1 + Int(size) % 6)
   trials = sim.one_of([0, 1000, 10_000])
-  expect Kit.of(job) is some(kit) and quick_search.search(kit, trials) == plain_search(job, trials)
+  expect Kit.of(job) is some(kit)
+    and quick_search.search(kit, trials, 4) == plain_search(job, trials)
 }
 
 test "so it does for a real garment" {
@@ -108,7 +109,8 @@ test "so it does for a real garment" {
     has_nap: each(false, true),
   })
 
-  expect Kit.of(job) is some(kit) and quick_search.search(kit, 10_000) == plain_search(job, 10_000)
+  expect Kit.of(job) is some(kit)
+    and quick_search.search(kit, 10_000, 4) == plain_search(job, 10_000)
 }
 
 const shirt_dress: [u8] = embed "../examples/shirt-dress.txt"
@@ -118,5 +120,5 @@ test "a job is planned the same on both sides of the quick search's limits" {
     each((64, 10, true), (65, 10, false), (3, 8000, true), (3, 8001, false))
   job = job_for("piece Wedge\ncut {count}\ngrain 0,0 1,0\nline 0,0 {length},0 0,7", rows: 12)
   expect (Kit.of(job) is not none) == is_quick
-  expect search(job, 3000) == plain_search(job, 3000)
+  expect search(job, 3000, 4) == plain_search(job, 3000)
 }

@@ -12,7 +12,12 @@ data Laid { starts: [Halves], ends: [Halves], stencil: read Stencil, x: Place, y
 
 pub type Spread { laid: List<Laid> = [], boxes: Boxes = Boxes() }
 
-pub fn Spread.new() -> Spread { Spread {} }
+// It has room for this many pieces before it needs more memory.
+pub fn Spread.new(pieces: Size = 0) -> Spread {
+  var spread = Spread {}
+  spread.laid.reserve(pieces)
+  spread
+}
 
 // Lays a piece in a free spot.
 pub fn Spread.push(edit self, piece: Stencil, x: Place, y: Place) {

@@ -59,61 +59,69 @@ pub fn Trail.add_step(edit self, kit: Kit, step: Step) {
   @laid.push(Laid { stencil: kit.number(step.choice), y: u16(step.at.y), x: i32(step.at.x) })
 }
 
-// Finds the search of this kind that was made nearest to the point that `next` has come to, and
-// returns its slides, and any after them. `moved` gets the pieces that were on one of the two
-// cloths and not the other.
-pub fn Trail.precedent(self, kit: Kit, next: Trail, kind: Int, edit moved: Boxes) -> [Slide]? {
-  from self
+// The slides of an earlier search, if there was one, and the pieces that are on the cloth now but
+// weren't then, or the other way around.
+pub type Precedent { slides: [Slide] = [], moved: Boxes = Boxes() }
 
-  var found: Int? = none
-  for i, search in @searches {
-    if search.kind == kind
-        and (found is none
-          or (i - next.laid.size).abs() < ((found else 0) - next.laid.size).abs()) {
-      found = i
-    }
-  }
+pub fn Precedent.new() -> Precedent { Precedent {} }
 
-  count = try found
-  (before, now) = (@laid[..count], next.laid[..])
+// Looks in `trail` for a search like the one that comes next in `next`.
+pub fn Precedent.find(edit self, kit: Kit, trail: Trail, next: Trail, kind: Int) {
+  from trail
+
+  @slides = []
+  count = trail.nearest_search(kind, next.laid.size) else return
+  (before, now) = (trail.laid[..count], next.laid[..])
   var same = 0
   while same < min(before.size, now.size) and before[same] == now[same] { same += 1 }
-  if before.size + now.size - 2 * same > max_pieces { return none }
+  if before.size + now.size - 2 * same > max_pieces { return }
 
-  moved.clear()
+  @slides = trail.slides[trail.searches[count].first_slide..]
+  @moved.clear()
   var stayed: u64 = 0
   for piece in now[same..] {
     if before[same..].find(piece) is some(i) {
       stayed |= u64(1) << i
     } else {
-      moved.push(kit.stencils[piece.stencil], piece.x, i32(piece.y))
+      @add_moved(kit, piece)
     }
   }
 
   for i, piece in before[same..] {
-    if (stayed >> i) & 1 == 0 {
-      moved.push(kit.stencils[piece.stencil], piece.x, i32(piece.y))
-    }
+    if (stayed >> i) & 1 == 0 { @add_moved(kit, piece) }
   }
-
-  @slides[@searches[count].first_slide..]
 }
 
-// Whether this slide would be made again, from `start` in row y and with `last` as its limit, now
-// that some pieces have moved.
-pub inline fn would_repeat(
-  slide: Slide,
-  moved: Boxes,
+inline fn Precedent.add_moved(edit self, kit: Kit, piece: Laid) {
+  @moved.push(kit.stencils[piece.stencil], piece.x, i32(piece.y))
+}
+
+// The position of the search of this kind that's nearest to `position`.
+inline fn Trail.nearest_search(self, kind: Int, position: Size) -> Size? {
+  var found: Size? = none
+  for i, search in @searches {
+    if search.kind != kind { continue }
+    if found is some(before) and position - before <= i - position { break }
+    found = i
+  }
+
+  found
+}
+
+// The search's slide number i, if the same would come of sliding from `start` in row y now, with
+// `last` as the limit.
+pub inline fn Precedent.recall(
+  self,
+  i: Size,
   piece: Stencil,
   start: Place,
   y: Place,
   last: Place,
-) -> Bool {
-  in_the_way =
-    moved.in_columns(moved.in_rows(y, y + piece.rows), start, slide.tried + piece.columns)
-  (in_the_way == 0)
-    & (i32(slide.y) == y)
-    & (slide.start == start)
-    & (slide.tried <= last)
-    & (slide.has_fit() | (slide.stop > last))
+) -> Slide? {
+  slide = try @slides.get(i)
+  band = @moved.in_rows(y, y + piece.rows)
+  is_undisturbed = @moved.in_columns(band, start, slide.tried + piece.columns) == 0
+  starts_alike = (i32(slide.y) == y) & (slide.start == start)
+  ends_alike = (slide.tried <= last) & (slide.has_fit() | (slide.stop > last))
+  if is_undisturbed & starts_alike & ends_alike { slide } else { none }
 }
