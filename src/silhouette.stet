@@ -12,63 +12,113 @@ pub fn render(outline: Outline) -> Bitmap {
   if low != (Point { x: 0, y: 0 }) { panic("the outline should be at the origin") }
 
   var picture = Bitmap(high.x.ceil_div(pixel), high.y.ceil_div(pixel))
-  edges = outline.edges()
+  var edges = outline.edges()
   for (a, b) in edges { draw_band(edit picture, a, b, outline.reach()) }
-  for row in 0..picture.rows { fill_inside(edit picture, edges, row) }
+  fill_inside(edit picture, edit edges)
   picture
 }
 
 // Sets the pixels whose centers the seam line winds around. Any other pixel that's partly inside
 // has an edge running through it, and so belongs to a band.
-fn fill_inside(edit picture: Bitmap, edges: [(Point, Point)], row: Int) {
-  y = row * pixel + pixel / 2
-  var crossings = List<(Int, Int)>()
-  for (a, b) in edges {
-    if (a.y <= y) == (b.y <= y) { continue }
-    x = a.x + (b.x - a.x) * (y - a.y) / (b.y - a.y)
-    crossings.push(((x + pixel / 2) / pixel, (b.y - a.y).sign()))
-  }
+fn fill_inside(edit picture: Bitmap, edit edges: [(Point, Point)]) {
+  edges.sort_by_int(((a, b)) => min(a.y, b.y))
 
-  crossings.sort()
-  var winding = 0, start = 0
-  for (column, direction) in crossings {
-    if winding != 0 { picture.set_run(row, start, column) }
-    winding += direction
-    start = column
+  // The edges from `first` up to `end` have begun above the row, and hadn't ended at the last one.
+  var first = 0, end = 0, crossings = List<(Int, Int)>()
+  for row in 0..picture.rows {
+    y = row * pixel + pixel / 2
+    while end < edges.size and min(edges[end].0.y, edges[end].1.y) <= y { end += 1 }
+    crossings.clear()
+    for i in first..end {
+      (a, b) = edges[i]
+      if max(a.y, b.y) <= y {
+        edges.swap(i, first)
+        first += 1
+        continue
+      }
+
+      x = a.x + (b.x - a.x) * (y - a.y) / (b.y - a.y)
+      crossings.push(((x + pixel / 2) / pixel, (b.y - a.y).sign()))
+    }
+
+    crossings.sort()
+    var winding = 0, start = 0
+    for (column, direction) in crossings {
+      if winding != 0 { picture.set_run(row, start, column) }
+      winding += direction
+      start = column
+    }
   }
 }
 
 // Sets the pixels that come within `reach` of the edge from a to b.
-fn draw_band(edit picture: Bitmap, a: Point, b: Point, reach: Int) {
+simd fn draw_band(edit picture: Bitmap, a: Point, b: Point, reach: Int) {
   (upper, lower) = if a.y <= b.y { (a, b) } else { (b, a) }
+  (left, right) = (Side(flipped(upper), flipped(lower), reach), Side(upper, lower, reach))
   for row in (upper.y - reach) / pixel..(lower.y + reach).ceil_div(pixel) {
-    left = -furthest_right(flipped(upper), flipped(lower), reach, row)
-    right = furthest_right(upper, lower, reach, row)
-    picture.set_run(row, left / pixel, right.ceil_div(pixel))
+    picture.set_run(row, -left.furthest(row) / pixel, right.furthest(row).ceil_div(pixel))
   }
 }
 
 fn flipped(point: Point) -> Point { Point { x: -point.x, y: point.y } }
 
-// The greatest x that a band has in a row of pixels, rounded up.
-fn furthest_right(upper: Point, lower: Point, reach: Int, row: Int) -> Int {
-  // A band is convex, so it goes furthest at the y that's nearest to that of its right-hand end.
-  right_end = if upper.x >= lower.x { upper } else { lower }
-  y = right_end.y.clamp(row * pixel, (row + 1) * pixel)
-  if upper.y == lower.y { return right_of_circle(right_end, reach, y) }
+// The right-hand side of a band. It's straight from y = `top` to `bottom`, where it's the edge
+// moved by reach * (dy, -dx) / length. Above and below that are the round ends.
+data Side {
+  upper: Point,
+  lower: Point,
+  reach: Int,
+  top: Int,
+  bottom: Int,
 
-  // The band's straight side is the edge moved by reach * (dy, -dx) / length. Above and below it
-  // are the round ends. Comparing squares avoids taking the root for the length.
-  (dx, dy) = (lower.x - upper.x, lower.y - upper.y)
-  length_squared = i128(dx * dx + dy * dy)
-  drop = signed_square(-reach * dx)
-  if signed_square(y - upper.y) * length_squared < drop { return right_of_circle(upper, reach, y) }
-  if signed_square(y - lower.y) * length_squared > drop { return right_of_circle(lower, reach, y) }
-  upper.x + (dx * (y - upper.y) + root_rounded_up(length_squared * reach * reach)).ceil_div(dy)
+  // A band is convex, so it goes furthest at the y that's nearest to that of its right-hand end.
+  peak: Int,
+
+  // reach * length, rounded up.
+  offset: Int,
 }
 
-fn right_of_circle(center: Point, radius: Int, y: Int) -> Int {
-  center.x + root_rounded_up(radius * radius - (y - center.y) * (y - center.y))
+fn Side.new(upper: Point, lower: Point, reach: Int) -> Side {
+  if upper.y == lower.y {
+    // It's all one round end.
+    end = if upper.x >= lower.x { upper } else { lower }
+    return Side { upper: end, lower: end, reach, top: 1, bottom: 0, peak: end.y, offset: 0 }
+  }
+
+  (dx, dy) = (lower.x - upper.x, lower.y - upper.y)
+  length_squared = i128(dx * dx + dy * dy)
+
+  // This rounds -reach * dx / length up. Comparing squares makes the estimate exact.
+  square = signed_square(-reach * dx)
+  var drop =
+    (F64(-reach * dx) / F64(dx * dx + dy * dy).sqrt()).to_int() else panic("the edge has a length")
+  while signed_square(drop) * length_squared < square { drop += 1 }
+  while signed_square(drop - 1) * length_squared >= square { drop -= 1 }
+  is_whole = signed_square(drop) * length_squared == square
+  Side {
+    upper,
+    lower,
+    reach,
+    top: upper.y + drop,
+    bottom: lower.y + drop - Int(not is_whole),
+    peak: if dx <= 0 { upper.y } else { lower.y },
+    offset: root_rounded_up(length_squared * reach * reach),
+  }
+}
+
+// The greatest x that the band has in a row of pixels, rounded up.
+inline fn Side.furthest(self, row: Int) -> Int {
+  y = @peak.clamp(row * pixel, (row + 1) * pixel)
+  if y < @top { return right_of_circle(@upper, @reach, y) }
+  if y > @bottom { return right_of_circle(@lower, @reach, y) }
+  @upper.x + ((@lower.x - @upper.x) * (y - @upper.y) + @offset).ceil_div(@lower.y - @upper.y)
+}
+
+// A radius is a Measure, so its square is exact as a float, and the root is out by less than 1.
+inline fn right_of_circle(center: Point, radius: Int, y: Int) -> Int {
+  square = radius * radius - (y - center.y) * (y - center.y)
+  root = F64(square).sqrt().to_int() else panic("the row is within the circle")
+  center.x + root + Int(root * root < square)
 }
 
 // Unlike a plain square, this keeps numbers in their order.

@@ -1,5 +1,6 @@
 import sim
 import ./geometry { distance_between_edges, edges_cross, winds_around }
+import ./plain_silhouette { plain_render }
 
 fn polygon(corners: [(Int, Int)], allowance: Size) -> Outline {
   Outline { corners: corners.map(((x, y)) => Point { x, y }), allowance }.at_origin()
@@ -65,4 +66,15 @@ test "a pixel is set if the piece's cloth comes into it, and is clear if that st
       }
     }
   }
+}
+
+// Sides of 3, 4 and 5 make the band's straight part end on a whole micrometer.
+test "the silhouette is the plain renderer's" (n: u8) {
+  scale = sim.one_of([6, 40, 400])
+  var corners = List.filled_by(3 + Int(n) % 12, _ => (any_measure(scale), any_measure(scale)))
+  (x, y) = corners[corners.size - 1]
+  corners.push((x + sim.one_of([-3000, 3000, 0]), y + sim.one_of([-4000, 4000, 0])))
+  outline = polygon(corners, sim.one_of([0, 5000, any_measure(1), any_measure(20)]))
+  trace(outline)
+  expect render(outline) == plain_render(outline)
 }
