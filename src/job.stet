@@ -1,4 +1,5 @@
 // What's to be cut, and from what: each of a pattern's shapes, in the ways that it can lie.
+import parallel
 import ./bitmap { Bitmap }
 import ./measure { pixel }
 import ./outline { Outline }
@@ -11,7 +12,8 @@ pub data Fabric { rows: Size, has_nap: Bool }
 pub data Pose { outline: Outline, silhouette: Bitmap }
 
 // A pair makes two shapes. Both poses keep the grain line along the cloth, and there are no others.
-pub data Shape { name: Text, is_mirrored: Bool, count: Count, upright: Pose, turned: Pose }
+// On a cloth with a nap, it can't be turned.
+pub data Shape { name: Text, is_mirrored: Bool, count: Count, upright: Pose, turned: Pose? }
 
 pub type Job { pub readonly fabric: Fabric, pub readonly shapes: List<Shape> }
 
@@ -19,26 +21,27 @@ pub type Job { pub readonly fabric: Fabric, pub readonly shapes: List<Shape> }
 pub data TooWide { name: Text, rows: Int }
 
 pub fn Job.new(pieces: [Piece], fabric: Fabric) -> Job {
-  var shapes = List<Shape>()
-  for piece in pieces {
+  var wanted = List<(Int, Bool)>()
+  for i, piece in pieces {
     (low, high) = piece.outline.bounds()
     rows = (high.y - low.y).ceil_div(pixel)
     if rows > fabric.rows { fail TooWide { name: piece.name, rows } }
-    shapes.push(Shape(piece, is_mirrored: false))
-    if piece.quantity.is_pairs { shapes.push(Shape(piece, is_mirrored: true)) }
+    wanted.push((i, false))
+    if piece.quantity.is_pairs { wanted.push((i, true)) }
   }
 
+  shapes = parallel.map(wanted, ((i, is_mirrored)) => Shape(pieces[i], is_mirrored, fabric.has_nap))
   Job { fabric, shapes }
 }
 
-fn Shape.new(piece: Piece, is_mirrored: Bool) -> Shape {
+fn Shape.new(piece: Piece, is_mirrored: Bool, has_nap: Bool) -> Shape {
   outline = if is_mirrored { piece.outline.mirrored() } else { piece.outline }
   Shape {
     name: piece.name,
     is_mirrored,
     count: piece.quantity.count,
     upright: Pose(outline),
-    turned: Pose(outline.turned()),
+    turned: if has_nap { none } else { Pose(outline.turned()) },
   }
 }
 
@@ -48,5 +51,5 @@ fn Pose.new(outline: Outline) -> Pose {
 }
 
 pub fn Shape.pose(self, is_turned: Bool) -> read Pose {
-  if is_turned { @turned } else { @upright }
+  if is_turned and @turned is some(pose) { pose } else { @upright }
 }

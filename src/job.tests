@@ -26,3 +26,8 @@ test "a piece that would only fit across the grain is refused" {
   pieces = pattern.parse(wedges.replace("0,0 1,0", "0,0 0,1"))
   expect Job(pieces, Fabric { rows: 29, has_nap: false }) fails TooWide { name: "Wedge", rows: 30 }
 }
+
+test "with a nap, no shape has a turned pose" {
+  job = Job(pattern.parse(wedges), Fabric { rows: 20, has_nap: true })
+  expect job.shapes.all(shape => shape.turned is none)
+}

@@ -22,7 +22,7 @@ pub fn Kit.of(job: Job) -> Kit? {
   var stencils = List<Stencil>(), numbers = List<u8>()
   for shape in job.shapes {
     for is_turned in [false, true] {
-      picture = shape.pose(is_turned and not job.fabric.has_nap).silhouette
+      picture = shape.pose(is_turned).silhouette
       if not stencil.is_possible(picture) { return none }
       number = stencils.find_where(each => each.picture == picture) else stencils.size
       if number == stencils.size { stencils.push(Stencil(picture)) }
