@@ -2,7 +2,7 @@
 import markup
 import ./job { Pose, Shape }
 import ./label { Label }
-import ./measure { in_millimeters }
+import ./measure { add_millimeters, in_millimeters }
 import ./plan { Placement, Plan }
 
 const ink = "#33302b"
@@ -32,9 +32,14 @@ pub fn draw(plan: Plan) -> Text {
     <text x="0" y="-70" font-size="44">{title}</text>
     <text x="0" y="-25" font-size="26">{nap}. One layer, right side up. Cut on the solid lines, and sew on the dashed ones.</text>
     <rect id="cloth" width="{length}" height="{width}" fill="#ebe7df"/>
-    {ruler(length, width)}{pieces(plan)}</svg>
+    {ruler(length, width)}</svg>
     """
-  page.xml() + "\n"
+
+  // The pieces are most of the file, so they're added one by one, and not copied into the page.
+  var svg: Text = page.xml().trim_suffix("</svg>")
+  add_pieces(edit svg, plan)
+  svg.add("</svg>\n")
+  svg
 }
 
 // A mark every 10 cm along the cloth's bottom edge, with a number at each half meter and at the
@@ -59,7 +64,7 @@ fn ruler(length: Int, y: Int) -> List<Html> {
   marks
 }
 
-fn pieces(plan: Plan) -> List<Html> {
+fn add_pieces(edit svg: Text, plan: Plan) {
   // A mirror image comes right after its original, and has the same color.
   var shades = List<Str>(), originals = 0
   for shape in plan.job.shapes {
@@ -67,7 +72,9 @@ fn pieces(plan: Plan) -> List<Html> {
     shades.push(colors[(originals - 1) % colors.size])
   }
 
-  plan.placements.map(each => piece(plan.job.shapes[each.shape], each, shades[each.shape]))
+  for each in plan.placements {
+    svg.add(piece(plan.job.shapes[each.shape], each, shades[each.shape]).xml())
+  }
 }
 
 fn piece(shape: Shape, placement: Placement, color: Str) -> Html {
@@ -88,7 +95,14 @@ fn piece(shape: Shape, placement: Placement, color: Str) -> Html {
 // A stroke with round joins covers just what's within half its width of a line. So the first one
 // is the piece with its allowance, and the second leaves only its rim showing, as the cutting line.
 fn lines(pose: Pose, color: Str) -> Html {
-  points = pose.outline.corners.map(at => "{in_millimeters(at.x)},{in_millimeters(at.y)}").join(" ")
+  var points = ""
+  for i, corner in pose.outline.corners {
+    if i > 0 { points.push(' ') }
+    add_millimeters(edit points, corner.x)
+    points.push(',')
+    add_millimeters(edit points, corner.y)
+  }
+
   allowance = pose.outline.allowance
   if allowance == 0 {
     return """

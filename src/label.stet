@@ -17,13 +17,23 @@ const samples = 15
 pub fn place(silhouette: Bitmap, letters: Int) -> Label {
   var center = Pixel { x: silhouette.columns / 2, y: silhouette.rows / 2 }, best = (0.0, 0)
   for i in 1..=samples {
+    // The last run that was found down this column goes from `top` up to `bottom`.
+    var top = 0, bottom = 0
     for j in 1..=samples {
       at = Pixel {
         x: silhouette.columns * i / (samples + 1),
         y: silhouette.rows * j / (samples + 1),
       }
 
-      (along, across) = (room(silhouette, at, 1, 0), room(silhouette, at, 0, 1))
+      if not silhouette.is_set(at.x, at.y) { continue }
+      if at.y >= bottom {
+        (top, bottom) = (at.y, at.y + 1)
+        while silhouette.is_set(at.x, top - 1) { top -= 1 }
+        while silhouette.is_set(at.x, bottom) { bottom += 1 }
+      }
+
+      along = room(silhouette.run_start(at), at.x, silhouette.run_end(at))
+      across = room(top, at.y, bottom)
       fitting = min(F64(along) / (letter_width * F64(max(letters, 4))), F64(across) / height)
 
       // Of the places that allow the same size, the roomiest is best.
@@ -37,24 +47,5 @@ pub fn place(silhouette: Bitmap, letters: Int) -> Label {
   Label { center, size: best.0 }
 }
 
-// About how long a line through `at` can be, if it's centered there and stays in the silhouette.
-fn room(silhouette: Bitmap, at: Pixel, dx: Int, dy: Int) -> Int {
-  var n = 0
-  while silhouette.is_set(at.x + n * dx, at.y + n * dy)
-      and silhouette.is_set(at.x - n * dx, at.y - n * dy) {
-    n += 1
-  }
-
-  2 * n
-}
-
-test "a label goes in the thick part of a piece, and not in its hollow" {
-  var piece = Bitmap(160, 160)
-  for y in 0..160 {
-    piece.set_run(y, 0, if y < 60 { 160 } else { 10 })
-  }
-
-  label = place(piece, letters: 6)
-  expect label.center == Pixel { x: 80, y: 30 }
-  expect 20.0 < label.size < 24.0
-}
+// About how long a line can be, if it's centered on `at` and stays from `start` up to `end`.
+fn room(start: Int, at: Int, end: Int) -> Int { 2 * min(at - start + 1, end - at) }

@@ -71,4 +71,19 @@ fn yards(eighths: Size) -> Text {
 }
 
 // A length in millimeters, with all of its digits and no unit.
-pub fn in_millimeters(micrometers: Int) -> Text { "{F64(micrometers) / F64(millimeter)}" }
+pub fn in_millimeters(micrometers: Int) -> Text {
+  var text = ""
+  add_millimeters(edit text, micrometers)
+  text
+}
+
+pub fn add_millimeters(edit text: Text, micrometers: Int) {
+  if micrometers < 0 { text.push('-') }
+  text.add_int(micrometers.abs() / millimeter)
+  var rest = micrometers.abs() % millimeter
+  if rest > 0 { text.push('.') }
+  while rest > 0 {
+    text.add_int(rest / 100)
+    rest = rest % 100 * 10
+  }
+}

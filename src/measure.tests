@@ -17,3 +17,9 @@ expect length_to_buy(2501) == "2.6 m (2 3/4 yd)"
 expect in_millimeters(15_875) == "15.875"
 expect in_millimeters(-1) == "-0.001"
 expect in_millimeters(1_400_000) == "1400"
+
+test "a length is written as a float would be" (micrometers: i32) {
+  for each in [Int(micrometers), Int(micrometers) % 2000, Int(micrometers) / 10 * 10] {
+    expect in_millimeters(each) == "{F64(each) / 1000.0}"
+  }
+}
