@@ -67,6 +67,17 @@ pub spec fn Bitmap.has_pixel(self, x: Int, y: Int) -> Bool {
     and ((word >> (x % 64)) & 1) == 1
 }
 
+// The 64 pixels of row y that start with column x, from the lowest bit up.
+pub fn Bitmap.strip(self, x: Int, y: Int) -> u64 {
+  require 0 <= x < @columns, 0 <= y < @rows
+  claim every k in 0..64 {
+    if @has_pixel(x + k, y) { (result >> k) & 1 == 1 }
+  }
+
+  at = @row_at(y) + x / 64
+  window(@words[at], @words[at + 1], x % 64)
+}
+
 // Sets the pixels of row y from `start` up to, but not including, `end`.
 pub fn Bitmap.set_run(edit self, y: Int, start: Int, end: Int) {
   require 0 <= y < @rows, 0 <= start <= end <= @columns
@@ -143,6 +154,11 @@ type Shift = Int where 0 <= it < 64
 
 // The 64 pixels that start `shift` pixels into the word `low`, and run on into `high`.
 inline fn window(low: u64, high: u64, shift: Shift) -> u64 {
+  claim every k in 0..64 {
+    (result >> k) & 1
+      == if shift + k < 64 { (low >> (shift + k)) & 1 } else { (high >> (shift + k - 64)) & 1 }
+  }
+
   (low >> shift) | ((high <<% 1) <<% (63 - shift))
 }
 

@@ -73,7 +73,7 @@ pub fn Plan.new(take job: Job, take placements: List<Placement>) -> Plan {
   Plan { job, placements, columns }
 }
 
-// Looks at each pixel that's in both pieces' boxes.
+// Looks at each pixel that's in both pieces' boxes, 64 at a time.
 fn share_pixel(job: Job, a: Placement, b: Placement) -> Bool {
   require a.shape < job.shapes.size, b.shape < job.shapes.size
   claim if not result { are_apart(job, a, b) }
@@ -88,16 +88,17 @@ fn share_pixel(job: Job, a: Placement, b: Placement) -> Bool {
       }
     }
 
-    for x in left..right {
+    var x = left
+    while x < right {
       invariant every column: Int {
         if column < x {
           not (covers(job, a, column, y) and covers(job, b, column, y))
         }
       }
 
-      if first.is_set(x - a.at.x, y - a.at.y) and second.is_set(x - b.at.x, y - b.at.y) {
-        return true
-      }
+      (ours, theirs) = (first.strip(x - a.at.x, y - a.at.y), second.strip(x - b.at.x, y - b.at.y))
+      if ours & theirs != 0 { return true }
+      x += 64
     }
   }
 

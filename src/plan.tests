@@ -1,4 +1,6 @@
+import sim
 import ./job { Fabric }
+import ./jobs { any_job }
 import ./pattern
 
 // Two wedges whose silhouettes are ###, ##. and #.., on a cloth that's 4 pixels wide.
@@ -30,3 +32,26 @@ expect Plan(wedges(false), [
   upright(3, 0),
   Placement { ..upright(6, 0), shape: 1 },
 ]) fails :wrong_pieces
+
+test "two pieces overlap just if a pixel-by-pixel check says so" (size: u8) {
+  job = any_job(pieces: 1 + Int(size) % 3)
+  for _ in 0..10 {
+    (a, b) = (anywhere(job), anywhere(job))
+    var is_shared = false
+    for y in 0..a.silhouette(job).rows {
+      for x in 0..a.silhouette(job).columns {
+        is_shared |= a.silhouette(job).is_set(x, y)
+          and b.silhouette(job).is_set(a.at.x + x - b.at.x, a.at.y + y - b.at.y)
+      }
+    }
+
+    expect share_pixel(job, a, b) == is_shared
+  }
+}
+
+fn anywhere(job: Job) -> Placement {
+  shape = Sim.below(job.shapes.size)
+  picture = job.shapes[shape].upright.silhouette
+  at = Pixel { x: Sim.below(picture.columns), y: Sim.below(picture.rows) }
+  Placement { shape, is_turned: Sim.below(2) == 1, at }
+}
