@@ -27,18 +27,20 @@ pub type Attempt {
 }
 
 // It starts with the steps of `base` whose choices are the same. `allowed` is the area that all the
-// steps may have over the goal.
+// steps may have over the goal. It reuses the memory of the `unused` trail.
 pub fn Attempt.new(
   kit: Kit,
   base: Trail,
   take choices: List<Choice>,
   goal: Int,
   allowed: Int,
+  take unused: Trail = Trail(),
 ) -> Attempt {
   var same = 0
   while same < base.steps.size and choices[same] == base.steps[same].choice { same += 1 }
   spare = allowed - base.steps[..same].sum(step => step.overhang(kit.job, goal))
-  Attempt { choices, goal, spare, trail: base.prefix(same), slack: spare }
+  unused.start_like(base, same)
+  Attempt { choices, goal, spare, trail: unused, slack: spare }
 }
 
 pub fn Attempt.into_trail(take self) -> Trail { @trail }
@@ -128,7 +130,7 @@ simd fn Slider.find_spot(
     y = if from_bottom { room - offset } else { offset }
     slide = @slide(lane, i32(first), i32(y), i32(best_x - 1))
     slides[lane] = slide
-    if slide.has_fit() { (best_x, best_offset) = (slide.stop, offset) }
+    if slide.has_fit() { (best_x, best_offset) = (slide.tried, offset) }
   }
 
   if best_x > last { return none }
@@ -144,7 +146,7 @@ simd fn Slider.find_spot(
     i = slides.size - nudges + nudge
     slide = @slide(i, i32(start), i32(y), i32(limit))
     slides[i] = slide
-    if slide.has_fit() { (best_x, best_offset) = (slide.stop, offset) }
+    if slide.has_fit() { (best_x, best_offset) = (slide.tried, offset) }
   }
 
   Pixel { x: best_x, y: if from_bottom { room - best_offset } else { best_offset } }

@@ -51,6 +51,9 @@ type Agenda {
   turns: Deque<Turn> = Deque.of([]),
   dice: random.Rng,
   last_id: Int = 0,
+
+  // New turns take over the work of counted ones, to use its memory again.
+  leftovers: List<Work> = [],
 }
 
 fn Agenda.new(kit: Kit, trials: Size) -> Agenda {
@@ -94,7 +97,7 @@ fn Agenda.next(edit self, kit: Kit) -> Task? {
 
 // How often an attempt rolls the dice doesn't depend on its base, so any steps will do here.
 fn Agenda.add_turn(edit self, kit: Kit) {
-  @turns.push_back(Turn { dice: @dice })
+  @turns.push_back(Turn { dice: @dice, work: @leftovers.pop() })
   _ = tolerance(edit @dice, @spent, @trials, kit.job.fabric.rows)
   _ = varied(edit @dice, @best, kit.job.fabric.has_nap)
 }
@@ -113,10 +116,8 @@ fn Agenda.count_first(edit self, kit: Kit) -> Bool {
 
   var dice = copy turn.dice
   excess = work.tolerance - tolerance(edit dice, @spent, @trials, kit.job.fabric.rows)
-  if excess < 0 or excess > work.attempt.slack {
-    work.base_id = none
-    return false
-  }
+  work.base_id = none
+  if excess < 0 or excess > work.attempt.slack { return false }
 
   @spent += max(work.attempt.trials, least_trials_an_attempt)
   if work.kept.take() is some(kept) {
@@ -124,6 +125,7 @@ fn Agenda.count_first(edit self, kit: Kit) -> Bool {
     @current = kept
   }
 
+  if turn.work.take() is some(leftover) { @leftovers.push(leftover) }
   @turns.pop_front()
   @counted += 1
   true

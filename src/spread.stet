@@ -27,11 +27,13 @@ pub fn Spread.push(edit self, piece: Stencil, x: Place, y: Place) {
   @laid.push(Laid { starts: piece.starts, ends: piece.ends, stencil: piece, x, y })
 }
 
-// How a piece slid along row `y` from `start`. It was last tried at `tried`, and came to `stop`.
-// That depended only on the pieces whose boxes met its own along the way.
-pub data Slide { y: u16, start: Place, tried: Place, stop: Place, trials: u32 }
+// How a piece slid along row `y` from `start`. It was last tried at `tried`, where it either fit or
+// had to `skip` further. That depended only on the pieces whose boxes met its own along the way.
+pub data Slide { start: Place, tried: Place, trials: u32, y: u16, skip: u16 }
 
-pub inline fn Slide.has_fit(self) -> Bool { @stop == @tried }
+pub inline fn Slide.has_fit(self) -> Bool { @skip == 0 }
+
+pub inline fn Slide.stop(self) -> i32 { @tried + i32(@skip) }
 
 // Slides a piece along the cloth from `start`, until it fits or has gone past `last`.
 pub simd fn Spread.slide(self, piece: Stencil, start: Place, y: Place, last: Place) -> Slide {
@@ -71,19 +73,18 @@ pub simd fn Spread.slide(self, piece: Stencil, start: Place, y: Place, last: Pla
       steps = steps_to_meeting(laid, near, piece, x, y, row)
       rows_left -= steps
       if rows_left <= 0 {
-        return Slide { y: u16(y), start, tried: x, stop: x, trials: u32(trials) }
+        return Slide { y: u16(y), start, tried: x, skip: 0, trials: u32(trials) }
       }
 
       next = position + steps
       row = piece.order[next - Int(next >= piece.rows) * piece.rows]
     }
 
-    stop: Place = i32(x + skip)
-    if stop > last {
-      return Slide { y: u16(y), start, tried: x, stop, trials: u32(trials) }
+    if x + skip > last {
+      return Slide { y: u16(y), start, tried: x, skip: u16(skip), trials: u32(trials) }
     }
 
-    x = stop
+    x = i32(x + skip)
   }
 }
 

@@ -37,11 +37,11 @@ test "a slide makes the same trials as on a plain cloth" (count: u8) {
       before = cloth.trials
       fit = cloth.slide(piece.picture, Pixel { x: start, y }, last)
       slide = spread.slide(piece, i32(start), i32(y), i32(last))
-      expect (if slide.has_fit() { Int(slide.stop) } else { none }) == fit
+      expect (if slide.has_fit() { Int(slide.tried) } else { none }) == fit
       expect Int(slide.trials) == cloth.trials - before
     }
 
-    x = spread.slide(piece, i32(start), i32(y), i32(furthest)).stop
+    x = spread.slide(piece, i32(start), i32(y), i32(furthest)).tried
     spread.push(piece, x, i32(y))
     cloth.toggle(piece.picture, Pixel { x, y })
     furthest = max(furthest, Int(x) + piece.picture.columns)
@@ -55,6 +55,7 @@ test "pieces that touch are skipped in one trial, at the greatest length and num
   var spread = Spread()
   for i in 0..max_pieces { spread.push(piece, i32(i * max_columns), 0) }
   end = i32(max_pieces * max_columns)
-  expect spread.slide(piece, each(0, 1, max_columns - 1), 0, end) is Slide { stop, trials: 2, .. }
-    and stop == end
+  expect spread.slide(piece, each(0, 1, max_columns - 1), 0, end)
+      is Slide { tried, skip: 0, trials: 2, .. }
+    and tried == end
 }

@@ -22,7 +22,7 @@ pub fn Base.new(kit: Kit, id: Int, take trail: Trail, shortest_before: Int) -> B
 pub data Work {
   number: Int,
 
-  // The guess. It has no base once it's known to be wrong.
+  // The guess. It has no base once it's been counted, or is known to be wrong.
   base_id: Int?,
   tolerance: Int,
   attempt: Attempt,
@@ -49,9 +49,10 @@ pub fn Task.run(take self, kit: Kit, trials: Size) -> Work {
     some(begun) => if begun.base_id == @base.id {
       begun
     } else {
-      @begin(kit, trials, (take begun.attempt).into_trail())
+      Work { attempt, earlier, .. } = take begun
+      @begin(kit, trials, earlier: attempt.into_trail(), unused: earlier)
     }
-    none => @begin(kit, trials, Trail())
+    none => @begin(kit, trials, earlier: Trail(), unused: Trail())
   }
 
   work.attempt.advance(kit, pieces_a_task, work.earlier, @base.trail)
@@ -62,12 +63,18 @@ pub fn Task.run(take self, kit: Kit, trials: Size) -> Work {
   work
 }
 
-fn Task.begin(self, kit: Kit, trials: Size, take earlier: Trail) -> Work {
+fn Task.begin(self, kit: Kit, trials: Size, take earlier: Trail, take unused: Trail) -> Work {
   var dice = copy @dice
   tolerance = annealing.tolerance(edit dice, @spent, trials, kit.job.fabric.rows)
   choices = varied(edit dice, @base.trail.steps, kit.job.fabric.has_nap)
-  attempt =
-    Attempt(kit, @base.trail, choices, @base.shortest - goal_lead, @base.overhang + tolerance)
+  attempt = Attempt(
+    kit,
+    @base.trail,
+    choices,
+    @base.shortest - goal_lead,
+    @base.overhang + tolerance,
+    unused,
+  )
   Work { number: @number, base_id: @base.id, tolerance, attempt, earlier }
 }
 

@@ -24,19 +24,20 @@ pub type Trail {
 
 pub fn Trail.new() -> Trail { Trail {} }
 
-// The trail of just the first `count` steps.
-pub fn Trail.prefix(self, count: Size) -> Trail {
-  end = @searches.get(count)?.first_slide else @slides.size
-  var trail = Trail {}
-  trail.steps.reserve(@steps.size)
-  trail.laid.reserve(@steps.size)
-  trail.searches.reserve(@steps.size)
-  trail.slides.reserve(@slides.size)
-  trail.steps.extend(@steps[..count])
-  trail.laid.extend(@laid[..count])
-  trail.searches.extend(@searches[..count])
-  trail.slides.extend(@slides[..end])
-  trail
+// Makes this the trail of the first `count` steps of `other`, in the memory that it already has.
+pub fn Trail.start_like(edit self, other: Trail, count: Size) {
+  end = other.searches.get(count)?.first_slide else other.slides.size
+  refill(edit @steps, other.steps, count)
+  refill(edit @laid, other.laid, count)
+  refill(edit @searches, other.searches, count)
+  refill(edit @slides, other.slides, end)
+}
+
+// The list will probably grow to be as long as `other`.
+fn refill<T: Plain>(edit list: List<T>, other: [T], count: Size) {
+  list.clear()
+  list.reserve(other.size)
+  list.extend(other[..count])
 }
 
 pub fn search_kind(kit: Kit, choice: Choice, first: Int) -> Int {
@@ -44,7 +45,7 @@ pub fn search_kind(kit: Kit, choice: Choice, first: Int) -> Int {
 }
 
 // Stands for a slide that wasn't made. No piece can start in its row.
-const no_slide = Slide { y: u16.max_value(), start: 0, tried: 0, stop: 0, trials: 0 }
+const no_slide = Slide { y: u16.max_value(), start: 0, tried: 0, skip: 0, trials: 0 }
 
 // Starts a search, and returns the places for its slides.
 pub fn Trail.add_search(edit self, kind: Int, slides: Size) -> edit [Slide] {
@@ -122,6 +123,6 @@ pub inline fn Precedent.recall(
   band = @moved.in_rows(y, y + piece.rows)
   is_undisturbed = @moved.in_columns(band, start, slide.tried + piece.columns) == 0
   starts_alike = (i32(slide.y) == y) & (slide.start == start)
-  ends_alike = (slide.tried <= last) & (slide.has_fit() | (slide.stop > last))
+  ends_alike = (slide.tried <= last) & (slide.has_fit() | (slide.stop() > last))
   if is_undisturbed & starts_alike & ends_alike { slide } else { none }
 }
