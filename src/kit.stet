@@ -36,3 +36,10 @@ pub fn Kit.of(job: Job) -> Kit? {
 pub fn Kit.number(self, choice: Choice) -> u8 { @numbers[2 * choice.shape + Int(choice.is_turned)] }
 
 pub fn Kit.stencil(self, choice: Choice) -> read Stencil { @stencils[@number(choice)] }
+
+// Whether the quick search is likely to be the quicker one. Extents don't tell where a row's gaps
+// are, so rings and combs are better off without them, and so are pieces with hardly any rows.
+pub fn Kit.is_worthwhile(self) -> Bool {
+  rows = @stencils.sum(each => Int(each.rows))
+  rows >= 8 * @stencils.size and 2 * @stencils.sum(each => each.rows_with_gaps()) <= rows
+}

@@ -16,16 +16,19 @@ import ./trail { Trail }
 
 // Guesses that go further ahead than this are seldom right.
 const most_cores = 6
-const most_turns = 12
+const most_turns = 24
 
 pub fn search(kit: Kit, trials: Size, cores: Int) -> List<Step> {
   require cores > 0
 
   start = Agenda(kit, trials)
   if start.is_done() { return start.best }
+
+  // If a whole layout takes only a few trials, handing attempts around costs more than making them.
+  is_slight = start.spent < least_trials_an_attempt
   end = parallel.work_through(
     start,
-    at_once: min(cores, most_cores),
+    at_once: if is_slight { 1 } else { min(cores, most_cores) },
     next: (edit agenda) => agenda.next(kit),
     run: (take task) => task.run(kit, trials),
     finish: (edit agenda, take work) => agenda.finish(kit, work),

@@ -18,7 +18,7 @@ pub fn arrange(take job: Job, trials: Size, cores: Int = 1) -> Plan {
 }
 
 fn search(job: Job, trials: Size, cores: Int) -> List<Step> {
-  if Kit.of(job) is some(kit) {
+  if Kit.of(job) is some(kit) and kit.is_worthwhile() {
     quick_search.search(kit, trials, cores)
   } else {
     plain_search(job, trials)

@@ -118,7 +118,13 @@ const shirt_dress: [u8] = embed "../examples/shirt-dress.txt"
 test "a job is planned the same on both sides of the quick search's limits" {
   (count, length, is_quick) =
     each((64, 10, true), (65, 10, false), (3, 8000, true), (3, 8001, false))
-  job = job_for("piece Wedge\ncut {count}\ngrain 0,0 1,0\nline 0,0 {length},0 0,7", rows: 12)
-  expect (Kit.of(job) is not none) == is_quick
+  job = job_for("piece Wedge\ncut {count}\ngrain 0,0 1,0\nline 0,0 {length},0 0,8", rows: 12)
+  expect (Kit.of(job) is some(kit) and kit.is_worthwhile()) == is_quick
   expect search(job, 3000, 4) == plain_search(job, 3000)
+}
+
+test "the plain search is kept for arches, and for slivers" {
+  outline = each("0,0 30,0 30,30 25,30 25,5 5,5 5,30 0,30", "0,0 50,0 0,1")
+  job = job_for("piece Odd\ngrain 0,0 1,0\nline {outline}", rows: 40)
+  expect Kit.of(job) is some(kit) and not kit.is_worthwhile()
 }

@@ -70,7 +70,10 @@ pub simd fn Spread.slide(self, piece: Stencil, start: Place, y: Place, last: Pla
 
       joint = no_joint
       position = Int(piece.ranks[row] >> 1)
-      steps = steps_to_meeting(laid, near, piece, x, y, row)
+
+      // If extents met with no overlap, the piece is in a hollow, where the next row's will meet
+      // too.
+      steps = if meeting == none_meets { steps_to_meeting(laid, near, piece, x, y, row) } else { 1 }
       rows_left -= steps
       if rows_left <= 0 {
         return Slide { y: u16(y), start, tried: x, skip: 0, trials: u32(trials) }

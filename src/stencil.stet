@@ -71,3 +71,5 @@ pub inline fn Stencil.run_start(self, inside: Pixel) -> Int {
 pub inline fn Stencil.run_end(self, inside: Pixel) -> Int {
   if @starts[inside.y] & 1 == 0 { @ends[inside.y] >> 1 } else { @picture.run_end(inside) }
 }
+
+pub fn Stencil.rows_with_gaps(self) -> Int { @starts.count(start => start & 1 == 1) }
