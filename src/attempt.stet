@@ -57,35 +57,12 @@ pub fn Attempt.advance(edit self, kit: Kit, count: Int, earlier: Trail, base: Tr
 
   for i in @trail.steps.size..min(@trail.steps.size + count, @choices.size) {
     choice = @choices[i]
-    piece = kit.stencil(choice)
-    twin = @trail.steps.last_where(step => {
-      step.choice.shape == choice.shape and step.choice.is_turned == choice.is_turned
-    })
-
-    first = twin?.at.x else 0
-    last = min(@goal + @spare / piece.rows - piece.columns, max_place)
-    room = kit.job.fabric.rows - piece.rows
+    (piece, first) = (kit.stencil(choice), first_column(@trail.steps, choice))
     kind = trail.search_kind(kit, choice, first)
     first_hint.find(kit, earlier, @trail, kind)
     second_hint.find(kit, base, @trail, kind)
     slider = Slider { cloth, piece, first_hint, second_hint }
-    edit slides = @trail.add_search(kind, lanes(room) + nudges)
-    spot = slider.find_spot(room, choice.from_bottom, first, last, edit slides)
-    var furthest: Place = 0
-    for slide in slides {
-      @trials += slide.trials
-      furthest = max(furthest, slide.tried)
-    }
-
-    // With less to spare, `last` could come before a trial that was made.
-    needed = if first > last {
-      0
-    } else {
-      max(Int(furthest) + piece.columns - @goal, 0) * piece.rows
-    }
-
-    @slack = min(@slack, @spare - needed)
-    at = spot else {
+    at = @search(slider, kind, kit.job.fabric.rows, choice.from_bottom, first) else {
       @outcome = :dropped
       return
     }
@@ -97,6 +74,40 @@ pub fn Attempt.advance(edit self, kit: Kit, count: Int, earlier: Trail, base: Tr
   }
 
   if @trail.steps.size == @choices.size { @outcome = :kept }
+}
+
+// The cloth has only filled up since this pose was last laid, so it won't fit any sooner now.
+fn first_column(steps: [Step], choice: Choice) -> Int {
+  twin = steps.last_where(step => {
+    step.choice.shape == choice.shape and step.choice.is_turned == choice.is_turned
+  })
+
+  twin?.at.x else 0
+}
+
+// Looks for a spot that there's enough to spare for, and counts the trials.
+inline fn Attempt.search(
+  edit self,
+  slider: Slider,
+  kind: Int,
+  width: Size,
+  from_bottom: Bool,
+  first: Int,
+) -> Pixel? {
+  (columns, rows) = (Int(slider.piece.columns), Int(slider.piece.rows))
+  last = min(@goal + @spare / rows - columns, max_place)
+  edit slides = @trail.add_search(kind, lanes(width - rows) + nudges)
+  spot = slider.find_spot(width - rows, from_bottom, first, last, edit slides)
+  var furthest = 0
+  for slide in slides {
+    @trials += slide.trials
+    furthest = max(furthest, slide.tried)
+  }
+
+  // With less than this to spare, `last` would have come before a trial that was made.
+  needed = if first > last { 0 } else { max(furthest + columns - @goal, 0) * rows }
+  @slack = min(@slack, @spare - needed)
+  spot
 }
 
 fn lanes(room: Int) -> Int { room.ceil_div(lane_spacing) + 1 }

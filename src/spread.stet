@@ -38,6 +38,9 @@ pub inline fn Slide.stop(self) -> i32 { @tried + i32(@skip) }
 // Slides a piece along the cloth from `start`, until it fits or has gone past `last`.
 pub simd fn Spread.slide(self, piece: Stencil, start: Place, y: Place, last: Place) -> Slide {
   require start <= last
+  tested claim start <= result.tried <= last and (result.has_fit() or result.stop() > last)
+  tested claim not (result.has_fit() and @overlaps_by_pixel(piece, result.tried, y))
+  tested claim every x in start..result.stop() { @overlaps_by_pixel(piece, x, y) }
 
   hint.no_inline()
   simd512.enable()
@@ -71,8 +74,7 @@ pub simd fn Spread.slide(self, piece: Stencil, start: Place, y: Place, last: Pla
       joint = no_joint
       position = Int(piece.ranks[row] >> 1)
 
-      // If extents met with no overlap, the piece is in a hollow, where the next row's will meet
-      // too.
+      // Extents that meet with no overlap mean a hollow, which the next row is likely to be in too.
       steps = if meeting == none_meets { steps_to_meeting(laid, near, piece, x, y, row) } else { 1 }
       rows_left -= steps
       if rows_left <= 0 {
@@ -89,6 +91,13 @@ pub simd fn Spread.slide(self, piece: Stencil, start: Place, y: Place, last: Pla
 
     x = i32(x + skip)
   }
+}
+
+// The plain check that a slide has to agree with, at each place that it tries or skips.
+spec fn Spread.overlaps_by_pixel(self, piece: Stencil, x: Int, y: Int) -> Bool {
+  @laid.any(other => {
+    other.stencil.picture.overlaps_by_pixel(piece.picture, Pixel { x: x - other.x, y: y - other.y })
+  })
 }
 
 const no_joint: Int = -2 * max_columns
