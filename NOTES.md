@@ -6,6 +6,9 @@
 - **What shape is the seam allowance at a corner?** We take all the cloth that's within the
   allowance of the seam line, so corners are round. A paper piece with square corners sticks out
   further, and should be given by its cutting line, with an allowance of 0.
+- **Does a trial have to mask every row?** We say no. A row is skipped if no other piece's row
+  reaches between its first pixel and its last. A placement is only ever refused by masking, and
+  the answers are those of a pixel-by-pixel check.
 
 ## Rules that must always hold
 1. No two pieces share any cloth, seam allowances included.
@@ -17,8 +20,9 @@
 7. The drawing shows the pieces where the plan puts them.
 
 ## Other rules
-- The same pattern and options always give the same plan. More trials usually give a shorter one,
-  but not always.
+- The same pattern and options always give the same plan, on any number of cores. More trials
+  usually give a shorter one, but not always.
+- A trial whose answer is recalled from an earlier layout still counts toward `--trials`.
 - The first layout is always finished, however few trials are asked for.
 - Every measurement is within 20 m of 0, and is read to the nearest thousandth of a millimeter.
 - A piece with no grain line, no allowance or no area is refused, and so is a setting that's given

@@ -16,10 +16,13 @@ prints
 | `-w`, `--width` | The cloth's usable width, without its selvages, in `mm`, `cm`, `m` or `in`. |
 | `-o`, `--out` | Where to save the drawing. A browser can show and print it. |
 | `--nap` | Keeps every piece the same way up, for velvet or a one-way print. Otherwise a piece may be turned end for end. |
-| `--trials` | About how many placements to try. The default is a million, which takes a third of a second on the example. Ten million take three seconds, and save another 13 cm. |
+| `--trials` | About how many placements to try. The default is a million, which takes about 30 ms on the example, with four cores. Ten million take a quarter of a second, and save another 13 cm. |
 
 The plan is for one layer of cloth, right side up. The length is rounded up to a tenth of a meter and
 to an eighth of a yard, and has nothing extra for shrinking or for matching a print.
+
+It uses up to six cores for the search, and `STET_CORES=1` keeps it to one. The plan is the same
+either way. examples/ has four garments, and bench/load.sh times a build on them.
 
 ## Patterns
 A pattern is a text file:
@@ -53,8 +56,17 @@ your paper pieces include theirs, give their cutting lines and `allowance 0`.
 ## How it works
 Each piece is rendered as a one-bit silhouette of 1 mm pixels (src/silhouette.stet). A trial masks
 its rows against the cloth that's taken, 256 pixels at a time with AVX2 (src/bitmap.stet). Pieces
-slide along the cloth until they fit (src/cloth.stet), and simulated annealing looks for a good
-order to lay them in (src/search.stet).
+slide along the cloth until they fit, and simulated annealing looks for a good order to lay them in
+(src/annealing.stet).
+
+There are two searches, which give the same plan. The plain one (src/search.stet) keeps a picture of
+the whole cloth (src/cloth.stet). It's used for more than 64 pieces, for a piece over 8 m long, and
+for a job that's mostly rings or slivers. The quick one is used for the rest, and does less work:
+- It masks a row against the silhouettes that are on the cloth, and only where their rows' extents
+  meet. It compares those 32 rows at a time (src/spread.stet).
+- It recalls how a piece slid before, if nothing in its way has moved (src/trail.stet).
+- Other cores start on the next few attempts, on a guess at how the earlier ones will turn out
+  (src/quick_search.stet).
 
 ## What's proved, and what isn't
 **Checked on every run, by a check that's proved** (src/plan.stet). No plan is drawn unless:
@@ -63,14 +75,16 @@ order to lay them in (src/search.stet).
 - each shape is placed as many times as was asked
 - with a nap, no piece is turned.
 
-That check goes pixel by pixel, and doesn't rely on the search or the vector code. That the search
-always passes it is only tested.
+That check looks at every pixel where two pieces' boxes meet, 64 at a time, and doesn't rely on the
+search or the vector code. That the search always passes it is only tested.
 
 **Proved.** The width is rounded down to whole pixels. The tenths of a meter and the eighths of a
 yard are the fewest that hold the plan. Writing them out is only tested.
 
 **Only tested.**
-- The vector overlap test gives the same answers as a pixel-by-pixel check.
+- The vector overlap test gives the same answers as a pixel-by-pixel check, in both searches.
+- The quick search gives the plain one's plan, on any number of cores. test/same_plans.sh also
+  checks that nine plans are still what they were before it was written.
 - A silhouette covers all of its piece, curves and allowance included, so a pixel fit is a real fit.
 - A pattern is read correctly, and its pieces are turned onto their grain and mirrored correctly.
 - The drawing shows the plan. test/drawing.py measures it against the example's pattern file.
