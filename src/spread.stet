@@ -1,6 +1,5 @@
 // The cloth as a short list of the pieces on it. Its slides make just the trials that a Cloth's do,
 // but laying a piece costs nothing, and a row is only masked where another's extent meets it.
-import hint
 import cpu/simd512
 import ./bitmap { Pixel }
 import ./boxes { Boxes, Place, max_pieces }
@@ -42,7 +41,6 @@ pub simd fn Spread.slide(self, piece: Stencil, start: Place, y: Place, last: Pla
   tested claim not (result.has_fit() and @overlaps_by_pixel(piece, result.tried, y))
   tested claim every x in start..result.stop() { @overlaps_by_pixel(piece, x, y) }
 
-  hint.no_inline()
   simd512.enable()
   laid = @laid[..]
   band = @boxes.in_rows(y, y + piece.rows)
@@ -165,7 +163,6 @@ simd fn mask_row(
   row: Row,
   joint: Int,
 ) -> Overlap {
-  hint.no_inline()
   (row_start, row_end) = (Int(piece.starts[row] >> 1), Int(piece.ends[row] >> 1))
   var rest = near, last = -1, run_end = 0
   while rest != 0 {
