@@ -2,6 +2,7 @@
 //
 // A row runs along the cloth, since pieces are longest along their grain. Pixel x of a row is bit
 // x % 64 of its word x / 64.
+part proofs/bitmap
 
 // The overlap test takes this many words at once: 256 pixels, or one AVX2 vector.
 const lanes = 4
@@ -24,17 +25,35 @@ pub type Bitmap {
   claim @rows == 0 or (@row_step <= @rows and @row_step.gcd(@rows) == 1)
 
   // All the bits that aren't pixels are 0.
-  tested claim every i, word in @words {
-    fits_in(word, if i < lanes { 0 } else { @columns - 64 * ((i - lanes) % @stride) })
-  }
+  claim is_padded(@words, @stride, @columns, @rows)
 
-spec fn fits_in(word: u64, bits: Int) -> Bool {
-  if bits <= 0 { word == 0 } else { bits >= 64 or word >> bits == 0 }
+// Bit n of some words, counting from the lowest bit of the first.
+spec fn bit_at(words: [u64], n: Int) -> Bool {
+  opaque
+
+  0 <= n < 64 * words.size and has_bit(words[n / 64], n % 64)
+}
+
+// The bit that's x bits from the start of row y, which may be a spare one.
+spec fn is_stored(words: [u64], stride: Int, x: Int, y: Int) -> Bool {
+  bit_at(words, 64 * (lanes + y * stride) + x)
+}
+
+spec fn is_padded(words: [u64], stride: Int, columns: Int, rows: Int) -> Bool {
+  opaque
+
+  (every n in 0..64 * lanes { not bit_at(words, n) })
+    and every y in 0..rows, x in columns..64 * stride { not is_stored(words, stride, x, y) }
 }
 
 pub fn Bitmap.new(columns: Size, rows: Size) -> Bitmap {
+  claim result.columns == columns and result.rows == rows
+  claim every x: Int, y: Int { not result.has_pixel(x, y) }
+
   stride = columns.ceil_div(64) + lanes
   words = List.filled(lanes + stride * rows, u64(0))
+  proof zeros_are_blank(words)
+  proof unfold is_padded(words, stride, columns, rows)
   Bitmap { columns, rows, stride, words, row_step: scattering_step(rows) }
 }
 
@@ -56,15 +75,13 @@ inline fn Bitmap.row_at(self, y: Int) -> Int { lanes + y * @stride }
 pub fn Bitmap.is_set(self, x: Int, y: Int) -> Bool {
   claim result == @has_pixel(x, y)
 
+  proof if 0 <= x < @columns and 0 <= y < @rows { word_has_pixels(self, x / 64, y) }
   0 <= x < @columns and 0 <= y < @rows and ((@words[@row_at(y) + x / 64] >> (x % 64)) & 1) == 1
 }
 
 // The same, for claims, whose numbers can be of any size.
 pub spec fn Bitmap.has_pixel(self, x: Int, y: Int) -> Bool {
-  0 <= x < @columns
-    and 0 <= y < @rows
-    and @words.get(lanes + y * @stride + x / 64) is some(word)
-    and ((word >> (x % 64)) & 1) == 1
+  0 <= x < @columns and 0 <= y < @rows and is_stored(@words, @stride, x, y)
 }
 
 // The 64 pixels of row y that start with column x, from the lowest bit up.
@@ -74,6 +91,8 @@ pub fn Bitmap.strip(self, x: Int, y: Int) -> u64 {
     if @has_pixel(x + k, y) { (result >> k) & 1 == 1 }
   }
 
+  proof word_has_pixels(self, x / 64, y)
+  proof word_has_pixels(self, x / 64 + 1, y)
   at = @row_at(y) + x / 64
   window(@words[at], @words[at + 1], x % 64)
 }
@@ -81,13 +100,35 @@ pub fn Bitmap.strip(self, x: Int, y: Int) -> u64 {
 // Sets the pixels of row y from `start` up to, but not including, `end`.
 pub fn Bitmap.set_run(edit self, y: Int, start: Int, end: Int) {
   require 0 <= y < @rows, 0 <= start <= end <= @columns
+  claim @columns == old @columns and @rows == old @rows
+  claim every column: Int, row: Int {
+    @has_pixel(column, row)
+      == ((old self).has_pixel(column, row) or (row == y and start <= column < end))
+  }
 
+  first = @row_at(y)
   var x = start
   while x < end {
+    invariant start <= x <= end and @words.size == (old @words).size
+    invariant every n in 0..64 * @words.size {
+      bit_at(@words, n) == (bit_at(old @words, n) or start <= n - 64 * first < x)
+    }
+
     count = min(64 - x % 64, end - x)
-    @words[@row_at(y) + x / 64] |= (u64.max_value() >> (64 - count)) << (x % 64)
+    spec before = @words
+    @words[first + x / 64] |= ones(x % 64, count)
+    proof one_word_changed(before, @words, first + x / 64)
     x += count
   }
+
+  proof run_was_set(old self, @words, y, start, end)
+}
+
+inline fn ones(first: Shift, count: Int) -> u64 {
+  proved require 0 < count <= 64 - first
+  claim every k in 0..64 { has_bit(result, k) == (first <= k < first + count) }
+
+  (u64.max_value() >> (64 - count)) << first
 }
 
 // Whether `piece` stays inside this picture, with its top left corner at `at`.
@@ -98,16 +139,44 @@ pub fn Bitmap.has_room(self, piece: Bitmap, at: Pixel) -> Bool {
 // Flips the pixels under `piece`. That lays a piece on free cloth, and doing it again lifts it off.
 pub simd fn Bitmap.toggle(edit self, piece: Bitmap, at: Pixel) {
   require @has_room(piece, at)
+  claim @columns == old @columns and @rows == old @rows
+  claim every y in 0..@rows, x in 0..@columns {
+    @has_pixel(x, y) == ((old self).has_pixel(x, y) != piece.has_pixel(x - at.x, y - at.y))
+  }
 
   shift = at.x % 64
   count = piece.columns.ceil_div(64)
   for y in 0..piece.rows {
-    from = piece.words[piece.row_at(y)..][..count + 1]
-    edit to = @words[@row_at(at.y + y) + at.x / 64..][..count + 1]
-    to[0] ^= from[0] <<% shift
-    for k in 0..count {
-      to[k + 1] ^= (from[k + 1] <<% shift) | ((from[k] >> 1) >> (63 - shift))
+    invariant @columns == old @columns and @rows == old @rows and @stride == old @stride
+    invariant @words.size == (old @words).size and is_padded(@words, @stride, @columns, @rows)
+    invariant every row in 0..@rows, x in 0..@columns {
+      @has_pixel(x, row)
+        == ((old self).has_pixel(x, row)
+          != (row < at.y + y and piece.has_pixel(x - at.x, row - at.y)))
     }
+
+    from = piece.words[piece.row_at(y)..][..count + 1]
+    first = @row_at(at.y + y) + at.x / 64
+    spec before = self
+    flip_words(edit @words[first..first + count + 1], from, shift)
+    proof row_was_flipped(before, @words, piece, at, y)
+  }
+}
+
+// Flips the bits of `to` that are `shift` further on than those that are set in `from`.
+inline fn flip_words(edit to: [u64], from: [u64], shift: Shift) {
+  require to.size == from.size, from.size > 0
+  claim to.size == from.size
+  claim every i in 0..to.size { to[i] == (old to)[i] ^ shifted_word(from, shift, i) }
+
+  to[0] ^= from[0] <<% shift
+  for k in 0..from.size - 1 {
+    invariant to.size == from.size
+    invariant every i in 0..to.size {
+      to[i] == if i <= k { (old to)[i] ^ shifted_word(from, shift, i) } else { (old to)[i] }
+    }
+
+    to[k + 1] ^= (from[k + 1] <<% shift) | ((from[k] >> 1) >> (63 - shift))
   }
 }
 

@@ -1,0 +1,175 @@
+// The lemmas that lead from a bitmap's words to its pixels.
+part of bitmap
+
+proof fn word_has_bits(words: [u64], i: Int) {
+  require 0 <= i < words.size
+  claim every n in 64 * i..64 * i + 64 { bit_at(words, n) == has_bit(words[i], n - 64 * i) } by {
+    unfold bit_at(words, n)
+  }
+}
+
+proof fn zeros_are_blank(words: [u64]) {
+  require every word in words { word == 0 }
+  claim every n: Int { not bit_at(words, n) } by { unfold bit_at(words, n) }
+}
+
+proof fn rows_are_in_order(stride: Int, above: Int, below: Int) {
+  require stride >= 0
+  claim if above < below { above * stride + stride <= below * stride }
+  claim if below < above { below * stride + stride <= above * stride }
+}
+
+// A bit that's set in a row, or in the spare words on either side of it, is one of its pixels.
+proof fn bit_is_pixel(picture: Bitmap, x: Int, y: Int) {
+  require 0 <= y < picture.rows, -64 * lanes <= x < 64 * picture.stride
+  claim bit_at(picture.words, 64 * (lanes + y * picture.stride) + x) == picture.has_pixel(x, y)
+
+  unfold is_padded(picture.words, picture.stride, picture.columns, picture.rows)
+  if x >= picture.columns { prove not is_stored(picture.words, picture.stride, x, y) }
+  if x < 0 and y > 0 {
+    prove not is_stored(picture.words, picture.stride, x + 64 * picture.stride, y - 1)
+  }
+}
+
+// The same for all of word i of a row.
+proof fn word_has_pixels(picture: Bitmap, i: Int, y: Int) {
+  require 0 <= y < picture.rows, -lanes <= i < picture.stride
+  claim 0 <= lanes + y * picture.stride + i < picture.words.size
+  claim every x in 64 * i..64 * i + 64 {
+    picture.has_pixel(x, y) == has_bit(picture.words[lanes + y * picture.stride + i], x - 64 * i)
+  } by {
+    bit_is_pixel(picture, x, y)
+  }
+
+  rows_are_in_order(picture.stride, y, picture.rows)
+  word_has_bits(picture.words, lanes + y * picture.stride + i)
+}
+
+proof fn one_word_changed(before: [u64], after: [u64], i: Int) {
+  require 0 <= i < before.size, after.size == before.size
+  require every j in 0..after.size { j == i or after[j] == before[j] }
+  claim every n in 0..64 * after.size {
+    if n / 64 == i {
+      bit_at(after, n) == has_bit(after[i], n - 64 * i)
+        and bit_at(before, n) == has_bit(before[i], n - 64 * i)
+    } else {
+      bit_at(after, n) == bit_at(before, n)
+    }
+  } by {
+    unfold bit_at(after, n)
+    unfold bit_at(before, n)
+  }
+}
+
+// Where bit x of a row is, in relation to the bits of row y.
+proof fn bit_is_in_its_row(picture: Bitmap, x: Int, row: Int, y: Int) {
+  require 0 <= x < 64 * picture.stride, 0 <= row < picture.rows
+  claim 0 <= 64 * (lanes + row * picture.stride) + x < 64 * picture.words.size
+  claim if row < y { 64 * row * picture.stride + x < 64 * y * picture.stride }
+  claim if row > y { row * picture.stride >= y * picture.stride + picture.stride }
+
+  rows_are_in_order(picture.stride, row, y)
+  rows_are_in_order(picture.stride, row, picture.rows)
+}
+
+proof fn run_was_set(before: Bitmap, after: [u64], y: Int, start: Int, end: Int) {
+  spec stride = before.stride
+
+  require 0 <= y < before.rows, 0 <= start <= end <= before.columns
+  require every n in 0..64 * before.words.size {
+    bit_at(after, n) == (bit_at(before.words, n) or start <= n - 64 * (lanes + y * stride) < end)
+  }
+
+  claim every row in 0..before.rows, x in 0..64 * stride {
+    is_stored(after, stride, x, row)
+      == (is_stored(before.words, stride, x, row) or (row == y and start <= x < end))
+  } by {
+    bit_is_in_its_row(before, x, row, y)
+  }
+
+  claim is_padded(after, stride, before.columns, before.rows) by {
+    unfold is_padded(after, stride, before.columns, before.rows)
+    unfold is_padded(before.words, stride, before.columns, before.rows)
+  }
+}
+
+// Word i of a row that has been moved `shift` bits along.
+spec fn shifted_word(row: [u64], shift: Shift, i: Int) -> u64 {
+  require 0 <= i < row.size
+
+  if i == 0 { row[0] <<% shift } else { (row[i] <<% shift) | ((row[i - 1] >> 1) >> (63 - shift)) }
+}
+
+proof fn shifted_word_has_bit(row: [u64], shift: Shift, i: Int, k: Int) {
+  require 0 <= i < row.size, 0 <= k < 64
+  claim has_bit(shifted_word(row, shift, i), k)
+    == if k >= shift {
+      has_bit(row[i], k - shift)
+    } else {
+      i > 0 and has_bit(row[i - 1], k + 64 - shift)
+    }
+}
+
+spec fn is_flipped(before: Bitmap, after: [u64], piece: Bitmap, at: Pixel, y: Int) -> Bool {
+  first = lanes + (at.y + y) * before.stride + at.x / 64
+  from = lanes + y * piece.stride
+  size = piece.stride - lanes + 1
+  0 <= from
+    and from + size <= piece.words.size
+    and at.x >= 0
+    and after.size == before.words.size
+    and every i in 0..after.size {
+      after[i]
+        == if first <= i < first + size {
+          before.words[i] ^ shifted_word(piece.words[from..from + size], at.x % 64, i - first)
+        } else {
+          before.words[i]
+        }
+    }
+}
+
+proof fn bit_was_flipped(before: Bitmap, after: [u64], piece: Bitmap, at: Pixel, y: Int, n: Int) {
+  spec origin = 64 * (lanes + (at.y + y) * before.stride) + at.x
+
+  require is_flipped(before, after, piece, at, y), 0 <= y < piece.rows, 0 <= n < 64 * after.size
+
+  claim bit_at(after, n) == (bit_at(before.words, n) != piece.has_pixel(n - origin, y))
+
+  unfold bit_at(after, n)
+  unfold bit_at(before.words, n)
+  i = n / 64 - (lanes + (at.y + y) * before.stride + at.x / 64)
+  from = lanes + y * piece.stride
+  size = piece.stride - lanes + 1
+  if 0 <= i < size {
+    word = shifted_word(piece.words[from..from + size], at.x % 64, i)
+    shifted_word_has_bit(piece.words[from..from + size], at.x % 64, i, n % 64)
+    word_has_pixels(piece, i, y)
+    word_has_pixels(piece, i - 1, y)
+    prove has_bit(word, n % 64) == piece.has_pixel(n - origin, y)
+    prove after[n / 64] == before.words[n / 64] ^ word
+  }
+}
+
+proof fn row_was_flipped(before: Bitmap, after: [u64], piece: Bitmap, at: Pixel, y: Int) {
+  spec stride = before.stride
+
+  require is_flipped(before, after, piece, at, y), 0 <= y < piece.rows
+  require at.x + piece.columns <= before.columns, 0 <= at.y <= before.rows - piece.rows
+
+  claim every row in 0..before.rows, x in 0..64 * stride {
+    is_stored(after, stride, x, row)
+      == (is_stored(before.words, stride, x, row)
+        != (row == at.y + y and piece.has_pixel(x - at.x, y)))
+  } by {
+    bit_is_in_its_row(before, x, row, at.y + y)
+    bit_was_flipped(before, after, piece, at, y, 64 * (lanes + row * stride) + x)
+  }
+
+  claim is_padded(after, stride, before.columns, before.rows) by {
+    unfold is_padded(after, stride, before.columns, before.rows)
+    unfold is_padded(before.words, stride, before.columns, before.rows)
+    prove every n in 0..64 * lanes { not bit_at(after, n) } by {
+      bit_was_flipped(before, after, piece, at, y, n)
+    }
+  }
+}
