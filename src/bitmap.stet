@@ -4,6 +4,8 @@
 // x % 64 of its word x / 64.
 part proofs/bitmap
 
+import ./row_order { row_after, scattering_step }
+
 // The overlap test takes this many words at once: 256 pixels, or one AVX2 vector.
 const lanes = 4
 
@@ -57,17 +59,6 @@ pub fn Bitmap.new(columns: Size, rows: Size) -> Bitmap {
   Bitmap { columns, rows, stride, words, row_step: scattering_step(rows) }
 }
 
-// Neighboring rows are much alike, so an overlap is found soonest by trying rows that are far
-// apart. A step near the golden ratio spreads them evenly, and it reaches every row because it
-// shares no factor with their number.
-fn scattering_step(rows: Size) -> Size {
-  claim rows == 0 or (result <= rows and result.gcd(rows) == 1)
-
-  var step = rows * 618 / 1000
-  while step.gcd(rows) > 1 { step += 1 }
-  step
-}
-
 // The position of row y's first word.
 inline fn Bitmap.row_at(self, y: Int) -> Int { lanes + y * @stride }
 
@@ -82,6 +73,14 @@ pub fn Bitmap.is_set(self, x: Int, y: Int) -> Bool {
 // The same, for claims, whose numbers can be of any size.
 pub spec fn Bitmap.has_pixel(self, x: Int, y: Int) -> Bool {
   0 <= x < @columns and 0 <= y < @rows and is_stored(@words, @stride, x, y)
+}
+
+// The pixel-by-pixel check: whether `piece` has a pixel on one of this picture's, when its top left
+// corner is at `left`, `top`.
+pub spec fn Bitmap.overlaps(self, piece: Bitmap, left: Int, top: Int) -> Bool {
+  any y in 0..piece.rows, x in 0..piece.columns {
+    piece.has_pixel(x, y) and @has_pixel(left + x, top + y)
+  }
 }
 
 // The 64 pixels of row y that start with column x, from the lowest bit up.
@@ -185,10 +184,7 @@ inline fn flip_words(edit to: [u64], from: [u64], shift: Shift) {
 // and which pixel it finds.
 pub simd fn Bitmap.find_overlap(self, piece: Bitmap, at: Pixel, first_row: Int) -> Pixel? {
   require @has_room(piece, at), 0 <= first_row < piece.rows
-  tested claim match result {
-    some(pixel) => piece.is_set(pixel.x, pixel.y) and @is_set(at.x + pixel.x, at.y + pixel.y)
-    none => not @overlaps_by_pixel(piece, at)
-  }
+  claim @is_overlap_answer(piece, at, result)
 
   // Pieces up to a meter long get a copy of the loop in which a row is unrolled.
   match piece.columns.ceil_div(64 * lanes) {
@@ -200,18 +196,47 @@ pub simd fn Bitmap.find_overlap(self, piece: Bitmap, at: Pixel, first_row: Int) 
   }
 }
 
+spec fn Bitmap.is_overlap_answer(self, piece: Bitmap, at: Pixel, answer: Pixel?) -> Bool {
+  match answer {
+    some(pixel) => piece.has_pixel(pixel.x, pixel.y) and @has_pixel(at.x + pixel.x, at.y + pixel.y)
+    none => not @overlaps(piece, at.x, at.y)
+  }
+}
+
 // `count` is the number of words to mask in each row.
 inline fn Bitmap.scan_rows(self, piece: Bitmap, at: Pixel, first_row: Size, count: Size) -> Pixel? {
   require @has_room(piece, at), first_row < piece.rows
+  proved require count == piece.columns.ceil_div(64 * lanes) * lanes
+  claim @is_overlap_answer(piece, at, result)
 
   shift = at.x % 64
   below = @words[@row_at(at.y) + at.x / 64..]
   var y = first_row
-  for _ in 0..piece.rows {
+  proof row_order.starts_at_first(first_row, piece.row_step, piece.rows)
+  for done in 0..piece.rows {
+    invariant y == row_after(first_row, done, piece.row_step, piece.rows)
+    invariant every row in 0..piece.rows, x in 0..piece.columns {
+      if row_order.steps_between(first_row, row, piece.row_step, piece.rows) < done {
+        not (piece.has_pixel(x, row) and @has_pixel(at.x + x, at.y + row))
+      }
+    }
+
     (from, under) = (piece.row_at(y), y * @stride)
     mask = piece.words[from..from + count]
     taken = below[under..under + count + 1]
+    proof words_are_rows(piece, y, self, at.x, at.y + y, 0, mask, taken)
     if rows_overlap(mask, taken, shift) { return Pixel { x: last_overlap(mask, taken, shift), y } }
+    prove every x in 0..piece.columns {
+      not (piece.has_pixel(x, y) and @has_pixel(at.x + x, at.y + y))
+    }
+
+    prove every row in 0..piece.rows {
+      row == y or row_order.steps_between(first_row, row, piece.row_step, piece.rows) != done
+    } by {
+      row_order.reaches_row(first_row, row, piece.row_step, piece.rows)
+    }
+
+    proof row_order.moves_on_by_step(first_row, done, piece.row_step, piece.rows)
     next = y + piece.row_step
     y = if next >= piece.rows { next - piece.rows } else { next }
   }
@@ -231,12 +256,24 @@ inline fn window(low: u64, high: u64, shift: Shift) -> u64 {
   (low >> shift) | ((high <<% 1) <<% (63 - shift))
 }
 
+// The bits of word k of `mask` that are set in `taken` too, `shift` bits further on.
+spec fn shared_word(mask: [u64], taken: [u64], shift: Shift, k: Int) -> u64 {
+  require 0 <= k < mask.size, taken.size == mask.size + 1
+
+  mask[k] & window(taken[k], taken[k + 1], shift)
+}
+
 // Masks a whole row, a vector at a time, and looks at the result only once.
 inline fn rows_overlap(mask: [u64], taken: [u64], shift: Shift) -> Bool {
   require taken.size == mask.size + 1, mask.size % lanes == 0
+  claim result == any k in 0..mask.size { shared_word(mask, taken, shift, k) != 0 }
 
   var shared = [u64(0); lanes], at: Size = 0
   while at + lanes <= mask.size {
+    invariant at % lanes == 0 and at <= mask.size
+    invariant (shared[0] | shared[1] | shared[2] | shared[3] != 0)
+      == any k in 0..at { shared_word(mask, taken, shift, k) != 0 }
+
     for k in 0..lanes {
       shared[k] |= mask[at + k] & window(taken[at + k], taken[at + k + 1], shift)
     }
@@ -252,6 +289,8 @@ inline fn rows_overlap(mask: [u64], taken: [u64], shift: Shift) -> Bool {
 // The last column in which two rows overlap.
 inline fn last_overlap(mask: [u64], taken: [u64], shift: Shift) -> Int {
   require taken.size == mask.size + 1
+  claim 0 <= result < 64 * mask.size
+  claim has_bit(shared_word(mask, taken, shift, result / 64), result % 64)
 
   for k in reverse 0..mask.size {
     shared = mask[k] & window(taken[k], taken[k + 1], shift)
@@ -298,6 +337,8 @@ pub inline fn Bitmap.last_shared(
 
 // The plain check that `find_overlap` has to agree with.
 pub fn Bitmap.overlaps_by_pixel(self, piece: Bitmap, at: Pixel) -> Bool {
+  claim result == @overlaps(piece, at.x, at.y)
+
   for y in 0..piece.rows {
     for x in 0..piece.columns {
       if piece.is_set(x, y) and @is_set(at.x + x, at.y + y) { return true }

@@ -173,3 +173,103 @@ proof fn row_was_flipped(before: Bitmap, after: [u64], piece: Bitmap, at: Pixel,
     }
   }
 }
+
+// Whether `mask` is some words of the piece's row y, from word `first` on, and `taken` is those
+// that are under them when that row starts at column `left` of row `other_y` of `other`.
+spec fn are_row_words(
+  piece: Bitmap,
+  y: Int,
+  other: Bitmap,
+  left: Int,
+  other_y: Int,
+  first: Int,
+  mask: [u64],
+  taken: [u64],
+) -> Bool {
+  (from, under) =
+    (lanes + y * piece.stride + first, lanes + other_y * other.stride + first + left.floor_div(64))
+  0 <= y < piece.rows
+    and 0 <= other_y < other.rows
+    and -lanes <= first
+    and first + mask.size <= piece.stride
+    and -lanes <= first + left.floor_div(64)
+    and first + left.floor_div(64) + taken.size <= other.stride
+    and taken.size == mask.size + 1
+    and 0 <= from
+    and from + mask.size <= piece.words.size
+    and mask == piece.words[from..from + mask.size]
+    and 0 <= under
+    and under + taken.size <= other.words.size
+    and taken == other.words[under..under + taken.size]
+}
+
+proof fn shared_bit_is_pixel(
+  piece: Bitmap,
+  y: Int,
+  other: Bitmap,
+  left: Int,
+  other_y: Int,
+  first: Int,
+  mask: [u64],
+  taken: [u64],
+  k: Int,
+  bit: Int,
+) {
+  spec x = 64 * (first + k) + bit
+
+  require are_row_words(piece, y, other, left, other_y, first, mask, taken)
+  require 0 <= k < mask.size, 0 <= bit < 64
+
+  claim has_bit(shared_word(mask, taken, left.floor_mod(64), k), bit)
+    == (piece.has_pixel(x, y) and other.has_pixel(left + x, other_y))
+
+  word_has_pixels(piece, first + k, y)
+  word_has_pixels(other, first + k + left.floor_div(64), other_y)
+  word_has_pixels(other, first + k + left.floor_div(64) + 1, other_y)
+  prove has_bit(mask[k], bit) == piece.has_pixel(x, y)
+  prove has_bit(window(taken[k], taken[k + 1], left.floor_mod(64)), bit)
+    == other.has_pixel(left + x, other_y)
+}
+
+// Masking those words finds just the pixels that the two rows share there.
+proof fn words_are_rows(
+  piece: Bitmap,
+  y: Int,
+  other: Bitmap,
+  left: Int,
+  other_y: Int,
+  first: Int,
+  mask: [u64],
+  taken: [u64],
+) {
+  spec shift = left.floor_mod(64)
+
+  require are_row_words(piece, y, other, left, other_y, first, mask, taken)
+
+  claim every n in 0..64 * mask.size {
+    if has_bit(shared_word(mask, taken, shift, n / 64), n % 64) {
+      piece.has_pixel(64 * first + n, y) and other.has_pixel(left + 64 * first + n, other_y)
+    }
+  } by {
+    shared_bit_is_pixel(piece, y, other, left, other_y, first, mask, taken, n / 64, n % 64)
+  }
+
+  claim every x in 64 * first..64 * (first + mask.size) {
+    if piece.has_pixel(x, y) and other.has_pixel(left + x, other_y) {
+      shared_word(mask, taken, shift, x.floor_div(64) - first) != 0
+    }
+  } by {
+    shared_bit_is_pixel(
+      piece,
+      y,
+      other,
+      left,
+      other_y,
+      first,
+      mask,
+      taken,
+      x.floor_div(64) - first,
+      x.floor_mod(64),
+    )
+  }
+}
