@@ -83,6 +83,30 @@ pub spec fn Bitmap.overlaps(self, piece: Bitmap, left: Int, top: Int) -> Bool {
   }
 }
 
+// Whether row y has all the pixels from `start` up to, but not including, `end`.
+pub spec fn Bitmap.has_run(self, y: Int, start: Int, end: Int) -> Bool {
+  every x in start..end { @has_pixel(x, y) }
+}
+
+// A run of a piece that has met one of this picture's will overlap it until it has passed its end.
+pub proof fn runs_overlap(
+  picture: Bitmap,
+  piece: Bitmap,
+  left: Int,
+  top: Int,
+  met: Pixel,
+  start: Int,
+  end: Int,
+) {
+  require start <= met.x < end
+  require piece.has_run(met.y, start, met.x + 1),
+    picture.has_run(top + met.y, left + met.x, left + end)
+  claim every x in left..left + end - start { picture.overlaps(piece, x, top) } by {
+    column = max(start, met.x - (x - left))
+    prove piece.has_pixel(column, met.y) and picture.has_pixel(x + column, top + met.y)
+  }
+}
+
 // The 64 pixels of row y that start with column x, from the lowest bit up.
 pub fn Bitmap.strip(self, x: Int, y: Int) -> u64 {
   require 0 <= x < @columns, 0 <= y < @rows
@@ -351,28 +375,51 @@ pub fn Bitmap.overlaps_by_pixel(self, piece: Bitmap, at: Pixel) -> Bool {
 // The first column of the run of set pixels that includes `inside`.
 pub fn Bitmap.run_start(self, inside: Pixel) -> Int {
   require @is_set(inside.x, inside.y)
+  claim 0 <= result <= inside.x and @has_run(inside.y, result, inside.x + 1)
+  claim not @has_pixel(result - 1, inside.y)
 
   row = @words[@row_at(inside.y)..]
   var at = inside.x / 64, clear = ~row[at] & (u64.max_value() >> (63 - inside.x % 64))
+  proof word_has_pixels(self, at, inside.y)
   while clear == 0 and at > 0 {
+    invariant 0 <= at <= inside.x / 64 and @has_run(inside.y, 64 * at + 64, inside.x + 1)
+    invariant every x in 64 * at..64 * at + 64 {
+      has_bit(clear, x - 64 * at) == (x <= inside.x and not @has_pixel(x, inside.y))
+    }
+
     at -= 1
     clear = ~row[at]
+    proof word_has_pixels(self, at, inside.y)
   }
 
+  proof highest_bit(clear)
   64 * at + clear.bit_width()
 }
 
 // The column just after that run. The spare words at the end of a row stop the search.
 pub fn Bitmap.run_end(self, inside: Pixel) -> Int {
   require @is_set(inside.x, inside.y)
+  claim inside.x < result <= @columns and @has_run(inside.y, inside.x, result)
+  claim not @has_pixel(result, inside.y)
 
   row = @words[@row_at(inside.y)..]
   var at = inside.x / 64, clear = ~row[at] & (u64.max_value() <<% (inside.x % 64))
+  proof word_has_pixels(self, at, inside.y)
   while clear == 0 {
+    invariant inside.x / 64 <= at <= @stride - lanes and @has_run(inside.y, inside.x, 64 * at)
+    invariant every x in 64 * at..64 * at + 64 {
+      has_bit(clear, x - 64 * at) == (x >= inside.x and not @has_pixel(x, inside.y))
+    }
+
+    prove @has_pixel(64 * at + 63, inside.y)
     at += 1
     clear = ~row[at]
+    proof word_has_pixels(self, at, inside.y)
   }
 
+  proof lowest_bit(clear)
+  prove not @has_pixel(64 * at + clear.trailing_zeros(), inside.y)
+  prove @has_pixel(64 * at + clear.trailing_zeros() - 1, inside.y)
   64 * at + clear.trailing_zeros()
 }
 

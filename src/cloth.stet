@@ -14,10 +14,23 @@ pub type Cloth {
 // A piece is first tried at every 64th position across the cloth.
 pub const lane_spacing = 64
 
-pub fn Cloth.new(rows: Size) -> Cloth { Cloth { taken: Bitmap(0, rows) } }
+pub fn Cloth.new(rows: Size) -> Cloth {
+  claim every x: Int, y: Int { not result.is_taken(x, y) }
+
+  Cloth { taken: Bitmap(0, rows) }
+}
+
+pub spec fn Cloth.is_taken(self, x: Int, y: Int) -> Bool { @taken.has_pixel(x, y) }
+
+// The pixel-by-pixel check, for a piece whose top left corner is at x, y.
+pub spec fn Cloth.overlaps(self, piece: Bitmap, x: Int, y: Int) -> Bool {
+  @taken.overlaps(piece, x, y)
+}
 
 // Takes more cloth from the bolt, if there are fewer columns than this on the table.
 pub fn Cloth.unroll(edit self, columns: Size) {
+  claim every x: Int, y: Int { @is_taken(x, y) == (old self).is_taken(x, y) }
+
   if columns <= @taken.columns { return }
   var longer = Bitmap(columns + columns / 4, @taken.rows)
   longer.toggle(@taken, Pixel { x: 0, y: 0 })
@@ -26,6 +39,10 @@ pub fn Cloth.unroll(edit self, columns: Size) {
 
 // Lays a piece in a free spot, or lifts one that was laid there.
 pub fn Cloth.toggle(edit self, piece: Bitmap, at: Pixel) {
+  claim every x: Int, y: Int {
+    @is_taken(x, y) == ((old self).is_taken(x, y) != piece.has_pixel(x - at.x, y - at.y))
+  }
+
   @furthest = max(@furthest, at.x + piece.columns)
   @unroll(@furthest)
   @taken.toggle(piece, at)
@@ -34,15 +51,26 @@ pub fn Cloth.toggle(edit self, piece: Bitmap, at: Pixel) {
 // Slides a piece along the cloth from `start`, and returns the first x where it fits, if that's no
 // more than `last`.
 pub fn Cloth.slide(edit self, piece: Bitmap, start: Pixel, last: Int) -> Int? {
+  claim identical(@taken, old @taken)
+  claim if result is some(x) { start.x <= x <= last and not @overlaps(piece, x, start.y) }
+  claim every x in start.x..=last {
+    @overlaps(piece, x, start.y) or (result is some(fit) and fit <= x)
+  }
+
   var x = start.x, row = piece.rows / 2
   while x <= last {
+    invariant identical(@taken, old @taken) and x >= start.x
+    invariant every before in start.x..x { (old @taken).overlaps(piece, before, start.y) }
+
     @trials += 1
     overlap = @taken.find_overlap(piece, Pixel { x, y: start.y }, row) else return x
 
     // The two runs that met will overlap until the piece's has passed the cloth's, so skip to
     // there.
-    x = @taken.run_end(Pixel { x: x + overlap.x, y: start.y + overlap.y })
-      - piece.run_start(overlap)
+    end = @taken.run_end(Pixel { x: x + overlap.x, y: start.y + overlap.y })
+    run_start = piece.run_start(overlap)
+    proof bitmap.runs_overlap(@taken, piece, x, start.y, overlap, run_start, end - x)
+    x = end - run_start
     row = overlap.y
   }
 
@@ -59,14 +87,20 @@ pub fn Cloth.find_spot(
   last: Int,
 ) -> Pixel? {
   require piece.rows <= @taken.rows, 0 <= first <= @furthest
+  claim every x: Int, y: Int { @is_taken(x, y) == (old self).is_taken(x, y) }
+  claim if result is some(spot) { spot.x <= last and not @overlaps(piece, spot.x, spot.y) }
 
   // No slide goes past the end of what's taken.
   @unroll(@furthest + piece.columns)
 
   // An offset is the piece's distance from the chosen edge.
   room = @taken.rows - piece.rows
+  spec taken = @taken
   var best: Pixel? = none, best_offset = 0
   for lane in 0..=room.ceil_div(lane_spacing) {
+    invariant identical(@taken, taken)
+    invariant if best is some(spot) { spot.x <= last and not taken.overlaps(piece, spot.x, spot.y) }
+
     offset = min(lane * lane_spacing, room)
     y = if from_bottom { room - offset } else { offset }
     limit = if best is some(spot) { spot.x - 1 } else { last }
@@ -79,7 +113,15 @@ pub fn Cloth.find_spot(
   // A small step can only gain a little, so its slide starts close by.
   var spot = try best, step = lane_spacing / 2
   while step > 0 {
+    invariant identical(@taken, taken)
+      and spot.x <= last
+      and not taken.overlaps(piece, spot.x, spot.y)
+
     for offset in [best_offset - step, best_offset + step] {
+      invariant identical(@taken, taken)
+        and spot.x <= last
+        and not taken.overlaps(piece, spot.x, spot.y)
+
       if offset < 0 or offset > room { continue }
       y = if from_bottom { room - offset } else { offset }
       limit = if offset < best_offset { spot.x } else { spot.x - 1 }

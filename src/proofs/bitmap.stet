@@ -273,3 +273,17 @@ proof fn words_are_rows(
     )
   }
 }
+
+proof fn lowest_bit(word: u64) {
+  claim word == 0 or has_bit(word, word.trailing_zeros())
+  claim every k in 0..64 {
+    if has_bit(word, k) { k >= word.trailing_zeros() }
+  }
+}
+
+proof fn highest_bit(word: u64) {
+  claim word == 0 or has_bit(word, word.bit_width() - 1)
+  claim every k in 0..64 {
+    if has_bit(word, k) { k < word.bit_width() }
+  }
+}
