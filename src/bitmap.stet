@@ -315,21 +315,39 @@ inline fn last_overlap(mask: [u64], taken: [u64], shift: Shift) -> Int {
   require taken.size == mask.size + 1
   claim 0 <= result < 64 * mask.size
   claim has_bit(shared_word(mask, taken, shift, result / 64), result % 64)
+  claim every n in result + 1..64 * mask.size {
+    not has_bit(shared_word(mask, taken, shift, n / 64), n % 64)
+  }
 
   for k in reverse 0..mask.size {
+    invariant every after in k..mask.size { shared_word(mask, taken, shift, after) == 0 }
+
     shared = mask[k] & window(taken[k], taken[k + 1], shift)
+    proof highest_bit(shared)
     if shared != 0 { return 64 * k + shared.bit_width() - 1 }
   }
 
   panic("the rows were found to overlap")
 }
 
+// Whether pixel x of row y is on a pixel of `other`, when that row starts at `at` in it.
+pub spec fn Bitmap.shares(self, x: Int, y: Int, other: Bitmap, at: Pixel) -> Bool {
+  @has_pixel(x, y) and other.has_pixel(at.x + x, at.y)
+}
+
 // The overlap test for one row of two pictures. This one's row y lies on `other`, with its first
 // pixel at `at`. Masks the vector that ends with the word of `column`, which both pictures have.
 pub inline fn Bitmap.overlaps_near(self, y: Int, other: Bitmap, at: Pixel, column: Int) -> Bool {
+  proved require 0 <= y < @rows, 0 <= column < @columns
+  proved require 0 <= at.y < other.rows, 0 <= at.x + column < other.columns
+  spec end = 64 * (column / 64 + 1)
+  claim result == any x in end - 64 * lanes..end { @shares(x, y, other, at) }
+
   first = (column >> 6) - (lanes - 1)
   (from, under) = (@row_at(y) + first, other.row_at(at.y) + first + (at.x >> 6))
-  rows_overlap(@words[from..from + lanes], other.words[under..under + lanes + 1], at.x & 63)
+  (mask, taken) = (@words[from..from + lanes], other.words[under..under + lanes + 1])
+  proof words_are_rows(self, y, other, at.x, at.y, first, mask, taken)
+  rows_overlap(mask, taken, at.x & 63)
 }
 
 // The last column in which those two rows overlap. They have no pixel in common before `start` or
@@ -343,12 +361,22 @@ pub inline fn Bitmap.last_shared(
   end: Int,
 ) -> Int? {
   require 0 <= start < end
+  proved require 0 <= y < @rows, end <= @columns
+  proved require 0 <= at.y < other.rows, at.x + start >= 0, at.x + end <= other.columns
+  claim if result is some(last) { @shares(last, y, other, at) }
+  claim every x in start..end {
+    if @shares(x, y, other, at) { result is some(last) and x <= last }
+  }
 
   var word: Int = (end - 1) >> 6
   while 64 * word + 63 >= start {
+    invariant word <= (end - 1) / 64
+    invariant every x in 64 * word + 64..end { not @shares(x, y, other, at) }
+
     first = word - (lanes - 1)
     (from, under) = (@row_at(y) + first, other.row_at(at.y) + first + (at.x >> 6))
     (mask, taken) = (@words[from..from + lanes], other.words[under..under + lanes + 1])
+    proof words_are_rows(self, y, other, at.x, at.y, first, mask, taken)
     if rows_overlap(mask, taken, at.x & 63) {
       return 64 * first + last_overlap(mask, taken, at.x & 63)
     }
@@ -426,9 +454,19 @@ pub fn Bitmap.run_end(self, inside: Pixel) -> Int {
 // Row y's first set column and the column just after its last, unless the row is blank.
 pub fn Bitmap.extent(self, y: Int) -> (Int, Int)? {
   require 0 <= y < @rows
+  claim if result is some((start, end)) { @has_pixel(start, y) and @has_pixel(end - 1, y) }
+  claim every x in 0..@columns {
+    if @has_pixel(x, y) { result is some((start, end)) and start <= x < end }
+  }
 
   row = @words[@row_at(y)..][..@stride - lanes]
+  prove every x in 0..64 * row.size { @has_pixel(x, y) == has_bit(row[x / 64], x % 64) } by {
+    word_has_pixels(self, x / 64, y)
+  }
+
   (first, last) =
     (try row.find_where(word => word != 0), try row.find_last_where(word => word != 0))
+  proof lowest_bit(row[first])
+  proof highest_bit(row[last])
   (64 * first + row[first].trailing_zeros(), 64 * last + row[last].bit_width())
 }

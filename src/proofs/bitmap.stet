@@ -254,9 +254,33 @@ proof fn words_are_rows(
     shared_bit_is_pixel(piece, y, other, left, other_y, first, mask, taken, n / 64, n % 64)
   }
 
+  claim every k in 0..mask.size {
+    word = shared_word(mask, taken, shift, k)
+    x = 64 * (first + k) + word.trailing_zeros()
+    word == 0
+      or (word.trailing_zeros() < 64
+        and piece.has_pixel(x, y)
+        and other.has_pixel(left + x, other_y))
+  } by {
+    word = shared_word(mask, taken, shift, k)
+    lowest_bit(word)
+    shared_bit_is_pixel(
+      piece,
+      y,
+      other,
+      left,
+      other_y,
+      first,
+      mask,
+      taken,
+      k,
+      word.trailing_zeros(),
+    )
+  }
+
   claim every x in 64 * first..64 * (first + mask.size) {
     if piece.has_pixel(x, y) and other.has_pixel(left + x, other_y) {
-      shared_word(mask, taken, shift, x.floor_div(64) - first) != 0
+      has_bit(shared_word(mask, taken, shift, x.floor_div(64) - first), x.floor_mod(64))
     }
   } by {
     shared_bit_is_pixel(
