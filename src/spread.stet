@@ -1,15 +1,22 @@
 // The cloth as a short list of the pieces on it. Its slides make just the trials that a Cloth's do,
 // but laying a piece costs nothing, and a row is only masked where another's extent meets it.
+part proofs/spread
+
 import cpu/simd512
 import ./bitmap { Pixel }
-import ./boxes { Boxes, Place, max_pieces }
+import ./boxes { Boxes, Place, box_of, max_pieces }
 import ./stencil { Halves, Row, Stencil, max_columns, sweep }
 
 // A piece on the cloth. It has its own borrow of the extents, which saves the hot loops a step.
-data Laid { starts: [Halves], ends: [Halves], stencil: read Stencil, x: Place, y: Place }
+type Laid { starts: [Halves], ends: [Halves], stencil: read Stencil, x: Place, y: Place }
   where sweep < starts.size <= 1 << 15, ends.size == starts.size
+  claim @starts == @stencil.starts and @ends == @stencil.ends
 
 pub type Spread { laid: List<Laid> = [], boxes: Boxes = Boxes() }
+  claim @boxes.count == @laid.size
+  claim every i in 0..@laid.size {
+    @boxes.at(i) == box_of(@laid[i].stencil, @laid[i].x, @laid[i].y)
+  }
 
 // It has room for this many pieces before it needs more memory.
 pub fn Spread.new(pieces: Size = 0) -> Spread {
@@ -37,9 +44,9 @@ pub inline fn Slide.stop(self) -> i32 { @tried + i32(@skip) }
 // Slides a piece along the cloth from `start`, until it fits or has gone past `last`.
 pub simd fn Spread.slide(self, piece: Stencil, start: Place, y: Place, last: Place) -> Slide {
   require start <= last
-  tested claim start <= result.tried <= last and (result.has_fit() or result.stop() > last)
-  tested claim not (result.has_fit() and @overlaps_by_pixel(piece, result.tried, y))
-  tested claim every x in start..result.stop() { @overlaps_by_pixel(piece, x, y) }
+  claim start <= result.tried <= last and (result.has_fit() or result.stop() > last)
+  claim not (result.has_fit() and @overlaps_by_pixel(piece, result.tried, y))
+  claim every x in start..result.stop() { @overlaps_by_pixel(piece, x, y) }
 
   simd512.enable()
   laid = @laid[..]
@@ -50,14 +57,23 @@ pub simd fn Spread.slide(self, piece: Stencil, start: Place, y: Place, last: Pla
   // piece that's just past the end of the run that it skipped, and is still to be looked at.
   var joint = no_joint
   loop {
+    invariant start <= x <= last and row < piece.rows
+    invariant joint == no_joint or piece.picture.has_pixel(joint, row)
+    invariant is_blocked(laid, piece, y, start, x, x)
+
     trials += 1
     near = @boxes.in_columns(band, x, x + piece.columns)
+    prove are_near(laid, near, piece, x, y)
     var rows_left = Int(piece.rows), skip = 0
     loop {
+      invariant row < piece.rows and (joint == no_joint or piece.picture.has_pixel(joint, row))
+      invariant are_clear_after(laid, piece, x, y, row, rows_left)
+
       meeting = find_meeting(laid, near, piece, x, y, row)
       if meeting != none_meets {
         if meeting != tangled and overlaps_rightmost(laid, piece, x, y, row, meeting) {
           (skip, joint) = (meeting / max_pieces, piece.starts[row] >> 1)
+          proof plain_meeting_is_skip(laid, piece, x, y, row, meeting)
           break
         }
 
@@ -75,7 +91,11 @@ pub simd fn Spread.slide(self, piece: Stencil, start: Place, y: Place, last: Pla
       // Extents that meet with no overlap mean a hollow, which the next row is likely to be in too.
       steps = if meeting == none_meets { steps_to_meeting(laid, near, piece, x, y, row) } else { 1 }
       rows_left -= steps
+      proof if meeting == none_meets { rows_are_clear(laid, piece, x, y, row, steps) }
+      prove are_clear_before(laid, piece, x, y, row, steps)
+      proof moves_on(laid, piece, x, y, row, rows_left + steps, steps)
       if rows_left <= 0 {
+        proof fits(laid, piece, x, y)
         return Slide { y: u16(y), start, tried: x, skip: 0, trials: u32(trials) }
       }
 
@@ -83,6 +103,7 @@ pub simd fn Spread.slide(self, piece: Stencil, start: Place, y: Place, last: Pla
       row = piece.order[next - Int(next >= piece.rows) * piece.rows]
     }
 
+    proof extends_block(laid, piece, y, start, x, row, skip, joint)
     if x + skip > last {
       return Slide { y: u16(y), start, tried: x, skip: u16(skip), trials: u32(trials) }
     }
@@ -94,7 +115,7 @@ pub simd fn Spread.slide(self, piece: Stencil, start: Place, y: Place, last: Pla
 // The plain check that a slide has to agree with, at each place that it tries or skips.
 spec fn Spread.overlaps_by_pixel(self, piece: Stencil, x: Int, y: Int) -> Bool {
   @laid.any(other => {
-    other.stencil.picture.overlaps_by_pixel(piece.picture, Pixel { x: x - other.x, y: y - other.y })
+    other.stencil.picture.overlaps(piece.picture, x - other.x, y - other.y)
   })
 }
 
@@ -115,9 +136,22 @@ inline fn find_meeting(
   y: Place,
   row: Row,
 ) -> Int {
+  proved require are_near(laid, near, piece, x, y), row < piece.rows
+  claim result >= 0
+  claim if result == none_meets { misses_all(laid, piece, x, y, row) }
+  claim if result > tangled { is_plain_meeting(laid, piece, x, y, row, result) }
+
   (start, end) = (2 * Int(x) + piece.starts[row], 2 * Int(x) + piece.ends[row])
   var rest = near, best = none_meets, odd = start
   while rest != 0 {
+    invariant is_subset(rest, near) and best >= 0 and (piece.starts[row] % 2 == 0 or odd & 1 == 1)
+    invariant if best == none_meets {
+      every i in 0..laid.size { has_bit(rest, i) or not laid[i].meets(piece, x, y, row) }
+    }
+
+    invariant best == none_meets or odd & 1 == 1 or is_plain_meeting(laid, piece, x, y, row, best)
+
+    proof takes_lowest(rest)
     i = rest.trailing_zeros()
     rest &= rest - 1
     other = laid[i]
@@ -127,6 +161,13 @@ inline fn find_meeting(
     other_start = 2 * Int(other.x) + other.starts[at]
     distance = 2 * Int(other.x) + other.ends[at] - start
     meets = ((other_start - end) & -distance) >> 63
+    proof compares_extents(other, piece, x, y, row, at)
+    prove meets == if other_start < end and distance > 0 { -1 } else { 0 }
+    prove (meets != 0) == other.meets(piece, x, y, row)
+    proof if meets != 0 and start % 2 == 0 and other_start % 2 == 0 {
+      prove is_plain_meeting(laid, piece, x, y, row, distance * (max_pieces / 2) + i)
+    }
+
     odd |= (other_start | Int(other_start == start)) & meets
     best = max(best, (distance * (max_pieces / 2) + i) & meets)
   }
@@ -143,9 +184,15 @@ inline fn overlaps_rightmost(
   row: Row,
   meeting: Int,
 ) -> Bool {
+  proved require is_plain_meeting(laid, piece, x, y, row, meeting)
+
+  // Two rows that have no gaps always do overlap if their extents meet.
+  claim result
+
   other = laid[meeting & (max_pieces - 1)]
   end = min(Int(piece.ends[row] >> 1), Int(piece.starts[row] >> 1) + meeting / max_pieces)
   at = Pixel { x: x - other.x, y: y + i32(row) - other.y }
+  prove piece.picture.shares(end - 1, row, other.stencil.picture, at)
   piece.picture.overlaps_near(row, other.stencil.picture, at, end - 1)
 }
 
@@ -163,10 +210,30 @@ simd fn mask_row(
   row: Row,
   joint: Int,
 ) -> Overlap {
+  proved require are_near(laid, near, piece, x, y), row < piece.rows
+  proved require joint == no_joint or piece.picture.has_pixel(joint, row)
+  claim if result.skip > 0 {
+    is_skip(laid, piece, x, y, row, result.skip, result.run_start)
+  } else {
+    is_clear(laid, piece, x, y, row)
+  }
+
   (row_start, row_end) = (Int(piece.starts[row] >> 1), Int(piece.ends[row] >> 1))
   var rest = near, last = -1, run_end = 0
+  spec var hit = 0
   while rest != 0 {
-    other = laid[rest.trailing_zeros()]
+    invariant is_subset(rest, near)
+    invariant if last < 0 {
+      every i in 0..laid.size { has_bit(rest, i) or laid[i].is_clear(piece, x, y, row) }
+    } else {
+      0 <= hit < laid.size
+        and piece.picture.has_pixel(last, row)
+        and laid[hit].has_run(y + row, x + last, x + run_end)
+    }
+
+    proof takes_lowest(rest)
+    i = rest.trailing_zeros()
+    other = laid[i]
     rest &= rest - 1
     at = Pixel { x: x - other.x, y: y + i32(row) - other.y }
     if at.y < 0 or at.y >= other.starts.size { continue }
@@ -175,17 +242,20 @@ simd fn mask_row(
     if start >= end { continue }
     if start <= joint < end and other.stencil.picture.is_set(at.x + joint, at.y) {
       skip = other.stencil.run_end(Pixel { x: at.x + joint, y: at.y }) - at.x - joint
+      proof runs_meet(laid, i, piece, x, y, row, joint, joint, joint + skip)
       return Overlap { skip, run_start: joint, is_same_run: true }
     }
 
     column = piece.picture.last_shared(row, other.stencil.picture, at, start, end) else continue
     if column > last {
+      spec hit = i
       (last, run_end) = (column, other.stencil.run_end(Pixel { x: at.x + column, y: at.y }) - at.x)
     }
   }
 
   if last < 0 { return Overlap {} }
   run_start = piece.run_start(Pixel { x: last, y: row })
+  proof runs_meet(laid, hit, piece, x, y, row, run_start, last, run_end)
   Overlap { skip: run_end - run_start, run_start }
 }
 
@@ -199,33 +269,65 @@ inline fn steps_to_meeting(
   y: Place,
   row: Row,
 ) -> Int {
+  proved require are_near(laid, near, piece, x, y), row < piece.rows
+  claim 1 <= result <= piece.rows
+  claim every later in 0..piece.rows {
+    if 0 < steps_from(piece, row, later) < result { misses_all(laid, piece, x, y, later) }
+  }
+
   // Ranks are counted from the next row's, and wrap around, so the earlier ones come last.
   rank = piece.ranks[row]
   next = rank +% 2
   var least = [u16.max_value(); sweep], rest = near
   while rest != 0 {
+    invariant is_subset(rest, near) and are_ranks(least, piece, next)
+    invariant every i in 0..laid.size {
+      has_bit(rest, i) or is_swept(laid[i], piece, x, y, piece.rows, next, lowest(least, sweep))
+    }
+
+    proof takes_lowest(rest)
     other = laid[rest.trailing_zeros()]
     rest &= rest - 1
     shift: Halves = i16(2 * (x - other.x))
     drop = Int(y - other.y)
     var at = max(-drop, 0)
     end = min(Int(piece.rows), other.starts.size - sweep - drop)
+    spec lowest_before = lowest(least, sweep)
     while at < end {
+      invariant at >= max(-drop, 0)
+        and are_ranks(least, piece, next)
+        and lowest(least, sweep) <= lowest_before
+      invariant is_swept(other, piece, x, y, at, next, lowest(least, sweep))
+
       (starts, ends) = (piece.starts[at..at + sweep], piece.ends[at..at + sweep])
       other_starts = other.starts[at + drop..at + drop + sweep]
       other_ends = other.ends[at + drop..at + drop + sweep]
       ranks = piece.ranks[at..at + sweep]
+      spec before = least
       for k in 0..sweep {
+        invariant are_ranks(least, piece, next)
+        invariant every lane in 0..sweep { least[lane] <= before[lane] }
+        invariant every swept in at..at + k {
+          if other.meets(piece, x, y, swept) { least[swept - at] <= piece.ranks[swept] -% next }
+        }
+
         meets = (starts[k] + shift < other_ends[k]) & (other_starts[k] < ends[k] + shift)
         least[k] = min(least[k], if meets { ranks[k] -% next } else { u16.max_value() })
       }
 
+      proof lowest_falls(before, least)
       at += sweep
     }
   }
 
   var first = u16.max_value()
-  for k in 0..sweep { first = min(first, least[k]) }
+  for k in 0..sweep {
+    invariant first == lowest(least, k)
+
+    first = min(first, least[k])
+  }
+
+  proof ranks_keep_order(piece, row, first)
   if first == u16.max_value() { return piece.rows }
   steps = (Int(first +% next) - rank) >> 1
   steps + Int(steps <= 0) * piece.rows
