@@ -16,13 +16,35 @@ pub data Pose { outline: Outline, silhouette: Bitmap }
 pub data Shape { name: Text, is_mirrored: Bool, count: Count, upright: Pose, turned: Pose? }
 
 pub type Job { pub readonly fabric: Fabric, pub readonly shapes: List<Shape> }
+  claim every shape in @shapes { (shape.turned is none) == @fabric.has_nap }
 
 // `rows` is the width that the piece needs.
 pub data TooWide { name: Text, rows: Int }
 
 pub fn Job.new(pieces: [Piece], fabric: Fabric) -> Job {
+  // There's a shape for each piece, then its mirror image if it's a pair, and no other.
+  claim if succeeds {
+    result.fabric == fabric and result.shapes.size == shape_count(pieces)
+  }
+
+  claim if succeeds {
+    every i, piece in pieces {
+      at = shape_count(pieces[..i])
+      result.shapes[at].is_cut_from(piece, is_mirrored: false)
+        and (not piece.quantity.is_pairs
+          or result.shapes[at + 1].is_cut_from(piece, is_mirrored: true))
+    }
+  }
+
   var wanted = List<(Int, Bool)>()
   for i, piece in pieces {
+    invariant wanted.size == shape_count(pieces[..i])
+    invariant every done in 0..i {
+      at = shape_count(pieces[..done])
+      wanted.get(at) == (done, false)
+        and (not pieces[done].quantity.is_pairs or wanted.get(at + 1) == (done, true))
+    }
+
     (low, high) = piece.outline.bounds()
     rows = (high.y - low.y).ceil_div(pixel)
     if rows > fabric.rows { fail TooWide { name: piece.name, rows } }
@@ -34,7 +56,28 @@ pub fn Job.new(pieces: [Piece], fabric: Fabric) -> Job {
   Job { fabric, shapes }
 }
 
+spec fn shape_count(pieces: [Piece]) -> Int {
+  pieces.size + pieces.count(piece => piece.quantity.is_pairs)
+}
+
+// Whether both poses keep the piece's grain line along the cloth, pointing forward when it's
+// upright. A half turn reverses both directions, so only a mirror image is ever the other way over.
+spec fn Shape.is_cut_from(self, piece: Piece, is_mirrored: Bool) -> Bool {
+  across = if is_mirrored { -1 } else { 1 }
+  @name == piece.name
+    and @count == piece.quantity.count
+    and @is_mirrored == is_mirrored
+    and @upright.outline.is_copy(piece.outline, along: 1, across)
+    and if @turned is some(pose) {
+      pose.outline.is_copy(piece.outline, along: -1, across: -across)
+    } else {
+      true
+    }
+}
+
 fn Shape.new(piece: Piece, is_mirrored: Bool, has_nap: Bool) -> Shape {
+  claim result.is_cut_from(piece, is_mirrored) and (result.turned is none) == has_nap
+
   outline = if is_mirrored { piece.outline.mirrored() } else { piece.outline }
   Shape {
     name: piece.name,
@@ -46,6 +89,8 @@ fn Shape.new(piece: Piece, is_mirrored: Bool, has_nap: Bool) -> Shape {
 }
 
 fn Pose.new(outline: Outline) -> Pose {
+  claim result.outline.is_copy(outline, along: 1, across: 1)
+
   moved = outline.at_origin()
   Pose { silhouette: silhouette.render(moved), outline: moved }
 }

@@ -1,4 +1,5 @@
 // The geometry of a piece, in whole micrometers. On the cloth, x runs along the grain.
+import ./roots { divided_by_root, is_near_quotient }
 
 pub data Point { x: Int, y: Int }
 
@@ -65,32 +66,84 @@ pub fn Outline.is_flat(self) -> Bool {
 // Rotates the outline so that a grain line from `tail` to `head` points along x.
 pub fn Outline.on_grain(self, tail: Point, head: Point) -> Outline {
   require tail != head
+  claim result.is_on_grain(self, tail, head)
 
-  (dx, dy) = (F64(head.x - tail.x), F64(head.y - tail.y))
-  (cos, sin) = (dx / dx.hypot(dy), dy / dx.hypot(dy))
-  corners = @corners.map(corner => {
-    (x, y) = (F64(corner.x), F64(corner.y))
-    Point { x: nearest(x * cos + y * sin), y: nearest(y * cos - x * sin) }
-  })
+  (dx, dy) = (head.x - tail.x, head.y - tail.y)
+  corners = @corners.map(corner => rotated(corner, dx, dy))
 
   // Quarter turns are exact.
   is_exact = tail.x == head.x or tail.y == head.y
   Outline { ..self, corners, error: if is_exact { @error } else { @error + rounding_error } }
 }
 
+// Whether this is `drawn`, turned so that the line from `tail` to `head` points along x. Neither
+// of a corner's numbers is out by over half of what was added to the error, so that covers both.
+pub spec fn Outline.is_on_grain(self, drawn: Outline, tail: Point, head: Point) -> Bool {
+  added = @error - drawn.error
+  @allowance == drawn.allowance
+    and 0 <= added <= rounding_error
+    and @corners.size == drawn.corners.size
+    and every i, corner in drawn.corners {
+      is_rotated(@corners[i], corner, head.x - tail.x, head.y - tail.y, added)
+    }
+}
+
+// Whether `after` has how far `before` is along the direction dx, dy, and how far to its side, to
+// within this many halves of a micrometer.
+spec fn is_rotated(after: Point, before: Point, dx: Int, dy: Int, halves: Int) -> Bool {
+  is_near_quotient(after.x, halves, before.x * dx + before.y * dy, dx * dx + dy * dy)
+    and is_near_quotient(after.y, halves, before.y * dx - before.x * dy, dx * dx + dy * dy)
+}
+
+fn rotated(point: Point, dx: Int, dy: Int) -> Point {
+  require dx != 0 or dy != 0
+  claim is_rotated(result, point, dx, dy, if dx == 0 or dy == 0 { 0 } else { 1 })
+
+  length_squared = dx * dx + dy * dy
+  x = divided_by_root(point.x * dx + point.y * dy, length_squared)
+  y = divided_by_root(point.y * dx - point.x * dy, length_squared)
+  proof if dx == 0 or dy == 0 {
+    roots.whole_quotient_is_exact(x, point.x * dx.sign() + point.y * dy.sign(), dx.abs() + dy.abs())
+    roots.whole_quotient_is_exact(y, point.y * dx.sign() - point.x * dy.sign(), dx.abs() + dy.abs())
+  }
+
+  Point { x, y }
+}
+
+// Whether this is `original`, moved but not rotated. It's been reversed along the grain if `along`
+// is -1 and not 1, and likewise `across` it.
+pub spec fn Outline.is_copy(self, original: Outline, along: Int, across: Int) -> Bool {
+  @allowance == original.allowance
+    and @error == original.error
+    and @corners.size == original.corners.size
+    and every i, corner in original.corners {
+      @corners[i].x - @corners[0].x == along * (corner.x - original.corners[0].x)
+        and @corners[i].y - @corners[0].y == across * (corner.y - original.corners[0].y)
+    }
+}
+
 // The other piece of a pair. It's reflected in the grain line, so its nap runs the same way.
 pub fn Outline.mirrored(self) -> Outline {
+  claim result.is_copy(self, along: 1, across: -1)
+
   Outline { ..self, corners: @corners.map(corner => Point { x: corner.x, y: -corner.y }) }
 }
 
 // The same piece, turned end for end.
 pub fn Outline.turned(self) -> Outline {
+  claim result.is_copy(self, along: -1, across: -1)
+
   Outline { ..self, corners: @corners.map(corner => Point { x: -corner.x, y: -corner.y }) }
 }
 
 // The top left and bottom right of the smallest box that holds all of the piece's cloth.
 pub fn Outline.bounds(self) -> (Point, Point) {
   require not @corners.is_empty()
+  spec margin = @allowance + @error
+  claim every corner in @corners {
+    result.0.x + margin <= corner.x <= result.1.x - margin
+      and result.0.y + margin <= corner.y <= result.1.y - margin
+  }
 
   var low = @corners[0], high = @corners[0]
   for corner in @corners {
@@ -104,6 +157,8 @@ pub fn Outline.bounds(self) -> (Point, Point) {
 
 // Moves the outline so that its box starts at 0,0.
 pub fn Outline.at_origin(self) -> Outline {
+  claim result.is_copy(self, along: 1, across: 1)
+
   (low, _) = @bounds()
   corners = @corners.map(corner => Point { x: corner.x - low.x, y: corner.y - low.y })
   Outline { ..self, corners }

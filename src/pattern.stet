@@ -99,6 +99,12 @@ fn Draft.add_curve(edit self, points: [Point]) {
 
 // A missing allowance or grain line is refused, since a guess could spoil the cloth.
 fn Draft.finish(self, usual_allowance: Size?) -> Piece {
+  claim if succeeds {
+    (@allowance else usual_allowance) is some(allowance)
+      and @grain is some((tail, head))
+      and result.outline.is_on_grain(Outline { ..@outline, allowance }, tail, head)
+  }
+
   allowance = @allowance else usual_allowance else fail Problem.no_allowance
   (tail, head) = @grain else fail Problem.no_grain
   if @outline.is_flat() { fail Problem.no_area }

@@ -50,6 +50,10 @@ pub fn Placement.silhouette(self, job: Job) -> read Bitmap {
 pub type Fault = wrong_pieces | against_nap | off_cloth | overlap
 
 pub fn Plan.new(take job: Job, take placements: List<Placement>) -> Plan {
+  claim if succeeds {
+    identical(result.job, job) and result.placements == placements
+  }
+
   if placements.any(each => each.shape >= job.shapes.size) { fail Fault.wrong_pieces }
   for i, shape in job.shapes {
     if placements.count(each => each.shape == i) != shape.count { fail Fault.wrong_pieces }

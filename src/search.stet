@@ -12,6 +12,7 @@ import ./quick_search
 // doesn't depend on how many cores there are.
 pub fn arrange(take job: Job, trials: Size, cores: Int = 1) -> Plan {
   require not job.shapes.is_empty()
+  claim identical(result.job, job)
 
   placements = search(job, trials, cores).map(step => step.placement())
   Plan(job, placements) catch fault { panic("the search broke a rule: {fault}") }

@@ -5,6 +5,7 @@
 import ./bitmap { Bitmap }
 import ./measure { pixel }
 import ./outline { Outline, Point }
+import ./roots { root_rounded_up, signed_square }
 
 // The outline's box has to start at 0,0.
 pub fn render(outline: Outline) -> Bitmap {
@@ -119,16 +120,4 @@ inline fn right_of_circle(center: Point, radius: Int, y: Int) -> Int {
   square = radius * radius - (y - center.y) * (y - center.y)
   root = F64(square).sqrt().to_int() else panic("the row is within the circle")
   center.x + root + Int(root * root < square)
-}
-
-// Unlike a plain square, this keeps numbers in their order.
-fn signed_square(n: Int) -> i128 { i128(n) * n.abs() }
-
-fn root_rounded_up(square: i128) -> Int {
-  require square >= 0
-  claim result >= 0 and result * result >= square
-
-  var root = F64(square).sqrt().to_int(0) else panic("the root of an i128 is finite")
-  while i128(root) * root < square { root += 1 }
-  root
 }
