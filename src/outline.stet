@@ -1,4 +1,5 @@
 // The geometry of a piece, in whole micrometers. On the cloth, x runs along the grain.
+import ./band
 import ./roots { divided_by_root, is_near_quotient }
 
 pub data Point { x: Int, y: Int }
@@ -21,6 +22,11 @@ pub data Outline {
 
 // How far beyond its edges a piece's cloth may go.
 pub fn Outline.reach(self) -> Int { @allowance + @error }
+
+// Whether x,y is within `reach` of the edge from a to b.
+pub spec fn is_near_edge(a: Point, b: Point, reach: Int, x: Int, y: Int) -> Bool {
+  band.is_within(b.x - a.x, b.y - a.y, reach, x - a.x, y - a.y)
+}
 
 pub fn Outline.edges(self) -> List<(Point, Point)> {
   List.filled_by(@corners.size, i => (@corners[i], @corners[(i + 1) % @corners.size]))

@@ -2,10 +2,13 @@
 // it. The arithmetic is exact, so no rounding can leave out a sliver.
 //
 // That cloth is the inside of the seam line, and a band with round ends along each of its edges.
+part proofs/silhouette
+
+import ./band { is_above_straight_side }
 import ./bitmap { Bitmap }
 import ./measure { pixel }
-import ./outline { Outline, Point }
-import ./roots { root_rounded_up, signed_square }
+import ./outline { Outline, Point, is_near_edge }
+import ./roots { root_rounded_up, signed_square, squared_with_sign }
 
 // The outline's box has to start at 0,0.
 pub fn render(outline: Outline) -> Bitmap {
@@ -54,10 +57,28 @@ fn fill_inside(edit picture: Bitmap, edit edges: [(Point, Point)]) {
 
 // Sets the pixels that come within `reach` of the edge from a to b.
 simd fn draw_band(edit picture: Bitmap, a: Point, b: Point, reach: Int) {
+  require reach >= 0
+  claim has_all_of(picture, old picture)
+  claim if min(a.x, b.x) >= reach and min(a.y, b.y) >= reach { has_band(picture, a, b, reach) }
+
   (upper, lower) = if a.y <= b.y { (a, b) } else { (b, a) }
   (left, right) = (Side(flipped(upper), flipped(lower), reach), Side(upper, lower, reach))
-  for row in (upper.y - reach) / pixel..(lower.y + reach).ceil_div(pixel) {
-    picture.set_run(row, -left.furthest(row) / pixel, right.furthest(row).ceil_div(pixel))
+  (first, end) = ((upper.y - reach) / pixel, (lower.y + reach).ceil_div(pixel))
+  for row in first..end {
+    invariant has_all_of(picture, old picture)
+    invariant every done in first..row { has_band_row(picture, upper, lower, reach, done) }
+
+    (leftmost, rightmost) = (-left.furthest(row), right.furthest(row))
+    spec before = picture
+    picture.set_run(row, leftmost / pixel, rightmost.ceil_div(pixel))
+    proof row_holds_band(picture, left, right, upper, lower, reach, row, leftmost, rightmost)
+    prove every done in first..row { has_band_row(picture, upper, lower, reach, done) } by {
+      band_row_stays(picture, before, upper, lower, reach, done)
+    }
+  }
+
+  proof if min(a.x, b.x) >= reach and min(a.y, b.y) >= reach {
+    rows_make_band(picture, a, b, reach)
   }
 }
 
@@ -80,6 +101,9 @@ data Side {
 }
 
 fn Side.new(upper: Point, lower: Point, reach: Int) -> Side {
+  proved require upper.y <= lower.y
+  claim result.is_of(upper, lower, reach)
+
   if upper.y == lower.y {
     // It's all one round end.
     end = if upper.x >= lower.x { upper } else { lower }
@@ -94,7 +118,13 @@ fn Side.new(upper: Point, lower: Point, reach: Int) -> Side {
   var drop =
     (F64(-reach * dx) / F64(dx * dx + dy * dy).sqrt()).to_int() else panic("the edge has a length")
   while signed_square(drop) * length_squared < square { drop += 1 }
-  while signed_square(drop - 1) * length_squared >= square { drop -= 1 }
+  while signed_square(drop - 1) * length_squared >= square {
+    invariant squared_with_sign(drop) * length_squared >= square
+
+    drop -= 1
+  }
+
+  proof drop_divides_levels(dx, dy, reach, drop)
   is_whole = signed_square(drop) * length_squared == square
   Side {
     upper,
@@ -109,15 +139,20 @@ fn Side.new(upper: Point, lower: Point, reach: Int) -> Side {
 
 // The greatest x that the band has in a row of pixels, rounded up.
 inline fn Side.furthest(self, row: Int) -> Int {
+  claim @is_furthest(row, result)
+
   y = @peak.clamp(row * pixel, (row + 1) * pixel)
   if y < @top { return right_of_circle(@upper, @reach, y) }
   if y > @bottom { return right_of_circle(@lower, @reach, y) }
   @upper.x + ((@lower.x - @upper.x) * (y - @upper.y) + @offset).ceil_div(@lower.y - @upper.y)
 }
 
-// A radius is a Measure, so its square is exact as a float, and the root is out by less than 1.
+// A radius is a Measure, so the float's root is out by less than 1, and the loop is short.
 inline fn right_of_circle(center: Point, radius: Int, y: Int) -> Int {
+  claim is_right_of_circle(center, radius, result, y)
+
   square = radius * radius - (y - center.y) * (y - center.y)
-  root = F64(square).sqrt().to_int() else panic("the row is within the circle")
-  center.x + root + Int(root * root < square)
+  var root = F64(square).sqrt().to_int(0) else panic("the row is within the circle")
+  while root * root < square { root += 1 }
+  center.x + root
 }

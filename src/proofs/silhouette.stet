@@ -1,0 +1,229 @@
+// The terms and lemmas that show a silhouette covers its piece.
+part of silhouette
+
+// Whether a position is inside this row or column of pixels, and not on its border.
+spec fn is_in_pixel(n: Int, pixel_number: Int) -> Bool {
+  pixel_number * pixel < n < (pixel_number + 1) * pixel
+}
+
+spec fn has_all_of(picture: Bitmap, before: Bitmap) -> Bool {
+  picture.columns == before.columns
+    and picture.rows == before.rows
+    and every x: Int, y: Int { picture.has_pixel(x, y) or not before.has_pixel(x, y) }
+}
+
+// The sides of a band
+
+spec fn Side.is_of(self, upper: Point, lower: Point, reach: Int) -> Bool {
+  (dx, dy) = (lower.x - upper.x, lower.y - upper.y)
+  if @reach != reach or dy < 0 { return false }
+  if dy == 0 {
+    return @upper == (if dx <= 0 { upper } else { lower })
+      and @lower == @upper
+      and @top > @bottom
+      and @peak == upper.y
+  }
+
+  @upper == upper
+    and @lower == lower
+    and @peak == (if dx <= 0 { upper.y } else { lower.y })
+    and @offset >= 0
+    and @offset * @offset >= (dx * dx + dy * dy) * reach * reach
+    and is_first_straight(dx, dy, reach, @top - upper.y)
+    and is_first_straight(-dx, dy, reach, lower.y - @bottom)
+}
+
+spec fn is_first_straight(dx: Int, dy: Int, reach: Int, level: Int) -> Bool {
+  is_above_straight_side(dx, dy, reach, level - 1)
+    and not is_above_straight_side(dx, dy, reach, level)
+}
+
+proof fn drop_divides_levels(dx: Int, dy: Int, reach: Int, drop: Int) {
+  spec is_whole = squared_with_sign(drop) * (dx * dx + dy * dy) == squared_with_sign(-reach * dx)
+
+  require dy > 0, is_first_straight(dx, dy, reach, drop)
+
+  claim is_first_straight(-dx, dy, reach, if is_whole { -drop } else { 1 - drop })
+
+  levels_keep_order(drop, drop + 1, dx * dx + dy * dy)
+}
+
+proof fn levels_keep_order(a: Int, b: Int, factor: Int) {
+  require factor > 0
+  claim (a < b) == (squared_with_sign(a) * factor < squared_with_sign(b) * factor)
+
+  prove (a < b) == (squared_with_sign(a) < squared_with_sign(b))
+}
+
+proof fn is_above_first_straight(dx: Int, dy: Int, reach: Int, first: Int, level: Int) {
+  require dy > 0, reach >= 0, is_first_straight(dx, dy, reach, first)
+  claim (level < first) == is_above_straight_side(dx, dy, reach, level)
+  claim if dx < 0 and reach > 0 { first > 0 } else { first <= 0 }
+  claim dx > 0 or first >= 0
+
+  length = dx * dx + dy * dy
+  levels_keep_order(first - 1, level, length)
+  levels_keep_order(level, first, length)
+  levels_keep_order(first, 0, length)
+  levels_keep_order(0, first, length)
+  levels_keep_order(first - 1, 0, length)
+  levels_keep_order(0, -reach * dx, 1)
+  levels_keep_order(-reach * dx, 0, 1)
+}
+
+spec fn is_right_of_circle(center: Point, radius: Int, x: Int, y: Int) -> Bool {
+  x >= center.x
+    and (x - center.x) * (x - center.x) + (y - center.y) * (y - center.y) >= radius * radius
+}
+
+spec fn Side.level(self, row: Int) -> Int { min(max(@peak, row * pixel), (row + 1) * pixel) }
+
+spec fn Side.is_furthest(self, row: Int, x: Int) -> Bool {
+  y = @level(row)
+  if y < @top { return is_right_of_circle(@upper, @reach, x, y) }
+  if y > @bottom { return is_right_of_circle(@lower, @reach, x, y) }
+  (x - @upper.x) * (@lower.y - @upper.y) >= (@lower.x - @upper.x) * (y - @upper.y) + @offset
+}
+
+proof fn band_ends_at_side(
+  side: Side,
+  upper: Point,
+  lower: Point,
+  reach: Int,
+  row: Int,
+  furthest: Int,
+  x: Int,
+  y: Int,
+) {
+  require side.is_of(upper, lower, reach), side.is_furthest(row, furthest), reach >= 0
+  require is_in_pixel(y, row), is_near_edge(upper, lower, reach, x, y)
+  claim x <= furthest
+
+  (dx, dy, level) = (lower.x - upper.x, lower.y - upper.y, side.level(row))
+  band.is_symmetrical(dx, dy, reach, x - upper.x, y - upper.y)
+  band.is_symmetrical(-dx, -dy, reach, x - lower.x, y - lower.y)
+  if dy > 0 {
+    is_above_first_straight(dx, dy, reach, side.top - upper.y, level - upper.y)
+    is_above_first_straight(-dx, dy, reach, lower.y - side.bottom, lower.y - level)
+  }
+
+  if (dy == 0 and dx <= 0) or (dy > 0 and level < side.top) {
+    band.is_inside_round_end(
+      dx,
+      dy,
+      reach,
+      x - upper.x,
+      y - upper.y,
+      level - upper.y,
+      furthest - upper.x,
+    )
+  } else if dy == 0 or level > side.bottom {
+    band.is_inside_round_end(
+      -dx,
+      dy,
+      reach,
+      x - lower.x,
+      lower.y - y,
+      lower.y - level,
+      furthest - lower.x,
+    )
+  } else {
+    band.is_in_box(dx, dy, reach, x - upper.x, y - upper.y)
+    band.is_inside_straight_side(dx, dy, reach, x - upper.x, y - upper.y, side.offset)
+    prove dx == 0 or (if dx < 0 { y >= level } else { y <= level })
+    prove dx * (y - level) <= 0
+    prove (x - furthest) * dy <= 0
+  }
+}
+
+// A band's pixels
+
+// Whether the picture has each pixel of this row that the band comes into.
+spec fn has_band_row(picture: Bitmap, upper: Point, lower: Point, reach: Int, row: Int) -> Bool {
+  opaque
+
+  every x: Int, y: Int {
+    if x > 0
+        and x % pixel != 0
+        and is_in_pixel(y, row)
+        and is_near_edge(upper, lower, reach, x, y) {
+      picture.has_pixel(x / pixel, row)
+    }
+  }
+}
+
+proof fn row_holds_band(
+  picture: Bitmap,
+  left: Side,
+  right: Side,
+  upper: Point,
+  lower: Point,
+  reach: Int,
+  row: Int,
+  leftmost: Int,
+  rightmost: Int,
+) {
+  require upper.x > Int.min_value(), lower.x > Int.min_value(), reach >= 0
+  require left.is_of(flipped(upper), flipped(lower), reach), left.is_furthest(row, -leftmost)
+  require right.is_of(upper, lower, reach), right.is_furthest(row, rightmost)
+  require picture.has_run(row, leftmost / pixel, (rightmost + pixel - 1).floor_div(pixel))
+  claim has_band_row(picture, upper, lower, reach, row)
+
+  unfold has_band_row(picture, upper, lower, reach, row)
+  prove every x: Int, y: Int {
+    if is_in_pixel(y, row) and is_near_edge(upper, lower, reach, x, y) {
+      leftmost <= x <= rightmost
+    }
+  } by {
+    band.is_symmetrical(lower.x - upper.x, lower.y - upper.y, reach, x - upper.x, y - upper.y)
+    band_ends_at_side(right, upper, lower, reach, row, rightmost, x, y)
+    band_ends_at_side(left, flipped(upper), flipped(lower), reach, row, -leftmost, -x, y)
+  }
+}
+
+proof fn band_row_stays(
+  picture: Bitmap,
+  before: Bitmap,
+  upper: Point,
+  lower: Point,
+  reach: Int,
+  row: Int,
+) {
+  require has_all_of(picture, before), has_band_row(before, upper, lower, reach, row)
+  claim has_band_row(picture, upper, lower, reach, row)
+
+  unfold has_band_row(picture, upper, lower, reach, row)
+  unfold has_band_row(before, upper, lower, reach, row)
+}
+
+spec fn has_band(picture: Bitmap, a: Point, b: Point, reach: Int) -> Bool {
+  every x: Int, y: Int {
+    if x % pixel != 0 and y % pixel != 0 and is_near_edge(a, b, reach, x, y) {
+      x > 0 and y > 0 and picture.has_pixel(x / pixel, y / pixel)
+    }
+  }
+}
+
+proof fn rows_make_band(picture: Bitmap, a: Point, b: Point, reach: Int) {
+  spec upper = if a.y <= b.y { a } else { b }
+  spec lower = if a.y <= b.y { b } else { a }
+
+  require reach >= 0, min(a.x, b.x) >= reach, min(a.y, b.y) >= reach
+  require every row in (upper.y - reach) / pixel..(lower.y + reach + pixel - 1) / pixel {
+    has_band_row(picture, upper, lower, reach, row)
+  }
+
+  claim has_band(picture, a, b, reach)
+
+  prove every x: Int, y: Int {
+    if x % pixel != 0 and y % pixel != 0 and is_near_edge(a, b, reach, x, y) {
+      x > 0 and y > 0 and picture.has_pixel(x / pixel, y / pixel)
+    }
+  } by {
+    band.is_symmetrical(b.x - a.x, b.y - a.y, reach, x - a.x, y - a.y)
+    band.is_in_box(b.x - a.x, b.y - a.y, reach, x - a.x, y - a.y)
+    prove has_band_row(picture, upper, lower, reach, y / pixel)
+      and is_near_edge(upper, lower, reach, x, y)
+    unfold has_band_row(picture, upper, lower, reach, y / pixel)
+  }
+}
