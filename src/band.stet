@@ -23,6 +23,13 @@ pub proof fn is_symmetrical(dx: Int, dy: Int, reach: Int, x: Int, y: Int) {
   unfold is_within(dx, -dy, reach, x, -y)
 }
 
+pub proof fn has_its_ends(dx: Int, dy: Int, reach: Int) {
+  claim is_within(dx, dy, reach, 0, 0) and is_within(dx, dy, reach, dx, dy)
+
+  unfold is_within(dx, dy, reach, 0, 0)
+  unfold is_within(dx, dy, reach, dx, dy)
+}
+
 // The Cauchy-Schwarz inequality, for a vector whose length squared is at most `limit`.
 proof fn product_is_limited(x: Int, y: Int, u: Int, v: Int, limit: Int) {
   require x * x + y * y <= limit

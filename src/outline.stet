@@ -28,7 +28,39 @@ pub spec fn is_near_edge(a: Point, b: Point, reach: Int, x: Int, y: Int) -> Bool
   band.is_within(b.x - a.x, b.y - a.y, reach, x - a.x, y - a.y)
 }
 
+// Whether the piece may have cloth at x,y: the edges wind around it, or it's within their reach.
+pub spec fn Outline.has_cloth(self, x: Int, y: Int) -> Bool {
+  winding(@edge_list(), x, y) != 0
+    or @edge_list().any(((a, b)) => is_near_edge(a, b, @allowance + @error, x, y))
+}
+
+// How many times the edges go around x,y.
+pub spec fn winding(edges: [(Point, Point)], x: Int, y: Int) -> Int {
+  edges.sum(edge => crossing(edge.0, edge.1, x, y))
+}
+
+// It's 1 if the edge from a to b passes to the left of x,y on its way down, -1 if it does so on its
+// way up, and otherwise 0.
+pub spec fn crossing(a: Point, b: Point, x: Int, y: Int) -> Int {
+  side = (x - a.x) * (b.y - a.y) - (y - a.y) * (b.x - a.x)
+  if a.y <= y < b.y and side > 0 { 1 } else if b.y <= y < a.y and side < 0 { -1 } else { 0 }
+}
+
+pub spec fn Outline.edge_list(self) -> [(Point, Point)] {
+  opaque
+
+  claim result.size == @corners.size
+  claim every i, edge in result {
+    edge.0 == @corners[i] and edge.1 == @corners[if i + 1 == result.size { 0 } else { i + 1 }]
+  }
+
+  range_list(0, @corners.size)
+    .map(i => (@corners[i], @corners[if i + 1 == @corners.size { 0 } else { i + 1 }]))
+}
+
 pub fn Outline.edges(self) -> List<(Point, Point)> {
+  claim result == @edge_list()
+
   List.filled_by(@corners.size, i => (@corners[i], @corners[(i + 1) % @corners.size]))
 }
 

@@ -2,57 +2,135 @@
 // it. The arithmetic is exact, so no rounding can leave out a sliver.
 //
 // That cloth is the inside of the seam line, and a band with round ends along each of its edges.
-part proofs/silhouette
+part proofs/silhouette, proofs/inside
 
 import ./band { is_above_straight_side }
 import ./bitmap { Bitmap }
 import ./measure { pixel }
-import ./outline { Outline, Point, is_near_edge }
+import ./outline { Outline, Point, crossing, is_near_edge, winding }
 import ./roots { root_rounded_up, signed_square, squared_with_sign }
+
+// Whether each point of the piece's cloth, to the micrometer, is in a set pixel. That leaves out
+// the lines between pixels, along which two pieces may touch.
+pub spec fn covers(picture: Bitmap, outline: Outline) -> Bool {
+  every x: Int, y: Int {
+    if x % pixel != 0 and y % pixel != 0 and outline.has_cloth(x, y) {
+      x > 0 and y > 0 and picture.has_pixel(x / pixel, y / pixel)
+    }
+  }
+}
 
 // The outline's box has to start at 0,0.
 pub fn render(outline: Outline) -> Bitmap {
+  claim covers(result, outline)
+
   (low, high) = outline.bounds()
   if low != (Point { x: 0, y: 0 }) { panic("the outline should be at the origin") }
 
   var picture = Bitmap(high.x.ceil_div(pixel), high.y.ceil_div(pixel))
   var edges = outline.edges()
-  for (a, b) in edges { draw_band(edit picture, a, b, outline.reach()) }
+  reach = outline.reach()
+  for i, (a, b) in edges {
+    invariant picture.rows * pixel >= high.y
+    invariant every edge in edges[..i] { has_band(picture, edge.0, edge.1, reach) }
+
+    spec before = picture
+    draw_band(edit picture, a, b, reach)
+    proof bands_stay(picture, before, edges[..i], reach)
+  }
+
+  spec bands = picture
   fill_inside(edit picture, edit edges)
+  proof bands_stay(picture, bands, outline.edge_list(), reach)
+  proof bands_and_inside_cover(picture, outline)
   picture
 }
 
 // Sets the pixels whose centers the seam line winds around. Any other pixel that's partly inside
 // has an edge running through it, and so belongs to a band.
 fn fill_inside(edit picture: Bitmap, edit edges: [(Point, Point)]) {
+  claim has_all_of(picture, old picture)
+  claim every row in 0..picture.rows { is_filled(picture, old edges, row) }
+
   edges.sort_by_int(((a, b)) => min(a.y, b.y))
 
   // The edges from `first` up to `end` have begun above the row, and hadn't ended at the last one.
   var first = 0, end = 0, crossings = List<(Int, Int)>()
   for row in 0..picture.rows {
+    invariant has_all_of(picture, old picture) and is_permutation(edges, old edges)
+    invariant every done in 0..row { is_filled(picture, old edges, done) }
+    invariant are_in_three_parts(edges, first, end, center_of(row))
+
     y = row * pixel + pixel / 2
-    while end < edges.size and min(edges[end].0.y, edges[end].1.y) <= y { end += 1 }
+    while end < edges.size and min(edges[end].0.y, edges[end].1.y) <= y {
+      invariant are_in_three_parts(edges, first, end, y)
+
+      end += 1
+    }
+
     crossings.clear()
+    proof skips_first_part(edges, old edges, first, y)
     for i in first..end {
+      invariant first <= i
+        and is_permutation(edges, old edges)
+        and are_in_three_parts(edges, first, end, y)
+      invariant every later in end..edges.size { top_of(edges[later]) > y }
+      invariant adds_up(crossings, edges[i..], old edges, y)
+
       (a, b) = edges[i]
+      proof takes_edge(crossings, edges[i..], old edges, y)
       if max(a.y, b.y) <= y {
+        spec rest = edges[i + 1..]
         edges.swap(i, first)
+        prove edges[i + 1..] == rest
         first += 1
         continue
       }
 
       x = a.x + (b.x - a.x) * (y - a.y) / (b.y - a.y)
+      proof unfold column_at((a, b), y)
+      spec found = crossings
       crossings.push(((x + pixel / 2) / pixel, (b.y - a.y).sign()))
+      proof adds_crossing(found, crossings, edges[i..], old edges, y)
     }
 
+    spec unsorted = crossings
     crossings.sort()
-    var winding = 0, start = 0
-    for (column, direction) in crossings {
-      if winding != 0 { picture.set_run(row, start, column) }
-      winding += direction
-      start = column
+    spec before = picture
+    fill_row(edit picture, row, crossings)
+    proof row_was_filled(picture, crossings, unsorted, edges[end..], old edges, row)
+    prove every done in 0..row { is_filled(picture, old edges, done) } by {
+      row_stays_filled(picture, before, old edges, done)
     }
   }
+}
+
+// Each crossing is a column, and the direction in which the seam line passes just left of its
+// center.
+inline fn fill_row(edit picture: Bitmap, row: Int, crossings: [(Int, Int)]) {
+  proved require every j in 0..crossings.size, i in 0..j { crossings[i].0 <= crossings[j].0 }
+  claim has_all_of(picture, old picture)
+  claim every column: Int {
+    picture.has_pixel(column, row)
+      or turns_up_to(crossings, column) == 0
+      or turns_up_to(crossings, column) == turns(crossings)
+  }
+
+  var wound = 0, start = 0
+  for i, (column, direction) in crossings {
+    invariant has_all_of(picture, old picture) and wound == turns(crossings[..i])
+    invariant i == 0 or start == crossings[i - 1].0
+    invariant i == 0 or every x: Int {
+      x >= start or picture.has_pixel(x, row) or turns_up_to(crossings, x) == 0
+    }
+
+    proof turns_between(crossings, i)
+    if wound != 0 { picture.set_run(row, start, column) }
+    wound += direction
+    start = column
+  }
+
+  proof turns_between(crossings, crossings.size)
 }
 
 // Sets the pixels that come within `reach` of the edge from a to b.

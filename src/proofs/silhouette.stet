@@ -1,4 +1,4 @@
-// The terms and lemmas that show a silhouette covers its piece.
+// The terms and lemmas that show a silhouette has the band along each edge.
 part of silhouette
 
 // Whether a position is inside this row or column of pixels, and not on its border.
@@ -136,19 +136,88 @@ proof fn band_ends_at_side(
   }
 }
 
+// Whether all of the edge that's inside this row of pixels is at `limit` or to its left. With a
+// `side` of -1 and not 1, it's to its right.
+spec fn keeps_to_side(upper: Point, lower: Point, row: Int, limit: Int, side: Int) -> Bool {
+  (not is_in_pixel(upper.y, row) or side * upper.x <= side * limit)
+    and (not is_in_pixel(lower.y, row) or side * lower.x <= side * limit)
+    and every y in upper.y..lower.y {
+      not is_in_pixel(y, row) or is_beside_at(upper, lower, y, limit, side)
+    }
+}
+
+spec fn is_beside_at(upper: Point, lower: Point, y: Int, limit: Int, side: Int) -> Bool {
+  past = (limit - upper.x) * (lower.y - upper.y) - (y - upper.y) * (lower.x - upper.x)
+  if side > 0 { past >= 0 } else { past <= 0 }
+}
+
+proof fn edge_ends_at_side(
+  side: Side,
+  upper: Point,
+  lower: Point,
+  reach: Int,
+  row: Int,
+  furthest: Int,
+  limit: Int,
+) {
+  require side.is_of(upper, lower, reach),
+    side.is_furthest(row, furthest),
+    reach >= 0,
+    limit >= furthest
+  claim keeps_to_side(upper, lower, row, limit, 1)
+
+  (dx, dy, level) = (lower.x - upper.x, lower.y - upper.y, side.level(row))
+  band.has_its_ends(dx, dy, reach)
+  if is_in_pixel(upper.y, row) {
+    band_ends_at_side(side, upper, lower, reach, row, furthest, upper.x, upper.y)
+  }
+
+  if is_in_pixel(lower.y, row) {
+    band_ends_at_side(side, upper, lower, reach, row, furthest, lower.x, lower.y)
+  }
+
+  if dy > 0 {
+    is_above_first_straight(dx, dy, reach, side.top - upper.y, level - upper.y)
+    is_above_first_straight(-dx, dy, reach, lower.y - side.bottom, lower.y - level)
+    prove every y in upper.y..lower.y {
+      not is_in_pixel(y, row) or is_beside_at(upper, lower, y, limit, 1)
+    } by {
+      prove (limit - furthest) * dy >= 0
+      if level < side.top or level > side.bottom {
+        prove furthest >= upper.x and furthest >= lower.x
+        prove (furthest - upper.x) * (lower.y - y) >= 0
+          and (furthest - lower.x) * (y - upper.y) >= 0
+      } else {
+        prove dx == 0 or (if dx < 0 { y >= level } else { y <= level })
+        prove dx * (y - level) <= 0
+      }
+    }
+  }
+}
+
+// Whether the edge stays out of this pixel.
+spec fn passes_by(upper: Point, lower: Point, column: Int, row: Int) -> Bool {
+  keeps_to_side(upper, lower, row, column * pixel, 1)
+    or keeps_to_side(upper, lower, row, (column + 1) * pixel, -1)
+}
+
 // A band's pixels
 
 // Whether the picture has each pixel of this row that the band comes into.
 spec fn has_band_row(picture: Bitmap, upper: Point, lower: Point, reach: Int, row: Int) -> Bool {
   opaque
 
-  every x: Int, y: Int {
+  has_points = every x: Int, y: Int {
     if x > 0
         and x % pixel != 0
         and is_in_pixel(y, row)
         and is_near_edge(upper, lower, reach, x, y) {
       picture.has_pixel(x / pixel, row)
     }
+  }
+
+  has_points and every column: Size {
+    picture.has_pixel(column, row) or passes_by(upper, lower, column, row)
   }
 }
 
@@ -179,6 +248,29 @@ proof fn row_holds_band(
     band_ends_at_side(right, upper, lower, reach, row, rightmost, x, y)
     band_ends_at_side(left, flipped(upper), flipped(lower), reach, row, -leftmost, -x, y)
   }
+
+  prove every column: Size {
+    picture.has_pixel(column, row) or passes_by(upper, lower, column, row)
+  } by {
+    if column * pixel >= rightmost {
+      edge_ends_at_side(right, upper, lower, reach, row, rightmost, column * pixel)
+    } else {
+      prove (column + 1) * pixel <= leftmost
+      edge_ends_at_side(
+        left,
+        flipped(upper),
+        flipped(lower),
+        reach,
+        row,
+        -leftmost,
+        -(column + 1) * pixel,
+      )
+      prove every y in upper.y..lower.y {
+        is_beside_at(flipped(upper), flipped(lower), y, -(column + 1) * pixel, 1)
+          == is_beside_at(upper, lower, y, (column + 1) * pixel, -1)
+      }
+    }
+  }
 }
 
 proof fn band_row_stays(
@@ -196,17 +288,41 @@ proof fn band_row_stays(
   unfold has_band_row(before, upper, lower, reach, row)
 }
 
+spec fn upper_of(a: Point, b: Point) -> Point {
+  if a.y <= b.y { a } else { b }
+}
+
+spec fn lower_of(a: Point, b: Point) -> Point {
+  if a.y <= b.y { b } else { a }
+}
+
+// Whether the picture has each point that's in reach of the edge, and each pixel that it enters.
 spec fn has_band(picture: Bitmap, a: Point, b: Point, reach: Int) -> Bool {
-  every x: Int, y: Int {
+  opaque
+
+  has_points = every x: Int, y: Int {
     if x % pixel != 0 and y % pixel != 0 and is_near_edge(a, b, reach, x, y) {
       x > 0 and y > 0 and picture.has_pixel(x / pixel, y / pixel)
     }
   }
+
+  has_points and every column: Size, row: Size {
+    picture.has_pixel(column, row) or passes_by(upper_of(a, b), lower_of(a, b), column, row)
+  }
+}
+
+proof fn bands_stay(picture: Bitmap, before: Bitmap, edges: [(Point, Point)], reach: Int) {
+  require has_all_of(picture, before),
+    every edge in edges { has_band(before, edge.0, edge.1, reach) }
+  claim every edge in edges { has_band(picture, edge.0, edge.1, reach) } by {
+    unfold has_band(before, edge.0, edge.1, reach)
+    unfold has_band(picture, edge.0, edge.1, reach)
+  }
 }
 
 proof fn rows_make_band(picture: Bitmap, a: Point, b: Point, reach: Int) {
-  spec upper = if a.y <= b.y { a } else { b }
-  spec lower = if a.y <= b.y { b } else { a }
+  spec upper = upper_of(a, b)
+  spec lower = lower_of(a, b)
 
   require reach >= 0, min(a.x, b.x) >= reach, min(a.y, b.y) >= reach
   require every row in (upper.y - reach) / pixel..(lower.y + reach + pixel - 1) / pixel {
@@ -214,6 +330,14 @@ proof fn rows_make_band(picture: Bitmap, a: Point, b: Point, reach: Int) {
   }
 
   claim has_band(picture, a, b, reach)
+
+  unfold has_band(picture, a, b, reach)
+  prove every column: Size, row: Size {
+    picture.has_pixel(column, row) or passes_by(upper, lower, column, row)
+  } by {
+    prove has_band_row(picture, upper, lower, reach, row)
+    unfold has_band_row(picture, upper, lower, reach, row)
+  }
 
   prove every x: Int, y: Int {
     if x % pixel != 0 and y % pixel != 0 and is_near_edge(a, b, reach, x, y) {
