@@ -4,12 +4,13 @@ import ./bitmap { Bitmap }
 import ./measure { pixel }
 import ./outline { Outline }
 import ./pattern { Count, Piece }
-import ./silhouette
+import ./silhouette { covers }
 
 pub data Fabric { rows: Size, has_nap: Bool }
 
 // The outline and the silhouette have the same origin.
-pub data Pose { outline: Outline, silhouette: Bitmap }
+pub type Pose { pub readonly outline: Outline, pub readonly silhouette: Bitmap }
+  claim covers(@silhouette, @outline)
 
 // A pair makes two shapes. Both poses keep the grain line along the cloth, and there are no others.
 // On a cloth with a nap, it can't be turned.

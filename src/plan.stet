@@ -2,6 +2,8 @@
 // checks here, which use none of the vector code.
 import ./bitmap { Bitmap, Pixel }
 import ./job { Job }
+import ./measure { eighths_of_yard, pixel, tenths_of_meter }
+import ./outline { Point }
 
 // `shape` is a position in the job's shapes, and `at` is the top left corner of its silhouette.
 pub data Placement { shape: Size, is_turned: Bool, at: Pixel }
@@ -27,6 +29,9 @@ pub type Plan {
     }
   }
 
+  // Nor does any silhouette's box stick out.
+  claim every each in @placements { is_boxed_in(@job, each, @columns) }
+
   // No pixel belongs to two pieces.
   claim every i in 0..@placements.size, j in 0..i {
     are_apart(@job, @placements[i], @placements[j])
@@ -37,8 +42,66 @@ spec fn covers(job: Job, placement: Placement, x: Int, y: Int) -> Bool {
     and placement.silhouette(job).has_pixel(x - placement.at.x, y - placement.at.y)
 }
 
+spec fn is_boxed_in(job: Job, placement: Placement, columns: Int) -> Bool {
+  placement.shape < job.shapes.size
+    and 0 <= placement.at.x <= columns - placement.silhouette(job).columns
+    and 0 <= placement.at.y <= job.fabric.rows - placement.silhouette(job).rows
+}
+
 spec fn are_apart(job: Job, a: Placement, b: Placement) -> Bool {
   every x: Int, y: Int { not (covers(job, a, x, y) and covers(job, b, x, y)) }
+}
+
+// A pixel fit is a real fit. These two are about the outlines themselves, allowances included, and
+// `ours` and `theirs` are points of them, in micrometers.
+pub proof fn pieces_share_no_cloth(plan: Plan, i: Int, j: Int, ours: Point, theirs: Point) {
+  require plan.is_in_piece(i, ours), plan.is_in_piece(j, theirs), i != j
+  claim plan.on_cloth(i, ours) != plan.on_cloth(j, theirs)
+
+  point_is_covered(plan, i, ours)
+  point_is_covered(plan, j, theirs)
+  prove are_apart(plan.job, plan.placements[max(i, j)], plan.placements[min(i, j)])
+  if plan.on_cloth(i, ours) == plan.on_cloth(j, theirs) {
+    (a, b) = (plan.placements[i].at, plan.placements[j].at)
+    prove a.x + ours.x / pixel == b.x + theirs.x / pixel
+      and a.y + ours.y / pixel == b.y + theirs.y / pixel
+  }
+}
+
+pub proof fn pieces_are_on_cloth_to_buy(plan: Plan, i: Int, ours: Point) {
+  require plan.is_in_piece(i, ours)
+  claim 0 < plan.on_cloth(i, ours).across < plan.job.fabric.rows * pixel
+  claim 0 < plan.on_cloth(i, ours).along < tenths_of_meter(plan.columns) * 100_000
+  claim plan.on_cloth(i, ours).along < eighths_of_yard(plan.columns) * 114_300
+
+  point_is_covered(plan, i, ours)
+}
+
+// Two pieces may touch along a line between pixels, so this leaves those out.
+spec fn Plan.is_in_piece(self, i: Int, point: Point) -> Bool {
+  @placements.get(i) is some(each)
+    and @job.shapes[each.shape].pose(each.is_turned).outline.has_cloth(point.x, point.y)
+    and point.x % pixel != 0
+    and point.y % pixel != 0
+}
+
+spec data Position { along: Int, across: Int }
+
+spec fn Plan.on_cloth(self, i: Int, point: Point) -> Position {
+  require 0 <= i < @placements.size
+
+  at = @placements[i].at
+  Position { along: at.x * pixel + point.x, across: at.y * pixel + point.y }
+}
+
+proof fn point_is_covered(plan: Plan, i: Int, point: Point) {
+  require plan.is_in_piece(i, point)
+
+  spec at = plan.placements[i].at
+  claim point.x > 0 and point.y > 0
+  claim 0 <= at.x + point.x / pixel < plan.columns
+    and 0 <= at.y + point.y / pixel < plan.job.fabric.rows
+  claim covers(plan.job, plan.placements[i], at.x + point.x / pixel, at.y + point.y / pixel)
 }
 
 pub fn Placement.silhouette(self, job: Job) -> read Bitmap {
