@@ -4,7 +4,7 @@
 // x % 64 of its word x / 64.
 part proofs/bitmap
 
-import ./row_order { row_after, scattering_step }
+import ./row_order { row_after, scattering_step, steps_between }
 
 // The overlap test takes this many words at once: 256 pixels, or one AVX2 vector.
 const lanes = 4
@@ -209,6 +209,7 @@ inline fn flip_words(edit to: [u64], from: [u64], shift: Shift) {
 pub simd fn Bitmap.find_overlap(self, piece: Bitmap, at: Pixel, first_row: Int) -> Pixel? {
   require @has_room(piece, at), 0 <= first_row < piece.rows
   claim @is_overlap_answer(piece, at, result)
+  claim if result is some(pixel) { @is_first_overlap(piece, at, first_row, pixel) }
 
   // Pieces up to a meter long get a copy of the loop in which a row is unrolled.
   match piece.columns.ceil_div(64 * lanes) {
@@ -227,11 +228,29 @@ spec fn Bitmap.is_overlap_answer(self, piece: Bitmap, at: Pixel, answer: Pixel?)
   }
 }
 
+// Whether no row that's taken before this pixel's has an overlap, and nor does the rest of its own.
+pub spec fn Bitmap.is_first_overlap(
+  self,
+  piece: Bitmap,
+  at: Pixel,
+  first_row: Int,
+  pixel: Pixel,
+) -> Bool {
+  piece.rows > 0 and every y in 0..piece.rows, x in 0..piece.columns {
+    is_sooner = steps_between(first_row, y, piece.row_step, piece.rows)
+      < steps_between(first_row, pixel.y, piece.row_step, piece.rows)
+    if is_sooner or (y == pixel.y and x > pixel.x) {
+      not (piece.has_pixel(x, y) and @has_pixel(at.x + x, at.y + y))
+    }
+  }
+}
+
 // `count` is the number of words to mask in each row.
 inline fn Bitmap.scan_rows(self, piece: Bitmap, at: Pixel, first_row: Size, count: Size) -> Pixel? {
   require @has_room(piece, at), first_row < piece.rows
   proved require count == piece.columns.ceil_div(64 * lanes) * lanes
   claim @is_overlap_answer(piece, at, result)
+  claim if result is some(pixel) { @is_first_overlap(piece, at, first_row, pixel) }
 
   shift = at.x % 64
   below = @words[@row_at(at.y) + at.x / 64..]
@@ -240,7 +259,7 @@ inline fn Bitmap.scan_rows(self, piece: Bitmap, at: Pixel, first_row: Size, coun
   for done in 0..piece.rows {
     invariant y == row_after(first_row, done, piece.row_step, piece.rows)
     invariant every row in 0..piece.rows, x in 0..piece.columns {
-      if row_order.steps_between(first_row, row, piece.row_step, piece.rows) < done {
+      if steps_between(first_row, row, piece.row_step, piece.rows) < done {
         not (piece.has_pixel(x, row) and @has_pixel(at.x + x, at.y + row))
       }
     }
@@ -249,13 +268,14 @@ inline fn Bitmap.scan_rows(self, piece: Bitmap, at: Pixel, first_row: Size, coun
     mask = piece.words[from..from + count]
     taken = below[under..under + count + 1]
     proof words_are_rows(piece, y, self, at.x, at.y + y, 0, mask, taken)
+    proof row_order.repeats_no_row(first_row, done, piece.row_step, piece.rows)
     if rows_overlap(mask, taken, shift) { return Pixel { x: last_overlap(mask, taken, shift), y } }
     prove every x in 0..piece.columns {
       not (piece.has_pixel(x, y) and @has_pixel(at.x + x, at.y + y))
     }
 
     prove every row in 0..piece.rows {
-      row == y or row_order.steps_between(first_row, row, piece.row_step, piece.rows) != done
+      row == y or steps_between(first_row, row, piece.row_step, piece.rows) != done
     } by {
       row_order.reaches_row(first_row, row, piece.row_step, piece.rows)
     }

@@ -1,5 +1,8 @@
 // The cloth on the table, and the search for a free spot for one piece.
+part proofs/cloth
+
 import ./bitmap { Bitmap, Pixel }
+import ./slide_model { Hit, Table, Track, Trial }
 
 pub type Cloth {
   taken: Bitmap,
@@ -21,6 +24,9 @@ pub fn Cloth.new(rows: Size) -> Cloth {
 }
 
 pub spec fn Cloth.is_taken(self, x: Int, y: Int) -> Bool { @taken.has_pixel(x, y) }
+
+// Whether the cloth is taken just where the table's pieces are.
+pub spec fn Cloth.shows(self, table: Table) -> Bool { is_picture_of(@taken, table) }
 
 // The pixel-by-pixel check, for a piece whose top left corner is at x, y.
 pub spec fn Cloth.overlaps(self, piece: Bitmap, x: Int, y: Int) -> Bool {
@@ -57,19 +63,39 @@ pub fn Cloth.slide(edit self, piece: Bitmap, start: Pixel, last: Int) -> Int? {
     @overlaps(piece, x, start.y) or (result is some(fit) and fit <= x)
   }
 
+  claim every table: Table {
+    track = Track { table, piece, y: start.y }
+    slid = track.slide(track.first_trial(start.x), last)
+    if is_picture_of(old @taken, table) {
+      result == slid.fit and @trials == old @trials + slid.trials
+    }
+  }
+
   var x = start.x, row = piece.rows / 2
   while x <= last {
     invariant identical(@taken, old @taken) and x >= start.x
     invariant every before in start.x..x { (old @taken).overlaps(piece, before, start.y) }
+    invariant every table: Table {
+      track = Track { table, piece, y: start.y }
+      (whole, rest) =
+        (track.slide(track.first_trial(start.x), last), track.slide(Trial { x, row }, last))
+      if is_picture_of(old @taken, table) {
+        whole.fit == rest.fit and whole.trials == @trials - old @trials + rest.trials
+      }
+    }
 
     @trials += 1
-    overlap = @taken.find_overlap(piece, Pixel { x, y: start.y }, row) else return x
+    overlap = @taken.find_overlap(piece, Pixel { x, y: start.y }, row) else {
+      proof fit_is_models(@taken, piece, Pixel { x, y: start.y }, row)
+      return x
+    }
 
     // The two runs that met will overlap until the piece's has passed the cloth's, so skip to
     // there.
     end = @taken.run_end(Pixel { x: x + overlap.x, y: start.y + overlap.y })
     run_start = piece.run_start(overlap)
     proof bitmap.runs_overlap(@taken, piece, x, start.y, overlap, run_start, end - x)
+    proof skip_is_models(@taken, piece, Pixel { x, y: start.y }, row, overlap, run_start, end)
     x = end - run_start
     row = overlap.y
   }

@@ -1,0 +1,56 @@
+// The lemmas that show a Cloth follows the model, for any table that it's a picture of.
+part of cloth
+
+spec fn is_picture_of(taken: Bitmap, table: Table) -> Bool {
+  (every y in 0..taken.rows, x in 0..taken.columns {
+    taken.has_pixel(x, y) == table.is_taken(x, y)
+  })
+    and every piece in table.pieces {
+      0 <= piece.x <= taken.columns - piece.picture.columns
+        and 0 <= piece.y <= taken.rows - piece.picture.rows
+    }
+}
+
+proof fn fit_is_models(taken: Bitmap, piece: Bitmap, at: Pixel, row: Int) {
+  require not taken.overlaps(piece, at.x, at.y)
+  claim every table: Table {
+    if is_picture_of(taken, table) {
+      Track { table, piece, y: at.y }.next(Trial { x: at.x, row }) is none
+    }
+  } by {
+    slide_model.fit_has_no_next(Track { table, piece, y: at.y }, Trial { x: at.x, row })
+  }
+}
+
+proof fn skip_is_models(
+  taken: Bitmap,
+  piece: Bitmap,
+  at: Pixel,
+  row: Int,
+  overlap: Pixel,
+  start: Int,
+  end: Int,
+) {
+  spec hit = Hit { column: overlap.x, row: overlap.y }
+
+  require taken.is_first_overlap(piece, at, row, overlap),
+    slide_model.is_run_start(piece, hit, start)
+  require at.x + overlap.x < end,
+    taken.has_run(at.y + overlap.y, at.x + overlap.x, end),
+    not taken.has_pixel(end, at.y + overlap.y)
+
+  claim every table: Table {
+    if is_picture_of(taken, table) {
+      Track { table, piece, y: at.y }.next(Trial { x: at.x, row })
+        == Trial { x: end - start, row: overlap.y }
+    }
+  } by {
+    slide_model.next_is_from(
+      Track { table, piece, y: at.y },
+      Trial { x: at.x, row },
+      hit,
+      start,
+      end - start,
+    )
+  }
+}
