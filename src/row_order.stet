@@ -83,6 +83,25 @@ pub proof fn repeats_no_row(first: Int, count: Int, step: Size, rows: Size) {
   is_remainder((row - first) * u, rows, -count * v - laps * u, count)
 }
 
+// The order is the same wherever it starts.
+pub proof fn steps_subtract(first: Int, row: Int, step: Size, rows: Size) {
+  require rows > 0
+
+  spec steps = steps_between(0, row, step, rows) - steps_between(0, first, step, rows)
+  claim steps_between(first, row, step, rows) == if steps < 0 { steps + rows } else { steps }
+
+  unfold steps_between(0, row, step, rows)
+  unfold steps_between(0, first, step, rows)
+  unfold steps_between(first, row, step, rows)
+  inverse = euclid(step, rows).of_a
+  laps = (row * inverse).floor_div(rows) - (first * inverse).floor_div(rows)
+  if steps < 0 {
+    is_remainder((row - first) * inverse, rows, laps - 1, steps + rows)
+  } else {
+    is_remainder((row - first) * inverse, rows, laps, steps)
+  }
+}
+
 proof fn is_remainder(n: Int, divisor: Int, quotient: Int, rest: Int) {
   require 0 <= rest < divisor, n == quotient * divisor + rest
   claim n.floor_mod(divisor) == rest

@@ -9,11 +9,21 @@ pub spec data Lying { picture: Bitmap, x: Int, y: Int }
 
 pub spec fn Lying.has_pixel(self, x: Int, y: Int) -> Bool { @picture.has_pixel(x - @x, y - @y) }
 
+pub spec fn Lying.overlaps(self, other: Lying) -> Bool {
+  @picture.overlaps(other.picture, other.x - @x, other.y - @y)
+}
+
 // The pieces that are on the cloth.
 pub spec data Table { pieces: List<Lying> = [] }
 
 pub spec fn Table.is_taken(self, x: Int, y: Int) -> Bool {
   @pieces.any(piece => piece.has_pixel(x, y))
+}
+
+pub spec fn Table.are_apart(self) -> Bool {
+  opaque
+
+  every j in 0..@pieces.size, i in 0..j { not @pieces[i].overlaps(@pieces[j]) }
 }
 
 // The column just after the last piece's box.
@@ -87,7 +97,7 @@ spec fn Track.first_row(self, trial: Trial, end: Int) -> Int? {
   if @row_hits(trial.x, end - 1) and is_sooner { end - 1 } else { first }
 }
 
-spec fn Track.last_column(self, x: Int, row: Int, end: Int) -> Int {
+pub spec fn Track.last_column(self, x: Int, row: Int, end: Int) -> Int {
   decreases max(end, 0)
   claim result == -1 or @hits(x, result, row)
   claim every column in result + 1..end { not @hits(x, column, row) }

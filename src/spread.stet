@@ -1,10 +1,12 @@
 // The cloth as a short list of the pieces on it. Its slides make just the trials that a Cloth's do,
 // but laying a piece costs nothing, and a row is only masked where another's extent meets it.
-part proofs/spread
+part proofs/spread, proofs/spread_trials
 
 import cpu/simd512
-import ./bitmap { Pixel }
+import ./bitmap { Bitmap, Pixel }
 import ./boxes { Boxes, Place, box_of, max_pieces }
+import ./slide_model { Hit, Lying, Table, Track, Trial }
+import ./slide_record { is_record, skips_to, trial_after }
 import ./stencil { Halves, Row, Stencil, max_columns, sweep }
 
 // A piece on the cloth. It has its own borrow of the extents, which saves the hot loops a step.
@@ -18,8 +20,12 @@ pub type Spread { laid: List<Laid> = [], boxes: Boxes = Boxes() }
     @boxes.at(i) == box_of(@laid[i].stencil, @laid[i].x, @laid[i].y)
   }
 
+pub spec fn Spread.table(self) -> Table { table_of(@laid) }
+
 // It has room for this many pieces before it needs more memory.
 pub fn Spread.new(pieces: Size = 0) -> Spread {
+  claim result.table().pieces.is_empty()
+
   var spread = Spread {}
   spread.laid.reserve(pieces)
   spread
@@ -28,6 +34,7 @@ pub fn Spread.new(pieces: Size = 0) -> Spread {
 // Lays a piece in a free spot.
 pub fn Spread.push(edit self, piece: Stencil, x: Place, y: Place) {
   from piece
+  claim @table().pieces == (old self).table().pieces + [Lying { picture: piece.picture, x, y }]
 
   @boxes.push(piece, x, y)
   @laid.push(Laid { starts: piece.starts, ends: piece.ends, stencil: piece, x, y })
@@ -41,12 +48,19 @@ pub inline fn Slide.has_fit(self) -> Bool { @skip == 0 }
 
 pub inline fn Slide.stop(self) -> i32 { @tried + i32(@skip) }
 
+// Whether the model's slide on this table makes just these trials.
+pub spec fn Slide.is_models(self, table: Table, piece: Bitmap) -> Bool {
+  is_record(Track { table, piece, y: @y }, @start, @tried, @skip, @trials)
+}
+
 // Slides a piece along the cloth from `start`, until it fits or has gone past `last`.
 pub simd fn Spread.slide(self, piece: Stencil, start: Place, y: Place, last: Place) -> Slide {
   require start <= last
   claim start <= result.tried <= last and (result.has_fit() or result.stop() > last)
   claim not (result.has_fit() and @overlaps_by_pixel(piece, result.tried, y))
   claim every x in start..result.stop() { @overlaps_by_pixel(piece, x, y) }
+  claim result.start == start and Int(result.y) == y
+  claim if @table().are_apart() { result.is_models(@table(), piece.picture) }
 
   simd512.enable()
   laid = @laid[..]
@@ -56,11 +70,21 @@ pub simd fn Spread.slide(self, piece: Stencil, start: Place, y: Place, last: Pla
   // A run of taken cloth can go on into the next piece. So after a skip, this is the column of the
   // piece that's just past the end of the run that it skipped, and is still to be looked at.
   var joint = no_joint
+  spec track = track_of(laid, piece, y)
+  spec are_apart = track.table.are_apart()
   loop {
     invariant start <= x <= last and row < piece.rows
     invariant joint == no_joint or piece.picture.has_pixel(joint, row)
     invariant is_blocked(laid, piece, y, start, x, x)
+    invariant if joint == no_joint {
+      trials == 0 and x == start and row == piece.rows / 2
+    } else {
+      not are_apart or has_skipped(track, start, trials, row, joint, x, x)
+    }
 
+    spec (made, first_row, first_joint) = (trials, row, joint)
+    spec is_midrun = is_on_joint(track, x, row, joint)
+    proof if are_apart { trial_begins(track, start, trials, row, joint, x) }
     trials += 1
     near = @boxes.in_columns(band, x, x + piece.columns)
     prove are_near(laid, near, piece, x, y)
@@ -68,12 +92,24 @@ pub simd fn Spread.slide(self, piece: Stencil, start: Place, y: Place, last: Pla
     loop {
       invariant row < piece.rows and (joint == no_joint or piece.picture.has_pixel(joint, row))
       invariant are_clear_after(laid, piece, x, y, row, rows_left)
+      invariant trials == made + 1 and steps_from(piece, first_row, row) == piece.rows - rows_left
+      invariant (joint == first_joint and row == first_row) or (joint == no_joint and not is_midrun)
 
       meeting = find_meeting(laid, near, piece, x, y, row)
       if meeting != none_meets {
         if meeting != tangled and overlaps_rightmost(laid, piece, x, y, row, meeting) {
           (skip, joint) = (meeting / max_pieces, piece.starts[row] >> 1)
           proof plain_meeting_is_skip(laid, piece, x, y, row, meeting)
+          proof if are_apart {
+            rightmost_is_last_hit(laid, piece, x, y, row, meeting)
+            if is_midrun {
+              rightmost_has_no_joint(laid, piece, x, y, row, first_joint, meeting)
+            }
+
+            hit_is_first(laid, piece, x, y, first_row, row, rows_left, skip, joint)
+            new_skip(laid, piece, y, start, made, first_row, x, row, skip, joint)
+          }
+
           break
         }
 
@@ -81,6 +117,13 @@ pub simd fn Spread.slide(self, piece: Stencil, start: Place, y: Place, last: Pla
         if overlap.skip > 0 {
           (skip, joint) = (overlap.skip, overlap.run_start)
           trials -= Int(overlap.is_same_run)
+          proof if are_apart and is_midrun {
+            longer_skip(laid, piece, y, start, made, x, row, skip, joint)
+          } else if are_apart {
+            hit_is_first(laid, piece, x, y, first_row, row, rows_left, skip, joint)
+            new_skip(laid, piece, y, start, made, first_row, x, row, skip, joint)
+          }
+
           break
         }
       }
@@ -93,9 +136,12 @@ pub simd fn Spread.slide(self, piece: Stencil, start: Place, y: Place, last: Pla
       rows_left -= steps
       proof if meeting == none_meets { rows_are_clear(laid, piece, x, y, row, steps) }
       prove are_clear_before(laid, piece, x, y, row, steps)
+      proof clear_has_no_hits(laid, piece, x, y, row)
+      prove not is_midrun
       proof moves_on(laid, piece, x, y, row, rows_left + steps, steps)
       if rows_left <= 0 {
         proof fits(laid, piece, x, y)
+        proof if are_apart { fit_is_record(laid, piece, y, start, made, first_row, x) }
         return Slide { y: u16(y), start, tried: x, skip: 0, trials: u32(trials) }
       }
 
@@ -104,6 +150,7 @@ pub simd fn Spread.slide(self, piece: Stencil, start: Place, y: Place, last: Pla
     }
 
     proof extends_block(laid, piece, y, start, x, row, skip, joint)
+    proof if are_apart { skip_is_record(track, start, trials, row, joint, x, skip) }
     if x + skip > last {
       return Slide { y: u16(y), start, tried: x, skip: u16(skip), trials: u32(trials) }
     }
@@ -140,6 +187,11 @@ inline fn find_meeting(
   claim result >= 0
   claim if result == none_meets { misses_all(laid, piece, x, y, row) }
   claim if result > tangled { is_plain_meeting(laid, piece, x, y, row, result) }
+  claim if result > tangled {
+    every other in laid {
+      other.is_cleared_by(piece, x, y, row, result, is_tangled: false)
+    }
+  }
 
   (start, end) = (2 * Int(x) + piece.starts[row], 2 * Int(x) + piece.ends[row])
   var rest = near, best = none_meets, odd = start
@@ -150,6 +202,9 @@ inline fn find_meeting(
     }
 
     invariant best == none_meets or odd & 1 == 1 or is_plain_meeting(laid, piece, x, y, row, best)
+    invariant every i in 0..laid.size {
+      has_bit(rest, i) or laid[i].is_cleared_by(piece, x, y, row, best, is_tangled: odd & 1 == 1)
+    }
 
     proof takes_lowest(rest)
     i = rest.trailing_zeros()
@@ -218,11 +273,24 @@ simd fn mask_row(
     is_clear(laid, piece, x, y, row)
   }
 
+  spec is_midrun = is_on_joint(track_of(laid, piece, y), x, row, joint)
+  claim result.is_same_run == is_midrun
+  claim if is_midrun {
+    result.run_start == joint and ends_run(laid, y + row, x + joint, x + joint + result.skip)
+  } else {
+    result.skip <= 0 or is_last_hit(laid, piece, x, y, row, result.skip, result.run_start)
+  }
+
   (row_start, row_end) = (Int(piece.starts[row] >> 1), Int(piece.ends[row] >> 1))
   var rest = near, last = -1, run_end = 0
   spec var hit = 0
   while rest != 0 {
     invariant is_subset(rest, near)
+    invariant last < 0 or not (0 <= hit < laid.size and laid[hit].has_pixel(x + run_end, y + row))
+    invariant every i in 0..laid.size {
+      has_bit(rest, i) or laid[i].is_clear_after(piece, x, y, row, last, joint)
+    }
+
     invariant if last < 0 {
       every i in 0..laid.size { has_bit(rest, i) or laid[i].is_clear(piece, x, y, row) }
     } else {
@@ -243,6 +311,7 @@ simd fn mask_row(
     if start <= joint < end and other.stencil.picture.is_set(at.x + joint, at.y) {
       skip = other.stencil.run_end(Pixel { x: at.x + joint, y: at.y }) - at.x - joint
       proof runs_meet(laid, i, piece, x, y, row, joint, joint, joint + skip)
+      proof table_is_laid(laid)
       return Overlap { skip, run_start: joint, is_same_run: true }
     }
 
@@ -253,9 +322,11 @@ simd fn mask_row(
     }
   }
 
+  proof table_is_laid(laid)
   if last < 0 { return Overlap {} }
   run_start = piece.run_start(Pixel { x: last, y: row })
   proof runs_meet(laid, hit, piece, x, y, row, run_start, last, run_end)
+  proof last_hit_is(laid, hit, piece, x, y, row, run_start, last, run_end)
   Overlap { skip: run_end - run_start, run_start }
 }
 

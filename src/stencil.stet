@@ -43,6 +43,9 @@ pub type Stencil {
   claim every i, y in @order { y < @rows and @ranks[y] == 2 * i }
   claim every y in 0..@order.size { @ranks[y] < 2 * @rows and @order[@ranks[y] / 2] == y }
   claim every rank in @ranks { rank % 2 == 0 and rank < 2 * @rows }
+  claim @picture.rows > 0 and every y in 0..@order.size {
+    @ranks[y] == 2 * steps_between(0, y, @picture.row_step, @picture.rows)
+  }
 
 pub spec fn is_extent(picture: Bitmap, y: Int, start: Halves, end: Halves) -> Bool {
   if end <= 0 {
