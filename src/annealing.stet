@@ -28,37 +28,62 @@ pub fn overhang(job: Job, steps: [Step], goal: Int) -> Int {
   steps.sum(step => step.overhang(job, goal))
 }
 
+// All that's left to chance in one attempt. It can't depend on how earlier attempts turned out, so
+// the quick search can roll ahead.
+pub data Roll { luck: F64, changes: List<Change>, dice_after: random.Rng }
+
+// The numbers are positions in the order of the pieces.
+pub type Change = swap(Int, Int) | move(Int, Int) | other_edge(Int) | turn(Int)
+
+pub fn Roll.new(dice: random.Rng, pieces: Int, has_nap: Bool) -> Roll {
+  var rng = copy dice, changes = List<Change>()
+  luck = rng.float()
+  loop {
+    i = rng.below(pieces)
+    j = if rng.chance(0.5) {
+      rng.below(pieces)
+    } else {
+      rng.between(max(i - nearby_places, 0), min(i + nearby_places, pieces - 1))
+    }
+
+    changes.push(match rng.below(if has_nap { 3 } else { 4 }) {
+      0 => :swap(i, j)
+      1 => :move(i, j)
+      2 => :other_edge(i)
+      else => :turn(i)
+    })
+
+    if rng.chance(0.8) { return Roll { luck, changes, dice_after: rng } }
+  }
+}
+
 // How much worse an attempt may be and still be kept. Drawing this first lets a bad one stop early.
-pub fn tolerance(edit rng: random.Rng, spent: Int, trials: Int, rows: Size) -> Int {
+pub fn Roll.tolerance(self, spent: Int, trials: Int, rows: Size) -> Int {
   temperature = first_temperature * (1.0 - F64(spent) / F64(trials))
-  area = -(1.0 - rng.float()).ln() * temperature * F64(rows)
+  area = -(1.0 - @luck).ln() * temperature * F64(rows)
   area.to_int() else panic("the logarithm is of a number above 0")
 }
 
-// The choices behind these steps, with a small change or two.
-pub fn varied(edit rng: random.Rng, steps: [Step], has_nap: Bool) -> List<Choice> {
-  var choices = steps.map(step => step.choice)
-  loop {
-    i = rng.below(choices.size)
-    j = if rng.chance(0.5) {
-      rng.below(choices.size)
-    } else {
-      rng.between(max(i - nearby_places, 0), min(i + nearby_places, choices.size - 1))
-    }
+// These choices, with a small change or two.
+pub fn Roll.vary(self, take choices: List<Choice>) -> List<Choice> {
+  claim result.size == (old choices).size
 
-    match rng.below(if has_nap { 3 } else { 4 }) {
-      0 => choices.swap(i, j)
-      1 => {
+  for change in @changes {
+    match change {
+      :swap(i, j) => choices.swap(i, j)
+      :move(i, j) => {
         moved = choices.remove(i)
         choices.insert(j, moved)
       }
-      2 => choices[i].from_bottom = not choices[i].from_bottom
-      else => choices[i].is_turned = not choices[i].is_turned
+      :other_edge(i) => choices[i].from_bottom = not choices[i].from_bottom
+      :turn(i) => choices[i].is_turned = not choices[i].is_turned
     }
-
-    if rng.chance(0.8) { return choices }
   }
+
+  choices
 }
+
+pub fn choices_of(steps: [Step]) -> List<Choice> { steps.map(step => step.choice) }
 
 pub fn largest_first(job: Job) -> List<Choice> {
   var choices = List<Choice>()

@@ -1,5 +1,5 @@
 import sim
-import ./annealing { largest_first, length, varied }
+import ./annealing { Roll, choices_of, largest_first, length }
 import ./jobs { any_job }
 import ./layout { Layout }
 
@@ -22,7 +22,9 @@ test "an attempt lays what a Layout does, in as many trials, whatever it recalls
   var base = copy made(kit, Trail(), Trail(), largest_first(job), max_place, 0).trail
   var earlier = Trail(), dice = annealing.dice(), layout = Layout(job)
   for _ in 0..8 {
-    choices = varied(edit dice, base.steps, job.fabric.has_nap)
+    roll = Roll(dice, base.steps.size, job.fabric.has_nap)
+    dice = roll.dice_after
+    choices = roll.vary(choices_of(base.steps))
     goal = length(job, base.steps) - Sim.below(40)
     allowed = annealing.overhang(job, base.steps, goal) + Sim.below(2000)
     attempt = made(kit, base, earlier, choices, goal, allowed)

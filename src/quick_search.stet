@@ -6,7 +6,7 @@
 // attempt only counts once all before it have, and if its guess was wrong, it's made again.
 import parallel
 import random
-import ./annealing { least_trials_an_attempt, tolerance, varied }
+import ./annealing { Roll, least_trials_an_attempt }
 import ./attempt { Attempt }
 import ./boxes { max_pieces, max_place }
 import ./kit { Kit }
@@ -38,7 +38,7 @@ pub fn search(kit: Kit, trials: Size, cores: Int) -> List<Step> {
 }
 
 // An attempt that hasn't been counted yet. While it's running, its task has its work.
-data Turn { dice: random.Rng, is_running: Bool = false, work: Work? = none }
+data Turn { roll: Roll, is_running: Bool = false, work: Work? = none }
 
 type Agenda {
   trials: Size,
@@ -95,14 +95,13 @@ fn Agenda.next(edit self, kit: Kit) -> Task? {
   turn.is_running = true
   @last_id += 1
   spent = min(@spent + i * least_trials_an_attempt, @trials)
-  Task { id: @last_id, number: @counted + i, dice: turn.dice, base, spent, work: turn.work.take() }
+  Task { id: @last_id, number: @counted + i, roll: turn.roll, base, spent, work: turn.work.take() }
 }
 
-// How often an attempt rolls the dice doesn't depend on its base, so any steps will do here.
 fn Agenda.add_turn(edit self, kit: Kit) {
-  @turns.push_back(Turn { dice: @dice, work: @leftovers.pop() })
-  _ = tolerance(edit @dice, @spent, @trials, kit.job.fabric.rows)
-  _ = varied(edit @dice, @best, kit.job.fabric.has_nap)
+  roll = Roll(@dice, @best.size, kit.job.fabric.has_nap)
+  @dice = roll.dice_after
+  @turns.push_back(Turn { roll, work: @leftovers.pop() })
 }
 
 fn Agenda.finish(edit self, kit: Kit, take work: Work) {
@@ -117,8 +116,7 @@ fn Agenda.count_first(edit self, kit: Kit) -> Bool {
   edit work = turn.work else return false
   if not work.has_ended_on(@current) { return false }
 
-  var dice = copy turn.dice
-  excess = work.tolerance - tolerance(edit dice, @spent, @trials, kit.job.fabric.rows)
+  excess = work.tolerance - turn.roll.tolerance(@spent, @trials, kit.job.fabric.rows)
   work.base_id = none
   if excess < 0 or excess > work.attempt.slack { return false }
 

@@ -1,6 +1,6 @@
 // Searches for a good order in which to lay the pieces, by the rules in annealing.stet.
 import ./annealing {
-  goal_lead, largest_first, least_trials_an_attempt, length, overhang, tolerance, varied,
+  Roll, choices_of, goal_lead, largest_first, least_trials_an_attempt, length, overhang,
 }
 import ./kit { Kit }
 import ./job { Job }
@@ -33,13 +33,15 @@ fn plain_search(job: Job, trials: Size) -> List<Step> {
     if not layout.lay(job, choice, end: Int.max_value()) { panic("there's room at the end") }
   }
 
-  var rng = annealing.dice(), current = copy layout.steps, best = copy layout.steps
+  var dice = annealing.dice(), current = copy layout.steps, best = copy layout.steps
   var spent = layout.trials()
   longest_piece = annealing.longest_piece(job)
   while spent < trials and length(job, best) > longest_piece {
     goal = length(job, best) - goal_lead
-    allowed = overhang(job, current, goal) + tolerance(edit rng, spent, trials, job.fabric.rows)
-    choices = varied(edit rng, current, job.fabric.has_nap)
+    roll = Roll(dice, current.size, job.fabric.has_nap)
+    dice = roll.dice_after
+    allowed = overhang(job, current, goal) + roll.tolerance(spent, trials, job.fabric.rows)
+    choices = roll.vary(choices_of(current))
     before = layout.trials()
     if lay_out(edit layout, job, current, choices, goal, allowed) {
       current = copy layout.steps

@@ -1,7 +1,6 @@
 // The part of the quick search that runs on any core: a few pieces of one attempt, on a guess at
 // how the attempts before it will turn out.
-import random
-import ./annealing { goal_lead, length, overhang, varied }
+import ./annealing { Roll, choices_of, goal_lead, length, overhang }
 import ./attempt { Attempt }
 import ./kit { Kit }
 import ./trail { Trail }
@@ -34,15 +33,8 @@ pub data Work {
   earlier: Trail,
 }
 
-// `dice` is as it will be when the attempt's turn comes, and `spent` is no more than it will be.
-pub data Task {
-  id: Int,
-  number: Int,
-  dice: random.Rng,
-  base: Frozen<Base>,
-  spent: Int,
-  work: Work?,
-}
+// `spent` is no more than it will be when the attempt's turn comes.
+pub data Task { id: Int, number: Int, roll: Roll, base: Frozen<Base>, spent: Int, work: Work? }
 
 pub fn Task.run(take self, kit: Kit, trials: Size) -> Work {
   var work = match @work.take() {
@@ -64,9 +56,8 @@ pub fn Task.run(take self, kit: Kit, trials: Size) -> Work {
 }
 
 fn Task.begin(self, kit: Kit, trials: Size, take earlier: Trail, take unused: Trail) -> Work {
-  var dice = copy @dice
-  tolerance = annealing.tolerance(edit dice, @spent, trials, kit.job.fabric.rows)
-  choices = varied(edit dice, @base.trail.steps, kit.job.fabric.has_nap)
+  tolerance = @roll.tolerance(@spent, trials, kit.job.fabric.rows)
+  choices = @roll.vary(choices_of(@base.trail.steps))
   attempt = Attempt(
     kit,
     @base.trail,
