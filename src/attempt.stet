@@ -6,6 +6,7 @@ import ./boxes { Place, max_place }
 import ./cloth { lane_spacing }
 import ./kit { Kit }
 import ./layout { Choice, Step }
+import ./spot_model { nudges }
 import ./spread { Slide, Spread }
 import ./stencil { Stencil }
 import ./trail { Precedent, Trail }
@@ -111,9 +112,6 @@ inline fn Attempt.search(
 }
 
 fn lanes(room: Int) -> Int { room.ceil_div(lane_spacing) + 1 }
-
-// There's one each way, at each step from half a lane down to a pixel.
-const nudges = 2 * (lane_spacing / 2).bit_width()
 
 // Slides one piece on the cloth, unless a precedent knows how that would go.
 data Slider {

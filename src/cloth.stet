@@ -2,7 +2,8 @@
 part proofs/cloth
 
 import ./bitmap { Bitmap, Pixel }
-import ./slide_model { Hit, Table, Track, Trial }
+import ./slide_model { Hit, Lying, Table, Track, Trial }
+import ./spot_model { Best, Hunt, found }
 
 pub type Cloth {
   taken: Bitmap,
@@ -18,12 +19,15 @@ pub type Cloth {
 pub const lane_spacing = 64
 
 pub fn Cloth.new(rows: Size) -> Cloth {
+  claim result.rows() == rows and result.trials == 0 and result.shows(Table {})
   claim every x: Int, y: Int { not result.is_taken(x, y) }
 
   Cloth { taken: Bitmap(0, rows) }
 }
 
 pub spec fn Cloth.is_taken(self, x: Int, y: Int) -> Bool { @taken.has_pixel(x, y) }
+
+pub spec fn Cloth.rows(self) -> Int { @taken.rows }
 
 // Whether the cloth is taken just where the table's pieces are.
 pub spec fn Cloth.shows(self, table: Table) -> Bool { is_picture_of(@taken, table) }
@@ -35,6 +39,10 @@ pub spec fn Cloth.overlaps(self, piece: Bitmap, x: Int, y: Int) -> Bool {
 
 // Takes more cloth from the bolt, if there are fewer columns than this on the table.
 pub fn Cloth.unroll(edit self, columns: Size) {
+  claim @rows() == (old self).rows()
+    and @trials == old @trials
+    and @taken.columns >= (old @taken).columns
+  claim every table: Table { @shows(table) or not (old self).shows(table) }
   claim every x: Int, y: Int { @is_taken(x, y) == (old self).is_taken(x, y) }
 
   if columns <= @taken.columns { return }
@@ -45,6 +53,11 @@ pub fn Cloth.unroll(edit self, columns: Size) {
 
 // Lays a piece in a free spot, or lifts one that was laid there.
 pub fn Cloth.toggle(edit self, piece: Bitmap, at: Pixel) {
+  claim @rows() == (old self).rows() and @trials == old @trials
+  claim every table: Table {
+    is_toggled(old @taken, @taken, table, Lying { picture: piece, x: at.x, y: at.y })
+  }
+
   claim every x: Int, y: Int {
     @is_taken(x, y) == ((old self).is_taken(x, y) != piece.has_pixel(x - at.x, y - at.y))
   }
@@ -52,6 +65,11 @@ pub fn Cloth.toggle(edit self, piece: Bitmap, at: Pixel) {
   @furthest = max(@furthest, at.x + piece.columns)
   @unroll(@furthest)
   @taken.toggle(piece, at)
+  prove every table: Table {
+    is_toggled(old @taken, @taken, table, Lying { picture: piece, x: at.x, y: at.y })
+  } by {
+    piece_is_toggled(old @taken, @taken, table, Lying { picture: piece, x: at.x, y: at.y })
+  }
 }
 
 // Slides a piece along the cloth from `start`, and returns the first x where it fits, if that's no
@@ -115,6 +133,13 @@ pub fn Cloth.find_spot(
   require piece.rows <= @taken.rows, 0 <= first <= @furthest
   claim every x: Int, y: Int { @is_taken(x, y) == (old self).is_taken(x, y) }
   claim if result is some(spot) { spot.x <= last and not @overlaps(piece, spot.x, spot.y) }
+  claim @rows() == (old self).rows()
+  claim every table: Table {
+    hunt = Hunt { table, piece, room: @rows() - piece.rows, from_bottom, first, last }
+    if (old self).shows(table) {
+      @shows(table) and hunt.outcome() == found(piece, result, @trials - old @trials)
+    }
+  }
 
   // No slide goes past the end of what's taken.
   @unroll(@furthest + piece.columns)
@@ -123,7 +148,16 @@ pub fn Cloth.find_spot(
   room = @taken.rows - piece.rows
   spec taken = @taken
   var best: Pixel? = none, best_offset = 0
-  for lane in 0..=room.ceil_div(lane_spacing) {
+  spec hunt = Hunt { table: Table {}, piece, room, from_bottom, first, last }
+  for lane in 0..room.ceil_div(lane_spacing) + 1 {
+    invariant if best is some(spot) { spot.y == hunt.row(best_offset) }
+    invariant every table: Table {
+      if is_picture_of(taken, table) {
+        Hunt { ..hunt, table }.after_lanes(lane)
+          == progress(best, best_offset, @trials - old @trials)
+      }
+    }
+
     invariant identical(@taken, taken)
     invariant if best is some(spot) { spot.x <= last and not taken.overlaps(piece, spot.x, spot.y) }
 
@@ -135,15 +169,44 @@ pub fn Cloth.find_spot(
     }
   }
 
+  prove every table: Table {
+    if best is none and is_picture_of(taken, table) {
+      Hunt { ..hunt, table }.outcome() == found(piece, none, @trials - old @trials)
+    }
+  } by {
+    spot_model.finds_no_spot(Hunt { ..hunt, table })
+  }
+
   // Then it's nudged across the cloth by smaller and smaller steps, as long as that does no harm.
   // A small step can only gain a little, so its slide starts close by.
   var spot = try best, step = lane_spacing / 2
+  spec var pairs = 0
   while step > 0 {
+    invariant 0 <= pairs <= spot_model.nudges / 2
+      and step == (lane_spacing / 2) >> pairs
+      and spot.y == hunt.row(best_offset)
+    invariant every table: Table {
+      if is_picture_of(taken, table) {
+        Hunt { ..hunt, table }.after_nudges(2 * pairs)
+          == progress(spot, best_offset, @trials - old @trials)
+      }
+    }
+
     invariant identical(@taken, taken)
       and spot.x <= last
       and not taken.overlaps(piece, spot.x, spot.y)
 
-    for offset in [best_offset - step, best_offset + step] {
+    spec center = best_offset
+    for side, offset in [best_offset - step, best_offset + step] {
+      invariant spot.y == hunt.row(best_offset)
+        and (side == 2 or best_offset == center or (side == 1 and best_offset < center))
+      invariant every table: Table {
+        if is_picture_of(taken, table) {
+          Hunt { ..hunt, table }.after_nudges(2 * pairs + side)
+            == progress(spot, best_offset, @trials - old @trials)
+        }
+      }
+
       invariant identical(@taken, taken)
         and spot.x <= last
         and not taken.overlaps(piece, spot.x, spot.y)
@@ -157,6 +220,7 @@ pub fn Cloth.find_spot(
     }
 
     step /= 2
+    spec pairs += 1
   }
 
   spot

@@ -20,6 +20,14 @@ pub spec fn Table.is_taken(self, x: Int, y: Int) -> Bool {
   @pieces.any(piece => piece.has_pixel(x, y))
 }
 
+pub spec fn Table.adding(self, piece: Lying) -> Table { Table { pieces: @pieces + [piece] } }
+
+pub spec fn Table.first(self, count: Int) -> Table {
+  require 0 <= count <= @pieces.size
+
+  Table { pieces: @pieces[..count] }
+}
+
 pub spec fn Table.are_apart(self) -> Bool {
   opaque
 
@@ -215,4 +223,39 @@ pub proof fn fit_has_no_next(track: Track, trial: Trial) {
 
   unfold track.next(trial)
   if track.first_hit(trial) is some(hit) { prove track.row_hits(trial.x, hit.row) }
+}
+
+pub proof fn fit_is_apart(track: Track, x: Int) {
+  require track.table.are_apart(), track.fits(x)
+
+  spec piece = Lying { picture: track.piece, x, y: track.y }
+  claim track.table.adding(piece).are_apart()
+
+  unfold track.table.are_apart()
+  unfold track.table.adding(piece).are_apart()
+  prove every row in 0..track.piece.rows, column in 0..track.piece.columns {
+    not track.hits(x, column, row)
+  } by {
+    prove not track.row_hits(x, row)
+  }
+
+  prove every other in track.table.pieces { not other.overlaps(piece) }
+}
+
+pub proof fn first_are_apart(table: Table, count: Int) {
+  require count == 0 or table.are_apart(), 0 <= count <= table.pieces.size
+  claim table.first(count).are_apart()
+
+  unfold table.are_apart()
+  unfold table.first(count).are_apart()
+}
+
+pub proof fn added_piece_is_on_free_cloth(table: Table, piece: Lying) {
+  require table.adding(piece).are_apart()
+  claim every x: Int, y: Int { not (table.is_taken(x, y) and piece.has_pixel(x, y)) }
+
+  unfold table.adding(piece).are_apart()
+  prove every i, other in table.pieces { not other.overlaps(piece) } by {
+    prove not table.adding(piece).pieces[i].overlaps(table.adding(piece).pieces[table.pieces.size])
+  }
 }

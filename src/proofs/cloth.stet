@@ -54,3 +54,32 @@ proof fn skip_is_models(
     )
   }
 }
+
+// Whether toggling the piece laid it on the table or lifted it off, if it's clear of the others.
+spec fn is_toggled(before: Bitmap, after: Bitmap, table: Table, piece: Lying) -> Bool {
+  not table.adding(piece).are_apart()
+    or ((is_picture_of(after, table.adding(piece)) or not is_picture_of(before, table))
+      and (is_picture_of(after, table) or not is_picture_of(before, table.adding(piece))))
+}
+
+proof fn piece_is_toggled(before: Bitmap, after: Bitmap, table: Table, piece: Lying) {
+  require after.rows == before.rows, after.columns >= before.columns
+  require 0 <= piece.x <= after.columns - piece.picture.columns,
+    0 <= piece.y <= after.rows - piece.picture.rows
+  require every x: Int, y: Int {
+    after.has_pixel(x, y) == (before.has_pixel(x, y) != piece.has_pixel(x, y))
+  }
+
+  claim is_toggled(before, after, table, piece)
+
+  if table.adding(piece).are_apart() {
+    slide_model.added_piece_is_on_free_cloth(table, piece)
+    prove every x: Int, y: Int {
+      table.adding(piece).is_taken(x, y) == (table.is_taken(x, y) != piece.has_pixel(x, y))
+    }
+  }
+}
+
+spec fn progress(spot: Pixel?, offset: Int, trials: Int) -> Best {
+  if spot is some(at) { Best { x: at.x, offset, trials } } else { Best { x: none, offset, trials } }
+}
