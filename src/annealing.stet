@@ -5,6 +5,7 @@
 import random
 import ./job { Job }
 import ./layout { Choice, Step }
+import ./search_model { order_of }
 
 // These were tuned on examples/shirt-dress.txt. The first two are in pixels along the cloth.
 pub const goal_lead = 40
@@ -22,9 +23,23 @@ pub fn longest_piece(job: Job) -> Int {
   job.shapes.map(shape => shape.upright.silhouette.columns).max() else 0
 }
 
-pub fn length(job: Job, steps: [Step]) -> Int { steps.map(step => step.end(job)).max() else 0 }
+pub fn length(job: Job, steps: [Step]) -> Int {
+  claim result == order_of(job, steps).table.length()
+
+  var furthest = 0
+  for i, step in steps {
+    invariant furthest == order_of(job, steps).table.first(i).length()
+
+    proof unfold order_of(job, steps).table.first(i + 1).length()
+    furthest = max(furthest, step.end(job))
+  }
+
+  furthest
+}
 
 pub fn overhang(job: Job, steps: [Step], goal: Int) -> Int {
+  claim result == search_model.overhang(order_of(job, steps).table, goal)
+
   steps.sum(step => step.overhang(job, goal))
 }
 

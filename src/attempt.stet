@@ -5,7 +5,7 @@ import ./bitmap { Pixel }
 import ./boxes { Place, max_place }
 import ./cloth { lane_spacing }
 import ./kit { Kit }
-import ./layout { Choice, Step }
+import ./layout { Choice, Step, first_column }
 import ./spot_model { nudges }
 import ./spread { Slide, Spread }
 import ./stencil { Stencil }
@@ -75,15 +75,6 @@ pub fn Attempt.advance(edit self, kit: Kit, count: Int, earlier: Trail, base: Tr
   }
 
   if @trail.steps.size == @choices.size { @outcome = :kept }
-}
-
-// The cloth has only filled up since this pose was last laid, so it won't fit any sooner now.
-fn first_column(steps: [Step], choice: Choice) -> Int {
-  twin = steps.last_where(step => {
-    step.choice.shape == choice.shape and step.choice.is_turned == choice.is_turned
-  })
-
-  twin?.at.x else 0
 }
 
 // Looks for a spot that there's enough to spare for, and counts the trials.

@@ -4,9 +4,10 @@ import ./annealing {
 }
 import ./kit { Kit }
 import ./job { Job }
-import ./layout { Choice, Layout, Step }
+import ./layout { Choice, Layout, Step, unchanged }
 import ./plan { Plan }
 import ./quick_search
+import ./search_model { Order, State, Tried, dice_at, order_of }
 
 // Stops after about this many trial placements, but always finishes its first layout. The plan
 // doesn't depend on how many cores there are.
@@ -28,15 +29,42 @@ fn search(job: Job, trials: Size, cores: Int) -> List<Step> {
 
 // This works for a job of any size, on a picture of the whole cloth.
 fn plain_search(job: Job, trials: Size) -> List<Step> {
+  claim order_of(job, result) == search_model.outcome(job, trials)
+
   var layout = Layout(job)
-  for choice in largest_first(job) {
+  first_choices = largest_first(job)
+  spec first = Order {}.lay_rest(job, first_choices, Int.max_value(), 0)
+  for i, choice in first_choices {
+    invariant layout.is_of(job) and layout.steps.size == i
+    invariant first
+      == order_of(job, layout.steps)
+        .lay_rest(job, first_choices, Int.max_value(), 0)
+        .after(layout.trials())
+
+    proof unfold order_of(job, layout.steps).lay_rest(job, first_choices, Int.max_value(), 0)
     if not layout.lay(job, choice, end: Int.max_value()) { panic("there's room at the end") }
   }
 
+  proof unfold order_of(job, layout.steps).lay_rest(job, first_choices, Int.max_value(), 0)
   var dice = annealing.dice(), current = copy layout.steps, best = copy layout.steps
   var spent = layout.trials()
   longest_piece = annealing.longest_piece(job)
+  spec var count = 0
   while spent < trials and length(job, best) > longest_piece {
+    spec state = State { count, spent, current: order_of(job, current), best: order_of(job, best) }
+
+    invariant layout.is_of(job) and order_of(job, current).table.are_apart()
+    invariant count >= 0 and identical(dice, dice_at(count, current.size, job.fabric.has_nap))
+    invariant state.outcome(job, trials) == search_model.outcome(job, trials)
+
+    proof unfold State {
+      count,
+      spent,
+      current: order_of(job, current),
+      best: order_of(job, best),
+    }.outcome(job, trials)
+
+    prove choices_of(current) == order_of(job, current).choices
     goal = length(job, best) - goal_lead
     roll = Roll(dice, current.size, job.fabric.has_nap)
     dice = roll.dice_after
@@ -49,7 +77,15 @@ fn plain_search(job: Job, trials: Size) -> List<Step> {
     }
 
     spent += max(layout.trials() - before, least_trials_an_attempt)
+    spec count += 1
   }
+
+  proof unfold State {
+    count,
+    spent,
+    current: order_of(job, current),
+    best: order_of(job, best),
+  }.outcome(job, trials)
 
   best
 }
@@ -63,15 +99,34 @@ fn lay_out(
   goal: Int,
   allowed: Int,
 ) -> Bool {
-  var same = 0
-  while same < choices.size and choices[same] == current[same].choice { same += 1 }
+  spec tried = order_of(job, current).attempt(job, choices, goal, allowed)
+  proved require layout.is_of(job),
+    order_of(job, current).table.are_apart(),
+    choices.size == current.size
+  claim layout.is_of(job)
+    and result == (layout.steps.size == choices.size)
+    and layout.steps.size <= choices.size
+  claim tried
+    == Tried { order: order_of(job, layout.steps), trials: layout.trials() - (old layout).trials() }
+
+  same = unchanged(current, choices)
+  proof search_model.start_is_apart(job, current, same)
+  proof search_model.order_of_start(job, current, same)
   layout.restore(job, current[..same])
 
   var spare = allowed - overhang(job, layout.steps, goal)
-  for choice in choices[same..] {
+  for i in same..choices.size {
+    invariant layout.is_of(job) and layout.steps.size == i
+    invariant tried == order_of(job, layout.steps)
+      .lay_rest(job, choices, goal, spare)
+      .after(layout.trials() - (old layout).trials())
+
+    proof unfold order_of(job, layout.steps).lay_rest(job, choices, goal, spare)
+    choice = choices[i]
     if not layout.lay(job, choice, end: goal + spare / choice.silhouette(job).rows) { return false }
-    spare -= layout.steps[layout.steps.size - 1].overhang(job, goal)
+    spare -= layout.steps[i].overhang(job, goal)
   }
 
+  proof unfold order_of(job, layout.steps).lay_rest(job, choices, goal, spare)
   true
 }
