@@ -39,6 +39,10 @@ pub spec fn Boxes.at(self, i: Int) -> Area {
   Area { left: @lefts[i], right: @rights[i], top: @tops[i], bottom: @bottoms[i] }
 }
 
+pub spec fn Boxes.has(self, area: Area) -> Bool {
+  any i in 0..@count { @at(i) == area }
+}
+
 pub fn Boxes.new() -> Boxes { Boxes {} }
 
 pub fn Boxes.clear(edit self) { (@count, @all) = (0, 0) }

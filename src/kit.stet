@@ -2,6 +2,7 @@
 import ./job { Job }
 import ./layout { Choice }
 import ./boxes { max_pieces }
+import ./search_model { picture_of }
 import ./stencil { Stencil }
 
 pub type Kit {
@@ -13,15 +14,31 @@ pub type Kit {
   // The stencil of each shape when it's upright, and then when it's turned.
   numbers: List<u8>,
 }
+  claim @job.fabric.rows <= stencil.max_rows and @numbers.size == 2 * @job.shapes.size
+  claim every i, number in @numbers { is_stencil_of(@stencils, number, @job, i) }
+
+spec fn is_stencil_of(stencils: [Stencil], number: Int, job: Job, pose: Int) -> Bool {
+  stencils.get(number) is some(each)
+    and job.shapes.get(pose / 2) is some(shape)
+    and each.picture == shape.pose(pose % 2 == 1).silhouette
+}
 
 pub fn Kit.of(job: Job) -> Kit? {
+  claim if result is some(kit) { identical(kit.job, job) }
+
   if job.shapes.sum(shape => shape.count) > max_pieces or job.fabric.rows > stencil.max_rows {
     return none
   }
 
   var stencils = List<Stencil>(), numbers = List<u8>()
-  for shape in job.shapes {
-    for is_turned in [false, true] {
+  for done, shape in job.shapes {
+    invariant numbers.size == 2 * done
+      and every i, number in numbers { is_stencil_of(stencils, number, job, i) }
+
+    for side, is_turned in [false, true] {
+      invariant numbers.size == 2 * done + side
+        and every i, number in numbers { is_stencil_of(stencils, number, job, i) }
+
       picture = shape.pose(is_turned).silhouette
       if not stencil.is_possible(picture) { return none }
       number = stencils.find_where(each => each.picture == picture) else stencils.size
@@ -33,7 +50,11 @@ pub fn Kit.of(job: Job) -> Kit? {
   Kit { job, stencils, numbers }
 }
 
-pub fn Kit.number(self, choice: Choice) -> u8 { @numbers[2 * choice.shape + Int(choice.is_turned)] }
+pub fn Kit.number(self, choice: Choice) -> u8 {
+  claim @stencils.get(result) is some(each) and each.picture == picture_of(@job, choice)
+
+  @numbers[2 * choice.shape + Int(choice.is_turned)]
+}
 
 pub fn Kit.stencil(self, choice: Choice) -> read Stencil { @stencils[@number(choice)] }
 

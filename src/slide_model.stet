@@ -34,6 +34,13 @@ pub spec fn Table.are_apart(self) -> Bool {
   every j in 0..@pieces.size, i in 0..j { not @pieces[i].overlaps(@pieces[j]) }
 }
 
+// Whether no piece is further along than it would be if they were all this long, and end to end.
+pub spec fn Table.is_compact(self, longest: Int) -> Bool {
+  every i, piece in @pieces {
+    0 <= piece.x <= i * longest and piece.picture.columns <= longest
+  }
+}
+
 // The column just after the last piece's box.
 pub spec fn Table.length(self) -> Int {
   opaque

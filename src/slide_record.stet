@@ -1,7 +1,8 @@
 // What the record of a slide on a Spread says, in the model's terms. A Spread skips a run of taken
 // cloth one piece at a time, so the place that it last `tried` can be partway through a model's
 // skip.
-import ./slide_model { Table, Track, Trial, run_start }
+import ./bitmap { Bitmap }
+import ./slide_model { Lying, Table, Track, Trial, run_start }
 
 // The trial that comes after `count` others, if none of those fits.
 pub spec fn trial_after(track: Track, start: Int, count: Int) -> Trial? {
@@ -93,6 +94,123 @@ pub proof fn record_is_slide(
       slide_model.fit_has_no_next(track, trial)
     } else {
       skip_is_made(track, trial, tried, tried + skip)
+    }
+  }
+}
+
+// Whether this piece's box meets the sliding piece's, anywhere from `start` to `tried`.
+pub spec fn is_in_way(other: Lying, piece: Bitmap, y: Int, start: Int, tried: Int) -> Bool {
+  other.y < y + piece.rows
+    and y < other.y + other.picture.rows
+    and other.x < tried + piece.columns
+    and start < other.x + other.picture.columns
+}
+
+// Whether the two tables have the same pieces in the way.
+pub spec fn is_undisturbed(before: Track, now: Table, start: Int, tried: Int) -> Bool {
+  (every other in before.table.pieces {
+    now.pieces.has(other) or not is_in_way(other, before.piece, before.y, start, tried)
+  })
+    and every other in now.pieces {
+      before.table.pieces.has(other) or not is_in_way(other, before.piece, before.y, start, tried)
+    }
+}
+
+// A record still holds if nothing in its way has moved.
+pub proof fn record_holds(
+  before: Track,
+  now: Table,
+  start: Int,
+  tried: Int,
+  skip: Int,
+  trials: Int,
+) {
+  require is_record(before, start, tried, skip, trials), is_undisturbed(before, now, start, tried)
+
+  spec track = Track { ..before, table: now }
+  claim is_record(track, start, tried, skip, trials)
+
+  unfold is_record(before, start, tried, skip, trials)
+  unfold is_record(track, start, tried, skip, trials)
+  if trial_after(before, start, trials - 1) is some(trial) {
+    trials_are_alike(before, now, start, tried, trials - 1, trial)
+    hits_are_alike(before, now, start, tried, trial)
+    if skip != 0 and before.first_hit(trial) is some(hit) {
+      end = tried + skip + run_start(before.piece, hit.column, hit.row)
+      prove every x in trial.x + hit.column..end {
+        is_taken_before(now, x, before.y + hit.row, tried + before.piece.columns)
+      } by {
+        pixel_is_alike(before, now, start, tried, x, hit.row)
+      }
+    }
+  }
+}
+
+proof fn pixel_is_alike(before: Track, now: Table, start: Int, tried: Int, x: Int, row: Int) {
+  require is_undisturbed(before, now, start, tried), x >= start, 0 <= row < before.piece.rows
+
+  spec y = before.y + row
+  spec edge = tried + before.piece.columns
+  claim is_taken_before(now, x, y, edge) == is_taken_before(before.table, x, y, edge)
+  claim x >= edge or now.is_taken(x, y) == before.table.is_taken(x, y)
+}
+
+proof fn hits_are_alike(before: Track, now: Table, start: Int, tried: Int, trial: Trial) {
+  require is_undisturbed(before, now, start, tried), start <= trial.x <= tried
+
+  spec track = Track { ..before, table: now }
+  claim track.first_hit(trial) == before.first_hit(trial)
+    and track.fits(trial.x) == before.fits(trial.x)
+
+  prove every row in 0..before.piece.rows, column in 0..before.piece.columns {
+    track.hits(trial.x, column, row) == before.hits(trial.x, column, row)
+  } by {
+    pixel_is_alike(before, now, start, tried, trial.x + column, row)
+  }
+
+  prove every row in 0..before.piece.rows {
+    track.row_hits(trial.x, row) == before.row_hits(trial.x, row)
+  }
+
+  if before.first_hit(trial) is some(hit) {
+    prove before.row_hits(trial.x, hit.row)
+    slide_model.first_hit_is(track, trial, hit)
+  } else if track.first_hit(trial) is some(hit) {
+    prove track.row_hits(trial.x, hit.row)
+  }
+}
+
+proof fn trials_are_alike(
+  before: Track,
+  now: Table,
+  start: Int,
+  tried: Int,
+  count: Int,
+  trial: Trial,
+) {
+  require is_undisturbed(before, now, start, tried),
+    trial_after(before, start, count) == trial,
+    trial.x <= tried
+
+  spec track = Track { ..before, table: now }
+
+  decreases max(count, 0)
+
+  claim trial_after(track, start, count) == trial
+
+  if count > 0 and trial_after(before, start, count - 1) is some(earlier) {
+    trials_are_alike(before, now, start, tried, count - 1, earlier)
+    hits_are_alike(before, now, start, tried, earlier)
+    unfold before.next(earlier)
+    if before.first_hit(earlier) is some(hit) {
+      joint = run_start(before.piece, hit.column, hit.row)
+      prove every x in earlier.x + hit.column..trial.x + joint + 1 {
+        now.is_taken(x, before.y + hit.row) == before.table.is_taken(x, before.y + hit.row)
+      } by {
+        pixel_is_alike(before, now, start, tried, x, hit.row)
+      }
+
+      slide_model.next_is_from(track, earlier, hit, joint, trial.x)
     }
   }
 }

@@ -48,6 +48,11 @@ pub inline fn Slide.has_fit(self) -> Bool { @skip == 0 }
 
 pub inline fn Slide.stop(self) -> i32 { @tried + i32(@skip) }
 
+// Whether it began here, and ended as it would with this limit.
+pub spec fn Slide.is_for(self, start: Int, y: Int, last: Int) -> Bool {
+  @start == start and Int(@y) == y and @tried <= last and (@skip == 0 or @tried + @skip > last)
+}
+
 // Whether the model's slide on this table makes just these trials.
 pub spec fn Slide.is_models(self, table: Table, piece: Bitmap) -> Bool {
   is_record(Track { table, piece, y: @y }, @start, @tried, @skip, @trials)

@@ -1,10 +1,15 @@
 // A record of how pieces were laid, down to each slide. Most of an attempt's slides pass nothing
 // that has moved since an earlier one, so it can take their results from that one's trail.
-import ./boxes { Boxes, Place, max_pieces }
+part proofs/trail
+
+import ./bitmap { Bitmap }
+import ./boxes { Boxes, Place, box_of, max_pieces }
 import ./kit { Kit }
 import ./layout { Choice, Step }
+import ./search_model { Order, lying, order_of, picture_of }
+import ./slide_model { Lying, Table, Track }
 import ./spread { Slide }
-import ./stencil { Stencil }
+import ./stencil { Stencil, max_columns }
 
 // The search for one piece's spot, whose slides start at `first_slide`. Searches of the same kind
 // have the same stencil, edge and first column, and so begin with the same slides.
@@ -22,30 +27,75 @@ pub type Trail {
   slides: List<Slide> = [],
 }
 
-pub fn Trail.new() -> Trail { Trail {} }
+pub spec fn Trail.order(self, kit: Kit) -> Order { order_of(kit.job, @steps) }
+
+// Whether this is a true record of laying some of the kit's pieces.
+pub spec fn Trail.is_of(self, kit: Kit) -> Bool {
+  opaque
+
+  claim if result {
+    @order(kit).table.are_apart() and @order(kit).table.is_compact(max_columns)
+  }
+
+  table = @order(kit).table
+  table.are_apart() and table.is_compact(max_columns) and @has_laid(kit) and @has_searches(kit)
+}
+
+// Whether the next piece's search has been made.
+pub spec fn Trail.is_searched(self) -> Bool { @searches.size > @steps.size }
+
+// Whether each slide that was made is the model's, for this piece on this table.
+pub spec fn are_models(slides: [Slide], table: Table, piece: Bitmap) -> Bool {
+  every slide in slides { slide == no_slide or slide.is_models(table, piece) }
+}
+
+pub fn Trail.new() -> Trail {
+  claim result.steps.is_empty()
+  claim every kit: Kit { result.is_of(kit) } by { empty_trail_is_of(result, kit) }
+
+  Trail {}
+}
+
+// Where the slides of the first `count` searches end.
+fn Trail.slides_end(self, count: Size) -> Size {
+  @searches.get(count)?.first_slide else @slides.size
+}
 
 // Makes this the trail of the first `count` steps of `other`, in the memory that it already has.
 pub fn Trail.start_like(edit self, other: Trail, count: Size) {
-  end = other.searches.get(count)?.first_slide else other.slides.size
+  claim count <= other.steps.size and @steps == other.steps[..count] and not @is_searched()
+  claim every kit: Kit { @is_of(kit) or not other.is_of(kit) } by {
+    start_is_of(self, other, count, kit)
+  }
+
   refill(edit @steps, other.steps, count)
   refill(edit @laid, other.laid, count)
   refill(edit @searches, other.searches, count)
-  refill(edit @slides, other.slides, end)
+  refill(edit @slides, other.slides, other.slides_end(count))
 }
 
 // The list will probably grow to be as long as `other`.
 fn refill<T: Plain>(edit list: List<T>, other: [T], count: Size) {
+  claim count <= other.size and identical(list[..], other[..count])
+
   list.clear()
   list.reserve(other.size)
   list.extend(other[..count])
 }
 
 pub fn search_kind(kit: Kit, choice: Choice, first: Int) -> Int {
+  claim picture_for(kit, result) == picture_of(kit.job, choice)
+
   (2 * first + Int(choice.from_bottom)) * 256 + kit.number(choice)
 }
 
+// The picture of the piece that this kind of search is for.
+pub spec fn picture_for(kit: Kit, kind: Int) -> Bitmap? {
+  kit.stencils.get(kind.floor_mod(256))?.picture
+}
+
 // Stands for a slide that wasn't made. No piece can start in its row.
-const no_slide = Slide { y: u16.max_value(), start: 0, tried: 0, skip: 0, trials: 0 }
+pub const no_slide = Slide { y: u16.max_value(), start: 0, tried: 0, skip: 0, trials: 0 }
 
 // Starts a search, and returns the places for its slides.
 pub fn Trail.add_search(edit self, kind: Int, slides: Size) -> edit [Slide] {
@@ -55,7 +105,47 @@ pub fn Trail.add_search(edit self, kind: Int, slides: Size) -> edit [Slide] {
   @slides[first_slide..]
 }
 
+// Whether this is `before`, with one more search that made these slides.
+pub spec fn Trail.is_with_search(self, before: Trail, kind: Int, slides: [Slide]) -> Bool {
+  @steps == before.steps
+    and @laid == before.laid
+    and @slides == before.slides + slides
+    and @searches == before.searches + [Search { kind, first_slide: before.slides.size }]
+}
+
+pub proof fn search_is_added(after: Trail, before: Trail, kit: Kit, kind: Int, slides: [Slide]) {
+  require before.is_of(kit), not before.is_searched(), after.is_with_search(before, kind, slides)
+  require picture_for(kit, kind) is some(piece)
+    and are_models(slides, before.order(kit).table, piece)
+  claim after.is_of(kit) and after.is_searched()
+
+  unfold before.is_of(kit)
+  unfold after.is_of(kit)
+  prove every k in 0..after.searches.size { after.has_search(kit, k) } by {
+    unfold after.has_search(kit, k)
+    if k < before.searches.size {
+      prove before.has_search(kit, k)
+      unfold before.has_search(kit, k)
+      prove after.slides_of(k) == before.slides_of(k)
+    } else {
+      prove after.slides_of(k) == slides
+        and after.order(kit).table.first(k) == before.order(kit).table
+    }
+  }
+}
+
 pub fn Trail.add_step(edit self, kit: Kit, step: Step) {
+  spec table = (old self).order(kit).table.adding(lying(kit.job, step))
+  claim @steps == old @steps + [step]
+  claim if (old self).is_of(kit)
+      and (old self).is_searched()
+      and table.are_apart()
+      and table.is_compact(max_columns) {
+    @is_of(kit) and not @is_searched()
+  } by {
+    step_is_added(self, old self, kit, step)
+  }
+
   @steps.push(step)
   @laid.push(Laid { stencil: kit.number(step.choice), y: u16(step.at.y), x: i32(step.at.x) })
 }
@@ -66,21 +156,42 @@ pub type Precedent { slides: [Slide] = [], moved: Boxes = Boxes() }
 
 pub fn Precedent.new() -> Precedent { Precedent {} }
 
+// Whether each of its slides that meets nothing which has moved is still the model's.
+pub spec fn Precedent.is_for(self, table: Table, piece: Bitmap) -> Bool {
+  every slide in @slides {
+    slide == no_slide or is_disturbed(@moved, slide, piece) or slide.is_models(table, piece)
+  }
+}
+
 // Looks in `trail` for a search like the one that comes next in `next`.
 pub fn Precedent.find(edit self, kit: Kit, trail: Trail, next: Trail, kind: Int) {
   from trail
+  claim if trail.is_of(kit) and next.is_of(kit) and picture_for(kit, kind) is some(piece) {
+    @is_for(next.order(kit).table, piece)
+  }
 
   @slides = []
   count = trail.nearest_search(kind, next.laid.size) else return
   (before, now) = (trail.laid[..count], next.laid[..])
   var same = 0
-  while same < min(before.size, now.size) and before[same] == now[same] { same += 1 }
+  while same < min(before.size, now.size) and before[same] == now[same] {
+    invariant same <= min(before.size, now.size) and before[..same] == now[..same]
+
+    same += 1
+  }
+
   if before.size + now.size - 2 * same > max_pieces { return }
 
-  @slides = trail.slides[trail.searches[count].first_slide..]
+  @slides = trail.slides[trail.searches[count].first_slide..trail.slides_end(count + 1)]
   @moved.clear()
   var stayed: u64 = 0
-  for piece in now[same..] {
+  spec slides = @slides
+  for done, piece in now[same..] {
+    invariant @slides == slides and are_accounted_for(kit, now[..same + done], before, @moved)
+    invariant every i in 0..64 {
+      not has_bit(stayed, i) or (same + i < before.size and now.has(before[same + i]))
+    }
+
     if before[same..].find(piece) is some(i) {
       stayed |= u64(1) << i
     } else {
@@ -89,16 +200,28 @@ pub fn Precedent.find(edit self, kit: Kit, trail: Trail, next: Trail, kind: Int)
   }
 
   for i, piece in before[same..] {
+    invariant @slides == slides and are_accounted_for(kit, now, before, @moved)
+    invariant are_accounted_for(kit, before[..same + i], now, @moved)
+
     if (stayed >> i) & 1 == 0 { @add_moved(kit, piece) }
   }
+
+  proof if trail.is_of(kit) and next.is_of(kit) { precedent_is_for(self, kit, trail, next, count) }
 }
 
 inline fn Precedent.add_moved(edit self, kit: Kit, piece: Laid) {
+  claim @slides == old @slides and has_moved(kit, piece, @moved)
+  claim every other: Laid {
+    has_moved(kit, other, @moved) or not has_moved(kit, other, old @moved)
+  }
+
   @moved.push(kit.stencils[piece.stencil], piece.x, i32(piece.y))
 }
 
 // The position of the search of this kind that's nearest to `position`.
 inline fn Trail.nearest_search(self, kind: Int, position: Size) -> Size? {
+  claim if result is some(i) { i < @searches.size and @searches[i].kind == kind }
+
   var found: Size? = none
   for i, search in @searches {
     if search.kind != kind { continue }
@@ -119,6 +242,13 @@ pub inline fn Precedent.recall(
   y: Place,
   last: Place,
 ) -> Slide? {
+  claim if result is some(slide) { slide.is_for(start, y, last) }
+  claim every table: Table {
+    if result is some(slide) and @is_for(table, piece.picture) and y < no_slide.y {
+      slide.is_models(table, piece.picture)
+    }
+  }
+
   slide = try @slides.get(i)
   band = @moved.in_rows(y, y + piece.rows)
   is_undisturbed = @moved.in_columns(band, start, slide.tried + piece.columns) == 0
