@@ -266,3 +266,12 @@ pub proof fn added_piece_is_on_free_cloth(table: Table, piece: Lying) {
     prove not table.adding(piece).pieces[i].overlaps(table.adding(piece).pieces[table.pieces.size])
   }
 }
+
+pub proof fn fits_by_the_end(track: Track, trial: Trial, last: Int, other_last: Int) {
+  require min(last, other_last) >= max(trial.x, track.table.length())
+  decreases last - trial.x
+  claim track.slide(trial, last) == track.slide(trial, other_last)
+    and track.slide(trial, last).fit is not none
+
+  if track.next(trial) is some(next) { fits_by_the_end(track, next, last, other_last) }
+}

@@ -104,3 +104,41 @@ pub proof fn spot_is_free(hunt: Hunt) {
     slide_model.fit_is_apart(hunt.track(hunt.after_nudges(nudges).offset), piece.x)
   }
 }
+
+// Once a spot is at the very start, or the limit is before that, no lane is slid along.
+pub proof fn lanes_stop(hunt: Hunt, done: Int, count: Int) {
+  require 0 <= done <= count, (hunt.after_lanes(done).x else hunt.last + 1) <= hunt.first
+  decreases count
+  claim hunt.after_lanes(count) == hunt.after_lanes(done)
+
+  if count > done { lanes_stop(hunt, done, count - 1) }
+}
+
+// A piece always fits by the end of the table, so it doesn't matter how far past that its limit is.
+pub proof fn far_limits_are_alike(hunt: Hunt, last: Int) {
+  require hunt.room >= 0, min(hunt.last, last) >= max(hunt.first, hunt.table.length())
+
+  spec other = Hunt { ..hunt, last }
+  claim other.outcome() == hunt.outcome()
+
+  slide_model.fits_by_the_end(hunt.track(0), hunt.track(0).first_trial(hunt.first), hunt.last, last)
+  prove every count in 1..=hunt.lanes() {
+    other.after_lanes(count) == hunt.after_lanes(count) and hunt.after_lanes(count).x is not none
+  }
+
+  nudges_are_alike(hunt, last, nudges)
+}
+
+proof fn nudges_are_alike(hunt: Hunt, last: Int, count: Int) {
+  spec other = Hunt { ..hunt, last }
+
+  require count <= nudges, other.after_lanes(hunt.lanes()) == hunt.after_lanes(hunt.lanes())
+  decreases max(count, 0)
+
+  claim other.after_nudges(count) == hunt.after_nudges(count)
+
+  if count > 0 {
+    nudges_are_alike(hunt, last, count - 1)
+    nudges_are_alike(hunt, last, count - 2)
+  }
+}
