@@ -51,6 +51,8 @@ pub data Roll { luck: F64, changes: List<Change>, dice_after: random.Rng }
 pub type Change = swap(Int, Int) | move(Int, Int) | other_edge(Int) | turn(Int)
 
 pub fn Roll.new(dice: random.Rng, pieces: Int, has_nap: Bool) -> Roll {
+  require pieces > 0
+
   var rng = copy dice, changes = List<Change>()
   luck = rng.float()
   loop {

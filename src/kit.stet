@@ -58,6 +58,15 @@ pub fn Kit.number(self, choice: Choice) -> u8 {
 
 pub fn Kit.stencil(self, choice: Choice) -> read Stencil { @stencils[@number(choice)] }
 
+pub proof fn pieces_are_short(kit: Kit) {
+  claim every choice: Choice { picture_of(kit.job, choice).columns <= stencil.max_columns } by {
+    if choice.shape < kit.job.shapes.size {
+      pose = 2 * choice.shape + Int(choice.is_turned)
+      prove is_stencil_of(kit.stencils, kit.numbers[pose], kit.job, pose)
+    }
+  }
+}
+
 // Whether the quick search is likely to be the quicker one. Extents don't tell where a row's gaps
 // are, so rings and combs are better off without them, and so are pieces with hardly any rows.
 pub fn Kit.is_worthwhile(self) -> Bool {

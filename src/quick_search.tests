@@ -23,3 +23,10 @@ test "the steps are the same whichever cores finish first" (size: u8) {
   expect (agenda.counted, agenda.spent) == (alone.counted, alone.spent)
   expect agenda.current.trail.steps == alone.current.trail.steps
 }
+
+test "tasks can start and finish in any order" (size: u8) {
+  job = any_job(pieces: 1 + Int(size) % 6)
+  kit = Kit.of(job) else panic("the job is small")
+  picks = List<Size>.filled_by(200, _ => Sim.below(8))
+  expect Agenda(kit, 5000).work_in_order(kit, 5000, picks) == search(kit, 5000, cores: 4)
+}

@@ -20,11 +20,19 @@ pub fn arrange(take job: Job, trials: Size, cores: Int = 1) -> Plan {
 }
 
 fn search(job: Job, trials: Size, cores: Int) -> List<Step> {
+  claim if cores == 1 { order_of(job, result) == search_model.outcome(job, trials) }
+
   if Kit.of(job) is some(kit) and kit.is_worthwhile() {
     quick_search.search(kit, trials, cores)
   } else {
     plain_search(job, trials)
   }
+}
+
+// So any search that follows the model, as the quick one does, gives just the plain one's steps.
+pub proof fn searches_agree(job: Job, trials: Size, steps: [Step]) {
+  require order_of(job, steps) == search_model.outcome(job, trials)
+  claim if plain_search(job, trials) returns plain { steps == plain }
 }
 
 // This works for a job of any size, on a picture of the whole cloth.
@@ -54,7 +62,7 @@ fn plain_search(job: Job, trials: Size) -> List<Step> {
     spec state = State { count, spent, current: order_of(job, current), best: order_of(job, best) }
 
     invariant layout.is_of(job) and order_of(job, current).table.are_apart()
-    invariant count >= 0 and identical(dice, dice_at(count, current.size, job.fabric.has_nap))
+    invariant count >= 0 and identical(some(dice), dice_at(count, current.size, job.fabric.has_nap))
     invariant state.outcome(job, trials) == search_model.outcome(job, trials)
 
     proof unfold State {

@@ -1,7 +1,7 @@
 // What the whole search has to come to, by the rules in annealing.stet. None of this is compiled.
 // Both searches are proved to give `outcome`, and so to give the same plan.
 import random
-import ./annealing { Roll, goal_lead, largest_first, least_trials_an_attempt }
+import ./annealing { Roll, goal_lead, least_trials_an_attempt }
 import ./bitmap { Bitmap }
 import ./job { Job }
 import ./layout { Choice, Step }
@@ -22,11 +22,13 @@ pub spec fn Order.first(self, count: Int) -> Order {
   Order { choices: @choices[..count], table: @table.first(count) }
 }
 
+const no_picture = Bitmap(0, 0)
+
 pub spec fn picture_of(job: Job, choice: Choice) -> Bitmap {
   if job.shapes.get(choice.shape) is some(shape) {
     shape.pose(choice.is_turned).silhouette
   } else {
-    Bitmap(0, 0)
+    no_picture
   }
 }
 
@@ -104,6 +106,11 @@ pub spec fn Order.lay_rest(self, job: Job, choices: [Choice], goal: Int, spare: 
 }
 
 pub spec fn same_start(a: [Choice], b: [Choice]) -> Int {
+  opaque
+
+  claim 0 <= result <= min(a.size, b.size) and every i in 0..result { a[i] == b[i] }
+  claim result == min(a.size, b.size) or a[result] != b[result]
+
   size = min(a.size, b.size)
   range_list(0, size).find_where(i => a[i] != b[i]) else size
 }
@@ -119,29 +126,27 @@ pub spec data State { count: Int, spent: Int, current: Order, best: Order }
 
 // The first layout can be of any length.
 pub spec fn first_state(job: Job) -> State {
-  tried = Order {}.lay_rest(job, largest_first(job), Int.max_value(), 0)
+  tried = Order {}.lay_rest(job, first_choices(job) else [], Int.max_value(), 0)
   State { count: 0, spent: tried.trials, current: tried.order, best: tried.order }
 }
 
-pub spec fn dice_at(count: Int, pieces: Size, has_nap: Bool) -> random.Rng {
+pub spec fn dice_at(count: Int, pieces: Size, has_nap: Bool) -> random.Rng? {
   decreases max(count, 0)
 
-  if count <= 0 {
-    annealing.dice()
-  } else {
-    Roll(dice_at(count - 1, pieces, has_nap), pieces, has_nap).dice_after
-  }
+  if count <= 0 { return first_dice() }
+  roll = try next_roll(try dice_at(count - 1, pieces, has_nap), pieces, has_nap)
+  roll.dice_after
 }
 
-pub spec fn roll_at(count: Int, pieces: Size, has_nap: Bool) -> Roll {
-  Roll(dice_at(count, pieces, has_nap), pieces, has_nap)
+pub spec fn roll_at(count: Int, pieces: Size, has_nap: Bool) -> Roll? {
+  next_roll(try dice_at(count, pieces, has_nap), pieces, has_nap)
 }
 
 // The attempt that a roll makes of this order, when the best is `shortest` long.
-pub spec fn Order.rolled(self, job: Job, roll: Roll, shortest: Int, tolerance: Int) -> Tried {
+pub spec fn Order.rolled(self, job: Job, roll: Roll, shortest: Int, tolerance: Int) -> Tried? {
+  if @size() > max_size { return none }
   goal = shortest - goal_lead
-  if @size() > 1 << 48 { return Tried { order: self, trials: 0 } }
-  @attempt(job, roll.vary(@choices), goal, overhang(@table, goal) + tolerance)
+  @attempt(job, try varied(roll, @choices), goal, overhang(@table, goal) + tolerance)
 }
 
 pub spec fn State.counting(self, tried: Tried) -> State {
@@ -152,26 +157,45 @@ pub spec fn State.counting(self, tried: Tried) -> State {
 }
 
 pub spec fn State.is_done(self, job: Job, trials: Size) -> Bool {
-  @spent >= trials or @best.table.length() <= annealing.longest_piece(job)
+  @spent >= trials or @best.table.length() <= (longest_piece(job) else 0)
 }
 
-pub spec fn State.outcome(self, job: Job, trials: Size) -> Order {
+// It's none if one of the rules panics, as it then does in the search.
+pub spec fn State.outcome(self, job: Job, trials: Size) -> Order? {
   opaque
 
   decreases max(trials - @spent, 0)
 
-  if @is_done(job, trials) or @spent < Int.min_value() or @current.size() > 1 << 48 { return @best }
-  roll = roll_at(@count, @current.size(), job.fabric.has_nap)
-  tolerance = roll.tolerance(@spent, trials, job.fabric.rows)
-  @counting(@current.rolled(job, roll, @best.table.length(), tolerance)).outcome(job, trials)
+  if @is_done(job, trials) { return @best }
+  if @spent < Int.min_value() or @current.size() > max_size { return none }
+  roll = try roll_at(@count, @current.size(), job.fabric.has_nap)
+  tolerance = try tolerance_of(roll, @spent, trials, job.fabric.rows)
+  tried = try @current.rolled(job, roll, @best.table.length(), tolerance)
+  @counting(tried).outcome(job, trials)
 }
 
-pub spec fn outcome(job: Job, trials: Size) -> Order { first_state(job).outcome(job, trials) }
+pub spec fn outcome(job: Job, trials: Size) -> Order? { first_state(job).outcome(job, trials) }
 
-pub proof fn order_tells_steps(job: Job, a: [Step], b: [Step]) {
-  require order_of(job, a) == order_of(job, b)
-  claim a == b
+// No list in the program is longer than this.
+const max_size = 1 << 48
+
+// The rules in annealing.stet. To a proof, each of these is none if its rule doesn't return.
+
+pub fn first_choices(job: Job) -> List<Choice>? { annealing.largest_first(job) }
+
+pub fn longest_piece(job: Job) -> Int? { annealing.longest_piece(job) }
+
+fn first_dice() -> random.Rng? { annealing.dice() }
+
+fn next_roll(dice: random.Rng, pieces: Size, has_nap: Bool) -> Roll? {
+  if pieces == 0 { none } else { Roll(dice, pieces, has_nap) }
 }
+
+pub fn tolerance_of(roll: Roll, spent: Int, trials: Size, rows: Size) -> Int? {
+  roll.tolerance(spent, trials, rows)
+}
+
+fn varied(roll: Roll, choices: [Choice]) -> List<Choice>? { roll.vary(choices) }
 
 pub proof fn order_of_start(job: Job, steps: [Step], count: Int) {
   require 0 <= count <= steps.size

@@ -116,14 +116,15 @@ pub proof fn lanes_stop(hunt: Hunt, done: Int, count: Int) {
 
 // A piece always fits by the end of the table, so it doesn't matter how far past that its limit is.
 pub proof fn far_limits_are_alike(hunt: Hunt, last: Int) {
-  require hunt.room >= 0, min(hunt.last, last) >= max(hunt.first, hunt.table.length())
+  require min(hunt.last, last) >= max(hunt.first, hunt.table.length())
 
   spec other = Hunt { ..hunt, last }
   claim other.outcome() == hunt.outcome()
 
   slide_model.fits_by_the_end(hunt.track(0), hunt.track(0).first_trial(hunt.first), hunt.last, last)
   prove every count in 1..=hunt.lanes() {
-    other.after_lanes(count) == hunt.after_lanes(count) and hunt.after_lanes(count).x is not none
+    other.after_lanes(count) == hunt.after_lanes(count)
+      and (hunt.room < 0 or hunt.after_lanes(count).x is not none)
   }
 
   nudges_are_alike(hunt, last, nudges)
