@@ -94,11 +94,30 @@ fn bezier(a: Int, b: Int, c: Int, d: Int, t: F64) -> Int {
 
 fn nearest(number: F64) -> Int { number.round().to_int() else panic("measures are finite") }
 
-// Whether all the corners are on one straight line.
+// Whether the edges wind around nothing, because they go back over each stretch as often as
+// forward.
 pub fn Outline.is_flat(self) -> Bool {
-  a = @corners.first() else return true
-  b = @corners.first_where(corner => corner != a) else return true
-  @corners.all(c => (b.x - a.x) * (c.y - a.y) == (b.y - a.y) * (c.x - a.x))
+  edges = @edges()
+
+  // This is twice the area, but the two halves of a figure eight can cancel out.
+  if edges.sum(((a, b)) => i128(a.x * b.y - a.y * b.x)) != 0 { return false }
+
+  // Along each line through a corner, count the edges that leave it less those that arrive.
+  var balances = Map<(Point, Point), Int>()
+  for (a, b) in edges {
+    if a == b { continue }
+    balances.get_or_insert((a, slope(a, b)), 0) += 1
+    balances.get_or_insert((b, slope(a, b)), 0) -= 1
+  }
+
+  balances.all((_, balance) => balance == 0)
+}
+
+// The same for any two points of one line, in either order.
+fn slope(a: Point, b: Point) -> Point {
+  (dx, dy) = (b.x - a.x, b.y - a.y)
+  divisor = if (dx, dy) < (0, 0) { -dx.gcd(dy) } else { dx.gcd(dy) }
+  Point { x: dx / divisor, y: dy / divisor }
 }
 
 // Rotates the outline so that a grain line from `tail` to `head` points along x.

@@ -1,4 +1,5 @@
-import ./geometry { distance_to_edge }
+import sim
+import ./geometry { distance_to_edge, winds_around }
 import ./measure { Measure }
 
 data Given { x: Measure, y: Measure }
@@ -65,3 +66,25 @@ test "mirroring, turning and moving to the origin" {
 expect polygon([]).is_flat()
 expect polygon([(1, 1), (1, 1), (2, 3), (3, 5)]).is_flat()
 expect not polygon([(1, 1), (1, 1), (2, 3), (3, 4)]).is_flat()
+
+// A line that turns a corner and comes back the same way, with or without the same stops.
+expect polygon([(0, 0), (10, 0), (10, 10), (10, 0)]).is_flat()
+expect polygon([(0, 0), (6, 3), (6, 10), (6, 3), (2, 1)]).is_flat()
+
+// A figure eight, whose halves wind opposite ways, and a triangle with a tail.
+expect not polygon([(0, 0), (10, 10), (10, 0), (0, 10)]).is_flat()
+expect not polygon([(0, 0), (5, 0), (9, 0), (5, 4), (5, 0)]).is_flat()
+
+test "an outline is flat just if it winds around no point" (count: u8) {
+  // On so small a grid, edges often go back over each other.
+  for _ in 0..20 {
+    outline =
+      polygon(List.filled_by(Int(count) % 7, _ => (1000 * Sim.below(3), 1000 * Sim.below(2))))
+    var has_inside = false
+    for x in 7..2000 by 100 {
+      for y in 31..1000 by 100 { has_inside |= winds_around(outline.edges(), Point { x, y }) }
+    }
+
+    expect outline.is_flat() == not has_inside
+  }
+}

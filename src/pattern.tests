@@ -57,6 +57,7 @@ expect mistake_in("{heading}piece A\n{triangle}grain 0,0 0,1") == (6, :repeated)
 expect mistake_in("units cm\npiece A\n{triangle}") == (2, :no_allowance)
 expect mistake_in("{heading}piece A\nline 0,0 3,0 0,2") == (3, :no_grain)
 expect mistake_in("{heading}piece A\ngrain 0,0 1,0\nline 0,0 1,1 2,2") == (3, :no_area)
+expect mistake_in("{heading}piece A\ngrain 0,0 1,0\nline 0,0 9,0 9,9 9,0") == (3, :no_area)
 
 // One piece's allowance isn't passed on to the next.
 expect mistake_in("units cm\npiece A\nallowance 1\n{triangle}piece B\n{triangle}")
