@@ -28,11 +28,16 @@ test "a curve is within the stated error of its edges" (a: Given, b: Given, c: G
   expect outline.corners.last() == d.point()
   steps = outline.corners.size - 1
   for step in 0..steps {
-    t = (F64(step) + 0.5) / F64(steps)
-    (x, y) = (on_curve(a.x, b.x, c.x, d.x, t), on_curve(a.y, b.y, c.y, d.y, t))
-    gap = distance_to_edge(x, y, outline.corners[step], outline.corners[step + 1])
-    expect gap <= F64(outline.error)
+    // An S-shaped step is on its chord in the middle, and strays on either side of that.
+    for fraction in [0.0, 0.2, 0.5, 0.8] {
+      t = (F64(step) + fraction) / F64(steps)
+      (x, y) = (on_curve(a.x, b.x, c.x, d.x, t), on_curve(a.y, b.y, c.y, d.y, t))
+      gap = distance_to_edge(x, y, outline.corners[step], outline.corners[step + 1])
+      expect gap <= F64(outline.error)
+    }
   }
+
+  expect outline.error <= 51
 }
 
 test "any grain line ends up along x, and the piece keeps its size and its side" (
