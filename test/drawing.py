@@ -138,6 +138,13 @@ def check_plan(pattern, width, has_nap, trials=1_000_000):
     command = [os.environ["PROGRAM"], pattern, "--out", "plan.svg", *options]
     printed = subprocess.check_output(command, text=True)
 
+    # The proof that cores don't change the plan stops at the real threads, so try those.
+    drawing = pathlib.Path("plan.svg").read_bytes()
+    for cores in "1", "3":
+        env = {**os.environ, "STET_CORES": cores}
+        assert subprocess.check_output(command, text=True, env=env) == printed, cores
+        assert pathlib.Path("plan.svg").read_bytes() == drawing, cores
+
     pieces, svg = read_pattern(pattern), xml.parse("plan.svg").getroot()
     used, length = check_summary(printed, count=len(list(svg.iter(SVG + "g"))))
     cloth = svg.find(SVG + "rect[@id='cloth']")
