@@ -6,6 +6,7 @@ and a point is a complex number.
 """
 import cmath
 import fractions
+import functools
 import itertools
 import os
 import pathlib
@@ -88,6 +89,17 @@ def boxes_meet(a, b):
     return a[0] <= b[1] and b[0] <= a[1] and a[2] <= b[3] and b[2] <= a[3]
 
 
+@functools.cache
+def check_seam(title, seam, corners):
+    """Returns how far the true seam line strays from the drawn one."""
+    stray = max(distance(point, corners) for point in seam)
+    assert stray < 0.053, title
+
+    # Nor is anything drawn that isn't in the pattern, whose curves are only known by chords here.
+    assert all(distance(corner, seam) < 0.053 for corner in corners), title
+    return stray
+
+
 def check_piece(group, pieces, has_nap):
     """Checks that a drawn piece is the pattern's, on grain.
 
@@ -97,7 +109,7 @@ def check_piece(group, pieces, has_nap):
     piece = pieces[title.removesuffix(" (mirror)")]
     offset = complex(*map(float, re.findall(r"[\d.]+", group.get("transform"))))
     polygon = group.find(SVG + "polygon")
-    corners = [offset + corner for corner in points(polygon.get("points").split())]
+    corners = tuple(points(polygon.get("points").split()))
     assert abs(float(polygon.get("stroke-width", 0)) - 2 * piece["allowance"]) < 1e-9, title
 
     tail, head = points(group.find(SVG + "polyline").get("points").split())[:2]
@@ -107,15 +119,11 @@ def check_piece(group, pieces, has_nap):
     seam = [direction * point / piece["grain"] for point in piece["seam"]]
     if title.endswith(" (mirror)"):
         seam = [point.conjugate() for point in seam]
-    seam = [point - seam[0] + corners[0] for point in seam]
-    stray = max(distance(point, corners) for point in seam)
-    assert stray < 0.053, title
-
-    # Nor is anything drawn that isn't in the pattern, whose curves are only known by chords here.
-    assert all(distance(corner, seam) < 0.053 for corner in corners), title
+    stray = check_seam(title, tuple(point - seam[0] + corners[0] for point in seam), corners)
 
     # The first corner was itself rounded, by under a micrometer.
-    return title, corners, piece["allowance"] + max(stray - 0.001, 0)
+    reach = piece["allowance"] + max(stray - 0.001, 0)
+    return title, [offset + corner for corner in corners], reach
 
 
 def check_summary(printed, count):
@@ -167,7 +175,8 @@ def check_plan(pattern, width, has_nap, trials=1_000_000):
             continue
 
         # Pieces with no allowance may touch.
-        assert not is_inside(corners[0], around) or distance(corners[0], around) < 1e-6, (title, other)
+        if is_inside(corners[0], around):
+            assert distance(corners[0], around) < 1e-6, (title, other)
         for edge in edges(corners):
             if boxes_meet(box(edge, 0), near):
                 assert not any(edges_cross(*edge, *each) for each in edges(around)), (title, other)
@@ -195,7 +204,8 @@ def made_up_pattern(dice, most_copies):
         lines.append(dice.choice(["", "allowance 0", f"allowance {number(dice.uniform(0, 30))}"]))
 
         count, turn = 3 * dice.randint(1, 4) + 1, dice.choice([cmath.tau, -cmath.tau])
-        around = [center + cmath.rect(dice.uniform(20, 150), turn * k / count) for k in range(count)]
+        angles = [turn * k / count for k in range(count)]
+        around = [center + cmath.rect(dice.uniform(20, 150), angle) for angle in angles]
         lines.append(f"line {written(around[0])}")
         for k in range(1, count, 3):
             lines.append(f"{dice.choice(['line', 'line', 'curve'])} {written(*around[k:k + 3])}")
