@@ -30,7 +30,6 @@ pub fn length(job: Job, steps: [Step]) -> Int {
   for i, step in steps {
     invariant furthest == order_of(job, steps).table.first(i).length()
 
-    proof unfold order_of(job, steps).table.first(i + 1).length()
     furthest = max(furthest, step.end(job))
   }
 

@@ -94,9 +94,7 @@ pub fn Attempt.advance(edit self, kit: Kit, count: Int, earlier: Trail, base: Tr
   claim @trail.steps.size <= (old @trail).steps.size + max(count, 0)
 
   var cloth = Spread(@choices.size), first_hint = Precedent(), second_hint = Precedent()
-  for done, step in @trail.steps {
-    invariant cloth.table() == @trail.order(kit).table.first(done)
-
+  for step in @trail.steps {
     cloth.push(kit.stencil(step.choice), i32(step.at.x), i32(step.at.y))
   }
 
@@ -126,13 +124,6 @@ pub fn Attempt.advance(edit self, kit: Kit, count: Int, earlier: Trail, base: Tr
     proof if are_true { step_is_free(before, kit, step) }
     @trail.add_step(kit, step)
     proof if are_true { step_goes_on(self, before, old self, kit, step) }
-  }
-
-  prove every excess: Int {
-    @trail.steps.size != @choices.size
-      or @forecast(kit, excess) == Tried { order: @trail.order(kit), trials: @trials }
-  } by {
-    unfold @trail.order(kit).lay_rest(kit.job, @choices, @goal, @spare - excess)
   }
 
   if @trail.steps.size == @choices.size { @outcome = :kept }
@@ -254,8 +245,6 @@ simd fn Slider.find_spot(
   simd512.enable()
   var best_x = last + 1, best_offset = 0
   for lane in 0..lanes(room) {
-    invariant slides.size == (old slides).size and best_x <= last + 1 and 0 <= best_offset <= room
-    invariant every j in lane..slides.size { slides[j] == no_slide }
     invariant if @is_true() {
       are_made(hunt, slides)
         and (lane > 0 or trials_of(slides) == 0)
@@ -298,8 +287,6 @@ simd fn Slider.find_spot(
     if @is_true() and is_limit(hunt, slides, tighter) and best_x > last {
       Hunt { ..hunt, last: tighter }.outcome() == found(hunt.piece, none, trials_of(slides))
     }
-  } by {
-    spot_model.finds_no_spot(Hunt { ..hunt, last: tighter })
   }
 
   if best_x > last { return none }
@@ -309,7 +296,6 @@ simd fn Slider.find_spot(
       and best_x <= last
       and 0 <= best_offset <= room
       and first <= last
-    invariant every j in slides.size - nudges + nudge..slides.size { slides[j] == no_slide }
     invariant if @is_true() { are_made(hunt, slides) and slides[0].tried >= first }
     invariant every tighter: Int {
       if @is_true() and is_limit(hunt, slides, tighter) {

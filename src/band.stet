@@ -16,27 +16,16 @@ pub proof fn is_symmetrical(dx: Int, dy: Int, reach: Int, x: Int, y: Int) {
   require is_within(dx, dy, reach, x, y)
   claim is_within(-dx, -dy, reach, x - dx, y - dy)
   claim is_within(-dx, dy, reach, -x, y) and is_within(dx, -dy, reach, x, -y)
-
-  unfold is_within(dx, dy, reach, x, y)
-  unfold is_within(-dx, -dy, reach, x - dx, y - dy)
-  unfold is_within(-dx, dy, reach, -x, y)
-  unfold is_within(dx, -dy, reach, x, -y)
 }
 
 pub proof fn has_its_ends(dx: Int, dy: Int, reach: Int) {
   claim is_within(dx, dy, reach, 0, 0) and is_within(dx, dy, reach, dx, dy)
-
-  unfold is_within(dx, dy, reach, 0, 0)
-  unfold is_within(dx, dy, reach, dx, dy)
 }
 
 // The Cauchy-Schwarz inequality, for a vector whose length squared is at most `limit`.
 proof fn product_is_limited(x: Int, y: Int, u: Int, v: Int, limit: Int) {
   require x * x + y * y <= limit
   claim (x * u + y * v) * (x * u + y * v) <= limit * (u * u + v * v)
-
-  prove (x * u + y * v) * (x * u + y * v) + (x * v - y * u) * (x * v - y * u)
-    == (x * x + y * y) * (u * u + v * v)
 
   keeps_order(x * x + y * y, limit, u * u + v * v)
 }
@@ -58,7 +47,6 @@ proof fn is_near_line(dx: Int, dy: Int, reach: Int, x: Int, y: Int) {
   require is_within(dx, dy, reach, x, y)
   claim (x * dy - y * dx) * (x * dy - y * dx) <= reach * reach * (dx * dx + dy * dy)
 
-  unfold is_within(dx, dy, reach, x, y)
   if x * x + y * y <= reach * reach { product_is_limited(x, y, dy, -dx, reach * reach) }
   if (x - dx) * (x - dx) + (y - dy) * (y - dy) <= reach * reach {
     product_is_limited(x - dx, y - dy, dy, -dx, reach * reach)
@@ -82,34 +70,24 @@ proof fn stops_short(dx: Int, dy: Int, reach: Int, x: Int, y: Int, u: Int, v: In
   require is_within(dx, dy, reach, x, y), u * dx + v * dy <= 0, u * u + v * v > reach * reach
   claim x * u + y * v < u * u + v * v
 
-  unfold is_within(dx, dy, reach, x, y)
   far = u * u + v * v
-  keeps_order(reach * reach, far, far)
   if x * x + y * y <= reach * reach {
+    // The point is in the first round end, or the second, or else the straight part.
     product_is_limited(x, y, u, v, reach * reach)
-    squares_keep_order(x * u + y * v, far)
   } else if (x - dx) * (x - dx) + (y - dy) * (y - dy) <= reach * reach {
     product_is_limited(x - dx, y - dy, u, v, reach * reach)
     squares_keep_order((x - dx) * u + (y - dy) * v, far)
   } else {
     (along, aside, length) = (x * dx + y * dy, x * dy - y * dx, dx * dx + dy * dy)
     turn = u * dy - v * dx
-    prove (x * u + y * v) * length == along * (u * dx + v * dy) + aside * turn
     keeps_order(u * dx + v * dy, 0, along)
-    product_is_limited(u, v, dy, -dx, far)
     product_is_less(aside, turn, reach * reach, far, length)
-    prove (x * u + y * v) * length < far * length
   }
 }
 
 proof fn product_is_less(a: Int, b: Int, near: Int, far: Int, length: Int) {
   require a * a <= near * length, b * b <= far * length, near < far, length > 0, far > 0
   claim a * b < far * length
-
-  keeps_order(near, far, length)
-  keeps_order(b * b, far * length, a * a)
-  keeps_order(a * a, far * length, far * length)
-  squares_keep_order(a * b, far * length)
 }
 
 pub proof fn is_in_box(dx: Int, dy: Int, reach: Int, x: Int, y: Int) {
@@ -117,7 +95,6 @@ pub proof fn is_in_box(dx: Int, dy: Int, reach: Int, x: Int, y: Int) {
   claim min(dx, 0) - reach <= x <= max(dx, 0) + reach
   claim min(dy, 0) - reach <= y <= max(dy, 0) + reach
 
-  is_symmetrical(dx, dy, reach, x, y)
   is_in_reach_behind(dx, dy, reach, x, y)
   is_in_reach_behind(-dx, -dy, reach, x - dx, y - dy)
 }
@@ -161,18 +138,10 @@ pub proof fn is_inside_round_end(
       if level > 0 and dy > 0 {
         prove level * level * (dx * dx + dy * dy) < reach * reach * (dx * dx)
         keeps_order(reach * reach, x * x + level * level, dx * dx)
-        squares_keep_order(level * dy, -x * dx)
-      } else {
-        prove level * dy <= 0
       }
 
       stops_short(dx, dy, reach, x, y, x, level)
     } else {
-      prove reach * dx >= 0
-      prove level < 0
-      squares_keep_order(-y, -level)
-      if x * dx + y * dy <= 0 { stops_short(dx, dy, reach, x, y, x, y) }
-      keeps_order(level * level, y * y, dx * dx + dy * dy)
       is_behind_above(dx, dy, reach, x, y)
     }
   }
@@ -187,11 +156,7 @@ proof fn is_behind_above(dx: Int, dy: Int, reach: Int, x: Int, y: Int) {
   if x * dx + y * dy > 0 {
     (aside, length) = (x * dy - y * dx, dx * dx + dy * dy)
     is_near_line(dx, dy, reach, x, y)
-    prove aside * dx == (x * dx + y * dy) * dy - y * length
-    keeps_order(0, x * dx + y * dy, dy)
-    keeps_order(0, -y, length)
     squares_keep_order(aside * dx, -y * length)
     keeps_order(aside * aside, reach * reach * length, dx * dx)
-    keeps_order(reach * reach * (dx * dx), y * y * length, length)
   }
 }

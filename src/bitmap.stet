@@ -54,8 +54,6 @@ pub fn Bitmap.new(columns: Size, rows: Size) -> Bitmap {
 
   stride = columns.ceil_div(64) + lanes
   words = List.filled(lanes + stride * rows, u64(0))
-  proof zeros_are_blank(words)
-  proof unfold is_padded(words, stride, columns, rows)
   Bitmap { columns, rows, stride, words, row_step: scattering_step(rows) }
 }
 
@@ -66,7 +64,6 @@ inline fn Bitmap.row_at(self, y: Int) -> Int { lanes + y * @stride }
 pub fn Bitmap.is_set(self, x: Int, y: Int) -> Bool {
   claim result == @has_pixel(x, y)
 
-  proof if 0 <= x < @columns and 0 <= y < @rows { word_has_pixels(self, x / 64, y) }
   0 <= x < @columns and 0 <= y < @rows and ((@words[@row_at(y) + x / 64] >> (x % 64)) & 1) == 1
 }
 
@@ -101,10 +98,7 @@ pub proof fn runs_overlap(
   require start <= met.x < end
   require piece.has_run(met.y, start, met.x + 1),
     picture.has_run(top + met.y, left + met.x, left + end)
-  claim every x in left..left + end - start { picture.overlaps(piece, x, top) } by {
-    column = max(start, met.x - (x - left))
-    prove piece.has_pixel(column, met.y) and picture.has_pixel(x + column, top + met.y)
-  }
+  claim every x in left..left + end - start { picture.overlaps(piece, x, top) }
 }
 
 // The 64 pixels of row y that start with column x, from the lowest bit up.
@@ -114,8 +108,6 @@ pub fn Bitmap.strip(self, x: Int, y: Int) -> u64 {
     if @has_pixel(x + k, y) { (result >> k) & 1 == 1 }
   }
 
-  proof word_has_pixels(self, x / 64, y)
-  proof word_has_pixels(self, x / 64 + 1, y)
   at = @row_at(y) + x / 64
   window(@words[at], @words[at + 1], x % 64)
 }
@@ -133,9 +125,6 @@ pub fn Bitmap.set_run(edit self, y: Int, start: Int, end: Int) {
   var x = start
   while x < end {
     invariant start <= x <= end and @words.size == (old @words).size
-    invariant every n in 0..64 * @words.size {
-      bit_at(@words, n) == (bit_at(old @words, n) or start <= n - 64 * first < x)
-    }
 
     count = min(64 - x % 64, end - x)
     spec before = @words
@@ -170,8 +159,6 @@ pub simd fn Bitmap.toggle(edit self, piece: Bitmap, at: Pixel) {
   shift = at.x % 64
   count = piece.columns.ceil_div(64)
   for y in 0..piece.rows {
-    invariant @columns == old @columns and @rows == old @rows and @stride == old @stride
-    invariant @words.size == (old @words).size and is_padded(@words, @stride, @columns, @rows)
     invariant every row in 0..@rows, x in 0..@columns {
       @has_pixel(x, row)
         == ((old self).has_pixel(x, row)
@@ -194,11 +181,6 @@ inline fn flip_words(edit to: [u64], from: [u64], shift: Shift) {
 
   to[0] ^= from[0] <<% shift
   for k in 0..from.size - 1 {
-    invariant to.size == from.size
-    invariant every i in 0..to.size {
-      to[i] == if i <= k { (old to)[i] ^ shifted_word(from, shift, i) } else { (old to)[i] }
-    }
-
     to[k + 1] ^= (from[k + 1] <<% shift) | ((from[k] >> 1) >> (63 - shift))
   }
 }
@@ -255,7 +237,6 @@ inline fn Bitmap.scan_rows(self, piece: Bitmap, at: Pixel, first_row: Size, coun
   shift = at.x % 64
   below = @words[@row_at(at.y) + at.x / 64..]
   var y = first_row
-  proof row_order.starts_at_first(first_row, piece.row_step, piece.rows)
   for done in 0..piece.rows {
     invariant y == row_after(first_row, done, piece.row_step, piece.rows)
     invariant every row in 0..piece.rows, x in 0..piece.columns {
@@ -390,7 +371,6 @@ pub inline fn Bitmap.last_shared(
 
   var word: Int = (end - 1) >> 6
   while 64 * word + 63 >= start {
-    invariant word <= (end - 1) / 64
     invariant every x in 64 * word + 64..end { not @shares(x, y, other, at) }
 
     first = word - (lanes - 1)
@@ -437,7 +417,6 @@ pub fn Bitmap.run_start(self, inside: Pixel) -> Int {
 
     at -= 1
     clear = ~row[at]
-    proof word_has_pixels(self, at, inside.y)
   }
 
   proof highest_bit(clear)
@@ -459,14 +438,11 @@ pub fn Bitmap.run_end(self, inside: Pixel) -> Int {
       has_bit(clear, x - 64 * at) == (x >= inside.x and not @has_pixel(x, inside.y))
     }
 
-    prove @has_pixel(64 * at + 63, inside.y)
     at += 1
     clear = ~row[at]
     proof word_has_pixels(self, at, inside.y)
   }
 
-  proof lowest_bit(clear)
-  prove not @has_pixel(64 * at + clear.trailing_zeros(), inside.y)
   prove @has_pixel(64 * at + clear.trailing_zeros() - 1, inside.y)
   64 * at + clear.trailing_zeros()
 }
@@ -486,7 +462,6 @@ pub fn Bitmap.extent(self, y: Int) -> (Int, Int)? {
 
   (first, last) =
     (try row.find_where(word => word != 0), try row.find_last_where(word => word != 0))
-  proof lowest_bit(row[first])
   proof highest_bit(row[last])
   (64 * first + row[first].trailing_zeros(), 64 * last + row[last].bit_width())
 }

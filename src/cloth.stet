@@ -91,7 +91,7 @@ pub fn Cloth.slide(edit self, piece: Bitmap, start: Pixel, last: Int) -> Int? {
 
   var x = start.x, row = piece.rows / 2
   while x <= last {
-    invariant identical(@taken, old @taken) and x >= start.x
+    // No place that has been skipped would have fit.
     invariant every before in start.x..x { (old @taken).overlaps(piece, before, start.y) }
     invariant every table: Table {
       track = Track { table, piece, y: start.y }
@@ -158,7 +158,6 @@ pub fn Cloth.find_spot(
       }
     }
 
-    invariant identical(@taken, taken)
     invariant if best is some(spot) { spot.x <= last and not taken.overlaps(piece, spot.x, spot.y) }
 
     offset = min(lane * lane_spacing, room)
@@ -167,14 +166,6 @@ pub fn Cloth.find_spot(
     if @slide(piece, Pixel { x: first, y }, limit) is some(x) {
       (best, best_offset) = (Pixel { x, y }, offset)
     }
-  }
-
-  prove every table: Table {
-    if best is none and is_picture_of(taken, table) {
-      Hunt { ..hunt, table }.outcome() == found(piece, none, @trials - old @trials)
-    }
-  } by {
-    spot_model.finds_no_spot(Hunt { ..hunt, table })
   }
 
   // Then it's nudged across the cloth by smaller and smaller steps, as long as that does no harm.
@@ -192,10 +183,6 @@ pub fn Cloth.find_spot(
       }
     }
 
-    invariant identical(@taken, taken)
-      and spot.x <= last
-      and not taken.overlaps(piece, spot.x, spot.y)
-
     spec center = best_offset
     for side, offset in [best_offset - step, best_offset + step] {
       invariant spot.y == hunt.row(best_offset)
@@ -206,10 +193,6 @@ pub fn Cloth.find_spot(
             == progress(spot, best_offset, @trials - old @trials)
         }
       }
-
-      invariant identical(@taken, taken)
-        and spot.x <= last
-        and not taken.overlaps(piece, spot.x, spot.y)
 
       if offset < 0 or offset > room { continue }
       y = if from_bottom { room - offset } else { offset }

@@ -43,7 +43,6 @@ pub spec fn Layout.is_of(self, job: Job) -> Bool {
 pub fn Layout.new(job: Job) -> Layout {
   claim result.is_of(job) and result.steps.is_empty() and result.trials() == 0
 
-  proof slide_model.first_are_apart(order_of(job, []).table, 0)
   Layout { cloth: Cloth(job.fabric.rows) }
 }
 
@@ -55,14 +54,9 @@ pub fn Layout.restore(edit self, job: Job, steps: [Step]) {
   claim @is_of(job) and @steps == steps and @trials() == (old self).trials()
 
   var same = 0
-  while same < min(steps.size, @steps.size) and steps[same] == @steps[same] {
-    invariant same <= min(steps.size, @steps.size) and @steps[..same] == steps[..same]
-
-    same += 1
-  }
+  while same < min(steps.size, @steps.size) and steps[same] == @steps[same] { same += 1 }
 
   while @steps.size > same {
-    invariant @is_of(job) and @trials() == (old self).trials()
     invariant @steps.size >= same and @steps[..same] == steps[..same]
 
     @pop(job)
@@ -72,7 +66,6 @@ pub fn Layout.restore(edit self, job: Job, steps: [Step]) {
     invariant @is_of(job) and @steps == steps[..i] and @trials() == (old self).trials()
 
     proof search_model.start_is_apart(job, steps, i + 1)
-    prove @steps + [steps[i]] == steps[..i + 1]
     @push(job, steps[i])
   }
 }
@@ -94,8 +87,6 @@ fn Layout.pop(edit self, job: Job) {
 
   proof search_model.start_is_apart(job, @steps, @steps.size - 1)
   step = @steps.pop() else panic("there's a step")
-  proof search_model.order_of_more(job, @steps, step)
-  prove @steps + [step] == old @steps
   @cloth.toggle(step.choice.silhouette(job), step.at)
 }
 
@@ -135,12 +126,7 @@ pub fn unchanged(steps: [Step], choices: [Choice]) -> Size {
   }
 
   var same: Size = 0
-  while same < steps.size and choices[same] == steps[same].choice {
-    invariant same <= min(steps.size, choices.size)
-      and every i in 0..same { choices[i] == steps[i].choice }
-
-    same += 1
-  }
+  while same < steps.size and choices[same] == steps[same].choice { same += 1 }
 
   same
 }

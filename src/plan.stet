@@ -57,15 +57,6 @@ spec fn are_apart(job: Job, a: Placement, b: Placement) -> Bool {
 pub proof fn pieces_share_no_cloth(plan: Plan, i: Int, j: Int, ours: Point, theirs: Point) {
   require plan.is_in_piece(i, ours), plan.is_in_piece(j, theirs), i != j
   claim plan.on_cloth(i, ours) != plan.on_cloth(j, theirs)
-
-  point_is_covered(plan, i, ours)
-  point_is_covered(plan, j, theirs)
-  prove are_apart(plan.job, plan.placements[max(i, j)], plan.placements[min(i, j)])
-  if plan.on_cloth(i, ours) == plan.on_cloth(j, theirs) {
-    (a, b) = (plan.placements[i].at, plan.placements[j].at)
-    prove a.x + ours.x / pixel == b.x + theirs.x / pixel
-      and a.y + ours.y / pixel == b.y + theirs.y / pixel
-  }
 }
 
 pub proof fn pieces_are_on_cloth_to_buy(plan: Plan, i: Int, ours: Point) {
@@ -73,8 +64,6 @@ pub proof fn pieces_are_on_cloth_to_buy(plan: Plan, i: Int, ours: Point) {
   claim 0 < plan.on_cloth(i, ours).across < plan.job.fabric.rows * pixel
   claim 0 < plan.on_cloth(i, ours).along < tenths_of_meter(plan.columns) * 100_000
   claim plan.on_cloth(i, ours).along < eighths_of_yard(plan.columns) * 114_300
-
-  point_is_covered(plan, i, ours)
 }
 
 // Two pieces may touch along a line between pixels, so this leaves those out.
@@ -92,16 +81,6 @@ spec fn Plan.on_cloth(self, i: Int, point: Point) -> Position {
 
   at = @placements[i].at
   Position { along: at.x * pixel + point.x, across: at.y * pixel + point.y }
-}
-
-proof fn point_is_covered(plan: Plan, i: Int, point: Point) {
-  require plan.is_in_piece(i, point)
-
-  spec at = plan.placements[i].at
-  claim point.x > 0 and point.y > 0
-  claim 0 <= at.x + point.x / pixel < plan.columns
-    and 0 <= at.y + point.y / pixel < plan.job.fabric.rows
-  claim covers(plan.job, plan.placements[i], at.x + point.x / pixel, at.y + point.y / pixel)
 }
 
 pub fn Placement.silhouette(self, job: Job) -> read Bitmap {
@@ -149,12 +128,6 @@ fn share_pixel(job: Job, a: Placement, b: Placement) -> Bool {
   (left, right) = (max(a.at.x, b.at.x), min(a.at.x + first.columns, b.at.x + second.columns))
   if left >= right { return false }
   for y in max(a.at.y, b.at.y)..min(a.at.y + first.rows, b.at.y + second.rows) {
-    invariant every column: Int, row: Int {
-      if row < y {
-        not (covers(job, a, column, row) and covers(job, b, column, row))
-      }
-    }
-
     var x = left
     while x < right {
       invariant every column: Int {

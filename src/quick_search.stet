@@ -63,15 +63,10 @@ fn Agenda.work_in_order(take self, kit: Kit, trials: Size, picks: [Size]) -> Lis
     picked += 1
     if pick < running.size {
       task = running.swap_remove(pick)
-      prove @is_waiting_for(task, kit)
-        and every other in running { other.id != task.id and @is_waiting_for(other, kit) }
       @finish(kit, task.run(kit, trials))
-      prove every other in running { @is_waiting_for(other, kit) }
     } else if @next(kit) is some(task) {
-      prove every other in running { other.id < task.id and @is_waiting_for(other, kit) }
       running.push(task)
     } else if running.is_empty() {
-      proof unfold @state(kit).outcome(kit.job, trials)
       return @into_best()
     }
   }
@@ -191,7 +186,6 @@ fn Agenda.finish(edit self, kit: Kit, take work: Work) {
   edit turn = @turns[work.number - @counted]
   (turn.is_running, turn.work) = (false, work)
   while not @is_done() {
-    invariant @trials == old @trials and @last_id == old @last_id and @bases == bases
     invariant if is_true { @is_of(kit, @trials) and @best.size == (old @best).size }
 
     if not @count_first(kit) { break }

@@ -34,11 +34,7 @@ pub fn divided_by_root(n: Int, square: Int) -> Int {
   var quotient = (F64(n) / F64(square).sqrt()).round().to_int() else panic("the root isn't 0")
   target = signed_square(2 * n)
   while signed_square(2 * quotient + 1) * square < target { quotient += 1 }
-  while signed_square(2 * quotient - 1) * square > target {
-    invariant target <= squared_with_sign(2 * quotient + 1) * square
-
-    quotient -= 1
-  }
+  while signed_square(2 * quotient - 1) * square > target { quotient -= 1 }
 
   quotient
 }

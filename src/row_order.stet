@@ -35,8 +35,6 @@ pub spec fn steps_between(first: Int, row: Int, step: Int, rows: Int) -> Int {
 pub proof fn starts_at_first(first: Int, step: Int, rows: Int) {
   require 0 <= first < rows
   claim row_after(first, 0, step, rows) == first
-
-  unfold row_after(first, 0, step, rows)
 }
 
 pub proof fn moves_on_by_step(first: Int, count: Int, step: Int, rows: Int) {
@@ -44,15 +42,6 @@ pub proof fn moves_on_by_step(first: Int, count: Int, step: Int, rows: Int) {
 
   spec next = row_after(first, count, step, rows) + step
   claim row_after(first, count + 1, step, rows) == if next >= rows { next - rows } else { next }
-
-  unfold row_after(first, count, step, rows)
-  unfold row_after(first, count + 1, step, rows)
-  laps = (first + count * step).floor_div(rows)
-  if next >= rows {
-    is_remainder(first + (count + 1) * step, rows, laps + 1, next - rows)
-  } else {
-    is_remainder(first + (count + 1) * step, rows, laps, next)
-  }
 }
 
 pub proof fn reaches_row(first: Int, row: Int, step: Size, rows: Size) {
@@ -60,12 +49,9 @@ pub proof fn reaches_row(first: Int, row: Int, step: Size, rows: Size) {
   claim row_after(first, steps_between(first, row, step, rows), step, rows) == row
 
   count = steps_between(first, row, step, rows)
-  unfold steps_between(first, row, step, rows)
-  unfold row_after(first, count, step, rows)
   has_inverse(step, rows)
   (u, v) = (euclid(step, rows).of_a, euclid(step, rows).of_b)
   laps = ((row - first) * u).floor_div(rows)
-  prove count == (row - first) * u - laps * rows
   is_remainder(first + count * step, rows, -(row - first) * v - laps * step, row)
 }
 
@@ -74,12 +60,9 @@ pub proof fn repeats_no_row(first: Int, count: Int, step: Size, rows: Size) {
   claim steps_between(first, row_after(first, count, step, rows), step, rows) == count
 
   row = row_after(first, count, step, rows)
-  unfold steps_between(first, row, step, rows)
-  unfold row_after(first, count, step, rows)
   has_inverse(step, rows)
   (u, v) = (euclid(step, rows).of_a, euclid(step, rows).of_b)
   laps = (first + count * step).floor_div(rows)
-  prove row - first == count * step - laps * rows
   is_remainder((row - first) * u, rows, -count * v - laps * u, count)
 }
 
@@ -90,9 +73,6 @@ pub proof fn steps_subtract(first: Int, row: Int, step: Size, rows: Size) {
   spec steps = steps_between(0, row, step, rows) - steps_between(0, first, step, rows)
   claim steps_between(first, row, step, rows) == if steps < 0 { steps + rows } else { steps }
 
-  unfold steps_between(0, row, step, rows)
-  unfold steps_between(0, first, step, rows)
-  unfold steps_between(first, row, step, rows)
   inverse = euclid(step, rows).of_a
   laps = (row * inverse).floor_div(rows) - (first * inverse).floor_div(rows)
   if steps < 0 {
@@ -135,10 +115,5 @@ proof fn has_inverse(step: Size, rows: Size) {
   claim euclid(step, rows).of_a * step + euclid(step, rows).of_b * rows == 1
 
   divisor = euclid(step, rows)
-  prove 0 < divisor.value <= rows
   is_remainder(step, divisor.value, divisor.in_a, 0)
-  is_remainder(rows, divisor.value, divisor.in_b, 0)
-  prove step % divisor.value == 0 and rows % divisor.value == 0
-  prove 1 % divisor.value == 0
-  prove divisor.value == 1
 }

@@ -118,7 +118,6 @@ fn lay_out(
     == Tried { order: order_of(job, layout.steps), trials: layout.trials() - (old layout).trials() }
 
   same = unchanged(current, choices)
-  proof search_model.start_is_apart(job, current, same)
   proof search_model.order_of_start(job, current, same)
   layout.restore(job, current[..same])
 
@@ -129,12 +128,10 @@ fn lay_out(
       .lay_rest(job, choices, goal, spare)
       .after(layout.trials() - (old layout).trials())
 
-    proof unfold order_of(job, layout.steps).lay_rest(job, choices, goal, spare)
     choice = choices[i]
     if not layout.lay(job, choice, end: goal + spare / choice.silhouette(job).rows) { return false }
     spare -= layout.steps[i].overhang(job, goal)
   }
 
-  proof unfold order_of(job, layout.steps).lay_rest(job, choices, goal, spare)
   true
 }

@@ -209,7 +209,4 @@ pub proof fn order_of_more(job: Job, steps: [Step], step: Step) {
 pub proof fn start_is_apart(job: Job, steps: [Step], count: Int) {
   require 0 <= count <= steps.size, count == 0 or order_of(job, steps).table.are_apart()
   claim order_of(job, steps[..count]).table.are_apart()
-
-  order_of_start(job, steps, count)
-  slide_model.first_are_apart(order_of(job, steps).table, count)
 }

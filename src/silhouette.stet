@@ -31,9 +31,6 @@ pub fn render(outline: Outline) -> Bitmap {
   var edges = outline.edges()
   reach = outline.reach()
   for i, (a, b) in edges {
-    invariant picture.rows * pixel >= high.y
-    invariant every edge in edges[..i] { has_band(picture, edge.0, edge.1, reach) }
-
     spec before = picture
     draw_band(edit picture, a, b, reach)
     proof bands_stay(picture, before, edges[..i], reach)
@@ -57,9 +54,7 @@ fn fill_inside(edit picture: Bitmap, edit edges: [(Point, Point)]) {
   // The edges from `first` up to `end` have begun above the row, and hadn't ended at the last one.
   var first = 0, end = 0, crossings = List<(Int, Int)>()
   for row in 0..picture.rows {
-    invariant has_all_of(picture, old picture) and is_permutation(edges, old edges)
     invariant every done in 0..row { is_filled(picture, old edges, done) }
-    invariant are_in_three_parts(edges, first, end, center_of(row))
 
     y = row * pixel + pixel / 2
     while end < edges.size and min(edges[end].0.y, edges[end].1.y) <= y {
@@ -75,20 +70,19 @@ fn fill_inside(edit picture: Bitmap, edit edges: [(Point, Point)]) {
         and is_permutation(edges, old edges)
         and are_in_three_parts(edges, first, end, y)
       invariant every later in end..edges.size { top_of(edges[later]) > y }
+
+      // No edge that crosses the row is lost, however they're swapped.
       invariant adds_up(crossings, edges[i..], old edges, y)
 
       (a, b) = edges[i]
       proof takes_edge(crossings, edges[i..], old edges, y)
       if max(a.y, b.y) <= y {
-        spec rest = edges[i + 1..]
         edges.swap(i, first)
-        prove edges[i + 1..] == rest
         first += 1
         continue
       }
 
       x = a.x + (b.x - a.x) * (y - a.y) / (b.y - a.y)
-      proof unfold column_at((a, b), y)
       spec found = crossings
       crossings.push(((x + pixel / 2) / pixel, (b.y - a.y).sign()))
       proof adds_crossing(found, crossings, edges[i..], old edges, y)
@@ -96,12 +90,8 @@ fn fill_inside(edit picture: Bitmap, edit edges: [(Point, Point)]) {
 
     spec unsorted = crossings
     crossings.sort()
-    spec before = picture
     fill_row(edit picture, row, crossings)
     proof row_was_filled(picture, crossings, unsorted, edges[end..], old edges, row)
-    prove every done in 0..row { is_filled(picture, old edges, done) } by {
-      row_stays_filled(picture, before, old edges, done)
-    }
   }
 }
 
@@ -124,7 +114,6 @@ inline fn fill_row(edit picture: Bitmap, row: Int, crossings: [(Int, Int)]) {
       x >= start or picture.has_pixel(x, row) or turns_up_to(crossings, x) == 0
     }
 
-    proof turns_between(crossings, i)
     if wound != 0 { picture.set_run(row, start, column) }
     wound += direction
     start = column
@@ -143,16 +132,11 @@ simd fn draw_band(edit picture: Bitmap, a: Point, b: Point, reach: Int) {
   (left, right) = (Side(flipped(upper), flipped(lower), reach), Side(upper, lower, reach))
   (first, end) = ((upper.y - reach) / pixel, (lower.y + reach).ceil_div(pixel))
   for row in first..end {
-    invariant has_all_of(picture, old picture)
     invariant every done in first..row { has_band_row(picture, upper, lower, reach, done) }
 
     (leftmost, rightmost) = (-left.furthest(row), right.furthest(row))
-    spec before = picture
     picture.set_run(row, leftmost / pixel, rightmost.ceil_div(pixel))
     proof row_holds_band(picture, left, right, upper, lower, reach, row, leftmost, rightmost)
-    prove every done in first..row { has_band_row(picture, upper, lower, reach, done) } by {
-      band_row_stays(picture, before, upper, lower, reach, done)
-    }
   }
 
   proof if min(a.x, b.x) >= reach and min(a.y, b.y) >= reach {

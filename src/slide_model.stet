@@ -188,13 +188,9 @@ pub proof fn first_hit_is(track: Track, trial: Trial, hit: Hit) {
     and first.row == hit.row
     and first.column == hit.column
 
-  prove track.row_hits(trial.x, hit.row)
-
   if track.first_hit(trial) is some(first) {
-    prove track.row_hits(trial.x, first.row)
     row_order.reaches_row(trial.row, hit.row, track.piece.row_step, track.piece.rows)
     row_order.reaches_row(trial.row, first.row, track.piece.row_step, track.piece.rows)
-    prove first.row == hit.row
   }
 }
 
@@ -219,17 +215,7 @@ pub proof fn next_is_from(track: Track, trial: Trial, hit: Hit, start: Int, x: I
     and next.x >= x
     and (next.x == x or track.table.is_taken(x + start, track.y + hit.row))
 
-  unfold track.next(trial)
   first_hit_is(track, trial, hit)
-  prove run_start(track.piece, hit.column, hit.row) == start
-}
-
-pub proof fn fit_has_no_next(track: Track, trial: Trial) {
-  require track.fits(trial.x)
-  claim track.next(trial) is none
-
-  unfold track.next(trial)
-  if track.first_hit(trial) is some(hit) { prove track.row_hits(trial.x, hit.row) }
 }
 
 pub proof fn fit_is_apart(track: Track, x: Int) {
@@ -237,34 +223,11 @@ pub proof fn fit_is_apart(track: Track, x: Int) {
 
   spec piece = Lying { picture: track.piece, x, y: track.y }
   claim track.table.adding(piece).are_apart()
-
-  unfold track.table.are_apart()
-  unfold track.table.adding(piece).are_apart()
-  prove every row in 0..track.piece.rows, column in 0..track.piece.columns {
-    not track.hits(x, column, row)
-  } by {
-    prove not track.row_hits(x, row)
-  }
-
-  prove every other in track.table.pieces { not other.overlaps(piece) }
-}
-
-pub proof fn first_are_apart(table: Table, count: Int) {
-  require count == 0 or table.are_apart(), 0 <= count <= table.pieces.size
-  claim table.first(count).are_apart()
-
-  unfold table.are_apart()
-  unfold table.first(count).are_apart()
 }
 
 pub proof fn added_piece_is_on_free_cloth(table: Table, piece: Lying) {
   require table.adding(piece).are_apart()
   claim every x: Int, y: Int { not (table.is_taken(x, y) and piece.has_pixel(x, y)) }
-
-  unfold table.adding(piece).are_apart()
-  prove every i, other in table.pieces { not other.overlaps(piece) } by {
-    prove not table.adding(piece).pieces[i].overlaps(table.adding(piece).pieces[table.pieces.size])
-  }
 }
 
 pub proof fn fits_by_the_end(track: Track, trial: Trial, last: Int, other_last: Int) {

@@ -87,14 +87,9 @@ pub proof fn record_is_slide(
   spec slid = track.slide(track.first_trial(start), last)
   claim slid.trials == trials and if skip == 0 { slid.fit == tried } else { slid.fit is none }
 
-  unfold is_record(track, start, tried, skip, trials)
   if trial_after(track, start, trials - 1) is some(trial) {
     slide_goes_on(track, start, trials - 1, trial, last)
-    if skip == 0 {
-      slide_model.fit_has_no_next(track, trial)
-    } else {
-      skip_is_made(track, trial, tried, tried + skip)
-    }
+    if skip != 0 { skip_is_made(track, trial, tried, tried + skip) }
   }
 }
 
@@ -130,8 +125,6 @@ pub proof fn record_holds(
   spec track = Track { ..before, table: now }
   claim is_record(track, start, tried, skip, trials)
 
-  unfold is_record(before, start, tried, skip, trials)
-  unfold is_record(track, start, tried, skip, trials)
   if trial_after(before, start, trials - 1) is some(trial) {
     trials_are_alike(before, now, start, tried, trials - 1, trial)
     hits_are_alike(before, now, start, tried, trial)
@@ -164,19 +157,10 @@ proof fn hits_are_alike(before: Track, now: Table, start: Int, tried: Int, trial
 
   prove every row in 0..before.piece.rows, column in 0..before.piece.columns {
     track.hits(trial.x, column, row) == before.hits(trial.x, column, row)
-  } by {
-    pixel_is_alike(before, now, start, tried, trial.x + column, row)
   }
 
   prove every row in 0..before.piece.rows {
     track.row_hits(trial.x, row) == before.row_hits(trial.x, row)
-  }
-
-  if before.first_hit(trial) is some(hit) {
-    prove before.row_hits(trial.x, hit.row)
-    slide_model.first_hit_is(track, trial, hit)
-  } else if track.first_hit(trial) is some(hit) {
-    prove track.row_hits(trial.x, hit.row)
   }
 }
 
@@ -206,8 +190,6 @@ proof fn trials_are_alike(
       joint = run_start(before.piece, hit.column, hit.row)
       prove every x in earlier.x + hit.column..trial.x + joint + 1 {
         now.is_taken(x, before.y + hit.row) == before.table.is_taken(x, before.y + hit.row)
-      } by {
-        pixel_is_alike(before, now, start, tried, x, hit.row)
       }
 
       slide_model.next_is_from(track, earlier, hit, joint, trial.x)

@@ -89,13 +89,6 @@ pub spec fn Hunt.outcome(self) -> Found {
   Found { piece: Lying { picture: @piece, x, y: @row(best.offset) }, trials: best.trials }
 }
 
-pub proof fn finds_no_spot(hunt: Hunt) {
-  require hunt.after_lanes(hunt.lanes()).x is none
-  claim hunt.after_nudges(nudges) == hunt.after_lanes(hunt.lanes())
-
-  prove every count in 0..=nudges { hunt.after_nudges(count) == hunt.after_lanes(hunt.lanes()) }
-}
-
 pub proof fn spot_is_free(hunt: Hunt) {
   require hunt.table.are_apart()
   claim if hunt.outcome().piece is some(piece) { hunt.table.adding(piece).are_apart() }
@@ -125,21 +118,5 @@ pub proof fn far_limits_are_alike(hunt: Hunt, last: Int) {
   prove every count in 1..=hunt.lanes() {
     other.after_lanes(count) == hunt.after_lanes(count)
       and (hunt.room < 0 or hunt.after_lanes(count).x is not none)
-  }
-
-  nudges_are_alike(hunt, last, nudges)
-}
-
-proof fn nudges_are_alike(hunt: Hunt, last: Int, count: Int) {
-  spec other = Hunt { ..hunt, last }
-
-  require count <= nudges, other.after_lanes(hunt.lanes()) == hunt.after_lanes(hunt.lanes())
-  decreases max(count, 0)
-
-  claim other.after_nudges(count) == hunt.after_nudges(count)
-
-  if count > 0 {
-    nudges_are_alike(hunt, last, count - 1)
-    nudges_are_alike(hunt, last, count - 2)
   }
 }

@@ -78,9 +78,10 @@ pub simd fn Spread.slide(self, piece: Stencil, start: Place, y: Place, last: Pla
   spec track = track_of(laid, piece, y)
   spec are_apart = track.table.are_apart()
   loop {
-    invariant start <= x <= last and row < piece.rows
-    invariant joint == no_joint or piece.picture.has_pixel(joint, row)
+    // No place that has been skipped would have fit.
     invariant is_blocked(laid, piece, y, start, x, x)
+
+    // The trials so far are the model's, though the last one's skip may go on past a joint.
     invariant if joint == no_joint {
       trials == 0 and x == start and row == piece.rows / 2
     } else {
@@ -92,10 +93,9 @@ pub simd fn Spread.slide(self, piece: Stencil, start: Place, y: Place, last: Pla
     proof if are_apart { trial_begins(track, start, trials, row, joint, x) }
     trials += 1
     near = @boxes.in_columns(band, x, x + piece.columns)
-    prove are_near(laid, near, piece, x, y)
     var rows_left = Int(piece.rows), skip = 0
     loop {
-      invariant row < piece.rows and (joint == no_joint or piece.picture.has_pixel(joint, row))
+      // Each row is clear, except perhaps the next `rows_left` in the piece's order.
       invariant are_clear_after(laid, piece, x, y, row, rows_left)
       invariant trials == made + 1 and steps_from(piece, first_row, row) == piece.rows - rows_left
       invariant (joint == first_joint and row == first_row) or (joint == no_joint and not is_midrun)
@@ -140,10 +140,7 @@ pub simd fn Spread.slide(self, piece: Stencil, start: Place, y: Place, last: Pla
       steps = if meeting == none_meets { steps_to_meeting(laid, near, piece, x, y, row) } else { 1 }
       rows_left -= steps
       proof if meeting == none_meets { rows_are_clear(laid, piece, x, y, row, steps) }
-      prove are_clear_before(laid, piece, x, y, row, steps)
       proof clear_has_no_hits(laid, piece, x, y, row)
-      prove not is_midrun
-      proof moves_on(laid, piece, x, y, row, rows_left + steps, steps)
       if rows_left <= 0 {
         proof fits(laid, piece, x, y)
         proof if are_apart { fit_is_record(laid, piece, y, start, made, first_row, x) }
@@ -202,9 +199,6 @@ inline fn find_meeting(
   var rest = near, best = none_meets, odd = start
   while rest != 0 {
     invariant is_subset(rest, near) and best >= 0 and (piece.starts[row] % 2 == 0 or odd & 1 == 1)
-    invariant if best == none_meets {
-      every i in 0..laid.size { has_bit(rest, i) or not laid[i].meets(piece, x, y, row) }
-    }
 
     invariant best == none_meets or odd & 1 == 1 or is_plain_meeting(laid, piece, x, y, row, best)
     invariant every i in 0..laid.size {
@@ -222,7 +216,6 @@ inline fn find_meeting(
     distance = 2 * Int(other.x) + other.ends[at] - start
     meets = ((other_start - end) & -distance) >> 63
     proof compares_extents(other, piece, x, y, row, at)
-    prove meets == if other_start < end and distance > 0 { -1 } else { 0 }
     prove (meets != 0) == other.meets(piece, x, y, row)
     proof if meets != 0 and start % 2 == 0 and other_start % 2 == 0 {
       prove is_plain_meeting(laid, piece, x, y, row, distance * (max_pieces / 2) + i)
@@ -290,18 +283,8 @@ simd fn mask_row(
   var rest = near, last = -1, run_end = 0
   spec var hit = 0
   while rest != 0 {
-    invariant is_subset(rest, near)
-    invariant last < 0 or not (0 <= hit < laid.size and laid[hit].has_pixel(x + run_end, y + row))
     invariant every i in 0..laid.size {
       has_bit(rest, i) or laid[i].is_clear_after(piece, x, y, row, last, joint)
-    }
-
-    invariant if last < 0 {
-      every i in 0..laid.size { has_bit(rest, i) or laid[i].is_clear(piece, x, y, row) }
-    } else {
-      0 <= hit < laid.size
-        and piece.picture.has_pixel(last, row)
-        and laid[hit].has_run(y + row, x + last, x + run_end)
     }
 
     proof takes_lowest(rest)
@@ -316,7 +299,6 @@ simd fn mask_row(
     if start <= joint < end and other.stencil.picture.is_set(at.x + joint, at.y) {
       skip = other.stencil.run_end(Pixel { x: at.x + joint, y: at.y }) - at.x - joint
       proof runs_meet(laid, i, piece, x, y, row, joint, joint, joint + skip)
-      proof table_is_laid(laid)
       return Overlap { skip, run_start: joint, is_same_run: true }
     }
 
@@ -327,7 +309,6 @@ simd fn mask_row(
     }
   }
 
-  proof table_is_laid(laid)
   if last < 0 { return Overlap {} }
   run_start = piece.run_start(Pixel { x: last, y: row })
   proof runs_meet(laid, hit, piece, x, y, row, run_start, last, run_end)
@@ -356,7 +337,6 @@ inline fn steps_to_meeting(
   next = rank +% 2
   var least = [u16.max_value(); sweep], rest = near
   while rest != 0 {
-    invariant is_subset(rest, near) and are_ranks(least, piece, next)
     invariant every i in 0..laid.size {
       has_bit(rest, i) or is_swept(laid[i], piece, x, y, piece.rows, next, lowest(least, sweep))
     }
@@ -381,8 +361,6 @@ inline fn steps_to_meeting(
       ranks = piece.ranks[at..at + sweep]
       spec before = least
       for k in 0..sweep {
-        invariant are_ranks(least, piece, next)
-        invariant every lane in 0..sweep { least[lane] <= before[lane] }
         invariant every swept in at..at + k {
           if other.meets(piece, x, y, swept) { least[swept - at] <= piece.ranks[swept] -% next }
         }

@@ -76,9 +76,7 @@ pub fn Stencil.new(picture: Bitmap) -> Stencil {
   var starts = List<Halves>.filled(rows + sweep, 0)
   var ends = List<Halves>.filled(rows + sweep, -2 * max_columns)
   for y in 0..rows {
-    invariant starts.size == rows + sweep and ends.size == starts.size
     invariant every row in 0..y { is_extent(picture, row, starts[row], ends[row]) }
-    invariant every row in y..starts.size { starts[row] == 0 and ends[row] == -2 * max_columns }
 
     (start, end) = picture.extent(y) else continue
     has_gaps = picture.run_end(Pixel { x: start, y }) < end
@@ -90,8 +88,6 @@ pub fn Stencil.new(picture: Bitmap) -> Stencil {
   for i in 0..rows {
     spec step = picture.row_step
 
-    invariant order.size == rows and ranks.size == rows + sweep and y == row_after(0, i, step, rows)
-    invariant every rank in ranks { rank % 2 == 0 and rank < 2 * rows }
     invariant every k in 0..i { order[k] == row_after(0, k, step, rows) }
     invariant every row in 0..rows {
       steps_between(0, row, step, rows) >= i or ranks[row] == 2 * steps_between(0, row, step, rows)
@@ -106,14 +102,6 @@ pub fn Stencil.new(picture: Bitmap) -> Stencil {
     (order[i], ranks[y]) = (u16(y), u16(2 * i))
     next = y + picture.row_step
     y = if next >= rows { next - rows } else { next }
-  }
-
-  prove every i, row in order { ranks[row] == 2 * i } by {
-    row_order.repeats_no_row(0, i, picture.row_step, rows)
-  }
-
-  prove every row in 0..rows { order[ranks[row] / 2] == row } by {
-    row_order.reaches_row(0, row, picture.row_step, rows)
   }
 
   Stencil { picture, columns: i32(picture.columns), rows: i32(rows), starts, ends, ranks, order }

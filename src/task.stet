@@ -103,7 +103,6 @@ pub fn Task.run(take self, kit: Kit, trials: Size) -> Work {
       and (result.kept is none or result.kept?.id == old @id)
   }
 
-  proof unfold @is_of(kit)
   var work = match @work.take() {
     some(begun) => if begun.base_id == @base.id {
       begun
@@ -114,8 +113,6 @@ pub fn Task.run(take self, kit: Kit, trials: Size) -> Work {
     none => @begin(kit, trials, earlier: Trail(), unused: Trail())
   }
 
-  spec before = work
-  proof unfold before.follows_guess(kit)
   work.attempt.advance(kit, pieces_a_task, work.earlier, @base.trail)
   if work.attempt.outcome is :kept {
     work.kept = Frozen.of(Base(kit, @id, work.attempt.trail, @base.shortest))
@@ -127,11 +124,8 @@ pub fn Task.run(take self, kit: Kit, trials: Size) -> Work {
 
 fn Task.begin(self, kit: Kit, trials: Size, take earlier: Trail, take unused: Trail) -> Work {
   claim result.is_on(@base, @number)
-  claim if @is_of(kit) and earlier.is_of(kit) { result.is_of(kit) } by {
-    unfold result.follows_guess(kit)
-  }
+  claim if @is_of(kit) and earlier.is_of(kit) { result.is_of(kit) }
 
-  proof unfold @is_of(kit)
   prove choices_of(@base.trail.steps) == @base.trail.order(kit).choices
   tolerance = @roll.tolerance(@spent, trials, kit.job.fabric.rows)
   choices = @roll.vary(choices_of(@base.trail.steps))

@@ -51,7 +51,7 @@ pub spec fn are_models(slides: [Slide], table: Table, piece: Bitmap) -> Bool {
 
 pub fn Trail.new() -> Trail {
   claim result.steps.is_empty()
-  claim every kit: Kit { result.is_of(kit) } by { empty_trail_is_of(result, kit) }
+  claim every kit: Kit { result.is_of(kit) }
 
   Trail {}
 }
@@ -118,20 +118,6 @@ pub proof fn search_is_added(after: Trail, before: Trail, kit: Kit, kind: Int, s
   require picture_for(kit, kind) is some(piece)
     and are_models(slides, before.order(kit).table, piece)
   claim after.is_of(kit) and after.is_searched()
-
-  unfold before.is_of(kit)
-  unfold after.is_of(kit)
-  prove every k in 0..after.searches.size { after.has_search(kit, k) } by {
-    unfold after.has_search(kit, k)
-    if k < before.searches.size {
-      prove before.has_search(kit, k)
-      unfold before.has_search(kit, k)
-      prove after.slides_of(k) == before.slides_of(k)
-    } else {
-      prove after.slides_of(k) == slides
-        and after.order(kit).table.first(k) == before.order(kit).table
-    }
-  }
 }
 
 pub fn Trail.add_step(edit self, kit: Kit, step: Step) {
@@ -174,11 +160,7 @@ pub fn Precedent.find(edit self, kit: Kit, trail: Trail, next: Trail, kind: Int)
   count = trail.nearest_search(kind, next.laid.size) else return
   (before, now) = (trail.laid[..count], next.laid[..])
   var same = 0
-  while same < min(before.size, now.size) and before[same] == now[same] {
-    invariant same <= min(before.size, now.size) and before[..same] == now[..same]
-
-    same += 1
-  }
+  while same < min(before.size, now.size) and before[same] == now[same] { same += 1 }
 
   if before.size + now.size - 2 * same > max_pieces { return }
 
@@ -200,7 +182,6 @@ pub fn Precedent.find(edit self, kit: Kit, trail: Trail, next: Trail, kind: Int)
   }
 
   for i, piece in before[same..] {
-    invariant @slides == slides and are_accounted_for(kit, now, before, @moved)
     invariant are_accounted_for(kit, before[..same + i], now, @moved)
 
     if (stayed >> i) & 1 == 0 { @add_moved(kit, piece) }

@@ -94,8 +94,6 @@ proof fn slide_is_added(
       if x > hunt.last { min(end, limit) } else { end },
     )
   }
-
-  prove trials_of(after) == trials_of(before) + after[i].trials
 }
 
 proof fn less_to_spare(spare: Int, excess: Int, rows: Int, columns: Int) {
@@ -112,12 +110,8 @@ proof fn limit_is_covered(hunt: Hunt, slides: [Slide], spot: Pixel?, furthest: I
 
   if hunt.first > hunt.last {
     spot_model.lanes_stop(Hunt { ..hunt, last: limit }, 0, hunt.lanes())
-    spot_model.finds_no_spot(Hunt { ..hunt, last: limit })
   } else if limit > hunt.last {
-    prove is_limit(hunt, slides, max_place)
     spot_model.far_limits_are_alike(hunt, limit)
-  } else {
-    prove is_limit(hunt, slides, limit)
   }
 }
 
@@ -145,13 +139,6 @@ proof fn drop_goes_on(after: Attempt, before: Attempt, start: Attempt, kit: Kit)
   }
 
   claim after.goes_on_from(start, kit)
-
-  prove every excess: Int {
-    if after.can_spare(excess) { after.forecast(kit, excess) == before.forecast(kit, excess) }
-  } by {
-    unfold before.trail.order(kit)
-      .lay_rest(kit.job, before.choices, before.goal, before.spare - excess)
-  }
 }
 
 proof fn step_is_free(before: Attempt, kit: Kit, step: Step) {
@@ -167,7 +154,6 @@ proof fn step_is_free(before: Attempt, kit: Kit, step: Step) {
   hunt = before.trail.order(kit)
     .hunt(kit.job, choice, end_for(picture_of(kit.job, choice), before.goal, before.spare))
   spot_model.spot_is_free(hunt)
-  prove 0 <= hunt.first <= table.length() <= table.pieces.size * max_columns
 }
 
 proof fn step_goes_on(after: Attempt, before: Attempt, start: Attempt, kit: Kit, step: Step) {
@@ -189,10 +175,4 @@ proof fn step_goes_on(after: Attempt, before: Attempt, start: Attempt, kit: Kit,
   claim after.goes_on_from(start, kit)
 
   search_model.order_of_more(kit.job, before.trail.steps, step)
-  prove every excess: Int {
-    if after.can_spare(excess) { after.forecast(kit, excess) == before.forecast(kit, excess) }
-  } by {
-    unfold before.trail.order(kit)
-      .lay_rest(kit.job, before.choices, before.goal, before.spare - excess)
-  }
 }

@@ -1,30 +1,11 @@
 // The lemmas that lead from a bitmap's words to its pixels.
 part of bitmap
 
-proof fn word_has_bits(words: [u64], i: Int) {
-  require 0 <= i < words.size
-  claim every n in 64 * i..64 * i + 64 { bit_at(words, n) == has_bit(words[i], n - 64 * i) } by {
-    unfold bit_at(words, n)
-  }
-}
-
-proof fn zeros_are_blank(words: [u64]) {
-  require every word in words { word == 0 }
-  claim every n: Int { not bit_at(words, n) } by { unfold bit_at(words, n) }
-}
-
-proof fn rows_are_in_order(stride: Int, above: Int, below: Int) {
-  require stride >= 0
-  claim if above < below { above * stride + stride <= below * stride }
-  claim if below < above { below * stride + stride <= above * stride }
-}
-
 // A bit that's set in a row, or in the spare words on either side of it, is one of its pixels.
 proof fn bit_is_pixel(picture: Bitmap, x: Int, y: Int) {
   require 0 <= y < picture.rows, -64 * lanes <= x < 64 * picture.stride
   claim bit_at(picture.words, 64 * (lanes + y * picture.stride) + x) == picture.has_pixel(x, y)
 
-  unfold is_padded(picture.words, picture.stride, picture.columns, picture.rows)
   if x >= picture.columns { prove not is_stored(picture.words, picture.stride, x, y) }
   if x < 0 and y > 0 {
     prove not is_stored(picture.words, picture.stride, x + 64 * picture.stride, y - 1)
@@ -40,9 +21,6 @@ proof fn word_has_pixels(picture: Bitmap, i: Int, y: Int) {
   } by {
     bit_is_pixel(picture, x, y)
   }
-
-  rows_are_in_order(picture.stride, y, picture.rows)
-  word_has_bits(picture.words, lanes + y * picture.stride + i)
 }
 
 proof fn one_word_changed(before: [u64], after: [u64], i: Int) {
@@ -55,9 +33,6 @@ proof fn one_word_changed(before: [u64], after: [u64], i: Int) {
     } else {
       bit_at(after, n) == bit_at(before, n)
     }
-  } by {
-    unfold bit_at(after, n)
-    unfold bit_at(before, n)
   }
 }
 
@@ -67,9 +42,6 @@ proof fn bit_is_in_its_row(picture: Bitmap, x: Int, row: Int, y: Int) {
   claim 0 <= 64 * (lanes + row * picture.stride) + x < 64 * picture.words.size
   claim if row < y { 64 * row * picture.stride + x < 64 * y * picture.stride }
   claim if row > y { row * picture.stride >= y * picture.stride + picture.stride }
-
-  rows_are_in_order(picture.stride, row, y)
-  rows_are_in_order(picture.stride, row, picture.rows)
 }
 
 proof fn run_was_set(before: Bitmap, after: [u64], y: Int, start: Int, end: Int) {
@@ -83,14 +55,9 @@ proof fn run_was_set(before: Bitmap, after: [u64], y: Int, start: Int, end: Int)
   claim every row in 0..before.rows, x in 0..64 * stride {
     is_stored(after, stride, x, row)
       == (is_stored(before.words, stride, x, row) or (row == y and start <= x < end))
-  } by {
-    bit_is_in_its_row(before, x, row, y)
   }
 
-  claim is_padded(after, stride, before.columns, before.rows) by {
-    unfold is_padded(after, stride, before.columns, before.rows)
-    unfold is_padded(before.words, stride, before.columns, before.rows)
-  }
+  claim is_padded(after, stride, before.columns, before.rows)
 }
 
 // Word i of a row that has been moved `shift` bits along.
@@ -98,16 +65,6 @@ spec fn shifted_word(row: [u64], shift: Shift, i: Int) -> u64 {
   require 0 <= i < row.size
 
   if i == 0 { row[0] <<% shift } else { (row[i] <<% shift) | ((row[i - 1] >> 1) >> (63 - shift)) }
-}
-
-proof fn shifted_word_has_bit(row: [u64], shift: Shift, i: Int, k: Int) {
-  require 0 <= i < row.size, 0 <= k < 64
-  claim has_bit(shifted_word(row, shift, i), k)
-    == if k >= shift {
-      has_bit(row[i], k - shift)
-    } else {
-      i > 0 and has_bit(row[i - 1], k + 64 - shift)
-    }
 }
 
 spec fn is_flipped(before: Bitmap, after: [u64], piece: Bitmap, at: Pixel, y: Int) -> Bool {
@@ -135,18 +92,11 @@ proof fn bit_was_flipped(before: Bitmap, after: [u64], piece: Bitmap, at: Pixel,
 
   claim bit_at(after, n) == (bit_at(before.words, n) != piece.has_pixel(n - origin, y))
 
-  unfold bit_at(after, n)
-  unfold bit_at(before.words, n)
   i = n / 64 - (lanes + (at.y + y) * before.stride + at.x / 64)
-  from = lanes + y * piece.stride
   size = piece.stride - lanes + 1
   if 0 <= i < size {
-    word = shifted_word(piece.words[from..from + size], at.x % 64, i)
-    shifted_word_has_bit(piece.words[from..from + size], at.x % 64, i, n % 64)
     word_has_pixels(piece, i, y)
     word_has_pixels(piece, i - 1, y)
-    prove has_bit(word, n % 64) == piece.has_pixel(n - origin, y)
-    prove after[n / 64] == before.words[n / 64] ^ word
   }
 }
 
@@ -165,13 +115,7 @@ proof fn row_was_flipped(before: Bitmap, after: [u64], piece: Bitmap, at: Pixel,
     bit_was_flipped(before, after, piece, at, y, 64 * (lanes + row * stride) + x)
   }
 
-  claim is_padded(after, stride, before.columns, before.rows) by {
-    unfold is_padded(after, stride, before.columns, before.rows)
-    unfold is_padded(before.words, stride, before.columns, before.rows)
-    prove every n in 0..64 * lanes { not bit_at(after, n) } by {
-      bit_was_flipped(before, after, piece, at, y, n)
-    }
-  }
+  claim is_padded(after, stride, before.columns, before.rows)
 }
 
 // Whether `mask` is some words of the piece's row y, from word `first` on, and `taken` is those
@@ -224,11 +168,7 @@ proof fn shared_bit_is_pixel(
     == (piece.has_pixel(x, y) and other.has_pixel(left + x, other_y))
 
   word_has_pixels(piece, first + k, y)
-  word_has_pixels(other, first + k + left.floor_div(64), other_y)
   word_has_pixels(other, first + k + left.floor_div(64) + 1, other_y)
-  prove has_bit(mask[k], bit) == piece.has_pixel(x, y)
-  prove has_bit(window(taken[k], taken[k + 1], left.floor_mod(64)), bit)
-    == other.has_pixel(left + x, other_y)
 }
 
 // Masking those words finds just the pixels that the two rows share there.
@@ -261,47 +201,12 @@ proof fn words_are_rows(
       or (word.trailing_zeros() < 64
         and piece.has_pixel(x, y)
         and other.has_pixel(left + x, other_y))
-  } by {
-    word = shared_word(mask, taken, shift, k)
-    lowest_bit(word)
-    shared_bit_is_pixel(
-      piece,
-      y,
-      other,
-      left,
-      other_y,
-      first,
-      mask,
-      taken,
-      k,
-      word.trailing_zeros(),
-    )
   }
 
   claim every x in 64 * first..64 * (first + mask.size) {
     if piece.has_pixel(x, y) and other.has_pixel(left + x, other_y) {
       has_bit(shared_word(mask, taken, shift, x.floor_div(64) - first), x.floor_mod(64))
     }
-  } by {
-    shared_bit_is_pixel(
-      piece,
-      y,
-      other,
-      left,
-      other_y,
-      first,
-      mask,
-      taken,
-      x.floor_div(64) - first,
-      x.floor_mod(64),
-    )
-  }
-}
-
-proof fn lowest_bit(word: u64) {
-  claim word == 0 or has_bit(word, word.trailing_zeros())
-  claim every k in 0..64 {
-    if has_bit(word, k) { k >= word.trailing_zeros() }
   }
 }
 

@@ -17,8 +17,6 @@ proof fn fit_is_models(taken: Bitmap, piece: Bitmap, at: Pixel, row: Int) {
     if is_picture_of(taken, table) {
       Track { table, piece, y: at.y }.next(Trial { x: at.x, row }) is none
     }
-  } by {
-    slide_model.fit_has_no_next(Track { table, piece, y: at.y }, Trial { x: at.x, row })
   }
 }
 

@@ -52,14 +52,6 @@ spec fn is_filled(picture: Bitmap, edges: [Edge], row: Int) -> Bool {
   }
 }
 
-proof fn row_stays_filled(picture: Bitmap, before: Bitmap, edges: [Edge], row: Int) {
-  require has_all_of(picture, before), is_filled(before, edges, row)
-  claim is_filled(picture, edges, row)
-
-  unfold is_filled(before, edges, row)
-  unfold is_filled(picture, edges, row)
-}
-
 // Those before `first` have ended by y, those before `end` have begun, and the rest are in order.
 spec fn are_in_three_parts(edges: [Edge], first: Int, end: Int, y: Int) -> Bool {
   0 <= first <= end <= edges.size
@@ -88,24 +80,11 @@ proof fn skips_first_part(edges: [Edge], all: [Edge], first: Int, y: Int) {
   require is_permutation(edges, all), 0 <= first <= edges.size
   require every edge in edges[..first] { direction_at(edge, y) == 0 }
   claim adds_up([], edges[first..], all, y)
-
-  unfold adds_up([], edges[first..], all, y)
-  add_nothing(edges[..first], y)
-  permutation_sum(edges, all, edge => direction_at(edge, y))
-  prove every column: Int {
-    edge_turns_up_to(edges[first..], y, column) == edge_turns_up_to(all, y, column)
-  } by {
-    permutation_sum(edges, all, edge => direction_up_to(edge, y, column))
-    prove edge_turns_up_to(edges[..first], y, column) == 0
-  }
 }
 
 proof fn takes_edge(crossings: [(Int, Int)], left: [Edge], all: [Edge], y: Int) {
   require left.size > 0, adds_up(crossings, left, all, y)
   claim if direction_at(left[0], y) == 0 { adds_up(crossings, left[1..], all, y) }
-
-  unfold adds_up(crossings, left, all, y)
-  unfold adds_up(crossings, left[1..], all, y)
 }
 
 proof fn adds_crossing(
@@ -120,9 +99,6 @@ proof fn adds_crossing(
   require after[before.size].0 == column_at(left[0], y),
     after[before.size].1 == direction_at(left[0], y)
   claim adds_up(after, left[1..], all, y)
-
-  unfold adds_up(before, left, all, y)
-  unfold adds_up(after, left[1..], all, y)
 }
 
 // Between two crossings that are in order, just the earlier ones count.
@@ -133,9 +109,6 @@ proof fn turns_between(crossings: [(Int, Int)], at: Int) {
     if (at == 0 or crossings[at - 1].0 <= x) and (at == crossings.size or x < crossings[at].0) {
       turns_up_to(crossings, x) == turns(crossings[..at])
     }
-  } by {
-    prove turns_up_to(crossings[..at], x) == turns(crossings[..at])
-    prove turns_up_to(crossings[at..], x) == 0
   }
 }
 
@@ -157,13 +130,7 @@ proof fn row_was_filled(
 
   claim is_filled(picture, all, row)
 
-  unfold is_filled(picture, all, row)
-  unfold adds_up(found, left, all, center_of(row))
   add_nothing(left, center_of(row))
-  permutation_sum(sorted, found, each => each.1)
-  prove every column: Int { turns_up_to(sorted, column) == turns_up_to(found, column) } by {
-    permutation_sum(sorted, found, each => if each.0 <= column { each.1 } else { 0 })
-  }
 }
 
 // A closed line goes up through a row as often as down.
@@ -187,8 +154,6 @@ proof fn crossing_is_on_side(a: Point, b: Point, x: Int, y: Int, limit: Int, sid
   require direction_at((a, b), y) == 0
     or is_beside_at(upper_of(a, b), lower_of(a, b), y, limit, side)
   claim crossing(a, b, x, y) == if side > 0 { direction_at((a, b), y) } else { 0 }
-
-  if a.y != b.y { prove side * (x - limit) * (b.y - a.y).abs() > 0 }
 }
 
 proof fn column_is_on_side(a: Point, b: Point, y: Int, column: Int, side: Int) {
@@ -196,7 +161,6 @@ proof fn column_is_on_side(a: Point, b: Point, y: Int, column: Int, side: Int) {
   require is_beside_at(upper_of(a, b), lower_of(a, b), y, column * pixel, side)
   claim if side > 0 { column_at((a, b), y) <= column } else { column_at((a, b), y) >= column }
 
-  unfold column_at((a, b), y)
   quotient_is_on_side((b.x - a.x) * (y - a.y), b.y - a.y, column * pixel - a.x)
 }
 
@@ -249,16 +213,6 @@ proof fn edges_count_alike(outline: Outline, x: Int, y: Int, count: Int) {
   if count > 1 { edges_count_alike(outline, x, y, count - 1) }
 }
 
-proof fn crosses_nothing_outside(a: Point, b: Point, x: Int, y: Int) {
-  require x < min(a.x, b.x) or direction_at((a, b), y) == 0
-  claim crossing(a, b, x, y) == 0
-
-  if direction_at((a, b), y) != 0 {
-    (upper, lower) = (upper_of(a, b), lower_of(a, b))
-    prove (x - upper.x) * (lower.y - y) <= 0 and (x - lower.x) * (y - upper.y) <= 0
-  }
-}
-
 proof fn inside_is_covered(picture: Bitmap, outline: Outline, x: Int, y: Int) {
   spec edges = outline.edge_list()
 
@@ -267,20 +221,11 @@ proof fn inside_is_covered(picture: Bitmap, outline: Outline, x: Int, y: Int) {
   claim x > 0 and y > 0 and picture.has_pixel(x / pixel, y / pixel)
 
   if x < 0 or y < 0 or y > picture.rows * pixel {
-    prove every edge in edges { crossing(edge.0, edge.1, x, y) == 0 } by {
-      crosses_nothing_outside(edge.0, edge.1, x, y)
-    }
+    prove every edge in edges { crossing(edge.0, edge.1, x, y) == 0 }
   } else if not picture.has_pixel(x / pixel, y / pixel) {
-    prove every edge in edges {
-      passes_by(upper_of(edge.0, edge.1), lower_of(edge.0, edge.1), x / pixel, y / pixel)
-    } by {
-      unfold has_band(picture, edge.0, edge.1, outline.allowance + outline.error)
-    }
-
     edges_count_alike(outline, x, y, edges.size)
     turns_cancel(outline, center_of(y / pixel), edges.size)
     prove is_filled(picture, edges, y / pixel)
-    unfold is_filled(picture, edges, y / pixel)
   }
 }
 
@@ -302,9 +247,7 @@ proof fn bands_and_inside_cover(picture: Bitmap, outline: Outline) {
     }
   } by {
     reach = outline.allowance + outline.error
-    if outline.edge_list().first_where(((a, b)) => is_near_edge(a, b, reach, x, y)) is some(edge) {
-      unfold has_band(picture, edge.0, edge.1, reach)
-    } else {
+    if not outline.edge_list().any(((a, b)) => is_near_edge(a, b, reach, x, y)) {
       inside_is_covered(picture, outline, x, y)
     }
   }

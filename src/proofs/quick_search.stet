@@ -84,7 +84,6 @@ proof fn attempt_counts(agenda: Agenda, work: Work, kit: Kit, roll: Roll, excess
 
   unfold work.follows_guess(kit)
   unfold agenda.state(kit).outcome(kit.job, agenda.trials)
-  prove work.attempt.forecast(kit, excess) == tried
 }
 
 // A kit's pieces all fit by `max_place`, so that's as good a goal as none.
@@ -96,12 +95,10 @@ proof fn first_layout_is_models(kit: Kit, order: Order, choices: [Choice]) {
   claim order.lay_rest(kit.job, choices, max_place, 0)
     == order.lay_rest(kit.job, choices, Int.max_value(), 0)
 
-  unfold order.lay_rest(kit.job, choices, max_place, 0)
   unfold order.lay_rest(kit.job, choices, Int.max_value(), 0)
   if choices.get(order.size()) is some(choice) {
     pieces_are_short(kit)
     hunt = order.hunt(kit.job, choice, max_place)
-    prove 0 <= hunt.first <= order.table.length() <= order.size() * max_columns
     spot_model.far_limits_are_alike(hunt, Int.max_value() - hunt.piece.columns)
     if hunt.outcome().piece is some(piece) {
       first_layout_is_models(kit, order.adding(choice, piece), choices)

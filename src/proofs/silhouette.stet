@@ -51,8 +51,6 @@ proof fn drop_divides_levels(dx: Int, dy: Int, reach: Int, drop: Int) {
 proof fn levels_keep_order(a: Int, b: Int, factor: Int) {
   require factor > 0
   claim (a < b) == (squared_with_sign(a) * factor < squared_with_sign(b) * factor)
-
-  prove (a < b) == (squared_with_sign(a) < squared_with_sign(b))
 }
 
 proof fn is_above_first_straight(dx: Int, dy: Int, reach: Int, first: Int, level: Int) {
@@ -64,11 +62,6 @@ proof fn is_above_first_straight(dx: Int, dy: Int, reach: Int, first: Int, level
   length = dx * dx + dy * dy
   levels_keep_order(first - 1, level, length)
   levels_keep_order(level, first, length)
-  levels_keep_order(first, 0, length)
-  levels_keep_order(0, first, length)
-  levels_keep_order(first - 1, 0, length)
-  levels_keep_order(0, -reach * dx, 1)
-  levels_keep_order(-reach * dx, 0, 1)
 }
 
 spec fn is_right_of_circle(center: Point, radius: Int, x: Int, y: Int) -> Bool {
@@ -100,8 +93,6 @@ proof fn band_ends_at_side(
   claim x <= furthest
 
   (dx, dy, level) = (lower.x - upper.x, lower.y - upper.y, side.level(row))
-  band.is_symmetrical(dx, dy, reach, x - upper.x, y - upper.y)
-  band.is_symmetrical(-dx, -dy, reach, x - lower.x, y - lower.y)
   if dy > 0 {
     is_above_first_straight(dx, dy, reach, side.top - upper.y, level - upper.y)
     is_above_first_straight(-dx, dy, reach, lower.y - side.bottom, lower.y - level)
@@ -130,7 +121,6 @@ proof fn band_ends_at_side(
   } else {
     band.is_in_box(dx, dy, reach, x - upper.x, y - upper.y)
     band.is_inside_straight_side(dx, dy, reach, x - upper.x, y - upper.y, side.offset)
-    prove dx == 0 or (if dx < 0 { y >= level } else { y <= level })
     prove dx * (y - level) <= 0
     prove (x - furthest) * dy <= 0
   }
@@ -183,14 +173,7 @@ proof fn edge_ends_at_side(
       not is_in_pixel(y, row) or is_beside_at(upper, lower, y, limit, 1)
     } by {
       prove (limit - furthest) * dy >= 0
-      if level < side.top or level > side.bottom {
-        prove furthest >= upper.x and furthest >= lower.x
-        prove (furthest - upper.x) * (lower.y - y) >= 0
-          and (furthest - lower.x) * (y - upper.y) >= 0
-      } else {
-        prove dx == 0 or (if dx < 0 { y >= level } else { y <= level })
-        prove dx * (y - level) <= 0
-      }
+      if side.top <= level <= side.bottom { prove dx * (y - level) <= 0 }
     }
   }
 }
@@ -238,13 +221,11 @@ proof fn row_holds_band(
   require picture.has_run(row, leftmost / pixel, (rightmost + pixel - 1).floor_div(pixel))
   claim has_band_row(picture, upper, lower, reach, row)
 
-  unfold has_band_row(picture, upper, lower, reach, row)
   prove every x: Int, y: Int {
     if is_in_pixel(y, row) and is_near_edge(upper, lower, reach, x, y) {
       leftmost <= x <= rightmost
     }
   } by {
-    band.is_symmetrical(lower.x - upper.x, lower.y - upper.y, reach, x - upper.x, y - upper.y)
     band_ends_at_side(right, upper, lower, reach, row, rightmost, x, y)
     band_ends_at_side(left, flipped(upper), flipped(lower), reach, row, -leftmost, -x, y)
   }
@@ -255,7 +236,6 @@ proof fn row_holds_band(
     if column * pixel >= rightmost {
       edge_ends_at_side(right, upper, lower, reach, row, rightmost, column * pixel)
     } else {
-      prove (column + 1) * pixel <= leftmost
       edge_ends_at_side(
         left,
         flipped(upper),
@@ -265,27 +245,8 @@ proof fn row_holds_band(
         -leftmost,
         -(column + 1) * pixel,
       )
-      prove every y in upper.y..lower.y {
-        is_beside_at(flipped(upper), flipped(lower), y, -(column + 1) * pixel, 1)
-          == is_beside_at(upper, lower, y, (column + 1) * pixel, -1)
-      }
     }
   }
-}
-
-proof fn band_row_stays(
-  picture: Bitmap,
-  before: Bitmap,
-  upper: Point,
-  lower: Point,
-  reach: Int,
-  row: Int,
-) {
-  require has_all_of(picture, before), has_band_row(before, upper, lower, reach, row)
-  claim has_band_row(picture, upper, lower, reach, row)
-
-  unfold has_band_row(picture, upper, lower, reach, row)
-  unfold has_band_row(before, upper, lower, reach, row)
 }
 
 spec fn upper_of(a: Point, b: Point) -> Point {
@@ -314,10 +275,7 @@ spec fn has_band(picture: Bitmap, a: Point, b: Point, reach: Int) -> Bool {
 proof fn bands_stay(picture: Bitmap, before: Bitmap, edges: [(Point, Point)], reach: Int) {
   require has_all_of(picture, before),
     every edge in edges { has_band(before, edge.0, edge.1, reach) }
-  claim every edge in edges { has_band(picture, edge.0, edge.1, reach) } by {
-    unfold has_band(before, edge.0, edge.1, reach)
-    unfold has_band(picture, edge.0, edge.1, reach)
-  }
+  claim every edge in edges { has_band(picture, edge.0, edge.1, reach) }
 }
 
 proof fn rows_make_band(picture: Bitmap, a: Point, b: Point, reach: Int) {
@@ -331,14 +289,6 @@ proof fn rows_make_band(picture: Bitmap, a: Point, b: Point, reach: Int) {
 
   claim has_band(picture, a, b, reach)
 
-  unfold has_band(picture, a, b, reach)
-  prove every column: Size, row: Size {
-    picture.has_pixel(column, row) or passes_by(upper, lower, column, row)
-  } by {
-    prove has_band_row(picture, upper, lower, reach, row)
-    unfold has_band_row(picture, upper, lower, reach, row)
-  }
-
   prove every x: Int, y: Int {
     if x % pixel != 0 and y % pixel != 0 and is_near_edge(a, b, reach, x, y) {
       x > 0 and y > 0 and picture.has_pixel(x / pixel, y / pixel)
@@ -348,6 +298,5 @@ proof fn rows_make_band(picture: Bitmap, a: Point, b: Point, reach: Int) {
     band.is_in_box(b.x - a.x, b.y - a.y, reach, x - a.x, y - a.y)
     prove has_band_row(picture, upper, lower, reach, y / pixel)
       and is_near_edge(upper, lower, reach, x, y)
-    unfold has_band_row(picture, upper, lower, reach, y / pixel)
   }
 }

@@ -62,8 +62,6 @@ spec fn is_clear(laid: [Laid], piece: Stencil, x: Int, y: Int, row: Int) -> Bool
 proof fn missing_is_clear(laid: [Laid], piece: Stencil, x: Int, y: Int, row: Int) {
   require 0 <= row < piece.rows, misses_all(laid, piece, x, y, row)
   claim is_clear(laid, piece, x, y, row)
-
-  unfold is_clear(laid, piece, x, y, row)
 }
 
 proof fn fits(laid: [Laid], piece: Stencil, x: Int, y: Int) {
@@ -72,9 +70,7 @@ proof fn fits(laid: [Laid], piece: Stencil, x: Int, y: Int) {
     not other.stencil.picture.overlaps(piece.picture, x - other.x, y - other.y)
   }
 
-  prove every row in 0..piece.rows, other in laid { other.is_clear(piece, x, y, row) } by {
-    unfold is_clear(laid, piece, x, y, row)
-  }
+  prove every row in 0..piece.rows, other in laid { other.is_clear(piece, x, y, row) }
 }
 
 // How many steps it is from `row` to `later`, in the piece's order of rows, wrapping around.
@@ -126,25 +122,6 @@ proof fn rows_are_clear(laid: [Laid], piece: Stencil, x: Int, y: Int, row: Int, 
   }
 }
 
-proof fn moves_on(laid: [Laid], piece: Stencil, x: Int, y: Int, row: Int, left: Int, steps: Int) {
-  require 1 <= steps <= piece.rows
-  require are_clear_after(laid, piece, x, y, row, left),
-    are_clear_before(laid, piece, x, y, row, steps)
-
-  spec next = piece.ranks[row] / 2 + steps
-  claim are_clear_after(
-    laid,
-    piece,
-    x,
-    y,
-    piece.order[if next >= piece.rows { next - piece.rows } else { next }],
-    left - steps,
-  )
-  claim if left <= steps {
-    every later in 0..piece.rows { is_clear(laid, piece, x, y, later) }
-  }
-}
-
 // Whether the piece overlaps at each x from `start` up to `end`, and always with a piece that it
 // has reached by the time that it's at `tried`.
 spec fn is_blocked(laid: [Laid], piece: Stencil, y: Int, start: Int, end: Int, tried: Int) -> Bool {
@@ -188,15 +165,6 @@ proof fn runs_meet(
 
   other = laid[i]
   prove piece.picture.has_pixel(met, row) and other.has_pixel(x + met, y + row)
-  bitmap.runs_overlap(
-    other.stencil.picture,
-    piece.picture,
-    x - other.x,
-    y - other.y,
-    Pixel { x: met, y: row },
-    start,
-    end,
-  )
 }
 
 proof fn extends_block(
@@ -241,10 +209,6 @@ proof fn plain_meeting_is_skip(
 ) {
   require is_plain_meeting(laid, piece, x, y, row, meeting)
   claim is_skip(laid, piece, x, y, row, meeting / max_pieces, piece.starts[row] / 2)
-
-  (other, start) = (laid[meeting % max_pieces], piece.starts[row] / 2)
-  met = max(start, other.x + other.starts[y + row - other.y] / 2 - x)
-  runs_meet(laid, meeting % max_pieces, piece, x, y, row, start, met, start + meeting / max_pieces)
 }
 
 proof fn compares_extents(other: Laid, piece: Stencil, x: Int, y: Int, row: Int, at: Int) {

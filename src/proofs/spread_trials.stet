@@ -20,17 +20,9 @@ spec fn track_of(laid: [Laid], piece: Stencil, y: Int) -> Track {
   Track { table: table_of(laid), piece: piece.picture, y }
 }
 
-proof fn table_is_laid(laid: [Laid]) {
-  claim every x: Int, y: Int {
-    table_of(laid).is_taken(x, y) == laid.any(other => other.has_pixel(x, y))
-  }
-}
-
 proof fn clear_has_no_hits(laid: [Laid], piece: Stencil, x: Int, y: Int, row: Int) {
   require is_clear(laid, piece, x, y, row)
   claim not track_of(laid, piece, y).row_hits(x, row)
-
-  unfold is_clear(laid, piece, x, y, row)
 }
 
 // One row of a trial
@@ -96,7 +88,6 @@ proof fn last_hit_is(
   claim is_last_hit(laid, piece, x, y, row, end - start, start)
 
   track = track_of(laid, piece, y)
-  prove track.table.pieces[i].has_pixel(x + last, y + row)
   prove track.hits(x, last, row)
   prove track.last_column(x, row, piece.columns) == last
 }
@@ -173,7 +164,6 @@ proof fn rightmost_has_no_joint(
     prove joint == piece.starts[row] / 2
     prove every i, other in laid { not other.has_pixel(x + joint, y + row) } by {
       prove other.meets(piece, x, y, row)
-      prove not table_of(laid).pieces[i].has_pixel(x + joint - 1, y + row)
     }
   }
 }
@@ -212,12 +202,6 @@ proof fn hit_is_first(
   } by {
     clear_has_no_hits(laid, piece, x, y, later)
   }
-
-  slide_model.first_hit_is(
-    track,
-    Trial { x, row: first_row },
-    Hit { column: track.last_column(x, row, piece.columns), row },
-  )
 }
 
 // Whether the last of so many trials hit in `row`, with the run that begins at `joint`, and has
@@ -256,7 +240,6 @@ proof fn trial_begins(track: Track, start: Int, trials: Int, row: Int, joint: In
       trial_after(track, start, trials) == Trial { x, row }
     }
 
-  unfold has_skipped(track, start, trials, row, joint, x, x)
   if joint != no_joint and trial_after(track, start, trials - 1) is some(trial) {
     slide_record.skip_is_made(track, trial, x, x)
   }
@@ -273,10 +256,6 @@ proof fn run_ends_at_seam(laid: [Laid], y: Int, start: Int, end: Int, edge: Int)
   if laid.find_where(other => other.has_run(y, start, end) and not other.has_pixel(end, y))
       is some(i) {
     prove table.pieces[i].has_pixel(start, y) and table.pieces[i].has_pixel(end - 1, y)
-    prove every x in start..end { table.pieces[i].has_pixel(x, y) }
-    prove every j, other in table.pieces { j == i or not other.has_pixel(end - 1, y) } by {
-      prove table.pieces[min(i, j)].overlaps(table.pieces[max(i, j)])
-    }
   }
 }
 
@@ -303,9 +282,7 @@ proof fn new_skip(
 
   claim has_skipped(track, start, made + 1, row, joint, x, x + skip)
 
-  unfold has_skipped(track, start, made + 1, row, joint, x, x + skip)
   run_ends_at_seam(laid, y + row, x + column, x + joint + skip, x + piece.columns)
-  prove slide_model.run_start(piece.picture, column, row) == joint
 }
 
 proof fn longer_skip(
@@ -326,8 +303,6 @@ proof fn longer_skip(
 
   claim has_skipped(track, start, made, row, joint, x, x + skip)
 
-  unfold has_skipped(track, start, made, row, joint, x, x)
-  unfold has_skipped(track, start, made, row, joint, x, x + skip)
   run_ends_at_seam(laid, y + row, x + joint, x + joint + skip, x + piece.columns)
 }
 
@@ -343,10 +318,6 @@ proof fn skip_is_record(
   require skip > 0, has_skipped(track, start, trials, row, joint, x, x + skip)
   claim is_record(track, start, x, skip, trials)
   claim has_skipped(track, start, trials, row, joint, x + skip, x + skip)
-
-  unfold is_record(track, start, x, skip, trials)
-  unfold has_skipped(track, start, trials, row, joint, x, x + skip)
-  unfold has_skipped(track, start, trials, row, joint, x + skip, x + skip)
 }
 
 proof fn fit_is_record(
@@ -365,7 +336,6 @@ proof fn fit_is_record(
 
   claim is_record(track, start, x, 0, made + 1)
 
-  unfold is_record(track, start, x, 0, made + 1)
   prove every row in 0..piece.rows { not track.row_hits(x, row) } by {
     clear_has_no_hits(laid, piece, x, y, row)
   }

@@ -45,14 +45,6 @@ spec fn Trail.has_searches(self, kit: Kit) -> Bool {
     }
 }
 
-proof fn empty_trail_is_of(trail: Trail, kit: Kit) {
-  require trail.steps.is_empty(), trail.laid.is_empty(), trail.searches.is_empty()
-  claim trail.is_of(kit)
-
-  unfold trail.is_of(kit)
-  unfold trail.order(kit).table.are_apart()
-}
-
 proof fn start_is_of(trail: Trail, other: Trail, count: Size, kit: Kit) {
   require other.is_of(kit),
     count <= min(other.steps.size, min(other.laid.size, other.searches.size))
@@ -63,15 +55,10 @@ proof fn start_is_of(trail: Trail, other: Trail, count: Size, kit: Kit) {
     trail.slides == other.slides[..other.end_of(count)]
   claim trail.is_of(kit)
 
-  unfold other.is_of(kit)
-  unfold trail.is_of(kit)
   search_model.start_is_apart(kit.job, other.steps, count)
   prove every k in 0..count { trail.has_search(kit, k) } by {
     prove other.has_search(kit, k)
-    unfold other.has_search(kit, k)
-    unfold trail.has_search(kit, k)
     prove trail.slides_of(k) == other.slides_of(k)
-    prove trail.order(kit).table.first(k) == other.order(kit).table.first(k)
   }
 }
 
@@ -87,14 +74,11 @@ proof fn step_is_added(after: Trail, before: Trail, kit: Kit, step: Step) {
 
   claim after.is_of(kit) and not after.is_searched()
 
-  unfold before.is_of(kit)
-  unfold after.is_of(kit)
   search_model.order_of_more(kit.job, before.steps, step)
   prove every k in 0..after.searches.size { after.has_search(kit, k) } by {
     prove before.has_search(kit, k)
     unfold before.has_search(kit, k)
     unfold after.has_search(kit, k)
-    prove after.order(kit).table.first(k) == before.order(kit).table.first(k)
   }
 }
 
@@ -133,11 +117,7 @@ proof fn pieces_stayed(
     other_table.pieces.has(each)
       or not slide_record.is_in_way(each, piece, slide.y, slide.start, slide.tried)
   } by {
-    if others.find(pieces[i]) is some(j) {
-      prove other_table.pieces[j] == each
-    } else {
-      prove has_moved(kit, pieces[i], moved)
-    }
+    if others.find(pieces[i]) is some(j) { prove other_table.pieces[j] == each }
   }
 }
 
@@ -149,10 +129,6 @@ proof fn precedent_is_for(precedent: Precedent, kit: Kit, trail: Trail, next: Tr
   claim picture_for(kit, trail.searches[k].kind) is some(piece)
     and precedent.is_for(next.order(kit).table, piece)
 
-  unfold trail.is_of(kit)
-  unfold next.is_of(kit)
-  prove trail.has_search(kit, k)
-  unfold trail.has_search(kit, k)
   (before, now) = (trail.order(kit).table.first(k), next.order(kit).table)
   if picture_for(kit, trail.searches[k].kind) is some(piece) {
     prove every slide in precedent.slides {
