@@ -99,3 +99,19 @@ fn Pose.new(outline: Outline) -> Pose {
 pub fn Shape.pose(self, is_turned: Bool) -> read Pose {
   if is_turned and @turned is some(pose) { pose } else { @upright }
 }
+
+// Whichever pose a plan takes, the grain line runs along the cloth, and with a nap it points
+// forward.
+pub proof fn poses_keep_grain(
+  job: Job,
+  shape: Shape,
+  piece: Piece,
+  is_mirrored: Bool,
+  is_turned: Bool,
+) {
+  require job.shapes.has(shape), shape.is_cut_from(piece, is_mirrored)
+
+  spec along = if is_turned and not job.fabric.has_nap { -1 } else { 1 }
+  claim shape.pose(is_turned).outline
+    .is_copy(piece.outline, along, across: if is_mirrored { -along } else { along })
+}
