@@ -69,6 +69,8 @@ for a job that's mostly rings or slivers. The quick one is used for the rest, an
   (src/quick_search.stet).
 
 ## What's proved, and what isn't
+The proofs are about runs that give a plan. That the program never panics or hangs is only tested.
+
 **Checked on every run, by a check that's proved** (src/plan.stet). No plan is drawn unless:
 - no pixel is in two pieces' silhouettes
 - every silhouette is inside the cloth's width and the plan's length
@@ -78,13 +80,41 @@ for a job that's mostly rings or slivers. The quick one is used for the rest, an
 That check looks at every pixel where two pieces' boxes meet, 64 at a time, and doesn't rely on the
 search or the vector code. That the search always passes it is only tested.
 
-**Proved.** The width is rounded down to whole pixels. The tenths of a meter and the eighths of a
-yard are the fewest that hold the plan. Writing them out is only tested.
+**Proved of the pieces.** These start from each piece as it was read, with its curves already
+replaced by short straight edges.
+- A piece is turned onto its grain line exactly, or if that's slanted, to the nearest micrometer,
+  with a micrometer added all around (src/outline.stet).
+- The shapes to cut are just the pattern's pieces, in its numbers, with a mirror image for each
+  pair. Each lies along its grain, upright or turned end for end (src/job.stet).
+- A silhouette covers all of its piece, allowance included (src/silhouette.stet). So a pixel fit is
+  a real fit: no point is in two pieces, and each is on the cloth to buy (src/plan.stet). That's
+  for every point on a grid of micrometers, except on the lines between pixels, where two pieces
+  may touch.
+- The width is rounded down to whole pixels. The tenths of a meter and the eighths of a yard are the
+  fewest that hold the plan (src/measure.stet).
+
+**Proved of the search.**
+- The vector overlap test gives the same answers as a pixel-by-pixel check, in both searches. A
+  slide stops at the first place that fits, so no fit is false and none is skipped (src/bitmap.stet,
+  src/cloth.stet, src/spread.stet). The same goes for a slide that's recalled (src/trail.stet).
+- The quick search gives the plain one's plan, in whatever order its tasks start and finish
+  (src/quick_search.stet). On one core that's the code that runs. On more, the same three steps are
+  run by Stet's `parallel.work_through`, which the prover can't see into, so that call is only
+  tested.
+
+Both searches are proved to follow one model, trial for trial, which is in src/slide_model.stet,
+src/spot_model.stet and src/search_model.stet. So a change to how a spot is chosen has to be made
+in the model too. The model takes the dice, the temperature and the first order from
+src/annealing.stet as they are. `stet prove` lists those as assumed to return, and nothing is proved
+about how short a plan they find.
 
 **Only tested.**
-- The vector overlap test gives the same answers as a pixel-by-pixel check, in both searches.
-- The quick search gives the plain one's plan, on any number of cores. test/same_plans.sh also
-  checks that nine plans are still what they were before it was written.
-- A silhouette covers all of its piece, curves and allowance included, so a pixel fit is a real fit.
-- A pattern is read correctly, and its pieces are turned onto their grain and mirrored correctly.
-- The drawing shows the plan. test/drawing.py measures it against the example's pattern file.
+- A pattern and the options are read correctly, and a piece is refused just if it's too wide or has
+  no area.
+- A curve's edges stay within 0.051 mm of it, which is the margin that its piece is given.
+- A silhouette takes no more pixels than it has to.
+- The drawing shows the plan, and the lengths are written out correctly. test/drawing.py measures
+  the drawing against the pattern file, true curves included, for all four examples and for 24
+  made-up patterns in every unit and at any grain.
+- Real threads give one core's plan, on each of those. test/same_plans.sh also checks that nine
+  plans are still what they were before the quick search was written.
