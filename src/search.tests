@@ -27,6 +27,18 @@ test "a small piece goes in the hollow of a large one" {
   expect arrange(job_for(pieces, rows: 70), trials: 0).columns == 30
 }
 
+test "a piece isn't laid over another's tail, such as a notch that's drawn as a tick" {
+  pieces = """
+    piece Notched
+      grain 0,0 1,0
+      line 0,0 20,0 20,5 25,5 20,5 20,10 0,10
+    piece Square
+      grain 0,0 1,0
+      line 0,0 10,0 10,10 0,10
+    """
+  expect arrange(job_for(pieces, rows: 10), trials: 0).columns == 35
+}
+
 const wedges = "piece Wedge\ncut 2\ngrain 0,0 1,0\nline 0,0 40,0 0,20"
 
 test "two wedges nest head to toe, unless the cloth has a nap" {
