@@ -68,6 +68,35 @@ test "a pixel is set if the piece's cloth comes into it, and is clear if that st
   }
 }
 
+// Corners are often level with each other, and the outline may go back over some of its edges.
+fn any_outline_with_tails() -> Outline {
+  var corners: List<(Int, Int)> = [(3000, 3000), (4000, 3000), (3000, 4000)]
+  for _ in 0..Sim.below(6) {
+    (x, y) = corners[corners.size - 1]
+    (far_x, far_y) = (any_measure(8), any_measure(8))
+    corners.push(sim.one_of([(far_x, y), (x, far_y), (far_x, far_y)]))
+  }
+
+  corners.append(corners.last_items(Sim.below(corners.size - 1)).reversed())
+  polygon(corners, sim.one_of([0, 0, 0, 1]))
+}
+
+// No other piece has this one's pixels, so none can have such a point inside it.
+test "every point of a seam line is in a set pixel, or on the border of one" (_n: u8) {
+  outline = any_outline_with_tails()
+  trace(outline)
+  picture = render(outline)
+  for (a, b) in outline.edges() {
+    // These are in 32nds of a micrometer, so that they're exactly on the edge.
+    side = 32 * pixel
+    for step in 0..=32 {
+      (x, y) = (32 * a.x + step * (b.x - a.x), 32 * a.y + step * (b.y - a.y))
+      (columns, rows) = ([(x - 1).floor_div(side), x / side], [(y - 1).floor_div(side), y / side])
+      expect columns.any(column => rows.any(row => picture.is_set(column, row)))
+    }
+  }
+}
+
 // Sides of 3, 4 and 5 make the band's straight part end on a whole micrometer.
 test "the silhouette is the plain renderer's" (n: u8) {
   scale = sim.one_of([6, 40, 400])
