@@ -31,6 +31,8 @@
 - A piece with a curve or a slanted grain line gets up to 0.052 mm more all around, to cover rounding.
 - A seam line may cross itself. The piece is then all that it winds around. One that only goes back
   over itself has no area.
+- A tail, where a piece's line goes out and comes straight back, is kept clear of other pieces and
+  counts toward the piece's size, even with no allowance.
 - The drawing replaces any file of that name, except the pattern itself.
 - The exit code is 1 for a mistake in the pattern or a piece that's too wide, 2 for a bad option or a
   pattern that can't be read, and 3 if the output can't be written.

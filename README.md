@@ -112,6 +112,8 @@ about how short a plan they find.
 - A pattern and the options are read correctly, and a piece is refused just if it's too wide or has
   no area.
 - A curve's edges stay within 0.051 mm of it, which is the margin that its piece is given.
+- A tail with no width and no allowance, which can lie wholly on a line between pixels, is kept out
+  of other pieces.
 - A silhouette takes no more pixels than it has to.
 - The drawing shows the plan, and the lengths are written out correctly. test/drawing.py measures
   the drawing against the pattern file, true curves included, for all four examples and for 24

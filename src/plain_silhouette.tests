@@ -12,7 +12,30 @@ pub fn plain_render(outline: Outline) -> Bitmap {
   edges = outline.edges()
   for (a, b) in edges { draw_band(edit picture, a, b, outline.reach()) }
   for row in 0..picture.rows { fill_inside(edit picture, edges, row) }
+  for (a, b) in edges { keep_tail(edit picture, a, b) }
   picture
+}
+
+// Sets each clear pixel whose bottom or right side the edge runs along, unless the pixel beyond
+// that side is set. On the picture's own top and left sides, it's the pixel inside.
+fn keep_tail(edit picture: Bitmap, a: Point, b: Point) {
+  if a.y == b.y and a.y % pixel == 0 and picture.rows > 0 {
+    line = a.y / pixel
+    for x in 0..picture.columns {
+      is_beside = min(a.x, b.x) < (x + 1) * pixel and x * pixel < max(a.x, b.x)
+      if is_beside and not picture.is_set(x, line) { picture.set_run(max(line - 1, 0), x, x + 1) }
+    }
+  }
+
+  if a.x == b.x and a.x % pixel == 0 and picture.columns > 0 {
+    line = a.x / pixel
+    for y in 0..picture.rows {
+      is_beside = min(a.y, b.y) < (y + 1) * pixel and y * pixel < max(a.y, b.y)
+      if is_beside and not picture.is_set(line, y) {
+        picture.set_run(y, max(line - 1, 0), max(line, 1))
+      }
+    }
+  }
 }
 
 // Sets the pixels whose centers the seam line winds around. Any other pixel that's partly inside

@@ -2,10 +2,11 @@
 // it. The arithmetic is exact, so no rounding can leave out a sliver.
 //
 // That cloth is the inside of the seam line, and a band with round ends along each of its edges.
+// A stretch of the seam line with no cloth beside it gets pixels too, since it's still cut along.
 part proofs/silhouette, proofs/inside
 
 import ./band { is_above_straight_side }
-import ./bitmap { Bitmap }
+import ./bitmap { Bitmap, Pixel }
 import ./measure { pixel }
 import ./outline { Outline, Point, crossing, is_near_edge, winding }
 import ./roots { root_rounded_up, signed_square, squared_with_sign }
@@ -40,7 +41,38 @@ pub fn render(outline: Outline) -> Bitmap {
   fill_inside(edit picture, edit edges)
   proof bands_stay(picture, bands, outline.edge_list(), reach)
   proof bands_and_inside_cover(picture, outline)
+  keep_tails(edit picture, outline.edges())
   picture
+}
+
+// With no reach, an edge that runs along a line between pixels comes into none of them. Where it
+// has none on either side, it takes those on one, so that no other piece is laid over it.
+fn keep_tails(edit picture: Bitmap, edges: [(Point, Point)]) {
+  claim has_all_of(picture, old picture)
+
+  if picture.columns == 0 or picture.rows == 0 { return }
+  for (a, b) in edges {
+    (left, right) = (min(a.x, b.x) / pixel, max(a.x, b.x).ceil_div(pixel))
+    (top, bottom) = (min(a.y, b.y) / pixel, max(a.y, b.y).ceil_div(pixel))
+    if top == bottom {
+      for x in left..right {
+        set_either(edit picture, Pixel { x, y: top - 1 }, Pixel { x, y: top })
+      }
+    } else if left == right {
+      for y in top..bottom {
+        set_either(edit picture, Pixel { x: left - 1, y }, Pixel { x: left, y })
+      }
+    }
+  }
+}
+
+// The pixels are neighbors, and one of them may be off the picture.
+fn set_either(edit picture: Bitmap, before: Pixel, after: Pixel) {
+  claim has_all_of(picture, old picture)
+
+  if picture.is_set(before.x, before.y) or picture.is_set(after.x, after.y) { return }
+  at = if before.x < 0 or before.y < 0 { after } else { before }
+  picture.set_run(at.y, at.x, at.x + 1)
 }
 
 // Sets the pixels whose centers the seam line winds around. Any other pixel that's partly inside

@@ -23,6 +23,14 @@ test "a sliver that misses every pixel's center is still covered" {
   expect as_text(render(polygon([(0, 0), (4000, 1), (0, 2)], 0))) == ["####"]
 }
 
+test "a tail on a pixel's border takes the pixels on one side, and a slit takes none" {
+  triangle: List<(Int, Int)> = [(0, 0), (2000, 0), (0, 2000)]
+  expect as_text(render(polygon(triangle + [(0, 0), (-2000, 0)], 0))) == ["####", "..#."]
+  expect as_text(render(polygon(triangle + [(0, 4000)], 0))) == ["##", "#.", "#.", "#."]
+  expect as_text(render(polygon(triangle + [(0, 1000), (1000, 1000), (0, 1000)], 0)))
+    == ["##", "#."]
+}
+
 test "the allowance goes around a corner" {
   expect as_text(render(polygon([(0, 0), (1000, 0), (1000, 1000), (0, 1000)], 4000)))
     == [".#######."] + List<Text>.filled(7, "#########") + [".#######."]
@@ -104,6 +112,12 @@ test "the silhouette is the plain renderer's" (n: u8) {
   (x, y) = corners[corners.size - 1]
   corners.push((x + sim.one_of([-3000, 3000, 0]), y + sim.one_of([-4000, 4000, 0])))
   outline = polygon(corners, sim.one_of([0, 5000, any_measure(1), any_measure(20)]))
+  trace(outline)
+  expect render(outline) == plain_render(outline)
+}
+
+test "so it is for an outline with tails" (_n: u8) {
+  outline = any_outline_with_tails()
   trace(outline)
   expect render(outline) == plain_render(outline)
 }
