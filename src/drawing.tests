@@ -22,3 +22,17 @@ test "a piece with no allowance has no seam line" {
 test "a name can't break the file" {
   expect one_wedge("<Cuff> & tab", "1", is_turned: false).contains(">&lt;Cuff&gt; &amp; tab</text>")
 }
+
+test "a long, thin corner piece has its name and its grain arrow" {
+  text = """
+    units cm
+    allowance 1
+    piece Border
+      grain 0,0 1,0
+      line 0,0 100,0 100,4 4,4 4,100 0,100
+    """
+  job = Job(pattern.parse(text), Fabric { rows: 1400, has_nap: true })
+  svg = draw(Plan(job, [Placement { shape: 0, is_turned: false, at: Pixel { x: 0, y: 0 } }]))
+  expect svg.contains(">Border</text>") and svg.contains("<polyline")
+  expect not svg.contains(`font-size="0.`) and not svg.contains(`stroke-width="0.0"`)
+}
