@@ -1,3 +1,4 @@
+import sim
 import ./jobs { any_job }
 
 test "a label goes in the thick part of a piece, and not in its hollow" {
@@ -50,5 +51,42 @@ test "a label goes where the plain search puts it" (letters: u8) {
   for shape in any_job(pieces: 2).shapes {
     silhouette = shape.upright.silhouette
     expect place(silhouette, letters) == plain_place(silhouette, letters)
+  }
+}
+
+// A few bars, which are often thin and along the box's edges, as a facing's or a border's are.
+fn any_frame() -> Bitmap {
+  var piece = Bitmap(1 + Sim.below(400), 1 + Sim.below(400))
+  for _ in 0..=Sim.below(3) {
+    thickness = 1 + Sim.below(sim.one_of([3, 30]))
+    (columns, rows) = sim.one_of([
+      (min(thickness, piece.columns), piece.rows),
+      (piece.columns, min(thickness, piece.rows)),
+    ])
+    (x, y) = (any_offset(piece.columns - columns), any_offset(piece.rows - rows))
+    for row in y..y + rows { piece.set_run(row, x, x + columns) }
+  }
+
+  piece
+}
+
+fn any_offset(room: Int) -> Int { sim.one_of([0, room, Sim.below(room + 1)]) }
+
+// The size of the largest label that fits at a pixel.
+fn plain_size(silhouette: Bitmap, at: Pixel, letters: Int) -> F64 {
+  (along, across) = (plain_room(silhouette, at, 1, 0), plain_room(silhouette, at, 0, 1))
+  min(F64(along) / (letter_width * F64(max(letters, 4))), F64(across) / height)
+}
+
+test "a label is on its piece, and is under 5 mm only if no pixel has more room" (letters: u8) {
+  (piece, count) = (any_frame(), Int(letters) % 30)
+  label = place(piece, count)
+  expect piece.is_set(label.center.x, label.center.y)
+  expect 0.0 < label.size <= plain_size(piece, label.center, count)
+  if label.size >= 5.0 { return }
+  for y in 0..piece.rows {
+    for x in 0..piece.columns {
+      expect plain_size(piece, Pixel { x, y }, count) <= label.size
+    }
   }
 }
