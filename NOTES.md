@@ -33,6 +33,8 @@
   over itself has no area.
 - A tail, where a piece's line goes out and comes straight back, is kept clear of other pieces and
   counts toward the piece's size, even with no allowance.
+- Each piece has its name and a grain arrow on it. The letters are under 5 mm high only if the piece
+  has no room for larger ones.
 - The drawing replaces any file of that name, except the pattern itself.
 - The exit code is 1 for a mistake in the pattern or a piece that's too wide, 2 for a bad option or a
   pattern that can't be read, and 3 if the output can't be written.

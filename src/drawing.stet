@@ -72,15 +72,25 @@ fn add_pieces(edit svg: Text, plan: Plan) {
     shades.push(colors[(originals - 1) % colors.size])
   }
 
+  // Placing a label can take a look at every pixel, so a pose's copies share one.
+  var labels = Map<(Int, Bool), Label>()
   for each in plan.placements {
-    svg.add(piece(plan.job.shapes[each.shape], each, shades[each.shape]).xml())
+    shape = plan.job.shapes[each.shape]
+    place = labels.get_or_insert_by((each.shape, each.is_turned), () => {
+      label.place(each.silhouette(plan.job), caption(shape).char_count())
+    })
+
+    svg.add(piece(shape, each, shades[each.shape], place).xml())
   }
 }
 
-fn piece(shape: Shape, placement: Placement, color: Str) -> Html {
+fn caption(shape: Shape) -> Text {
+  if shape.is_mirrored { "{shape.name} (mirror)" } else { shape.name }
+}
+
+fn piece(shape: Shape, placement: Placement, color: Str, place: Label) -> Html {
   pose = shape.pose(placement.is_turned)
-  name = if shape.is_mirrored { "{shape.name} (mirror)" } else { shape.name }
-  place = label.place(pose.silhouette, name.char_count())
+  name = caption(shape)
   """
     <g transform="translate({placement.at.x} {placement.at.y})">
     <title>{name}</title>

@@ -1,4 +1,4 @@
-// Finds the place inside a silhouette where its name can be written largest.
+// Finds a place inside a silhouette where its name can be written large.
 import ./bitmap { Bitmap, Pixel }
 
 // `size` is the height of the letters, in pixels. There's room below them for a grain arrow.
@@ -11,20 +11,30 @@ const largest_size = 30.0
 const height = 2.6
 const letter_width = 0.7
 
-// Tries a grid of this many points each way.
+// Tries a grid of this many points each way. That can miss the arms of a thin piece, so if the
+// label would be smaller than `legible_size`, it tries every pixel.
 const samples = 15
+const legible_size = 5.0
 
 pub fn place(silhouette: Bitmap, letters: Int) -> Label {
+  (columns, rows) = (silhouette.columns, silhouette.rows)
+  on_grid = best_of(silhouette, letters, grid_lines(columns), grid_lines(rows))
+  if on_grid.size >= legible_size { return on_grid }
+  best_of(silhouette, letters, List.filled_by(columns, x => x), List.filled_by(rows, y => y))
+}
+
+fn grid_lines(size: Int) -> List<Int> {
+  List.filled_by(samples, i => size * (i + 1) / (samples + 1))
+}
+
+// The best label that's centered in one of these columns and rows, which are in order.
+fn best_of(silhouette: Bitmap, letters: Int, columns: [Int], rows: [Int]) -> Label {
   var center = Pixel { x: silhouette.columns / 2, y: silhouette.rows / 2 }, best = (0.0, 0)
-  for i in 1..=samples {
+  for x in columns {
     // The last run that was found down this column goes from `top` up to `bottom`.
     var top = 0, bottom = 0
-    for j in 1..=samples {
-      at = Pixel {
-        x: silhouette.columns * i / (samples + 1),
-        y: silhouette.rows * j / (samples + 1),
-      }
-
+    for y in rows {
+      at = Pixel { x, y }
       if not silhouette.is_set(at.x, at.y) { continue }
       if at.y >= bottom {
         (top, bottom) = (at.y, at.y + 1)

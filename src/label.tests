@@ -14,19 +14,21 @@ test "a label goes in the thick part of a piece, and not in its hollow" {
 
 // This measures every line a pixel at a time.
 fn plain_place(silhouette: Bitmap, letters: Int) -> Label {
-  var center = Pixel { x: silhouette.columns / 2, y: silhouette.rows / 2 }, best = (0.0, 0)
-  for i in 1..=samples {
-    for j in 1..=samples {
-      at = Pixel {
-        x: silhouette.columns * i / (samples + 1),
-        y: silhouette.rows * j / (samples + 1),
-      }
+  on_grid = plain_best(silhouette, letters, samples + 1, samples + 1)
+  if on_grid.size >= legible_size { return on_grid }
+  plain_best(silhouette, letters, silhouette.columns + 1, silhouette.rows + 1)
+}
 
-      (along, across) = (plain_room(silhouette, at, 1, 0), plain_room(silhouette, at, 0, 1))
-      fitting = min(F64(along) / (letter_width * F64(max(letters, 4))), F64(across) / height)
+// Tries the points that divide the silhouette into this many parts each way.
+fn plain_best(silhouette: Bitmap, letters: Int, parts_along: Int, parts_across: Int) -> Label {
+  var center = Pixel { x: silhouette.columns / 2, y: silhouette.rows / 2 }, best = (0.0, 0)
+  for i in 1..parts_along {
+    for j in 1..parts_across {
+      at = Pixel { x: silhouette.columns * i / parts_along, y: silhouette.rows * j / parts_across }
+      room = plain_room(silhouette, at, 1, 0) * plain_room(silhouette, at, 0, 1)
 
       // Of the places that allow the same size, the roomiest is best.
-      merit = (min(fitting, largest_size), along * across)
+      merit = (min(plain_size(silhouette, at, letters), largest_size), room)
       if merit.0 > best.0 or (merit.0 == best.0 and merit.1 > best.1) {
         (center, best) = (at, merit)
       }
@@ -34,6 +36,12 @@ fn plain_place(silhouette: Bitmap, letters: Int) -> Label {
   }
 
   Label { center, size: best.0 }
+}
+
+// The size of the largest label that fits at a pixel.
+fn plain_size(silhouette: Bitmap, at: Pixel, letters: Int) -> F64 {
+  (along, across) = (plain_room(silhouette, at, 1, 0), plain_room(silhouette, at, 0, 1))
+  min(F64(along) / (letter_width * F64(max(letters, 4))), F64(across) / height)
 }
 
 // About how long a line through `at` can be, if it's centered there and stays in the silhouette.
@@ -71,12 +79,6 @@ fn any_frame() -> Bitmap {
 }
 
 fn any_offset(room: Int) -> Int { sim.one_of([0, room, Sim.below(room + 1)]) }
-
-// The size of the largest label that fits at a pixel.
-fn plain_size(silhouette: Bitmap, at: Pixel, letters: Int) -> F64 {
-  (along, across) = (plain_room(silhouette, at, 1, 0), plain_room(silhouette, at, 0, 1))
-  min(F64(along) / (letter_width * F64(max(letters, 4))), F64(across) / height)
-}
 
 test "a label is on its piece, and is under 5 mm only if no pixel has more room" (letters: u8) {
   (piece, count) = (any_frame(), Int(letters) % 30)
