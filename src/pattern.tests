@@ -59,6 +59,14 @@ expect mistake_in("{heading}piece A\nline 0,0 3,0 0,2") == (3, :no_grain)
 expect mistake_in("{heading}piece A\ngrain 0,0 1,0\nline 0,0 1,1 2,2") == (3, :no_area)
 expect mistake_in("{heading}piece A\ngrain 0,0 1,0\nline 0,0 9,0 9,9 9,0") == (3, :no_area)
 
+test "a curve that's straight, or that's followed back, has no area" {
+  seam = each(
+    "line 0,0\ncurve 1,3 2,6 10,30",
+    "line 25,18\ncurve 29,30 20,11 25,15\ncurve 20,11 29,30 25,18",
+  )
+  expect mistake_in("{heading}piece A\ngrain 0,0 1,0\n{seam}") == (3, :no_area)
+}
+
 // One piece's allowance isn't passed on to the next.
 expect mistake_in("units cm\npiece A\nallowance 1\n{triangle}piece B\n{triangle}")
   == (6, :no_allowance)
