@@ -1,3 +1,5 @@
+import sim
+
 const triangle = "grain 0,0 1,0\nline 0,0 3,0 0,2\n"
 const heading = "units cm\nallowance 1\n"
 
@@ -65,6 +67,56 @@ test "a curve that's straight, or that's followed back, has no area" {
     "line 25,18\ncurve 29,30 20,11 25,15\ncurve 20,11 29,30 25,18",
   )
   expect mistake_in("{heading}piece A\ngrain 0,0 1,0\n{seam}") == (3, :no_area)
+}
+
+// A point on the line from `start` in the direction `step`, which may be behind `start`.
+fn any_along(start: Point, step: Point) -> Point {
+  steps = Sim.below(12) - 4
+  Point { x: start.x + steps * step.x, y: start.y + steps * step.y }
+}
+
+fn any_point() -> Point { Point { x: Sim.below(31), y: Sim.below(31) } }
+
+fn written(keyword: Str, points: [Point]) -> Text {
+  "{keyword} {points.map(point => "{point.x},{point.y}").join(" ")}\n"
+}
+
+// It goes out from 0,0 by lines and curves, and comes back the same way. A straight curve may be
+// followed back by a line.
+fn any_retraced_seam(stretches: Int) -> Text {
+  var at = Point { x: 0, y: 0 }, out = "line 0,0\n", back = ""
+  for _ in 0..stretches {
+    step = Point { x: Sim.below(7) - 3, y: Sim.below(7) - 3 }
+    is_straight = Sim.below(2) == 0
+    points = List.filled_by(3, _ => if is_straight { any_along(at, step) } else { any_point() })
+    out += written("curve", points)
+    back = if is_straight and Sim.below(2) == 0 {
+      written("line", [at]) + back
+    } else {
+      written("curve", [points[1], points[0], at]) + back
+    }
+
+    at = points[2]
+  }
+
+  out + back
+}
+
+test "a seam line that's followed back is refused, unless it also goes around some cloth" (n: u8) {
+  piece = "{heading}piece A\ngrain 0,0 1,0\n{any_retraced_seam(Int(n) % 4)}"
+  trace(piece)
+  expect mistake_in(piece) == (3, :no_area)
+
+  // A triangle, a loop, a lens, an S whose halves cancel out, and a curve inside its own handles.
+  for more in [
+    "line 3,0 0,2",
+    "curve 9,0 0,9 0,0",
+    "curve 1,2 8,2 9,0\ncurve 8,3 1,3 0,0",
+    "curve 3,3 6,-3 9,0",
+    "curve 9,0 9,9 0,9\nline 9,9 9,0",
+  ] {
+    expect mistake_in(piece + more) is none
+  }
 }
 
 // One piece's allowance isn't passed on to the next.
