@@ -30,7 +30,8 @@
 - A piece that's too wide for the cloth is refused, even if it would fit across the grain.
 - A piece with a curve or a slanted grain line gets up to 0.052 mm more all around, to cover rounding.
 - A seam line may cross itself. The piece is then all that it winds around. One that only goes back
-  over itself has no area.
+  over itself has no area. If it retraces a bent curve with other handles, it may be planned as a
+  sliver.
 - A tail, where a piece's line goes out and comes straight back, is kept clear of other pieces and
   counts toward the piece's size, even with no allowance.
 - Each piece has its name and a grain arrow on it. The letters are under 5 mm high only if the piece

@@ -113,6 +113,11 @@ pub fn Outline.is_flat(self) -> Bool {
   balances.all((_, balance) => balance == 0)
 }
 
+pub fn are_in_line(points: [Point]) -> Bool {
+  slopes = points.filter(point => point != points[0]).map(point => slope(points[0], point))
+  slopes.all(each => each == slopes[0])
+}
+
 // The same for any two points of one line, in either order.
 fn slope(a: Point, b: Point) -> Point {
   (dx, dy) = (b.x - a.x, b.y - a.y)

@@ -38,6 +38,12 @@ type Draft {
   name: Text,
   line: Int,
   outline: Outline = Outline {},
+
+  // The seam line without rounding: its corners with each curve cut straight across, and for each
+  // curve that bends, how many more times it's followed forward than back.
+  chords: Outline = Outline {},
+  bends: Map<(Point, Point, Point, Point), Int> = Map(),
+
   allowance: Size? = none,
   grain: (Point, Point)? = none,
   quantity: Quantity? = none,
@@ -75,7 +81,7 @@ fn Reader.read_line(edit self, line: Str, line_number: Int) {
     "allowance" => set_once(edit @current().allowance, parse_allowance(rest, unit))
     "cut" => set_once(edit @current().quantity, parse_quantity(rest))
     "grain" => set_once(edit @current().grain, parse_grain(rest, unit))
-    "line" => @current().outline.corners.append(parse_points(rest, unit))
+    "line" => @current().add_line(parse_points(rest, unit))
     "curve" => @current().add_curve(parse_points(rest, unit))
     else => fail Problem.unknown_word
   }
@@ -91,10 +97,26 @@ fn set_once<T>(edit setting: T?, take value: T) {
   setting = value
 }
 
+fn Draft.add_line(edit self, points: [Point]) {
+  @outline.corners.extend(points)
+  @chords.corners.extend(points)
+}
+
 fn Draft.add_curve(edit self, points: [Point]) {
   [first_handle, second_handle, end] = points else fail Problem.bad_curve
-  if @outline.corners.is_empty() { fail Problem.bad_curve }
+  start = @outline.corners.last() else fail Problem.bad_curve
   @outline.add_curve(first_handle, second_handle, end)
+  @chords.corners.push(end)
+  if not outline.are_in_line([start, first_handle, second_handle, end]) {
+    @bends.get_or_insert((start, first_handle, second_handle, end), 0) += 1
+    @bends.get_or_insert((end, second_handle, first_handle, start), 0) -= 1
+  }
+}
+
+// A curve's edges have rounded corners, so they can enclose a hair of cloth where the curve
+// doesn't.
+fn Draft.has_no_area(self) -> Bool {
+  @outline.is_flat() or (@chords.is_flat() and @bends.all((_, balance) => balance == 0))
 }
 
 // A missing allowance or grain line is refused, since a guess could spoil the cloth.
@@ -107,7 +129,7 @@ fn Draft.finish(self, usual_allowance: Size?) -> Piece {
 
   allowance = @allowance else usual_allowance else fail Problem.no_allowance
   (tail, head) = @grain else fail Problem.no_grain
-  if @outline.is_flat() { fail Problem.no_area }
+  if @has_no_area() { fail Problem.no_area }
   outline = Outline { ..@outline, allowance }.on_grain(tail, head)
   Piece { name: @name, outline, quantity: @quantity else Quantity {} }
 }
