@@ -73,7 +73,8 @@ The proofs are about runs that give a plan. That the program never panics or han
 
 **Checked on every run, by a check that's proved** (src/plan.stet). No plan is drawn unless:
 - no pixel is in two pieces' silhouettes
-- every silhouette is inside the cloth's width and the plan's length
+- every silhouette is inside the cloth's width and the plan's length, which ends where the last
+  one does
 - each shape is placed as many times as was asked
 - with a nap, no piece is turned.
 

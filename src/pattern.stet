@@ -127,6 +127,10 @@ fn Draft.finish(self, usual_allowance: Size?) -> Piece {
       and result.outline.is_on_grain(Outline { ..@outline, allowance }, tail, head)
   }
 
+  claim if succeeds {
+    result.name == @name and result.quantity == (@quantity else Quantity {})
+  }
+
   allowance = @allowance else usual_allowance else fail Problem.no_allowance
   (tail, head) = @grain else fail Problem.no_grain
   if @has_no_area() { fail Problem.no_area }

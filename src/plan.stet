@@ -32,6 +32,9 @@ pub type Plan {
   // Nor does any silhouette's box stick out.
   claim every each in @placements { is_boxed_in(@job, each, @columns) }
 
+  // The plan is no longer than its pieces make it.
+  claim @columns == 0 or any each in @placements { ends_at(@job, each, @columns) }
+
   // No pixel belongs to two pieces.
   claim every i in 0..@placements.size, j in 0..i {
     are_apart(@job, @placements[i], @placements[j])
@@ -46,6 +49,10 @@ spec fn is_boxed_in(job: Job, placement: Placement, columns: Int) -> Bool {
   placement.shape < job.shapes.size
     and 0 <= placement.at.x <= columns - placement.silhouette(job).columns
     and 0 <= placement.at.y <= job.fabric.rows - placement.silhouette(job).rows
+}
+
+spec fn ends_at(job: Job, placement: Placement, column: Int) -> Bool {
+  placement.shape < job.shapes.size and placement.at.x + placement.silhouette(job).columns == column
 }
 
 spec fn are_apart(job: Job, a: Placement, b: Placement) -> Bool {
