@@ -9,6 +9,12 @@
 - **Does a trial have to mask every row?** We say no. A row is skipped if no other piece's row
   reaches between its first pixel and its last. A placement is only ever refused by masking, and
   the answers are those of a pixel-by-pixel check.
+- **May a piece be just as wide as the cloth?** Only if that's a whole number of millimeters. A
+  piece rounds outward and the cloth inward, so a 44 in panel is refused on 44 in cloth (1118 mm
+  against 1117), though a 45 in one fits on 45 in. Allowing it needs a rule for the last part pixel.
+- **Should a search have a time limit?** We say no, so that a job always gets the same plan. But
+  more than 64 pieces the size of curtains take over half a minute with the default `--trials`.
+  Charging more trials for a large piece would cure that, and would change those jobs' plans.
 
 ## Rules that must always hold
 1. No two pieces share any cloth, seam allowances included.

@@ -61,7 +61,8 @@ slide along the cloth until they fit, and simulated annealing looks for a good o
 
 There are two searches, which give the same plan. The plain one (src/search.stet) keeps a picture of
 the whole cloth (src/cloth.stet). It's used for more than 64 pieces, for a piece over 8 m long, and
-for a job that's mostly rings or slivers. The quick one is used for the rest, and does less work:
+for a job that's mostly rings or slivers. On large pieces it's slow: 65 panels of 2 by 1.3 m take
+about 35 s, or 0.2 s with `--trials 10000`. The quick one is used for the rest, and does less work:
 - It masks a row against the silhouettes that are on the cloth, and only where their rows' extents
   meet. It compares those 32 rows at a time (src/spread.stet).
 - It recalls how a piece slid before, if nothing in its way has moved (src/trail.stet).
@@ -98,6 +99,7 @@ replaced by short straight edges.
 - The vector overlap test gives the same answers as a pixel-by-pixel check, in both searches. A
   slide stops at the first place that fits, so no fit is false and none is skipped (src/bitmap.stet,
   src/cloth.stet, src/spread.stet). The same goes for a slide that's recalled (src/trail.stet).
+  A piece only slides along some of the cloth's rows, so it can miss a gap that it would fit.
 - The quick search gives the plain one's plan, in whatever order its tasks start and finish
   (src/quick_search.stet). On one core that's the code that runs. On more, the same three steps are
   run by Stet's `parallel.work_through`, which the prover can't see into, so that call is only
@@ -110,8 +112,8 @@ src/annealing.stet as they are. `stet prove` lists those as assumed to return, a
 about how short a plan they find.
 
 **Only tested.**
-- A pattern and the options are read correctly, and a piece is refused just if it's too wide or has
-  no area.
+- A pattern and the options are read correctly and handed to the proved code, and a piece is refused
+  just if it's too wide or has no area.
 - A curve's edges stay within 0.051 mm of it, which is the margin that its piece is given.
 - A tail with no width and no allowance, which can lie wholly on a line between pixels, is kept out
   of other pieces.
@@ -119,5 +121,7 @@ about how short a plan they find.
 - The drawing shows the plan, and the lengths are written out correctly. test/drawing.py measures
   the drawing against the pattern file, true curves included, for all four examples and for 24
   made-up patterns in every unit and at any grain.
-- Real threads give one core's plan, on each of those. test/same_plans.sh also checks that nine
-  plans are still what they were before the quick search was written.
+- Each piece's name and grain arrow are centered on it. On a narrow, slanted piece they can reach
+  past its edge.
+- Real threads give one core's plan, on each of test/drawing.py's patterns. test/same_plans.sh also
+  checks that nine plans are still what they were before the quick search was written.
