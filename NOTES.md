@@ -1,45 +1,60 @@
 # Notes
 
 ## Open questions about the spec
-- **Is a half turn "against the grain line"?** We say no, as dressmakers do: the grain line still
-  runs along the cloth. On velvet or a one-way print it does matter, so `--nap` forbids it.
-- **What shape is the seam allowance at a corner?** We take all the cloth that's within the
-  allowance of the seam line, so corners are round. A paper piece with square corners sticks out
-  further, and should be given by its cutting line, with an allowance of 0.
-- **Does a trial have to mask every row?** We say no. A row is skipped if no other piece's row
-  reaches between its first pixel and its last. A placement is only ever refused by masking, and
-  the answers are those of a pixel-by-pixel check.
-- **May a piece be just as wide as the cloth?** Only if that's a whole number of millimeters. A
-  piece rounds outward and the cloth inward, so a 44 in panel is refused on 44 in cloth (1118 mm
-  against 1117), though a 45 in one fits on 45 in. Allowing it needs a rule for the last part pixel.
-- **Should a search have a time limit?** We say no, so that a job always gets the same plan. But
-  more than 64 pieces the size of curtains take over half a minute with the default `--trials`.
-  Charging more trials for a large piece would cure that, and would change those jobs' plans.
+None.
 
 ## Rules that must always hold
-1. No two pieces share any cloth, seam allowances included.
-2. Every piece lies wholly on the cloth that I'm told to buy.
-3. Every piece's grain line runs along the cloth. With a nap, they all point the same way.
+1. No two pieces share any cloth, seam allowances included, in either layer or either part.
+2. Every piece lies wholly on the cloth that I'm told to buy, and in one part of it.
+3. Every piece's grain line runs along the cloth, in both layers. With a nap, they all point the
+   same way.
 4. A silhouette covers all of its piece, so what fits in pixels fits on the table.
 5. The fast overlap test gives the same answer as a pixel-by-pixel check.
-6. I get just the pieces that the pattern asks for, and only a pair has a mirror image.
-7. The drawing shows the pieces where the plan puts them.
+6. Cutting as drawn, through the layers named, gives just the pieces that the pattern asks for,
+   whole and true to size. Only a pair has a mirror image.
+7. The drawing shows the pieces where the plan puts them, with no line along a piece's fold.
+8. A half that's cut on the fold is never off it, nor over it.
+9. With no `fold` and no `--folded`, plans, drawings and speed are as they were before either.
 
 ## Other rules
+- A half turn isn't against the grain, since the grain line still runs along the cloth. Only `--nap`
+  forbids it.
+- A seam allowance is all the cloth that's within that distance of the seam line, so its corners are
+  round.
+- A trial skips a row if no other piece's row reaches between its first pixel and its last. A
+  placement is only ever refused by masking.
+- A piece rounds outward and the cloth inward, so a piece can be just as wide as the cloth only if
+  that's a whole number of millimeters. A 44 in panel is refused on 44 in cloth (1118 mm against
+  1117). The same rounding decides whether a piece fits the folded width.
+- A search has no time limit, so that a job always gets the same plan.
 - The same pattern and options always give the same plan, on any number of cores. More trials
   usually give a shorter one, but not always.
 - A trial whose answer is recalled from an earlier layout still counts toward `--trials`.
 - The first layout is always finished, however few trials are asked for.
 - Every measurement is within 20 m of 0, and is read to the nearest thousandth of a millimeter.
-- A piece with no grain line, no allowance or no area is refused, and so is a setting that's given
-  twice. Two pieces may have the same name.
+- A piece is refused if it has no allowance, no area, or neither a grain line nor a fold. So is a
+  setting that's given twice. Two pieces may have the same name.
 - A piece that's too wide for the cloth is refused, even if it would fit across the grain.
 - A piece with a curve or a slanted grain line gets up to 0.052 mm more all around, to cover rounding.
+  A half that's opened out along a slanted fold gets up to 0.001 mm more again.
 - A seam line may cross itself. The piece is then all that it winds around. One that only goes back
   over itself has no area. If it retraces a bent curve with other handles, it may be planned as a
   sliver.
 - A tail, where a piece's line goes out and comes straight back, is kept clear of other pieces and
   counts toward the piece's size, even with no allowance.
+- Whether a point is on a fold, and whether a fold is parallel to a grain line, are judged exactly,
+  on the measurements as they were read. A parallel grain line may point either way.
+- The edge that closes a seam line counts as a straight edge along the fold, and so does a curve
+  whose ends and handles are all on it. A tail that runs along the fold is ignored.
+- A half may meet its fold along several edges. The whole piece has a hole between them, which gets
+  a seam allowance.
+- Only a pair is cut through both layers. `cut 2` is two outlines on the top layer, even if the piece
+  is symmetrical.
+- A piece that isn't cut on the fold may still touch it. Its cutting line is drawn there, and the
+  fold has to be slit.
+- The two parts of a folded plan share `--trials`, in proportion to their outlines.
+- The drawing leaves out a part that has no pieces. The cloth that's left over from rounding up is at
+  the end of the last part.
 - Each piece has its name and a grain arrow on it. The letters are under 5 mm high only if the piece
   has no room for larger ones.
 - The drawing replaces any file of that name, except the pattern itself.
