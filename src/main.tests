@@ -38,7 +38,7 @@ test "each refusal says what's wrong" with scenarios {
       == refusal(1, "Square needs 60 mm across the grain, and the cloth has 50 mm")
     expect run_command("broken -o plan.svg -w 1m") == refusal(
       1,
-      "broken:2: a line begins with units, allowance, piece, cut, grain, line or curve",
+      "broken:2: a line begins with units, allowance, piece, cut, grain, fold, line or curve",
     )
     expect run_command("missing -o plan.svg -w 1m")
       == refusal(2, "\"missing\": no such file or folder")
@@ -55,5 +55,33 @@ test "each refusal says what's wrong" with scenarios {
     expect read_file("squares") == squares
     expect run_command("squares -o nowhere/plan.svg -w 1m")
       == refusal(3, "\"nowhere/plan.svg\": no such file or folder")
+  })
+}
+
+// Plans this pattern, with these options.
+fn planned(pattern: Str, options: Str) -> CommandResult {
+  scenarios.write_file("p.txt", pattern)
+  run_command("p.txt --out plan.svg {options}")
+}
+
+test "on one layer, a half is planned and drawn as its whole piece" with scenarios {
+  with_tool(() => {
+    back = "units cm\nallowance 1\npiece Back\ncut 3\n"
+    expect planned("{back}fold 0,0 0,60\nline 0,0 24,0 24,60 0,60", "--width 100cm")
+      == CommandResult {
+        stdout: "Buy 1.3 m (1 3/8 yd).\nThe plan has 3 pieces, and is 1240 mm long.\n",
+      }
+
+    of_half = read_file("plan.svg")
+    by_hand = "{back}grain 0,0 0,60\nline 0,0 24,0 24,60 0,60 -24,60 -24,0"
+    expect planned(by_hand, "--width 100cm").exit_code == 0 and read_file("plan.svg") == of_half
+  })
+}
+
+test "a half that crosses its fold is refused" with scenarios {
+  with_tool(() => {
+    back = "units cm\nallowance 1\npiece Back\nfold 0,0 0,40\nline 0,0 25,0 25,60 -3,60 0,40"
+    expect planned(back, "--width 140cm")
+      == refusal(1, "p.txt:3: this piece has points or handles on both sides of its fold")
   })
 }

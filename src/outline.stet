@@ -8,7 +8,7 @@ pub data Point { x: Int, y: Int }
 const curve_tolerance = 50
 
 // Rounding a point to whole micrometers moves it by less than this.
-const rounding_error = 1
+pub const rounding_error = 1
 
 // A piece's cloth is all that's inside its seam line, or within `allowance` of it.
 pub data Outline {

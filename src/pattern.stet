@@ -1,4 +1,5 @@
 // Reads a pattern file. README.md describes the format.
+import ./half { Fold, Half, Stretch }
 import ./measure { Unit }
 import ./outline { Outline, Point }
 
@@ -9,11 +10,11 @@ pub type Count = Int where 1 <= it <= max_count
 // How many of a piece to cut. Each pair is the piece and its mirror image.
 pub data Quantity { count: Count = 1, is_pairs: Bool = false }
 
-// The outline has been rotated so that its grain line points along x.
+// The outline is the whole piece's. It has been rotated so that its grain line points along x.
 pub data Piece { name: Text, outline: Outline, quantity: Quantity }
 
 pub table Problem | message: Str {
-  unknown_word    | "a line begins with units, allowance, piece, cut, grain, line or curve"
+  unknown_word    | "a line begins with units, allowance, piece, cut, grain, fold, line or curve"
   no_units        | "give the units first, as in: units cm"
   bad_units       | "the units can be mm, cm, m or in"
   bad_name        | "a piece needs a name, with no control characters"
@@ -24,9 +25,13 @@ pub table Problem | message: Str {
   bad_point       | "expected points, such as 0,12.5"
   bad_cut         | "expected a count from 1 to 10000, as in: cut 2, or cut 1 pair"
   bad_grain       | "a grain line is two different points"
+  bad_fold        | "a fold is two different points, within 20 m of 0"
+  stray_fold      | "a piece can have one fold, which comes after its piece line"
   bad_curve       | "a curve is two handles and an end point, and comes after a line"
   no_allowance    | "this piece has no seam allowance. If it needs none, write: allowance 0"
   no_grain        | "this piece has no grain line"
+  no_fold_edge    | "this piece has no straight edge along its fold"
+  across_fold     | "this piece has points or handles on both sides of its fold"
   no_area         | "this piece's outline encloses no cloth"
   no_pieces       | "the pattern has no pieces"
 }
@@ -44,8 +49,12 @@ type Draft {
   chords: Outline = Outline {},
   bends: Map<(Point, Point, Point, Point), Int> = Map(),
 
+  // A half's outline is made from these, once its fold is known.
+  stretches: List<Stretch> = [],
+
   allowance: Size? = none,
   grain: (Point, Point)? = none,
+  fold: Fold? = none,
   quantity: Quantity? = none,
 }
 
@@ -81,6 +90,8 @@ fn Reader.read_line(edit self, line: Str, line_number: Int) {
     "allowance" => set_once(edit @current().allowance, parse_allowance(rest, unit))
     "cut" => set_once(edit @current().quantity, parse_quantity(rest))
     "grain" => set_once(edit @current().grain, parse_grain(rest, unit))
+    "fold" if @drafts.is_empty() or @current().fold is not none => fail Problem.stray_fold
+    "fold" => @current().fold = parse_fold(rest, unit)
     "line" => @current().add_line(parse_points(rest, unit))
     "curve" => @current().add_curve(parse_points(rest, unit))
     else => fail Problem.unknown_word
@@ -100,6 +111,7 @@ fn set_once<T>(edit setting: T?, take value: T) {
 fn Draft.add_line(edit self, points: [Point]) {
   @outline.corners.extend(points)
   @chords.corners.extend(points)
+  for end in points { @stretches.push(Stretch { end }) }
 }
 
 fn Draft.add_curve(edit self, points: [Point]) {
@@ -107,6 +119,7 @@ fn Draft.add_curve(edit self, points: [Point]) {
   start = @outline.corners.last() else fail Problem.bad_curve
   @outline.add_curve(first_handle, second_handle, end)
   @chords.corners.push(end)
+  @stretches.push(Stretch { handles: [first_handle, second_handle], end })
   if not outline.are_in_line([start, first_handle, second_handle, end]) {
     @bends.get_or_insert((start, first_handle, second_handle, end), 0) += 1
     @bends.get_or_insert((end, second_handle, first_handle, start), 0) -= 1
@@ -119,9 +132,24 @@ fn Draft.has_no_area(self) -> Bool {
   @outline.is_flat() or (@chords.is_flat() and @bends.all((_, balance) => balance == 0))
 }
 
+fn Draft.grain_line(self) -> (Point, Point)? {
+  @grain else @fold.map(fold => (fold.tail, fold.head))
+}
+
+fn Draft.half(self, fold: Fold, allowance: Size) -> Half {
+  claim if succeeds {
+    result.fold == fold and result.outline.allowance == allowance
+  }
+
+  if not fold.is_edge_of(@stretches) { fail Problem.no_fold_edge }
+  if fold.divides(@stretches) { fail Problem.across_fold }
+  if @has_no_area() { fail Problem.no_area }
+  Half.of(fold, @stretches, allowance) else fail Problem.no_area
+}
+
 // A missing allowance or grain line is refused, since a guess could spoil the cloth.
 fn Draft.finish(self, usual_allowance: Size?) -> Piece {
-  claim if succeeds {
+  claim if succeeds and @fold is none {
     (@allowance else usual_allowance) is some(allowance)
       and @grain is some((tail, head))
       and result.outline.is_on_grain(Outline { ..@outline, allowance }, tail, head)
@@ -132,10 +160,22 @@ fn Draft.finish(self, usual_allowance: Size?) -> Piece {
   }
 
   allowance = @allowance else usual_allowance else fail Problem.no_allowance
-  (tail, head) = @grain else fail Problem.no_grain
+  (tail, head) = @grain_line() else fail Problem.no_grain
+  quantity = @quantity else Quantity {}
+  if @fold is some(fold) {
+    return Piece.of_half(@name, @half(fold, allowance), tail, head, quantity)
+  }
+
   if @has_no_area() { fail Problem.no_area }
-  outline = Outline { ..@outline, allowance }.on_grain(tail, head)
-  Piece { name: @name, outline, quantity: @quantity else Quantity {} }
+  Piece { name: @name, outline: Outline { ..@outline, allowance }.on_grain(tail, head), quantity }
+}
+
+fn Piece.of_half(name: Str, half: Half, tail: Point, head: Point, quantity: Quantity) -> Piece {
+  require tail != head
+  claim result.name == name and result.quantity == quantity
+  claim result.outline.is_on_grain(half.opened(), tail, head)
+
+  Piece { name, outline: half.opened().on_grain(tail, head), quantity }
 }
 
 // A name goes into messages and an XML file, which can't hold U+FFFE or U+FFFF either.
@@ -165,6 +205,13 @@ fn parse_grain(text: Str, unit: Unit) -> (Point, Point) {
   [tail, head] = parse_points(text, unit) else fail Problem.bad_grain
   if tail == head { fail Problem.bad_grain }
   (tail, head)
+}
+
+fn parse_fold(text: Str, unit: Unit) -> Fold {
+  points = parse_points(text, unit) catch _ { fail Problem.bad_fold }
+  [tail, head] = points else fail Problem.bad_fold
+  if tail == head { fail Problem.bad_fold }
+  Fold { tail, head }
 }
 
 fn parse_points(text: Str, unit: Unit) -> List<Point> {

@@ -122,3 +122,64 @@ test "a seam line that's followed back is refused, unless it also goes around so
 // One piece's allowance isn't passed on to the next.
 expect mistake_in("units cm\npiece A\nallowance 1\n{triangle}piece B\n{triangle}")
   == (6, :no_allowance)
+
+// The corners of a piece that's drawn in millimeters, once it's on its grain.
+fn whole(lines: Str) -> List<(Int, Int)> {
+  piece = parse("units mm\nallowance 1\npiece A\n{lines}")[0]
+  corners(piece).map(((x, y)) => (x / 1000, y / 1000))
+}
+
+test "a half is opened out, on either side of its fold, which is its grain line" {
+  expect whole("fold 0,0 9,0\nline 0,0 1,4 7,0") == [(0, 0), (1, 4), (7, 0), (1, -4)]
+  expect whole("line 0,0 1,-4 7,0\nfold 8,0 9,0") == [(0, 0), (1, -4), (7, 0), (1, 4)]
+  expect whole("fold 9,0 0,0\nline 0,0 1,4 7,0") == [(0, 0), (-1, -4), (-7, 0), (-1, 4)]
+}
+
+test "with a grain line, the whole piece has the given half's grain" {
+  expect whole("fold 0,0 5,5\ngrain 0,0 1,0\nline 0,0 30,0 10,10")
+    == [(0, 0), (30, 0), (10, 10), (0, 30)]
+}
+
+test "the edge along a fold may be in several stretches, anywhere in the seam line" {
+  seam = each(
+    "line 1,4 7,0 0,0",
+    "line 0,0 1,4 7,0 0,0",
+    "line 3,0 0,0 1,4 7,0 5,0",
+    "line 0,0 1,4 7,0 20,0",
+    "line 7,0\ncurve 5,0 2,0 0,0\nline 1,4",
+  )
+  expect whole("fold 0,0 9,0\n{seam}") == [(0, 0), (1, 4), (7, 0), (1, -4)]
+}
+
+const with_fold = "{heading}piece A\nfold 0,0 0,9\n"
+
+expect mistake_in(
+  "{heading}piece A\nfold {each("", "0,0", "1,1 1,1", "0,0 1,1 2,2", "0,0 x,1", "0,0 0,2001")}"
+) == (4, :bad_fold)
+
+expect mistake_in("{heading}fold 0,0 0,9") == (3, :stray_fold)
+expect mistake_in("{with_fold}fold 0,0 0,9") == (5, :stray_fold)
+expect mistake_in("{with_fold}line 0,0 0,5 {each("", "4,5 0,5")}") == (3, :no_area)
+
+test "a half needs a straight edge along its fold" {
+  seam = each(
+    "",
+    "line 1,0 5,0 1,9",
+    "line 0,0 0,0 5,0 5,9",
+    "line 0,0 5,0 0.0001,9",
+    "line 0,0 5,0 0,9 1,4",
+    "line 0,0 5,0 0,9\ncurve 1,6 0,3 0,0",
+  )
+  expect mistake_in(with_fold + seam) == (3, :no_fold_edge)
+}
+
+test "no point or handle of a half may be across its fold" {
+  seam = each(
+    "line 0,0 5,0 -0.0001,12 0,9",
+    "line 0,0\ncurve 9,0 -0.1,5 4,9\nline 0,9",
+    "line 0,0\ncurve 1,0 -9,5 -4,9\nline 0,9",
+  )
+  expect mistake_in(with_fold + seam) == (3, :across_fold)
+}
+
+expect each(Problem.bad_fold, :stray_fold, :no_fold_edge, :across_fold).message.contains("fold")

@@ -1,0 +1,133 @@
+// Half of a piece, which its mirror image in a fold makes whole.
+import ./outline { Outline, Point, rounding_error }
+
+// The straight line through two points.
+pub data Fold { tail: Point, head: Point } where tail != head
+
+// A stretch of a seam line as the pattern gives it. It starts where the one before it ends, and the
+// first one closes the seam line. Only a curve has handles.
+pub data Stretch { handles: List<Point> = [], end: Point }
+
+// The sign tells which side of the fold a point is on.
+fn Fold.side(self, point: Point) -> Int {
+  (point.y - @tail.y) * (@head.x - @tail.x) - (point.x - @tail.x) * (@head.y - @tail.y)
+}
+
+fn Fold.has(self, point: Point) -> Bool { @side(point) == 0 }
+
+fn Fold.has_stretch(self, start: Point, stretch: Stretch) -> Bool {
+  @has(start) and stretch.handles.all(handle => @has(handle)) and @has(stretch.end)
+}
+
+pub fn Fold.is_edge_of(self, seam: [Stretch]) -> Bool {
+  var start = seam.last()?.end else return false
+  for stretch in seam {
+    if start != stretch.end and @has_stretch(start, stretch) { return true }
+    start = stretch.end
+  }
+
+  false
+}
+
+// Whether there are points or handles on both sides of the fold.
+pub fn Fold.divides(self, seam: [Stretch]) -> Bool {
+  sides = seam.flat_map(stretch => stretch.handles + [stretch.end]).map(point => @side(point))
+  sides.any(side => side < 0) and sides.any(side => side > 0)
+}
+
+// The seam line leaves the fold at its first corner, and comes back to it at its last.
+pub type Half { pub readonly fold: Fold, pub readonly outline: Outline }
+  where outline.corners.size >= 3,
+    fold.has(outline.corners[0]),
+    fold.has(outline.corners[outline.corners.size - 1])
+
+// Returns none unless the seam line both runs along the fold and leaves it.
+pub fn Half.of(fold: Fold, seam: [Stretch], allowance: Size) -> Half? {
+  claim if result is some(half) { half.fold == fold and half.outline.allowance == allowance }
+
+  var drawn = Outline { allowance }
+  for i, stretch in seam {
+    // The corners of a curve are rounded, which could take them off a slanted fold.
+    if stretch.handles is [first, second] and not fold.has_stretch(seam[i - 1].end, stretch) {
+      drawn.add_curve(first, second, stretch.end)
+    } else {
+      drawn.corners.push(stretch.end)
+    }
+  }
+
+  // Edges that follow each other along the fold become one.
+  edges = drawn.edges()
+  is_folded = edges.map(((a, b)) => fold.has(a) and fold.has(b))
+  var corners = List<Point>(), start: Int? = none
+  for i, corner in drawn.corners {
+    arrives_folded = is_folded[(i - 1).floor_mod(edges.size)]
+    if arrives_folded and is_folded[i] { continue }
+    if arrives_folded and start is none { start = corners.size }
+    corners.push(corner)
+  }
+
+  first = try start
+  Half { fold, outline: Outline { ..drawn, corners: corners[first..] + corners[..first] } }
+}
+
+// The whole piece. Its seam line follows the half's, and comes back by the mirror image.
+pub fn Half.opened(self) -> Outline {
+  claim @opens_to(result)
+
+  corners = @outline.corners
+  images = corners.map(corner => @fold.image(corner))
+  is_exact = corners.all(corner => @fold.has_exact_image(corner))
+  Outline {
+    ..@outline,
+    corners: corners + List.filled_by(corners.size - 2, i => images[corners.size - 2 - i]),
+    error: if is_exact { @outline.error } else { @outline.error + rounding_error },
+  }
+}
+
+// Neither of an image's numbers is out by over half of what was added to the error.
+spec fn Half.opens_to(self, whole: Outline) -> Bool {
+  (given, added) = (@outline.corners, whole.error - @outline.error)
+  whole.allowance == @outline.allowance
+    and 0 <= added <= rounding_error
+    and whole.corners.size == 2 * given.size - 2
+    and (every i, corner in given { whole.corners[i] == corner })
+    and every i in 1..given.size - 1 {
+      @fold.is_image(whole.corners[whole.corners.size - i], given[i], added)
+    }
+}
+
+// Whether `image` is as far along the fold as `point`, and as far to the other side of it, to
+// within this many halves of a micrometer.
+spec fn Fold.is_image(self, image: Point, point: Point, halves: Int) -> Bool {
+  (dx, dy) = (@head.x - @tail.x, @head.y - @tail.y)
+  (x, y) = (point.x - @tail.x, point.y - @tail.y)
+  (along, aside, square) = (x * dx + y * dy, y * dx - x * dy, dx * dx + dy * dy)
+  2 * ((image.x - @tail.x) * square - (along * dx + aside * dy)).abs() <= halves * square
+    and 2 * ((image.y - @tail.y) * square - (along * dy - aside * dx)).abs() <= halves * square
+}
+
+// How far it is from a point to its mirror image in x and in y, and what both are to be divided by.
+fn Fold.way_to_image(self, point: Point) -> (i128, i128, i128) {
+  (dx, dy) = (i128(@head.x - @tail.x), i128(@head.y - @tail.y))
+  (2 * @side(point) * dy, -2 * @side(point) * dx, dx * dx + dy * dy)
+}
+
+fn Fold.has_exact_image(self, point: Point) -> Bool {
+  (x, y, divisor) = @way_to_image(point)
+  x % divisor == 0 and y % divisor == 0
+}
+
+fn Fold.image(self, point: Point) -> Point {
+  claim @is_image(result, point, if @has_exact_image(point) { 0 } else { 1 })
+
+  (x, y, divisor) = @way_to_image(point)
+  Point { x: point.x + nearest_quotient(x, divisor), y: point.y + nearest_quotient(y, divisor) }
+}
+
+fn nearest_quotient(n: i128, divisor: i128) -> Int {
+  require divisor > 0
+  claim 2 * (result * divisor - n).abs() <= divisor
+  claim if n % divisor == 0 { result * divisor == n }
+
+  Int((2 * n + n.sign() * divisor) / (2 * divisor))
+}
