@@ -3,6 +3,7 @@ import markup
 import ./job { Pose, Shape }
 import ./label { Label }
 import ./measure { add_millimeters, in_millimeters }
+import ./outline { Outline, Point }
 import ./plan { Placement, Plan }
 
 const ink = "#33302b"
@@ -105,14 +106,8 @@ fn piece(shape: Shape, placement: Placement, color: Str, place: Label) -> Html {
 // A stroke with round joins covers just what's within half its width of a line. So the first one
 // is the piece with its allowance, and the second leaves only its rim showing, as the cutting line.
 fn lines(pose: Pose, color: Str) -> Html {
-  var points = ""
-  for i, corner in pose.outline.corners {
-    if i > 0 { points.push(' ') }
-    add_millimeters(edit points, corner.x)
-    points.push(',')
-    add_millimeters(edit points, corner.y)
-  }
-
+  if not pose.outline.folds.is_empty() { return lines_between_folds(pose.outline, color) }
+  points = written(pose.outline.corners)
   allowance = pose.outline.allowance
   if allowance == 0 {
     return """
@@ -120,13 +115,49 @@ fn lines(pose: Pose, color: Str) -> Html {
       """
   }
 
-  rim = min(2 * measure.millimeter, allowance / 2)
-  (outer, inner) = (in_millimeters(2 * allowance), in_millimeters(2 * (allowance - rim)))
+  (outer, inner) = stroke_widths(allowance)
   """
     <polygon points="{points}" stroke="{ink}" stroke-width="{outer}" stroke-linejoin="round"/>
     <polygon points="{points}" fill="{color}" stroke="{color}" stroke-width="{inner}" stroke-linejoin="round"/>
     <polygon points="{points}" fill="none" stroke="{ink}" stroke-dasharray="8 6"/>
     """
+}
+
+// The same, with no stroke along a fold.
+fn lines_between_folds(outline: Outline, color: Str) -> Html {
+  points = written(outline.corners)
+  seam = outline.between_folds().map(stretch => "M{written(stretch)}").join(" ")
+  if outline.allowance == 0 {
+    return """
+      <polygon points="{points}" fill="{color}"/>
+      <path d="{seam}" fill="none" stroke="{ink}"/>
+      """
+  }
+
+  (outer, inner) = stroke_widths(outline.allowance)
+  """
+    <path d="{seam}" fill="none" stroke="{ink}" stroke-width="{outer}" stroke-linejoin="round" stroke-linecap="round"/>
+    <polygon points="{points}" fill="{color}"/>
+    <path d="{seam}" fill="none" stroke="{color}" stroke-width="{inner}" stroke-linejoin="round" stroke-linecap="round"/>
+    <path d="{seam}" fill="none" stroke="{ink}" stroke-dasharray="8 6"/>
+    """
+}
+
+fn stroke_widths(allowance: Size) -> (Text, Text) {
+  rim = min(2 * measure.millimeter, allowance / 2)
+  (in_millimeters(2 * allowance), in_millimeters(2 * (allowance - rim)))
+}
+
+fn written(corners: [Point]) -> Text {
+  var points = ""
+  for i, corner in corners {
+    if i > 0 { points.push(' ') }
+    add_millimeters(edit points, corner.x)
+    points.push(',')
+    add_millimeters(edit points, corner.y)
+  }
+
+  points
 }
 
 // It points the way that the pattern's grain line does.

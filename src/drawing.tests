@@ -36,3 +36,20 @@ test "a long, thin corner piece has its name and its grain arrow" {
   expect svg.contains(">Border</text>") and svg.contains("<polyline")
   expect not svg.contains(`font-size="0.`) and not svg.contains(`stroke-width="0.0"`)
 }
+
+test "an opened half with a hole has no line along its fold" {
+  text = """
+    units mm
+    allowance 0
+    piece Poncho
+      fold 0,0 1,0
+      line 0,0 0,30 90,30 90,0 60,0 50,10 40,0
+    """
+  job = Job(pattern.parse(text), Fabric { rows: 60, has_nap: true })
+  svg = draw(Plan(job, [Placement { shape: 0, is_turned: false, at: Pixel { x: 0, y: 0 } }]))
+  (_, some(piece)) = svg.cut_text("<g ") else panic("the piece is drawn")
+  expect piece.count(" stroke=") == 2 and piece.contains("<polyline")
+  expect piece.contains(
+    `<path d="M60,30 50,40 40,30 50,20 60,30 M90,30 90,0 0,0 0,30 0,60 90,60 90,30" fill="none" stroke=`
+  )
+}

@@ -67,7 +67,12 @@ pub fn Half.of(fold: Fold, seam: [Stretch], allowance: Size) -> Half? {
   }
 
   first = try start
-  Half { fold, outline: Outline { ..drawn, corners: corners[first..] + corners[..first] } }
+  var outline = Outline { ..drawn, corners: corners[first..] + corners[..first] }
+  for i, (a, b) in outline.edges() {
+    if fold.has(a) and fold.has(b) { outline.folds.push(i) }
+  }
+
+  Half { fold, outline }
 }
 
 // The whole piece. Its seam line follows the half's, and comes back by the mirror image.
@@ -77,8 +82,12 @@ pub fn Half.opened(self) -> Outline {
   corners = @outline.corners
   images = corners.map(corner => @fold.image(corner))
   is_exact = corners.all(corner => @fold.has_exact_image(corner))
+
+  // Any edge on the fold but the last leads to a hole, and the mirror image comes back along it.
+  folds = @outline.folds.filter(i => i < corners.size - 1)
   Outline {
     ..@outline,
+    folds: folds + folds.reversed().map(i => 2 * corners.size - 3 - i),
     corners: corners + List.filled_by(corners.size - 2, i => images[corners.size - 2 - i]),
     error: if is_exact { @outline.error } else { @outline.error + rounding_error },
   }

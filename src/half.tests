@@ -31,5 +31,5 @@ test "a straight curve along a slanted fold stays on it" {
     Stretch { end: Point { x: 30_000, y: 0 } },
   ]
   expect Half.of(fold, seam, allowance: 0)?.outline
-    == Outline { corners: [fold.head, seam[2].end, fold.tail] }
+    == Outline { corners: [fold.head, seam[2].end, fold.tail], folds: [2] }
 }

@@ -18,6 +18,10 @@ pub data Outline {
 
   // How far the true seam line may be from these edges. A silhouette is made larger by this much.
   error: Size = 0,
+
+  // The edges that lie along a fold, and so are neither cut nor sewn. Each is given by the position
+  // of its first corner, in order.
+  folds: List<Int> = [],
 }
 
 // How far beyond its edges a piece's cloth may go.
@@ -62,6 +66,14 @@ pub fn Outline.edges(self) -> List<(Point, Point)> {
   claim result == @edge_list()
 
   List.filled_by(@corners.size, i => (@corners[i], @corners[(i + 1) % @corners.size]))
+}
+
+// The stretches of the seam line that go from each fold to the next.
+pub fn Outline.between_folds(self) -> List<List<Point>> {
+  List.filled_by(@folds.size, i => {
+    (start, end) = (@folds[i] + 1, @folds[(i + 1) % @folds.size] + 1)
+    if start < end { copy @corners[start..end] } else { @corners[start..] + @corners[..end] }
+  })
 }
 
 // Adds a cubic Bézier curve, which starts at the last corner.
