@@ -143,6 +143,31 @@ inline fn ones(first: Shift, count: Int) -> u64 {
   (u64.max_value() >> (64 - count)) << first
 }
 
+// This picture without the rows above `top`.
+pub fn Bitmap.rows_from(self, top: Size) -> Bitmap {
+  require top <= @rows
+  claim result.columns == @columns and result.rows == @rows - top
+  claim every y in 0..result.rows, x in 0..@columns {
+    result.has_pixel(x, y) == @has_pixel(x, y + top)
+  }
+
+  var rest = Bitmap(@columns, @rows - top)
+  for y in 0..rest.rows {
+    var (x, end) = @extent(y + top) else continue
+    while x < end {
+      if @is_set(x, y + top) {
+        run_end = @run_end(Pixel { x, y: y + top })
+        rest.set_run(y, x, run_end)
+        x = run_end
+      } else {
+        x += 1
+      }
+    }
+  }
+
+  rest
+}
+
 // Whether `piece` stays inside this picture, with its top left corner at `at`.
 pub fn Bitmap.has_room(self, piece: Bitmap, at: Pixel) -> Bool {
   0 <= at.x <= @columns - piece.columns and 0 <= at.y <= @rows - piece.rows

@@ -96,3 +96,11 @@ test "a row's extent is from its first pixel to its last" (sketch: Sketch) {
     expect picture.extent(y) == set.first().map(first => (first, set[set.size - 1] + 1))
   }
 }
+
+test "the rows above a given one can be left out" (sketch: Sketch, rows: u8) {
+  top = Int(rows) % (sketch.rows + 1)
+  rest = sketch.draw().rows_from(top)
+  for y in 0..=sketch.rows {
+    for x in 0..=sketch.columns { expect rest.is_set(x, y) == sketch.covers(x, y + top) }
+  }
+}

@@ -75,6 +75,19 @@ pub fn Half.of(fold: Fold, seam: [Stretch], allowance: Size) -> Half? {
   Half { fold, outline }
 }
 
+// The half as it lies on folded cloth, with a grain line from `tail` to `head` pointing along x,
+// its fold along y = 0 and the rest of it below. Returns none if it can't lie like that.
+pub fn Half.on_fold(self, tail: Point, head: Point) -> Outline? {
+  require tail != head
+
+  (dx, dy) = (head.x - tail.x, head.y - tail.y)
+  if dx * (@fold.head.y - @fold.tail.y) != dy * (@fold.head.x - @fold.tail.x) { return none }
+
+  // A half that comes out above the fold gives way to its mirror image, which is the other half.
+  on_grain = @outline.measured_from(@fold.tail).on_grain(tail, head)
+  Outline { ..on_grain, corners: on_grain.corners.map(at => Point { x: at.x, y: at.y.abs() }) }
+}
+
 // The whole piece. Its seam line follows the half's, and comes back by the mirror image.
 pub fn Half.opened(self) -> Outline {
   claim @opens_to(result)

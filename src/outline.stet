@@ -234,6 +234,22 @@ pub fn Outline.at_origin(self) -> Outline {
   claim result.is_copy(self, along: 1, across: 1)
 
   (low, _) = @bounds()
-  corners = @corners.map(corner => Point { x: corner.x - low.x, y: corner.y - low.y })
+  @measured_from(low)
+}
+
+// Moves the outline so that `origin` comes to 0,0.
+pub fn Outline.measured_from(self, origin: Point) -> Outline {
+  claim result.is_measured_from(origin, self)
+
+  corners = @corners.map(corner => Point { x: corner.x - origin.x, y: corner.y - origin.y })
   Outline { ..self, corners }
+}
+
+pub spec fn Outline.is_measured_from(self, origin: Point, original: Outline) -> Bool {
+  @allowance == original.allowance
+    and @error == original.error
+    and @corners.size == original.corners.size
+    and every i, corner in original.corners {
+      @corners[i].x == corner.x - origin.x and @corners[i].y == corner.y - origin.y
+    }
 }

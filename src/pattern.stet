@@ -11,7 +11,14 @@ pub type Count = Int where 1 <= it <= max_count
 pub data Quantity { count: Count = 1, is_pairs: Bool = false }
 
 // The outline is the whole piece's. It has been rotated so that its grain line points along x.
-pub data Piece { name: Text, outline: Outline, quantity: Quantity }
+pub data Piece {
+  name: Text,
+  outline: Outline,
+  quantity: Quantity,
+
+  // The half to lay on a cloth's fold, if the piece has a fold that's parallel to its grain line.
+  half: Outline? = none,
+}
 
 pub table Problem | message: Str {
   unknown_word    | "a line begins with units, allowance, piece, cut, grain, fold, line or curve"
@@ -174,8 +181,14 @@ fn Piece.of_half(name: Str, half: Half, tail: Point, head: Point, quantity: Quan
   require tail != head
   claim result.name == name and result.quantity == quantity
   claim result.outline.is_on_grain(half.opened(), tail, head)
+  claim result.half == half.on_fold(tail, head)
 
-  Piece { name, outline: half.opened().on_grain(tail, head), quantity }
+  Piece {
+    name,
+    outline: half.opened().on_grain(tail, head),
+    quantity,
+    half: half.on_fold(tail, head),
+  }
 }
 
 // A name goes into messages and an XML file, which can't hold U+FFFE or U+FFFF either.

@@ -183,3 +183,21 @@ test "no point or handle of a half may be across its fold" {
 }
 
 expect each(Problem.bad_fold, :stray_fold, :no_fold_edge, :across_fold).message.contains("fold")
+
+fn on_fold(lines: Str) -> List<(Int, Int)>? {
+  half = try parse("units mm\nallowance 1\npiece A\n{lines}")[0].half
+  half.corners.map(corner => (corner.x, corner.y))
+}
+
+test "a half lies below the cloth's fold, pointing along its grain, from whichever side" {
+  seam = "line 5,2 {each(9, 1)},3 5,8"
+  expect on_fold("fold 5,2 5,3\n{seam}") == [(0, 0), (1000, 4000), (6000, 0)]
+  expect on_fold("fold 5,2 5,3\ngrain 7,9 7,1\n{seam}") == [(0, 0), (-1000, 4000), (-6000, 0)]
+}
+
+test "only a fold that's exactly parallel to the grain line can lie on the cloth's" {
+  seam = "fold 1,1 2,4\nline 2,4 9,4 4,10"
+  expect on_fold("grain 0,0 100,300\n{seam}") == [(3162, 0), (5376, 6641), (9487, 0)]
+  expect on_fold("grain 0,0 {each("100,300.001", "3,-1")}\n{seam}") is none
+  expect on_fold(triangle) is none
+}

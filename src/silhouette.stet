@@ -21,12 +21,32 @@ pub spec fn covers(picture: Bitmap, outline: Outline) -> Bool {
   }
 }
 
-// The outline's box has to start at 0,0.
+// The same for a half whose fold is along y = 0. It has no cloth above that.
+pub spec fn covers_below_fold(picture: Bitmap, half: Outline) -> Bool {
+  every x: Int, y: Int {
+    if y > 0 and x % pixel != 0 and y % pixel != 0 and half.has_cloth(x, y) {
+      x > 0 and picture.has_pixel(x / pixel, y / pixel)
+    }
+  }
+}
+
+// The half is rendered with an allowance all around, and then cut off at its fold. What's left of
+// the band along the fold is within the whole piece's cloth, so the fold gets no allowance.
+pub fn render_below_fold(half: Outline) -> Bitmap {
+  claim covers_below_fold(result, half)
+
+  rows_above = half.reach().ceil_div(pixel)
+  render(half.measured_from(Point { x: 0, y: -rows_above * pixel })).rows_from(rows_above)
+}
+
+// The outline's box has to start in the pixel at 0,0.
 pub fn render(outline: Outline) -> Bitmap {
   claim covers(result, outline)
 
   (low, high) = outline.bounds()
-  if low != (Point { x: 0, y: 0 }) { panic("the outline should be at the origin") }
+  if not (0 <= low.x < pixel and 0 <= low.y < pixel) {
+    panic("the outline should be at the origin")
+  }
 
   var picture = Bitmap(high.x.ceil_div(pixel), high.y.ceil_div(pixel))
   var edges = outline.edges()

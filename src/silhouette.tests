@@ -121,3 +121,20 @@ test "so it is for an outline with tails" (_n: u8) {
   trace(outline)
   expect render(outline) == plain_render(outline)
 }
+
+test "a half has no allowance on its fold" {
+  half = polygon([(0, 0), (0, 1000), (1000, 1000), (1000, 0)], 3500)
+    .measured_from(Point { x: 0, y: 3500 })
+  expect as_text(render_below_fold(half)) == List<Text>.filled(4, "########") + [".######."]
+}
+
+// The whole piece's box is a whole number of pixels each side of the fold, so the two line up.
+test "a half takes just the pixels that its whole piece has below the fold" (n: u8) {
+  allowance = sim.one_of([1, any_measure(5) + 1])
+  between = List.filled_by(Int(n) % 5, _ => (any_measure(12), any_measure(12) + 1))
+    + [(any_measure(12), 20 * pixel - allowance)]
+  corners = [(0, 0)] + between + [(any_measure(12) + 1, 0)]
+  whole = render(polygon(corners + between.reversed().map(((x, y)) => (x, -y)), allowance))
+  half = polygon(corners, allowance).measured_from(Point { x: 0, y: allowance })
+  expect as_text(render_below_fold(half)) == as_text(whole)[20..]
+}
