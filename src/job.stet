@@ -2,19 +2,43 @@
 import parallel
 import ./bitmap { Bitmap }
 import ./measure { pixel }
-import ./outline { Outline }
-import ./pattern { Count, Piece }
-import ./silhouette { covers }
+import ./outline { Outline, Point }
+import ./pattern { Piece, max_count }
+import ./silhouette { covers, covers_below_fold }
 
 pub data Fabric { rows: Size, has_nap: Bool }
 
-// The outline and the silhouette have the same origin.
-pub type Pose { pub readonly outline: Outline, pub readonly silhouette: Bitmap }
-  claim covers(@silhouette, @outline)
+// How an outline is cut, what the drawing says of that, and how many whole pieces it gives.
+pub table Layers | note: Str?    | pieces: Int {
+  one_layer      | none          | 1
+  on_fold        | "on fold"     | 1
+  both_layers    | "both layers" | 2
+  top_layer      | "top layer"   | 1
+}
 
-// A pair makes two shapes. Both poses keep the grain line along the cloth, and there are no others.
-// On a cloth with a nap, it can't be turned.
-pub data Shape { name: Text, is_mirrored: Bool, count: Count, upright: Pose, turned: Pose? }
+// The outline and the silhouette have the same origin. If it's a half on the fold, the fold is
+// along the top of the silhouette.
+pub type Pose {
+  pub readonly outline: Outline,
+  pub readonly silhouette: Bitmap,
+  pub readonly is_on_fold: Bool,
+}
+  claim if @is_on_fold {
+    covers_below_fold(@silhouette, @outline)
+  } else {
+    covers(@silhouette, @outline)
+  }
+
+// On one layer, a pair makes two shapes. Both poses keep the grain line along the cloth, and there
+// are no others. On a cloth with a nap, it can't be turned.
+pub data Shape {
+  name: Text,
+  is_mirrored: Bool,
+  layers: Layers,
+  count: Int where 1 <= it <= 2 * max_count,
+  upright: Pose,
+  turned: Pose?,
+}
 
 pub type Job { pub readonly fabric: Fabric, pub readonly shapes: List<Shape> }
   claim every shape in @shapes { (shape.turned is none) == @fabric.has_nap }
@@ -37,6 +61,10 @@ pub fn Job.new(pieces: [Piece], fabric: Fabric) -> Job {
     }
   }
 
+  claim if succeeds {
+    every shape in result.shapes { shape.layers is :one_layer }
+  }
+
   var wanted = List<(Int, Bool)>()
   for i, piece in pieces {
     invariant wanted.size == shape_count(pieces[..i])
@@ -46,15 +74,36 @@ pub fn Job.new(pieces: [Piece], fabric: Fabric) -> Job {
         and (not pieces[done].quantity.is_pairs or wanted.get(at + 1) == (done, true))
     }
 
-    (low, high) = piece.outline.bounds()
-    rows = (high.y - low.y).ceil_div(pixel)
+    rows = rows_of(piece.outline)
     if rows > fabric.rows { fail TooWide { name: piece.name, rows } }
     wanted.push((i, false))
     if piece.quantity.is_pairs { wanted.push((i, true)) }
   }
 
-  shapes = parallel.map(wanted, ((i, is_mirrored)) => Shape(pieces[i], is_mirrored, fabric.has_nap))
+  shapes = parallel.map(
+    wanted,
+    ((i, is_mirrored)) => Shape(pieces[i], is_mirrored, :one_layer, fabric.has_nap),
+  )
   Job { fabric, shapes }
+}
+
+// The job for folded cloth. `fabric` has the folded width, which all the pieces have to fit.
+pub fn Job.folded(pieces: [Piece], fabric: Fabric) -> Job {
+  require pieces.all(piece => folded_rows(piece) <= fabric.rows)
+  claim result.fabric == fabric and result.shapes.size == pieces.size
+  claim every i, piece in pieces { result.shapes[i].is_cut_folded_from(piece) }
+
+  Job { fabric, shapes: parallel.map(pieces, piece => Shape.folded(piece, fabric.has_nap)) }
+}
+
+fn rows_of(outline: Outline) -> Int {
+  (low, high) = outline.bounds()
+  (high.y - low.y).ceil_div(pixel)
+}
+
+// The width that a piece needs on folded cloth.
+pub fn folded_rows(piece: Piece) -> Int {
+  if piece.half is some(half) { half.bounds().1.y.ceil_div(pixel) } else { rows_of(piece.outline) }
 }
 
 spec fn shape_count(pieces: [Piece]) -> Int {
@@ -68,21 +117,70 @@ spec fn Shape.is_cut_from(self, piece: Piece, is_mirrored: Bool) -> Bool {
   @name == piece.name
     and @count == piece.quantity.count
     and @is_mirrored == is_mirrored
+    and not @upright.is_on_fold
     and @upright.outline.is_copy(piece.outline, along: 1, across)
     and if @turned is some(pose) {
-      pose.outline.is_copy(piece.outline, along: -1, across: -across)
+      not pose.is_on_fold and pose.outline.is_copy(piece.outline, along: -1, across: -across)
     } else {
       true
     }
 }
 
-fn Shape.new(piece: Piece, is_mirrored: Bool, has_nap: Bool) -> Shape {
+// Whether cutting the shape from folded cloth gives the piece. The bottom layer gives the mirror
+// image of what's drawn, in the grain line: the rest of a half, or the other piece of a pair.
+pub spec fn Shape.is_cut_folded_from(self, piece: Piece) -> Bool {
+  (count, is_pairs) = (piece.quantity.count, piece.quantity.is_pairs)
+  half = piece.half else {
+    return @is_cut_from(piece, is_mirrored: false)
+      and @layers == if is_pairs { :both_layers } else { :top_layer }
+  }
+
+  @name == piece.name
+    and @layers is :on_fold
+    and not @is_mirrored
+    and @count == (if is_pairs { 2 * count } else { count })
+    and @upright.is_half(half, along: 1)
+    and if @turned is some(pose) { pose.is_half(half, along: -1) } else { true }
+}
+
+// Whether this is the half, with each corner just as far from the fold as it was.
+spec fn Pose.is_half(self, half: Outline, along: Int) -> Bool {
+  @is_on_fold
+    and @outline.is_copy(half, along, across: 1)
+    and every i, corner in half.corners { @outline.corners[i].y == corner.y }
+}
+
+fn Shape.folded(piece: Piece, has_nap: Bool) -> Shape {
+  claim result.is_cut_folded_from(piece) and (result.turned is none) == has_nap
+
+  (count, is_pairs) = (piece.quantity.count, piece.quantity.is_pairs)
+  half = piece.half else return Shape(
+    piece,
+    is_mirrored: false,
+    if is_pairs { :both_layers } else { :top_layer },
+    has_nap,
+  )
+
+  // The whole piece is its own mirror image. When it's turned, its other half is on the top layer.
+  Shape {
+    name: piece.name,
+    is_mirrored: false,
+    layers: :on_fold,
+    count: if is_pairs { 2 * count } else { count },
+    upright: Pose.on_fold(half),
+    turned: if has_nap { none } else { Pose.on_fold(half.turned().mirrored()) },
+  }
+}
+
+fn Shape.new(piece: Piece, is_mirrored: Bool, layers: Layers, has_nap: Bool) -> Shape {
   claim result.is_cut_from(piece, is_mirrored) and (result.turned is none) == has_nap
+  claim result.layers == layers
 
   outline = if is_mirrored { piece.outline.mirrored() } else { piece.outline }
   Shape {
     name: piece.name,
     is_mirrored,
+    layers,
     count: piece.quantity.count,
     upright: Pose(outline),
     turned: if has_nap { none } else { Pose(outline.turned()) },
@@ -90,10 +188,17 @@ fn Shape.new(piece: Piece, is_mirrored: Bool, has_nap: Bool) -> Shape {
 }
 
 fn Pose.new(outline: Outline) -> Pose {
-  claim result.outline.is_copy(outline, along: 1, across: 1)
+  claim result.outline.is_copy(outline, along: 1, across: 1) and not result.is_on_fold
 
   moved = outline.at_origin()
-  Pose { silhouette: silhouette.render(moved), outline: moved }
+  Pose { silhouette: silhouette.render(moved), outline: moved, is_on_fold: false }
+}
+
+fn Pose.on_fold(half: Outline) -> Pose {
+  claim result.is_half(half, along: 1)
+
+  moved = half.measured_from(Point { x: half.bounds().0.x, y: 0 })
+  Pose { silhouette: silhouette.render_below_fold(moved), outline: moved, is_on_fold: true }
 }
 
 pub fn Shape.pose(self, is_turned: Bool) -> read Pose {

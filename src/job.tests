@@ -31,3 +31,24 @@ test "with a nap, no shape has a turned pose" {
   job = Job(pattern.parse(wedges), Fabric { rows: 20, has_nap: true })
   expect job.shapes.all(shape => shape.turned is none)
 }
+
+test "on folded cloth, a pair is cut through both layers, and any other piece from the top one" {
+  (cut, layers) = each(("3 pairs", Layers.both_layers), ("3", Layers.top_layer))
+  job = Job.folded(pattern.parse(wedges.replace("3 pairs", cut)), Fabric {
+    rows: 20,
+    has_nap: false,
+  })
+
+  expect job.shapes.map(shape => (shape.layers, shape.count)) == [(layers, 3)]
+  expect corners(job.shapes[0].pose(false)) == [(0, 0), (30, 0), (0, 20)]
+}
+
+test "a half goes on the fold once for each whole piece, and stays there when it's turned" {
+  pieces = pattern.parse(wedges.replace("grain", "fold").replace("allowance 0", "allowance 2"))
+  expect folded_rows(pieces[0]) == 22
+  job = Job.folded(pieces, Fabric { rows: 22, has_nap: false })
+  expect job.shapes.map(shape => (shape.layers, shape.count)) == [(:on_fold, 6)]
+  expect corners(job.shapes[0].pose(false)) == [(32, 0), (2, 20), (2, 0)]
+  expect corners(job.shapes[0].pose(true)) == [(2, 0), (32, 20), (32, 0)]
+  expect job.shapes[0].pose(each(false, true)).silhouette.rows == 22
+}

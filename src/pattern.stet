@@ -3,7 +3,7 @@ import ./half { Fold, Half, Stretch }
 import ./measure { Unit }
 import ./outline { Outline, Point }
 
-const max_count = 10_000
+pub const max_count = 10_000
 
 pub type Count = Int where 1 <= it <= max_count
 
