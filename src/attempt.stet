@@ -111,7 +111,7 @@ pub fn Attempt.advance(edit self, kit: Kit, count: Int, earlier: Trail, base: Tr
     first_hint.find(kit, earlier, @trail, kind)
     second_hint.find(kit, base, @trail, kind)
     slider = Slider { cloth, piece, first_hint, second_hint }
-    at = @search(kit, slider, kind, choice.from_bottom, first) else {
+    at = @search(kit, slider, kind, choice.room(kit.job), choice.from_bottom, first) else {
       @outcome = :dropped
       proof if are_true { drop_goes_on(self, before, old self, kit) }
       return
@@ -135,19 +135,14 @@ inline fn Attempt.search(
   kit: Kit,
   slider: Slider,
   kind: Int,
+  room: Int,
   from_bottom: Bool,
   first: Int,
 ) -> Pixel? {
+  proved require room <= max_rows
   spec piece = slider.piece.picture
   spec table = slider.cloth.table()
-  spec hunt = Hunt {
-    table,
-    piece,
-    room: kit.job.fabric.rows - piece.rows,
-    from_bottom,
-    first,
-    last: 0,
-  }
+  spec hunt = Hunt { table, piece, room, from_bottom, first, last: 0 }
 
   spec is_true = slider.is_true() and first <= table.length() <= max_place
   claim @choices == old @choices
@@ -172,7 +167,6 @@ inline fn Attempt.search(
 
   (columns, rows) = (Int(slider.piece.columns), Int(slider.piece.rows))
   last = min(@goal + @spare / rows - columns, max_place)
-  room = kit.job.fabric.rows - rows
   edit slides = @trail.add_search(kind, lanes(room) + nudges)
   spot = slider.find_spot(room, from_bottom, first, last, edit slides)
   spec made = slides
@@ -226,8 +220,7 @@ data Slider {
   second_hint: read Precedent,
 }
 
-// The same as `Cloth.find_spot`, for a piece that leaves `room` rows of the cloth's width. It
-// writes each lane's slide and each nudge's in `slides`.
+// The same as `Cloth.find_spot`. It writes each lane's slide and each nudge's in `slides`.
 simd fn Slider.find_spot(
   self,
   room: Int,

@@ -121,21 +121,22 @@ pub fn Cloth.slide(edit self, piece: Bitmap, start: Pixel, last: Int) -> Int? {
   none
 }
 
-// Finds a free spot with a small x, from about `first` up to `last`. Of equal spots, it takes the
-// one that's nearest to the top edge, or else to the bottom if `from_bottom`.
+// Finds a free spot with a small x, from about `first` up to `last`, and a y from 0 to `room`. Of
+// equal spots, it takes the one that's nearest to the top edge, or to the bottom if `from_bottom`.
 pub fn Cloth.find_spot(
   edit self,
   piece: Bitmap,
+  room: Int,
   from_bottom: Bool,
   first: Int,
   last: Int,
 ) -> Pixel? {
-  require piece.rows <= @taken.rows, 0 <= first <= @furthest
+  require 0 <= room <= @taken.rows - piece.rows, 0 <= first <= @furthest
   claim every x: Int, y: Int { @is_taken(x, y) == (old self).is_taken(x, y) }
   claim if result is some(spot) { spot.x <= last and not @overlaps(piece, spot.x, spot.y) }
   claim @rows() == (old self).rows()
   claim every table: Table {
-    hunt = Hunt { table, piece, room: @rows() - piece.rows, from_bottom, first, last }
+    hunt = Hunt { table, piece, room, from_bottom, first, last }
     if (old self).shows(table) {
       @shows(table) and hunt.outcome() == found(piece, result, @trials - old @trials)
     }
@@ -145,7 +146,6 @@ pub fn Cloth.find_spot(
   @unroll(@furthest + piece.columns)
 
   // An offset is the piece's distance from the chosen edge.
-  room = @taken.rows - piece.rows
   spec taken = @taken
   var best: Pixel? = none, best_offset = 0
   spec hunt = Hunt { table: Table {}, piece, room, from_bottom, first, last }

@@ -23,13 +23,13 @@ test "sliding skips no position that fits" (taken: Sketch, sketch: Sketch, start
 test "a piece goes snugly beside another, from either edge" {
   var cloth = Cloth(100)
   cloth.toggle(block(10, 45), Pixel { x: 0, y: 0 })
-  expect cloth.find_spot(block(10, 20), from_bottom: false, first: 0, last: 20)
+  expect cloth.find_spot(block(10, 20), room: 80, from_bottom: false, first: 0, last: 20)
     == Pixel { x: 0, y: 45 }
-  expect cloth.find_spot(block(10, 20), from_bottom: true, first: 0, last: 20)
+  expect cloth.find_spot(block(10, 20), room: 80, from_bottom: true, first: 0, last: 20)
     == Pixel { x: 0, y: 80 }
-  expect cloth.find_spot(block(10, 55), from_bottom: false, first: 0, last: 20)
+  expect cloth.find_spot(block(10, 55), room: 45, from_bottom: false, first: 0, last: 20)
     == Pixel { x: 0, y: 45 }
-  expect cloth.find_spot(block(10, 56), from_bottom: false, first: 0, last: 10)
+  expect cloth.find_spot(block(10, 56), room: 44, from_bottom: false, first: 0, last: 10)
     == Pixel { x: 10, y: 0 }
-  expect cloth.find_spot(block(10, 56), from_bottom: false, first: 0, last: 9) is none
+  expect cloth.find_spot(block(10, 56), room: 44, from_bottom: false, first: 0, last: 9) is none
 }

@@ -31,3 +31,19 @@ pub fn any_job(pieces: Int) -> Job {
     has_nap: Sim.below(2) == 1,
   })
 }
+
+// About half of the pieces are halves. Some look just like a piece that's free of the fold.
+pub fn any_folded_job(pieces: Int) -> Job {
+  (length, width) = (sim.one_of([10, 40, 300]), sim.one_of([10, 60]))
+  var outline = any_outline(length, width)
+  all = List.filled_by(pieces, _ => {
+    if Sim.below(3) > 0 { outline = any_outline(length, width) }
+    quantity = Quantity { count: 1 + Sim.below(sim.one_of([1, 2, 5])), is_pairs: Sim.below(2) == 1 }
+    Piece { name: "Scrap", outline, quantity, half: if Sim.below(2) == 0 { outline } else { none } }
+  })
+
+  Job.folded(all, Fabric {
+    rows: width + 8 + Sim.below(sim.one_of([20, 200])),
+    has_nap: Sim.below(2) == 1,
+  })
+}

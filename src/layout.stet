@@ -25,6 +25,14 @@ pub fn Choice.silhouette(self, job: Job) -> read Bitmap {
   job.shapes[@shape].pose(@is_turned).silhouette
 }
 
+// How many rows the piece can move across the cloth. A half has to stay on the fold, at row 0.
+pub fn Choice.room(self, job: Job) -> Int {
+  claim result == search_model.room_of(job, self)
+
+  pose = job.shapes[@shape].pose(@is_turned)
+  if pose.is_on_fold { 0 } else { job.fabric.rows - pose.silhouette.rows }
+}
+
 pub fn Step.end(self, job: Job) -> Int { @at.x + @choice.silhouette(job).columns }
 
 // The area of the piece's box that's beyond column `goal`.
@@ -104,7 +112,8 @@ pub fn Layout.lay(edit self, job: Job, choice: Choice, end: Int) -> Bool {
   piece = choice.silhouette(job)
   first = first_column(@steps, choice)
   proof spot_model.spot_is_free(before.hunt(job, choice, end))
-  at = @cloth.find_spot(piece, choice.from_bottom, first, end - piece.columns) else return false
+  at = @cloth.find_spot(piece, choice.room(job), choice.from_bottom, first, end - piece.columns)
+    else return false
   proof search_model.order_of_more(job, @steps, Step { choice, at })
   @push(job, Step { choice, at })
   true

@@ -1,7 +1,7 @@
 // A finished plan. The search only proposes placements, and they become a Plan by passing the plain
 // checks here, which use none of the vector code.
 import ./bitmap { Bitmap, Pixel }
-import ./job { Job }
+import ./job { Job, Pose }
 import ./measure { eighths_of_yard, pixel, tenths_of_meter }
 import ./outline { Point }
 
@@ -21,6 +21,9 @@ pub type Plan {
 
   // On a cloth with a nap, no piece is turned.
   claim every each in @placements { not (@job.fabric.has_nap and each.is_turned) }
+
+  // A half has its fold on the cloth's, which is the top edge.
+  claim every each in @placements { not each.is_off_fold(@job) }
 
   // No piece has a pixel off the cloth.
   claim every each in @placements {
@@ -73,10 +76,18 @@ pub proof fn pieces_are_on_cloth_to_buy(plan: Plan, i: Int, ours: Point) {
   claim plan.on_cloth(i, ours).along < eighths_of_yard(plan.columns) * 114_300
 }
 
-// Two pieces may touch along a line between pixels, so this leaves those out.
+// Each corner of a half is as far from the cloth's fold as it is from its own.
+pub proof fn halves_are_on_fold(plan: Plan, i: Int, corner: Point) {
+  require plan.placements.get(i) is some(each) and each.pose(plan.job).is_on_fold
+  claim plan.on_cloth(i, corner).across == corner.y
+}
+
+// Two pieces may touch along a line between pixels, so this leaves those out. On folded cloth, it's
+// about the top layer, and all that's cut from the bottom one is directly beneath a piece there.
 spec fn Plan.is_in_piece(self, i: Int, point: Point) -> Bool {
   @placements.get(i) is some(each)
-    and @job.shapes[each.shape].pose(each.is_turned).outline.has_cloth(point.x, point.y)
+    and each.pose(@job).outline.has_cloth(point.x, point.y)
+    and (point.y > 0 or not each.pose(@job).is_on_fold)
     and point.x % pixel != 0
     and point.y % pixel != 0
 }
@@ -90,13 +101,23 @@ spec fn Plan.on_cloth(self, i: Int, point: Point) -> Position {
   Position { along: at.x * pixel + point.x, across: at.y * pixel + point.y }
 }
 
+fn Placement.pose(self, job: Job) -> read Pose {
+  require @shape < job.shapes.size
+
+  job.shapes[@shape].pose(@is_turned)
+}
+
+fn Placement.is_off_fold(self, job: Job) -> Bool {
+  @shape < job.shapes.size and @pose(job).is_on_fold and @at.y != 0
+}
+
 pub fn Placement.silhouette(self, job: Job) -> read Bitmap {
   require @shape < job.shapes.size
 
-  job.shapes[@shape].pose(@is_turned).silhouette
+  @pose(job).silhouette
 }
 
-pub type Fault = wrong_pieces | against_nap | off_cloth | overlap
+pub type Fault = wrong_pieces | against_nap | off_fold | off_cloth | overlap
 
 pub fn Plan.new(take job: Job, take placements: List<Placement>) -> Plan {
   claim if succeeds {
@@ -109,6 +130,7 @@ pub fn Plan.new(take job: Job, take placements: List<Placement>) -> Plan {
   }
 
   if job.fabric.has_nap and placements.any(each => each.is_turned) { fail Fault.against_nap }
+  if placements.any(each => each.is_off_fold(job)) { fail Fault.off_fold }
 
   var columns: Size = 0
   for placement in placements {

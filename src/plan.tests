@@ -33,6 +33,13 @@ expect Plan(wedges(false), [
   Placement { ..upright(6, 0), shape: 1 },
 ]) fails :wrong_pieces
 
+test "a half has to be on the fold, and not over it" {
+  text = "units mm\nallowance 0\npiece Wedge\nfold 0,0 1,0\nline 0,0 3,0 0,3"
+  job = Job.folded(pattern.parse(text), Fabric { rows: 4, has_nap: false })
+  expect Plan(job, [each(upright(2, 0), turned(2, 0))]).columns == 5
+  expect Plan(job, [each(upright(2, 1), turned(2, 1), upright(2, -1))]) fails :off_fold
+}
+
 test "two pieces overlap just if a pixel-by-pixel check says so" (size: u8) {
   job = any_job(pieces: 1 + Int(size) % 3)
   for _ in 0..10 {

@@ -1,7 +1,7 @@
 import sim
 import ./geometry { distance_between_edges, winds_around }
 import ./job { Fabric }
-import ./jobs { any_job }
+import ./jobs { any_folded_job, any_job }
 import ./measure { pixel }
 import ./outline { Outline, Point }
 import ./pattern { Piece, Quantity }
@@ -67,6 +67,22 @@ test "the search finds a better order than largest first" {
   expect arrange(job_for(pieces, rows: 10), trials: 20_000).columns == 60
 }
 
+test "halves follow each other along the fold, and other pieces go beside them" {
+  text = """
+    units mm
+    allowance 0
+    piece Square
+      grain 0,0 1,0
+      line 0,0 20,0 20,20 0,20
+    piece Half
+      cut 2
+      fold 0,0 1,0
+      line 0,0 10,0 10,10 0,10
+    """
+  job = Job.folded(pattern.parse(text), Fabric { rows: each(30, 100), has_nap: true })
+  expect arrange(job, trials: 20_000).columns == 20
+}
+
 fn any_piece() -> Piece {
   corners =
     List.filled_by(3 + Sim.below(3), _ => Point { x: Sim.below(15_000), y: Sim.below(15_000) })
@@ -112,6 +128,14 @@ test "the quick search gives the plain one's steps" (size: u8) {
   trials = sim.one_of([0, 1000, 10_000])
   expect Kit.of(job) is some(kit)
     and quick_search.search(kit, trials, 4) == plain_search(job, trials)
+}
+
+test "so it does on folded cloth, where both keep the halves on the fold" (size: u8) {
+  job = any_folded_job(pieces: 1 + Int(size) % 6)
+  trials = sim.one_of([0, 1000, 10_000])
+  steps = plain_search(job, trials)
+  expect Kit.of(job) is some(kit) and quick_search.search(kit, trials, 4) == steps
+  expect steps.all(step => step.at.y == 0 or job.shapes[step.choice.shape].layers is not :on_fold)
 }
 
 test "so it does for a real garment" {

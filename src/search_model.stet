@@ -32,6 +32,15 @@ pub spec fn picture_of(job: Job, choice: Choice) -> Bitmap {
   }
 }
 
+// A half on the fold can't move across the cloth.
+pub spec fn room_of(job: Job, choice: Choice) -> Int {
+  if job.shapes.get(choice.shape) is some(shape) and shape.pose(choice.is_turned).is_on_fold {
+    return 0
+  }
+
+  job.fabric.rows - picture_of(job, choice).rows
+}
+
 pub spec fn lying(job: Job, step: Step) -> Lying {
   Lying { picture: picture_of(job, step.choice), x: step.at.x, y: step.at.y }
 }
@@ -72,7 +81,7 @@ pub spec fn Order.hunt(self, job: Job, choice: Choice, end: Int) -> Hunt {
   Hunt {
     table: @table,
     piece,
-    room: job.fabric.rows - piece.rows,
+    room: room_of(job, choice),
     from_bottom: choice.from_bottom,
     first: @first_column(choice),
     last: end - piece.columns,

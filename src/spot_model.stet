@@ -4,7 +4,7 @@ import ./bitmap { Bitmap, Pixel }
 import ./cloth { lane_spacing }
 import ./slide_model { Lying, Table, Track }
 
-// The piece leaves `room` rows of the cloth's width. It may go from about `first` up to `last`.
+// The piece's top may be in any row from 0 to `room`. It may go from about `first` up to `last`.
 pub spec data Hunt {
   table: Table,
   piece: Bitmap,
