@@ -4,9 +4,11 @@ import ./job { Pose, Shape }
 import ./label { Label }
 import ./measure { add_millimeters, in_millimeters }
 import ./outline { Outline, Point }
+import ./parts { Plans }
 import ./plan { Placement, Plan }
 
 const ink = "#33302b"
+const cloth_color = "#ebe7df"
 
 const colors = [
   "#f2b5a7", "#a9d3c4", "#f5d98b", "#b3c7ea", "#d9b8dd", "#c8dc9c", "#f6c396", "#a5d8e2", "#eeb4cb",
@@ -19,28 +21,122 @@ const heading_height = 130
 const ruler_height = 90
 const heading_width = 1300
 
+// Folded cloth has more to say above it, and labels for its edges, which may reach to the left.
+const folded_heading_height = 280
+const edge_label_width = 130
+const edge_label_height = 45
+const opened_label_width = 400
+
+const line_key = "Cut on the solid lines, and sew on the dashed ones."
+
+// A plan for one layer.
 pub fn draw(plan: Plan) -> Text {
   length = 100 * measure.tenths_of_meter(plan.columns)
   width = plan.job.fabric.rows
-  page_width = max(length, heading_width) + 2 * margin
-  page_height = heading_height + width + ruler_height
-  title = "Buy {measure.length_to_buy(plan.columns)} of cloth {width} mm wide"
-  nap = if plan.job.fabric.has_nap { "With nap" } else { "Without nap" }
-  page: Html = """
-    <svg xmlns="http://www.w3.org/2000/svg" viewBox="{-margin} {-heading_height} {page_width} {page_height}" font-family="sans-serif" fill="{ink}">
-    <title>{title}</title>
-    <rect x="{-margin}" y="{-heading_height}" width="{page_width}" height="{page_height}" fill="white"/>
-    <text x="0" y="-70" font-size="44">{title}</text>
-    <text x="0" y="-25" font-size="26">{nap}. One layer, right side up. Cut on the solid lines, and sew on the dashed ones.</text>
-    <rect id="cloth" width="{length}" height="{width}" fill="#ebe7df"/>
-    {ruler(length, width)}</svg>
-    """
+  page = Page { left: margin, top: heading_height, right: length, bottom: width }
+  var svg = page.start(plan.columns, width, """
+    <text x="0" y="-25" font-size="26">{nap(plan)}. One layer, right side up. {line_key}</text>
+    <rect id="cloth" width="{length}" height="{width}" fill="{cloth_color}"/>
+    {ruler(length, width)}
+    """)
 
-  // The pieces are most of the file, so they're added one by one, and not copied into the page.
-  var svg: Text = page.xml().trim_suffix("</svg>")
-  add_pieces(edit svg, plan)
+  add_pieces(edit svg, plan, start: 0)
   svg.add("</svg>\n")
   svg
+}
+
+// The folded part, and to its right the opened one. The last of them runs on to the length to buy.
+pub fn draw_folded(plans: Plans) -> Text {
+  (folded, opened) = (plans.folded, plans.opened)
+  length = 100 * measure.tenths_of_meter(plans.columns())
+  (width, folded_width) = (opened.job.fabric.rows, folded.job.fabric.rows)
+  boundary = if opened.placements.is_empty() { length } else { folded.columns }
+  var cloth = List<Html>(), right = length, bottom = 0
+  if boundary > 0 {
+    cloth.push(folded_part(boundary, folded_width))
+    bottom = folded_width + edge_label_height
+  }
+
+  if boundary < length {
+    cloth.push(opened_part(boundary, length, width))
+    (right, bottom) = (max(right, boundary + opened_label_width), max(bottom, width))
+  }
+
+  page = Page { left: edge_label_width, top: folded_heading_height, right, bottom }
+  var svg = page.start(plans.columns(), width, """
+    {directions(plans)}{cloth}{ruler(length, bottom)}
+    """)
+
+  add_pieces(edit svg, folded, start: 0)
+  add_pieces(edit svg, opened, start: boundary)
+  svg.add("</svg>\n")
+  svg
+}
+
+// The space to the left of the cloth and above it, where the cloth ends, and where its ruler
+// begins.
+data Page { left: Int, top: Int, right: Int, bottom: Int }
+
+// All but the pieces and the end tag. The pieces are most of the file, so they're added one by one,
+// and not copied into the page.
+fn Page.start(self, columns: Size, rows: Size, body: Html) -> Text {
+  page_width = @left + max(@right, heading_width) + margin
+  page_height = @top + @bottom + ruler_height
+  title = "Buy {measure.length_to_buy(columns)} of cloth {rows} mm wide"
+  page: Html = """
+    <svg xmlns="http://www.w3.org/2000/svg" viewBox="{-@left} {-@top} {page_width} {page_height}" font-family="sans-serif" fill="{ink}">
+    <title>{title}</title>
+    <rect x="{-@left}" y="{-@top}" width="{page_width}" height="{page_height}" fill="white"/>
+    <text x="0" y="{60 - @top}" font-size="44">{title}</text>
+    {body}</svg>
+    """
+
+  page.xml().trim_suffix("</svg>")
+}
+
+fn nap(plan: Plan) -> Str {
+  if plan.job.fabric.has_nap { "With nap" } else { "Without nap" }
+}
+
+fn directions(plans: Plans) -> List<Html> {
+  (has_folded, has_opened) = (plans.folded.columns > 0, plans.opened.columns > 0)
+  var lines: List<Text> = ["{nap(plans.folded)}. {line_key}"]
+  if has_folded {
+    part = if has_opened { "the first {plans.folded.columns} mm" } else { "the cloth" }
+    lines.push("Fold {part} in half along its length, right side out.")
+    lines.push("Cut through the layers named. Cut a half through both, and never along its fold.")
+  }
+
+  if has_opened {
+    part = if has_folded { "Cut across there, and open the rest" } else { "Open all of the cloth" }
+    lines.push("{part} out to one layer, right side up.")
+  }
+
+  List.filled_by(lines.size, i => """
+    <text x="0" y="{105 + 35 * i - folded_heading_height}" font-size="26">{lines[i]}</text>
+
+    """)
+}
+
+// The fold has no line, which could be taken for one to cut along.
+fn folded_part(length: Int, width: Int) -> Html {
+  middle = min(length / 2, length - edge_label_width / 2)
+  """
+    <rect id="folded" width="{length}" height="{width}" fill="{cloth_color}"/>
+    <clipPath id="below-fold"><rect x="{-margin}" width="{length + 2 * margin}" height="{width + margin}"/></clipPath>
+    <text x="{middle}" y="-12" font-size="26" text-anchor="middle">Fold</text>
+    <text x="{middle}" y="{width + 30}" font-size="26" text-anchor="middle">Selvages</text>
+
+    """
+}
+
+fn opened_part(start: Int, end: Int, width: Int) -> Html {
+  """
+    <rect id="opened" x="{start}" width="{end - start}" height="{width}" fill="{cloth_color}"/>
+    <line x1="{start}" y1="-35" x2="{start}" y2="{width}" stroke="{ink}"/>
+    <text x="{start + 10}" y="-12" font-size="26">Opened out from {start} mm</text>
+
+    """
 }
 
 // A mark every 10 cm along the cloth's bottom edge, with a number at each half meter and at the
@@ -65,7 +161,8 @@ fn ruler(length: Int, y: Int) -> List<Html> {
   marks
 }
 
-fn add_pieces(edit svg: Text, plan: Plan) {
+// The plan's part of the cloth begins at `start`.
+fn add_pieces(edit svg: Text, plan: Plan, start: Int) {
   // A mirror image comes right after its original, and has the same color.
   var shades = List<Str>(), originals = 0
   for shape in plan.job.shapes {
@@ -78,10 +175,12 @@ fn add_pieces(edit svg: Text, plan: Plan) {
   for each in plan.placements {
     shape = plan.job.shapes[each.shape]
     place = labels.get_or_insert_by((each.shape, each.is_turned), () => {
-      label.place(each.silhouette(plan.job), caption(shape).char_count())
+      text = label_text(shape)
+      letters = text.map(line => line.char_count()).max() else panic("a label has a name")
+      label.place(each.silhouette(plan.job), letters, text.size)
     })
 
-    svg.add(piece(shape, each, shades[each.shape], place).xml())
+    svg.add(piece(shape, each, start, shades[each.shape], place).xml())
   }
 }
 
@@ -89,15 +188,17 @@ fn caption(shape: Shape) -> Text {
   if shape.is_mirrored { "{shape.name} (mirror)" } else { shape.name }
 }
 
-fn piece(shape: Shape, placement: Placement, color: Str, place: Label) -> Html {
+fn label_text(shape: Shape) -> List<Text> {
+  if shape.layers.note is some(note) { [caption(shape), note] } else { [caption(shape)] }
+}
+
+fn piece(shape: Shape, placement: Placement, start: Int, color: Str, place: Label) -> Html {
   pose = shape.pose(placement.is_turned)
-  name = caption(shape)
   """
-    <g transform="translate({placement.at.x} {placement.at.y})">
-    <title>{name}</title>
+    <g transform="translate({start + placement.at.x} {placement.at.y})">
+    <title>{caption(shape)}</title>
     {lines(pose, color)}
-    <text x="{place.center.x}" y="{place.center.y}" font-size="{place.size.to_fixed(1)}" text-anchor="middle">{name}</text>
-    {grain_arrow(place, placement.is_turned)}
+    {writing(label_text(shape), place, placement.is_turned)}
     </g>
 
     """
@@ -106,6 +207,12 @@ fn piece(shape: Shape, placement: Placement, color: Str, place: Label) -> Html {
 // A stroke with round joins covers just what's within half its width of a line. So the first one
 // is the piece with its allowance, and the second leaves only its rim showing, as the cutting line.
 fn lines(pose: Pose, color: Str) -> Html {
+  if pose.is_on_fold {
+    return """
+      <g clip-path="url(#below-fold)">{lines_between_folds(pose.outline, color)}</g>
+      """
+  }
+
   if not pose.outline.folds.is_empty() { return lines_between_folds(pose.outline, color) }
   points = written(pose.outline.corners)
   allowance = pose.outline.allowance
@@ -160,13 +267,30 @@ fn written(corners: [Point]) -> Text {
   points
 }
 
+// Lines of text, with a grain arrow under the last.
+fn writing(text: [Text], place: Label, is_turned: Bool) -> Html {
+  spacing = label.line_height * place.size
+  last = F64(place.center.y) + spacing * F64(text.size - 1) / 2.0
+  lines = List<Html>.filled_by(text.size, i => {
+    y = (last - spacing * F64(text.size - 1 - i)).to_fixed(1).without_trailing_zeros()
+    """
+      <text x="{place.center.x}" y="{y}" font-size="{place.size.to_fixed(1)}" text-anchor="middle">{text[i]}</text>
+
+      """
+  })
+
+  """
+    {lines}{grain_arrow(place, last, is_turned)}
+    """
+}
+
 // It points the way that the pattern's grain line does.
-fn grain_arrow(place: Label, is_turned: Bool) -> Html {
+fn grain_arrow(place: Label, baseline: F64, is_turned: Bool) -> Html {
   unit = if is_turned { -place.size } else { place.size }
   points = [(-1.3, 0.0), (1.3, 0.0), (0.9, -0.25), (1.3, 0.0), (0.9, 0.25)].map(
     ((along, across)) => {
       x = F64(place.center.x) + along * unit
-      y = F64(place.center.y) + (0.6 + across) * place.size
+      y = baseline + (0.6 + across) * place.size
       "{x.to_fixed(1)},{y.to_fixed(1)}"
     }
   )

@@ -1,5 +1,6 @@
 import ./bitmap { Pixel }
 import ./job { Fabric, Job }
+import ./parts { Jobs }
 import ./pattern
 
 fn one_wedge(name: Str, allowance: Str, is_turned: Bool) -> Text {
@@ -52,4 +53,53 @@ test "an opened half with a hole has no line along its fold" {
   expect piece.contains(
     `<path d="M60,30 50,40 40,30 50,20 60,30 M90,30 90,0 0,0 0,30 0,60 90,60 90,30" fill="none" stroke=`
   )
+}
+
+// On folded cloth, the first is cut on the fold, the next through both layers and the last singly.
+const garment = """
+  units mm
+  allowance 5
+  piece Back
+    fold 0,0 1,0
+    line 0,0 0,95 200,95 200,0
+  piece Sleeve
+    cut 1 pair
+    grain 0,0 1,0
+    line 0,0 100,0 100,90 0,90
+  piece Band
+    grain 0,0 1,0
+    line 0,0 40,0 40,120 0,120
+  """
+
+fn folded(text: Str, rows: Size) -> Text {
+  draw_folded(Jobs(pattern.parse(text), Fabric { rows, has_nap: true }, true).arrange(0, cores: 1))
+}
+
+test "folded cloth is drawn at its own width, and each outline says how it's cut" {
+  svg = folded(garment, rows: 261)
+  expect svg.contains(`<rect id="folded" width="400" height="130"`) and not svg.contains("pened")
+  expect svg.contains("of cloth 261 mm wide")
+  expect svg.count(">{each("Fold", "Selvages", "on fold", "both layers", "top layer")}</text>") == 1
+}
+
+test "a half has no line along the fold, and no allowance over it" {
+  svg = folded(garment, rows: 261)
+  expect svg.contains(
+    `<g clip-path="url(#below-fold)"><path d="M5,0 5,95 205,95 205,0" fill="none"`
+  )
+  expect svg.contains(`<polygon points="5,0 5,95 205,95 205,0" fill="#f2b5a7"/>`)
+}
+
+test "the opened part begins where the folded one ends" {
+  svg = folded(garment, rows: 200)
+  expect svg.contains(`<rect id="folded" width="320" height="100"`)
+  expect svg.contains(`<rect id="opened" x="320" width="80" height="200"`)
+  expect svg.contains("<g transform=\"translate(320 0)\">\n<title>Band<")
+  expect svg.contains("Fold the first 320 mm") and not svg.contains("top layer")
+}
+
+test "a folded part with no pieces is left out" {
+  svg = folded("units mm\nallowance 0\npiece A\ngrain 0,0 1,0\nline 0,0 9,0 9,60", rows: 100)
+  expect svg.contains(`<rect id="opened" x="0" width="100" height="100"`)
+  expect not svg.contains("Fold") and not svg.contains("Selvages")
 }

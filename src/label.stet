@@ -11,16 +11,20 @@ const largest_size = 30.0
 const height = 2.6
 const letter_width = 0.7
 
+// What a second line of text adds to that height.
+pub const line_height = 1.2
+
 // Tries a grid of this many points each way. That can miss the arms of a thin piece, so if the
 // label would be smaller than `legible_size`, it tries every pixel.
 const samples = 15
 const legible_size = 5.0
 
-pub fn place(silhouette: Bitmap, letters: Int) -> Label {
+// `letters` is the length of the longest line.
+pub fn place(silhouette: Bitmap, letters: Int, lines: Int = 1) -> Label {
   (columns, rows) = (silhouette.columns, silhouette.rows)
-  on_grid = best_of(silhouette, letters, grid_lines(columns), grid_lines(rows))
+  on_grid = best_of(silhouette, letters, lines, grid_lines(columns), grid_lines(rows))
   if on_grid.size >= legible_size { return on_grid }
-  best_of(silhouette, letters, List.filled_by(columns, x => x), List.filled_by(rows, y => y))
+  best_of(silhouette, letters, lines, List.filled_by(columns, x => x), List.filled_by(rows, y => y))
 }
 
 fn grid_lines(size: Int) -> List<Int> {
@@ -28,7 +32,8 @@ fn grid_lines(size: Int) -> List<Int> {
 }
 
 // The best label that's centered in one of these columns and rows, which are in order.
-fn best_of(silhouette: Bitmap, letters: Int, columns: [Int], rows: [Int]) -> Label {
+fn best_of(silhouette: Bitmap, letters: Int, lines: Int, columns: [Int], rows: [Int]) -> Label {
+  full_height = height + line_height * F64(lines - 1)
   var center = Pixel { x: silhouette.columns / 2, y: silhouette.rows / 2 }, best = (0.0, 0)
   for x in columns {
     // The last run that was found down this column goes from `top` up to `bottom`.
@@ -44,7 +49,7 @@ fn best_of(silhouette: Bitmap, letters: Int, columns: [Int], rows: [Int]) -> Lab
 
       along = room(silhouette.run_start(at), at.x, silhouette.run_end(at))
       across = room(top, at.y, bottom)
-      fitting = min(F64(along) / (letter_width * F64(max(letters, 4))), F64(across) / height)
+      fitting = min(F64(along) / (letter_width * F64(max(letters, 4))), F64(across) / full_height)
 
       // Of the places that allow the same size, the roomiest is best.
       merit = (min(fitting, largest_size), along * across)

@@ -92,3 +92,9 @@ test "a label is on its piece, and is under 5 mm only if no pixel has more room"
     }
   }
 }
+
+test "a second line takes more of a piece's width" {
+  var piece = Bitmap(400, 38)
+  for y in 0..38 { piece.set_run(y, 0, 400) }
+  expect place(piece, letters: 6, lines: 2).size.is_near(10.0, 0.001)
+}
