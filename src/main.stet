@@ -6,11 +6,10 @@ import cores
 import io
 import system
 import ./drawing
-import ./job { Fabric, Job, TooWide }
+import ./job { Fabric, TooWide }
 import ./measure { Measure }
+import ./parts { Jobs, Plans }
 import ./pattern { Mistake }
-import ./plan { Plan }
-import ./search
 
 // Arranges a dressmaker's pattern pieces on cloth, and says how much to buy.
 data Options {
@@ -18,6 +17,7 @@ data Options {
   width: Text,               // the cloth's usable width, such as 140cm or 45in
   out: cli.File,             // where to save the drawing, as SVG
   nap: Bool,                 // keep every piece the same way up, as for velvet or a one-way print
+  folded: Bool,              // fold the cloth in half along its length; --width is still all of it
   trials: Size = 1_000_000,  // about how many placements to try; more may save cloth
 }
 
@@ -37,12 +37,12 @@ fn parse_width(text: Str) -> Measure {
   fail Failure { exit_code: cannot_start, message }
 }
 
-fn read_job(options: Options, fabric: Fabric) -> Job {
+fn read_jobs(options: Options, fabric: Fabric) -> Jobs {
   text = io.read_text(options.pattern.path()) catch e {
     fail Failure { exit_code: cannot_start, message: "{e}" }
   }
 
-  Job(pattern.parse(text), fabric) catch e {
+  Jobs(pattern.parse(text), fabric, options.folded) catch e {
     message = match e {
       Mistake(mistake) => "{options.pattern.text()}:{mistake.line}: {mistake.problem.message}"
       TooWide(piece) =>
@@ -63,22 +63,28 @@ fn protect_pattern(options: Options) {
   }
 }
 
-fn summary(plan: Plan) -> Text {
-  "Buy {measure.length_to_buy(plan.columns)}.\n"
-    + "The plan has {plan.placements.size.with_noun("piece", "pieces")}, and is {plan.columns} mm long.\n"
+fn summary(plans: Plans, is_folded: Bool) -> Text {
+  pieces = plans.whole_pieces().with_noun("piece", "pieces")
+  var text = "Buy {measure.length_to_buy(plans.columns())}.\n"
+  text.add("The plan has {pieces}, and is {plans.columns()} mm long.\n")
+  if is_folded {
+    text.add("Folded: {plans.folded.columns} mm. Opened out: {plans.opened.columns} mm.\n")
+  }
+
+  text
 }
 
-fn deliver(plan: Plan, out: Path) {
-  io.save(out, drawing.draw(plan))
-  io.with_stdout(add => add(summary(plan)))
+fn deliver(plans: Plans, is_folded: Bool, out: Path) {
+  io.save(out, if is_folded { drawing.draw_folded(plans) } else { drawing.draw(plans.opened) })
+  io.with_stdout(add => add(summary(plans, is_folded)))
 }
 
 fn run(options: Options) {
   fabric = Fabric { rows: measure.rows_across(parse_width(options.width)), has_nap: options.nap }
-  job = read_job(options, fabric)
+  jobs = read_jobs(options, fabric)
   protect_pattern(options)
-  plan = search.arrange(job, options.trials, cores.count())
-  deliver(plan, options.out.path()) catch e {
+  plans = jobs.arrange(options.trials, cores.count())
+  deliver(plans, options.folded, options.out.path()) catch e {
     fail Failure { exit_code: cannot_write, message: "{e}" }
   }
 }

@@ -81,7 +81,159 @@ test "on one layer, a half is planned and drawn as its whole piece" with scenari
 test "a half that crosses its fold is refused" with scenarios {
   with_tool(() => {
     back = "units cm\nallowance 1\npiece Back\nfold 0,0 0,40\nline 0,0 25,0 25,60 -3,60 0,40"
-    expect planned(back, "--width 140cm")
+    expect planned(back, "--width 140cm --folded")
       == refusal(1, "p.txt:3: this piece has points or handles on both sides of its fold")
+  })
+}
+
+fn expect_plan(pattern: Str, options: Str, printed: Str) {
+  with_tool(() => {
+    expect planned(pattern, options) == CommandResult { stdout: "{printed}\n" }
+  })
+}
+
+test "on folded cloth, halves lie on the fold, and a pair is one outline" with scenarios {
+  text = """
+    units cm
+    allowance 1.5
+    piece Front
+      fold 0,0 0,60
+      line 0,0 25,0 25,60 0,60
+    piece Back
+      fold 25,62 25,0
+      grain 10,10 10,40
+      line 0,0 25,0 25,62 0,62
+    piece Sleeve
+      cut 1 pair
+      grain 0,0 0,10
+      line 0,0 36,0 36,55 0,55
+    """
+  expect_plan(
+    text,
+    "--width 140cm --folded --nap",
+    """
+      Buy 1.3 m (1 1/2 yd).
+      The plan has 4 pieces, and is 1280 mm long.
+      Folded: 1280 mm. Opened out: 0 mm.
+      """,
+  )
+}
+
+test "the cloth beneath a single piece goes unused" with scenarios {
+  text = """
+    units cm
+    allowance 0
+    piece Leg
+      cut 2 pairs
+      grain 0,0 0,10
+      line 0,0 50,0 50,80 0,80
+    piece Band
+      grain 0,0 0,10
+      line 0,0 50,0 50,10 0,10
+    piece Bib
+      grain 0,0 0,10
+      line 0,0 50,0 50,20 0,20
+    """
+  expect_plan(
+    text,
+    "--width 100cm --folded",
+    """
+      Buy 1.9 m (2 1/8 yd).
+      The plan has 6 pieces, and is 1900 mm long.
+      Folded: 1900 mm. Opened out: 0 mm.
+      """,
+  )
+}
+
+test "a piece that's too wide for the folded width goes on an opened part" with scenarios {
+  text = """
+    units cm
+    allowance 1
+    piece Bodice
+      fold 0,0 0,40
+      line 0,0 25,0 25,40 0,40
+    piece Skirt
+      cut 1 pair
+      grain 0,0 0,10
+      line 0,0 80,0 80,70 0,70
+    """
+  expect_plan(
+    text,
+    "--width 112cm --folded",
+    """
+      Buy 1.9 m (2 1/8 yd).
+      The plan has 3 pieces, and is 1860 mm long.
+      Folded: 420 mm. Opened out: 1440 mm.
+      """,
+  )
+}
+
+test "a half whose fold is across its grain is opened out on folded cloth" with scenarios {
+  text = """
+    units cm
+    allowance 1
+    piece Waistband
+      fold 0,0 0,8
+      grain 5,4 30,4
+      line 0,0 40,0 40,8 0,8
+    """
+  expect_plan(
+    text,
+    "--width 140cm --folded",
+    """
+      Buy 0.9 m (1 yd).
+      The plan has 1 piece, and is 820 mm long.
+      Folded: 820 mm. Opened out: 0 mm.
+      """,
+  )
+}
+
+test "the folded width is rounded down, and a half that's wider is opened out" with scenarios {
+  text = """
+    units mm
+    allowance 0
+    piece Panel
+      cut 1 pair
+      fold 0,0 0,300
+      line 0,0 500.3,0 500.3,300 0,300
+    """
+  expect_plan(
+    text,
+    "--width 1001mm --folded",
+    """
+      Buy 0.6 m (3/4 yd).
+      The plan has 2 pieces, and is 600 mm long.
+      Folded: 0 mm. Opened out: 600 mm.
+      """,
+  )
+}
+
+test "a pair of halves with a slanted fold is cut through both layers" with scenarios {
+  text = """
+    units cm
+    allowance 0
+    piece Gusset
+      cut 1 pair
+      fold 0,0 10,10
+      grain 0,0 0,10
+      line 0,0 30.05,0 10,10
+    """
+  expect_plan(
+    text,
+    "--width 70cm --folded",
+    """
+      Buy 0.4 m (3/8 yd).
+      The plan has 2 pieces, and is 301 mm long.
+      Folded: 301 mm. Opened out: 0 mm.
+      """,
+  )
+}
+
+test "with --folded, only a piece that's too wide for the whole width is refused" with scenarios {
+  with_tool(() => {
+    expect run_command("squares -o plan.svg -w 60mm --folded").stdout
+      .ends_with("Folded: 0 mm. Opened out: 240 mm.\n")
+    expect run_command("squares -o plan.svg -w 1mm --folded")
+      == refusal(1, "Square needs 60 mm across the grain, and the cloth has 1 mm")
   })
 }
