@@ -52,7 +52,8 @@ None.
   is symmetrical.
 - A piece that isn't cut on the fold may still touch it. Its cutting line is drawn there, and the
   fold has to be slit.
-- The two parts of a folded plan share `--trials`, in proportion to their outlines.
+- The two parts of a folded plan share `--trials`, in proportion to their outlines. Each attempt at
+  a layout counts as at least 10 trials for each outline on the fold.
 - The drawing leaves out a part that has no pieces. The cloth that's left over from rounding up is at
   the end of the last part.
 - Each piece has its name and a grain arrow on it. The letters are under 5 mm high only if the piece

@@ -13,7 +13,13 @@ const first_temperature = 12.0
 const nearby_places = 3
 
 // An attempt is charged at least this many trials, since it also has to lift and lay pieces.
-pub const least_trials_an_attempt = 200
+// A half takes as long to lay as any piece but needs hardly any trials, so many halves cost more.
+pub fn least_charge(job: Job) -> Int {
+  max(least_trials_an_attempt, least_trials_a_half * job.on_fold)
+}
+
+const least_trials_an_attempt = 200
+const least_trials_a_half = 10
 
 // The seed is fixed, so that the same job always gets the same plan.
 pub fn dice() -> random.Rng { random.new(1) }

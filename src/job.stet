@@ -40,7 +40,13 @@ pub data Shape {
   turned: Pose?,
 }
 
-pub type Job { pub readonly fabric: Fabric, pub readonly shapes: List<Shape> }
+pub type Job {
+  pub readonly fabric: Fabric,
+  pub readonly shapes: List<Shape>,
+
+  // How many outlines lie on the fold.
+  pub readonly on_fold: Size = 0,
+}
   claim every shape in @shapes { (shape.turned is none) == @fabric.has_nap }
 
 // `rows` is the width that the piece needs.
@@ -93,7 +99,9 @@ pub fn Job.folded(pieces: [Piece], fabric: Fabric) -> Job {
   claim result.fabric == fabric and result.shapes.size == pieces.size
   claim every i, piece in pieces { result.shapes[i].is_cut_folded_from(piece) }
 
-  Job { fabric, shapes: parallel.map(pieces, piece => Shape.folded(piece, fabric.has_nap)) }
+  shapes = parallel.map(pieces, piece => Shape.folded(piece, fabric.has_nap))
+  on_fold = shapes.sum(shape => if shape.layers is :on_fold { shape.count } else { 0 })
+  Job { fabric, shapes, on_fold }
 }
 
 fn rows_of(outline: Outline) -> Int {

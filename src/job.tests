@@ -48,6 +48,7 @@ test "a half goes on the fold once for each whole piece, and stays there when it
   expect folded_rows(pieces[0]) == 22
   job = Job.folded(pieces, Fabric { rows: 22, has_nap: false })
   expect job.shapes.map(shape => (shape.layers, shape.count)) == [(:on_fold, 6)]
+    and job.on_fold == 6
   expect corners(job.shapes[0].pose(false)) == [(32, 0), (2, 20), (2, 0)]
   expect corners(job.shapes[0].pose(true)) == [(2, 0), (32, 20), (32, 0)]
   expect job.shapes[0].pose(each(false, true)).silhouette.rows == 22

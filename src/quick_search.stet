@@ -8,7 +8,7 @@ part proofs/quick_search
 
 import parallel
 import random
-import ./annealing { Roll, least_trials_an_attempt }
+import ./annealing { Roll, least_charge }
 import ./attempt { Attempt }
 import ./boxes { max_pieces, max_place }
 import ./kit { Kit, pieces_are_short }
@@ -31,7 +31,7 @@ pub fn search(kit: Kit, trials: Size, cores: Int) -> List<Step> {
   start = Agenda(kit, trials)
 
   // If a whole layout takes only a few trials, handing attempts around costs more than making them.
-  is_slight = start.spent < least_trials_an_attempt
+  is_slight = start.spent < least_charge(kit.job)
   if cores == 1 or is_slight or start.is_done() {
     return start.work_in_order(kit, trials, picks: [])
   }
@@ -156,7 +156,7 @@ fn Agenda.next(edit self, kit: Kit) -> Task? {
   edit turn = @turns[i]
   turn.is_running = true
   @last_id += 1
-  spent = min(@spent + i * least_trials_an_attempt, @trials)
+  spent = min(@spent + i * least_charge(kit.job), @trials)
   Task { id: @last_id, number: @counted + i, roll: turn.roll, base, spent, work: turn.work.take() }
 }
 
@@ -210,7 +210,7 @@ fn Agenda.count_first(edit self, kit: Kit) -> Bool {
   work.base_id = none
   if excess < 0 or excess > work.attempt.slack { return false }
 
-  @spent += max(work.attempt.trials, least_trials_an_attempt)
+  @spent += max(work.attempt.trials, least_charge(kit.job))
   if work.kept.take() is some(kept) {
     if kept.shortest < @current.shortest { @best = kept.trail.steps }
     @current = kept

@@ -1,7 +1,5 @@
 // Searches for a good order in which to lay the pieces, by the rules in annealing.stet.
-import ./annealing {
-  Roll, choices_of, goal_lead, largest_first, least_trials_an_attempt, length, overhang,
-}
+import ./annealing { Roll, choices_of, goal_lead, largest_first, least_charge, length, overhang }
 import ./kit { Kit }
 import ./job { Job }
 import ./layout { Choice, Layout, Step, unchanged }
@@ -84,7 +82,7 @@ fn plain_search(job: Job, trials: Size) -> List<Step> {
       if length(job, current) < length(job, best) { best = copy current }
     }
 
-    spent += max(layout.trials() - before, least_trials_an_attempt)
+    spent += max(layout.trials() - before, least_charge(job))
     spec count += 1
   }
 

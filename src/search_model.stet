@@ -1,7 +1,7 @@
 // What the whole search has to come to, by the rules in annealing.stet. None of this is compiled.
 // Both searches are proved to give `outcome`, and so to give the same plan.
 import random
-import ./annealing { Roll, goal_lead, least_trials_an_attempt }
+import ./annealing { Roll, goal_lead, least_charge }
 import ./bitmap { Bitmap }
 import ./job { Job }
 import ./layout { Choice, Step }
@@ -158,8 +158,8 @@ pub spec fn Order.rolled(self, job: Job, roll: Roll, shortest: Int, tolerance: I
   @attempt(job, try varied(roll, @choices), goal, overhang(@table, goal) + tolerance)
 }
 
-pub spec fn State.counting(self, tried: Tried) -> State {
-  (count, spent) = (@count + 1, @spent + max(tried.trials, least_trials_an_attempt))
+pub spec fn State.counting(self, job: Job, tried: Tried) -> State {
+  (count, spent) = (@count + 1, @spent + max(tried.trials, least_charge(job)))
   if tried.order.size() < @current.size() { return State { ..self, count, spent } }
   is_shorter = tried.order.table.length() < @best.table.length()
   State { count, spent, current: tried.order, best: if is_shorter { tried.order } else { @best } }
@@ -180,7 +180,7 @@ pub spec fn State.outcome(self, job: Job, trials: Size) -> Order? {
   roll = try roll_at(@count, @current.size(), job.fabric.has_nap)
   tolerance = try tolerance_of(roll, @spent, trials, job.fabric.rows)
   tried = try @current.rolled(job, roll, @best.table.length(), tolerance)
-  @counting(tried).outcome(job, trials)
+  @counting(job, tried).outcome(job, trials)
 }
 
 pub spec fn outcome(job: Job, trials: Size) -> Order? { first_state(job).outcome(job, trials) }

@@ -79,7 +79,7 @@ proof fn attempt_counts(agenda: Agenda, work: Work, kit: Kit, roll: Roll, excess
     trials: work.attempt.trials,
   }
 
-  claim agenda.state(kit).counting(tried).outcome(kit.job, agenda.trials)
+  claim agenda.state(kit).counting(kit.job, tried).outcome(kit.job, agenda.trials)
     == search_model.outcome(kit.job, agenda.trials)
 
   unfold work.follows_guess(kit)
