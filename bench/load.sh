@@ -1,5 +1,5 @@
 #!/bin/sh
-# Plans each example on three widths, with and without a nap: 24 plans. To compare two builds:
+# Plans each example on three widths, with and without a nap: 30 plans. To compare two builds:
 #
 #     stet profile tmp/old tmp/main --command 'sh bench/load.sh 1000000'
 set -eu

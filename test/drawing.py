@@ -25,7 +25,10 @@ def points(words, scale=1):
 
 
 def read_pattern(path):
-    """Returns each piece by name, with points on its true seam line."""
+    """Returns each piece by name, with points on its true seam line.
+
+    A half's has to begin and end on its fold.
+    """
     pieces, piece = {}, {}
     usual = piece
     for line in path.read_text().splitlines():
@@ -41,6 +44,9 @@ def read_pattern(path):
         elif keyword == "grain":
             tail, head = points(words)
             piece["grain"] = (head - tail) / abs(head - tail)
+        elif keyword == "fold":
+            tail, head = points(words)
+            piece["fold"] = (head - tail) / abs(head - tail)
         elif keyword == "line":
             piece["seam"] += points(words, unit)
         elif keyword == "curve":
@@ -48,6 +54,13 @@ def read_pattern(path):
             for t in (step / 97 for step in range(1, 98)):
                 s = 1 - t
                 piece["seam"].append(s**3 * a + 3 * s * t * (s * b + t * c) + t**3 * d)
+    for piece in pieces.values():
+        if "fold" in piece:
+            half, fold = piece["seam"], piece["fold"]
+            image = [half[0] + fold * ((point - half[0]) / fold).conjugate() for point in half]
+            piece["seam"] = half + image[-2:0:-1]
+            if abs((piece.setdefault("grain", fold) / fold).imag) < 1e-9:
+                piece["half"] = half
     return pieces
 
 
@@ -100,6 +113,22 @@ def check_seam(title, seam, corners):
     return stray
 
 
+def layers(group):
+    """Returns the layers that an outline names, if it does."""
+    _, *notes = group.findall(SVG + "text")
+    return notes[0].text if notes else None
+
+
+def expected_layers(piece, folded_width):
+    """Returns what a piece's outlines may say. Within rounding of the limit, either will do."""
+    across = [((point - piece["seam"][0]) / piece["grain"]).imag for point in piece["seam"]]
+    width = max(across) - min(across) + 2 * piece["allowance"]
+    note = "both layers" if piece["cut"][1:] else "top layer"
+    if "half" in piece:
+        width, note = width / 2, "on fold"
+    return [note] * (width <= folded_width + 1e-6) + [None] * (width > folded_width - 0.11)
+
+
 def check_piece(group, pieces, has_nap):
     """Checks that a drawn piece is the pattern's, on grain.
 
@@ -108,9 +137,18 @@ def check_piece(group, pieces, has_nap):
     title = group.find(SVG + "title").text
     piece = pieces[title.removesuffix(" (mirror)")]
     offset = complex(*map(float, re.findall(r"[\d.]+", group.get("transform"))))
-    polygon = group.find(SVG + "polygon")
+    polygon = outermost = group.find(f".//{SVG}polygon")
     corners = tuple(points(polygon.get("points").split()))
-    assert abs(float(polygon.get("stroke-width", 0)) - 2 * piece["allowance"]) < 1e-9, title
+    is_on_fold = layers(group) == "on fold"
+    if is_on_fold:
+        # The lines stop at the fold, and their allowance is cut off there.
+        assert offset.imag == corners[0].imag == corners[-1].imag == 0, title
+        [clipped] = group.findall(f"{SVG}g[@clip-path='url(#below-fold)']")
+        paths = clipped.findall(SVG + "path")
+        assert all(path.get("d") == "M" + polygon.get("points") for path in paths), title
+        assert polygon.get("stroke") is None, title
+        outermost = paths[0]
+    assert abs(float(outermost.get("stroke-width", 0)) - 2 * piece["allowance"]) < 1e-9, title
 
     tail, head = points(group.find(SVG + "polyline").get("points").split())[:2]
     direction = (head - tail) / abs(head - tail)
@@ -119,7 +157,10 @@ def check_piece(group, pieces, has_nap):
     seam = [direction * point / piece["grain"] for point in piece["seam"]]
     if title.endswith(" (mirror)"):
         seam = [point.conjugate() for point in seam]
-    stray = check_seam(title, tuple(point - seam[0] + corners[0] for point in seam), corners)
+
+    # Cutting on the fold gives what's drawn, joined to the same from the bottom layer.
+    whole = corners + tuple(corner.conjugate() for corner in corners[-2:0:-1] if is_on_fold)
+    stray = check_seam(title, tuple(point - seam[0] + corners[0] for point in seam), whole)
 
     # The first corner was itself rounded, by under a micrometer.
     reach = piece["allowance"] + max(stray - 0.001, 0)
@@ -139,10 +180,30 @@ def check_summary(printed, count):
     return int(used), length
 
 
-def check_plan(pattern, width, has_nap, trials=1_000_000):
+def check_parts(svg, last_line, used, length, width):
+    """Checks the cloth of a folded plan, and returns the length that its folded part uses."""
+    lengths = re.fullmatch(r"Folded: (\d+) mm\. Opened out: (\d+) mm\.\n", last_line).groups()
+    folded, opened = map(int, lengths)
+    assert folded + opened == used, last_line
+    parts = [
+        (rect.get("id"), *(int(rect.get(name, 0)) for name in ["x", "y", "width", "height"]))
+        for rect in svg.findall(SVG + "rect[@id]")
+    ]
+    first = ("folded", 0, 0, folded if opened else length, width // 2)
+    second = ("opened", folded, 0, length - folded, width)
+    assert parts == [first] * (folded > 0) + [second] * (opened > 0), parts
+    if folded:
+        heights = {text.text: int(text.get("y")) for text in svg.findall(SVG + "text")}
+        assert heights["Fold"] < 0 and heights["Selvages"] > width // 2
+        assert svg.find(f"{SVG}clipPath[@id='below-fold']/{SVG}rect").get("y", "0") == "0"
+    return folded
+
+
+def check_plan(pattern, width, has_nap, trials=1_000_000, is_folded=False):
     """Returns the length of cloth to buy."""
-    print(pattern.name, width, has_nap, flush=True)
-    options = ["--width", f"{width}mm", "--trials", str(trials)] + ["--nap"] * has_nap
+    options = ["--width", f"{width}mm", "--trials", str(trials)]
+    options += ["--nap"] * has_nap + ["--folded"] * is_folded
+    print(pattern.name, *options, flush=True)
     command = [os.environ["PROGRAM"], pattern, "--out", "plan.svg", *options]
     printed = subprocess.check_output(command, text=True)
 
@@ -154,20 +215,37 @@ def check_plan(pattern, width, has_nap, trials=1_000_000):
         assert pathlib.Path("plan.svg").read_bytes() == drawing, cores
 
     pieces, svg = read_pattern(pattern), xml.parse("plan.svg").getroot()
-    used, length = check_summary(printed, count=len(list(svg.iter(SVG + "g"))))
-    cloth = svg.find(SVG + "rect[@id='cloth']")
-    assert (int(cloth.get("width")), int(cloth.get("height"))) == (length, width)
-    drawn = [check_piece(group, pieces, has_nap) for group in svg.iter(SVG + "g")]
+    groups = svg.findall(SVG + "g")
+    drawn = [check_piece(group, pieces, has_nap) for group in groups]
+    notes = [layers(group) for group in groups]
 
+    # The bottom layer gives a mirror image. A piece that's cut on the fold is its own.
+    cut = [title for title, _, _ in drawn]
+    cut += [title + " (mirror)" for title, note in zip(cut, notes) if note == "both layers"]
+    on_fold = {title for title, note in zip(cut, notes) if note == "on fold"}
     wanted = []
     for name, piece in pieces.items():
         count, *pairs = piece["cut"]
-        wanted += int(count) * ([name, name + " (mirror)"] if pairs else [name])
-    assert sorted(title for title, _, _ in drawn) == sorted(wanted)
+        mirror = name if name in on_fold else name + " (mirror)"
+        wanted += int(count) * ([name, mirror] if pairs else [name])
+    assert sorted(cut) == sorted(wanted)
 
-    for title, corners, reach in drawn:
+    lines = printed.splitlines(keepends=True)
+    last_line = lines.pop() if is_folded else None
+    used, length = check_summary("".join(lines), count=len(wanted))
+    if is_folded:
+        folded = check_parts(svg, last_line, used, length, width)
+    else:
+        folded, cloth = 0, svg.find(SVG + "rect[@id='cloth']")
+        assert (int(cloth.get("width")), int(cloth.get("height"))) == (length, width)
+
+    for (title, corners, reach), note in zip(drawn, notes):
+        piece = pieces[title.removesuffix(" (mirror)")]
+        assert note in (expected_layers(piece, width // 2) if is_folded else [None]), title
+        start, end, across = (0, folded, width // 2) if note else (folded, used, width)
         left, right, top, bottom = box(corners, reach - 1e-6)
-        assert 0 <= left and right <= used and 0 <= top and bottom <= width, title
+        assert start <= left and right <= end and bottom <= across, title
+        assert 0 <= top or (note == "on fold" and box(corners, 0)[2] == 0), title
 
     for (title, corners, reach), (other, around, more) in itertools.permutations(drawn, 2):
         near = box(around, reach + more)
@@ -212,13 +290,46 @@ def made_up_pattern(dice, most_copies):
     return "\n".join(lines)
 
 
+def made_up_halves(dice, most_copies):
+    """Halves of up to 15 cm, on either side of folds at any angle, in whole millimeters."""
+
+    def written(*points):
+        return " ".join(f"{point.real:.0f},{point.imag:.0f}" for point in points)
+
+    lines = ["units mm", f"allowance {dice.uniform(0, 20):.3f}"]
+    for i in range(dice.randint(2, 6)):
+        center = complex(*(dice.choice([0, 300, -19_000]) for _ in "xy"))
+        slanted = complex(dice.randint(-9, 9), dice.randint(5, 9))
+        step = dice.choice([9, -9, 9j, -9j, 7 + 7j, slanted])
+        lines.append(f"piece Half {i}")
+        lines.append(f"cut {dice.randint(1, most_copies)}" + dice.choice(["", " pairs"]))
+        lines.append(dice.choice(["", "allowance 0"]))
+
+        # A few are whole pieces, with no fold.
+        is_half = dice.random() < 0.8
+        lines += [f"fold {written(center - step, center + 20 * step)}"] * is_half
+        grain = dice.choice([step, -3 * step, step, 1j * step, 5 + 2j])
+        lines += [f"grain {written(0j, grain)}"] * (not is_half or dice.random() < 0.6)
+
+        count, turn = 3 * dice.randint(1, 3), dice.choice([cmath.pi, -cmath.pi])
+        angles = [cmath.phase(step) + turn * k / count for k in range(1, count)]
+        around = [center + cmath.rect(dice.uniform(20, 150), angle) for angle in angles]
+        around.append(center - dice.randint(2, 11) * step)
+        lines.append(f"line {written(center + dice.randint(2, 11) * step)}")
+        for k in range(0, count, 3):
+            lines.append(f"{dice.choice(['line', 'line', 'curve'])} {written(*around[k:k + 3])}")
+    return "\n".join(lines)
+
+
 # Each limit is shorter than what the first layout needs, before any search.
 assert check_plan(EXAMPLES / "shirt-dress.txt", 1400, has_nap=False) <= 2200
 assert check_plan(EXAMPLES / "shirt-dress.txt", 1117, has_nap=True) <= 2800
+assert check_plan(EXAMPLES / "tea-dress.txt", 1400, has_nap=False, is_folded=True) <= 1800
 
 for example in sorted(EXAMPLES.glob("*.txt")):
     check_plan(example, 1500, has_nap=False)
     check_plan(example, 1372, has_nap=True)
+    check_plan(example, 1117, has_nap=True, is_folded=True)
 
 for seed in range(24):
     dice, pattern = random.Random(seed), pathlib.Path(f"made-up-{seed}.txt")
@@ -226,3 +337,10 @@ for seed in range(24):
     # A few have more pieces than the quick search takes.
     pattern.write_text(made_up_pattern(dice, most_copies=30 if seed % 8 == 0 else 2))
     check_plan(pattern, dice.randint(370, 900), has_nap=seed % 3 == 0, trials=50_000)
+
+for seed in range(24):
+    dice, pattern = random.Random(seed), pathlib.Path(f"halves-{seed}.txt")
+    pattern.write_text(made_up_halves(dice, most_copies=30 if seed % 8 == 0 else 2))
+    width = dice.randint(345, 500)
+    for is_folded in False, True:
+        check_plan(pattern, width, has_nap=seed % 3 == 0, trials=50_000, is_folded=is_folded)

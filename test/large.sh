@@ -23,3 +23,19 @@ piece Backdrop
 END
 "$PROGRAM" backdrop --width 20m --out plan.svg > out
 grep -F 'Buy 40.0 m' out
+
+# The most halves on the fold, and a half that opens out to 80 m.
+sed 's/grain/fold/' patches > halves
+"$PROGRAM" halves --width 1m --folded --out plan.svg > out
+grep -F 'Folded: 2000000 mm. Opened out: 0 mm.' out
+test "$(grep -c '>on fold<' plan.svg)" = 20000
+
+cat >> backdrop <<END
+  fold 20,-9 20,10
+piece Curtain
+  allowance 0.01
+  fold -20,0 20,0
+  line -20,0 -20,9.99 20,9 20,0
+END
+"$PROGRAM" backdrop --width 20m --folded --out plan.svg > out
+grep -F 'Folded: 40020 mm. Opened out: 80000 mm.' out
