@@ -153,8 +153,17 @@ pub fn Bitmap.rows_from(self, top: Size) -> Bitmap {
 
   var rest = Bitmap(@columns, @rows - top)
   for y in 0..rest.rows {
+    invariant every row in 0..rest.rows, column in 0..@columns {
+      rest.has_pixel(column, row) == (row < y and @has_pixel(column, row + top))
+    }
+
     var (x, end) = @extent(y + top) else continue
     while x < end {
+      invariant every row in 0..rest.rows, column in 0..@columns {
+        rest.has_pixel(column, row)
+          == ((row < y or (row == y and column < x)) and @has_pixel(column, row + top))
+      }
+
       if @is_set(x, y + top) {
         run_end = @run_end(Pixel { x, y: y + top })
         rest.set_run(y, x, run_end)

@@ -1,5 +1,6 @@
 // Half of a piece, which its mirror image in a fold makes whole.
 import ./outline { Outline, Point, rounding_error }
+import ./roots { is_near_quotient }
 
 // The straight line through two points.
 pub data Fold { tail: Point, head: Point } where tail != head
@@ -79,13 +80,64 @@ pub fn Half.of(fold: Fold, seam: [Stretch], allowance: Size) -> Half? {
 // its fold along y = 0 and the rest of it below. Returns none if it can't lie like that.
 pub fn Half.on_fold(self, tail: Point, head: Point) -> Outline? {
   require tail != head
+  claim (result is not none) == @fold.is_parallel(head.x - tail.x, head.y - tail.y)
+  claim if result is some(lying) { @folds_to(lying, head.x - tail.x, head.y - tail.y) }
+
+  // However the corners are rounded, none is over the fold, and none that was on it comes off.
+  claim if result is some(lying) {
+    every i, corner in @outline.corners {
+      lying.corners[i].y >= 0 and (lying.corners[i].y == 0 or not @fold.has(corner))
+    }
+  }
 
   (dx, dy) = (head.x - tail.x, head.y - tail.y)
   if dx * (@fold.head.y - @fold.tail.y) != dy * (@fold.head.x - @fold.tail.x) { return none }
 
   // A half that comes out above the fold gives way to its mirror image, which is the other half.
   on_grain = @outline.measured_from(@fold.tail).on_grain(tail, head)
+  spec added = on_grain.error - @outline.error
+  prove every i, corner in @outline.corners {
+    (x, y) = (corner.x - @fold.tail.x, corner.y - @fold.tail.y)
+    is_near_quotient(on_grain.corners[i].x, added, x * dx + y * dy, dx * dx + dy * dy)
+      and is_near_quotient(
+        on_grain.corners[i].y.abs(),
+        added,
+        (y * dx - x * dy).abs(),
+        dx * dx + dy * dy,
+      )
+      and (on_grain.corners[i].y == 0 or @fold.side(corner) != 0)
+  } by {
+    aside = (corner.y - @fold.tail.y) * dx - (corner.x - @fold.tail.x) * dy
+    roots.quotient_keeps_size(on_grain.corners[i].y, added, aside, dx * dx + dy * dy)
+    parallel_lines_agree(@fold, corner, dx, dy)
+  }
+
   Outline { ..on_grain, corners: on_grain.corners.map(at => Point { x: at.x, y: at.y.abs() }) }
+}
+
+spec fn Fold.is_parallel(self, dx: Int, dy: Int) -> Bool {
+  (@head.x - @tail.x) * dy == (@head.y - @tail.y) * dx
+}
+
+proof fn parallel_lines_agree(fold: Fold, point: Point, dx: Int, dy: Int) {
+  require fold.is_parallel(dx, dy)
+
+  spec (x, y) = (point.x - fold.tail.x, point.y - fold.tail.y)
+  claim if fold.is_parallel(x, y) { y * dx == x * dy }
+}
+
+// Whether each corner of `lying` has how far the half's is along the direction dx, dy, and how far
+// from the fold. Neither number is out by over half of what was added to the error.
+spec fn Half.folds_to(self, lying: Outline, dx: Int, dy: Int) -> Bool {
+  (added, square) = (lying.error - @outline.error, dx * dx + dy * dy)
+  lying.allowance == @outline.allowance
+    and 0 <= added <= rounding_error
+    and lying.corners.size == @outline.corners.size
+    and every i, corner in @outline.corners {
+      (x, y) = (corner.x - @fold.tail.x, corner.y - @fold.tail.y)
+      is_near_quotient(lying.corners[i].x, added, x * dx + y * dy, square)
+        and is_near_quotient(lying.corners[i].y, added, (y * dx - x * dy).abs(), square)
+    }
 }
 
 // The whole piece. Its seam line follows the half's, and comes back by the mirror image.

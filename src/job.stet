@@ -53,23 +53,7 @@ pub type Job {
 pub data TooWide { name: Text, rows: Int }
 
 pub fn Job.new(pieces: [Piece], fabric: Fabric) -> Job {
-  // There's a shape for each piece, then its mirror image if it's a pair, and no other.
-  claim if succeeds {
-    result.fabric == fabric and result.shapes.size == shape_count(pieces)
-  }
-
-  claim if succeeds {
-    every i, piece in pieces {
-      at = shape_count(pieces[..i])
-      result.shapes[at].is_cut_from(piece, is_mirrored: false)
-        and (not piece.quantity.is_pairs
-          or result.shapes[at + 1].is_cut_from(piece, is_mirrored: true))
-    }
-  }
-
-  claim if succeeds {
-    every shape in result.shapes { shape.layers is :one_layer }
-  }
+  claim if succeeds { result.fabric == fabric and result.is_one_layer_of(pieces) }
 
   var wanted = List<(Int, Bool)>()
   for i, piece in pieces {
@@ -96,8 +80,7 @@ pub fn Job.new(pieces: [Piece], fabric: Fabric) -> Job {
 // The job for folded cloth. `fabric` has the folded width, which all the pieces have to fit.
 pub fn Job.folded(pieces: [Piece], fabric: Fabric) -> Job {
   require pieces.all(piece => folded_rows(piece) <= fabric.rows)
-  claim result.fabric == fabric and result.shapes.size == pieces.size
-  claim every i, piece in pieces { result.shapes[i].is_cut_folded_from(piece) }
+  claim result.fabric == fabric and result.is_folded_of(pieces)
 
   shapes = parallel.map(pieces, piece => Shape.folded(piece, fabric.has_nap))
   on_fold = shapes.sum(shape => if shape.layers is :on_fold { shape.count } else { 0 })
@@ -112,6 +95,22 @@ fn rows_of(outline: Outline) -> Int {
 // The width that a piece needs on folded cloth.
 pub fn folded_rows(piece: Piece) -> Int {
   if piece.half is some(half) { half.bounds().1.y.ceil_div(pixel) } else { rows_of(piece.outline) }
+}
+
+// There's a shape for each piece, then its mirror image if it's a pair, and no other.
+pub spec fn Job.is_one_layer_of(self, pieces: [Piece]) -> Bool {
+  @shapes.size == shape_count(pieces)
+    and (every shape in @shapes { shape.layers is :one_layer })
+    and every i, piece in pieces {
+      at = shape_count(pieces[..i])
+      @shapes[at].is_cut_from(piece, is_mirrored: false)
+        and (not piece.quantity.is_pairs or @shapes[at + 1].is_cut_from(piece, is_mirrored: true))
+    }
+}
+
+// There's a shape for each piece, and no other.
+pub spec fn Job.is_folded_of(self, pieces: [Piece]) -> Bool {
+  @shapes.size == pieces.size and every i, piece in pieces { @shapes[i].is_cut_folded_from(piece) }
 }
 
 spec fn shape_count(pieces: [Piece]) -> Int {
@@ -136,7 +135,7 @@ spec fn Shape.is_cut_from(self, piece: Piece, is_mirrored: Bool) -> Bool {
 
 // Whether cutting the shape from folded cloth gives the piece. The bottom layer gives the mirror
 // image of what's drawn, in the grain line: the rest of a half, or the other piece of a pair.
-pub spec fn Shape.is_cut_folded_from(self, piece: Piece) -> Bool {
+spec fn Shape.is_cut_folded_from(self, piece: Piece) -> Bool {
   (count, is_pairs) = (piece.quantity.count, piece.quantity.is_pairs)
   half = piece.half else {
     return @is_cut_from(piece, is_mirrored: false)
@@ -160,6 +159,10 @@ spec fn Pose.is_half(self, half: Outline, along: Int) -> Bool {
 
 fn Shape.folded(piece: Piece, has_nap: Bool) -> Shape {
   claim result.is_cut_folded_from(piece) and (result.turned is none) == has_nap
+
+  // However it's cut, no whole piece is lost or gained.
+  claim result.count * result.layers.pieces
+    == piece.quantity.count * (1 + Int(piece.quantity.is_pairs))
 
   (count, is_pairs) = (piece.quantity.count, piece.quantity.is_pairs)
   half = piece.half else return Shape(

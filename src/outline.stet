@@ -239,17 +239,58 @@ pub fn Outline.at_origin(self) -> Outline {
 
 // Moves the outline so that `origin` comes to 0,0.
 pub fn Outline.measured_from(self, origin: Point) -> Outline {
-  claim result.is_measured_from(origin, self)
+  claim result.is_measured_from(origin.x, origin.y, self)
 
   corners = @corners.map(corner => Point { x: corner.x - origin.x, y: corner.y - origin.y })
   Outline { ..self, corners }
 }
 
-pub spec fn Outline.is_measured_from(self, origin: Point, original: Outline) -> Bool {
+// Whether each corner is at least its reach above `bottom`.
+pub spec fn Outline.ends_by(self, bottom: Int) -> Bool {
+  every corner in @corners { corner.y + @allowance + @error <= bottom }
+}
+
+pub proof fn cloth_ends_by(outline: Outline, bottom: Int, x: Int, y: Int) {
+  require outline.ends_by(bottom), outline.has_cloth(x, y)
+  claim y <= bottom
+
+  reach = outline.allowance + outline.error
+  if y > bottom {
+    prove every (a, b) in outline.edge_list() {
+      crossing(a, b, x, y) == 0 and not is_near_edge(a, b, reach, x, y)
+    } by {
+      if is_near_edge(a, b, reach, x, y) {
+        band.is_in_box(b.x - a.x, b.y - a.y, reach, x - a.x, y - a.y)
+      }
+    }
+  }
+}
+
+// Moving an outline moves its cloth.
+pub proof fn cloth_moves_too(
+  moved: Outline,
+  left: Int,
+  top: Int,
+  original: Outline,
+  x: Int,
+  y: Int,
+) {
+  require moved.is_measured_from(left, top, original), original.has_cloth(x, y)
+  claim moved.has_cloth(x - left, y - top)
+
+  (after, before) = (moved.edge_list(), original.edge_list())
+  prove every i, (a, b) in before {
+    crossing(after[i].0, after[i].1, x - left, y - top) == crossing(a, b, x, y)
+  }
+
+  prove winding(after, x - left, y - top) == winding(before, x, y)
+}
+
+pub spec fn Outline.is_measured_from(self, left: Int, top: Int, original: Outline) -> Bool {
   @allowance == original.allowance
     and @error == original.error
     and @corners.size == original.corners.size
     and every i, corner in original.corners {
-      @corners[i].x == corner.x - origin.x and @corners[i].y == corner.y - origin.y
+      @corners[i].x == corner.x - left and @corners[i].y == corner.y - top
     }
 }

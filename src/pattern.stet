@@ -162,6 +162,16 @@ fn Draft.finish(self, usual_allowance: Size?) -> Piece {
       and result.outline.is_on_grain(Outline { ..@outline, allowance }, tail, head)
   }
 
+  // With no grain line, a half's is its fold.
+  claim if succeeds and @fold is some(fold) {
+    (tail, head) = @grain else (fold.tail, fold.head)
+    (@allowance else usual_allowance) is some(allowance)
+      and @half(fold, allowance) returns half
+      and result.outline.is_on_grain(half.opened(), tail, head)
+      and result.half == half.on_fold(tail, head)
+  }
+
+  claim if succeeds and @fold is none { result.half is none }
   claim if succeeds {
     result.name == @name and result.quantity == (@quantity else Quantity {})
   }

@@ -73,6 +73,7 @@ pub proof fn pieces_are_on_cloth_to_buy(plan: Plan, i: Int, ours: Point) {
   require plan.is_in_piece(i, ours)
   claim 0 < plan.on_cloth(i, ours).across < plan.job.fabric.rows * pixel
   claim 0 < plan.on_cloth(i, ours).along < tenths_of_meter(plan.columns) * 100_000
+  claim plan.on_cloth(i, ours).along < plan.columns * pixel
   claim plan.on_cloth(i, ours).along < eighths_of_yard(plan.columns) * 114_300
 }
 
@@ -84,7 +85,7 @@ pub proof fn halves_are_on_fold(plan: Plan, i: Int, corner: Point) {
 
 // Two pieces may touch along a line between pixels, so this leaves those out. On folded cloth, it's
 // about the top layer, and all that's cut from the bottom one is directly beneath a piece there.
-spec fn Plan.is_in_piece(self, i: Int, point: Point) -> Bool {
+pub spec fn Plan.is_in_piece(self, i: Int, point: Point) -> Bool {
   @placements.get(i) is some(each)
     and each.pose(@job).outline.has_cloth(point.x, point.y)
     and (point.y > 0 or not each.pose(@job).is_on_fold)
@@ -92,9 +93,9 @@ spec fn Plan.is_in_piece(self, i: Int, point: Point) -> Bool {
     and point.y % pixel != 0
 }
 
-spec data Position { along: Int, across: Int }
+pub spec data Position { along: Int, across: Int }
 
-spec fn Plan.on_cloth(self, i: Int, point: Point) -> Position {
+pub spec fn Plan.on_cloth(self, i: Int, point: Point) -> Position {
   require 0 <= i < @placements.size
 
   at = @placements[i].at

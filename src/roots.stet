@@ -49,6 +49,13 @@ pub proof fn whole_quotient_is_exact(quotient: Int, whole: Int, root: Int) {
   prove squared_with_sign(2 * whole) <= squared_with_sign(2 * quotient + 1)
 }
 
+// Taking the sign off a number takes it off the quotient, and 0 stays 0.
+pub proof fn quotient_keeps_size(quotient: Int, halves: Int, n: Int, square: Int) {
+  require square > 0, 0 <= halves <= 1, is_near_quotient(quotient, halves, n, square)
+  claim is_near_quotient(quotient.abs(), halves, n.abs(), square)
+  claim n != 0 or quotient == 0
+}
+
 expect divided_by_root(each(7, 8, 9), 16) == 2
 expect divided_by_root(-10, 2) == -7
 

@@ -36,12 +36,16 @@ pub fn render_below_fold(half: Outline) -> Bitmap {
   claim covers_below_fold(result, half)
 
   rows_above = half.reach().ceil_div(pixel)
-  render(half.measured_from(Point { x: 0, y: -rows_above * pixel })).rows_from(rows_above)
+  lowered = half.measured_from(Point { x: 0, y: -rows_above * pixel })
+  picture = render(lowered)
+  below = picture.rows_from(rows_above)
+  proof rows_below_cover(below, picture, rows_above, lowered, half)
+  below
 }
 
 // The outline's box has to start in the pixel at 0,0.
 pub fn render(outline: Outline) -> Bitmap {
-  claim covers(result, outline)
+  claim covers(result, outline) and outline.ends_by(Int.max_value())
 
   (low, high) = outline.bounds()
   if not (0 <= low.x < pixel and 0 <= low.y < pixel) {

@@ -300,3 +300,43 @@ proof fn rows_make_band(picture: Bitmap, a: Point, b: Point, reach: Int) {
       and is_near_edge(upper, lower, reach, x, y)
   }
 }
+
+// A half on the fold
+
+// `lowered` is the half, moved down by `top` rows.
+proof fn rows_below_cover(
+  below: Bitmap,
+  picture: Bitmap,
+  top: Size,
+  lowered: Outline,
+  half: Outline,
+) {
+  require top <= picture.rows, covers(picture, lowered), lowered.ends_by(Int.max_value())
+  require lowered.is_measured_from(0, -top * pixel, half)
+  require below.columns == picture.columns, below.rows == picture.rows - top
+  require every y in 0..below.rows, x in 0..below.columns {
+    below.has_pixel(x, y) == picture.has_pixel(x, y + top)
+  }
+
+  claim covers_below_fold(below, half)
+
+  prove every x: Int, y: Int {
+    if y > 0 and x % pixel != 0 and y % pixel != 0 and half.has_cloth(x, y) {
+      x > 0 and below.has_pixel(x / pixel, y / pixel)
+    }
+  } by {
+    outline.cloth_moves_too(lowered, 0, -top * pixel, half, x, y)
+    row_is_covered(picture, lowered, x, y, top)
+  }
+}
+
+// `covers` is only about the points whose numbers fit in an Int.
+proof fn row_is_covered(picture: Bitmap, lowered: Outline, x: Int, y: Int, top: Size) {
+  require covers(picture, lowered), lowered.has_cloth(x, y + top * pixel)
+  require lowered.ends_by(Int.max_value()), Int.min_value() <= x <= Int.max_value()
+  require y > 0, x % pixel != 0, y % pixel != 0
+  claim x > 0 and picture.has_pixel(x / pixel, y / pixel + top)
+
+  outline.cloth_ends_by(lowered, Int.max_value(), x, y + top * pixel)
+  prove (y + top * pixel) % pixel != 0 and (y + top * pixel) / pixel == y / pixel + top
+}
