@@ -75,6 +75,7 @@ pub proof fn parts_are_on_cloth_to_buy(plans: Plans, i: Int, point: Point) {
       <= min(tenths_of_meter(columns) * 100_000, eighths_of_yard(columns) * 114_300)
   }
 
+  // Each part's pieces are within its own length.
   if plans.folded.is_in_piece(i, point) { plan.pieces_are_on_cloth_to_buy(plans.folded, i, point) }
   if plans.opened.is_in_piece(i, point) { plan.pieces_are_on_cloth_to_buy(plans.opened, i, point) }
 }

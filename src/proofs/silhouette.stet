@@ -338,5 +338,4 @@ proof fn row_is_covered(picture: Bitmap, lowered: Outline, x: Int, y: Int, top: 
   claim x > 0 and picture.has_pixel(x / pixel, y / pixel + top)
 
   outline.cloth_ends_by(lowered, Int.max_value(), x, y + top * pixel)
-  prove (y + top * pixel) % pixel != 0 and (y + top * pixel) / pixel == y / pixel + top
 }
