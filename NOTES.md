@@ -48,8 +48,8 @@ None.
   whose ends and handles are all on it. A tail that runs along the fold is ignored.
 - A half may meet its fold along several edges. The whole piece has a hole between them, which gets
   a seam allowance.
-- Only a pair is cut through both layers. `cut 2` is two outlines on the top layer, even if the piece
-  is symmetrical.
+- Off the fold, only a pair is cut through both layers. `cut 2` is two outlines on the top layer,
+  even if the piece is symmetrical.
 - A piece that isn't cut on the fold may still touch it. Its cutting line is drawn there, and the
   fold has to be slit.
 - The two parts of a folded plan share `--trials`, in proportion to their outlines. Each attempt at

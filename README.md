@@ -16,13 +16,15 @@ prints
 | `-w`, `--width` | The cloth's usable width, without its selvages, in `mm`, `cm`, `m` or `in`. |
 | `-o`, `--out` | Where to save the drawing. A browser can show and print it. |
 | `--nap` | Keeps every piece the same way up, for velvet or a one-way print. Otherwise a piece may be turned end for end. |
+| `--folded` | Plans for cloth that's folded in half along its length, as described below. |
 | `--trials` | About how many placements to try. The default is a million, which takes about 30 ms on the example, with four cores. Ten million take a quarter of a second, and save another 13 cm. |
 
-The plan is for one layer of cloth, right side up. The length is rounded up to a tenth of a meter and
-to an eighth of a yard, and has nothing extra for shrinking or for matching a print.
+Without `--folded`, the plan is for one layer of cloth, right side up. The length is rounded up to a
+tenth of a meter and to an eighth of a yard, and has nothing extra for shrinking or for matching a
+print.
 
 It uses up to six cores for the search, and `STET_CORES=1` keeps it to one. The plan is the same
-either way. examples/ has four garments, and bench/load.sh times a build on them.
+either way. examples/ has five garments, and bench/load.sh times a build on them.
 
 ## Patterns
 A pattern is a text file:
@@ -46,18 +48,64 @@ A pattern is a text file:
 | `piece NAME` | Begins a piece. |
 | `cut N`, `cut N pairs` | How many to cut, from 1 (the default) to 10000. A pair is the piece and its mirror image. |
 | `grain X,Y X,Y` | The grain line, from its tail to its head. It can be at any angle, as for a bias cut. |
+| `fold X,Y X,Y` | Makes the piece a half, with its fold along the straight line through these points. |
 | `line X,Y …` | Continues the seam line straight through these points. The very first point starts it. |
 | `curve X,Y X,Y X,Y` | Continues it by a cubic Bézier curve: two handles, and then the end. |
 
 X goes right and Y goes down, seen from the right side of the cloth. The seam line closes by itself.
-Draw the whole of a piece that would be cut on the fold. The allowance is round at corners, so if
-your paper pieces include theirs, give their cutting lines and `allowance 0`.
+The allowance is round at corners, so if your paper pieces include theirs, give their cutting lines
+and `allowance 0`.
+
+### Half pieces
+    piece Back
+      fold 0,0 0,60
+      line 0,0 24,0 24,60 0,60
+
+The whole piece is the half joined to its mirror image in the fold.
+- The fold's two points must differ, and a straight edge of the seam line must lie along it. The
+  half can be on either side, but none of its points or handles may be on the other.
+- The fold gets no seam allowance, and no line is drawn along it.
+- With no `grain` line, the fold is the grain line, from tail to head. With one, the fold can be at
+  any angle to it, and the whole piece has the given half's grain.
+- `cut` counts whole pieces, so a pair is two.
+- On one layer, a half is opened out, and is planned and drawn as its whole piece.
+
+## Folded cloth
+    tmp/cutplan examples/tea-dress.txt --width 140cm --folded --out tmp/plan.svg
+
+prints
+
+    Buy 1.8 m (2 yd).
+    The plan has 18 pieces, and is 1723 mm long.
+    Folded: 1723 mm. Opened out: 0 mm.
+
+The cloth is folded in half along its length, right side out. `--width` is still the whole width,
+and the folded width is half of it, rounded down to a millimeter. The drawing has the fold along the
+top and the selvages along the bottom, and each outline there says how to cut it:
+
+| It says | What it is | How to cut it |
+|-|-|-|
+| on fold | A half whose fold is exactly parallel to its grain line, once for each whole piece. It may be turned end for end, unless there's a nap. | Through both layers, but not along the fold. |
+| both layers | A pair that isn't on the fold. | Through both layers, which gives the piece and its mirror image. |
+| top layer | Any other piece, right side up. | From the top layer only. The cloth beneath it goes unused. |
+
+Any other half is opened out, and then treated like any other piece.
+
+A piece that's too wide for the folded width goes on a second part of the cloth, which is opened out
+to one layer of the whole width, and is drawn after the folded part. Nothing else goes there, and
+nothing crosses between the parts. Only a piece that's too wide for the whole width is refused. The
+first two printed lines count whole pieces, and use the sum of the two parts' lengths.
+
+**One layer often needs less cloth,** since pieces can go anywhere on it and nothing is wasted beneath
+them. This dress takes 1655 mm on one layer, and the bias gown takes about a quarter less than it
+does folded. Folding saves cutting, so plan both ways before you buy.
 
 ## How it works
 Each piece is rendered as a one-bit silhouette of 1 mm pixels (src/silhouette.stet). A trial masks
 its rows against the cloth that's taken, 256 pixels at a time with AVX2 (src/bitmap.stet). Pieces
 slide along the cloth until they fit, and simulated annealing looks for a good order to lay them in
-(src/annealing.stet).
+(src/annealing.stet). A half on the fold only slides along it. The folded part and the opened one
+are each searched by themselves (src/parts.stet).
 
 There are two searches, which give the same plan. The plain one (src/search.stet) keeps a picture of
 the whole cloth (src/cloth.stet). It's used for more than 64 pieces, for a piece over 8 m long, and
@@ -72,26 +120,36 @@ about 35 s, or 0.2 s with `--trials 10000`. The quick one is used for the rest, 
 ## What's proved, and what isn't
 The proofs are about runs that give a plan. That the program never panics or hangs is only tested.
 
-**Checked on every run, by a check that's proved** (src/plan.stet). No plan is drawn unless:
+**Checked on every run, by a check that's proved** (src/plan.stet). No plan is drawn unless,
+in each part of the cloth:
 - no pixel is in two pieces' silhouettes
 - every silhouette is inside the cloth's width and the plan's length, which ends where the last
   one does
 - each shape is placed as many times as was asked
-- with a nap, no piece is turned.
+- with a nap, no piece is turned
+- each half that's cut on the fold has its fold on the cloth's.
 
 That check looks at every pixel where two pieces' boxes meet, 64 at a time, and doesn't rely on the
 search or the vector code. That the search always passes it is only tested.
 
 **Proved of the pieces.** These start from each piece as it was read, with its curves already
-replaced by short straight edges.
+replaced by short straight edges, and a half's edges along its fold already joined.
 - A piece is turned onto its grain line exactly, or if that's slanted, to the nearest micrometer,
   with a micrometer added all around (src/outline.stet).
-- The shapes to cut are just the pattern's pieces, in its numbers, with a mirror image for each
-  pair. Each lies along its grain, upright or turned end for end (src/job.stet).
+- An opened half has the half's corners and their mirror images, exactly or to the nearest
+  micrometer, with a micrometer added all around if any was rounded (src/half.stet).
+- A half can go on the cloth's fold only if its own is parallel to its grain line. Each corner is then
+  as far along the fold and as far from it as it was, to the nearest micrometer. None is over the
+  fold, and none that was on it comes off (src/half.stet).
+- Each piece is in just one part of the cloth (src/parts.stet). The shapes to cut there are just
+  those pieces, in the pattern's numbers. A pair has a mirror image on one layer, and on folded
+  cloth is cut through both layers, or twice on the fold. Each shape lies along its grain, upright or
+  turned end for end (src/job.stet).
 - A silhouette covers all of its piece, allowance included (src/silhouette.stet). So a pixel fit is
   a real fit: no point is in two pieces, and each is on the cloth to buy (src/plan.stet). That's
   for every point on a grid of micrometers, except on the lines between pixels, where two pieces
-  may touch.
+  may touch. On folded cloth it's proved of the top layer, and all that's cut from the bottom one is
+  directly beneath a piece there. No piece crosses between the parts (src/parts.stet).
 - The width is rounded down to whole pixels. The tenths of a meter and the eighths of a yard are the
   fewest that hold the plan (src/measure.stet).
 
@@ -113,14 +171,16 @@ about how short a plan they find.
 
 **Only tested.**
 - A pattern and the options are read correctly and handed to the proved code, and a piece is refused
-  just if it's too wide or has no area.
+  just if it's too wide, has no area or breaks a rule for folds.
+- A piece goes on the opened part just if it's too wide for the folded one.
 - A curve's edges stay within 0.051 mm of it, which is the margin that its piece is given.
 - A tail with no width and no allowance, which can lie wholly on a line between pixels, is kept out
   of other pieces.
-- A silhouette takes no more pixels than it has to.
-- The drawing shows the plan, and the lengths are written out correctly. test/drawing.py measures
-  the drawing against the pattern file, true curves included, for all four examples and for 24
-  made-up patterns in every unit and at any grain.
+- A silhouette takes no more pixels than it has to, so a fold has no allowance.
+- The drawing shows the plan, with the right layers named and no line along a fold, and the lengths
+  and the count of pieces are written out correctly. test/drawing.py measures the drawing against
+  the pattern file, true curves included. It does so for 24 made-up patterns in every unit and at
+  any grain, and both folded and on one layer for all five examples and 24 patterns with halves.
 - Each piece's name and grain arrow are centered on it. On a narrow, slanted piece they can reach
   past its edge.
 - Real threads give one core's plan, on each of test/drawing.py's patterns. test/same_plans.sh also
