@@ -1,7 +1,10 @@
 # Notes
 
 ## Open questions about the spec
-None.
+1. May a `cut N` piece ever come out as its mirror image? The ticket asks for every such piece to be
+   cut two at a time, but the bottom layer gives a mirror image, and rule 6 allows that only for a
+   pair. So only a symmetrical piece is cut two at a time, and any other stays on the top layer.
+   Where a mirror image will do, as on cloth with no wrong side, write `cut 1 pair` for `cut 2`.
 
 ## Rules that must always hold
 1. No two pieces share any cloth, seam allowances included, in either layer or either part.
@@ -48,8 +51,14 @@ None.
   whose ends and handles are all on it. A tail that runs along the fold is ignored.
 - A half may meet its fold along several edges. The whole piece has a hole between them, which gets
   a seam allowance.
-- Off the fold, only a pair is cut through both layers. `cut 2` is two outlines on the top layer,
-  even if the piece is symmetrical.
+- On the folded part and off the fold, a symmetrical `cut N` piece has one outline through both
+  layers for every two, and one on the top layer if N is odd, all with one name and color. Any other
+  has N on the top layer. An opened half is judged as its whole piece.
+- A piece is symmetrical if it's the same on both sides of a line along its grain. Without a nap, a
+  line across its grain will do too. A slanted line won't, since the grain would come out wrong.
+- Symmetry is judged on the seam line, wherever it starts and whatever extra points are on it, and a
+  tail or a slit is part of it. The two sides may differ by rounding: 0.004 mm, and twice the margin
+  for a curve or a slant that's given above. That's 0.11 mm at most.
 - A piece that isn't cut on the fold may still touch it. Its cutting line is drawn there, and the
   fold has to be slit.
 - The two parts of a folded plan share `--trials`, in proportion to their outlines. Each attempt at
