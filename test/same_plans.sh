@@ -1,6 +1,7 @@
 #!/bin/sh
 # The same pattern and options always give the same plan, on any number of cores. Each line below
-# has the checksum of what the program printed and drew before it was tuned.
+# has the checksum of what the program printed and drew before it was tuned, or for a folded plan,
+# before it cut two at a time.
 set -eu
 examples="$(dirname "$0")/../examples"
 
@@ -23,4 +24,7 @@ done <<END
 81502173 bias-gown --width 150cm --nap
 1555871872 duffle-coat --width 54in --nap
 2655806766 duffle-coat --width 20m --trials 100000
+3142419438 tea-dress --width 140cm --folded
+829364667 tea-dress --width 90cm --folded --nap
+2972247234 trouser-suit --width 70cm --folded
 END
