@@ -76,6 +76,19 @@ pub fn Outline.between_folds(self) -> List<List<Point>> {
   })
 }
 
+// The closed seam lines of a whole piece: one around it, and one around each hole of an opened
+// half.
+pub fn Outline.rings(self) -> List<List<Point>> {
+  if @folds.is_empty() { return [@corners] }
+
+  // The last stretch and the middle one cross the fold, and so are closed already. Each of the
+  // others is closed by its mirror image.
+  stretches = @between_folds()
+  (middle, last) = (stretches.size / 2 - 1, stretches.size - 1)
+  List.filled_by(middle, i => stretches[i] + stretches[last - 1 - i])
+    + [stretches[middle], stretches[last]]
+}
+
 // Adds a cubic Bézier curve, which starts at the last corner.
 pub fn Outline.add_curve(edit self, first_handle: Point, second_handle: Point, end: Point) {
   require not @corners.is_empty()

@@ -1,0 +1,68 @@
+// Whether a piece is its own mirror image, so that both layers of folded cloth give the same piece.
+import ./outline { Outline, Point, is_near_edge, rounding_error }
+
+// The bottom layer gives the piece's mirror image in its grain line. Without a nap, that may also
+// be turned end for end, which makes it the mirror image in a line across the grain.
+pub fn is_symmetrical(piece: Outline, has_nap: Bool) -> Bool {
+  image = piece.mirrored()
+  are_alike(piece.at_origin(), image.at_origin())
+    or (not has_nap and are_alike(piece.at_origin(), image.turned().at_origin()))
+}
+
+// Either one may stray from the true seam line. The measurements were rounded too, even in a piece
+// with no error, since a sixteenth of an inch is 1587.5 micrometers.
+fn slack_for(piece: Outline) -> Int { 2 * piece.error + 4 * rounding_error }
+
+fn are_alike(piece: Outline, image: Outline) -> Bool {
+  (ours, theirs, slack) = (piece.rings(), image.rings(), slack_for(piece))
+
+  // A mirror image goes around the other way, unless it's a figure eight whose halves change
+  // places.
+  ours.all(ring => theirs.any(other => is_same_ring(ring, other.reversed(), slack)))
+    or ours.all(ring => theirs.any(other => is_same_ring(ring, other, slack)))
+}
+
+fn is_same_ring(ours: [Point], theirs: [Point], slack: Int) -> Bool {
+  for start in 0..theirs.size {
+    if keep_together(ours, theirs, start, slack) { return true }
+  }
+
+  false
+}
+
+// Walks once around both rings, from our first corner and their edge at `start`. Either may have a
+// corner where the other goes straight on.
+fn keep_together(ours: [Point], theirs: [Point], start: Int, slack: Int) -> Bool {
+  if not is_near(ours[0], corner(theirs, start), corner(theirs, start + 1), slack) { return false }
+
+  var i = 0, j = start
+  while i < ours.size or j < start + theirs.size {
+    (our_next, their_next) = (corner(ours, i + 1), corner(theirs, j + 1))
+    (we_go_on, they_go_on) = (i < ours.size, j < start + theirs.size)
+    if we_go_on and they_go_on and is_near(our_next, their_next, their_next, slack) {
+      (i, j) = (i + 1, j + 1)
+    } else if we_go_on and is_near(our_next, corner(theirs, j), their_next, slack) {
+      i += 1
+    } else if they_go_on and is_near(their_next, corner(ours, i), our_next, slack) {
+      j += 1
+    } else {
+      return false
+    }
+  }
+
+  true
+}
+
+fn corner(ring: [Point], i: Int) -> Point { ring[i % ring.size] }
+
+// Whether a point is within `slack` of the edge from a to b.
+fn is_near(point: Point, a: Point, b: Point, slack: Int) -> Bool {
+  claim result == is_near_edge(a, b, slack, point.x, point.y)
+
+  (dx, dy) = (i128(b.x - a.x), i128(b.y - a.y))
+  (x, y) = (i128(point.x - a.x), i128(point.y - a.y))
+  (along, aside, length_squared) = (x * dx + y * dy, x * dy - y * dx, dx * dx + dy * dy)
+  limit = i128(slack) * slack
+  min(x * x + y * y, (x - dx) * (x - dx) + (y - dy) * (y - dy)) <= limit
+    or (0 < along < length_squared and aside * aside <= limit * length_squared)
+}
