@@ -163,13 +163,6 @@ fn ruler(length: Int, y: Int) -> List<Html> {
 
 // The plan's part of the cloth begins at `start`.
 fn add_pieces(edit svg: Text, plan: Plan, start: Int) {
-  // A mirror image comes right after its original, and has the same color.
-  var shades = List<Str>(), originals = 0
-  for shape in plan.job.shapes {
-    if not shape.is_mirrored { originals += 1 }
-    shades.push(colors[(originals - 1) % colors.size])
-  }
-
   // Placing a label can take a look at every pixel, so a pose's copies share one.
   var labels = Map<(Int, Bool), Label>()
   for each in plan.placements {
@@ -180,7 +173,7 @@ fn add_pieces(edit svg: Text, plan: Plan, start: Int) {
       label.place(each.silhouette(plan.job), letters, text.size)
     })
 
-    svg.add(piece(shape, each, start, shades[each.shape], place).xml())
+    svg.add(piece(shape, each, start, colors[shape.piece % colors.size], place).xml())
   }
 }
 

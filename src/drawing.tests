@@ -82,6 +82,19 @@ test "folded cloth is drawn at its own width, and each outline says how it's cut
   expect svg.count(">{each("Fold", "Selvages", "on fold", "both layers", "top layer")}</text>") == 1
 }
 
+test "all of a piece's outlines have its name and its color" {
+  text = garment.replace("cut 1 pair", "cut 5").replace("piece Band", "piece Band\ncut 3")
+  groups = folded(text, rows: 261).split_text("<g transform").map(group => Text(group))
+  (name, color, note, count) = each(
+    ("Sleeve", colors[1], "both layers", 2),
+    ("Sleeve", colors[1], "top layer", 1),
+    ("Band", colors[2], "both layers", 1),
+    ("Band", colors[2], "top layer", 1),
+  )
+  marks = [">{name}</text>", ">{note}</text>", "fill=\"{color}\""]
+  expect groups.count(group => marks.all(mark => group.contains(mark))) == count
+}
+
 test "a half has no line along the fold, and no allowance over it" {
   svg = folded(garment, rows: 261)
   expect svg.contains(

@@ -5,6 +5,7 @@ import ./measure { pixel }
 import ./outline { Outline, Point }
 import ./pattern { Piece, max_count }
 import ./silhouette { covers, covers_below_fold }
+import ./symmetry { is_symmetrical }
 
 pub data Fabric { rows: Size, has_nap: Bool }
 
@@ -29,13 +30,20 @@ pub type Pose {
     covers(@silhouette, @outline)
   }
 
-// On one layer, a pair makes two shapes. Both poses keep the grain line along the cloth, and there
-// are no others. On a cloth with a nap, it can't be turned.
+type OutlineCount = Int where 1 <= it <= 2 * max_count
+
+// Some outlines that are all cut the same way. `piece` is a position among the job's pieces.
+data Cut { piece: Size, is_mirrored: Bool = false, layers: Layers, count: OutlineCount }
+
+// A piece makes two shapes if it's a pair on one layer, or is cut two at a time with one left over.
+// Both poses keep the grain line along the cloth, and there are no others. On a cloth with a nap,
+// it can't be turned.
 pub data Shape {
+  piece: Size,
   name: Text,
   is_mirrored: Bool,
   layers: Layers,
-  count: Int where 1 <= it <= 2 * max_count,
+  count: OutlineCount,
   upright: Pose,
   turned: Pose?,
 }
@@ -70,10 +78,11 @@ pub fn Job.new(pieces: [Piece], fabric: Fabric) -> Job {
     if piece.quantity.is_pairs { wanted.push((i, true)) }
   }
 
-  shapes = parallel.map(
-    wanted,
-    ((i, is_mirrored)) => Shape(pieces[i], is_mirrored, :one_layer, fabric.has_nap),
-  )
+  shapes = parallel.map(wanted, ((i, is_mirrored)) => {
+    cut = Cut { piece: i, is_mirrored, layers: :one_layer, count: pieces[i].quantity.count }
+    Shape(pieces[i], cut, fabric.has_nap)
+  })
+
   Job { fabric, shapes }
 }
 
@@ -82,9 +91,30 @@ pub fn Job.folded(pieces: [Piece], fabric: Fabric) -> Job {
   require pieces.all(piece => folded_rows(piece) <= fabric.rows)
   claim result.fabric == fabric and result.is_folded_of(pieces)
 
-  shapes = parallel.map(pieces, piece => Shape.folded(piece, fabric.has_nap))
+  var cuts = List<Cut>()
+  for i, piece in pieces { cuts.append(folded_cuts(i, piece, fabric.has_nap)) }
+
+  shapes = parallel.map(cuts, cut => Shape.folded(pieces[cut.piece], cut, fabric.has_nap))
   on_fold = shapes.sum(shape => if shape.layers is :on_fold { shape.count } else { 0 })
   Job { fabric, shapes, on_fold }
+}
+
+// How to cut the piece at position `i` from folded cloth.
+fn folded_cuts(i: Size, piece: Piece, has_nap: Bool) -> List<Cut> {
+  (count, is_pairs) = (piece.quantity.count, piece.quantity.is_pairs)
+  if piece.half is not none {
+    return [Cut { piece: i, layers: :on_fold, count: if is_pairs { 2 * count } else { count } }]
+  }
+
+  if is_pairs { return [Cut { piece: i, layers: :both_layers, count }] }
+
+  // The bottom layer gives a mirror image, which won't do for a lopsided piece.
+  if count == 1 or not is_symmetrical(piece.outline, has_nap) {
+    return [Cut { piece: i, layers: :top_layer, count }]
+  }
+
+  twos = Cut { piece: i, layers: :both_layers, count: count / 2 }
+  if count % 2 == 0 { [twos] } else { [twos, Cut { piece: i, layers: :top_layer, count: 1 }] }
 }
 
 fn rows_of(outline: Outline) -> Int {
@@ -103,14 +133,47 @@ pub spec fn Job.is_one_layer_of(self, pieces: [Piece]) -> Bool {
     and (every shape in @shapes { shape.layers is :one_layer })
     and every i, piece in pieces {
       at = shape_count(pieces[..i])
-      @shapes[at].is_cut_from(piece, is_mirrored: false)
-        and (not piece.quantity.is_pairs or @shapes[at + 1].is_cut_from(piece, is_mirrored: true))
+      @shapes[at].is_cut_singly_from(i, piece, is_mirrored: false)
+        and (not piece.quantity.is_pairs
+          or @shapes[at + 1].is_cut_singly_from(i, piece, is_mirrored: true))
     }
 }
 
-// There's a shape for each piece, and no other.
+spec fn Shape.is_cut_singly_from(self, i: Int, piece: Piece, is_mirrored: Bool) -> Bool {
+  @piece == i and @count == piece.quantity.count and @is_cut_from(piece, is_mirrored)
+}
+
+// Each shape is one of the pieces. However they're cut, no whole piece is lost or gained.
 pub spec fn Job.is_folded_of(self, pieces: [Piece]) -> Bool {
-  @shapes.size == pieces.size and every i, piece in pieces { @shapes[i].is_cut_folded_from(piece) }
+  (every shape in @shapes {
+    pieces.get(shape.piece) is some(piece) and shape.is_cut_folded_from(piece, @fabric.has_nap)
+  })
+    and every i, piece in pieces {
+      @shapes.sum(shape => shape.cut().gives(i)) == asked_for(piece)
+    }
+}
+
+spec fn Shape.cut(self) -> Cut {
+  Cut { piece: @piece, is_mirrored: @is_mirrored, layers: @layers, count: @count }
+}
+
+// How many whole pieces this gives of the one at position `i`.
+spec fn Cut.gives(self, i: Int) -> Int {
+  if @piece == i { @count * @layers.pieces } else { 0 }
+}
+
+spec fn asked_for(piece: Piece) -> Int { piece.quantity.count * (1 + Int(piece.quantity.is_pairs)) }
+
+// The bottom layer gives the mirror image of what's drawn, in the grain line. That has to be the
+// rest of a half, the other piece of a pair, or the same piece again.
+spec fn Cut.suits(self, piece: Piece, has_nap: Bool) -> Bool {
+  not @is_mirrored and match @layers {
+    :one_layer => false
+    :on_fold => piece.half is not none
+    :both_layers =>
+      piece.half is none and (piece.quantity.is_pairs or is_symmetrical(piece.outline, has_nap))
+    :top_layer => piece.half is none and not piece.quantity.is_pairs
+  }
 }
 
 spec fn shape_count(pieces: [Piece]) -> Int {
@@ -122,7 +185,6 @@ spec fn shape_count(pieces: [Piece]) -> Int {
 spec fn Shape.is_cut_from(self, piece: Piece, is_mirrored: Bool) -> Bool {
   across = if is_mirrored { -1 } else { 1 }
   @name == piece.name
-    and @count == piece.quantity.count
     and @is_mirrored == is_mirrored
     and not @upright.is_on_fold
     and @upright.outline.is_copy(piece.outline, along: 1, across)
@@ -133,19 +195,14 @@ spec fn Shape.is_cut_from(self, piece: Piece, is_mirrored: Bool) -> Bool {
     }
 }
 
-// Whether cutting the shape from folded cloth gives the piece. The bottom layer gives the mirror
-// image of what's drawn, in the grain line: the rest of a half, or the other piece of a pair.
-spec fn Shape.is_cut_folded_from(self, piece: Piece) -> Bool {
-  (count, is_pairs) = (piece.quantity.count, piece.quantity.is_pairs)
-  half = piece.half else {
-    return @is_cut_from(piece, is_mirrored: false)
-      and @layers == if is_pairs { :both_layers } else { :top_layer }
-  }
+// Whether cutting the shape from folded cloth gives the piece.
+spec fn Shape.is_cut_folded_from(self, piece: Piece, has_nap: Bool) -> Bool {
+  @cut().suits(piece, has_nap) and @lies_folded_as(piece)
+}
 
+spec fn Shape.lies_folded_as(self, piece: Piece) -> Bool {
+  half = piece.half else return @is_cut_from(piece, @is_mirrored)
   @name == piece.name
-    and @layers is :on_fold
-    and not @is_mirrored
-    and @count == (if is_pairs { 2 * count } else { count })
     and @upright.is_half(half, along: 1)
     and if @turned is some(pose) { pose.is_half(half, along: -1) } else { true }
 }
@@ -157,42 +214,35 @@ spec fn Pose.is_half(self, half: Outline, along: Int) -> Bool {
     and every i, corner in half.corners { @outline.corners[i].y == corner.y }
 }
 
-fn Shape.folded(piece: Piece, has_nap: Bool) -> Shape {
-  claim result.is_cut_folded_from(piece) and (result.turned is none) == has_nap
+fn Shape.folded(piece: Piece, cut: Cut, has_nap: Bool) -> Shape {
+  claim result.lies_folded_as(piece) and (result.turned is none) == has_nap
+  claim result.cut() == cut
 
-  // However it's cut, no whole piece is lost or gained.
-  claim result.count * result.layers.pieces
-    == piece.quantity.count * (1 + Int(piece.quantity.is_pairs))
-
-  (count, is_pairs) = (piece.quantity.count, piece.quantity.is_pairs)
-  half = piece.half else return Shape(
-    piece,
-    is_mirrored: false,
-    if is_pairs { :both_layers } else { :top_layer },
-    has_nap,
-  )
+  half = piece.half else return Shape(piece, cut, has_nap)
 
   // The whole piece is its own mirror image. When it's turned, its other half is on the top layer.
   Shape {
+    piece: cut.piece,
     name: piece.name,
-    is_mirrored: false,
-    layers: :on_fold,
-    count: if is_pairs { 2 * count } else { count },
+    is_mirrored: cut.is_mirrored,
+    layers: cut.layers,
+    count: cut.count,
     upright: Pose.on_fold(half),
     turned: if has_nap { none } else { Pose.on_fold(half.turned().mirrored()) },
   }
 }
 
-fn Shape.new(piece: Piece, is_mirrored: Bool, layers: Layers, has_nap: Bool) -> Shape {
-  claim result.is_cut_from(piece, is_mirrored) and (result.turned is none) == has_nap
-  claim result.layers == layers
+fn Shape.new(piece: Piece, cut: Cut, has_nap: Bool) -> Shape {
+  claim result.is_cut_from(piece, cut.is_mirrored) and (result.turned is none) == has_nap
+  claim result.cut() == cut
 
-  outline = if is_mirrored { piece.outline.mirrored() } else { piece.outline }
+  outline = if cut.is_mirrored { piece.outline.mirrored() } else { piece.outline }
   Shape {
+    piece: cut.piece,
     name: piece.name,
-    is_mirrored,
-    layers,
-    count: piece.quantity.count,
+    is_mirrored: cut.is_mirrored,
+    layers: cut.layers,
+    count: cut.count,
     upright: Pose(outline),
     turned: if has_nap { none } else { Pose(outline.turned()) },
   }

@@ -32,7 +32,7 @@ test "with a nap, no shape has a turned pose" {
   expect job.shapes.all(shape => shape.turned is none)
 }
 
-test "on folded cloth, a pair is cut through both layers, and any other piece from the top one" {
+test "on folded cloth, a pair is cut through both layers, and a lopsided piece from the top one" {
   (cut, layers) = each(("3 pairs", Layers.both_layers), ("3", Layers.top_layer))
   job = Job.folded(pattern.parse(wedges.replace("3 pairs", cut)), Fabric {
     rows: 20,
@@ -41,6 +41,19 @@ test "on folded cloth, a pair is cut through both layers, and any other piece fr
 
   expect job.shapes.map(shape => (shape.layers, shape.count)) == [(layers, 3)]
   expect corners(job.shapes[0].pose(false)) == [(0, 0), (30, 0), (0, 20)]
+}
+
+test "a symmetrical piece is cut two at a time, and an odd one from the top layer" {
+  (cut, expected) = each(
+    ("1", "1 top_layer"),
+    ("2", "1 both_layers"),
+    ("5", "2 both_layers, 1 top_layer"),
+    ("10000", "5000 both_layers"),
+    ("3 pairs", "3 both_layers"),
+  )
+  pieces = pattern.parse(wedges.replace("3 pairs", cut).replace("30,0", "30,10"))
+  job = Job.folded(pieces, Fabric { rows: 20, has_nap: each(false, true) })
+  expect job.shapes.map(shape => "{shape.count} {shape.layers.name}").join(", ") == expected
 }
 
 test "a half goes on the fold once for each whole piece, and stays there when it's turned" {

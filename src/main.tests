@@ -237,3 +237,195 @@ test "with --folded, only a piece that's too wide for the whole width is refused
       == refusal(1, "Square needs 60 mm across the grain, and the cloth has 1 mm")
   })
 }
+
+test "`cut 2` is one outline on folded cloth" with scenarios {
+  text = """
+    units cm
+    allowance 1
+    piece Panel
+      cut 2
+      grain 0,0 0,10
+      line 0,0 48,0 48,28 0,28
+    """
+  expect_plan(
+    text,
+    "--width 100cm --folded",
+    """
+      Buy 0.3 m (3/8 yd).
+      The plan has 2 pieces, and is 300 mm long.
+      Folded: 300 mm. Opened out: 0 mm.
+      """,
+  )
+}
+
+test "`cut 5` is three outlines, with no spare piece" with scenarios {
+  text = """
+    units cm
+    allowance 1
+    piece Panel
+      cut 5
+      grain 0,0 0,10
+      line 0,0 48,0 48,28 0,28
+    """
+  expect_plan(
+    text,
+    "--width 100cm --folded --nap",
+    """
+      Buy 0.9 m (1 yd).
+      The plan has 5 pieces, and is 900 mm long.
+      Folded: 900 mm. Opened out: 0 mm.
+      """,
+  )
+}
+
+test "an opened half is cut two at a time" with scenarios {
+  text = """
+    units cm
+    allowance 1
+    piece Waistband
+      cut 2
+      fold 0,0 0,8
+      grain 5,4 30,4
+      line 0,0 40,0 40,8 0,8
+    """
+  expect_plan(
+    text,
+    "--width 30cm --folded",
+    """
+      Buy 0.9 m (1 yd).
+      The plan has 2 pieces, and is 820 mm long.
+      Folded: 820 mm. Opened out: 0 mm.
+      """,
+  )
+}
+
+test "halves on the fold and pieces on the opened part are still cut singly" with scenarios {
+  text = """
+    units cm
+    allowance 1
+    piece Back
+      cut 2
+      fold 0,0 0,40
+      line 0,0 49,0 49,40 0,40
+    piece Band
+      cut 3
+      grain 0,0 0,10
+      line 0,0 48,0 48,18 0,18
+    piece Skirt
+      cut 2
+      grain 0,0 0,10
+      line 0,0 80,0 80,70 0,70
+    """
+  expect_plan(
+    text,
+    "--width 100cm --folded",
+    """
+      Buy 2.7 m (3 yd).
+      The plan has 7 pieces, and is 2680 mm long.
+      Folded: 1240 mm. Opened out: 1440 mm.
+      """,
+  )
+}
+
+test "without a nap, a piece that's the same at both ends is cut two at a time" with scenarios {
+  text = """
+    units cm
+    allowance 1
+    piece Collar
+      cut 2
+      grain 10,3 30,3
+      line 0,0 46,0 43,8 3,8
+    """
+  expect_plan(
+    text,
+    "--width 20cm --folded",
+    """
+      Buy 0.5 m (5/8 yd).
+      The plan has 2 pieces, and is 480 mm long.
+      Folded: 480 mm. Opened out: 0 mm.
+      """,
+  )
+}
+
+test "a curved piece is cut two at a time, however its curves are rounded" with scenarios {
+  text = """
+    units cm
+    allowance 1.5
+    piece Patch pocket
+      cut 2
+      grain 4,2 4,12
+      line 0,0 18,0 18,16
+      curve 18,19 17,20.05 14,20.05
+      line 4,20.05
+      curve 1,20.05 0,19 0,16
+    """
+  expect_plan(
+    text,
+    "--width 50cm --folded --nap",
+    """
+      Buy 0.3 m (3/8 yd).
+      The plan has 2 pieces, and is 231 mm long.
+      Folded: 231 mm. Opened out: 0 mm.
+      """,
+  )
+}
+
+test "on one layer, each piece has its own outline" with scenarios {
+  text = """
+    units cm
+    allowance 1
+    piece Panel
+      cut 3
+      grain 0,0 0,10
+      line 0,0 48,0 48,28 0,28
+    """
+  expect_plan(
+    text,
+    "--width 50cm",
+    """
+      Buy 0.9 m (1 yd).
+      The plan has 3 pieces, and is 900 mm long.
+      """,
+  )
+}
+
+test "a piece stays on the top layer if the one beneath would be against the nap" with scenarios {
+  text = """
+    units cm
+    allowance 1
+    piece Collar
+      cut 2
+      grain 10,3 30,3
+      line 0,0 46,0 46,7 43,8 3,8 0,7
+    """
+  expect_plan(
+    text,
+    "--width 20cm --folded --nap",
+    """
+      Buy 1.0 m (1 1/8 yd).
+      The plan has 2 pieces, and is 960 mm long.
+      Folded: 960 mm. Opened out: 0 mm.
+      """,
+  )
+}
+
+test "a lopsided piece stays on the top layer, since only a pair has a mirror image"
+    with scenarios {
+  text = """
+    units cm
+    allowance 1
+    piece Collar
+      cut 2
+      grain 10,3 30,3
+      line 0,0 46,0 46,7 43,8 0,8
+    """
+  expect_plan(
+    text,
+    "--width 20cm --folded",
+    """
+      Buy 1.0 m (1 1/8 yd).
+      The plan has 2 pieces, and is 960 mm long.
+      Folded: 960 mm. Opened out: 0 mm.
+      """,
+  )
+}

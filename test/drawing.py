@@ -119,14 +119,35 @@ def layers(group):
     return notes[0].text if notes else None
 
 
-def expected_layers(piece, folded_width):
-    """Returns what a piece's outlines may say. Within rounding of the limit, either will do."""
+def is_own_mirror_image(piece, has_nap):
+    """Whether the bottom layer gives the same piece, if need be after a half turn."""
+
+    def centered(seam):
+        left, right, top, bottom = box(seam, 0)
+        return [point - complex(left + right, top + bottom) / 2 for point in seam]
+
+    seam = centered([point / piece["grain"] for point in piece["seam"]])
+    samples = seam + [(a + b) / 2 for a, b in edges(seam)]
+    return any(
+        all(distance(turn * point.conjugate(), seam) < 0.053 for point in samples)
+        for turn in ([1] if has_nap else [1, -1])
+    )
+
+
+def expected_layers(piece, folded_width, has_nap):
+    """Returns what all of a piece's outlines may say. Within rounding of the limit, either will do."""
     across = [((point - piece["seam"][0]) / piece["grain"]).imag for point in piece["seam"]]
     width = max(across) - min(across) + 2 * piece["allowance"]
-    note = "both layers" if piece["cut"][1:] else "top layer"
+    count, *pairs = piece["cut"]
+    count = int(count) * (2 if pairs else 1)
     if "half" in piece:
-        width, note = width / 2, "on fold"
-    return [note] * (width <= folded_width + 1e-6) + [None] * (width > folded_width - 0.11)
+        width, notes = width / 2, ["on fold"] * count
+    elif pairs or is_own_mirror_image(piece, has_nap):
+        notes = ["both layers"] * (count // 2) + ["top layer"] * (count % 2)
+    else:
+        notes = ["top layer"] * count
+    opened = [None] * count
+    return [notes] * (width <= folded_width + 1e-6) + [opened] * (width > folded_width - 0.11)
 
 
 def check_piece(group, pieces, has_nap):
@@ -219,9 +240,13 @@ def check_plan(pattern, width, has_nap, trials=1_000_000, is_folded=False):
     drawn = [check_piece(group, pieces, has_nap) for group in groups]
     notes = [layers(group) for group in groups]
 
-    # The bottom layer gives a mirror image. A piece that's cut on the fold is its own.
+    # The bottom layer gives a mirror image. A piece that's symmetrical or cut on the fold is its own.
+    def beneath(title):
+        is_same = not pieces[title]["cut"][1:] and is_own_mirror_image(pieces[title], has_nap)
+        return title if is_same else title + " (mirror)"
+
     cut = [title for title, _, _ in drawn]
-    cut += [title + " (mirror)" for title, note in zip(cut, notes) if note == "both layers"]
+    cut += [beneath(title) for title, note in zip(cut, notes) if note == "both layers"]
     on_fold = {title for title, note in zip(cut, notes) if note == "on fold"}
     wanted = []
     for name, piece in pieces.items():
@@ -239,9 +264,17 @@ def check_plan(pattern, width, has_nap, trials=1_000_000, is_folded=False):
         folded, cloth = 0, svg.find(SVG + "rect[@id='cloth']")
         assert (int(cloth.get("width")), int(cloth.get("height"))) == (length, width)
 
+    for name, piece in pieces.items():
+        own = [g for g in groups if g.find(SVG + "title").text.removesuffix(" (mirror)") == name]
+        said = sorted(map(layers, own), key=str)
+        if is_folded:
+            assert said in expected_layers(piece, width // 2, has_nap), (name, said)
+        else:
+            assert not any(said), name
+        fills = {polygon.get("fill") for group in own for polygon in group.iter(SVG + "polygon")}
+        assert len(fills - {None, "none"}) == 1, name
+
     for (title, corners, reach), note in zip(drawn, notes):
-        piece = pieces[title.removesuffix(" (mirror)")]
-        assert note in (expected_layers(piece, width // 2) if is_folded else [None]), title
         start, end, across = (0, folded, width // 2) if note else (folded, used, width)
         left, right, top, bottom = box(corners, reach - 1e-6)
         assert start <= left and right <= end and bottom <= across, title
