@@ -92,15 +92,39 @@ pub fn Job.folded(pieces: [Piece], fabric: Fabric) -> Job {
   claim result.fabric == fabric and result.is_folded_of(pieces)
 
   var cuts = List<Cut>()
-  for i, piece in pieces { cuts.append(folded_cuts(i, piece, fabric.has_nap)) }
+  for i, piece in pieces {
+    invariant every cut in cuts {
+      cut.piece < i and cut.suits(pieces[cut.piece], fabric.has_nap)
+    }
+
+    invariant every j, each in pieces {
+      cuts.sum(cut => cut.gives(j)) == if j < i { asked_for(each) } else { 0 }
+    }
+
+    cuts.append(folded_cuts(i, piece, fabric.has_nap))
+  }
 
   shapes = parallel.map(cuts, cut => Shape.folded(pieces[cut.piece], cut, fabric.has_nap))
+  prove every i in 0..pieces.size {
+    shapes.sum(shape => shape.cut().gives(i)) == cuts.sum(cut => cut.gives(i))
+  }
+
   on_fold = shapes.sum(shape => if shape.layers is :on_fold { shape.count } else { 0 })
   Job { fabric, shapes, on_fold }
 }
 
 // How to cut the piece at position `i` from folded cloth.
 fn folded_cuts(i: Size, piece: Piece, has_nap: Bool) -> List<Cut> {
+  claim every cut in result { cut.piece == i and cut.suits(piece, has_nap) }
+  claim every other: Int {
+    result.sum(cut => cut.gives(other)) == if other == i { asked_for(piece) } else { 0 }
+  }
+
+  // Only the odd one of a symmetrical piece is left for the top layer.
+  claim if is_symmetrical(piece.outline, has_nap) {
+    result.sum(cut => if cut.layers is :top_layer { cut.count } else { 0 }) <= asked_for(piece) % 2
+  }
+
   (count, is_pairs) = (piece.quantity.count, piece.quantity.is_pairs)
   if piece.half is not none {
     return [Cut { piece: i, layers: :on_fold, count: if is_pairs { 2 * count } else { count } }]

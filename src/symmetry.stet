@@ -23,6 +23,8 @@ fn are_alike(piece: Outline, image: Outline) -> Bool {
 }
 
 fn is_same_ring(ours: [Point], theirs: [Point], slack: Int) -> Bool {
+  claim if result { stays_near(ours, theirs, slack) }
+
   for start in 0..theirs.size {
     if keep_together(ours, theirs, start, slack) { return true }
   }
@@ -33,10 +35,15 @@ fn is_same_ring(ours: [Point], theirs: [Point], slack: Int) -> Bool {
 // Walks once around both rings, from our first corner and their edge at `start`. Either may have a
 // corner where the other goes straight on.
 fn keep_together(ours: [Point], theirs: [Point], start: Int, slack: Int) -> Bool {
+  require 0 <= start < theirs.size
+  claim if result { stays_near(ours, theirs, slack) }
+
   if not is_near(ours[0], corner(theirs, start), corner(theirs, start + 1), slack) { return false }
 
   var i = 0, j = start
   while i < ours.size or j < start + theirs.size {
+    invariant every passed, point in ours { passed > i or is_near_ring(point, theirs, slack) }
+
     (our_next, their_next) = (corner(ours, i + 1), corner(theirs, j + 1))
     (we_go_on, they_go_on) = (i < ours.size, j < start + theirs.size)
     if we_go_on and they_go_on and is_near(our_next, their_next, their_next, slack) {
@@ -51,6 +58,16 @@ fn keep_together(ours: [Point], theirs: [Point], start: Int, slack: Int) -> Bool
   }
 
   true
+}
+
+spec fn stays_near(ours: [Point], theirs: [Point], slack: Int) -> Bool {
+  every point in ours { is_near_ring(point, theirs, slack) }
+}
+
+spec fn is_near_ring(point: Point, ring: [Point], slack: Int) -> Bool {
+  any i, a in ring {
+    is_near_edge(a, ring[if i + 1 == ring.size { 0 } else { i + 1 }], slack, point.x, point.y)
+  }
 }
 
 fn corner(ring: [Point], i: Int) -> Point { ring[i % ring.size] }
