@@ -18,7 +18,8 @@ fn are_alike(piece: Outline, image: Outline) -> Bool {
 
   // A mirror image goes around the other way, unless it's a figure eight whose halves change
   // places.
-  ours.all(ring => theirs.any(other => is_same_ring(ring, other.reversed(), slack)))
+  backward = theirs.map(ring => ring.reversed())
+  ours.all(ring => backward.any(other => is_same_ring(ring, other, slack)))
     or ours.all(ring => theirs.any(other => is_same_ring(ring, other, slack)))
 }
 
@@ -40,18 +41,19 @@ fn keep_together(ours: [Point], theirs: [Point], start: Int, slack: Int) -> Bool
 
   if not is_near(ours[0], corner(theirs, start), corner(theirs, start + 1), slack) { return false }
 
-  var i = 0, j = start
+  var i = 0, j = start, here = ours[0]
   while i < ours.size or j < start + theirs.size {
     invariant every passed, point in ours { passed > i or is_near_ring(point, theirs, slack) }
 
     (our_next, their_next) = (corner(ours, i + 1), corner(theirs, j + 1))
-    (we_go_on, they_go_on) = (i < ours.size, j < start + theirs.size)
-    if we_go_on and they_go_on and is_near(our_next, their_next, their_next, slack) {
-      (i, j) = (i + 1, j + 1)
-    } else if we_go_on and is_near(our_next, corner(theirs, j), their_next, slack) {
-      i += 1
-    } else if they_go_on and is_near(their_next, corner(ours, i), our_next, slack) {
-      j += 1
+    we_can = i < ours.size and is_near(our_next, corner(theirs, j), their_next, slack)
+    they_can = j < start + theirs.size and is_near(their_next, corner(ours, i), our_next, slack)
+
+    // The nearer corner goes first, or one walk could get around a sharp tip without the other.
+    if we_can and (not they_can or gap_squared(here, our_next) <= gap_squared(here, their_next)) {
+      (i, here) = (i + 1, our_next)
+    } else if they_can {
+      (j, here) = (j + 1, their_next)
     } else {
       return false
     }
@@ -71,6 +73,8 @@ spec fn is_near_ring(point: Point, ring: [Point], slack: Int) -> Bool {
 }
 
 fn corner(ring: [Point], i: Int) -> Point { ring[i % ring.size] }
+
+fn gap_squared(a: Point, b: Point) -> Int { (b.x - a.x) * (b.x - a.x) + (b.y - a.y) * (b.y - a.y) }
 
 // Whether a point is within `slack` of the edge from a to b.
 fn is_near(point: Point, a: Point, b: Point, slack: Int) -> Bool {

@@ -67,6 +67,27 @@ test "a tail counts, and a seam line may cross itself" {
   expect verdict("line 0,0 9,8 10,0 1,8") == :any_cloth
 }
 
+test "the two sides of a piece may come to a sharp tip by different curves" {
+  scrawl = """
+    line 9.05053,26.32566
+    curve 16.18890,27.18352 21.08173,30.46466 -7.25948,17.54863
+    line -5.51873,19.51791 -15.06477,17.90186
+    curve -8.73034,24.37400 21.19027,18.59683 9.21690,33.06805
+    line 9.21690,-14.15786
+    curve 16.11947,-5.81530 9.09879,-4.20218 0.70051,-3.09213
+    curve -5.46907,-2.27665 -12.38210,-1.73267 -15.06477,1.00832
+    line -5.51873,-0.60773 -7.25948,1.36155
+    curve 7.93633,-5.56369 13.57795,-7.83252 14.44194,-8.31512
+    curve 15.18936,-8.73261 12.36149,-7.81338 9.05053,-7.41548
+    curve -16.53540,0.19590 -21.54167,2.94985 -17.88850,3.41590
+    curve -15.36520,3.73781 -8.71059,2.96820 -1.85277,1.95379
+    line -1.85277,16.95639
+    curve -4.26537,16.59952 -6.65281,16.27295 -8.84408,16.01354
+    curve -21.89921,14.46803 -27.99075,15.30652 9.05053,26.32566
+    """
+  expect verdict(scrawl, grain: "0,0 1,0", units: "mm") == :any_cloth
+}
+
 test "an opened half is judged as its whole piece" {
   expect verdict("fold 0,0 8,0\nline 0,0 0,40 8,40 8,0") == :any_cloth
   expect verdict("fold 0,0 8,0\nline 0,0 0,40 8,35 8,0") == :without_nap
