@@ -69,11 +69,14 @@ def edges(corners):
 
 
 def distance(point, corners):
-    def to_edge(a, b):
-        t = 0 if a == b else min(max(((point - a) / (b - a)).real, 0), 1)
-        return abs(point - a - t * (b - a))
-
-    return min(to_edge(a, b) for a, b in edges(corners))
+    nearest, a = min(abs(point - corner) for corner in corners[::16]), corners[-1]
+    for b in corners:
+        # Most edges are too far away to need a closer look.
+        if abs(point - a) - abs(b - a) < nearest:
+            t = 0 if a == b else min(max(((point - a) / (b - a)).real, 0), 1)
+            nearest = min(nearest, abs(point - a - t * (b - a)))
+        a = b
+    return nearest
 
 
 def is_inside(point, corners):
@@ -119,14 +122,15 @@ def layers(group):
     return notes[0].text if notes else None
 
 
-def is_own_mirror_image(piece, has_nap):
+@functools.cache
+def is_own_mirror_image(seam, grain, has_nap):
     """Whether the bottom layer gives the same piece, if need be after a half turn."""
 
     def centered(seam):
         left, right, top, bottom = box(seam, 0)
         return [point - complex(left + right, top + bottom) / 2 for point in seam]
 
-    seam = centered([point / piece["grain"] for point in piece["seam"]])
+    seam = centered([point / grain for point in seam])
     samples = seam + [(a + b) / 2 for a, b in edges(seam)]
     return any(
         all(distance(turn * point.conjugate(), seam) < 0.053 for point in samples)
@@ -134,15 +138,19 @@ def is_own_mirror_image(piece, has_nap):
     )
 
 
+def is_symmetrical(piece, has_nap):
+    return is_own_mirror_image(tuple(piece["seam"]), piece["grain"], has_nap)
+
+
 def expected_layers(piece, folded_width, has_nap):
-    """Returns what all of a piece's outlines may say. Within rounding of the limit, either will do."""
+    """Returns the lists of notes that a piece may have. Near the limit, either part will do."""
     across = [((point - piece["seam"][0]) / piece["grain"]).imag for point in piece["seam"]]
     width = max(across) - min(across) + 2 * piece["allowance"]
     count, *pairs = piece["cut"]
     count = int(count) * (2 if pairs else 1)
     if "half" in piece:
         width, notes = width / 2, ["on fold"] * count
-    elif pairs or is_own_mirror_image(piece, has_nap):
+    elif pairs or is_symmetrical(piece, has_nap):
         notes = ["both layers"] * (count // 2) + ["top layer"] * (count % 2)
     else:
         notes = ["top layer"] * count
@@ -240,9 +248,9 @@ def check_plan(pattern, width, has_nap, trials=1_000_000, is_folded=False):
     drawn = [check_piece(group, pieces, has_nap) for group in groups]
     notes = [layers(group) for group in groups]
 
-    # The bottom layer gives a mirror image. A piece that's symmetrical or cut on the fold is its own.
+    # The bottom layer gives a mirror image. A symmetrical piece is its own.
     def beneath(title):
-        is_same = not pieces[title]["cut"][1:] and is_own_mirror_image(pieces[title], has_nap)
+        is_same = not pieces[title]["cut"][1:] and is_symmetrical(pieces[title], has_nap)
         return title if is_same else title + " (mirror)"
 
     cut = [title for title, _, _ in drawn]
@@ -354,10 +362,37 @@ def made_up_halves(dice, most_copies):
     return "\n".join(lines)
 
 
+def made_up_symmetrical(dice):
+    """Pieces with a line of symmetry that's along the grain, across it or slanted to it.
+
+    A few are spoiled by a corner that's 1 mm out.
+    """
+    word = dice.choice(["mm", "cm", "in"])
+
+    def written(*points):
+        scaled = [point / UNITS[word] for point in points]
+        return " ".join(f"{point.real:.7f},{point.imag:.7f}" for point in scaled)
+
+    lines = [f"units {word}", "allowance 0.25"]
+    for i in range(5):
+        axis = dice.choice([1, 1j, cmath.rect(1, dice.uniform(0, 7))])
+        grain = 19_000 * axis * dice.choice([1, -1, 1j, 0.6 + 0.8j])
+        lines += [f"piece Tab {i}", f"cut {dice.randint(1, 5)}", f"grain {written(0j, grain)}"]
+
+        side = [cmath.rect(dice.uniform(20, 120), angle) for angle in (0.4, 1.2, 2, 2.8)]
+        image = [point.conjugate() for point in reversed(side)]
+        side[0] += dice.choice([0, 0, 0, 1])
+        for start, *rest in side, image:
+            lines.append(f"line {written(axis * start)}")
+            lines.append(f"{'line' if i else 'curve'} {written(*(axis * point for point in rest))}")
+    return "\n".join(lines)
+
+
 # Each limit is shorter than what the first layout needs, before any search.
 assert check_plan(EXAMPLES / "shirt-dress.txt", 1400, has_nap=False) <= 2200
 assert check_plan(EXAMPLES / "shirt-dress.txt", 1117, has_nap=True) <= 2800
 assert check_plan(EXAMPLES / "tea-dress.txt", 1400, has_nap=False, is_folded=True) <= 1800
+assert check_plan(EXAMPLES / "shirt-dress.txt", 1400, has_nap=False, is_folded=True) <= 2400
 
 for example in sorted(EXAMPLES.glob("*.txt")):
     check_plan(example, 1500, has_nap=False)
@@ -377,3 +412,8 @@ for seed in range(24):
     width = dice.randint(345, 500)
     for is_folded in False, True:
         check_plan(pattern, width, has_nap=seed % 3 == 0, trials=50_000, is_folded=is_folded)
+
+for seed in range(12):
+    dice, pattern = random.Random(seed), pathlib.Path(f"symmetrical-{seed}.txt")
+    pattern.write_text(made_up_symmetrical(dice))
+    check_plan(pattern, dice.randint(300, 600), seed % 2 == 0, trials=50_000, is_folded=True)

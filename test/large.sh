@@ -14,6 +14,13 @@ END
 grep -F 'Buy 200.0 m' out
 test "$(grep -c '<g ' plan.svg)" = 20000
 
+# The largest odd number, cut two at a time.
+sed 's/10000 pairs/9999/' patches > singles
+"$PROGRAM" singles --width 1m --folded --out plan.svg > out
+grep -F 'The plan has 9,999 pieces, and is 100000 mm long.' out
+test "$(grep -c '>both layers<' plan.svg)" = 4999
+test "$(grep -c '>top layer<' plan.svg)" = 1
+
 cat > backdrop <<END
 units m
 allowance 0
