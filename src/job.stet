@@ -104,7 +104,8 @@ pub fn Job.folded(pieces: [Piece], fabric: Fabric) -> Job {
     cuts.append(folded_cuts(i, piece, fabric.has_nap))
   }
 
-  shapes = parallel.map(cuts, cut => Shape.folded(pieces[cut.piece], cut, fabric.has_nap))
+  shapes =
+    parallel.filled_by(cuts.size, i => Shape.folded(pieces[cuts[i].piece], cuts[i], fabric.has_nap))
   prove every i in 0..pieces.size {
     shapes.sum(shape => shape.cut().gives(i)) == cuts.sum(cut => cut.gives(i))
   }
