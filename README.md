@@ -86,10 +86,25 @@ top and the selvages along the bottom, and each outline there says how to cut it
 | It says | What it is | How to cut it |
 |-|-|-|
 | on fold | A half whose fold is exactly parallel to its grain line, once for each whole piece. It may be turned end for end, unless there's a nap. | Through both layers, but not along the fold. |
-| both layers | A pair that isn't on the fold. | Through both layers, which gives the piece and its mirror image. |
+| both layers | A pair that isn't on the fold, or two of a symmetrical piece. | Through both layers, which gives two pieces. |
 | top layer | Any other piece, right side up. | From the top layer only. The cloth beneath it goes unused. |
 
 Any other half is opened out, and then treated like any other piece.
+
+**A symmetrical piece with `cut N` is cut two at a time.** It has one "both layers" outline for every
+two, and a "top layer" one as well if N is odd, all with the same name and color. So `cut 2` is one
+outline, `cut 5` is three, and `cut 1` stays on the top layer. The bottom layer gives a mirror image,
+so this is only done where that's the same piece:
+
+| The piece is the same on both sides of | Without `--nap` | With `--nap` |
+|-|-|-|
+| a line along its grain, as a patch pocket is | two at a time | two at a time |
+| only a line across its grain, as most collars are | two at a time | N on the top layer |
+| neither, being lopsided or on the bias | N on the top layer | N on the top layer |
+
+The two sides have to match to within 0.004 mm, or about 0.1 mm if the piece has a curve. If a mirror
+image will do, write `cut 1 pair` in place of `cut 2`. On 140 cm, the shirt dress's yoke, collar and
+cuff are cut two at a time, but not its bias tie, and it takes 2368 mm.
 
 A piece that's too wide for the folded width goes on a second part of the cloth, which is opened out
 to one layer of the whole width, and is drawn after the folded part. Nothing else goes there, and
@@ -97,7 +112,7 @@ nothing crosses between the parts. Only a piece that's too wide for the whole wi
 first two printed lines count whole pieces, and use the sum of the two parts' lengths.
 
 **One layer often needs less cloth,** since pieces can go anywhere on it and nothing is wasted beneath
-them. This dress takes 1655 mm on one layer, and the bias gown takes about a quarter less than it
+them. The tea dress takes 1655 mm on one layer, and the bias gown takes about a quarter less than it
 does folded. Folding saves cutting, so plan both ways before you buy.
 
 ## How it works
@@ -145,6 +160,10 @@ replaced by short straight edges, and a half's edges along its fold already join
   those pieces, in the pattern's numbers. A pair has a mirror image on one layer, and on folded
   cloth is cut through both layers, or twice on the fold. Each shape lies along its grain, upright or
   turned end for end (src/job.stet).
+- Cutting two at a time gives just the number asked for, with no spare. A `cut N` piece that's off the
+  fold goes through both layers only if it was judged symmetrical, and then only an odd one is left
+  for the top layer (src/job.stet). That judgment is only tested, though its comparison of two seam
+  lines is proved to pass only if each corner of the first is near the second (src/symmetry.stet).
 - A silhouette covers all of its piece, allowance included (src/silhouette.stet). So a pixel fit is
   a real fit: no point is in two pieces, and each is on the cloth to buy (src/plan.stet). That's
   for every point on a grid of micrometers, except on the lines between pixels, where two pieces
@@ -173,6 +192,8 @@ about how short a plan they find.
 - A pattern and the options are read correctly and handed to the proved code, and a piece is refused
   just if it's too wide, has no area or breaks a rule for folds.
 - A piece goes on the opened part just if it's too wide for the folded one.
+- A piece is judged symmetrical just if the bottom layer gives the same piece, on grain and with any
+  nap.
 - A curve's edges stay within 0.051 mm of it, which is the margin that its piece is given.
 - A tail with no width and no allowance, which can lie wholly on a line between pixels, is kept out
   of other pieces.
@@ -180,8 +201,10 @@ about how short a plan they find.
 - The drawing shows the plan, with the right layers named and no line along a fold, and the lengths
   and the count of pieces are written out correctly. test/drawing.py measures the drawing against
   the pattern file, true curves included. It does so for 24 made-up patterns in every unit and at
-  any grain, and both folded and on one layer for all five examples and 24 patterns with halves.
+  any grain, both folded and on one layer for all five examples and 24 patterns with halves, and
+  folded for 12 patterns with symmetrical pieces. All of a piece's outlines have one name and color.
 - Each piece's name and grain arrow are centered on it. On a narrow, slanted piece they can reach
   past its edge.
 - Real threads give one core's plan, on each of test/drawing.py's patterns. test/same_plans.sh also
-  checks that nine plans are still what they were before the quick search was written.
+  checks that nine plans are still what they were before the quick search was written, and three
+  folded ones what they were before pieces were cut two at a time.
