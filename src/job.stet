@@ -106,6 +106,8 @@ pub fn Job.folded(pieces: [Piece], fabric: Fabric) -> Job {
 
   shapes =
     parallel.filled_by(cuts.size, i => Shape.folded(pieces[cuts[i].piece], cuts[i], fabric.has_nap))
+
+  // The shapes give the same pieces as their cuts, which the loop has counted.
   prove every i in 0..pieces.size {
     shapes.sum(shape => shape.cut().gives(i)) == cuts.sum(cut => cut.gives(i))
   }
