@@ -1,0 +1,89 @@
+# Reviews
+
+## 2027-01-06, at dfe41db
+Four bugs. None of them overlaps pieces, loses one or buys too little cloth.
+
+### What I tried
+- 20,000 random patterns with holes, tails, crossings, repeated points and slanted folds, mostly on
+  folded cloth. About 17,000 gave a plan, and I checked each drawing's shapes, grain, layers and
+  counts against its pattern. Nothing panicked, and no lopsided `cut N` piece went through both
+  layers. Ten halves that were built to be symmetrical stayed on the top layer, which led to bug 3.
+- 3,000 symmetrical pieces with curves. All were cut two at a time.
+- A pattern cut short at every byte, the same one twice over, CRLF, a drawing as the pattern, names
+  that look like keywords or XML, odd widths, pipes, and `--out` reaching the pattern by a link.
+- README.md's lengths, the gaps that it and NOTES.md name, and the time for up to 1,000 pieces.
+
+I read the drawings as numbers, and didn't see them in a browser.
+
+### Bugs, worst first
+**1. A cutting line is drawn along a slanted fold.** With `--width 140cm --folded`:
+
+    units in
+    allowance 0
+    piece Back
+      fold 0,0 8,24
+      line 0,0 10,0 18,24 8,24 4.0625,12.1875 1,3
+
+The last three points are exactly on the fold, y = 3x, so no line should be drawn along it (NOTES.md,
+rule 7). With no warning, the solid line goes on through `642.576,0 326.309,0 80.323,0`, which is
+562 mm of the 643 mm fold. Cutting on it would all but split the back. On the fold's other side,
+`line 0,0 -10,0 -2,24 8,24 4.0625,12.1875 1,3` is refused for having points on both sides, which it
+doesn't. Both are right with `units cm`. NOTES.md does say that points are judged as they were read,
+but this pattern is exact, and rule 7 must always hold.
+
+**2. A hundred curtains take three minutes.** With `--width 140cm`:
+
+    units cm
+    allowance 1
+    piece Curtain
+      cut 100
+      grain 0,0 0,1
+      line 0,0 138,0 138,250 0,250
+
+They can only lie end to end, so seconds would do: `--trials 0` gives the same 252 m in 0.2 s, and
+`cut 64` takes 0.1 s. It took 161 s and 192 s in two runs, printing nothing meanwhile, and `cut 200`
+took 245 s. README.md warns of about 35 s for large pieces, but narrow strips are slow too: 200 of
+138 by 5 cm took 16 s, and 300 of 138 by 20 cm took 38 s.
+
+**3. Repeating a point stops a symmetrical half from being cut two at a time.** With
+`--width 90cm --folded --nap`:
+
+    units cm
+    allowance 1
+    piece Bow
+      cut 2
+      fold 0,0 0,1
+      grain 0,0 1,0
+      line 0,-20 10,-20 10,20 0,20 4,12 0,5 0,-5 4,-12 0,-20
+
+It's the same on both sides of its grain line, and NOTES.md says that extra points don't matter. So
+it should be one "both layers" outline and 220 mm, as it is without the closing `0,-20`. It gets two
+"top layer" outlines and 440 mm.
+
+**4. A narrow piece with a long name has no visible grain arrow.** With `--width 140cm`:
+
+    units cm
+    allowance 0
+    piece Crossgrain binding for the neck and armholes
+      grain 0,0 0,1
+      line 0,0 60,0 60,2 0,2
+
+NOTES.md says that each piece has a grain arrow on it. This one's has `stroke-width="0.0"` and no
+fill, so nothing is drawn. The name is 0.6 mm high, on a strip that's 60 cm long.
+
+### For the owner to decide
+These follow README.md or NOTES.md, but could hurt a user.
+- **A lopsided `cut N` piece isn't cut two at a time,** though the ticket asks for that (NOTES.md,
+  question 1). Being 0.01 mm out is enough. In cm with `allowance 1`, two of
+  `line 0,0 48,0 47.999,28 0,28` take 600 mm of folded 100 cm cloth, where true rectangles take 300.
+- **A near miss at a fold gets no warning.** In cm with `allowance 0` and `fold 0,0 0,60`,
+  `line 0,0 24,0 24,60 0,60 0.001,30 0,10` gets a 50 cm cutting line within 0.01 mm of the fold.
+  And `grain 0,0 0.001,60` takes a half off the fold, and puts it on the top layer.
+- **A file that's cut short can still be planned,** as 169 of the shirt dress's 1,296 beginnings
+  were. Its first 11 lines give a bodice front with no waist. The format has no end mark.
+- **An exact fit in inches is lost to rounding.** A 44 in panel, or a 22 in half on the fold, is
+  refused on 44 in cloth. For a piece that's just 36 in long, it says to buy 1 1/8 yd.
+- **A piece with no area can be planned,** if it retraces a curve with other handles: `line 0,0`,
+  `curve 0,8 8,8 8,0`, `curve 8,4 6,6 4,6`, `curve 2,6 0,4 0,0`.
+- **An option that's given twice isn't refused,** though a pattern's setting is. `-w 140cm -w 90cm`
+  gives a plan, with no warning.
