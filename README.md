@@ -133,54 +133,49 @@ about 35 s, or 0.2 s with `--trials 10000`. The quick one is used for the rest, 
   (src/quick_search.stet).
 
 ## What's proved, and what isn't
-The proofs are about runs that give a plan. That the program never panics or hangs is only tested.
+The proofs are about runs that give a plan. They start from each piece as it was read, with its
+curves already replaced by short straight edges, and they stop before anything is drawn or printed.
+**So reading the pattern, the drawing that you cut from and the printed lines are only tested.** So
+is that the program never panics or hangs. REVIEWS.md lists the known bugs.
 
 **Checked on every run, by a check that's proved** (src/plan.stet). No plan is drawn unless,
 in each part of the cloth:
 - no pixel is in two pieces' silhouettes
-- every silhouette is inside the cloth's width and the plan's length, which ends where the last
-  one does
-- each shape is placed as many times as was asked
+- every silhouette is inside that part's width and length, and the part ends where the last one does
+- each outline is placed as many times as it's needed
 - with a nap, no piece is turned
 - each half that's cut on the fold has its fold on the cloth's.
 
-That check looks at every pixel where two pieces' boxes meet, 64 at a time, and doesn't rely on the
-search or the vector code. That the search always passes it is only tested.
+That check doesn't rely on the search or the vector code. That the search always passes it is only
+tested.
 
-**Proved of the pieces.** These start from each piece as it was read, with its curves already
-replaced by short straight edges, and a half's edges along its fold already joined.
-- A piece is turned onto its grain line exactly, or if that's slanted, to the nearest micrometer,
-  with a micrometer added all around (src/outline.stet).
-- An opened half has the half's corners and their mirror images, exactly or to the nearest
-  micrometer, with a micrometer added all around if any was rounded (src/half.stet).
-- A half can go on the cloth's fold only if its own is parallel to its grain line. Each corner is then
-  as far along the fold and as far from it as it was, to the nearest micrometer. None is over the
-  fold, and none that was on it comes off (src/half.stet).
-- Each piece is in just one part of the cloth (src/parts.stet). The shapes to cut there are just
-  those pieces, in the pattern's numbers. A pair has a mirror image on one layer, and on folded
-  cloth is cut through both layers, or twice on the fold. Each shape lies along its grain, upright or
-  turned end for end (src/job.stet).
-- Cutting two at a time gives just the number asked for, with no spare. A `cut N` piece that's off the
-  fold goes through both layers only if it was judged symmetrical, and then only an odd one is left
-  for the top layer (src/job.stet). That judgment is only tested, though its comparison of two seam
-  lines is proved to pass only if each corner of the first is near the second (src/symmetry.stet).
-- A silhouette covers all of its piece, allowance included (src/silhouette.stet). So a pixel fit is
-  a real fit: no point is in two pieces, and each is on the cloth to buy (src/plan.stet). That's
-  for every point on a grid of micrometers, except on the lines between pixels, where two pieces
+**Proved of the pieces.**
+- Each piece keeps its size, and has its grain line along the cloth. It may be turned end for end
+  (src/outline.stet, src/job.stet).
+- An opened half is the half joined to its mirror image (src/half.stet).
+- A half goes on the cloth's fold only if its own fold is parallel to its grain line. It keeps its
+  size there, and is neither over the fold nor off it (src/half.stet).
+- Where a slanted grain line or fold means rounding, it's to the nearest micrometer, and the piece
+  gets a micrometer more all around.
+- The plan gives just as many of each piece as the pattern asks for, with no spare, all in one part
+  of the cloth. A pair is the piece and its mirror image (src/job.stet, src/parts.stet).
+- A `cut N` piece is cut two at a time only if the program judges it symmetrical (src/job.stet).
+  That judgment is only tested, so it isn't proved that the bottom layer gives the same piece.
+- A silhouette covers all of its piece, allowance included (src/silhouette.stet). So no two pieces
+  share any cloth, and each is wholly in its part of the cloth to buy (src/plan.stet,
+  src/parts.stet). That's to the micrometer, and leaves out the lines between pixels, where pieces
   may touch. On folded cloth it's proved of the top layer, and all that's cut from the bottom one is
-  directly beneath a piece there. No piece crosses between the parts (src/parts.stet).
-- The width is rounded down to whole pixels. The tenths of a meter and the eighths of a yard are the
-  fewest that hold the plan (src/measure.stet).
+  directly beneath a piece there.
+- The width is rounded down to a millimeter. The length is rounded up to a tenth of a meter and to an
+  eighth of a yard, and no further (src/measure.stet).
 
 **Proved of the search.**
-- The vector overlap test gives the same answers as a pixel-by-pixel check, in both searches. A
-  slide stops at the first place that fits, so no fit is false and none is skipped (src/bitmap.stet,
-  src/cloth.stet, src/spread.stet). The same goes for a slide that's recalled (src/trail.stet).
-  A piece only slides along some of the cloth's rows, so it can miss a gap that it would fit.
-- The quick search gives the plain one's plan, in whatever order its tasks start and finish
-  (src/quick_search.stet). On one core that's the code that runs. On more, the same three steps are
-  run by Stet's `parallel.work_through`, which the prover can't see into, so that call is only
-  tested.
+- The vector overlap test gives the same answers as a pixel-by-pixel check, in both searches
+  (src/bitmap.stet, src/spread.stet).
+- A piece that slides along the cloth stops at the first place where it fits (src/cloth.stet,
+  src/spread.stet, src/trail.stet). It isn't slid everywhere, so it can miss a gap that it would fit.
+- On one core, the quick search gives the plain one's plan (src/quick_search.stet). The proof allows
+  its tasks to run in any order, but running them on several cores is only tested.
 
 Both searches are proved to follow one model, trial for trial, which is in src/slide_model.stet,
 src/spot_model.stet and src/search_model.stet. So a change to how a spot is chosen has to be made
@@ -191,9 +186,11 @@ about how short a plan they find.
 **Only tested.**
 - A pattern and the options are read correctly and handed to the proved code, and a piece is refused
   just if it's too wide, has no area or breaks a rule for folds.
+- A half's edges along its fold are found and joined, and the rest of its seam line is kept.
 - A piece goes on the opened part just if it's too wide for the folded one.
 - A piece is judged symmetrical just if the bottom layer gives the same piece, on grain and with any
-  nap.
+  nap. The plan then leaves only an odd one for the top layer.
+- The plan's length is no more than the sum of its two parts'.
 - A curve's edges stay within 0.051 mm of it, which is the margin that its piece is given.
 - A tail with no width and no allowance, which can lie wholly on a line between pixels, is kept out
   of other pieces.
