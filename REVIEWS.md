@@ -87,3 +87,65 @@ These follow README.md or NOTES.md, but could hurt a user.
   `curve 0,8 8,8 8,0`, `curve 8,4 6,6 4,6`, `curve 2,6 0,4 0,0`.
 - **An option that's given twice isn't refused,** though a pattern's setting is. `-w 140cm -w 90cm`
   gives a plan, with no warning.
+
+## 2027-01-07, at c66dcaa
+One new bug, in the drawing's labels. The code hasn't changed since the review above, so its four
+bugs stand. I looked where it didn't.
+
+### What I tried
+- Where names, layer notes and grain arrows land, and what's painted over them, on the examples and
+  some 2,500 jobs of strips, bands, and L and T shapes.
+- 4,000 pieces, each written five more ways: another start, direction, angle or unit, with extra or
+  repeated points, or with lines as curves. 480 were then refused for having no straight edge along
+  the fold, and one was cut differently. All were halves in inches with a slanted fold, and were
+  right in cm, so I take them for bug 1 above.
+- 20,000 symmetrical pieces with curves split at different places on the two sides. All were cut two
+  at a time.
+- The "as before" rules, against builds from before each of the last two tickets, on 2,000 patterns.
+  Printed lines and drawings were the same, byte for byte, on one layer, and folded where no piece
+  had `cut N` above 1.
+- 2,500 jobs at the quick search's limits (63 to 65 pieces, 0.001 mm to 8 m long, on cloth from 1 mm
+  to 20 m), with up to 16 cores asked for. None panicked or hung, and the cores never changed a plan.
+- Names with every character up to U+1FFFF, odd numbers and options, twelve runs saving one file, a
+  failed write, 100,000 pieces (20 s), an outline of 100,000 points, and plans across widths.
+
+There's no browser here, so I too read the drawings as numbers, with letters half as wide as their size.
+
+### Bugs, worst first
+**5. On an L or a T, the name or the arrow runs off its piece, and can be painted over.** With
+`--width 140cm`:
+
+    units cm
+    allowance 1
+    piece Facing
+      cut 6
+      grain 0,0 1,0
+      line 0,0 6,0 6,20 15,20 15,26 0,26
+
+NOTES.md says that each piece has its name and a grain arrow on it, and README.md excepts only a
+narrow, slanted piece. This one is square to the grain, and its arms are 8 cm wide with room for both.
+The two that are turned have their arrowheads wholly off them. For the one at `translate(0 560)`, the
+head is at x = 56 to 68 and y = 640.5 to 655.5, inside the piece at `translate(0 640)`, which is drawn
+later and hides it. On the other four, nearly half of the name is off the piece. It doesn't change
+what's cut.
+
+### For the owner to decide
+These follow README.md or NOTES.md, but could hurt a user.
+- **`--out` replaces another pattern without asking.** In a folder with coat.txt and dress.txt,
+  `cutplan -w 140cm -o *.txt` plans the dress and saves the drawing over the coat.
+- **An `allowance` between two pieces belongs to the one above,** even with a blank line before it and
+  no indent. Put `allowance 0` just above `piece B`, and A silently loses its allowance while B keeps
+  the usual one. That could easily happen in pasting two patterns together.
+- **Many copies get a wasteful plan, with no hint of it.** In cm with `allowance 1` and
+  `grain 0,0 0,1`, eleven of `line 0,0 18,0 9,25` take 270 mm of 140 cm cloth, so 200 would fit in
+  5130 mm. They take 6983 mm, or 5491 mm with `--trials 100000000`.
+- **Wider cloth, or leaving out `--nap`, can mean buying more.** The shirt dress needs 2.2 m of 140 cm
+  cloth, but 2.1 m of 138 cm, or of 140 cm with a nap. Either of those plans would do for the first.
+- **A piece can miss a hole that it fits.** In cm with `allowance 1` and `--width 50cm`, a 15.5 cm
+  square isn't put in the 20 cm hole of `fold 0,0 0,1` with
+  `line 0,0 20,0 20,40 0,40 0,30 10,30 10,10 0,10`. That's 595 mm where 420 would do.
+- **Bias strips hide each other's arrowheads.** In cm with `allowance 0` and `grain 0,0 1,1`, five of
+  six strips named `Tie`, of `line 0,0 60,0 60,4 0,4`, have most of theirs under the next strip.
+- **Bug 2's slowness also reaches small jobs, if a piece is over 8 m.** Twenty drapes of 138 by 810 cm,
+  with `allowance 1`, take 33 s on 140 cm cloth, where 790 cm ones take 0.04 s.
+- **`--out /dev/stdout` gives a broken SVG,** since the printed lines follow its end tag.
