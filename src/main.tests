@@ -58,6 +58,33 @@ test "each refusal says what's wrong" with scenarios {
   })
 }
 
+const coat = "units cm\nallowance 1\npiece Coat\n  grain 0,0 0,1\n  line 0,0 60,0 60,98 0,98\n"
+
+fn refusal_to_replace(name: Str) -> CommandResult {
+  refusal(2, "--out would replace {name}, which isn't a drawing")
+}
+
+test "`-o *.txt` doesn't save one pattern's drawing over another pattern" with scenarios {
+  with_tool(() => {
+    scenarios.write_file("coat.txt", coat)
+    scenarios.write_file("dress.txt", squares)
+    expect run_command("-w 140cm -o coat.txt dress.txt") == refusal_to_replace("coat.txt")
+    expect read_file("coat.txt") == coat and read_file("dress.txt") == squares
+  })
+}
+
+test "an old drawing is replaced" with scenarios {
+  with_tool(() => {
+    scenarios.write_file("coat.txt", coat)
+    scenarios.write_file("old.svg", "<svg xmlns=\"http://www.w3.org/2000/svg\"></svg>\n")
+    expect run_command("-w 140cm -o old.svg coat.txt") == CommandResult {
+      stdout: "Buy 1.0 m (1 1/8 yd).\nThe plan has 1 piece, and is 1000 mm long.\n",
+    }
+
+    expect read_file("old.svg") is some(svg) and svg.contains("<title>Coat</title>")
+  })
+}
+
 // Plans this pattern, with these options.
 fn planned(pattern: Str, options: Str) -> CommandResult {
   scenarios.write_file("p.txt", pattern)
