@@ -85,6 +85,28 @@ test "an old drawing is replaced" with scenarios {
   })
 }
 
+test "a file is replaced just if it's empty or a drawing, and only by a run that gives a plan" (
+  rest: List<u8>,
+) with scenarios {
+  with_tool(() => {
+    for start in ["", "<svg", "<sv", "<SVG", " <svg", "\u{feff}<svg", "<?xml?><svg", "\n", coat] {
+      before = concat([start, rest])
+      scenarios.write_file("out", before)
+      for refused in ["broken -w 1m", "squares -w 2in", "squares -w 0cm", "missing -w 1m"] {
+        expect run_command("{refused} -o out").exit_code != 0
+        expect scenarios.read_file_bytes("out") == before
+      }
+
+      ran = run_command("squares -w 1m -o out --trials 0")
+      if before.is_empty() or before.starts_with("<svg") {
+        expect ran.exit_code == 0 and read_file("out") is some(svg) and svg.contains(">Square<")
+      } else {
+        expect ran == refusal_to_replace("out") and scenarios.read_file_bytes("out") == before
+      }
+    }
+  })
+}
+
 // Plans this pattern, with these options.
 fn planned(pattern: Str, options: Str) -> CommandResult {
   scenarios.write_file("p.txt", pattern)
