@@ -18,6 +18,7 @@
 7. The drawing shows the pieces where the plan puts them, with no line along a piece's fold.
 8. A half that's cut on the fold is never off it, nor over it.
 9. With no `fold` and no `--folded`, plans, drawings and speed are as they were before either.
+10. A run never destroys a pattern, and a refused run changes no file.
 
 ## Other rules
 - A half turn isn't against the grain, since the grain line still runs along the cloth. Only `--nap`
@@ -67,6 +68,7 @@
   the end of the last part.
 - Each piece has its name and a grain arrow on it. The letters are under 5 mm high only if the piece
   has no room for larger ones.
-- The drawing replaces any file of that name, except the pattern itself.
+- `--out` is checked again after the search. A link is judged by the file that it leads to, and a file
+  that can't be read is refused. /dev/stdout and /dev/stderr are added to, even if they go to a file.
 - The exit code is 1 for a mistake in the pattern or a piece that's too wide, 2 for a bad option or a
   pattern that can't be read, and 3 if the output can't be written.

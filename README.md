@@ -19,6 +19,10 @@ prints
 | `--folded` | Plans for cloth that's folded in half along its length, as described below. |
 | `--trials` | About how many placements to try. The default is a million, which takes about 30 ms on the example, with four cores. Ten million take a quarter of a second, and save another 13 cm. |
 
+**`--out` replaces an ordinary file only if it's empty or begins with `<svg`,** as the drawings do.
+Any other is refused before the search, with its name and exit code 2, so a slip such as `-o *.txt`
+can't cost you a pattern. Devices such as /dev/null are written to as usual.
+
 Without `--folded`, the plan is for one layer of cloth, right side up. The length is rounded up to a
 tenth of a meter and to an eighth of a yard, and has nothing extra for shrinking or for matching a
 print.
@@ -182,6 +186,9 @@ src/spot_model.stet and src/search_model.stet. So a change to how a spot is chos
 in the model too. The model takes the dice, the temperature and the first order from
 src/annealing.stet as they are. `stet prove` lists those as assumed to return, and nothing is proved
 about how short a plan they find.
+
+**Proved of saving** (src/main.stet). Only the file that `--out` names is written, and only if the
+latest look at it found no other work there. Telling a drawing from other work is only tested.
 
 **Only tested.**
 - A pattern and the options are read correctly and handed to the proved code, and a piece is refused

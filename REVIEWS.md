@@ -131,8 +131,6 @@ what's cut.
 
 ### For the owner to decide
 These follow README.md or NOTES.md, but could hurt a user.
-- **`--out` replaces another pattern without asking.** In a folder with coat.txt and dress.txt,
-  `cutplan -w 140cm -o *.txt` plans the dress and saves the drawing over the coat.
 - **An `allowance` between two pieces belongs to the one above,** even with a blank line before it and
   no indent. Put `allowance 0` just above `piece B`, and A silently loses its allowance while B keeps
   the usual one. That could easily happen in pasting two patterns together.

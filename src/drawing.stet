@@ -7,6 +7,9 @@ import ./outline { Outline, Point }
 import ./parts { Plans }
 import ./plan { Placement, Plan }
 
+// Every drawing begins with this, and no pattern can.
+pub const signature = "<svg"
+
 const ink = "#33302b"
 const cloth_color = "#ebe7df"
 

@@ -53,13 +53,40 @@ fn read_jobs(options: Options, fabric: Fabric) -> Jobs {
   }
 }
 
-fn protect_pattern(options: Options) {
-  is_same = io.is_same_file(options.pattern.path(), options.out.path()) catch e {
+// Saving to one of these adds to the stream, even where the shell has sent that to a file.
+const standard_streams: List<Text> = ["/dev/stdout", "/dev/stderr", "/dev/fd/1", "/dev/fd/2"]
+
+// Whether --out would replace an ordinary file that's neither empty nor a drawing.
+fn has_other_work(options: Options) -> Bool {
+  if standard_streams.has(options.out.text()) { return false }
+  stat = io.stat(options.out.path()) else return false
+  if stat.kind is not :file or stat.size == 0 { return false }
+  start = io.open(options.out.path()).read_exact(0, drawing.signature.size) else return true
+  start != drawing.signature.bytes
+}
+
+fn check_out(options: Options) {
+  claim if succeeds { has_other_work(options) returned false }
+
+  name = options.out.text()
+  is_pattern = io.is_same_file(options.pattern.path(), options.out.path()) catch e {
     fail Failure { exit_code: cannot_write, message: "{e}" }
   }
 
-  if is_same {
-    fail Failure { exit_code: cannot_start, message: "--out would replace the pattern" }
+  if is_pattern {
+    fail Failure { exit_code: cannot_start, message: "--out would replace the pattern, {name}" }
+  }
+
+  is_taken = has_other_work(options) catch e {
+    fail Failure {
+      exit_code: cannot_start,
+      message: "--out would replace a file that can't be read: {e}",
+    }
+  }
+
+  if is_taken {
+    message = "--out would replace {name}, which isn't a drawing"
+    fail Failure { exit_code: cannot_start, message }
   }
 }
 
@@ -80,10 +107,20 @@ fn deliver(plans: Plans, is_folded: Bool, out: Path) {
 }
 
 fn run(options: Options) {
+  // The drawing is the only file that's written, and never over other work.
+  claim before io.save(path, _) {
+    last has_other_work(options) returned false and identical(path, options.out.path())
+  }
+
+  claim never uses files except [files.read, io.save]
+
   fabric = Fabric { rows: measure.rows_across(parse_width(options.width)), has_nap: options.nap }
   jobs = read_jobs(options, fabric)
-  protect_pattern(options)
+  check_out(options)
   plans = jobs.arrange(options.trials, cores.count())
+
+  // A search can take minutes, in which something else may have been saved there.
+  check_out(options)
   deliver(plans, options.folded, options.out.path()) catch e {
     fail Failure { exit_code: cannot_write, message: "{e}" }
   }

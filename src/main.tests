@@ -51,7 +51,7 @@ test "each refusal says what's wrong" with scenarios {
     expect read_file("plan.svg") is none
 
     expect run_command("squares -o ./squares -w 1m")
-      == refusal(2, "--out would replace the pattern")
+      == refusal(2, "--out would replace the pattern, ./squares")
     expect read_file("squares") == squares
     expect run_command("squares -o nowhere/plan.svg -w 1m")
       == refusal(3, "\"nowhere/plan.svg\": no such file or folder")
