@@ -478,3 +478,36 @@ test "a lopsided piece stays on the top layer, since only a pair has a mirror im
       """,
   )
 }
+
+const two_pieces = """
+  units cm
+  allowance 1.5
+
+  piece A
+    grain 0,0 0,1
+    line 0,0 40,0 40,30 0,30
+  BETWEEN
+
+  piece B
+    grain 0,0 0,1
+    line 0,0 40,0 40,20 0,20
+  """
+
+test "an allowance that could be for either of two pieces is refused" with scenarios {
+  with_tool(() => {
+    text = two_pieces.replace("BETWEEN", "\nallowance 0\n# The binding has its own.")
+    expect planned(text, "--width 45cm") == refusal(
+      1,
+      "p.txt:8: this allowance is between two pieces, so indent it inside the piece that it's for",
+    )
+    expect read_file("plan.svg") is none
+  })
+}
+
+test "an indented allowance may end its piece" with scenarios {
+  expect_plan(
+    two_pieces.replace("BETWEEN", "  allowance 0"),
+    "--width 45cm",
+    "Buy 0.6 m (5/8 yd).\nThe plan has 2 pieces, and is 530 mm long.",
+  )
+}
