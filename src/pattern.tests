@@ -123,6 +123,40 @@ test "a seam line that's followed back is refused, unless it also goes around so
 expect mistake_in("units cm\npiece A\nallowance 1\n{triangle}piece B\n{triangle}")
   == (6, :no_allowance)
 
+fn any_indent() -> Text {
+  List.filled_by(Sim.below(4), _ => sim.one_of([" ", "\t"])).join("")
+}
+
+fn any_gap() -> List<Text> {
+  List.filled_by(Sim.below(3), _ => any_indent() + sim.one_of(["", "# note", "#piece X"]))
+}
+
+test "an allowance goes to the piece that it's inside, or is refused by its line" (_run: u8) {
+  // The usual allowance is just above the first piece, and may have any indent.
+  var lines: List<Text> = ["units mm", "{any_indent()}allowance 9"]
+  var allowances = List<Int>(), unclear: Int? = none
+
+  // The number and the indent of an allowance line that ends the piece above.
+  var ending: (Int, Int)? = none
+  for i in 0..3 {
+    (indent, own_indent, position) = (any_indent(), any_indent(), Sim.below(4))
+    if ending is some((line, depth)) and depth <= indent.size { unclear = unclear else line }
+    lines.append(any_gap() + ["{indent}piece{sim.one_of([" ", "\t"])}A"])
+
+    var body: List<Text> = ["{any_indent()}grain 0,0 1,0", "{any_indent()}line 0,0 3,0 0,2"]
+    if position <= 2 { body.insert(position, "{own_indent}allowance {i}") }
+    allowances.push(1000 * if position <= 2 { i } else { 9 })
+    for line in body { lines.append(any_gap() + [line]) }
+    ending = if position == 2 { (lines.size, own_indent.size) } else { none }
+  }
+
+  text = (lines + any_gap()).join(sim.one_of(["\n", "\r\n"]))
+  expect mistake_in(text).map(mistake => mistake.0) == unclear
+  if unclear is none {
+    expect parse(text).map(piece => Int(piece.outline.allowance)) == allowances
+  }
+}
+
 // The corners of a piece that's drawn in millimeters, once it's on its grain.
 fn whole(lines: Str) -> List<(Int, Int)> {
   piece = parse("units mm\nallowance 1\npiece A\n{lines}")[0]
