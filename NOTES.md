@@ -38,6 +38,7 @@
 - Every measurement is within 20 m of 0, and is read to the nearest thousandth of a millimeter.
 - A piece is refused if it has no allowance, no area, or neither a grain line nor a fold. So is a
   setting that's given twice. Two pieces may have the same name.
+- In an allowance's indent, a tab counts as one space.
 - A piece that's too wide for the cloth is refused, even if it would fit across the grain.
 - A piece with a curve or a slanted grain line gets up to 0.052 mm more all around, to cover rounding.
   A half that's opened out along a slanted fold gets up to 0.001 mm more again.

@@ -60,6 +60,11 @@ X goes right and Y goes down, seen from the right side of the cloth. The seam li
 The allowance is round at corners, so if your paper pieces include theirs, give their cutting lines
 and `allowance 0`.
 
+**An `allowance` between two pieces has to be indented.** Once the first piece has begun, if the next
+line after an allowance is a `piece` line, blanks and comments aside, the allowance needs more spaces
+or tabs before it than that line has. It's then for the piece above. Otherwise it's refused, with its
+line number and exit code 1. For the piece below, put it after the `piece` line.
+
 ### Half pieces
     piece Back
       fold 0,0 0,60

@@ -131,9 +131,6 @@ what's cut.
 
 ### For the owner to decide
 These follow README.md or NOTES.md, but could hurt a user.
-- **An `allowance` between two pieces belongs to the one above,** even with a blank line before it and
-  no indent. Put `allowance 0` just above `piece B`, and A silently loses its allowance while B keeps
-  the usual one. That could easily happen in pasting two patterns together.
 - **Many copies get a wasteful plan, with no hint of it.** In cm with `allowance 1` and
   `grain 0,0 0,1`, eleven of `line 0,0 18,0 9,25` take 270 mm of 140 cm cloth, so 200 would fit in
   5130 mm. They take 6983 mm, or 5491 mm with `--trials 100000000`.

@@ -29,6 +29,7 @@ pub table Problem | message: Str {
   repeated        | "this has been given already"
   bad_number      | "expected a number, such as 12.5, that's within 20 m of 0"
   bad_allowance   | "expected one allowance, which can't be negative"
+  stray_allowance | "this allowance is between two pieces, so indent it inside the piece that it's for"
   bad_point       | "expected points, such as 0,12.5"
   bad_cut         | "expected a count from 1 to 10000, as in: cut 2, or cut 1 pair"
   bad_grain       | "a grain line is two different points"
@@ -69,7 +70,12 @@ type Reader { unit: Unit? = none, allowance: Size? = none, drafts: List<Draft> =
 
 pub fn parse(text: Str) -> List<Piece> {
   var reader = Reader {}
-  for index, line in text.trim_prefix("\u{feff}").lines() {
+  lines = text.trim_prefix("\u{feff}").lines()
+  for index, line in lines {
+    if not reader.drafts.is_empty() and is_stray_allowance(line, lines[index + 1..]) {
+      fail Mistake { line: index + 1, problem: :stray_allowance }
+    }
+
     reader.read_line(line.trim(), index + 1) catch problem {
       fail Mistake { line: index + 1, problem }
     }
@@ -81,9 +87,23 @@ pub fn parse(text: Str) -> List<Piece> {
   })
 }
 
+// A blank line or a comment has none.
+fn keyword_of(line: Str) -> Str? {
+  word = try line.words().first()
+  if word.starts_with("#") { none } else { word }
+}
+
+const indenting = ascii_set(" \t")
+
+// Whether it's an allowance that could be meant for the piece below as well as the one above.
+fn is_stray_allowance(line: Str, later: [Str]) -> Bool {
+  if keyword_of(line) != "allowance" { return false }
+  next = later.first_where(each => keyword_of(each) is not none) else return false
+  keyword_of(next) == "piece" and line.skip(0, indenting) <= next.skip(0, indenting)
+}
+
 fn Reader.read_line(edit self, line: Str, line_number: Int) {
-  keyword = line.words().first() else return
-  if keyword.starts_with("#") { return }
+  keyword = keyword_of(line) else return
   rest = line.trim_prefix(keyword).trim()
   if keyword == "units" {
     set_once(edit @unit, Unit.parse(rest) else fail Problem.bad_units)

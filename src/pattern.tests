@@ -123,6 +123,10 @@ test "a seam line that's followed back is refused, unless it also goes around so
 expect mistake_in("units cm\npiece A\nallowance 1\n{triangle}piece B\n{triangle}")
   == (6, :no_allowance)
 
+// Its place is what's wrong with it, even if the piece above has one already.
+expect mistake_in("{heading}piece A\nallowance 1\n{triangle}allowance 2\npiece B\n{triangle}")
+  == (7, :stray_allowance)
+
 fn any_indent() -> Text {
   List.filled_by(Sim.below(4), _ => sim.one_of([" ", "\t"])).join("")
 }
