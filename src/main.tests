@@ -511,3 +511,39 @@ test "an indented allowance may end its piece" with scenarios {
     "Buy 0.6 m (5/8 yd).\nThe plan has 2 pieces, and is 530 mm long.",
   )
 }
+
+// Its fold is y = 3x. A sixteenth of an inch isn't a whole number of micrometers.
+const slanted_back = "units in\nallowance 0\npiece Back\n  fold 0,0 8,24\n"
+
+test "no line is drawn along a slanted fold in inches" with scenarios {
+  with_tool(() => {
+    seam = "line 0,0 10,0 18,24 8,24 4.0625,12.1875 1,3"
+    expect planned(slanted_back + seam, "--width 140cm --folded").exit_code == 0
+    expect read_file("plan.svg") is some(svg)
+      and svg.contains(`<path d="M0,0 80.322,240.966 722.897,240.966 642.575,0" fill="none"`)
+  })
+}
+
+test "a point on a slanted fold isn't across it" with scenarios {
+  expect_plan(
+    slanted_back + "line 0,0 -10,0 -2,24 8,24 4.0625,12.1875 1,3",
+    "--width 140cm --folded",
+    """
+      Buy 0.8 m (7/8 yd).
+      The plan has 1 piece, and is 723 mm long.
+      Folded: 723 mm. Opened out: 0 mm.
+      """,
+  )
+}
+
+test "an edge along a slanted fold is found, and so is a parallel grain line" with scenarios {
+  expect_plan(
+    slanted_back + "grain 1,0 5.0625,12.1875\nline 0,0 10,0 14.0625,12.1875 4.0625,12.1875",
+    "--width 60cm --folded",
+    """
+      Buy 0.5 m (1/2 yd).
+      The plan has 1 piece, and is 407 mm long.
+      Folded: 407 mm. Opened out: 0 mm.
+      """,
+  )
+}
