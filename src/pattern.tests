@@ -239,3 +239,74 @@ test "only a fold that's exactly parallel to the grain line can lie on the cloth
   expect on_fold("grain 0,0 {each("100,300.001", "3,-1")}\n{seam}") is none
   expect on_fold(triangle) is none
 }
+
+// Squared paper that lies at any angle. Its numbers count parts of the unit, with `places` digits.
+data Paper { unit: Unit, places: Int, origin: Point, step: Point }
+
+// A square is from a few micrometers to 3 cm across.
+fn any_paper() -> Paper {
+  (unit, places) = (sim.one_of(Unit.all), 4 + Sim.below(9))
+  parts = 10.pow(places) * 1000 / unit.micrometers
+  size = max(parts * sim.one_of([1, 200, 2000]) / 100, 1)
+  step = Point {
+    x: sim.one_of([-1, 0, 1]) * (size - Sim.below(size / 2 + 1)),
+    y: size - Sim.below(size / 2 + 1),
+  }
+
+  origin = Point { x: Sim.below(parts * 99) * sim.one_of([0, 1, -190]), y: Sim.below(parts * 99) }
+  Paper { unit, places, origin, step }
+}
+
+fn Paper.number(self, parts: Int) -> Text {
+  (sign, one) = (if parts < 0 { "-" } else { sim.one_of(["", "+"]) }, 10.pow(@places))
+  if Sim.below(4) == 0 {
+    return "{sign}{parts.abs()}{sim.one_of(["e", "E"])}-{@places}"
+  }
+
+  digits = "{sign}{parts.abs() / one}.{(parts.abs() % one).zero_pad(@places)}"
+  if Sim.below(2) == 0 { digits } else { digits.without_trailing_zeros() }
+}
+
+// Each point is so many squares along the paper, and so many to the side.
+fn Paper.line(self, keyword: Str, points: [(Int, Int)]) -> Text {
+  words = points.map(((along, aside)) => {
+    x = @origin.x + along * @step.x - aside * @step.y
+    y = @origin.y + along * @step.y + aside * @step.x
+    "{@number(x)},{@number(y)}"
+  })
+
+  "{keyword} {words.join(" ")}\n"
+}
+
+// A square's side, in micrometers.
+fn Paper.square(self) -> F64 {
+  F64(@step.x).hypot(F64(@step.y)) * F64(@unit.micrometers) / F64(10.pow(@places))
+}
+
+test "a half that's exact as it's written lies on the fold, whole and true to size" (_run: u8) {
+  (paper, side, way) = (any_paper(), sim.one_of([1, -1]), sim.one_of([1, -1]))
+  corners = [(0, 0), (Sim.below(9), 9 * side), (9 + Sim.below(9), 5 * side), (20, 0)]
+  stops = List.filled_by(3, _ => (Sim.below(21), 0))
+  var text = "units {paper.unit.word}\nallowance 0\npiece A\n" + paper.line("line", corners)
+  text += sim.one_of(["", paper.line("line", stops), paper.line("curve", stops)])
+
+  (start, length, aside) = (Sim.below(9), 1 + Sim.below(20), Sim.below(9))
+  grain = sim.one_of([none, some([(2, aside), (3 + Sim.below(20), aside)])])
+  fold_way = if grain is none { way } else { sim.one_of([1, -1]) }
+  text += paper.line("fold", [(start, 0), (start + fold_way * length, 0)])
+  if grain is some(ends) {
+    text += paper.line("grain", ends.map(end => (way * end.0, end.1)))
+  }
+
+  trace(text)
+  piece = parse(text)[0]
+  expect piece.outline.corners.size == 6 and piece.outline.folds.is_empty()
+  half = piece.half else panic("the half should lie on the fold")
+  expect half.between_folds() == [half.corners] and half.corners.size == 4
+  expect half.corners[0].y == 0 and half.corners[3].y == 0
+  for i, (along, across) in corners {
+    at = half.corners[i]
+    expect F64(at.x - half.corners[0].x).is_near(F64(way * along) * paper.square(), 3.0)
+    expect F64(at.y).is_near(F64(across.abs()) * paper.square(), 3.0)
+  }
+}
