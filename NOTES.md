@@ -47,8 +47,11 @@
   sliver.
 - A tail, where a piece's line goes out and comes straight back, is kept clear of other pieces and
   counts toward the piece's size, even with no allowance.
-- Whether a point is on a fold, and whether a fold is parallel to a grain line, are judged exactly,
-  on the measurements as they were read. A parallel grain line may point either way.
+- A point is on a fold if it's exactly on it as it was written, in any unit and to any number of
+  places, or once it's been read to the nearest micrometer. The same goes for a grain line that's
+  parallel to a fold, which may point either way.
+- Where rounding would take a point off its fold, that half's points are measured along the fold and
+  out from it, and are rounded then.
 - The edge that closes a seam line counts as a straight edge along the fold, and so does a curve
   whose ends and handles are all on it. A tail that runs along the fold is ignored.
 - A half may meet its fold along several edges. The whole piece has a hole between them, which gets

@@ -73,6 +73,8 @@ line number and exit code 1. For the piece below, put it after the `piece` line.
 The whole piece is the half joined to its mirror image in the fold.
 - The fold's two points must differ, and a straight edge of the seam line must lie along it. The
   half can be on either side, but none of its points or handles may be on the other.
+- A point that's exactly on the fold as you wrote it is on it, and a grain line that's exactly
+  parallel is parallel, in every unit.
 - The fold gets no seam allowance, and no line is drawn along it.
 - With no `grain` line, the fold is the grain line, from tail to head. With one, the fold can be at
   any angle to it, and the whole piece has the given half's grain.
@@ -198,7 +200,8 @@ latest look at it found no other work there. Telling a drawing from other work i
 **Only tested.**
 - A pattern and the options are read correctly and handed to the proved code, and a piece is refused
   just if it's too wide, has no area or breaks a rule for folds.
-- A half's edges along its fold are found and joined, and the rest of its seam line is kept.
+- A half's edges along its fold are found and joined, and the rest of its seam line is kept. What's
+  on a slanted fold or parallel to it as written is found so, and the half keeps its size.
 - A piece goes on the opened part just if it's too wide for the folded one.
 - A piece is judged symmetrical just if the bottom layer gives the same piece, on grain and with any
   nap. The plan then leaves only an odd one for the top layer.
@@ -210,7 +213,7 @@ latest look at it found no other work there. Telling a drawing from other work i
 - The drawing shows the plan, with the right layers named and no line along a fold, and the lengths
   and the count of pieces are written out correctly. test/drawing.py measures the drawing against
   the pattern file, true curves included. It does so for 24 made-up patterns in every unit and at
-  any grain, both folded and on one layer for all five examples and 24 patterns with halves, and
+  any grain, both folded and on one layer for all five examples and 32 patterns with halves, and
   folded for 12 patterns with symmetrical pieces. All of a piece's outlines have one name and color.
 - Each piece's name and grain arrow are centered on it. On a narrow, slanted piece they can reach
   past its edge.

@@ -16,21 +16,6 @@ Four bugs. None of them overlaps pieces, loses one or buys too little cloth.
 I read the drawings as numbers, and didn't see them in a browser.
 
 ### Bugs, worst first
-**1. A cutting line is drawn along a slanted fold.** With `--width 140cm --folded`:
-
-    units in
-    allowance 0
-    piece Back
-      fold 0,0 8,24
-      line 0,0 10,0 18,24 8,24 4.0625,12.1875 1,3
-
-The last three points are exactly on the fold, y = 3x, so no line should be drawn along it (NOTES.md,
-rule 7). With no warning, the solid line goes on through `642.576,0 326.309,0 80.323,0`, which is
-562 mm of the 643 mm fold. Cutting on it would all but split the back. On the fold's other side,
-`line 0,0 -10,0 -2,24 8,24 4.0625,12.1875 1,3` is refused for having points on both sides, which it
-doesn't. Both are right with `units cm`. NOTES.md does say that points are judged as they were read,
-but this pattern is exact, and rule 7 must always hold.
-
 **2. A hundred curtains take three minutes.** With `--width 140cm`:
 
     units cm

@@ -14,7 +14,7 @@ fn Fold.side(self, point: Point) -> Int {
   (point.y - @tail.y) * (@head.x - @tail.x) - (point.x - @tail.x) * (@head.y - @tail.y)
 }
 
-fn Fold.has(self, point: Point) -> Bool { @side(point) == 0 }
+pub fn Fold.has(self, point: Point) -> Bool { @side(point) == 0 }
 
 fn Fold.has_stretch(self, start: Point, stretch: Stretch) -> Bool {
   @has(start) and stretch.handles.all(handle => @has(handle)) and @has(stretch.end)
@@ -42,8 +42,9 @@ pub type Half { pub readonly fold: Fold, pub readonly outline: Outline }
     fold.has(outline.corners[0]),
     fold.has(outline.corners[outline.corners.size - 1])
 
-// Returns none unless the seam line both runs along the fold and leaves it.
-pub fn Half.of(fold: Fold, seam: [Stretch], allowance: Size) -> Half? {
+// Returns none unless the seam line both runs along the fold and leaves it. `error` is how far its
+// points may be out already.
+pub fn Half.of(fold: Fold, seam: [Stretch], allowance: Size, error: Size = 0) -> Half? {
   claim if result is some(half) { half.fold == fold and half.outline.allowance == allowance }
 
   var drawn = Outline { allowance }
@@ -68,6 +69,7 @@ pub fn Half.of(fold: Fold, seam: [Stretch], allowance: Size) -> Half? {
   }
 
   first = try start
+  drawn.error += error
   var outline = Outline { ..drawn, corners: corners[first..] + corners[..first] }
   for i, (a, b) in outline.edges() {
     if fold.has(a) and fold.has(b) { outline.folds.push(i) }

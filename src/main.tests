@@ -520,7 +520,7 @@ test "no line is drawn along a slanted fold in inches" with scenarios {
     seam = "line 0,0 10,0 18,24 8,24 4.0625,12.1875 1,3"
     expect planned(slanted_back + seam, "--width 140cm --folded").exit_code == 0
     expect read_file("plan.svg") is some(svg)
-      and svg.contains(`<path d="M0,0 80.322,240.966 722.897,240.966 642.575,0" fill="none"`)
+      and svg.contains(`<path d="M0.001,0 80.323,240.966 722.898,240.966 642.576,0" fill="none"`)
   })
 }
 

@@ -6,7 +6,7 @@ pub const pixel = millimeter
 // The largest number that a user can give. It keeps the products in the geometry well inside an
 // i128.
 pub const max_meters = 20
-const max_measure = max_meters * 1000 * millimeter
+pub const max_measure = max_meters * 1000 * millimeter
 
 pub type Measure = Int where -max_measure <= it <= max_measure
 
@@ -21,8 +21,11 @@ pub fn Unit.parse(word: Str) -> Unit? { Unit.all.first_where(unit => unit.word =
 
 // Reads a number of this unit, to the nearest micrometer. Returns none if it's out of range.
 pub fn Unit.read(self, number: Str) -> Measure? {
-  exact = (try number.to_float()) * F64(@micrometers)
-  Measure.of(try exact.round().to_int())
+  Measure.of(try (try @read_unrounded(number)).round().to_int())
+}
+
+pub fn Unit.read_unrounded(self, number: Str) -> F64? {
+  (try number.to_float()) * F64(@micrometers)
 }
 
 // Reads a number with its unit, such as "140cm".

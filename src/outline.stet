@@ -117,7 +117,7 @@ fn bezier(a: Int, b: Int, c: Int, d: Int, t: F64) -> Int {
   nearest(s * s * s * F64(a) + 3.0 * s * t * (s * F64(b) + t * F64(c)) + t * t * t * F64(d))
 }
 
-fn nearest(number: F64) -> Int { number.round().to_int() else panic("measures are finite") }
+pub fn nearest(number: F64) -> Int { number.round().to_int() else panic("measures are finite") }
 
 // Whether the edges wind around nothing, because they go back over each stretch as often as
 // forward.

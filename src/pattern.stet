@@ -1,7 +1,8 @@
 // Reads a pattern file. README.md describes the format.
-import ./half { Fold, Half, Stretch }
+import ./half { Half }
 import ./measure { Unit }
 import ./outline { Outline, Point }
+import ./written { Line, Mark, Reading }
 
 pub const max_count = 10_000
 
@@ -58,11 +59,11 @@ type Draft {
   bends: Map<(Point, Point, Point, Point), Int> = Map(),
 
   // A half's outline is made from these, once its fold is known.
-  stretches: List<Stretch> = [],
+  stretches: List<List<Mark>> = [],
 
   allowance: Size? = none,
-  grain: (Point, Point)? = none,
-  fold: Fold? = none,
+  grain: Line? = none,
+  fold: Line? = none,
   quantity: Quantity? = none,
 }
 
@@ -135,18 +136,20 @@ fn set_once<T>(edit setting: T?, take value: T) {
   setting = value
 }
 
-fn Draft.add_line(edit self, points: [Point]) {
-  @outline.corners.extend(points)
-  @chords.corners.extend(points)
-  for end in points { @stretches.push(Stretch { end }) }
+fn Draft.add_line(edit self, marks: [Mark]) {
+  for mark in marks {
+    @outline.corners.push(mark.at)
+    @chords.corners.push(mark.at)
+    @stretches.push([mark])
+  }
 }
 
-fn Draft.add_curve(edit self, points: [Point]) {
-  [first_handle, second_handle, end] = points else fail Problem.bad_curve
+fn Draft.add_curve(edit self, marks: [Mark]) {
+  [first_handle, second_handle, end] = marks.map(mark => mark.at) else fail Problem.bad_curve
   start = @outline.corners.last() else fail Problem.bad_curve
   @outline.add_curve(first_handle, second_handle, end)
   @chords.corners.push(end)
-  @stretches.push(Stretch { handles: [first_handle, second_handle], end })
+  @stretches.push(marks)
   if not outline.are_in_line([start, first_handle, second_handle, end]) {
     @bends.get_or_insert((start, first_handle, second_handle, end), 0) += 1
     @bends.get_or_insert((end, second_handle, first_handle, start), 0) -= 1
@@ -159,34 +162,33 @@ fn Draft.has_no_area(self) -> Bool {
   @outline.is_flat() or (@chords.is_flat() and @bends.all((_, balance) => balance == 0))
 }
 
-fn Draft.grain_line(self) -> (Point, Point)? {
-  @grain else @fold.map(fold => (fold.tail, fold.head))
-}
-
-fn Draft.half(self, fold: Fold, allowance: Size) -> Half {
+fn Draft.half(self, reading: Reading, allowance: Size) -> Half {
   claim if succeeds {
-    result.fold == fold and result.outline.allowance == allowance
+    result.fold == reading.fold and result.outline.allowance == allowance
   }
 
-  if not fold.is_edge_of(@stretches) { fail Problem.no_fold_edge }
-  if fold.divides(@stretches) { fail Problem.across_fold }
+  if not reading.fold.is_edge_of(reading.seam) { fail Problem.no_fold_edge }
+  if reading.fold.divides(reading.seam) { fail Problem.across_fold }
   if @has_no_area() { fail Problem.no_area }
-  Half.of(fold, @stretches, allowance) else fail Problem.no_area
+  Half.of(reading.fold, reading.seam, allowance, reading.error) else fail Problem.no_area
 }
 
 // A missing allowance or grain line is refused, since a guess could spoil the cloth.
 fn Draft.finish(self, usual_allowance: Size?) -> Piece {
   claim if succeeds and @fold is none {
     (@allowance else usual_allowance) is some(allowance)
-      and @grain is some((tail, head))
-      and result.outline.is_on_grain(Outline { ..@outline, allowance }, tail, head)
+      and @grain is some(grain)
+      and result.outline.is_on_grain(
+        Outline { ..@outline, allowance },
+        grain.tail.at,
+        grain.head.at,
+      )
   }
 
-  // With no grain line, a half's is its fold.
-  claim if succeeds and @fold is some(fold) {
-    (tail, head) = @grain else (fold.tail, fold.head)
+  claim if succeeds and @fold is some(fold) and Reading(fold, @grain, @stretches) returns reading {
+    (tail, head) = reading.grain
     (@allowance else usual_allowance) is some(allowance)
-      and @half(fold, allowance) returns half
+      and @half(reading, allowance) returns half
       and result.outline.is_on_grain(half.opened(), tail, head)
       and result.half == half.on_fold(tail, head)
   }
@@ -197,14 +199,17 @@ fn Draft.finish(self, usual_allowance: Size?) -> Piece {
   }
 
   allowance = @allowance else usual_allowance else fail Problem.no_allowance
-  (tail, head) = @grain_line() else fail Problem.no_grain
   quantity = @quantity else Quantity {}
   if @fold is some(fold) {
-    return Piece.of_half(@name, @half(fold, allowance), tail, head, quantity)
+    reading = Reading(fold, @grain, @stretches)
+    (tail, head) = reading.grain
+    return Piece.of_half(@name, @half(reading, allowance), tail, head, quantity)
   }
 
+  grain = @grain else fail Problem.no_grain
   if @has_no_area() { fail Problem.no_area }
-  Piece { name: @name, outline: Outline { ..@outline, allowance }.on_grain(tail, head), quantity }
+  drawn = Outline { ..@outline, allowance }
+  Piece { name: @name, outline: drawn.on_grain(grain.tail.at, grain.head.at), quantity }
 }
 
 fn Piece.of_half(name: Str, half: Half, tail: Point, head: Point, quantity: Quantity) -> Piece {
@@ -244,26 +249,28 @@ fn parse_quantity(text: Str) -> Quantity {
   Quantity { count, is_pairs }
 }
 
-fn parse_grain(text: Str, unit: Unit) -> (Point, Point) {
+fn parse_grain(text: Str, unit: Unit) -> Line {
   [tail, head] = parse_points(text, unit) else fail Problem.bad_grain
-  if tail == head { fail Problem.bad_grain }
-  (tail, head)
+  if tail.at == head.at { fail Problem.bad_grain }
+  Line { tail, head }
 }
 
-fn parse_fold(text: Str, unit: Unit) -> Fold {
+fn parse_fold(text: Str, unit: Unit) -> Line {
   points = parse_points(text, unit) catch _ { fail Problem.bad_fold }
   [tail, head] = points else fail Problem.bad_fold
-  if tail == head { fail Problem.bad_fold }
-  Fold { tail, head }
+  if tail.at == head.at { fail Problem.bad_fold }
+  Line { tail, head }
 }
 
-fn parse_points(text: Str, unit: Unit) -> List<Point> {
+fn parse_points(text: Str, unit: Unit) -> List<Mark> {
   if text.is_empty() { fail Problem.bad_point }
   text.words().map(word => {
     (x, some(y)) = word.cut(',') else fail Problem.bad_point
-    Point {
+    at = Point {
       x: unit.read(x) else fail Problem.bad_number,
       y: unit.read(y) else fail Problem.bad_number,
     }
+
+    Mark { at, unit, x, y }
   })
 }

@@ -240,6 +240,20 @@ test "only a fold that's exactly parallel to the grain line can lie on the cloth
   expect on_fold(triangle) is none
 }
 
+const sixteenths = "units in\nallowance 0\npiece A\nfold 0,0 8,24\nline 0,0 10,0 18,24 8,24"
+
+test "a near miss at a slanted fold is still a miss" {
+  expect mistake_in("{sixteenths} 4.0625,12.1875 1,3.0001") == (3, :across_fold)
+  expect parse("{sixteenths} 4.0625,12.1875 1,2.9999")[0].half is some(half)
+    and half.corners.size == 6
+  expect parse("{sixteenths} 4.0625,12.1875\ngrain 0,0 4.0625,12.1876")[0].half is none
+}
+
+test "what's exact once it's rounded is on the fold, or parallel to it, too" {
+  piece = parse("{sixteenths} {each("", "4.0625,12.1875")} 1,3.00001\ngrain 0,0 1,3.00001")[0]
+  expect piece.half is some(half) and half.corners.size == 4
+}
+
 // Squared paper that lies at any angle. Its numbers count parts of the unit, with `places` digits.
 data Paper { unit: Unit, places: Int, origin: Point, step: Point }
 

@@ -331,13 +331,19 @@ def made_up_pattern(dice, most_copies):
     return "\n".join(lines)
 
 
-def made_up_halves(dice, most_copies):
-    """Halves of up to 15 cm, on either side of folds at any angle, in whole millimeters."""
+def made_up_halves(dice, most_copies, word="mm", scale=1):
+    """Halves of up to 15 cm, on either side of folds at any angle, in whole millimeters.
+
+    Or they're in whole steps of `scale`, in another unit.
+    """
 
     def written(*points):
-        return " ".join(f"{point.real:.0f},{point.imag:.0f}" for point in points)
+        return " ".join(f"{round(at.real) * scale},{round(at.imag) * scale}" for at in points)
 
-    lines = ["units mm", f"allowance {dice.uniform(0, 20):.3f}"]
+    # Measurements are read to a micrometer. So in inches, the allowance is a whole number of them,
+    # and a grain line is too long for that to tilt it.
+    places, grain_length = (2, 101) if word == "in" else (3, 1)
+    lines = [f"units {word}", f"allowance {dice.uniform(0, 20) * scale:.{places}f}"]
     for i in range(dice.randint(2, 6)):
         center = complex(*(dice.choice([0, 300, -19_000]) for _ in "xy"))
         slanted = complex(dice.randint(-9, 9), dice.randint(5, 9))
@@ -349,7 +355,7 @@ def made_up_halves(dice, most_copies):
         # A few are whole pieces, with no fold.
         is_half = dice.random() < 0.8
         lines += [f"fold {written(center - step, center + 20 * step)}"] * is_half
-        grain = dice.choice([step, -3 * step, step, 1j * step, 5 + 2j])
+        grain = grain_length * dice.choice([step, -3 * step, step, 1j * step, 5 + 2j])
         lines += [f"grain {written(0j, grain)}"] * (not is_half or dice.random() < 0.6)
 
         count, turn = 3 * dice.randint(1, 3), dice.choice([cmath.pi, -cmath.pi])
@@ -412,6 +418,12 @@ for seed in range(24):
     width = dice.randint(345, 500)
     for is_folded in False, True:
         check_plan(pattern, width, has_nap=seed % 3 == 0, trials=50_000, is_folded=is_folded)
+
+for seed in range(8):
+    dice, pattern = random.Random(seed), pathlib.Path(f"inch-halves-{seed}.txt")
+    pattern.write_text(made_up_halves(dice, most_copies=2, word="in", scale=1 / 32))
+    for is_folded in False, True:
+        check_plan(pattern, 400, has_nap=seed % 3 == 0, trials=50_000, is_folded=is_folded)
 
 for seed in range(12):
     dice, pattern = random.Random(seed), pathlib.Path(f"symmetrical-{seed}.txt")
