@@ -547,3 +547,25 @@ test "an edge along a slanted fold is found, and so is a parallel grain line" wi
       """,
   )
 }
+
+test "a seam line that ends by repeating its first point is still cut two at a time"
+    with scenarios {
+  text = """
+    units cm
+    allowance 1
+    piece Bow
+      cut 2
+      fold 0,0 0,1
+      grain 0,0 1,0
+      line 0,-20 10,-20 10,20 0,20 4,12 0,5 0,-5 4,-12 0,-20
+    """
+  expect_plan(
+    text,
+    "--width 90cm --folded --nap",
+    """
+      Buy 0.3 m (1/4 yd).
+      The plan has 2 pieces, and is 220 mm long.
+      Folded: 220 mm. Opened out: 0 mm.
+      """,
+  )
+}
