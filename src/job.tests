@@ -1,3 +1,4 @@
+import sim
 import ./pattern
 
 const wedges = """
@@ -65,4 +66,47 @@ test "a half goes on the fold once for each whole piece, and stays there when it
   expect corners(job.shapes[0].pose(false)) == [(32, 0), (2, 20), (2, 0)]
   expect corners(job.shapes[0].pose(true)) == [(2, 0), (32, 20), (32, 0)]
   expect job.shapes[0].pose(each(false, true)).silhouette.rows == 22
+}
+
+// The lines of a seam line, each with the point where it ends. It often touches x = 0 or runs along
+// it, and is usually the same on both sides of y = 0.
+fn any_seam() -> List<(Text, Text)> {
+  side = List.filled_by(2 + Sim.below(4), _ => (sim.one_of([0, 0, 1, 2, 3]), Sim.below(9) - 4))
+  corners = side + side.reversed().map(((x, y)) => (x, if Sim.below(20) == 0 { 5 } else { -y }))
+  (step, start) = (sim.one_of([4.0, 2.5, 3.217]), Sim.below(corners.size))
+  points = (corners[start..] + corners[..start]).map(((x, y)) => "{F64(x) * step},{F64(y) * step}")
+  List.filled_by(points.size, i => {
+    is_curve = i > 0 and Sim.below(20) == 0
+    (if is_curve { "curve 1,2 3,4 {points[i]}\n" } else { "line {points[i]}\n" }, copy points[i])
+  })
+}
+
+// All that decides where a piece's outlines go on folded cloth and on one layer, and their layers.
+fn cutting(text: Str, has_nap: Bool) -> List<(Layers, Int, Bitmap, Bitmap)>? {
+  pieces = pattern.parse(text) catch _ { return none }
+  fabric = Fabric { rows: 100, has_nap }
+  (Job.folded(pieces, fabric).shapes + Job(pieces, fabric).shapes).map(shape => {
+    (shape.layers, shape.count, shape.pose(false).silhouette, shape.pose(true).silhouette)
+  })
+}
+
+test "repeating a point never changes how a piece is cut" (has_nap: Bool) {
+  for _ in 0..10 {
+    var plain = "units mm\nallowance {Sim.below(2)}\npiece A\ncut 2\n"
+    plain += "grain 0,0 {sim.one_of(["1,0", "1,0", "0,1", "2,1"])}\n"
+    plain += sim.one_of(["fold 0,0 0,1\n", "fold 0,0 0,1\n", ""])
+    var repeating = copy plain
+    seam = any_seam()
+    for (line, end) in seam {
+      plain += line
+      repeating += line
+      if Sim.below(4) == 0 {
+        repeating += sim.one_of(["line {end}\n", "line {end} {end}\n", "curve {end} {end} {end}\n"])
+      }
+    }
+
+    if Sim.below(2) == 0 { repeating += seam[0].0 }
+    trace(repeating)
+    expect cutting(repeating, has_nap) == cutting(plain, has_nap)
+  }
 }
