@@ -19,6 +19,7 @@
 8. A half that's cut on the fold is never off it, nor over it.
 9. With no `fold` and no `--folded`, plans, drawings and speed are as they were before either.
 10. A run never destroys a pattern, and a refused run changes no file.
+11. Repeating a point never changes how a piece is cut.
 
 ## Other rules
 - A half turn isn't against the grain, since the grain line still runs along the cloth. Only `--nap`
@@ -42,6 +43,7 @@
 - A piece that's too wide for the cloth is refused, even if it would fit across the grain.
 - A piece with a curve or a slanted grain line gets up to 0.052 mm more all around, to cover rounding.
   A half that's opened out along a slanted fold gets up to 0.001 mm more again.
+- A curve whose handles and end are all at its start only repeats that point.
 - A seam line may cross itself. The piece is then all that it winds around. One that only goes back
   over itself has no area. If it retraces a bent curve with other handles, it may be planned as a
   sliver.

@@ -202,6 +202,7 @@ latest look at it found no other work there. Telling a drawing from other work i
   just if it's too wide, has no area or breaks a rule for folds.
 - A half's edges along its fold are found and joined, and the rest of its seam line is kept. What's
   on a slanted fold or parallel to it as written is found so, and the half keeps its size.
+- Repeating a point changes neither a piece's silhouette nor the layers that it's cut from.
 - A piece goes on the opened part just if it's too wide for the folded one.
 - A piece is judged symmetrical just if the bottom layer gives the same piece, on grain and with any
   nap. The plan then leaves only an odd one for the top layer.

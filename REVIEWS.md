@@ -30,21 +30,6 @@ They can only lie end to end, so seconds would do: `--trials 0` gives the same 2
 took 245 s. README.md warns of about 35 s for large pieces, but narrow strips are slow too: 200 of
 138 by 5 cm took 16 s, and 300 of 138 by 20 cm took 38 s.
 
-**3. Repeating a point stops a symmetrical half from being cut two at a time.** With
-`--width 90cm --folded --nap`:
-
-    units cm
-    allowance 1
-    piece Bow
-      cut 2
-      fold 0,0 0,1
-      grain 0,0 1,0
-      line 0,-20 10,-20 10,20 0,20 4,12 0,5 0,-5 4,-12 0,-20
-
-It's the same on both sides of its grain line, and NOTES.md says that extra points don't matter. So
-it should be one "both layers" outline and 220 mm, as it is without the closing `0,-20`. It gets two
-"top layer" outlines and 440 mm.
-
 **4. A narrow piece with a long name has no visible grain arrow.** With `--width 140cm`:
 
     units cm

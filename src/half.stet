@@ -57,6 +57,10 @@ pub fn Half.of(fold: Fold, seam: [Stretch], allowance: Size, error: Size = 0) ->
     }
   }
 
+  // A point that's repeated where the seam line touches the fold would pass for an edge along it.
+  drawn.corners.dedup()
+  if drawn.corners.last() == drawn.corners.first() { _ = drawn.corners.pop() }
+
   // Edges that follow each other along the fold become one.
   edges = drawn.edges()
   is_folded = edges.map(((a, b)) => fold.has(a) and fold.has(b))

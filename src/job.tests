@@ -68,6 +68,11 @@ test "a half goes on the fold once for each whole piece, and stays there when it
   expect job.shapes[0].pose(each(false, true)).silhouette.rows == 22
 }
 
+test "a curve that stays at one point doesn't make a piece larger" {
+  pieces = pattern.parse(wedges + "\ncurve 0,20 0,20 0,20")
+  expect Job(pieces, Fabric { rows: 20, has_nap: true }).shapes[0].upright.silhouette.columns == 30
+}
+
 // The lines of a seam line, each with the point where it ends. It often touches x = 0 or runs along
 // it, and is usually the same on both sides of y = 0.
 fn any_seam() -> List<(Text, Text)> {

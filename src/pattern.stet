@@ -147,6 +147,9 @@ fn Draft.add_line(edit self, marks: [Mark]) {
 fn Draft.add_curve(edit self, marks: [Mark]) {
   [first_handle, second_handle, end] = marks.map(mark => mark.at) else fail Problem.bad_curve
   start = @outline.corners.last() else fail Problem.bad_curve
+
+  // One that goes nowhere only repeats a point, and needs no margin.
+  if marks.all(mark => mark.at == start) { return }
   @outline.add_curve(first_handle, second_handle, end)
   @chords.corners.push(end)
   @stretches.push(marks)
