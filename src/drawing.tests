@@ -1,5 +1,6 @@
 import ./bitmap { Pixel }
 import ./job { Fabric, Job }
+import ./lettering { Lettering, read_lettering }
 import ./parts { Jobs }
 import ./pattern
 
@@ -115,4 +116,52 @@ test "a folded part with no pieces is left out" {
   svg = folded("units mm\nallowance 0\npiece A\ngrain 0,0 1,0\nline 0,0 9,0 9,60", rows: 100)
   expect svg.contains(`<rect id="opened" x="0" width="100" height="100"`)
   expect not svg.contains("Fold") and not svg.contains("Selvages")
+}
+
+// Plans a pattern and draws it, and checks that each outline's lettering is on it and can be read.
+fn checked_lettering(text: Str, is_folded: Bool = false) -> List<Lettering> {
+  fabric = Fabric { rows: 1400, has_nap: false }
+  plans = Jobs(pattern.parse(text), fabric, is_folded).arrange(0, cores: 1)
+  all = read_lettering(if is_folded { draw_folded(plans) } else { draw(plans.opened) })
+  var drawn = 0
+  for plan in [plans.folded, plans.opened] {
+    for placement in plan.placements {
+      (found, shape) = (all[drawn], plan.job.shapes[placement.shape])
+      drawn += 1
+      expect found.size > 0 and found.stroke > 0
+      (tail, head) = (found.arrow[0], found.arrow[1])
+      expect tail.y == head.y
+        and (head.x - tail.x).sign() == if placement.is_turned { -1 } else { 1 }
+      for i, area in found.areas {
+        expect area.is_inside(shape.pose(placement.is_turned))
+        expect not found.areas[..i].any(other => other.meets(area))
+      }
+    }
+  }
+
+  all
+}
+
+test "an L-shaped facing has all of its name and its arrow" {
+  text = """
+    units cm
+    allowance 1
+    piece Facing
+      cut 6
+      grain 0,0 1,0
+      line 0,0 6,0 6,20 15,20 15,26 0,26
+    """
+  expect checked_lettering(text).count(found => found.size >= 15_000) == 6
+}
+
+test "a narrow piece with a long name has a grain arrow that can be seen" {
+  text = """
+    units cm
+    allowance 0
+    piece Crossgrain binding for the neck and armholes
+      grain 0,0 0,1
+      line 0,0 60,0 60,2 0,2
+    """
+  found = checked_lettering(text)[0]
+  expect found.size == 700 and found.stroke >= 300
 }

@@ -1,0 +1,82 @@
+// Reads an outline's lettering back from a drawing, and measures it by plain geometry.
+import ./geometry { distance_to_edge, edges_cross, winds_around }
+import ./job { Pose }
+import ./outline { Point }
+
+// In micrometers, from the outline's own origin.
+pub data Area { left: Int, top: Int, right: Int, bottom: Int }
+
+// `areas` has one for each line of text, and then the arrow's.
+pub data Lettering { size: Int, areas: List<Area>, arrow: List<Point>, stroke: Int }
+
+fn micrometers(number: Str) -> Int {
+  number.to_float().map(value => outline.nearest(1000.0 * value)) else panic("it's a number")
+}
+
+fn between(text: Str, before: Str, after: Str) -> Str {
+  (_, some(rest)) = text.cut_text(before) else panic("the drawing has it")
+  rest.cut_text(after).0
+}
+
+fn attribute(element: Str, name: Str) -> Int { micrometers(between(element, " {name}=\"", "\"")) }
+
+// Each outline's, in the plan's order.
+pub fn read_lettering(svg: Str) -> List<Lettering> {
+  svg.split_text("<g transform").list()[1..].map(group => {
+    texts = group.split_text("<text").list()[1..].map(text => Text(text))
+    line = between(group, "<polyline", "/>")
+    arrow = between(line, "points=\"", "\"").words().map(word => {
+      (x, some(y)) = word.cut(',') else panic("it's a point")
+      Point { x: micrometers(x), y: micrometers(y) }
+    })
+
+    stroke = attribute(line, "stroke-width")
+    areas = texts.map(text => text_area(text)) + [around(arrow, stroke.ceil_div(2))]
+    Lettering { size: attribute(texts[0], "font-size"), areas, arrow, stroke }
+  })
+}
+
+// A letter is 0.6 of its size wide. It rises by up to its size, and drops by up to a quarter of it.
+fn text_area(text: Str) -> Area {
+  (x, y, size) = (attribute(text, "x"), attribute(text, "y"), attribute(text, "font-size"))
+  half = between(text, "text-anchor=\"middle\">", "<").char_count() * size * 3 / 10
+  Area { left: x - half, top: y - size, right: x + half, bottom: y + size / 4 }
+}
+
+fn around(points: [Point], margin: Int) -> Area {
+  (xs, ys) = (points.map(at => at.x).sorted(), points.map(at => at.y).sorted())
+  last = points.size - 1
+  Area {
+    left: xs[0] - margin,
+    top: ys[0] - margin,
+    right: xs[last] + margin,
+    bottom: ys[last] + margin,
+  }
+}
+
+pub fn Area.meets(self, other: Area) -> Bool {
+  @left < other.right and other.left < @right and @top < other.bottom and other.top < @bottom
+}
+
+pub fn Area.is_inside(self, pose: Pose) -> Bool {
+  if pose.is_on_fold and @top < 0 { return false }
+  (edges, allowance) = (pose.outline.edges(), F64(pose.outline.allowance))
+  for i in [0, 20, 10, 5, 15, 1, 2, 3, 4, 6, 7, 8, 9, 11, 12, 13, 14, 16, 17, 18, 19] {
+    for j in 0..=4 {
+      at = Point { x: @left + (@right - @left) * i / 20, y: @top + (@bottom - @top) * j / 4 }
+      is_near = edges.any(((a, b)) => distance_to_edge(F64(at.x), F64(at.y), a, b) <= allowance)
+      if not is_near and not winds_around(edges, at) { return false }
+    }
+  }
+
+  // With no allowance, a slit is cut too, however thin it is.
+  allowance > 0.0 or every i in 0..edges.size {
+    pose.outline.folds.has(i) or not @is_cut_by(edges[i].0, edges[i].1)
+  }
+}
+
+fn Area.is_cut_by(self, a: Point, b: Point) -> Bool {
+  [a, b].any(end => @left < end.x < @right and @top < end.y < @bottom)
+    or edges_cross(a, b, Point { x: @left, y: @top }, Point { x: @right, y: @bottom })
+    or edges_cross(a, b, Point { x: @left, y: @bottom }, Point { x: @right, y: @top })
+}
