@@ -1,6 +1,7 @@
+import sim
 import ./bitmap { Pixel }
 import ./job { Fabric, Job }
-import ./lettering { Lettering, read_lettering }
+import ./lettering { Area, Lettering, read_lettering }
 import ./parts { Jobs }
 import ./pattern
 
@@ -164,4 +165,81 @@ test "a narrow piece with a long name has a grain arrow that can be seen" {
     """
   found = checked_lettering(text)[0]
   expect found.size == 700 and found.stroke >= 300
+}
+
+// In millimeters. Each has some part that's 4 mm thick, and begins and ends on y = 0.
+fn any_shape(largest: Int) -> Text {
+  thick = 4 + Sim.below(sim.one_of([8, largest / 4]))
+  (x, y) = (3 * thick + 1 + Sim.below(largest), 2 * thick + 1 + Sim.below(largest))
+  (right, low, stem) = (x - thick, y - thick, Sim.below(x - thick))
+  scrap = List.filled_by(1 + Sim.below(5), _ => "{thick + Sim.below(x)},{1 + Sim.below(y)}")
+  "line 0,0 " + sim.one_of([
+    "0,{y} {thick},{y} {thick},{thick} {x},{thick} {x},0",
+    "0,{thick} {stem},{thick} {stem},{y} {stem + thick},{y} {stem + thick},{thick} {x},{thick} {x},0",
+    "0,{y} {x},{y} {x},0 {right},0 {right},{low} {thick},{low} {thick},0",
+    "0,{y} {x},{y} {x},{y / 2} {thick},{y / 2} {x},{y / 2}.{Sim.below(9)} {x},0",
+    "0,{y} {x / 2},{y} {x / 2},{thick} {x / 2}.{Sim.below(9)},{y} {x},{y} {x},0",
+    "0,{thick} {thick},{thick} {scrap.join(" ")} {thick},0",
+    "\ncurve 0,{y} {x},{y} {x},0\nline {right},0\ncurve {right},{low} {thick},{low} {thick},0",
+  ])
+}
+
+fn any_piece(largest: Int) -> Text {
+  allowance = sim.one_of(["0", "0", "0.05", "1", "{Sim.below(largest / 10)}.5"])
+  grain = sim.one_of(["1,0", "1,0", "0,1", "1,1", "{Sim.below(19) - 9},7"])
+  """
+    units mm
+    allowance {allowance}
+    piece {sim.one_of(["x", "é"]).repeat(1 + Sim.below(24))}
+    grain 0,0 {grain}
+    {sim.one_of(["", "fold 0,0 1,0"])}
+    {any_shape(largest)}
+
+    """
+}
+
+test "an outline's lettering is inside its cutting line, whatever its shape" (is_folded: Bool) {
+  text = any_piece(sim.one_of([30, 200])) + sim.one_of(["", "cut 2", "cut 1 pair"])
+  trace(text)
+  _ = checked_lettering(text, is_folded)
+}
+
+test "letters are under 5 mm only if a plain search finds no room for larger ones" (_run: u8) {
+  text = any_piece(largest: 30)
+  trace(text)
+  found = checked_lettering(text)[0]
+  if found.size >= 5000 { return }
+
+  // This has room for a name that's a little larger, and an arrow beneath it.
+  shape = Job(pattern.parse(text), Fabric { rows: 1400, has_nap: true }).shapes[0]
+  size = found.size + 100
+  (width, height) = (shape.name.char_count() * size * 6 / 10 + 100, size * 17 / 10 + 400)
+  for left in 0..1000 * shape.upright.silhouette.columns - width by 1300 {
+    for top in 0..1000 * shape.upright.silhouette.rows - height by 1300 {
+      area = Area { left, top, right: left + width, bottom: top + height }
+      expect not area.is_inside(shape.upright)
+    }
+  }
+}
+
+test "a strip has letters as large as its name alone could have, up to 5 mm" (is_folded: Bool) {
+  (letters, tenths) = (8 + Sim.below(20), 1 + Sim.below(50))
+  (width, height) = (0.06 * F64(letters * tenths), 0.125 * F64(tenths))
+
+  // "top layer" has nine letters.
+  widest = if is_folded { max(width, 0.54 * F64(tenths)) } else { width }
+  (grain, thickness) = sim.one_of([
+    ("1,0", height + 0.3),
+    ("0,1", widest + 0.1),
+    ("1,1", (widest + height + 0.3) * 0.7072),
+    ("4,-3", 0.6 * widest + 0.8 * height + 0.3),
+  ])
+
+  // Some of it may be allowance.
+  allowance = sim.one_of([0.0, 0.45 * thickness])
+  seam = thickness - 2.0 * allowance
+  text = "units mm\nallowance {allowance}\npiece {"x".repeat(letters)}\ngrain 0,0 {grain}\n"
+  strip = "{text}line 0,0 300,0 300,{seam} 0,{seam}"
+  trace(strip)
+  expect checked_lettering(strip, is_folded)[0].size >= 100 * tenths
 }

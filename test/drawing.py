@@ -79,6 +79,11 @@ def distance(point, corners):
     return nearest
 
 
+def winding(point, corners):
+    angles = (cmath.phase((b - point) * (a - point).conjugate()) for a, b in edges(corners))
+    return round(sum(angles) / cmath.tau)
+
+
 def is_inside(point, corners):
     crossings = [
         a.real + (b - a).real * (point - a).imag / (b - a).imag
@@ -158,6 +163,29 @@ def expected_layers(piece, folded_width, has_nap):
     return [notes] * (width <= folded_width + 1e-6) + [opened] * (width > folded_width - 0.11)
 
 
+@functools.cache
+def check_area(title, area, corners, allowance):
+    """Checks that a box is inside the cutting line, by points along its sides."""
+    left, right, top, bottom = area
+    for step in range(9):
+        x, y = left + (right - left) * step / 8, top + (bottom - top) * step / 8
+        for point in complex(x, top), complex(x, bottom), complex(left, y), complex(right, y):
+            assert winding(point, corners) or distance(point, corners) <= allowance, (title, point)
+
+
+def lettered_areas(group):
+    """Returns the box of each line of text, and of the arrow."""
+    areas = []
+    for text in group.findall(SVG + "text"):
+        x, y, size = (float(text.get(name)) for name in ["x", "y", "font-size"])
+        half = 0.3 * size * len(text.text)
+        areas.append((x - half, x + half, y - size, y + size / 4))
+    arrow = group.find(SVG + "polyline")
+    stroke = float(arrow.get("stroke-width"))
+    assert stroke > 0
+    return areas + [box(points(arrow.get("points").split()), stroke / 2)]
+
+
 def check_piece(group, pieces, has_nap):
     """Checks that a drawn piece is the pattern's, on grain.
 
@@ -182,6 +210,10 @@ def check_piece(group, pieces, has_nap):
     tail, head = points(group.find(SVG + "polyline").get("points").split())[:2]
     direction = (head - tail) / abs(head - tail)
     assert direction in ([1] if has_nap else [1, -1]), title
+
+    for area in lettered_areas(group):
+        assert area[2] >= 0, title
+        check_area(title, area, corners, piece["allowance"])
 
     seam = [direction * point / piece["grain"] for point in piece["seam"]]
     if title.endswith(" (mirror)"):
