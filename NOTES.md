@@ -17,7 +17,8 @@
    whole and true to size. Only a pair has a mirror image.
 7. The drawing shows the pieces where the plan puts them, with no line along a piece's fold.
 8. A half that's cut on the fold is never off it, nor over it.
-9. With no `fold` and no `--folded`, plans, drawings and speed are as they were before either.
+9. With no `fold` and no `--folded`, plans, drawings and speed are as they were before either, apart
+   from the pieces' lettering and arrows.
 10. A run never destroys a pattern, and a refused run changes no file.
 11. Repeating a point never changes how a piece is cut.
 
@@ -72,8 +73,11 @@
   a layout counts as at least 10 trials for each outline on the fold.
 - The drawing leaves out a part that has no pieces. The cloth that's left over from rounding up is at
   the end of the last part.
-- Each piece has its name and a grain arrow on it. The letters are under 5 mm high only if the piece
-  has no room for larger ones.
+- A name is on one line, and is never turned to follow its piece. So a narrow strip across the cloth
+  or on the bias can have small letters, however long it is.
+- A label's name, note and arrow are one beneath another in the roomiest part of the piece. If that
+  would take letters under 5 mm, each goes wherever there's room for it. Room is measured to about
+  0.1 mm, and a line of text is counted as 1.25 times as high as its size.
 - `--out` is checked again after the search. A link is judged by the file that it leads to, and a file
   that can't be read is refused. /dev/stdout and /dev/stderr are added to, even if they go to a file.
 - The exit code is 1 for a mistake in the pattern or a piece that's too wide, 2 for a bad option or a

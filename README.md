@@ -27,6 +27,12 @@ Without `--folded`, the plan is for one layer of cloth, right side up. The lengt
 tenth of a meter and to an eighth of a yard, and has nothing extra for shrinking or for matching a
 print.
 
+**Each outline's name, layer note and grain arrow are inside its cutting line,** whatever its shape.
+They read along the cloth, with a letter counted as 0.6 times as wide as its size. Letters are from 5
+to 30 mm, or down to 0.1 mm where there's no room for larger ones. So a label always fits a piece
+that has room for a rectangle 1 mm across the cloth, and along it 0.1 mm plus 0.06 mm for each letter
+of the name or the note, whichever is longer. On a thinner piece it may overflow.
+
 It uses up to six cores for the search, and `STET_CORES=1` keeps it to one. The plan is the same
 either way. examples/ has five garments, and bench/load.sh times a build on them.
 
@@ -216,8 +222,8 @@ latest look at it found no other work there. Telling a drawing from other work i
   the pattern file, true curves included. It does so for 24 made-up patterns in every unit and at
   any grain, both folded and on one layer for all five examples and 32 patterns with halves, and
   folded for 12 patterns with symmetrical pieces. All of a piece's outlines have one name and color.
-- Each piece's name and grain arrow are centered on it. On a narrow, slanted piece they can reach
-  past its edge.
+- Each outline's name, note and arrow are inside its cutting line, and clear of each other. Letters
+  are under 5 mm only where a plain search finds no room for larger ones.
 - Real threads give one core's plan, on each of test/drawing.py's patterns. test/same_plans.sh also
   checks that nine plans are still what they were before the quick search was written, and three
-  folded ones what they were before pieces were cut two at a time.
+  folded ones what they were before pieces were cut two at a time, lettering and arrows aside.

@@ -30,17 +30,6 @@ They can only lie end to end, so seconds would do: `--trials 0` gives the same 2
 took 245 s. README.md warns of about 35 s for large pieces, but narrow strips are slow too: 200 of
 138 by 5 cm took 16 s, and 300 of 138 by 20 cm took 38 s.
 
-**4. A narrow piece with a long name has no visible grain arrow.** With `--width 140cm`:
-
-    units cm
-    allowance 0
-    piece Crossgrain binding for the neck and armholes
-      grain 0,0 0,1
-      line 0,0 60,0 60,2 0,2
-
-NOTES.md says that each piece has a grain arrow on it. This one's has `stroke-width="0.0"` and no
-fill, so nothing is drawn. The name is 0.6 mm high, on a strip that's 60 cm long.
-
 ### For the owner to decide
 These follow README.md or NOTES.md, but could hurt a user.
 - **A lopsided `cut N` piece isn't cut two at a time,** though the ticket asks for that (NOTES.md,
@@ -81,24 +70,6 @@ bugs stand. I looked where it didn't.
 
 There's no browser here, so I too read the drawings as numbers, with letters half as wide as their size.
 
-### Bugs, worst first
-**5. On an L or a T, the name or the arrow runs off its piece, and can be painted over.** With
-`--width 140cm`:
-
-    units cm
-    allowance 1
-    piece Facing
-      cut 6
-      grain 0,0 1,0
-      line 0,0 6,0 6,20 15,20 15,26 0,26
-
-NOTES.md says that each piece has its name and a grain arrow on it, and README.md excepts only a
-narrow, slanted piece. This one is square to the grain, and its arms are 8 cm wide with room for both.
-The two that are turned have their arrowheads wholly off them. For the one at `translate(0 560)`, the
-head is at x = 56 to 68 and y = 640.5 to 655.5, inside the piece at `translate(0 640)`, which is drawn
-later and hides it. On the other four, nearly half of the name is off the piece. It doesn't change
-what's cut.
-
 ### For the owner to decide
 These follow README.md or NOTES.md, but could hurt a user.
 - **Many copies get a wasteful plan, with no hint of it.** In cm with `allowance 1` and
@@ -109,8 +80,6 @@ These follow README.md or NOTES.md, but could hurt a user.
 - **A piece can miss a hole that it fits.** In cm with `allowance 1` and `--width 50cm`, a 15.5 cm
   square isn't put in the 20 cm hole of `fold 0,0 0,1` with
   `line 0,0 20,0 20,40 0,40 0,30 10,30 10,10 0,10`. That's 595 mm where 420 would do.
-- **Bias strips hide each other's arrowheads.** In cm with `allowance 0` and `grain 0,0 1,1`, five of
-  six strips named `Tie`, of `line 0,0 60,0 60,4 0,4`, have most of theirs under the next strip.
 - **Bug 2's slowness also reaches small jobs, if a piece is over 8 m.** Twenty drapes of 138 by 810 cm,
   with `allowance 1`, take 33 s on 140 cm cloth, where 790 cm ones take 0.04 s.
 - **`--out /dev/stdout` gives a broken SVG,** since the printed lines follow its end tag.

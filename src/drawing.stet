@@ -1,7 +1,7 @@
 // Draws a plan as SVG. One unit is a millimeter of cloth, and 0,0 is the cloth's top left corner.
 import markup
 import ./job { Pose, Shape }
-import ./label { Label }
+import ./label { Arrow, Label }
 import ./measure { add_millimeters, in_millimeters }
 import ./outline { Outline, Point }
 import ./parts { Plans }
@@ -166,14 +166,13 @@ fn ruler(length: Int, y: Int) -> List<Html> {
 
 // The plan's part of the cloth begins at `start`.
 fn add_pieces(edit svg: Text, plan: Plan, start: Int) {
-  // Placing a label can take a look at every pixel, so a pose's copies share one.
+  // A pose's copies share one label.
   var labels = Map<(Int, Bool), Label>()
   for each in plan.placements {
     shape = plan.job.shapes[each.shape]
     place = labels.get_or_insert_by((each.shape, each.is_turned), () => {
-      text = label_text(shape)
-      letters = text.map(line => line.char_count()).max() else panic("a label has a name")
-      label.place(each.silhouette(plan.job), letters, text.size)
+      letters = label_text(shape).map(line => line.char_count())
+      label.place(shape.pose(each.is_turned).outline, letters)
     })
 
     svg.add(piece(shape, each, start, colors[shape.piece % colors.size], place).xml())
@@ -247,7 +246,7 @@ fn lines_between_folds(outline: Outline, color: Str) -> Html {
 }
 
 fn stroke_widths(allowance: Size) -> (Text, Text) {
-  rim = min(2 * measure.millimeter, allowance / 2)
+  rim = min(label.rim, allowance / 2)
   (in_millimeters(2 * allowance), in_millimeters(2 * (allowance - rim)))
 }
 
@@ -263,35 +262,31 @@ fn written(corners: [Point]) -> Text {
   points
 }
 
-// Lines of text, with a grain arrow under the last.
+// Lines of text, and a grain arrow.
 fn writing(text: [Text], place: Label, is_turned: Bool) -> Html {
-  spacing = label.line_height * place.size
-  last = F64(place.center.y) + spacing * F64(text.size - 1) / 2.0
   lines = List<Html>.filled_by(text.size, i => {
-    y = (last - spacing * F64(text.size - 1 - i)).to_fixed(1).without_trailing_zeros()
+    (x, y) = (in_millimeters(place.lines[i].x), in_millimeters(place.lines[i].y))
     """
-      <text x="{place.center.x}" y="{y}" font-size="{place.size.to_fixed(1)}" text-anchor="middle">{text[i]}</text>
+      <text x="{x}" y="{y}" font-size="{in_millimeters(place.size)}" text-anchor="middle">{text[i]}</text>
 
       """
   })
 
   """
-    {lines}{grain_arrow(place, last, is_turned)}
+    {lines}{grain_arrow(place.arrow, is_turned)}
     """
 }
 
-// It points the way that the pattern's grain line does.
-fn grain_arrow(place: Label, baseline: F64, is_turned: Bool) -> Html {
-  unit = if is_turned { -place.size } else { place.size }
-  points = [(-1.3, 0.0), (1.3, 0.0), (0.9, -0.25), (1.3, 0.0), (0.9, 0.25)].map(
-    ((along, across)) => {
-      x = F64(place.center.x) + along * unit
-      y = baseline + (0.6 + across) * place.size
-      "{x.to_fixed(1)},{y.to_fixed(1)}"
-    }
-  )
+// It points the way that the pattern's grain line does. Its points are in hundredths of its length,
+// and leave room for the line's own width.
+fn grain_arrow(arrow: Arrow, is_turned: Bool) -> Html {
+  unit = if is_turned { -arrow.length } else { arrow.length }
+  points = [(-47, 0), (47, 0), (32, -10), (47, 0), (32, 10)].map(((along, across)) => Point {
+    x: arrow.center.x + along * unit / 100,
+    y: arrow.center.y + across * arrow.length / 100,
+  })
 
   """
-    <polyline points="{points.join(" ")}" fill="none" stroke="{ink}" stroke-width="{(place.size / 14.0).to_fixed(1)}" stroke-linejoin="round"/>
+    <polyline points="{written(points)}" fill="none" stroke="{ink}" stroke-width="{in_millimeters(arrow.length.ceil_div(36))}" stroke-linejoin="round"/>
     """
 }

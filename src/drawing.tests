@@ -167,6 +167,28 @@ test "a narrow piece with a long name has a grain arrow that can be seen" {
   expect found.size == 700 and found.stroke >= 300
 }
 
+test "a note keeps clear of the fold" {
+  text = """
+    units mm
+    allowance 0
+    piece x
+      fold 0,0 1,0
+      line 0,0 0,9 4,9 4,4 13,4 13,0
+    """
+  expect checked_lettering(text, is_folded: true)[0].size >= 2900
+}
+
+test "a name may lie across a slit that the slightest allowance closes" {
+  for (name, grain, slit) in [
+    ("x", "1,1", "13,9 13,4 4,4 13,4"),
+    ("xxx", "1,0", "6,9 6,4 6,9 13,9"),
+  ] {
+    text = "units mm\nallowance 0.05\npiece {name}\ngrain 0,0 {grain}\nline 0,0 0,9"
+    whole = checked_lettering("{text} 13,9 13,0")[0]
+    expect checked_lettering("{text} {slit} 13,0")[0].size == whole.size
+  }
+}
+
 // In millimeters. Each has some part that's 4 mm thick, and begins and ends on y = 0.
 fn any_shape(largest: Int) -> Text {
   thick = 4 + Sim.below(sim.one_of([8, largest / 4]))
@@ -217,7 +239,7 @@ test "letters are under 5 mm only if a plain search finds no room for larger one
   for left in 0..1000 * shape.upright.silhouette.columns - width by 1300 {
     for top in 0..1000 * shape.upright.silhouette.rows - height by 1300 {
       area = Area { left, top, right: left + width, bottom: top + height }
-      expect not area.is_inside(shape.upright)
+      expect not area.is_inside(shape.upright, overlap: 100)
     }
   }
 }
@@ -242,4 +264,11 @@ test "a strip has letters as large as its name alone could have, up to 5 mm" (is
   strip = "{text}line 0,0 300,0 300,{seam} 0,{seam}"
   trace(strip)
   expect checked_lettering(strip, is_folded)[0].size >= 100 * tenths
+}
+
+test "the least piece that README.md promises a label has one" (is_folded: Bool) {
+  letters = 1 + Sim.below(40)
+  length = 0.06 * F64(if is_folded { max(letters, "top layer".size) } else { letters }) + 0.1
+  text = "units mm\nallowance 0\npiece {"x".repeat(letters)}\ngrain 0,0 1,0\n"
+  _ = checked_lettering("{text}line 0,0 {length},0 {length},1 0,1", is_folded)
 }

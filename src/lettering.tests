@@ -58,25 +58,57 @@ pub fn Area.meets(self, other: Area) -> Bool {
   @left < other.right and other.left < @right and @top < other.bottom and other.top < @bottom
 }
 
-pub fn Area.is_inside(self, pose: Pose) -> Bool {
+// Two allowances that overlap by less than `overlap` are taken to have a cut between them.
+pub fn Area.is_inside(self, pose: Pose, overlap: Int = 0) -> Bool {
   if pose.is_on_fold and @top < 0 { return false }
-  (edges, allowance) = (pose.outline.edges(), F64(pose.outline.allowance))
+  (edges, allowance) = (pose.outline.edges(), pose.outline.allowance)
   for i in [0, 20, 10, 5, 15, 1, 2, 3, 4, 6, 7, 8, 9, 11, 12, 13, 14, 16, 17, 18, 19] {
     for j in 0..=4 {
       at = Point { x: @left + (@right - @left) * i / 20, y: @top + (@bottom - @top) * j / 4 }
-      is_near = edges.any(((a, b)) => distance_to_edge(F64(at.x), F64(at.y), a, b) <= allowance)
-      if not is_near and not winds_around(edges, at) { return false }
+      if not is_cloth(at, edges, allowance) { return false }
     }
   }
 
-  // With no allowance, a slit is cut too, however thin it is.
-  allowance > 0.0 or every i in 0..edges.size {
-    pose.outline.folds.has(i) or not @is_cut_by(edges[i].0, edges[i].1)
+  // Those points may miss a slit. With no allowance it's cut, however thin it is.
+  every i in 0..edges.size {
+    (a, b) = edges[i]
+    pose.outline.folds.has(i)
+      or if allowance == 0 {
+        not @is_cut_by(a, b)
+      } else {
+        @points_beside(a, b, allowance + 2).all(at => is_cloth(at, edges, allowance - overlap))
+      }
   }
 }
 
+fn is_cloth(at: Point, edges: [(Point, Point)], allowance: Int) -> Bool {
+  edges.any(((a, b)) => distance_to_edge(F64(at.x), F64(at.y), a, b) <= F64(allowance))
+    or winds_around(edges, at)
+}
+
+// The area's points at this distance on either side of an edge, about every 0.05 mm along it.
+fn Area.points_beside(self, a: Point, b: Point, distance: Int) -> List<Point> {
+  var points = List<Point>()
+  if a == b or not @meets(around([a, b], distance)) { return points }
+  (dx, dy) = (b.x - a.x, b.y - a.y)
+  length = F64(dx * dx + dy * dy).sqrt()
+  (scale, steps) = (F64(distance) / length, outline.nearest(length / 50.0) + 1)
+  (x, y) = (outline.nearest(scale * F64(dy)), outline.nearest(scale * F64(-dx)))
+  for i in 0..=steps {
+    for way in [-1, 1] {
+      at = Point { x: a.x + dx * i / steps + way * x, y: a.y + dy * i / steps + way * y }
+      if @has(at) { points.push(at) }
+    }
+  }
+
+  points
+}
+
+fn Area.has(self, at: Point) -> Bool { @left < at.x < @right and @top < at.y < @bottom }
+
 fn Area.is_cut_by(self, a: Point, b: Point) -> Bool {
-  [a, b].any(end => @left < end.x < @right and @top < end.y < @bottom)
+  @has(a)
+    or @has(b)
     or edges_cross(a, b, Point { x: @left, y: @top }, Point { x: @right, y: @bottom })
     or edges_cross(a, b, Point { x: @left, y: @bottom }, Point { x: @right, y: @top })
 }

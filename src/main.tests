@@ -569,3 +569,19 @@ test "a seam line that ends by repeating its first point is still cut two at a t
       """,
   )
 }
+
+test "six L-shaped facings take no more cloth than one is long" with scenarios {
+  text = """
+    units cm
+    allowance 1
+    piece Facing
+      cut 6
+      grain 0,0 1,0
+      line 0,0 6,0 6,20 15,20 15,26 0,26
+    """
+  expect_plan(
+    text,
+    "--width 140cm",
+    "Buy 0.2 m (1/4 yd).\nThe plan has 6 pieces, and is 170 mm long.",
+  )
+}

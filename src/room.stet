@@ -22,8 +22,10 @@ pub fn Room.new(outline: Outline, row_height: Int) -> Room {
   waiting.sort_by_int(edge => -edge.upper.y)
 
   var near = List<Edge>(), passages = List<Passage>(), spans = List<Span>()
-  var rows = List<List<Span>>()
-  for row in 0..outline.bounds().1.y / row_height {
+
+  // The first row is left empty, since it touches the top of the piece, which may be a fold.
+  var rows: List<List<Span>> = [[]]
+  for row in 1..outline.bounds().1.y / row_height {
     (top, bottom) = (row * row_height, (row + 1) * row_height)
     while waiting.last() is some(edge) and edge.upper.y - edge.allowance <= bottom {
       near.push(edge)

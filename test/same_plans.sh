@@ -1,7 +1,7 @@
 #!/bin/sh
 # The same pattern and options always give the same plan, on any number of cores. Each line below
-# has the checksum of what the program printed and drew before it was tuned, or for a folded plan,
-# before it cut two at a time.
+# has the checksum of what the program prints and draws. Apart from the pieces' lettering and
+# arrows, that's as it was before it was tuned, or for a folded plan, before it cut two at a time.
 set -eu
 examples="$(dirname "$0")/../examples"
 
@@ -15,16 +15,16 @@ while read -r expected pattern options; do
     fi
   done
 done <<END
-2729155516 shirt-dress --width 140cm
-1783048913 shirt-dress --width 112cm --nap
-1312305164 shirt-dress --width 150cm --trials 0
-2056566534 trouser-suit --width 150cm
-1247780324 trouser-suit --width 45in --nap --trials 3000000
-1255915909 bias-gown --width 112cm
-81502173 bias-gown --width 150cm --nap
-1555871872 duffle-coat --width 54in --nap
-2655806766 duffle-coat --width 20m --trials 100000
-3142419438 tea-dress --width 140cm --folded
-829364667 tea-dress --width 90cm --folded --nap
-2972247234 trouser-suit --width 70cm --folded
+802854215 shirt-dress --width 140cm
+1915058279 shirt-dress --width 112cm --nap
+1469987223 shirt-dress --width 150cm --trials 0
+3009051864 trouser-suit --width 150cm
+3291064560 trouser-suit --width 45in --nap --trials 3000000
+226819958 bias-gown --width 112cm
+1629541481 bias-gown --width 150cm --nap
+3315151425 duffle-coat --width 54in --nap
+1133272174 duffle-coat --width 20m --trials 100000
+704142942 tea-dress --width 140cm --folded
+2346275533 tea-dress --width 90cm --folded --nap
+3921082666 trouser-suit --width 70cm --folded
 END
