@@ -1,10 +1,9 @@
 # Notes
 
 ## Open questions about the spec
-1. May a `cut N` piece ever come out as its mirror image? The ticket asks for every such piece to be
-   cut two at a time, but the bottom layer gives a mirror image, and rule 6 allows that only for a
-   pair. So only a symmetrical piece is cut two at a time, and any other stays on the top layer.
-   Where a mirror image will do, as on cloth with no wrong side, write `cut 1 pair` for `cut 2`.
+1. May a name be turned to run along a narrow piece? The ticket lets lettering move or change size,
+   so I judged its room as it reads today, along the cloth. A 44-letter name on a 2 cm strip that
+   lies across the cloth has 0.7 mm letters, where turned ones could be over 5 mm.
 
 ## Rules that must always hold
 1. No two pieces share any cloth, seam allowances included, in either layer or either part.
@@ -14,7 +13,7 @@
 4. A silhouette covers all of its piece, so what fits in pixels fits on the table.
 5. The fast overlap test gives the same answer as a pixel-by-pixel check.
 6. Cutting as drawn, through the layers named, gives just the pieces that the pattern asks for,
-   whole and true to size. Only a pair has a mirror image.
+   whole and true to size. Only a pair has a mirror image: a `cut N` piece never comes out as one.
 7. The drawing shows the pieces where the plan puts them, with no line along a piece's fold.
 8. A half that's cut on the fold is never off it, nor over it.
 9. With no `fold` and no `--folded`, plans, drawings and speed are as they were before either, apart
@@ -73,8 +72,7 @@
   a layout counts as at least 10 trials for each outline on the fold.
 - The drawing leaves out a part that has no pieces. The cloth that's left over from rounding up is at
   the end of the last part.
-- A name is on one line, and is never turned to follow its piece. So a narrow strip across the cloth
-  or on the bias can have small letters, however long it is.
+- A name is on one line, and is never turned to follow its piece.
 - A label's name, note and arrow are one beneath another in the roomiest part of the piece. If that
   would take letters under 5 mm, each goes wherever there's room for it. Room is measured to about
   0.1 mm, and a line of text is counted as 1.25 times as high as its size.

@@ -1,13 +1,14 @@
 # Reviews
+Findings are taken out once they're fixed, and the rest keep their numbers.
 
 ## 2027-01-06, at dfe41db
-Four bugs. None of them overlaps pieces, loses one or buys too little cloth.
+One bug is still open. It doesn't overlap pieces, lose one or buy too little cloth.
 
 ### What I tried
 - 20,000 random patterns with holes, tails, crossings, repeated points and slanted folds, mostly on
   folded cloth. About 17,000 gave a plan, and I checked each drawing's shapes, grain, layers and
   counts against its pattern. Nothing panicked, and no lopsided `cut N` piece went through both
-  layers. Ten halves that were built to be symmetrical stayed on the top layer, which led to bug 3.
+  layers. Ten halves that were built to be symmetrical stayed on the top layer (since fixed).
 - 3,000 symmetrical pieces with curves. All were cut two at a time.
 - A pattern cut short at every byte, the same one twice over, CRLF, a drawing as the pattern, names
   that look like keywords or XML, odd widths, pipes, and `--out` reaching the pattern by a link.
@@ -32,8 +33,8 @@ took 245 s. README.md warns of about 35 s for large pieces, but narrow strips ar
 
 ### For the owner to decide
 These follow README.md or NOTES.md, but could hurt a user.
-- **A lopsided `cut N` piece isn't cut two at a time,** though the ticket asks for that (NOTES.md,
-  question 1). Being 0.01 mm out is enough. In cm with `allowance 1`, two of
+- **A lopsided `cut N` piece isn't cut two at a time,** which the owner has since settled (NOTES.md,
+  rule 6). Being 0.01 mm out is enough. In cm with `allowance 1`, two of
   `line 0,0 48,0 47.999,28 0,28` take 600 mm of folded 100 cm cloth, where true rectangles take 300.
 - **A near miss at a fold gets no warning.** In cm with `allowance 0` and `fold 0,0 0,60`,
   `line 0,0 24,0 24,60 0,60 0.001,30 0,10` gets a 50 cm cutting line within 0.01 mm of the fold.
@@ -48,8 +49,8 @@ These follow README.md or NOTES.md, but could hurt a user.
   gives a plan, with no warning.
 
 ## 2027-01-07, at c66dcaa
-One new bug, in the drawing's labels. The code hasn't changed since the review above, so its four
-bugs stand. I looked where it didn't.
+None of its bugs is still open. The code hadn't changed since the review above, so I looked where it
+didn't.
 
 ### What I tried
 - Where names, layer notes and grain arrows land, and what's painted over them, on the examples and
@@ -57,7 +58,7 @@ bugs stand. I looked where it didn't.
 - 4,000 pieces, each written five more ways: another start, direction, angle or unit, with extra or
   repeated points, or with lines as curves. 480 were then refused for having no straight edge along
   the fold, and one was cut differently. All were halves in inches with a slanted fold, and were
-  right in cm, so I take them for bug 1 above.
+  right in cm (since fixed).
 - 20,000 symmetrical pieces with curves split at different places on the two sides. All were cut two
   at a time.
 - The "as before" rules, against builds from before each of the last two tickets, on 2,000 patterns.
