@@ -76,7 +76,8 @@
 - A label's name, note and arrow are one beneath another in the roomiest part of the piece. If that
   would take letters under 5 mm, each goes wherever there's room for it. Room is measured to about
   0.1 mm, and a line of text is counted as 1.25 times as high as its size.
-- `--out` is checked again after the search. A link is judged by the file that it leads to, and a file
-  that can't be read is refused. /dev/stdout and /dev/stderr are added to, even if they go to a file.
+- `--out` is checked again after the search. A link is judged by the file that it leads to, and a
+  file that can't be read is refused. /dev/stdout and /dev/stderr are added to, even if they go to a
+  file.
 - The exit code is 1 for a mistake in the pattern or a piece that's too wide, 2 for a bad option or a
   pattern that can't be read, and 3 if the output can't be written.

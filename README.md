@@ -28,10 +28,10 @@ tenth of a meter and to an eighth of a yard, and has nothing extra for shrinking
 print.
 
 **Each outline's name, layer note and grain arrow are inside its cutting line,** whatever its shape.
-They read along the cloth, with a letter counted as 0.6 times as wide as its size. Letters are from 5
-to 30 mm, or down to 0.1 mm where there's no room for larger ones. So a label always fits a piece
-that has room for a rectangle 1 mm across the cloth, and along it 0.1 mm plus 0.06 mm for each letter
-of the name or the note, whichever is longer. On a thinner piece it may overflow.
+They read along the cloth, with a letter counted as 0.6 times as wide as its size. Letters are from
+5 to 30 mm, or down to 0.1 mm where there's no room for larger ones. So a label always fits a piece
+that has room for a rectangle 1 mm across the cloth, and along it 0.1 mm plus 0.06 mm for each
+letter of the name or the note, whichever is longer. On a thinner piece it may overflow.
 
 It uses up to six cores for the search, and `STET_CORES=1` keeps it to one. The plan is the same
 either way. examples/ has five garments, and bench/load.sh times a build on them.
@@ -66,10 +66,10 @@ X goes right and Y goes down, seen from the right side of the cloth. The seam li
 The allowance is round at corners, so if your paper pieces include theirs, give their cutting lines
 and `allowance 0`.
 
-**An `allowance` between two pieces has to be indented.** Once the first piece has begun, if the next
-line after an allowance is a `piece` line, blanks and comments aside, the allowance needs more spaces
-or tabs before it than that line has. It's then for the piece above. Otherwise it's refused, with its
-line number and exit code 1. For the piece below, put it after the `piece` line.
+**An `allowance` between two pieces has to be indented.** Once the first piece has begun, if the
+next line after an allowance is a `piece` line, blanks and comments aside, the allowance needs more
+spaces or tabs before it than that line has. It's then for the piece above. Otherwise it's refused,
+with its line number and exit code 1. For the piece below, put it after the `piece` line.
 
 ### Half pieces
     piece Back
@@ -151,9 +151,10 @@ about 35 s, or 0.2 s with `--trials 10000`. The quick one is used for the rest, 
 
 ## What's proved, and what isn't
 The proofs are about runs that give a plan. They start from each piece as it was read, with its
-curves already replaced by short straight edges, and they stop before anything is drawn or printed.
-**So reading the pattern, the drawing that you cut from and the printed lines are only tested.** So
-is that the program never panics or hangs. REVIEWS.md lists the known bugs.
+curves already replaced by short straight edges. A half that rounding would take off its slanted
+fold has already been measured from that fold. They stop before anything is drawn or printed. **So
+reading the pattern, the drawing that you cut from and the printed lines are only tested.** So is
+that the program never panics or hangs. REVIEWS.md lists the known bugs.
 
 **Checked on every run, by a check that's proved** (src/plan.stet). No plan is drawn unless,
 in each part of the cloth:
