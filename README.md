@@ -33,8 +33,9 @@ They read along the cloth, with a letter counted as 0.6 times as wide as its siz
 that has room for a rectangle 1 mm across the cloth, and along it 0.1 mm plus 0.06 mm for each
 letter of the name or the note, whichever is longer. On a thinner piece it may overflow.
 
-It uses up to six cores for the search, and `STET_CORES=1` keeps it to one. The plan is the same
-either way. examples/ has five garments, and bench/load.sh times a build on them.
+It uses up to six cores for the search, and `STET_CORES=1` keeps it to one. The same pattern and
+options always give the same plan, on any number of cores. examples/ has five garments, and
+bench/load.sh times a build on them.
 
 ## Patterns
 A pattern is a text file:
