@@ -133,6 +133,17 @@ first two printed lines count whole pieces, and use the sum of the two parts' le
 them. The tea dress takes 1655 mm on one layer, and the bias gown takes about a quarter less than it
 does folded. Folding saves cutting, so plan both ways before you buy.
 
+## Limits
+- With more than 64 pieces, or with one that's over 8 m long, a search can take minutes, even for
+  narrow strips. Fewer `--trials` shorten it.
+- A plan isn't the shortest possible. Many copies of a piece can waste cloth, a piece can miss a hole
+  that it fits, and wider cloth can give a longer plan.
+- Pieces are rounded up to whole millimeters and the cloth down, so a 44 in panel is refused on 44 in
+  cloth.
+- There's no warning when a point or a grain line just misses the fold, a file is cut short or an
+  option is given twice.
+- `--out /dev/stdout` mixes the drawing with the printed lines.
+
 ## How it works
 Each piece is rendered as a one-bit silhouette of 1 mm pixels (src/silhouette.stet). A trial masks
 its rows against the cloth that's taken, 256 pixels at a time with AVX2 (src/bitmap.stet). Pieces
@@ -142,8 +153,7 @@ are each searched by themselves (src/parts.stet).
 
 There are two searches, which give the same plan. The plain one (src/search.stet) keeps a picture of
 the whole cloth (src/cloth.stet). It's used for more than 64 pieces, for a piece over 8 m long, and
-for a job that's mostly rings or slivers. On large pieces it's slow: 65 panels of 2 by 1.3 m take
-about 35 s, or 0.2 s with `--trials 10000`. The quick one is used for the rest, and does less work:
+for a job that's mostly rings or slivers. The quick one is used for the rest, and does less work:
 - It masks a row against the silhouettes that are on the cloth, and only where their rows' extents
   meet. It compares those 32 rows at a time (src/spread.stet).
 - It recalls how a piece slid before, if nothing in its way has moved (src/trail.stet).
@@ -155,7 +165,7 @@ The proofs are about runs that give a plan. They start from each piece as it was
 curves already replaced by short straight edges. A half that rounding would take off its slanted
 fold has already been measured from that fold. They stop before anything is drawn or printed. **So
 reading the pattern, the drawing that you cut from and the printed lines are only tested.** So is
-that the program never panics or hangs. REVIEWS.md lists the known bugs.
+that the program never panics or hangs.
 
 **Checked on every run, by a check that's proved** (src/plan.stet). No plan is drawn unless,
 in each part of the cloth:
@@ -192,7 +202,7 @@ tested.
 - The vector overlap test gives the same answers as a pixel-by-pixel check, in both searches
   (src/bitmap.stet, src/spread.stet).
 - A piece that slides along the cloth stops at the first place where it fits (src/cloth.stet,
-  src/spread.stet, src/trail.stet). It isn't slid everywhere, so it can miss a gap that it would fit.
+  src/spread.stet, src/trail.stet).
 - On one core, the quick search gives the plain one's plan (src/quick_search.stet). The proof allows
   its tasks to run in any order, but running them on several cores is only tested.
 
