@@ -10,14 +10,30 @@ const squares = """
     line 0,0 6,0 6,6 0,6
   """
 
+const coat = "units cm\nallowance 1\npiece Coat\n  grain 0,0 0,1\n  line 0,0 60,0 60,98 0,98\n"
+
 fn with_tool(scene: fn()) {
   files = [("squares", squares), ("broken", "units cm\nsew 2")]
   scenarios.run(main, autostart: false, files: files.map(x => (x.0, x.1.bytes)), scene)
 }
 
+// Plans this pattern, with these options.
+fn planned(pattern: Str, options: Str) -> CommandResult {
+  scenarios.write_file("p.txt", pattern)
+  run_command("p.txt --out plan.svg {options}")
+}
+
+fn expect_plan(pattern: Str, options: Str, printed: Str) {
+  with_tool(() => {
+    expect planned(pattern, options) == CommandResult { stdout: "{printed}\n" }
+  })
+}
+
 fn refusal(exit_code: u8, message: Str) -> CommandResult {
   CommandResult { exit_code, stderr: "cutplan: {message}\n" }
 }
+
+// Running the command
 
 test "it saves the drawing, and prints the length to buy" with scenarios {
   with_tool(() => {
@@ -58,7 +74,7 @@ test "each refusal says what's wrong" with scenarios {
   })
 }
 
-const coat = "units cm\nallowance 1\npiece Coat\n  grain 0,0 0,1\n  line 0,0 60,0 60,98 0,98\n"
+// Saving the drawing
 
 fn refusal_to_replace(name: Str) -> CommandResult {
   refusal(2, "--out would replace {name}, which isn't a drawing")
@@ -107,10 +123,68 @@ test "a file is replaced just if it's empty or a drawing, and only by a run that
   })
 }
 
-// Plans this pattern, with these options.
-fn planned(pattern: Str, options: Str) -> CommandResult {
-  scenarios.write_file("p.txt", pattern)
-  run_command("p.txt --out plan.svg {options}")
+// Reading a pattern
+
+const two_pieces = """
+  units cm
+  allowance 1.5
+
+  piece A
+    grain 0,0 0,1
+    line 0,0 40,0 40,30 0,30
+  BETWEEN
+
+  piece B
+    grain 0,0 0,1
+    line 0,0 40,0 40,20 0,20
+  """
+
+test "an allowance that could be for either of two pieces is refused" with scenarios {
+  with_tool(() => {
+    text = two_pieces.replace("BETWEEN", "\nallowance 0\n# The binding has its own.")
+    expect planned(text, "--width 45cm") == refusal(
+      1,
+      "p.txt:8: this allowance is between two pieces, so indent it inside the piece that it's for",
+    )
+    expect read_file("plan.svg") is none
+  })
+}
+
+test "an indented allowance may end its piece" with scenarios {
+  expect_plan(
+    two_pieces.replace("BETWEEN", "  allowance 0"),
+    "--width 45cm",
+    "Buy 0.6 m (5/8 yd).\nThe plan has 2 pieces, and is 530 mm long.",
+  )
+}
+
+test "a half that crosses its fold is refused" with scenarios {
+  with_tool(() => {
+    back = "units cm\nallowance 1\npiece Back\nfold 0,0 0,40\nline 0,0 25,0 25,60 -3,60 0,40"
+    expect planned(back, "--width 140cm --folded")
+      == refusal(1, "p.txt:3: this piece has points or handles on both sides of its fold")
+  })
+}
+
+// One layer
+
+test "on one layer, each piece has its own outline" with scenarios {
+  text = """
+    units cm
+    allowance 1
+    piece Panel
+      cut 3
+      grain 0,0 0,10
+      line 0,0 48,0 48,28 0,28
+    """
+  expect_plan(
+    text,
+    "--width 50cm",
+    """
+      Buy 0.9 m (1 yd).
+      The plan has 3 pieces, and is 900 mm long.
+      """,
+  )
 }
 
 test "on one layer, a half is planned and drawn as its whole piece" with scenarios {
@@ -127,19 +201,23 @@ test "on one layer, a half is planned and drawn as its whole piece" with scenari
   })
 }
 
-test "a half that crosses its fold is refused" with scenarios {
-  with_tool(() => {
-    back = "units cm\nallowance 1\npiece Back\nfold 0,0 0,40\nline 0,0 25,0 25,60 -3,60 0,40"
-    expect planned(back, "--width 140cm --folded")
-      == refusal(1, "p.txt:3: this piece has points or handles on both sides of its fold")
-  })
+test "six L-shaped facings take no more cloth than one is long" with scenarios {
+  text = """
+    units cm
+    allowance 1
+    piece Facing
+      cut 6
+      grain 0,0 1,0
+      line 0,0 6,0 6,20 15,20 15,26 0,26
+    """
+  expect_plan(
+    text,
+    "--width 140cm",
+    "Buy 0.2 m (1/4 yd).\nThe plan has 6 pieces, and is 170 mm long.",
+  )
 }
 
-fn expect_plan(pattern: Str, options: Str, printed: Str) {
-  with_tool(() => {
-    expect planned(pattern, options) == CommandResult { stdout: "{printed}\n" }
-  })
-}
+// Folded cloth, and its opened part
 
 test "on folded cloth, halves lie on the fold, and a pair is one outline" with scenarios {
   text = """
@@ -217,26 +295,6 @@ test "a piece that's too wide for the folded width goes on an opened part" with 
   )
 }
 
-test "a half whose fold is across its grain is opened out on folded cloth" with scenarios {
-  text = """
-    units cm
-    allowance 1
-    piece Waistband
-      fold 0,0 0,8
-      grain 5,4 30,4
-      line 0,0 40,0 40,8 0,8
-    """
-  expect_plan(
-    text,
-    "--width 140cm --folded",
-    """
-      Buy 0.9 m (1 yd).
-      The plan has 1 piece, and is 820 mm long.
-      Folded: 820 mm. Opened out: 0 mm.
-      """,
-  )
-}
-
 test "the folded width is rounded down, and a half that's wider is opened out" with scenarios {
   text = """
     units mm
@@ -253,6 +311,37 @@ test "the folded width is rounded down, and a half that's wider is opened out" w
       Buy 0.6 m (3/4 yd).
       The plan has 2 pieces, and is 600 mm long.
       Folded: 0 mm. Opened out: 600 mm.
+      """,
+  )
+}
+
+test "with --folded, only a piece that's too wide for the whole width is refused" with scenarios {
+  with_tool(() => {
+    expect run_command("squares -o plan.svg -w 60mm --folded").stdout
+      .ends_with("Folded: 0 mm. Opened out: 240 mm.\n")
+    expect run_command("squares -o plan.svg -w 1mm --folded")
+      == refusal(1, "Square needs 60 mm across the grain, and the cloth has 1 mm")
+  })
+}
+
+// Halves on folded cloth
+
+test "a half whose fold is across its grain is opened out on folded cloth" with scenarios {
+  text = """
+    units cm
+    allowance 1
+    piece Waistband
+      fold 0,0 0,8
+      grain 5,4 30,4
+      line 0,0 40,0 40,8 0,8
+    """
+  expect_plan(
+    text,
+    "--width 140cm --folded",
+    """
+      Buy 0.9 m (1 yd).
+      The plan has 1 piece, and is 820 mm long.
+      Folded: 820 mm. Opened out: 0 mm.
       """,
   )
 }
@@ -278,14 +367,43 @@ test "a pair of halves with a slanted fold is cut through both layers" with scen
   )
 }
 
-test "with --folded, only a piece that's too wide for the whole width is refused" with scenarios {
+// Its fold is y = 3x. A sixteenth of an inch isn't a whole number of micrometers.
+const slanted_back = "units in\nallowance 0\npiece Back\n  fold 0,0 8,24\n"
+
+test "no line is drawn along a slanted fold in inches" with scenarios {
   with_tool(() => {
-    expect run_command("squares -o plan.svg -w 60mm --folded").stdout
-      .ends_with("Folded: 0 mm. Opened out: 240 mm.\n")
-    expect run_command("squares -o plan.svg -w 1mm --folded")
-      == refusal(1, "Square needs 60 mm across the grain, and the cloth has 1 mm")
+    seam = "line 0,0 10,0 18,24 8,24 4.0625,12.1875 1,3"
+    expect planned(slanted_back + seam, "--width 140cm --folded").exit_code == 0
+    expect read_file("plan.svg") is some(svg)
+      and svg.contains(`<path d="M0.001,0 80.323,240.966 722.898,240.966 642.576,0" fill="none"`)
   })
 }
+
+test "a point on a slanted fold isn't across it" with scenarios {
+  expect_plan(
+    slanted_back + "line 0,0 -10,0 -2,24 8,24 4.0625,12.1875 1,3",
+    "--width 140cm --folded",
+    """
+      Buy 0.8 m (7/8 yd).
+      The plan has 1 piece, and is 723 mm long.
+      Folded: 723 mm. Opened out: 0 mm.
+      """,
+  )
+}
+
+test "an edge along a slanted fold is found, and so is a parallel grain line" with scenarios {
+  expect_plan(
+    slanted_back + "grain 1,0 5.0625,12.1875\nline 0,0 10,0 14.0625,12.1875 4.0625,12.1875",
+    "--width 60cm --folded",
+    """
+      Buy 0.5 m (1/2 yd).
+      The plan has 1 piece, and is 407 mm long.
+      Folded: 407 mm. Opened out: 0 mm.
+      """,
+  )
+}
+
+// Cutting two at a time
 
 test "`cut 2` is one outline on folded cloth" with scenarios {
   text = """
@@ -348,54 +466,6 @@ test "an opened half is cut two at a time" with scenarios {
   )
 }
 
-test "halves on the fold and pieces on the opened part are still cut singly" with scenarios {
-  text = """
-    units cm
-    allowance 1
-    piece Back
-      cut 2
-      fold 0,0 0,40
-      line 0,0 49,0 49,40 0,40
-    piece Band
-      cut 3
-      grain 0,0 0,10
-      line 0,0 48,0 48,18 0,18
-    piece Skirt
-      cut 2
-      grain 0,0 0,10
-      line 0,0 80,0 80,70 0,70
-    """
-  expect_plan(
-    text,
-    "--width 100cm --folded",
-    """
-      Buy 2.7 m (3 yd).
-      The plan has 7 pieces, and is 2680 mm long.
-      Folded: 1240 mm. Opened out: 1440 mm.
-      """,
-  )
-}
-
-test "without a nap, a piece that's the same at both ends is cut two at a time" with scenarios {
-  text = """
-    units cm
-    allowance 1
-    piece Collar
-      cut 2
-      grain 10,3 30,3
-      line 0,0 46,0 43,8 3,8
-    """
-  expect_plan(
-    text,
-    "--width 20cm --folded",
-    """
-      Buy 0.5 m (5/8 yd).
-      The plan has 2 pieces, and is 480 mm long.
-      Folded: 480 mm. Opened out: 0 mm.
-      """,
-  )
-}
-
 test "a curved piece is cut two at a time, however its curves are rounded" with scenarios {
   text = """
     units cm
@@ -419,21 +489,44 @@ test "a curved piece is cut two at a time, however its curves are rounded" with 
   )
 }
 
-test "on one layer, each piece has its own outline" with scenarios {
+test "a half whose seam line ends by repeating its first point is cut two at a time"
+    with scenarios {
   text = """
     units cm
     allowance 1
-    piece Panel
-      cut 3
-      grain 0,0 0,10
-      line 0,0 48,0 48,28 0,28
+    piece Bow
+      cut 2
+      fold 0,0 0,1
+      grain 0,0 1,0
+      line 0,-20 10,-20 10,20 0,20 4,12 0,5 0,-5 4,-12 0,-20
     """
   expect_plan(
     text,
-    "--width 50cm",
+    "--width 90cm --folded --nap",
     """
-      Buy 0.9 m (1 yd).
-      The plan has 3 pieces, and is 900 mm long.
+      Buy 0.3 m (1/4 yd).
+      The plan has 2 pieces, and is 220 mm long.
+      Folded: 220 mm. Opened out: 0 mm.
+      """,
+  )
+}
+
+test "without a nap, a piece that's the same at both ends is cut two at a time" with scenarios {
+  text = """
+    units cm
+    allowance 1
+    piece Collar
+      cut 2
+      grain 10,3 30,3
+      line 0,0 46,0 43,8 3,8
+    """
+  expect_plan(
+    text,
+    "--width 20cm --folded",
+    """
+      Buy 0.5 m (5/8 yd).
+      The plan has 2 pieces, and is 480 mm long.
+      Folded: 480 mm. Opened out: 0 mm.
       """,
   )
 }
@@ -479,109 +572,30 @@ test "a lopsided piece stays on the top layer, since only a pair has a mirror im
   )
 }
 
-const two_pieces = """
-  units cm
-  allowance 1.5
-
-  piece A
-    grain 0,0 0,1
-    line 0,0 40,0 40,30 0,30
-  BETWEEN
-
-  piece B
-    grain 0,0 0,1
-    line 0,0 40,0 40,20 0,20
-  """
-
-test "an allowance that could be for either of two pieces is refused" with scenarios {
-  with_tool(() => {
-    text = two_pieces.replace("BETWEEN", "\nallowance 0\n# The binding has its own.")
-    expect planned(text, "--width 45cm") == refusal(
-      1,
-      "p.txt:8: this allowance is between two pieces, so indent it inside the piece that it's for",
-    )
-    expect read_file("plan.svg") is none
-  })
-}
-
-test "an indented allowance may end its piece" with scenarios {
-  expect_plan(
-    two_pieces.replace("BETWEEN", "  allowance 0"),
-    "--width 45cm",
-    "Buy 0.6 m (5/8 yd).\nThe plan has 2 pieces, and is 530 mm long.",
-  )
-}
-
-// Its fold is y = 3x. A sixteenth of an inch isn't a whole number of micrometers.
-const slanted_back = "units in\nallowance 0\npiece Back\n  fold 0,0 8,24\n"
-
-test "no line is drawn along a slanted fold in inches" with scenarios {
-  with_tool(() => {
-    seam = "line 0,0 10,0 18,24 8,24 4.0625,12.1875 1,3"
-    expect planned(slanted_back + seam, "--width 140cm --folded").exit_code == 0
-    expect read_file("plan.svg") is some(svg)
-      and svg.contains(`<path d="M0.001,0 80.323,240.966 722.898,240.966 642.576,0" fill="none"`)
-  })
-}
-
-test "a point on a slanted fold isn't across it" with scenarios {
-  expect_plan(
-    slanted_back + "line 0,0 -10,0 -2,24 8,24 4.0625,12.1875 1,3",
-    "--width 140cm --folded",
-    """
-      Buy 0.8 m (7/8 yd).
-      The plan has 1 piece, and is 723 mm long.
-      Folded: 723 mm. Opened out: 0 mm.
-      """,
-  )
-}
-
-test "an edge along a slanted fold is found, and so is a parallel grain line" with scenarios {
-  expect_plan(
-    slanted_back + "grain 1,0 5.0625,12.1875\nline 0,0 10,0 14.0625,12.1875 4.0625,12.1875",
-    "--width 60cm --folded",
-    """
-      Buy 0.5 m (1/2 yd).
-      The plan has 1 piece, and is 407 mm long.
-      Folded: 407 mm. Opened out: 0 mm.
-      """,
-  )
-}
-
-test "a seam line that ends by repeating its first point is still cut two at a time"
-    with scenarios {
+test "halves on the fold and pieces on the opened part are cut one at a time" with scenarios {
   text = """
     units cm
     allowance 1
-    piece Bow
+    piece Back
       cut 2
-      fold 0,0 0,1
-      grain 0,0 1,0
-      line 0,-20 10,-20 10,20 0,20 4,12 0,5 0,-5 4,-12 0,-20
+      fold 0,0 0,40
+      line 0,0 49,0 49,40 0,40
+    piece Band
+      cut 3
+      grain 0,0 0,10
+      line 0,0 48,0 48,18 0,18
+    piece Skirt
+      cut 2
+      grain 0,0 0,10
+      line 0,0 80,0 80,70 0,70
     """
   expect_plan(
     text,
-    "--width 90cm --folded --nap",
+    "--width 100cm --folded",
     """
-      Buy 0.3 m (1/4 yd).
-      The plan has 2 pieces, and is 220 mm long.
-      Folded: 220 mm. Opened out: 0 mm.
+      Buy 2.7 m (3 yd).
+      The plan has 7 pieces, and is 2680 mm long.
+      Folded: 1240 mm. Opened out: 1440 mm.
       """,
-  )
-}
-
-test "six L-shaped facings take no more cloth than one is long" with scenarios {
-  text = """
-    units cm
-    allowance 1
-    piece Facing
-      cut 6
-      grain 0,0 1,0
-      line 0,0 6,0 6,20 15,20 15,26 0,26
-    """
-  expect_plan(
-    text,
-    "--width 140cm",
-    "Buy 0.2 m (1/4 yd).\nThe plan has 6 pieces, and is 170 mm long.",
   )
 }
