@@ -74,6 +74,14 @@ test "each refusal says what's wrong" with scenarios {
   })
 }
 
+test "a width needs its unit, even if the pattern has one" with scenarios {
+  with_tool(() => {
+    text = "units cm\nallowance 1\npiece Cuff\n  grain 0,0 1,0\n  line 0,0 20,0 20,8 0,8\n"
+    expect planned(text, "--width 140")
+      == refusal(2, "--width needs a length from 1mm to 20m, such as 140cm or 45in")
+  })
+}
+
 // Saving the drawing
 
 fn refusal_to_replace(name: Str) -> CommandResult {
@@ -124,6 +132,32 @@ test "a file is replaced just if it's empty or a drawing, and only by a run that
 }
 
 // Reading a pattern
+
+test "a pattern in meters that was saved on Windows is planned, even with no trials"
+    with scenarios {
+  text = """
+    # Saved on Windows.
+    units m
+    allowance 0.01
+    piece Panel
+      cut 2 pairs
+      grain 0,0 0,1
+      line 0,0 0.48,0 0.48,0.28 0,0.28
+
+    """
+  expect_plan(
+    "\u{feff}" + text.replace("\n", "\r\n"),
+    "--width 1m --trials 0",
+    "Buy 0.6 m (3/4 yd).\nThe plan has 4 pieces, and is 600 mm long.",
+  )
+}
+
+test "a piece with neither a grain line nor a fold is refused" with scenarios {
+  with_tool(() => {
+    text = "units cm\nallowance 1\npiece Cuff\n  line 0,0 20,0 20,8 0,8\n"
+    expect planned(text, "--width 140cm") == refusal(1, "p.txt:3: this piece has no grain line")
+  })
+}
 
 const two_pieces = """
   units cm
@@ -215,6 +249,41 @@ test "six L-shaped facings take no more cloth than one is long" with scenarios {
     "--width 140cm",
     "Buy 0.2 m (1/4 yd).\nThe plan has 6 pieces, and is 170 mm long.",
   )
+}
+
+test "a square on the bias is as long as its diagonal, with a round allowance at each end"
+    with scenarios {
+  expect_plan(
+    "units cm\nallowance 1\npiece Gusset\n  grain 0,0 1,1\n  line 0,0 10,0 10,10 0,10\n",
+    "--width 90cm",
+    "Buy 0.2 m (1/4 yd).\nThe plan has 1 piece, and is 162 mm long.",
+  )
+}
+
+test "a pocket goes in the hollow of a facing" with scenarios {
+  text = """
+    units cm
+    allowance 1
+    piece Pocket
+      grain 0,0 0,1
+      line 0,0 12,0 12,14 0,14
+    piece Facing
+      grain 0,0 0,1
+      line 0,0 8,0 8,25 40,25 40,0 48,0 48,33 0,33
+    """
+  expect_plan(
+    text,
+    "--width 50cm --nap",
+    "Buy 0.4 m (1/2 yd).\nThe plan has 2 pieces, and is 350 mm long.",
+  )
+}
+
+test "rounding refuses a 44 in panel on 44 in cloth" with scenarios {
+  with_tool(() => {
+    text = "units in\nallowance 0\npiece Panel\n  grain 0,0 0,1\n  line 0,0 44,0 44,10 0,10\n"
+    expect planned(text, "--width 44in")
+      == refusal(1, "Panel needs 1118 mm across the grain, and the cloth has 1117 mm")
+  })
 }
 
 // Folded cloth, and its opened part
@@ -325,6 +394,43 @@ test "with --folded, only a piece that's too wide for the whole width is refused
 }
 
 // Halves on folded cloth
+
+// The two are the same shape, which would nest if their grain lines pointed the same way.
+const opposite_halves = """
+  units cm
+  allowance 0
+  piece Front
+    fold 0,0 30,0
+    line 0,0 30,0 30,10 40,10 40,20 10,20 10,10 0,10
+  piece Back
+    fold 0,0 30,0
+    grain 20,5 5,5
+    line 0,0 30,0 30,10 40,10 40,20 10,20 10,10 0,10
+  """
+
+test "with a nap, a half points the way its grain line does, and not its fold" with scenarios {
+  expect_plan(
+    opposite_halves,
+    "--width 40cm --folded --nap",
+    """
+      Buy 0.8 m (7/8 yd).
+      The plan has 2 pieces, and is 800 mm long.
+      Folded: 800 mm. Opened out: 0 mm.
+      """,
+  )
+}
+
+test "without a nap, a half may be turned end for end" with scenarios {
+  expect_plan(
+    opposite_halves,
+    "--width 40cm --folded",
+    """
+      Buy 0.7 m (7/8 yd).
+      The plan has 2 pieces, and is 700 mm long.
+      Folded: 700 mm. Opened out: 0 mm.
+      """,
+  )
+}
 
 test "a half whose fold is across its grain is opened out on folded cloth" with scenarios {
   text = """
