@@ -1,7 +1,7 @@
 import sim
 import ./annealing { Roll, choices_of, largest_first, length }
-import ./jobs { any_job }
 import ./layout { Layout }
+import ./samples { any_job }
 
 fn made(
   kit: Kit,

@@ -1,6 +1,8 @@
 // Plain geometry in floats, which tests compare the program's answers with.
 import ./outline { Point }
 
+pub fn distance(a: Point, b: Point) -> F64 { F64(a.x - b.x).hypot(F64(a.y - b.y)) }
+
 pub fn distance_to_edge(x: F64, y: F64, a: Point, b: Point) -> F64 {
   (dx, dy, px, py) = (F64(b.x - a.x), F64(b.y - a.y), x - F64(a.x), y - F64(a.y))
   t = if a == b { 0.0 } else { ((px * dx + py * dy) / (dx * dx + dy * dy)).clamp(0.0, 1.0) }

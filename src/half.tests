@@ -1,10 +1,5 @@
-import ./measure { Measure }
-
-data Given { x: Measure, y: Measure }
-
-fn Given.point(self) -> Point { Point { x: @x, y: @y } }
-
-fn distance(a: Point, b: Point) -> F64 { F64(a.x - b.x).hypot(F64(a.y - b.y)) }
+import ./geometry { distance }
+import ./samples { Given }
 
 test "an opened half is the same on both sides of any fold" (a: Given, b: Given, c: Given) {
   if a == b { return }

@@ -1,16 +1,6 @@
 import sim
-import ./geometry { distance_to_edge, winds_around }
-import ./measure { Measure }
-
-data Given { x: Measure, y: Measure }
-
-fn Given.point(self) -> Point { Point { x: @x, y: @y } }
-
-fn polygon(corners: [(Int, Int)]) -> Outline {
-  Outline { corners: corners.map(((x, y)) => Point { x, y }) }
-}
-
-fn distance(a: Point, b: Point) -> F64 { F64(a.x - b.x).hypot(F64(a.y - b.y)) }
+import ./geometry { distance, distance_to_edge, winds_around }
+import ./samples { Given, polygon }
 
 // De Casteljau's way to find a point of a curve.
 fn on_curve(a: Int, b: Int, c: Int, d: Int, t: F64) -> F64 {

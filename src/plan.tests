@@ -1,7 +1,7 @@
 import sim
 import ./job { Fabric }
-import ./jobs { any_job }
 import ./pattern
+import ./samples { any_job }
 
 // Two wedges whose silhouettes are ###, ##. and #.., on a cloth that's 4 pixels wide.
 fn wedges(has_nap: Bool) -> Job {

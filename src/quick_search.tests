@@ -1,5 +1,5 @@
 import sim
-import ./jobs { any_job }
+import ./samples { any_job }
 
 // Tests run `work_through` one task at a time, so this one plays the cores itself. With so few
 // trials, the temperature falls fast, and the guess at a tolerance is often wrong too.

@@ -1,14 +1,13 @@
 import sim
 import ./geometry { distance_to_edge, winds_around }
-import ./jobs { any_job }
+import ./samples { any_job, polygon }
 
 fn room_in(corners: [(Int, Int)], allowance: Size = 0) -> Room {
-  points = corners.map(((x, y)) => Point { x: 1000 * x, y: 1000 * y })
-  Room(Outline { corners: points, allowance }.at_origin(), row_height: 100)
+  Room(polygon(corners, allowance).at_origin(), row_height: 100)
 }
 
 test "a rectangle goes in the first place that isn't taken" {
-  room = room_in([(0, 0), (30, 0), (30, 10), (0, 10)])
+  room = room_in([(0, 0), (30_000, 0), (30_000, 10_000), (0, 10_000)])
   first = room.first_place(20_000, 4000) else panic("there's room")
   expect first == Rectangle { left: 1, top: 100, width: 20_000, height: 4000 }
   expect room.first_place(9000, 4000, [first])?.left == 20_001
@@ -18,7 +17,8 @@ test "a rectangle goes in the first place that isn't taken" {
 }
 
 test "a slit parts the room, unless the allowance covers it" {
-  corners = [(0, 0), (30, 0), (30, 5), (1, 5), (30, 5), (30, 10), (0, 10)]
+  slit: List<(Int, Int)> = [(30_000, 5000), (1000, 5000), (30_000, 5000)]
+  corners = [(0, 0), (30_000, 0)] + slit + [(30_000, 10_000), (0, 10_000)]
   expect room_in(corners).first_place(2000, 5000) is none
   expect room_in(corners, allowance: 500).first_place(30_000, 10_000) is not none
 }

@@ -1,10 +1,10 @@
 import sim
 import ./geometry { distance_between_edges, winds_around }
 import ./job { Fabric }
-import ./jobs { any_folded_job, any_job }
 import ./measure { pixel }
 import ./outline { Outline, Point }
 import ./pattern { Piece, Quantity }
+import ./samples { any_job }
 
 fn job_for(pieces: Str, rows: Size, has_nap: Bool = false) -> Job {
   Job(pattern.parse("units mm\nallowance 0\n{pieces}"), Fabric { rows, has_nap })
@@ -131,7 +131,7 @@ test "the quick search gives the plain one's steps" (size: u8) {
 }
 
 test "so it does on folded cloth, where both keep the halves on the fold" (size: u8) {
-  job = any_folded_job(pieces: 1 + Int(size) % 6)
+  job = any_job(pieces: 1 + Int(size) % 6, is_folded: true)
   trials = sim.one_of([0, 1000, 10_000])
   steps = plain_search(job, trials)
   expect Kit.of(job) is some(kit) and quick_search.search(kit, trials, 4) == steps

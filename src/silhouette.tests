@@ -1,10 +1,7 @@
 import sim
 import ./geometry { distance_between_edges, edges_cross, winds_around }
 import ./plain_silhouette { plain_render }
-
-fn polygon(corners: [(Int, Int)], allowance: Size) -> Outline {
-  Outline { corners: corners.map(((x, y)) => Point { x, y }), allowance }.at_origin()
-}
+import ./samples { polygon }
 
 fn as_text(picture: Bitmap) -> List<Text> {
   List.filled_by(picture.rows, y => {
@@ -12,27 +9,29 @@ fn as_text(picture: Bitmap) -> List<Text> {
   })
 }
 
+fn rendered(corners: [(Int, Int)], allowance: Size = 0) -> List<Text> {
+  as_text(render(polygon(corners, allowance).at_origin()))
+}
+
 test "a piece that ends on a pixel's border takes no more, and a hair over takes a whole pixel" {
-  expect as_text(render(polygon([(0, 0), (3000, 0), (3000, 2000), (0, 2000)], 0))) == ["###", "###"]
-  expect as_text(render(polygon([(0, 0), (3001, 0), (3000, 2000), (0, 2000)], 0)))
-    == ["####", "####"]
-  expect as_text(render(polygon([(0, 0), (3000, 0), (0, 3000)], 0))) == ["###", "##.", "#.."]
+  expect rendered([(0, 0), (3000, 0), (3000, 2000), (0, 2000)]) == ["###", "###"]
+  expect rendered([(0, 0), (3001, 0), (3000, 2000), (0, 2000)]) == ["####", "####"]
+  expect rendered([(0, 0), (3000, 0), (0, 3000)]) == ["###", "##.", "#.."]
 }
 
 test "a sliver that misses every pixel's center is still covered" {
-  expect as_text(render(polygon([(0, 0), (4000, 1), (0, 2)], 0))) == ["####"]
+  expect rendered([(0, 0), (4000, 1), (0, 2)]) == ["####"]
 }
 
 test "a tail on a pixel's border takes the pixels on one side, and a slit takes none" {
   triangle: List<(Int, Int)> = [(0, 0), (2000, 0), (0, 2000)]
-  expect as_text(render(polygon(triangle + [(0, 0), (-2000, 0)], 0))) == ["####", "..#."]
-  expect as_text(render(polygon(triangle + [(0, 4000)], 0))) == ["##", "#.", "#.", "#."]
-  expect as_text(render(polygon(triangle + [(0, 1000), (1000, 1000), (0, 1000)], 0)))
-    == ["##", "#."]
+  expect rendered(triangle + [(0, 0), (-2000, 0)]) == ["####", "..#."]
+  expect rendered(triangle + [(0, 4000)]) == ["##", "#.", "#.", "#."]
+  expect rendered(triangle + [(0, 1000), (1000, 1000), (0, 1000)]) == ["##", "#."]
 }
 
 test "the allowance goes around a corner" {
-  expect as_text(render(polygon([(0, 0), (1000, 0), (1000, 1000), (0, 1000)], 4000)))
+  expect rendered([(0, 0), (1000, 0), (1000, 1000), (0, 1000)], allowance: 4000)
     == [".#######."] + List<Text>.filled(7, "#########") + [".#######."]
 }
 
@@ -44,20 +43,14 @@ fn any_measure(pixels: Int) -> Int {
 // The outlines may be concave, cross themselves and repeat a corner.
 test "a pixel is set if the piece's cloth comes into it, and is clear if that stays away" (n: u8) {
   corners = List.filled_by(3 + Int(n) % 5, _ => (any_measure(12), any_measure(12)))
-  outline = polygon(corners, sim.one_of([0, any_measure(1), any_measure(5)]))
+  outline = polygon(corners, sim.one_of([0, any_measure(1), any_measure(5)])).at_origin()
   trace(outline)
   picture = render(outline)
   edges = outline.edges()
   for row in -1..=picture.rows {
     for column in -1..=picture.columns {
       (x, y) = (column * pixel, row * pixel)
-      square = Outline {
-        corners: [(0, 0), (pixel, 0), (pixel, pixel), (0, pixel)].map(((dx, dy)) => Point {
-          x: x + dx,
-          y: y + dy,
-        }),
-      }
-
+      square = polygon([(x, y), (x + pixel, y), (x + pixel, y + pixel), (x, y + pixel)])
       var gap = F64.infinity(), is_entered = false
       for (a, b) in edges {
         is_entered |= x < a.x < x + pixel and y < a.y < y + pixel
@@ -86,7 +79,7 @@ fn any_outline_with_tails() -> Outline {
   }
 
   corners.append(corners.last_items(Sim.below(corners.size - 1)).reversed())
-  polygon(corners, sim.one_of([0, 0, 0, 1]))
+  polygon(corners, sim.one_of([0, 0, 0, 1])).at_origin()
 }
 
 // No other piece has this one's pixels, so none can have such a point inside it.
@@ -111,7 +104,7 @@ test "the silhouette is the plain renderer's" (n: u8) {
   var corners = List.filled_by(3 + Int(n) % 12, _ => (any_measure(scale), any_measure(scale)))
   (x, y) = corners[corners.size - 1]
   corners.push((x + sim.one_of([-3000, 3000, 0]), y + sim.one_of([-4000, 4000, 0])))
-  outline = polygon(corners, sim.one_of([0, 5000, any_measure(1), any_measure(20)]))
+  outline = polygon(corners, sim.one_of([0, 5000, any_measure(1), any_measure(20)])).at_origin()
   trace(outline)
   expect render(outline) == plain_render(outline)
 }
@@ -124,6 +117,7 @@ test "so it is for an outline with tails" (_n: u8) {
 
 test "a half has no allowance on its fold" {
   half = polygon([(0, 0), (0, 1000), (1000, 1000), (1000, 0)], 3500)
+    .at_origin()
     .measured_from(Point { x: 0, y: 3500 })
   expect as_text(render_below_fold(half)) == List<Text>.filled(4, "########") + [".######."]
 }
@@ -134,7 +128,7 @@ test "a half takes just the pixels that its whole piece has below the fold" (n: 
   between = List.filled_by(Int(n) % 5, _ => (any_measure(12), any_measure(12) + 1))
     + [(any_measure(12), 20 * pixel - allowance)]
   corners = [(0, 0)] + between + [(any_measure(12) + 1, 0)]
-  whole = render(polygon(corners + between.reversed().map(((x, y)) => (x, -y)), allowance))
-  half = polygon(corners, allowance).measured_from(Point { x: 0, y: allowance })
-  expect as_text(render_below_fold(half)) == as_text(whole)[20..]
+  whole = rendered(corners + between.reversed().map(((x, y)) => (x, -y)), allowance)
+  half = polygon(corners, allowance).at_origin().measured_from(Point { x: 0, y: allowance })
+  expect as_text(render_below_fold(half)) == whole[20..]
 }
