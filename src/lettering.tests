@@ -58,14 +58,24 @@ pub fn Area.meets(self, other: Area) -> Bool {
   @left < other.right and other.left < @right and @top < other.bottom and other.top < @bottom
 }
 
+// An area is sampled on a grid with this many steps each way.
+const steps_along = 20
+const steps_across = 4
+
+// The grid's columns from coarse to fine: the ends, the middle, the quarters and so on. The order
+// only saves time, since most areas that a search tries are ruled out by the first few.
+const columns: List<Int> =
+  List.filled_by(steps_along + 1, i => i).sorted_by(i => -i.gcd(steps_along))
+
 // Two allowances that overlap by less than `overlap` are taken to have a cut between them.
 pub fn Area.is_inside(self, pose: Pose, overlap: Int = 0) -> Bool {
   if pose.is_on_fold and @top < 0 { return false }
   (edges, allowance) = (pose.outline.edges(), pose.outline.allowance)
-  for i in [0, 20, 10, 5, 15, 1, 2, 3, 4, 6, 7, 8, 9, 11, 12, 13, 14, 16, 17, 18, 19] {
-    for j in 0..=4 {
-      at = Point { x: @left + (@right - @left) * i / 20, y: @top + (@bottom - @top) * j / 4 }
-      if not is_cloth(at, edges, allowance) { return false }
+  for i in columns {
+    for j in 0..=steps_across {
+      x = @left + (@right - @left) * i / steps_along
+      y = @top + (@bottom - @top) * j / steps_across
+      if not is_cloth(Point { x, y }, edges, allowance) { return false }
     }
   }
 
