@@ -5,6 +5,7 @@ It works on outlines, with no pixels and none of the program's code. Lengths are
 and a point is a complex number.
 """
 import cmath
+import collections
 import fractions
 import functools
 import itertools
@@ -18,6 +19,10 @@ import xml.etree.ElementTree as xml
 EXAMPLES = pathlib.Path(__file__).parent.parent / "examples"
 UNITS = {"mm": 1, "cm": 10, "m": 1000, "in": 25.4}
 SVG = "{http://www.w3.org/2000/svg}"
+
+# An outline on the cloth. `note` names its layers, if it does, `corners` is its drawn seam line,
+# and `reach` is how far its cloth goes beyond that.
+Drawn = collections.namedtuple("Drawn", "title note fills corners reach")
 
 
 def points(words, scale=1):
@@ -79,18 +84,15 @@ def distance(point, corners):
     return nearest
 
 
-def winding(point, corners):
-    angles = (cmath.phase((b - point) * (a - point).conjugate()) for a, b in edges(corners))
-    return round(sum(angles) / cmath.tau)
-
-
 def is_inside(point, corners):
-    crossings = [
-        a.real + (b - a).real * (point - a).imag / (b - a).imag
+    """Whether the edges wind around the point, as counted by those that pass to its left."""
+    turns = [
+        1 if a.imag < b.imag else -1
         for a, b in edges(corners)
         if (a.imag <= point.imag) != (b.imag <= point.imag)
+        and a.real + (b - a).real * (point - a).imag / (b - a).imag < point.real
     ]
-    return sum(x < point.real for x in crossings) % 2 == 1
+    return sum(turns) != 0
 
 
 def edges_cross(a, b, c, d):
@@ -170,7 +172,8 @@ def check_area(title, area, corners, allowance):
     for step in range(9):
         x, y = left + (right - left) * step / 8, top + (bottom - top) * step / 8
         for point in complex(x, top), complex(x, bottom), complex(left, y), complex(right, y):
-            assert winding(point, corners) or distance(point, corners) <= allowance, (title, point)
+            is_cloth = is_inside(point, corners) or distance(point, corners) <= allowance
+            assert is_cloth, (title, point)
 
 
 def lettered_areas(group):
@@ -187,10 +190,7 @@ def lettered_areas(group):
 
 
 def check_piece(group, pieces, has_nap):
-    """Checks that a drawn piece is the pattern's, on grain.
-
-    Returns its name, its drawn seam, and how far its cloth goes beyond that.
-    """
+    """Checks that a drawn piece is the pattern's, on grain, and returns it as a Drawn."""
     title = group.find(SVG + "title").text
     piece = pieces[title.removesuffix(" (mirror)")]
     offset = complex(*map(float, re.findall(r"[\d.]+", group.get("transform"))))
@@ -225,7 +225,8 @@ def check_piece(group, pieces, has_nap):
 
     # The first corner was itself rounded, by under a micrometer.
     reach = piece["allowance"] + max(stray - 0.001, 0)
-    return title, [offset + corner for corner in corners], reach
+    fills = {each.get("fill") for each in group.iter(SVG + "polygon")} - {None, "none"}
+    return Drawn(title, layers(group), fills, [offset + corner for corner in corners], reach)
 
 
 def check_summary(printed, count):
@@ -260,79 +261,113 @@ def check_parts(svg, last_line, used, length, width):
     return folded
 
 
-def check_plan(pattern, width, has_nap, trials=1_000_000, is_folded=False):
-    """Returns the length of cloth to buy."""
-    options = ["--width", f"{width}mm", "--trials", str(trials)]
-    options += ["--nap"] * has_nap + ["--folded"] * is_folded
-    print(pattern.name, *options, flush=True)
+def check_one_layer(svg, length, width):
+    cloth = svg.find(SVG + "rect[@id='cloth']")
+    assert (int(cloth.get("width")), int(cloth.get("height"))) == (length, width)
+
+
+def run(pattern, options, **variables):
+    """Returns what the program prints and draws."""
     command = [os.environ["PROGRAM"], pattern, "--out", "plan.svg", *options]
-    printed = subprocess.check_output(command, text=True)
+    printed = subprocess.check_output(command, text=True, env={**os.environ, **variables})
+    return printed, pathlib.Path("plan.svg").read_bytes()
 
-    # The proof that cores don't change the plan stops at the real threads, so try those.
-    drawing = pathlib.Path("plan.svg").read_bytes()
+
+def check_cores(pattern, options, answer):
+    """The proof that cores don't change the plan stops at the real threads, so try those."""
     for cores in "1", "3":
-        env = {**os.environ, "STET_CORES": cores}
-        assert subprocess.check_output(command, text=True, env=env) == printed, cores
-        assert pathlib.Path("plan.svg").read_bytes() == drawing, cores
+        assert run(pattern, options, STET_CORES=cores) == answer, cores
 
-    pieces, svg = read_pattern(pattern), xml.parse("plan.svg").getroot()
-    groups = svg.findall(SVG + "g")
-    drawn = [check_piece(group, pieces, has_nap) for group in groups]
-    notes = [layers(group) for group in groups]
+
+def check_counts(drawn, pieces, has_nap):
+    """Checks that cutting gives just the pieces that are asked for, and returns how many."""
 
     # The bottom layer gives a mirror image. A symmetrical piece is its own.
     def beneath(title):
         is_same = not pieces[title]["cut"][1:] and is_symmetrical(pieces[title], has_nap)
         return title if is_same else title + " (mirror)"
 
-    cut = [title for title, _, _ in drawn]
-    cut += [beneath(title) for title, note in zip(cut, notes) if note == "both layers"]
-    on_fold = {title for title, note in zip(cut, notes) if note == "on fold"}
+    cut = [each.title for each in drawn]
+    cut += [beneath(each.title) for each in drawn if each.note == "both layers"]
+    on_fold = {each.title for each in drawn if each.note == "on fold"}
     wanted = []
     for name, piece in pieces.items():
         count, *pairs = piece["cut"]
         mirror = name if name in on_fold else name + " (mirror)"
         wanted += int(count) * ([name, mirror] if pairs else [name])
     assert sorted(cut) == sorted(wanted)
+    return len(wanted)
 
-    lines = printed.splitlines(keepends=True)
-    last_line = lines.pop() if is_folded else None
-    used, length = check_summary("".join(lines), count=len(wanted))
-    if is_folded:
-        folded = check_parts(svg, last_line, used, length, width)
-    else:
-        folded, cloth = 0, svg.find(SVG + "rect[@id='cloth']")
-        assert (int(cloth.get("width")), int(cloth.get("height"))) == (length, width)
 
+def outlines_of(name, drawn):
+    return [each for each in drawn if each.title.removesuffix(" (mirror)") == name]
+
+
+def check_layers(drawn, pieces, width, has_nap, is_folded):
     for name, piece in pieces.items():
-        own = [g for g in groups if g.find(SVG + "title").text.removesuffix(" (mirror)") == name]
-        said = sorted(map(layers, own), key=str)
+        said = sorted((each.note for each in outlines_of(name, drawn)), key=str)
         if is_folded:
             assert said in expected_layers(piece, width // 2, has_nap), (name, said)
         else:
             assert not any(said), name
-        fills = {polygon.get("fill") for group in own for polygon in group.iter(SVG + "polygon")}
-        assert len(fills - {None, "none"}) == 1, name
 
-    for (title, corners, reach), note in zip(drawn, notes):
-        start, end, across = (0, folded, width // 2) if note else (folded, used, width)
-        left, right, top, bottom = box(corners, reach - 1e-6)
-        assert start <= left and right <= end and bottom <= across, title
-        assert 0 <= top or (note == "on fold" and box(corners, 0)[2] == 0), title
 
-    for (title, corners, reach), (other, around, more) in itertools.permutations(drawn, 2):
-        near = box(around, reach + more)
-        if not boxes_meet(box(corners, 0), near):
-            continue
+def check_colors(drawn, pieces):
+    for name in pieces:
+        assert len({fill for each in outlines_of(name, drawn) for fill in each.fills}) == 1, name
 
-        # Pieces with no allowance may touch.
-        if is_inside(corners[0], around):
-            assert distance(corners[0], around) < 1e-6, (title, other)
-        for edge in edges(corners):
-            if boxes_meet(box(edge, 0), near):
-                assert not any(edges_cross(*edge, *each) for each in edges(around)), (title, other)
-                gap = distance(edge[0], around)
-                assert gap >= reach + more - 1e-6, (title, other, gap)
+
+def check_on_cloth(drawn, folded, used, width):
+    """Checks that each outline is within its part. `folded` and `used` are where those end."""
+    for each in drawn:
+        start, end, across = (0, folded, width // 2) if each.note else (folded, used, width)
+        left, right, top, bottom = box(each.corners, each.reach - 1e-6)
+        assert start <= left and right <= end and bottom <= across, each.title
+        assert 0 <= top or (each.note == "on fold" and box(each.corners, 0)[2] == 0), each.title
+
+
+def check_apart(ours, theirs):
+    titles, needed = (ours.title, theirs.title), ours.reach + theirs.reach
+    near = box(theirs.corners, needed)
+    if not boxes_meet(box(ours.corners, 0), near):
+        return
+
+    # Pieces with no allowance may touch.
+    if is_inside(ours.corners[0], theirs.corners):
+        assert distance(ours.corners[0], theirs.corners) < 1e-6, titles
+    for edge in edges(ours.corners):
+        if boxes_meet(box(edge, 0), near):
+            assert not any(edges_cross(*edge, *each) for each in edges(theirs.corners)), titles
+            gap = distance(edge[0], theirs.corners)
+            assert gap >= needed - 1e-6, (*titles, gap)
+
+
+def check_plan(pattern, width, has_nap, trials=1_000_000, is_folded=False):
+    """Returns the length of cloth to buy."""
+    options = ["--width", f"{width}mm", "--trials", str(trials)]
+    options += ["--nap"] * has_nap + ["--folded"] * is_folded
+    print(pattern.name, *options, flush=True)
+    printed, drawing = run(pattern, options)
+    check_cores(pattern, options, (printed, drawing))
+
+    pieces, svg = read_pattern(pattern), xml.fromstring(drawing)
+    drawn = [check_piece(group, pieces, has_nap) for group in svg.findall(SVG + "g")]
+    count = check_counts(drawn, pieces, has_nap)
+    check_layers(drawn, pieces, width, has_nap, is_folded)
+    check_colors(drawn, pieces)
+
+    lines = printed.splitlines(keepends=True)
+    last_line = lines.pop() if is_folded else None
+    used, length = check_summary("".join(lines), count)
+    if is_folded:
+        folded = check_parts(svg, last_line, used, length, width)
+    else:
+        folded = 0
+        check_one_layer(svg, length, width)
+
+    check_on_cloth(drawn, folded, used, width)
+    for ours, theirs in itertools.permutations(drawn, 2):
+        check_apart(ours, theirs)
     return length
 
 
