@@ -1,29 +1,22 @@
 // Half of a piece, which its mirror image in a fold makes whole.
+import ./line { Line, are_parallel, is_on, side }
 import ./outline { Outline, Point, rounding_error }
 import ./roots { is_near_quotient }
-
-// The straight line through two points.
-pub data Fold { tail: Point, head: Point } where tail != head
 
 // A stretch of a seam line as the pattern gives it. It starts where the one before it ends, and the
 // first one closes the seam line. Only a curve has handles.
 pub data Stretch { handles: List<Point> = [], end: Point }
 
-// The sign tells which side of the fold a point is on.
-fn Fold.side(self, point: Point) -> Int {
-  (point.y - @tail.y) * (@head.x - @tail.x) - (point.x - @tail.x) * (@head.y - @tail.y)
+fn is_along(fold: Line<Point>, start: Point, stretch: Stretch) -> Bool {
+  is_on(fold, start)
+    and stretch.handles.all(handle => is_on(fold, handle))
+    and is_on(fold, stretch.end)
 }
 
-pub fn Fold.has(self, point: Point) -> Bool { @side(point) == 0 }
-
-fn Fold.has_stretch(self, start: Point, stretch: Stretch) -> Bool {
-  @has(start) and stretch.handles.all(handle => @has(handle)) and @has(stretch.end)
-}
-
-pub fn Fold.is_edge_of(self, seam: [Stretch]) -> Bool {
+pub fn has_edge_on(fold: Line<Point>, seam: [Stretch]) -> Bool {
   var start = seam.last()?.end else return false
   for stretch in seam {
-    if start != stretch.end and @has_stretch(start, stretch) { return true }
+    if start != stretch.end and is_along(fold, start, stretch) { return true }
     start = stretch.end
   }
 
@@ -31,26 +24,26 @@ pub fn Fold.is_edge_of(self, seam: [Stretch]) -> Bool {
 }
 
 // Whether there are points or handles on both sides of the fold.
-pub fn Fold.divides(self, seam: [Stretch]) -> Bool {
-  sides = seam.flat_map(stretch => stretch.handles + [stretch.end]).map(point => @side(point))
-  sides.any(side => side < 0) and sides.any(side => side > 0)
+pub fn divides(fold: Line<Point>, seam: [Stretch]) -> Bool {
+  sides = seam.flat_map(stretch => stretch.handles + [stretch.end]).map(point => side(fold, point))
+  sides.any(each => each < 0) and sides.any(each => each > 0)
 }
 
 // The seam line leaves the fold at its first corner, and comes back to it at its last.
-pub type Half { pub readonly fold: Fold, pub readonly outline: Outline }
+pub type Half { pub readonly fold: Line<Point>, pub readonly outline: Outline }
   where outline.corners.size >= 3,
-    fold.has(outline.corners[0]),
-    fold.has(outline.corners[outline.corners.size - 1])
+    is_on(fold, outline.corners[0]),
+    is_on(fold, outline.corners[outline.corners.size - 1])
 
 // Returns none unless the seam line both runs along the fold and leaves it. `error` is how far its
 // points may be out already.
-pub fn Half.of(fold: Fold, seam: [Stretch], allowance: Size, error: Size = 0) -> Half? {
+pub fn Half.of(fold: Line<Point>, seam: [Stretch], allowance: Size, error: Size = 0) -> Half? {
   claim if result is some(half) { half.fold == fold and half.outline.allowance == allowance }
 
   var drawn = Outline { allowance }
   for i, stretch in seam {
     // The corners of a curve are rounded, which could take them off a slanted fold.
-    if stretch.handles is [first, second] and not fold.has_stretch(seam[i - 1].end, stretch) {
+    if stretch.handles is [first, second] and not is_along(fold, seam[i - 1].end, stretch) {
       drawn.add_curve(first, second, stretch.end)
     } else {
       drawn.corners.push(stretch.end)
@@ -63,7 +56,7 @@ pub fn Half.of(fold: Fold, seam: [Stretch], allowance: Size, error: Size = 0) ->
 
   // Edges that follow each other along the fold become one.
   edges = drawn.edges()
-  is_folded = edges.map(((a, b)) => fold.has(a) and fold.has(b))
+  is_folded = edges.map(((a, b)) => is_on(fold, a) and is_on(fold, b))
   var corners = List<Point>(), start: Int? = none
   for i, corner in drawn.corners {
     arrives_folded = is_folded[(i - 1).floor_mod(edges.size)]
@@ -76,31 +69,31 @@ pub fn Half.of(fold: Fold, seam: [Stretch], allowance: Size, error: Size = 0) ->
   drawn.error += error
   var outline = Outline { ..drawn, corners: corners[first..] + corners[..first] }
   for i, (a, b) in outline.edges() {
-    if fold.has(a) and fold.has(b) { outline.folds.push(i) }
+    if is_on(fold, a) and is_on(fold, b) { outline.folds.push(i) }
   }
 
   Half { fold, outline }
 }
 
-// The half as it lies on folded cloth, with a grain line from `tail` to `head` pointing along x,
-// its fold along y = 0 and the rest of it below. Returns none if it can't lie like that.
-pub fn Half.on_fold(self, tail: Point, head: Point) -> Outline? {
-  require tail != head
-  claim (result is not none) == @fold.is_parallel(head.x - tail.x, head.y - tail.y)
-  claim if result is some(lying) { @folds_to(lying, head.x - tail.x, head.y - tail.y) }
+// The half as it lies on folded cloth, with its grain line pointing along x, its fold along y = 0
+// and the rest of it below. Returns none if it can't lie like that.
+pub fn Half.on_fold(self, grain: Line<Point>) -> Outline? {
+  spec dx = grain.head.x - grain.tail.x
+  spec dy = grain.head.y - grain.tail.y
+  claim (result is not none) == is_parallel(@fold, dx, dy)
+  claim if result is some(lying) { @folds_to(lying, dx, dy) }
 
   // However the corners are rounded, none is over the fold, and none that was on it comes off.
   claim if result is some(lying) {
     every i, corner in @outline.corners {
-      lying.corners[i].y >= 0 and (lying.corners[i].y == 0 or not @fold.has(corner))
+      lying.corners[i].y >= 0 and (lying.corners[i].y == 0 or not is_on(@fold, corner))
     }
   }
 
-  (dx, dy) = (head.x - tail.x, head.y - tail.y)
-  if dx * (@fold.head.y - @fold.tail.y) != dy * (@fold.head.x - @fold.tail.x) { return none }
+  if not are_parallel(@fold, grain) { return none }
 
   // A half that comes out above the fold gives way to its mirror image, which is the other half.
-  on_grain = @outline.measured_from(@fold.tail).on_grain(tail, head)
+  on_grain = @outline.measured_from(@fold.tail).on_grain(grain)
   spec added = on_grain.error - @outline.error
   prove every i, corner in @outline.corners {
     (x, y) = (corner.x - @fold.tail.x, corner.y - @fold.tail.y)
@@ -111,7 +104,7 @@ pub fn Half.on_fold(self, tail: Point, head: Point) -> Outline? {
         (y * dx - x * dy).abs(),
         dx * dx + dy * dy,
       )
-      and (on_grain.corners[i].y == 0 or @fold.side(corner) != 0)
+      and (on_grain.corners[i].y == 0 or side(@fold, corner) != 0)
   } by {
     aside = (corner.y - @fold.tail.y) * dx - (corner.x - @fold.tail.x) * dy
     roots.quotient_keeps_size(on_grain.corners[i].y, added, aside, dx * dx + dy * dy)
@@ -121,15 +114,15 @@ pub fn Half.on_fold(self, tail: Point, head: Point) -> Outline? {
   Outline { ..on_grain, corners: on_grain.corners.map(at => Point { x: at.x, y: at.y.abs() }) }
 }
 
-spec fn Fold.is_parallel(self, dx: Int, dy: Int) -> Bool {
-  (@head.x - @tail.x) * dy == (@head.y - @tail.y) * dx
+spec fn is_parallel(fold: Line<Point>, dx: Int, dy: Int) -> Bool {
+  (fold.head.x - fold.tail.x) * dy == (fold.head.y - fold.tail.y) * dx
 }
 
-proof fn parallel_lines_agree(fold: Fold, point: Point, dx: Int, dy: Int) {
-  require fold.is_parallel(dx, dy)
+proof fn parallel_lines_agree(fold: Line<Point>, point: Point, dx: Int, dy: Int) {
+  require is_parallel(fold, dx, dy)
 
   spec (x, y) = (point.x - fold.tail.x, point.y - fold.tail.y)
-  claim if fold.is_parallel(x, y) { y * dx == x * dy }
+  claim if is_parallel(fold, x, y) { y * dx == x * dy }
 }
 
 // Whether each corner of `lying` has how far the half's is along the direction dx, dy, and how far
@@ -151,8 +144,8 @@ pub fn Half.opened(self) -> Outline {
   claim @opens_to(result)
 
   corners = @outline.corners
-  images = corners.map(corner => @fold.image(corner))
-  is_exact = corners.all(corner => @fold.has_exact_image(corner))
+  images = corners.map(corner => image(@fold, corner))
+  is_exact = corners.all(corner => has_exact_image(@fold, corner))
 
   // Any edge on the fold but the last leads to a hole, and the mirror image comes back along it.
   folds = @outline.folds.filter(i => i < corners.size - 1)
@@ -172,35 +165,35 @@ spec fn Half.opens_to(self, whole: Outline) -> Bool {
     and whole.corners.size == 2 * given.size - 2
     and (every i, corner in given { whole.corners[i] == corner })
     and every i in 1..given.size - 1 {
-      @fold.is_image(whole.corners[whole.corners.size - i], given[i], added)
+      is_image(@fold, whole.corners[whole.corners.size - i], given[i], added)
     }
 }
 
 // Whether `image` is as far along the fold as `point`, and as far to the other side of it, to
 // within this many halves of a micrometer.
-spec fn Fold.is_image(self, image: Point, point: Point, halves: Int) -> Bool {
-  (dx, dy) = (@head.x - @tail.x, @head.y - @tail.y)
-  (x, y) = (point.x - @tail.x, point.y - @tail.y)
+spec fn is_image(fold: Line<Point>, image: Point, point: Point, halves: Int) -> Bool {
+  (dx, dy) = (fold.head.x - fold.tail.x, fold.head.y - fold.tail.y)
+  (x, y) = (point.x - fold.tail.x, point.y - fold.tail.y)
   (along, aside, square) = (x * dx + y * dy, y * dx - x * dy, dx * dx + dy * dy)
-  2 * ((image.x - @tail.x) * square - (along * dx + aside * dy)).abs() <= halves * square
-    and 2 * ((image.y - @tail.y) * square - (along * dy - aside * dx)).abs() <= halves * square
+  2 * ((image.x - fold.tail.x) * square - (along * dx + aside * dy)).abs() <= halves * square
+    and 2 * ((image.y - fold.tail.y) * square - (along * dy - aside * dx)).abs() <= halves * square
 }
 
 // How far it is from a point to its mirror image in x and in y, and what both are to be divided by.
-fn Fold.way_to_image(self, point: Point) -> (i128, i128, i128) {
-  (dx, dy) = (i128(@head.x - @tail.x), i128(@head.y - @tail.y))
-  (2 * @side(point) * dy, -2 * @side(point) * dx, dx * dx + dy * dy)
+fn way_to_image(fold: Line<Point>, point: Point) -> (i128, i128, i128) {
+  (dx, dy) = (i128(fold.head.x - fold.tail.x), i128(fold.head.y - fold.tail.y))
+  (2 * side(fold, point) * dy, -2 * side(fold, point) * dx, dx * dx + dy * dy)
 }
 
-fn Fold.has_exact_image(self, point: Point) -> Bool {
-  (x, y, divisor) = @way_to_image(point)
+fn has_exact_image(fold: Line<Point>, point: Point) -> Bool {
+  (x, y, divisor) = way_to_image(fold, point)
   x % divisor == 0 and y % divisor == 0
 }
 
-fn Fold.image(self, point: Point) -> Point {
-  claim @is_image(result, point, if @has_exact_image(point) { 0 } else { 1 })
+fn image(fold: Line<Point>, point: Point) -> Point {
+  claim is_image(fold, result, point, if has_exact_image(fold, point) { 0 } else { 1 })
 
-  (x, y, divisor) = @way_to_image(point)
+  (x, y, divisor) = way_to_image(fold, point)
   Point { x: point.x + nearest_quotient(x, divisor), y: point.y + nearest_quotient(y, divisor) }
 }
 

@@ -3,7 +3,7 @@ import ./samples { Given }
 
 test "an opened half is the same on both sides of any fold" (a: Given, b: Given, c: Given) {
   if a == b { return }
-  (fold, corner) = (Fold { tail: a.point(), head: b.point() }, c.point())
+  (fold, corner) = (Line { tail: a.point(), head: b.point() }, c.point())
   half = Half.of(fold, [fold.tail, corner, fold.head].map(end => Stretch { end }), allowance: 7)
   expect (half is none) == outline.are_in_line([fold.tail, corner, fold.head])
   whole = half?.opened() else return
@@ -15,11 +15,11 @@ test "an opened half is the same on both sides of any fold" (a: Given, b: Given,
     expect distance(end, image).is_near(distance(end, corner), slack)
   }
 
-  expect F64(fold.side(image) + fold.side(corner)).abs() <= slack * distance(fold.tail, fold.head)
+  expect F64(side(fold, image) + side(fold, corner)).abs() <= slack * distance(fold.tail, fold.head)
 }
 
 test "a straight curve along a slanted fold stays on it" {
-  fold = Fold { tail: Point { x: 0, y: 0 }, head: Point { x: 30_000, y: 70_000 } }
+  fold = Line { tail: Point { x: 0, y: 0 }, head: Point { x: 30_000, y: 70_000 } }
   seam = [
     Stretch { end: fold.tail },
     Stretch { handles: [Point { x: 3, y: 7 }, Point { x: 6, y: 14 }], end: fold.head },

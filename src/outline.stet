@@ -1,5 +1,6 @@
 // The geometry of a piece, in whole micrometers. On the cloth, x runs along the grain.
 import ./band
+import ./line { Line }
 import ./roots { divided_by_root, is_near_quotient }
 
 pub data Point { x: Int, y: Int }
@@ -150,29 +151,27 @@ fn slope(a: Point, b: Point) -> Point {
   Point { x: dx / divisor, y: dy / divisor }
 }
 
-// Rotates the outline so that a grain line from `tail` to `head` points along x.
-pub fn Outline.on_grain(self, tail: Point, head: Point) -> Outline {
-  require tail != head
-  claim result.is_on_grain(self, tail, head)
+// Rotates the outline so that its grain line points along x.
+pub fn Outline.on_grain(self, grain: Line<Point>) -> Outline {
+  claim result.is_on_grain(self, grain)
 
-  (dx, dy) = (head.x - tail.x, head.y - tail.y)
+  (dx, dy) = (grain.head.x - grain.tail.x, grain.head.y - grain.tail.y)
   corners = @corners.map(corner => rotated(corner, dx, dy))
 
   // Quarter turns are exact.
-  is_exact = tail.x == head.x or tail.y == head.y
+  is_exact = dx == 0 or dy == 0
   Outline { ..self, corners, error: if is_exact { @error } else { @error + rounding_error } }
 }
 
-// Whether this is `drawn`, turned so that the line from `tail` to `head` points along x. Neither
-// of a corner's numbers is out by over half of what was added to the error, so that covers both.
-pub spec fn Outline.is_on_grain(self, drawn: Outline, tail: Point, head: Point) -> Bool {
+// Whether this is `drawn`, turned so that its grain line points along x. Neither of a corner's
+// numbers is out by over half of what was added to the error, so that covers both.
+pub spec fn Outline.is_on_grain(self, drawn: Outline, grain: Line<Point>) -> Bool {
+  (dx, dy) = (grain.head.x - grain.tail.x, grain.head.y - grain.tail.y)
   added = @error - drawn.error
   @allowance == drawn.allowance
     and 0 <= added <= rounding_error
     and @corners.size == drawn.corners.size
-    and every i, corner in drawn.corners {
-      is_rotated(@corners[i], corner, head.x - tail.x, head.y - tail.y, added)
-    }
+    and every i, corner in drawn.corners { is_rotated(@corners[i], corner, dx, dy, added) }
 }
 
 // Whether `after` has how far `before` is along the direction dx, dy, and how far to its side, to

@@ -37,7 +37,7 @@ test "any grain line ends up along x, and the piece keeps its size and its side"
 ) {
   if tail == head { return }
   before = [tail.point(), head.point(), other.point()]
-  outline = Outline { corners: before }.on_grain(before[0], before[1])
+  outline = Outline { corners: before }.on_grain(Line { tail: before[0], head: before[1] })
   after = outline.corners
   slack = 2.0 * F64(outline.error) + 0.001
   length = distance(before[0], before[1])

@@ -1,8 +1,9 @@
 // Reads a pattern file. README.md describes the format.
 import ./half { Half }
+import ./line { Line }
 import ./measure { Unit }
 import ./outline { Outline, Point }
-import ./written { Line, Mark, Reading }
+import ./written { Mark, Reading, rounded }
 
 pub const max_count = 10_000
 
@@ -62,8 +63,8 @@ type Draft {
   stretches: List<List<Mark>> = [],
 
   allowance: Size? = none,
-  grain: Line? = none,
-  fold: Line? = none,
+  grain: Line<Mark>? = none,
+  fold: Line<Mark>? = none,
   quantity: Quantity? = none,
 }
 
@@ -170,8 +171,8 @@ fn Draft.half(self, reading: Reading, allowance: Size) -> Half {
     result.fold == reading.fold and result.outline.allowance == allowance
   }
 
-  if not reading.fold.is_edge_of(reading.seam) { fail Problem.no_fold_edge }
-  if reading.fold.divides(reading.seam) { fail Problem.across_fold }
+  if not half.has_edge_on(reading.fold, reading.seam) { fail Problem.no_fold_edge }
+  if half.divides(reading.fold, reading.seam) { fail Problem.across_fold }
   if @has_no_area() { fail Problem.no_area }
   Half.of(reading.fold, reading.seam, allowance, reading.error) else fail Problem.no_area
 }
@@ -181,19 +182,14 @@ fn Draft.finish(self, usual_allowance: Size?) -> Piece {
   claim if succeeds and @fold is none {
     (@allowance else usual_allowance) is some(allowance)
       and @grain is some(grain)
-      and result.outline.is_on_grain(
-        Outline { ..@outline, allowance },
-        grain.tail.at,
-        grain.head.at,
-      )
+      and result.outline.is_on_grain(Outline { ..@outline, allowance }, rounded(grain))
   }
 
   claim if succeeds and @fold is some(fold) and Reading(fold, @grain, @stretches) returns reading {
-    (tail, head) = reading.grain
     (@allowance else usual_allowance) is some(allowance)
       and @half(reading, allowance) returns half
-      and result.outline.is_on_grain(half.opened(), tail, head)
-      and result.half == half.on_fold(tail, head)
+      and result.outline.is_on_grain(half.opened(), reading.grain)
+      and result.half == half.on_fold(reading.grain)
   }
 
   claim if succeeds and @fold is none { result.half is none }
@@ -205,28 +201,21 @@ fn Draft.finish(self, usual_allowance: Size?) -> Piece {
   quantity = @quantity else Quantity {}
   if @fold is some(fold) {
     reading = Reading(fold, @grain, @stretches)
-    (tail, head) = reading.grain
-    return Piece.of_half(@name, @half(reading, allowance), tail, head, quantity)
+    return Piece.of_half(@name, @half(reading, allowance), reading.grain, quantity)
   }
 
   grain = @grain else fail Problem.no_grain
   if @has_no_area() { fail Problem.no_area }
   drawn = Outline { ..@outline, allowance }
-  Piece { name: @name, outline: drawn.on_grain(grain.tail.at, grain.head.at), quantity }
+  Piece { name: @name, outline: drawn.on_grain(rounded(grain)), quantity }
 }
 
-fn Piece.of_half(name: Str, half: Half, tail: Point, head: Point, quantity: Quantity) -> Piece {
-  require tail != head
+fn Piece.of_half(name: Str, half: Half, grain: Line<Point>, quantity: Quantity) -> Piece {
   claim result.name == name and result.quantity == quantity
-  claim result.outline.is_on_grain(half.opened(), tail, head)
-  claim result.half == half.on_fold(tail, head)
+  claim result.outline.is_on_grain(half.opened(), grain)
+  claim result.half == half.on_fold(grain)
 
-  Piece {
-    name,
-    outline: half.opened().on_grain(tail, head),
-    quantity,
-    half: half.on_fold(tail, head),
-  }
+  Piece { name, outline: half.opened().on_grain(grain), quantity, half: half.on_fold(grain) }
 }
 
 // A name goes into messages and an XML file, which can't hold U+FFFE or U+FFFF either.
@@ -252,17 +241,19 @@ fn parse_quantity(text: Str) -> Quantity {
   Quantity { count, is_pairs }
 }
 
-fn parse_grain(text: Str, unit: Unit) -> Line {
-  [tail, head] = parse_points(text, unit) else fail Problem.bad_grain
-  if tail.at == head.at { fail Problem.bad_grain }
-  Line { tail, head }
+fn parse_grain(text: Str, unit: Unit) -> Line<Mark> {
+  line_through(parse_points(text, unit)) else fail Problem.bad_grain
 }
 
-fn parse_fold(text: Str, unit: Unit) -> Line {
-  points = parse_points(text, unit) catch _ { fail Problem.bad_fold }
-  [tail, head] = points else fail Problem.bad_fold
-  if tail.at == head.at { fail Problem.bad_fold }
-  Line { tail, head }
+fn parse_fold(text: Str, unit: Unit) -> Line<Mark> {
+  marks = parse_points(text, unit) catch _ { fail Problem.bad_fold }
+  line_through(marks) else fail Problem.bad_fold
+}
+
+// Returns none unless there are two, which are still apart once they're rounded.
+fn line_through(marks: [Mark]) -> Line<Mark>? {
+  [tail, head] = marks else return none
+  if tail.at == head.at { none } else { Line { tail, head } }
 }
 
 fn parse_points(text: Str, unit: Unit) -> List<Mark> {

@@ -1,30 +1,31 @@
 // A half as its pattern gives it. Rounding to micrometers can take a point off a slanted fold, or
 // tilt a grain line, so what's on the fold or parallel to it is judged before that.
 import ./exact { Exact, add_up_to_zero }
-import ./half { Fold, Stretch }
+import ./half { Stretch }
+import ./line { Line, are_parallel, is_on }
 import ./measure { Unit }
 import ./outline { Point, nearest, rounding_error }
 
 // A point to the nearest micrometer, and its numbers as they were written.
 pub data Mark { at: Point, unit: Unit, x: Text, y: Text }
 
-pub data Line { tail: Mark, head: Mark } where tail.at != head.at
+pub fn rounded(line: Line<Mark>) -> Line<Point> { Line { tail: line.tail.at, head: line.head.at } }
 
 // A half in whole micrometers. `error` is how far its points may have moved since they were read.
-pub data Reading { fold: Fold, grain: (Point, Point), seam: List<Stretch>, error: Size = 0 }
+pub data Reading { fold: Line<Point>, grain: Line<Point>, seam: List<Stretch>, error: Size = 0 }
 
 const origin = Point { x: 0, y: 0 }
 
 // Each stretch of the seam line is its handles, if it has any, and then its end.
-pub fn Reading.new(fold: Line, grain: Line?, seam: [List<Mark>]) -> Reading {
+pub fn Reading.new(fold: Line<Mark>, grain: Line<Mark>?, seam: [List<Mark>]) -> Reading {
   // With no grain line, a half's is its fold. A parallel one only says which way that points.
   claim {
     (tail, head) = (result.fold.tail, result.fold.head)
     match grain {
-      none => result.grain == (tail, head)
-      some(given) if fold.is_parallel(given) =>
-        result.grain == (tail, head) or result.grain == (head, tail)
-      some(given) => result.error > 0 or result.grain == (given.tail.at, given.head.at)
+      none => result.grain == Line { tail, head }
+      some(given) if is_parallel(fold, given) => result.grain == Line { tail, head }
+        or result.grain == Line { tail: head, head: tail }
+      some(given) => result.error > 0 or result.grain == rounded(given)
     }
   }
 
@@ -36,28 +37,29 @@ pub fn Reading.new(fold: Line, grain: Line?, seam: [List<Mark>]) -> Reading {
 
   // No rounding takes a point off a level fold. So if one has come off this fold, the half is read
   // again, as if its paper had been turned to make the fold level.
-  rounded = Fold { tail: fold.tail.at, head: fold.head.at }
-  is_turned = seam.any(marks => marks.any(mark => not rounded.has(mark.at) and fold.has(mark)))
+  is_turned = seam.any(
+    marks => marks.any(mark => not is_on(rounded(fold), mark.at) and is_written_on(fold, mark))
+  )
   (tail, head) = if is_turned {
     (origin, Point { x: 1, y: 0 })
   } else {
-    (rounded.tail, rounded.head)
+    (fold.tail.at, fold.head.at)
   }
 
   Reading {
-    fold: Fold { tail, head },
+    fold: Line { tail, head },
     grain: match grain {
-      none => (tail, head)
-      some(given) if fold.is_parallel(given) => if fold.resolve(given.direction()).0 > 0.0 {
-        (tail, head)
+      none => Line { tail, head }
+      some(given) if is_parallel(fold, given) => if resolve(fold, direction(given)).0 > 0.0 {
+        Line { tail, head }
       } else {
-        (head, tail)
+        Line { tail: head, head: tail }
       }
-      some(given) if is_turned => (origin, fold.bearing_of(given))
-      some(given) => (given.tail.at, given.head.at)
+      some(given) if is_turned => Line { tail: origin, head: bearing_of(fold, given) }
+      some(given) => rounded(given)
     },
     seam: seam.map(marks => {
-      points = marks.map(mark => if is_turned { fold.locate(mark) } else { mark.at })
+      points = marks.map(mark => if is_turned { locate(fold, mark) } else { mark.at })
       Stretch { handles: points[..points.size - 1], end: points[points.size - 1] }
     }),
     error: if is_turned { rounding_error } else { 0 },
@@ -65,18 +67,17 @@ pub fn Reading.new(fold: Line, grain: Line?, seam: [List<Mark>]) -> Reading {
 }
 
 // It's enough for them to be parallel either as they were written or as they were read.
-fn Line.is_parallel(self, other: Line) -> Bool {
-  (a, b, c, d) = (@tail.at, @head.at, other.tail.at, other.head.at)
-  (b.x - a.x) * (d.y - c.y) == (b.y - a.y) * (d.x - c.x) or @runs_like(other.tail, other.head)
+fn is_parallel(line: Line<Mark>, other: Line<Mark>) -> Bool {
+  are_parallel(rounded(line), rounded(other)) or runs_like(line, other.tail, other.head)
 }
 
-fn Line.has(self, mark: Mark) -> Bool { @runs_like(@tail, mark) }
+fn is_written_on(line: Line<Mark>, mark: Mark) -> Bool { runs_like(line, line.tail, mark) }
 
-// Whether the way from one mark to another is exactly parallel to this line, as all were written.
-fn Line.runs_like(self, from: Mark, to: Mark) -> Bool {
+// Whether the way from one mark to another is exactly parallel to the line, as all were written.
+fn runs_like(line: Line<Mark>, from: Mark, to: Mark) -> Bool {
   add_up_to_zero(
-    products(difference(@head.x, @tail.x), difference(to.y, from.y))
-      + products(difference(@head.y, @tail.y), difference(from.x, to.x))
+    products(difference(line.head.x, line.tail.x), difference(to.y, from.y))
+      + products(difference(line.head.y, line.tail.y), difference(from.x, to.x))
   )
 }
 
@@ -89,29 +90,29 @@ fn products(these: [Exact], those: [Exact]) -> List<Exact> {
   these.flat_map(one => those.map(other => one.times(other)))
 }
 
-// How far a mark is along this line from its tail, and how far to its side.
-fn Line.locate(self, mark: Mark) -> Point {
-  claim if @has(mark) { result.y == 0 }
+// How far a mark is along the line from its tail, and how far to its side.
+fn locate(line: Line<Mark>, mark: Mark) -> Point {
+  claim if is_written_on(line, mark) { result.y == 0 }
 
-  (along, aside) = @resolve(@tail.way_to(mark))
-  Point { x: nearest(along), y: if @has(mark) { 0 } else { nearest(aside) } }
+  (along, aside) = resolve(line, line.tail.way_to(mark))
+  Point { x: nearest(along), y: if is_written_on(line, mark) { 0 } else { nearest(aside) } }
 }
 
 // The same for the way that another line runs, at a length at which rounding hardly turns it.
-fn Line.bearing_of(self, other: Line) -> Point {
-  (along, aside) = @resolve(other.direction())
+fn bearing_of(line: Line<Mark>, other: Line<Mark>) -> Point {
+  (along, aside) = resolve(line, direction(other))
   length = F64(measure.max_measure)
   Point { x: nearest(length * along), y: nearest(length * aside) }
 }
 
-fn Line.resolve(self, way: (F64, F64)) -> (F64, F64) {
-  (dx, dy) = @direction()
+fn resolve(line: Line<Mark>, way: (F64, F64)) -> (F64, F64) {
+  (dx, dy) = direction(line)
   (way.0 * dx + way.1 * dy, way.1 * dx - way.0 * dy)
 }
 
 // Its length is 1.
-fn Line.direction(self) -> (F64, F64) {
-  (dx, dy) = @tail.way_to(@head)
+fn direction(line: Line<Mark>) -> (F64, F64) {
+  (dx, dy) = line.tail.way_to(line.head)
   (dx / dx.hypot(dy), dy / dx.hypot(dy))
 }
 
