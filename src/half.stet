@@ -2,31 +2,21 @@
 import ./line { Line, are_parallel, is_on, side }
 import ./outline { Outline, Point, rounding_error }
 import ./roots { is_near_quotient }
+import ./seam { Stretch, flattened, start_of }
 
-// A stretch of a seam line as the pattern gives it. It starts where the one before it ends, and the
-// first one closes the seam line. Only a curve has handles.
-pub data Stretch { handles: List<Point> = [], end: Point }
-
-fn is_along(fold: Line<Point>, start: Point, stretch: Stretch) -> Bool {
-  is_on(fold, start)
-    and stretch.handles.all(handle => is_on(fold, handle))
-    and is_on(fold, stretch.end)
+// Whether the stretch at position `i` lies wholly on the fold.
+fn is_along(fold: Line<Point>, seam: [Stretch<Point>], i: Int) -> Bool {
+  is_on(fold, start_of(seam, i)) and seam[i].all(point => is_on(fold, point))
 }
 
-pub fn has_edge_on(fold: Line<Point>, seam: [Stretch]) -> Bool {
-  var start = seam.last()?.end else return false
-  for stretch in seam {
-    if start != stretch.end and is_along(fold, start, stretch) { return true }
-    start = stretch.end
-  }
-
-  false
+pub fn has_edge_on(fold: Line<Point>, seam: [Stretch<Point>]) -> Bool {
+  any i, stretch in seam { start_of(seam, i) != stretch.end and is_along(fold, seam, i) }
 }
 
 // Whether there are points or handles on both sides of the fold.
-pub fn divides(fold: Line<Point>, seam: [Stretch]) -> Bool {
-  sides = seam.flat_map(stretch => stretch.handles + [stretch.end]).map(point => side(fold, point))
-  sides.any(each => each < 0) and sides.any(each => each > 0)
+pub fn divides(fold: Line<Point>, seam: [Stretch<Point>]) -> Bool {
+  seam.any(stretch => stretch.any(point => side(fold, point) < 0))
+    and seam.any(stretch => stretch.any(point => side(fold, point) > 0))
 }
 
 // The seam line leaves the fold at its first corner, and comes back to it at its last.
@@ -37,22 +27,21 @@ pub type Half { pub readonly fold: Line<Point>, pub readonly outline: Outline }
 
 // Returns none unless the seam line both runs along the fold and leaves it. `error` is how far its
 // points may be out already.
-pub fn Half.of(fold: Line<Point>, seam: [Stretch], allowance: Size, error: Size = 0) -> Half? {
+pub fn Half.of(
+  fold: Line<Point>,
+  seam: [Stretch<Point>],
+  allowance: Size,
+  error: Size = 0,
+) -> Half? {
   claim if result is some(half) { half.fold == fold and half.outline.allowance == allowance }
 
-  var drawn = Outline { allowance }
-  for i, stretch in seam {
-    // The corners of a curve are rounded, which could take them off a slanted fold.
-    if stretch.handles is [first, second] and not is_along(fold, seam[i - 1].end, stretch) {
-      drawn.add_curve(first, second, stretch.end)
-    } else {
-      drawn.corners.push(stretch.end)
-    }
-  }
+  // The corners of a flattened curve are rounded, which could take them off a slanted fold.
+  straightened = List.filled_by(seam.size, i => {
+    if is_along(fold, seam, i) { Stretch { end: seam[i].end } } else { seam[i] }
+  })
 
   // A point that's repeated where the seam line touches the fold would pass for an edge along it.
-  drawn.corners.dedup()
-  if drawn.corners.last() == drawn.corners.first() { _ = drawn.corners.pop() }
+  drawn = flattened(straightened).without_repeats()
 
   // Edges that follow each other along the fold become one.
   edges = drawn.edges()
@@ -66,8 +55,12 @@ pub fn Half.of(fold: Line<Point>, seam: [Stretch], allowance: Size, error: Size 
   }
 
   first = try start
-  drawn.error += error
-  var outline = Outline { ..drawn, corners: corners[first..] + corners[..first] }
+  var outline = Outline {
+    corners: corners[first..] + corners[..first],
+    allowance,
+    error: drawn.error + error,
+  }
+
   for i, (a, b) in outline.edges() {
     if is_on(fold, a) and is_on(fold, b) { outline.folds.push(i) }
   }

@@ -69,6 +69,15 @@ pub fn Outline.edges(self) -> List<(Point, Point)> {
   List.filled_by(@corners.size, i => (@corners[i], @corners[(i + 1) % @corners.size]))
 }
 
+// The same outline, with no edge that goes nowhere.
+pub fn Outline.without_repeats(take self) -> Outline {
+  require @folds.is_empty()
+
+  @corners.dedup()
+  if @corners.last() == @corners.first() { _ = @corners.pop() }
+  self
+}
+
 // The stretches of the seam line that go from each fold to the next.
 pub fn Outline.between_folds(self) -> List<List<Point>> {
   List.filled_by(@folds.size, i => {

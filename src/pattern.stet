@@ -3,7 +3,8 @@ import ./half { Half }
 import ./line { Line }
 import ./measure { Unit }
 import ./outline { Outline, Point }
-import ./written { Mark, Reading, rounded }
+import ./seam { Stretch, enclosed_by, flattened }
+import ./written { Mark, Reading, rounded, rounded_seam }
 
 pub const max_count = 10_000
 
@@ -52,16 +53,7 @@ pub data Mistake { line: Int, problem: Problem }
 type Draft {
   name: Text,
   line: Int,
-  outline: Outline = Outline {},
-
-  // The seam line without rounding: its corners with each curve cut straight across, and for each
-  // curve that bends, how many more times it's followed forward than back.
-  chords: Outline = Outline {},
-  bends: Map<(Point, Point, Point, Point), Int> = Map(),
-
-  // A half's outline is made from these, once its fold is known.
-  stretches: List<List<Mark>> = [],
-
+  seam: List<Stretch<Mark>> = [],
   allowance: Size? = none,
   grain: Line<Mark>? = none,
   fold: Line<Mark>? = none,
@@ -137,33 +129,17 @@ fn set_once<T>(edit setting: T?, take value: T) {
   setting = value
 }
 
-fn Draft.add_line(edit self, marks: [Mark]) {
-  for mark in marks {
-    @outline.corners.push(mark.at)
-    @chords.corners.push(mark.at)
-    @stretches.push([mark])
-  }
+fn Draft.add_line(edit self, take marks: List<Mark>) {
+  for end in take marks { @seam.push(Stretch { end }) }
 }
 
 fn Draft.add_curve(edit self, marks: [Mark]) {
-  [first_handle, second_handle, end] = marks.map(mark => mark.at) else fail Problem.bad_curve
-  start = @outline.corners.last() else fail Problem.bad_curve
+  [first_handle, second_handle, end] = marks else fail Problem.bad_curve
+  start = @seam.last()?.end.at else fail Problem.bad_curve
 
-  // One that goes nowhere only repeats a point, and needs no margin.
+  // One that goes nowhere is no curve, and mustn't give its piece a curve's margin.
   if marks.all(mark => mark.at == start) { return }
-  @outline.add_curve(first_handle, second_handle, end)
-  @chords.corners.push(end)
-  @stretches.push(marks)
-  if not outline.are_in_line([start, first_handle, second_handle, end]) {
-    @bends.get_or_insert((start, first_handle, second_handle, end), 0) += 1
-    @bends.get_or_insert((end, second_handle, first_handle, start), 0) -= 1
-  }
-}
-
-// A curve's edges have rounded corners, so they can enclose a hair of cloth where the curve
-// doesn't.
-fn Draft.has_no_area(self) -> Bool {
-  @outline.is_flat() or (@chords.is_flat() and @bends.all((_, balance) => balance == 0))
+  @seam.push(Stretch { handles: [first_handle, second_handle], end })
 }
 
 fn Draft.half(self, reading: Reading, allowance: Size) -> Half {
@@ -173,19 +149,21 @@ fn Draft.half(self, reading: Reading, allowance: Size) -> Half {
 
   if not half.has_edge_on(reading.fold, reading.seam) { fail Problem.no_fold_edge }
   if half.divides(reading.fold, reading.seam) { fail Problem.across_fold }
-  if @has_no_area() { fail Problem.no_area }
+
+  // Area is judged on the points as they were read, just as it is for a whole piece.
+  if enclosed_by(rounded_seam(@seam)) is none { fail Problem.no_area }
   Half.of(reading.fold, reading.seam, allowance, reading.error) else fail Problem.no_area
 }
 
 // A missing allowance or grain line is refused, since a guess could spoil the cloth.
 fn Draft.finish(self, usual_allowance: Size?) -> Piece {
-  claim if succeeds and @fold is none {
+  claim if succeeds and @fold is none and flattened(rounded_seam(@seam)) returns drawn {
     (@allowance else usual_allowance) is some(allowance)
       and @grain is some(grain)
-      and result.outline.is_on_grain(Outline { ..@outline, allowance }, rounded(grain))
+      and result.outline.is_on_grain(Outline { ..drawn, allowance }, rounded(grain))
   }
 
-  claim if succeeds and @fold is some(fold) and Reading(fold, @grain, @stretches) returns reading {
+  claim if succeeds and @fold is some(fold) and Reading(fold, @grain, @seam) returns reading {
     (@allowance else usual_allowance) is some(allowance)
       and @half(reading, allowance) returns half
       and result.outline.is_on_grain(half.opened(), reading.grain)
@@ -200,14 +178,13 @@ fn Draft.finish(self, usual_allowance: Size?) -> Piece {
   allowance = @allowance else usual_allowance else fail Problem.no_allowance
   quantity = @quantity else Quantity {}
   if @fold is some(fold) {
-    reading = Reading(fold, @grain, @stretches)
+    reading = Reading(fold, @grain, @seam)
     return Piece.of_half(@name, @half(reading, allowance), reading.grain, quantity)
   }
 
   grain = @grain else fail Problem.no_grain
-  if @has_no_area() { fail Problem.no_area }
-  drawn = Outline { ..@outline, allowance }
-  Piece { name: @name, outline: drawn.on_grain(rounded(grain)), quantity }
+  drawn = enclosed_by(rounded_seam(@seam)) else fail Problem.no_area
+  Piece { name: @name, outline: Outline { ..drawn, allowance }.on_grain(rounded(grain)), quantity }
 }
 
 fn Piece.of_half(name: Str, half: Half, grain: Line<Point>, quantity: Quantity) -> Piece {

@@ -1,23 +1,31 @@
 // A half as its pattern gives it. Rounding to micrometers can take a point off a slanted fold, or
 // tilt a grain line, so what's on the fold or parallel to it is judged before that.
 import ./exact { Exact, add_up_to_zero }
-import ./half { Stretch }
 import ./line { Line, are_parallel, is_on }
 import ./measure { Unit }
 import ./outline { Point, nearest, rounding_error }
+import ./seam { Stretch }
 
 // A point to the nearest micrometer, and its numbers as they were written.
 pub data Mark { at: Point, unit: Unit, x: Text, y: Text }
 
 pub fn rounded(line: Line<Mark>) -> Line<Point> { Line { tail: line.tail.at, head: line.head.at } }
 
+pub fn rounded_seam(seam: [Stretch<Mark>]) -> List<Stretch<Point>> {
+  seam.map(stretch => stretch.map(mark => mark.at))
+}
+
 // A half in whole micrometers. `error` is how far its points may have moved since they were read.
-pub data Reading { fold: Line<Point>, grain: Line<Point>, seam: List<Stretch>, error: Size = 0 }
+pub data Reading {
+  fold: Line<Point>,
+  grain: Line<Point>,
+  seam: List<Stretch<Point>>,
+  error: Size = 0,
+}
 
 const origin = Point { x: 0, y: 0 }
 
-// Each stretch of the seam line is its handles, if it has any, and then its end.
-pub fn Reading.new(fold: Line<Mark>, grain: Line<Mark>?, seam: [List<Mark>]) -> Reading {
+pub fn Reading.new(fold: Line<Mark>, grain: Line<Mark>?, seam: [Stretch<Mark>]) -> Reading {
   // With no grain line, a half's is its fold. A parallel one only says which way that points.
   claim {
     (tail, head) = (result.fold.tail, result.fold.head)
@@ -32,13 +40,12 @@ pub fn Reading.new(fold: Line<Mark>, grain: Line<Mark>?, seam: [List<Mark>]) -> 
   // Unless it's been turned, a half has the points that were read.
   claim result.error > 0 or (result.fold.tail == fold.tail.at and result.fold.head == fold.head.at)
   claim result.seam.size == seam.size
-  claim result.error > 0
-    or every i, marks in seam { result.seam[i].end == marks[marks.size - 1].at }
+  claim result.error > 0 or every i, stretch in seam { result.seam[i].end == stretch.end.at }
 
   // No rounding takes a point off a level fold. So if one has come off this fold, the half is read
   // again, as if its paper had been turned to make the fold level.
   is_turned = seam.any(
-    marks => marks.any(mark => not is_on(rounded(fold), mark.at) and is_written_on(fold, mark))
+    stretch => stretch.any(mark => not is_on(rounded(fold), mark.at) and is_written_on(fold, mark))
   )
   (tail, head) = if is_turned {
     (origin, Point { x: 1, y: 0 })
@@ -58,10 +65,11 @@ pub fn Reading.new(fold: Line<Mark>, grain: Line<Mark>?, seam: [List<Mark>]) -> 
       some(given) if is_turned => Line { tail: origin, head: bearing_of(fold, given) }
       some(given) => rounded(given)
     },
-    seam: seam.map(marks => {
-      points = marks.map(mark => if is_turned { locate(fold, mark) } else { mark.at })
-      Stretch { handles: points[..points.size - 1], end: points[points.size - 1] }
-    }),
+    seam: seam.map(stretch => stretch.map(mark => if is_turned {
+      locate(fold, mark)
+    } else {
+      mark.at
+    })),
     error: if is_turned { rounding_error } else { 0 },
   }
 }
