@@ -4,7 +4,7 @@ import ./line { Line }
 import ./measure { Unit }
 import ./outline { Outline, Point }
 import ./seam { Stretch, enclosed_by, flattened }
-import ./written { Mark, Reading, rounded, rounded_seam }
+import ./written { Mark, Reading, is_tilted, loses_point, rounded, rounded_seam }
 
 pub const max_count = 10_000
 
@@ -168,6 +168,19 @@ fn Draft.finish(self, usual_allowance: Size?) -> Piece {
       and @half(reading, allowance) returns half
       and result.outline.is_on_grain(half.opened(), reading.grain)
       and result.half == half.on_fold(reading.grain)
+  }
+
+  // Unless rounding takes a point off its fold or tilts its grain line, a half has the fold and the
+  // grain line that were read, direction included. With no grain line, that's its fold.
+  claim if succeeds and @fold is some(fold) and Reading(fold, @grain, @seam) returns reading {
+    if not loses_point(fold, @seam) and not (@grain is some(given) and is_tilted(fold, given)) {
+      grain = rounded(@grain else fold)
+      (@allowance else usual_allowance) is some(allowance)
+        and @half(reading, allowance) returns half
+        and half.fold == rounded(fold)
+        and result.outline.is_on_grain(half.opened(), grain)
+        and result.half == half.on_fold(grain)
+    }
   }
 
   claim if succeeds and @fold is none { result.half is none }

@@ -254,6 +254,16 @@ test "what's exact once it's rounded is on the fold, or parallel to it, too" {
   expect piece.half is some(half) and half.corners.size == 4
 }
 
+// The proofs leave out these halves. The first grain line is parallel only as it's written, the
+// second only once it's rounded, and the extra point is one that rounding takes off the fold.
+test "a half points the way its grain line does, whatever rounding does to either" {
+  (far, extra) = (each("4.0625,12.1875", "1,3.00001"), each("", "4.0625,12.1875"))
+  for (grain, way) in [("0,0 {far}", 1), ("{far} 0,0", -1)] {
+    half = parse("{sixteenths} {extra}\ngrain {grain}")[0].half else panic("it's on the fold")
+    expect half.corners[half.corners.size - 1].x.sign() == way
+  }
+}
+
 // Squared paper that lies at any angle. Its numbers count parts of the unit, with `places` digits.
 data Paper { unit: Unit, places: Int, origin: Point, step: Point }
 

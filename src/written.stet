@@ -23,60 +23,83 @@ pub data Reading {
   error: Size = 0,
 }
 
-const origin = Point { x: 0, y: 0 }
-
 pub fn Reading.new(fold: Line<Mark>, grain: Line<Mark>?, seam: [Stretch<Mark>]) -> Reading {
-  // With no grain line, a half's is its fold. A parallel one only says which way that points.
-  claim {
-    (tail, head) = (result.fold.tail, result.fold.head)
-    match grain {
-      none => result.grain == Line { tail, head }
-      some(given) if is_parallel(fold, given) => result.grain == Line { tail, head }
-        or result.grain == Line { tail: head, head: tail }
-      some(given) => result.error > 0 or result.grain == rounded(given)
-    }
+  // With no grain line, a half's is its fold. One that's parallel to the fold stays so.
+  claim if grain is none { result.grain == result.fold }
+  claim if grain is some(given) and is_parallel(fold, given) {
+    are_parallel(result.fold, result.grain)
   }
 
-  // Unless it's been turned, a half has the points that were read.
-  claim result.error > 0 or (result.fold.tail == fold.tail.at and result.fold.head == fold.head.at)
+  // Where rounding does no harm, a half has just what was read, and so points along its grain line.
+  claim if not loses_point(fold, seam) {
+    result.fold == rounded(fold) and result.seam == rounded_seam(seam)
+  }
+
+  claim if not loses_point(fold, seam) and grain is some(given) and not is_tilted(fold, given) {
+    result.grain == rounded(given)
+  }
+
+  claim result.error == if loses_point(fold, seam) { rounding_error } else { 0 }
   claim result.seam.size == seam.size
-  claim result.error > 0 or every i, stretch in seam { result.seam[i].end == stretch.end.at }
 
-  // No rounding takes a point off a level fold. So if one has come off this fold, the half is read
-  // again, as if its paper had been turned to make the fold level.
-  is_turned = seam.any(
-    stretch => stretch.any(mark => not is_on(rounded(fold), mark.at) and is_written_on(fold, mark))
-  )
-  (tail, head) = if is_turned {
-    (origin, Point { x: 1, y: 0 })
-  } else {
-    (fold.tail.at, fold.head.at)
-  }
-
+  if loses_point(fold, seam) { return Reading.leveled(fold, grain, seam) }
   Reading {
-    fold: Line { tail, head },
+    fold: rounded(fold),
     grain: match grain {
-      none => Line { tail, head }
-      some(given) if is_parallel(fold, given) => if resolve(fold, direction(given)).0 > 0.0 {
-        Line { tail, head }
-      } else {
-        Line { tail: head, head: tail }
-      }
-      some(given) if is_turned => Line { tail: origin, head: bearing_of(fold, given) }
+      none => rounded(fold)
+      some(given) if is_tilted(fold, given) => pointed_like(given, fold, rounded(fold))
       some(given) => rounded(given)
     },
-    seam: seam.map(stretch => stretch.map(mark => if is_turned {
-      locate(fold, mark)
-    } else {
-      mark.at
-    })),
-    error: if is_turned { rounding_error } else { 0 },
+    seam: rounded_seam(seam),
   }
 }
 
+// No rounding takes a point off a level fold. So this reads the half again, as if its paper had
+// been rotated to make the fold level.
+fn Reading.leveled(fold: Line<Mark>, grain: Line<Mark>?, seam: [Stretch<Mark>]) -> Reading {
+  level = Line { tail: Point { x: 0, y: 0 }, head: Point { x: 1, y: 0 } }
+  Reading {
+    fold: level,
+    grain: match grain {
+      none => level
+      some(given) if is_parallel(fold, given) => pointed_like(given, fold, level)
+      some(given) => Line { ..level, head: bearing_of(fold, given) }
+    },
+    seam: seam.map(stretch => stretch.map(mark => locate(fold, mark))),
+    error: rounding_error,
+  }
+}
+
+// Whether rounding takes any point or handle off the fold.
+pub fn loses_point(fold: Line<Mark>, seam: [Stretch<Mark>]) -> Bool {
+  // The claims that leave out such a half leave out no other.
+  claim if result {
+    any stretch in seam {
+      any mark in stretch.handles + [stretch.end] {
+        not is_on(rounded(fold), mark.at) and is_written_on(fold, mark)
+      }
+    }
+  }
+
+  seam.any(stretch => {
+    stretch.any(mark => not is_on(rounded(fold), mark.at) and is_written_on(fold, mark))
+  })
+}
+
+// Whether rounding changes whether the grain line is parallel to the fold.
+pub fn is_tilted(fold: Line<Mark>, grain: Line<Mark>) -> Bool {
+  are_parallel(rounded(fold), rounded(grain)) != runs_like(fold, grain.tail, grain.head)
+}
+
 // It's enough for them to be parallel either as they were written or as they were read.
-fn is_parallel(line: Line<Mark>, other: Line<Mark>) -> Bool {
-  are_parallel(rounded(line), rounded(other)) or runs_like(line, other.tail, other.head)
+fn is_parallel(fold: Line<Mark>, grain: Line<Mark>) -> Bool {
+  are_parallel(rounded(fold), rounded(grain)) or runs_like(fold, grain.tail, grain.head)
+}
+
+// `line` stands for the fold. It's reversed if the grain line was written pointing the other way.
+fn pointed_like(grain: Line<Mark>, fold: Line<Mark>, line: Line<Point>) -> Line<Point> {
+  (along, _) = resolve(fold, direction(grain))
+  if along > 0.0 { line } else { Line { tail: line.head, head: line.tail } }
 }
 
 fn is_written_on(line: Line<Mark>, mark: Mark) -> Bool { runs_like(line, line.tail, mark) }
@@ -113,6 +136,7 @@ fn bearing_of(line: Line<Mark>, other: Line<Mark>) -> Point {
   Point { x: nearest(length * along), y: nearest(length * aside) }
 }
 
+// How much of a way is along the line, and how much is to its side.
 fn resolve(line: Line<Mark>, way: (F64, F64)) -> (F64, F64) {
   (dx, dy) = direction(line)
   (way.0 * dx + way.1 * dy, way.1 * dx - way.0 * dy)
