@@ -15,7 +15,7 @@ const nearby_places = 3
 // An attempt is charged at least this many trials, since it also has to lift and lay pieces.
 // A half takes as long to lay as any piece but needs hardly any trials, so many halves cost more.
 pub fn least_charge(job: Job) -> Int {
-  max(least_trials_an_attempt, least_trials_a_half * job.on_fold)
+  max(least_trials_an_attempt, least_trials_a_half * job.half_count)
 }
 
 const least_trials_an_attempt = 200
@@ -109,7 +109,7 @@ pub fn choices_of(steps: [Step]) -> List<Choice> { steps.map(step => step.choice
 
 pub fn largest_first(job: Job) -> List<Choice> {
   var choices = List<Choice>()
-  for i, shape in job.shapes { choices.grow_by(shape.count, Choice { shape: i }) }
+  for i, shape in job.shapes { choices.grow_by(shape.cut.count, Choice { shape: i }) }
   choices.sort_by(choice => {
     picture = job.shapes[choice.shape].upright.silhouette
     -picture.columns * picture.rows

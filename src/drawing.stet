@@ -175,16 +175,16 @@ fn add_pieces(edit svg: Text, plan: Plan, start: Int) {
       label.place(shape.pose(each.is_turned).outline, letters)
     })
 
-    svg.add(piece(shape, each, start, colors[shape.piece % colors.size], place).xml())
+    svg.add(piece(shape, each, start, colors[shape.cut.piece % colors.size], place).xml())
   }
 }
 
 fn caption(shape: Shape) -> Text {
-  if shape.is_mirrored { "{shape.name} (mirror)" } else { shape.name }
+  if shape.cut.is_mirrored { "{shape.name} (mirror)" } else { shape.name }
 }
 
 fn label_text(shape: Shape) -> List<Text> {
-  if shape.layers.note is some(note) { [caption(shape), note] } else { [caption(shape)] }
+  if shape.cut.layers.note is some(note) { [caption(shape), note] } else { [caption(shape)] }
 }
 
 fn piece(shape: Shape, placement: Placement, start: Int, color: Str, place: Label) -> Html {

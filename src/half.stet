@@ -70,7 +70,7 @@ pub fn Half.of(
 
 // The half as it lies on folded cloth, with its grain line pointing along x, its fold along y = 0
 // and the rest of it below. Returns none if it can't lie like that.
-pub fn Half.on_fold(self, grain: Line<Point>) -> Outline? {
+pub fn Half.folded(self, grain: Line<Point>) -> Outline? {
   spec dx = grain.head.x - grain.tail.x
   spec dy = grain.head.y - grain.tail.y
   claim (result is not none) == is_parallel(@fold, dx, dy)

@@ -33,27 +33,19 @@ pub type Pose {
 type OutlineCount = Int where 1 <= it <= 2 * max_count
 
 // Some outlines that are all cut the same way. `piece` is a position among the job's pieces.
-data Cut { piece: Size, is_mirrored: Bool = false, layers: Layers, count: OutlineCount }
+pub data Cut { piece: Size, is_mirrored: Bool = false, layers: Layers, count: OutlineCount }
 
 // A piece makes two shapes if it's a pair on one layer, or is cut two at a time with one left over.
 // Both poses keep the grain line along the cloth, and there are no others. On a cloth with a nap,
 // it can't be turned.
-pub data Shape {
-  piece: Size,
-  name: Text,
-  is_mirrored: Bool,
-  layers: Layers,
-  count: OutlineCount,
-  upright: Pose,
-  turned: Pose?,
-}
+pub data Shape { cut: Cut, name: Text, upright: Pose, turned: Pose? }
 
 pub type Job {
   pub readonly fabric: Fabric,
   pub readonly shapes: List<Shape>,
 
-  // How many outlines lie on the fold.
-  pub readonly on_fold: Size = 0,
+  // How many of the outlines are halves on the fold.
+  pub readonly half_count: Size = 0,
 }
   claim every shape in @shapes { (shape.turned is none) == @fabric.has_nap }
 
@@ -63,27 +55,26 @@ pub data TooWide { name: Text, rows: Int }
 pub fn Job.new(pieces: [Piece], fabric: Fabric) -> Job {
   claim if succeeds { result.fabric == fabric and result.is_one_layer_of(pieces) }
 
-  var wanted = List<(Int, Bool)>()
+  var cuts = List<Cut>()
   for i, piece in pieces {
-    invariant wanted.size == shape_count(pieces[..i])
+    invariant cuts.size == shape_count(pieces[..i])
+    invariant every cut in cuts { cut.layers is :one_layer }
     invariant every done in 0..i {
       at = shape_count(pieces[..done])
-      wanted.get(at) == (done, false)
-        and (not pieces[done].quantity.is_pairs or wanted.get(at + 1) == (done, true))
+      at + Int(pieces[done].quantity.is_pairs) < cuts.size
+        and cuts[at].is_single(done, pieces[done], is_mirrored: false)
+        and (not pieces[done].quantity.is_pairs
+          or cuts[at + 1].is_single(done, pieces[done], is_mirrored: true))
     }
 
     rows = rows_of(piece.outline)
     if rows > fabric.rows { fail TooWide { name: piece.name, rows } }
-    wanted.push((i, false))
-    if piece.quantity.is_pairs { wanted.push((i, true)) }
+    cut = Cut { piece: i, layers: :one_layer, count: piece.quantity.count }
+    cuts.push(cut)
+    if piece.quantity.is_pairs { cuts.push(Cut { ..cut, is_mirrored: true }) }
   }
 
-  shapes = parallel.map(wanted, ((i, is_mirrored)) => {
-    cut = Cut { piece: i, is_mirrored, layers: :one_layer, count: pieces[i].quantity.count }
-    Shape(pieces[i], cut, fabric.has_nap)
-  })
-
-  Job { fabric, shapes }
+  Job.of_cuts(pieces, cuts, fabric)
 }
 
 // The job for folded cloth. `fabric` has the folded width, which all the pieces have to fit.
@@ -104,16 +95,26 @@ pub fn Job.folded(pieces: [Piece], fabric: Fabric) -> Job {
     cuts.append(folded_cuts(i, piece, fabric.has_nap))
   }
 
-  shapes =
-    parallel.filled_by(cuts.size, i => Shape.folded(pieces[cuts[i].piece], cuts[i], fabric.has_nap))
+  job = Job.of_cuts(pieces, cuts, fabric)
 
   // The shapes give the same pieces as their cuts, which the loop has counted.
   prove every i in 0..pieces.size {
-    shapes.sum(shape => shape.cut().gives(i)) == cuts.sum(cut => cut.gives(i))
+    job.shapes.sum(shape => shape.cut.gives(i)) == cuts.sum(cut => cut.gives(i))
   }
 
-  on_fold = shapes.sum(shape => if shape.layers is :on_fold { shape.count } else { 0 })
-  Job { fabric, shapes, on_fold }
+  job
+}
+
+// It has a shape for each cut.
+fn Job.of_cuts(pieces: [Piece], cuts: [Cut], fabric: Fabric) -> Job {
+  claim result.fabric == fabric and result.shapes.size == cuts.size
+  claim every i, shape in result.shapes {
+    shape.cut == cuts[i] and pieces.get(shape.cut.piece) is some(piece) and shape.lies_as(piece)
+  }
+
+  shapes = parallel.map(cuts, cut => Shape(pieces[cut.piece], cut, fabric.has_nap))
+  half_count = cuts.sum(cut => if cut.layers is :on_fold { cut.count } else { 0 })
+  Job { fabric, shapes, half_count }
 }
 
 // How to cut the piece at position `i` from folded cloth.
@@ -157,7 +158,7 @@ pub fn folded_rows(piece: Piece) -> Int {
 // There's a shape for each piece, then its mirror image if it's a pair, and no other.
 pub spec fn Job.is_one_layer_of(self, pieces: [Piece]) -> Bool {
   @shapes.size == shape_count(pieces)
-    and (every shape in @shapes { shape.layers is :one_layer })
+    and (every shape in @shapes { shape.cut.layers is :one_layer })
     and every i, piece in pieces {
       at = shape_count(pieces[..i])
       @shapes[at].is_cut_singly_from(i, piece, is_mirrored: false)
@@ -167,21 +168,18 @@ pub spec fn Job.is_one_layer_of(self, pieces: [Piece]) -> Bool {
 }
 
 spec fn Shape.is_cut_singly_from(self, i: Int, piece: Piece, is_mirrored: Bool) -> Bool {
-  @piece == i and @count == piece.quantity.count and @is_cut_from(piece, is_mirrored)
+  @cut.is_single(i, piece, is_mirrored) and @is_cut_from(piece, is_mirrored)
+}
+
+spec fn Cut.is_single(self, i: Int, piece: Piece, is_mirrored: Bool) -> Bool {
+  @piece == i and @count == piece.quantity.count and @is_mirrored == is_mirrored
 }
 
 // Each shape is one of the pieces. However they're cut, no whole piece is lost or gained.
 pub spec fn Job.is_folded_of(self, pieces: [Piece]) -> Bool {
   (every shape in @shapes {
-    pieces.get(shape.piece) is some(piece) and shape.is_cut_folded_from(piece, @fabric.has_nap)
-  })
-    and every i, piece in pieces {
-      @shapes.sum(shape => shape.cut().gives(i)) == asked_for(piece)
-    }
-}
-
-spec fn Shape.cut(self) -> Cut {
-  Cut { piece: @piece, is_mirrored: @is_mirrored, layers: @layers, count: @count }
+    pieces.get(shape.cut.piece) is some(piece) and shape.is_cut_folded_from(piece, @fabric.has_nap)
+  }) and every i, piece in pieces { @shapes.sum(shape => shape.cut.gives(i)) == asked_for(piece) }
 }
 
 // How many whole pieces this gives of the one at position `i`.
@@ -212,7 +210,7 @@ spec fn shape_count(pieces: [Piece]) -> Int {
 spec fn Shape.is_cut_from(self, piece: Piece, is_mirrored: Bool) -> Bool {
   across = if is_mirrored { -1 } else { 1 }
   @name == piece.name
-    and @is_mirrored == is_mirrored
+    and @cut.is_mirrored == is_mirrored
     and not @upright.is_on_fold
     and @upright.outline.is_copy(piece.outline, along: 1, across)
     and if @turned is some(pose) {
@@ -224,11 +222,13 @@ spec fn Shape.is_cut_from(self, piece: Piece, is_mirrored: Bool) -> Bool {
 
 // Whether cutting the shape from folded cloth gives the piece.
 spec fn Shape.is_cut_folded_from(self, piece: Piece, has_nap: Bool) -> Bool {
-  @cut().suits(piece, has_nap) and @lies_folded_as(piece)
+  @cut.suits(piece, has_nap) and @lies_as(piece)
 }
 
-spec fn Shape.lies_folded_as(self, piece: Piece) -> Bool {
-  half = piece.half else return @is_cut_from(piece, @is_mirrored)
+// Whether its poses are of the piece's half if it's cut on the fold, and otherwise of all of it.
+spec fn Shape.lies_as(self, piece: Piece) -> Bool {
+  if @cut.layers is not :on_fold { return @is_cut_from(piece, @cut.is_mirrored) }
+  half = piece.half else return false
   @name == piece.name
     and @upright.is_half(half, along: 1)
     and if @turned is some(pose) { pose.is_half(half, along: -1) } else { true }
@@ -241,38 +241,21 @@ spec fn Pose.is_half(self, half: Outline, along: Int) -> Bool {
     and every i, corner in half.corners { @outline.corners[i].y == corner.y }
 }
 
-fn Shape.folded(piece: Piece, cut: Cut, has_nap: Bool) -> Shape {
-  claim result.lies_folded_as(piece) and (result.turned is none) == has_nap
-  claim result.cut() == cut
-
-  half = piece.half else return Shape(piece, cut, has_nap)
-
-  // The whole piece is its own mirror image. When it's turned, its other half is on the top layer.
-  Shape {
-    piece: cut.piece,
-    name: piece.name,
-    is_mirrored: cut.is_mirrored,
-    layers: cut.layers,
-    count: cut.count,
-    upright: Pose.on_fold(half),
-    turned: if has_nap { none } else { Pose.on_fold(half.turned().mirrored()) },
-  }
-}
-
 fn Shape.new(piece: Piece, cut: Cut, has_nap: Bool) -> Shape {
-  claim result.is_cut_from(piece, cut.is_mirrored) and (result.turned is none) == has_nap
-  claim result.cut() == cut
+  claim result.cut == cut and result.lies_as(piece) and (result.turned is none) == has_nap
+
+  if cut.layers is :on_fold {
+    half = piece.half else panic("only a half is cut on the fold")
+
+    // The whole piece is its own mirror image. When it's turned, its other half is on the top
+    // layer.
+    turned: Pose? = if has_nap { none } else { Pose.of_half(half.turned().mirrored()) }
+    return Shape { cut, name: piece.name, upright: Pose.of_half(half), turned }
+  }
 
   outline = if cut.is_mirrored { piece.outline.mirrored() } else { piece.outline }
-  Shape {
-    piece: cut.piece,
-    name: piece.name,
-    is_mirrored: cut.is_mirrored,
-    layers: cut.layers,
-    count: cut.count,
-    upright: Pose(outline),
-    turned: if has_nap { none } else { Pose(outline.turned()) },
-  }
+  turned: Pose? = if has_nap { none } else { Pose(outline.turned()) }
+  Shape { cut, name: piece.name, upright: Pose(outline), turned }
 }
 
 fn Pose.new(outline: Outline) -> Pose {
@@ -282,7 +265,7 @@ fn Pose.new(outline: Outline) -> Pose {
   Pose { silhouette: silhouette.render(moved), outline: moved, is_on_fold: false }
 }
 
-fn Pose.on_fold(half: Outline) -> Pose {
+fn Pose.of_half(half: Outline) -> Pose {
   claim result.is_half(half, along: 1)
 
   moved = half.measured_from(Point { x: half.bounds().0.x, y: 0 })

@@ -16,7 +16,8 @@ fn corners(pose: Pose) -> List<(Int, Int)> {
 
 test "a pair is a shape and its mirror image, and each can be turned end for end" {
   job = Job(pattern.parse(wedges), Fabric { rows: 20, has_nap: false })
-  expect job.shapes.map(shape => (shape.is_mirrored, shape.count)) == [(false, 3), (true, 3)]
+  expect job.shapes.map(shape => (shape.cut.is_mirrored, shape.cut.count))
+    == [(false, 3), (true, 3)]
   expect corners(job.shapes[0].pose(false)) == [(0, 0), (30, 0), (0, 20)]
   expect corners(job.shapes[0].pose(true)) == [(30, 20), (0, 20), (30, 0)]
   expect corners(job.shapes[1].pose(false)) == [(0, 20), (30, 20), (0, 0)]
@@ -40,7 +41,7 @@ test "on folded cloth, a pair is cut through both layers, and a lopsided piece f
     has_nap: false,
   })
 
-  expect job.shapes.map(shape => (shape.layers, shape.count)) == [(layers, 3)]
+  expect job.shapes.map(shape => (shape.cut.layers, shape.cut.count)) == [(layers, 3)]
   expect corners(job.shapes[0].pose(false)) == [(0, 0), (30, 0), (0, 20)]
 }
 
@@ -54,15 +55,15 @@ test "a symmetrical piece is cut two at a time, and an odd one from the top laye
   )
   pieces = pattern.parse(wedges.replace("3 pairs", cut).replace("30,0", "30,10"))
   job = Job.folded(pieces, Fabric { rows: 20, has_nap: each(false, true) })
-  expect job.shapes.map(shape => "{shape.count} {shape.layers.name}").join(", ") == expected
+  expect job.shapes.map(shape => "{shape.cut.count} {shape.cut.layers.name}").join(", ") == expected
 }
 
 test "a half goes on the fold once for each whole piece, and stays there when it's turned" {
   pieces = pattern.parse(wedges.replace("grain", "fold").replace("allowance 0", "allowance 2"))
   expect folded_rows(pieces[0]) == 22
   job = Job.folded(pieces, Fabric { rows: 22, has_nap: false })
-  expect job.shapes.map(shape => (shape.layers, shape.count)) == [(:on_fold, 6)]
-    and job.on_fold == 6
+  expect job.shapes.map(shape => (shape.cut.layers, shape.cut.count)) == [(:on_fold, 6)]
+    and job.half_count == 6
   expect corners(job.shapes[0].pose(false)) == [(32, 0), (2, 20), (2, 0)]
   expect corners(job.shapes[0].pose(true)) == [(2, 0), (32, 20), (32, 0)]
   expect job.shapes[0].pose(each(false, true)).silhouette.rows == 22
@@ -91,7 +92,7 @@ fn cutting(text: Str, has_nap: Bool) -> List<(Layers, Int, Bitmap, Bitmap)>? {
   pieces = pattern.parse(text) catch _ { return none }
   fabric = Fabric { rows: 100, has_nap }
   (Job.folded(pieces, fabric).shapes + Job(pieces, fabric).shapes).map(shape => {
-    (shape.layers, shape.count, shape.pose(false).silhouette, shape.pose(true).silhouette)
+    (shape.cut.layers, shape.cut.count, shape.pose(false).silhouette, shape.pose(true).silhouette)
   })
 }
 

@@ -26,7 +26,7 @@ spec fn is_stencil_of(stencils: [Stencil], number: Int, job: Job, pose: Int) -> 
 pub fn Kit.of(job: Job) -> Kit? {
   claim if result is some(kit) { identical(kit.job, job) }
 
-  if job.shapes.sum(shape => shape.count) > max_pieces or job.fabric.rows > stencil.max_rows {
+  if job.shapes.sum(shape => shape.cut.count) > max_pieces or job.fabric.rows > stencil.max_rows {
     return none
   }
 

@@ -45,7 +45,7 @@ pub fn Jobs.arrange(take self, trials: Size, cores: Int) -> Plans {
   }
 }
 
-fn outline_count(job: Job) -> Int { job.shapes.sum(shape => shape.count) }
+fn outline_count(job: Job) -> Int { job.shapes.sum(shape => shape.cut.count) }
 
 fn arrange_part(take job: Job, trials: Size, cores: Int) -> Plan {
   claim identical(result.job, job)
@@ -83,5 +83,5 @@ pub proof fn parts_are_on_cloth_to_buy(plans: Plans, i: Int, point: Point) {
 pub fn Plans.whole_pieces(self) -> Int { whole_pieces(@folded) + whole_pieces(@opened) }
 
 fn whole_pieces(plan: Plan) -> Int {
-  plan.placements.sum(each => plan.job.shapes[each.shape].layers.pieces)
+  plan.placements.sum(each => plan.job.shapes[each.shape].cut.layers.pieces)
 }

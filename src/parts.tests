@@ -23,7 +23,7 @@ fn jobs_for(rows: Size, is_folded: Bool = true) -> Jobs {
 }
 
 fn cuts(job: Job) -> Text {
-  job.shapes.map(shape => "{shape.name} {shape.layers.name}").join(", ")
+  job.shapes.map(shape => "{shape.name} {shape.cut.layers.name}").join(", ")
 }
 
 test "only a piece that's too wide for the folded width goes on the opened part" {

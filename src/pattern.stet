@@ -167,7 +167,7 @@ fn Draft.finish(self, usual_allowance: Size?) -> Piece {
     (@allowance else usual_allowance) is some(allowance)
       and @half(reading, allowance) returns half
       and result.outline.is_on_grain(half.opened(), reading.grain)
-      and result.half == half.on_fold(reading.grain)
+      and result.half == half.folded(reading.grain)
   }
 
   // Unless rounding takes a point off its fold or tilts its grain line, a half has the fold and the
@@ -179,7 +179,7 @@ fn Draft.finish(self, usual_allowance: Size?) -> Piece {
         and @half(reading, allowance) returns half
         and half.fold == rounded(fold)
         and result.outline.is_on_grain(half.opened(), grain)
-        and result.half == half.on_fold(grain)
+        and result.half == half.folded(grain)
     }
   }
 
@@ -203,9 +203,9 @@ fn Draft.finish(self, usual_allowance: Size?) -> Piece {
 fn Piece.of_half(name: Str, half: Half, grain: Line<Point>, quantity: Quantity) -> Piece {
   claim result.name == name and result.quantity == quantity
   claim result.outline.is_on_grain(half.opened(), grain)
-  claim result.half == half.on_fold(grain)
+  claim result.half == half.folded(grain)
 
-  Piece { name, outline: half.opened().on_grain(grain), quantity, half: half.on_fold(grain) }
+  Piece { name, outline: half.opened().on_grain(grain), quantity, half: half.folded(grain) }
 }
 
 // A name goes into messages and an XML file, which can't hold U+FFFE or U+FFFF either.

@@ -17,7 +17,9 @@ pub type Plan {
   claim every each in @placements { each.shape < @job.shapes.size }
 
   // Each shape is cut as many times as the job asks.
-  claim every i, shape in @job.shapes { @placements.count(each => each.shape == i) == shape.count }
+  claim every i, shape in @job.shapes {
+    @placements.count(each => each.shape == i) == shape.cut.count
+  }
 
   // On a cloth with a nap, no piece is turned.
   claim every each in @placements { not (@job.fabric.has_nap and each.is_turned) }
@@ -127,7 +129,7 @@ pub fn Plan.new(take job: Job, take placements: List<Placement>) -> Plan {
 
   if placements.any(each => each.shape >= job.shapes.size) { fail Fault.wrong_pieces }
   for i, shape in job.shapes {
-    if placements.count(each => each.shape == i) != shape.count { fail Fault.wrong_pieces }
+    if placements.count(each => each.shape == i) != shape.cut.count { fail Fault.wrong_pieces }
   }
 
   if job.fabric.has_nap and placements.any(each => each.is_turned) { fail Fault.against_nap }

@@ -135,7 +135,9 @@ test "so it does on folded cloth, where both keep the halves on the fold" (size:
   trials = sim.one_of([0, 1000, 10_000])
   steps = plain_search(job, trials)
   expect Kit.of(job) is some(kit) and quick_search.search(kit, trials, 4) == steps
-  expect steps.all(step => step.at.y == 0 or job.shapes[step.choice.shape].layers is not :on_fold)
+  expect steps.all(
+    step => step.at.y == 0 or job.shapes[step.choice.shape].cut.layers is not :on_fold
+  )
 }
 
 test "so it does for a real garment" {
