@@ -192,56 +192,66 @@ fn piece(shape: Shape, placement: Placement, start: Int, color: Str, place: Labe
   """
     <g transform="translate({start + placement.at.x} {placement.at.y})">
     <title>{caption(shape)}</title>
-    {lines(pose, color)}
+    {clipped_lines(pose, color)}
     {writing(label_text(shape), place, placement.is_turned)}
     </g>
 
     """
 }
 
-// A stroke with round joins covers just what's within half its width of a line. So the first one
-// is the piece with its allowance, and the second leaves only its rim showing, as the cutting line.
-fn lines(pose: Pose, color: Str) -> Html {
-  if pose.is_on_fold {
-    return """
-      <g clip-path="url(#below-fold)">{lines_between_folds(pose.outline, color)}</g>
-      """
-  }
-
-  if not pose.outline.folds.is_empty() { return lines_between_folds(pose.outline, color) }
-  points = written(pose.outline.corners)
-  allowance = pose.outline.allowance
-  if allowance == 0 {
-    return """
-      <polygon points="{points}" fill="{color}" stroke="{ink}"/>
-      """
-  }
-
-  (outer, inner) = stroke_widths(allowance)
+// A half on the fold has no allowance over it.
+fn clipped_lines(pose: Pose, color: Str) -> Html {
+  all = lines(pose.outline, color)
+  if not pose.is_on_fold { return all }
   """
-    <polygon points="{points}" stroke="{ink}" stroke-width="{outer}" stroke-linejoin="round"/>
-    <polygon points="{points}" fill="{color}" stroke="{color}" stroke-width="{inner}" stroke-linejoin="round"/>
-    <polygon points="{points}" fill="none" stroke="{ink}" stroke-dasharray="8 6"/>
+    <g clip-path="url(#below-fold)">{all}</g>
     """
 }
 
-// The same, with no stroke along a fold.
-fn lines_between_folds(outline: Outline, color: Str) -> Html {
-  points = written(outline.corners)
-  seam = outline.between_folds().map(stretch => "M{written(stretch)}").join(" ")
-  if outline.allowance == 0 {
-    return """
-      <polygon points="{points}" fill="{color}"/>
-      <path d="{seam}" fill="none" stroke="{ink}"/>
-      """
-  }
-
+// A stroke with round joins covers just what's within half its width of a line. So the first one
+// is the piece with its allowance, and the second leaves only its rim showing, as the cutting line.
+fn lines(outline: Outline, color: Str) -> Html {
+  tracing = Tracing(outline)
+  if outline.allowance == 0 { return tracing.painted(Paint { fill: color, stroke: ink }) }
   (outer, inner) = stroke_widths(outline.allowance)
   """
-    <path d="{seam}" fill="none" stroke="{ink}" stroke-width="{outer}" stroke-linejoin="round" stroke-linecap="round"/>
-    <polygon points="{points}" fill="{color}"/>
-    <path d="{seam}" fill="none" stroke="{color}" stroke-width="{inner}" stroke-linejoin="round" stroke-linecap="round"/>
-    <path d="{seam}" fill="none" stroke="{ink}" stroke-dasharray="8 6"/>
+    {tracing.painted(Paint { stroke: ink, width: outer })}
+    {tracing.painted(Paint { fill: color, stroke: color, width: inner })}
+    {tracing.painted(Paint { fill: no_fill, stroke: ink, dashes: "8 6" })}
+    """
+}
+
+// An attribute that's none is left out.
+data Paint { fill: Str? = none, stroke: Str, width: Str? = none, dashes: Str? = none }
+
+const no_fill = "none"
+
+// An outline's corners as they're written. If it has folds, `path` is the rest of its seam line.
+data Tracing { points: Text, path: Text? }
+
+fn Tracing.new(outline: Outline) -> Tracing {
+  path = outline.between_folds().map(stretch => "M{written(stretch)}").join(" ")
+  Tracing {
+    points: written(outline.corners),
+    path: if outline.folds.is_empty() { none } else { path },
+  }
+}
+
+// A fold gets no stroke, so an outline that has one is filled and stroked separately.
+fn Tracing.painted(self, paint: Paint) -> Html {
+  round: Str? = if paint.width is none { none } else { "round" }
+  path = @path else return """
+    <polygon points="{@points}" fill="{paint.fill}" stroke="{paint.stroke}" stroke-width="{paint.width}" stroke-linejoin="{round}" stroke-dasharray="{paint.dashes}"/>
+    """
+
+  stroke: Html = """
+    <path d="{path}" fill="none" stroke="{paint.stroke}" stroke-width="{paint.width}" stroke-linejoin="{round}" stroke-linecap="{round}" stroke-dasharray="{paint.dashes}"/>
+    """
+
+  if paint.fill is none or paint.fill == no_fill { return stroke }
+  """
+    <polygon points="{@points}" fill="{paint.fill}"/>
+    {stroke}
     """
 }
 
