@@ -1,7 +1,8 @@
 // Draws a plan as SVG. One unit is a millimeter of cloth, and 0,0 is the cloth's top left corner.
 import markup
+import ./arrow { Arrow }
 import ./job { Pose, Shape }
-import ./label { Arrow, Label }
+import ./label { Label }
 import ./measure { add_millimeters, in_millimeters }
 import ./outline { Outline, Point }
 import ./parts { Plans }
@@ -287,16 +288,9 @@ fn writing(text: [Text], place: Label, is_turned: Bool) -> Html {
     """
 }
 
-// It points the way that the pattern's grain line does. Its points are in hundredths of its length,
-// and leave room for the line's own width.
 fn grain_arrow(arrow: Arrow, is_turned: Bool) -> Html {
-  unit = if is_turned { -arrow.length } else { arrow.length }
-  points = [(-47, 0), (47, 0), (32, -10), (47, 0), (32, 10)].map(((along, across)) => Point {
-    x: arrow.center.x + along * unit / 100,
-    y: arrow.center.y + across * arrow.length / 100,
-  })
-
+  (points, width) = (written(arrow.points(is_turned)), in_millimeters(arrow.line_width()))
   """
-    <polyline points="{written(points)}" fill="none" stroke="{ink}" stroke-width="{in_millimeters(arrow.length.ceil_div(36))}" stroke-linejoin="round"/>
+    <polyline points="{points}" fill="none" stroke="{ink}" stroke-width="{width}" stroke-linejoin="round"/>
     """
 }

@@ -1,14 +1,12 @@
 // Finds places inside a piece's cutting line for its lines of text and its grain arrow. Lengths are
 // in micrometers.
+import ./arrow { Arrow, arrow_height }
 import ./measure { millimeter }
 import ./outline { Outline, Point }
 import ./room { Rectangle, Room }
 
 // `size` is the size of the letters, and each of `lines` is the middle of a line's baseline.
 pub data Label { size: Int, lines: List<Point>, arrow: Arrow }
-
-// All of its ink is within `length` along the cloth, and `arrow_height` across it.
-pub data Arrow { center: Point, length: Int }
 
 // Sizes go up in steps of the smallest.
 const smallest_size = millimeter / 10
@@ -22,7 +20,6 @@ pub const rim = 2 * millimeter
 fn line_height(size: Int) -> Int { size * 5 / 4 }
 fn line_width(size: Int, letters: Int) -> Int { size * letters * 6 / 10 }
 fn arrow_length(size: Int) -> Int { size * 26 / 10 }
-fn arrow_height(length: Int) -> Int { length * 3 / 10 }
 
 // `letters` has the length of each line.
 pub fn place(outline: Outline, letters: [Int]) -> Label {
