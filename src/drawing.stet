@@ -2,7 +2,7 @@
 import markup
 import ./arrow { Arrow }
 import ./job { Pose, Shape }
-import ./label { Label }
+import ./label { Label, rim }
 import ./measure { add_millimeters, in_millimeters }
 import ./outline { Outline, Point }
 import ./parts { Plans }
@@ -171,12 +171,12 @@ fn add_pieces(edit svg: Text, plan: Plan, start: Int) {
   var labels = Map<(Int, Bool), Label>()
   for each in plan.placements {
     shape = plan.job.shapes[each.shape]
-    place = labels.get_or_insert_by((each.shape, each.is_turned), () => {
+    label = labels.get_or_insert_by((each.shape, each.is_turned), () => {
       letters = label_text(shape).map(line => line.char_count())
-      label.place(shape.pose(each.is_turned).outline, letters)
+      Label(shape.pose(each.is_turned).outline, letters)
     })
 
-    svg.add(piece(shape, each, start, colors[shape.cut.piece % colors.size], place).xml())
+    svg.add(piece(shape, each, start, colors[shape.cut.piece % colors.size], label).xml())
   }
 }
 
@@ -188,13 +188,13 @@ fn label_text(shape: Shape) -> List<Text> {
   if shape.cut.layers.note is some(note) { [caption(shape), note] } else { [caption(shape)] }
 }
 
-fn piece(shape: Shape, placement: Placement, start: Int, color: Str, place: Label) -> Html {
+fn piece(shape: Shape, placement: Placement, start: Int, color: Str, label: Label) -> Html {
   pose = shape.pose(placement.is_turned)
   """
     <g transform="translate({start + placement.at.x} {placement.at.y})">
     <title>{caption(shape)}</title>
     {clipped_lines(pose, color)}
-    {writing(label_text(shape), place, placement.is_turned)}
+    {writing(label_text(shape), label, placement.is_turned)}
     </g>
 
     """
@@ -257,8 +257,8 @@ fn Tracing.painted(self, paint: Paint) -> Html {
 }
 
 fn stroke_widths(allowance: Size) -> (Text, Text) {
-  rim = min(label.rim, allowance / 2)
-  (in_millimeters(2 * allowance), in_millimeters(2 * (allowance - rim)))
+  within_rim = allowance - min(rim, allowance / 2)
+  (in_millimeters(2 * allowance), in_millimeters(2 * within_rim))
 }
 
 fn written(corners: [Point]) -> Text {
@@ -274,17 +274,17 @@ fn written(corners: [Point]) -> Text {
 }
 
 // Lines of text, and a grain arrow.
-fn writing(text: [Text], place: Label, is_turned: Bool) -> Html {
+fn writing(text: [Text], label: Label, is_turned: Bool) -> Html {
   lines = List<Html>.filled_by(text.size, i => {
-    (x, y) = (in_millimeters(place.lines[i].x), in_millimeters(place.lines[i].y))
+    (x, y) = (in_millimeters(label.lines[i].x), in_millimeters(label.lines[i].y))
     """
-      <text x="{x}" y="{y}" font-size="{in_millimeters(place.size)}" text-anchor="middle">{text[i]}</text>
+      <text x="{x}" y="{y}" font-size="{in_millimeters(label.size)}" text-anchor="middle">{text[i]}</text>
 
       """
   })
 
   """
-    {lines}{grain_arrow(place.arrow, is_turned)}
+    {lines}{grain_arrow(label.arrow, is_turned)}
     """
 }
 

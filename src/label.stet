@@ -13,6 +13,10 @@ const smallest_size = millimeter / 10
 const legible_size = 5 * millimeter
 const largest_size = 30 * millimeter
 
+// A piece is first measured in about this many rows, so that a large one takes no longer than a
+// small one. That's few enough to be quick, and loses only about 2% of its width at each side.
+const rough_rows = 48
+
 // The widest that a cutting line is drawn, inside its piece.
 pub const rim = 2 * millimeter
 
@@ -22,11 +26,11 @@ fn line_width(size: Int, letters: Int) -> Int { size * letters * 6 / 10 }
 fn arrow_length(size: Int) -> Int { size * 26 / 10 }
 
 // `letters` has the length of each line.
-pub fn place(outline: Outline, letters: [Int]) -> Label {
+pub fn Label.new(outline: Outline, letters: [Int]) -> Label {
   require not letters.is_empty()
 
   // A rough measure does for most pieces, and a finer one takes longer.
-  rough = max(outline.bounds().1.y / 48, millimeter)
+  rough = max(outline.bounds().1.y / rough_rows, millimeter)
   if in_one_stack(Room(outline, row_height: rough), letters) is some(label) { return label }
   room = Room(outline, row_height: millimeter)
   if in_one_stack(room, letters) is some(label) { return label }
