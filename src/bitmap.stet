@@ -7,7 +7,7 @@ part proofs/bitmap
 import ./row_order { row_after, scattering_step, steps_between }
 
 // The overlap test takes this many words at once: 256 pixels, or one AVX2 vector.
-const lanes = 4
+const vector_words = 4
 
 pub data Pixel { x: Int, y: Int }
 
@@ -15,15 +15,16 @@ pub type Bitmap {
   pub readonly columns: Size,
   pub readonly rows: Size,
 
-  // There are `lanes` spare words before and after each row, so that a vector that's partly in a
-  // row reaches no other.
+  // There are `vector_words` spare words before and after each row, so that a vector that's partly
+  // in a row reaches no other.
   stride: Size,
   words: List<u64>,
 
   // The overlap test moves on by this many rows at a time, wrapping around.
   pub readonly row_step: Size,
 }
-  claim @stride == @columns.ceil_div(64) + lanes and @words.size == lanes + @stride * @rows
+  claim @stride == @columns.ceil_div(64) + vector_words
+    and @words.size == vector_words + @stride * @rows
   claim @rows == 0 or (@row_step <= @rows and @row_step.gcd(@rows) == 1)
 
   // All the bits that aren't pixels are 0.
@@ -38,13 +39,13 @@ spec fn bit_at(words: [u64], n: Int) -> Bool {
 
 // The bit that's x bits from the start of row y, which may be a spare one.
 spec fn is_stored(words: [u64], stride: Int, x: Int, y: Int) -> Bool {
-  bit_at(words, 64 * (lanes + y * stride) + x)
+  bit_at(words, 64 * (vector_words + y * stride) + x)
 }
 
 spec fn is_padded(words: [u64], stride: Int, columns: Int, rows: Int) -> Bool {
   opaque
 
-  (every n in 0..64 * lanes { not bit_at(words, n) })
+  (every n in 0..64 * vector_words { not bit_at(words, n) })
     and every y in 0..rows, x in columns..64 * stride { not is_stored(words, stride, x, y) }
 }
 
@@ -52,13 +53,13 @@ pub fn Bitmap.new(columns: Size, rows: Size) -> Bitmap {
   claim result.columns == columns and result.rows == rows
   claim every x: Int, y: Int { not result.has_pixel(x, y) }
 
-  stride = columns.ceil_div(64) + lanes
-  words = List.filled(lanes + stride * rows, u64(0))
+  stride = columns.ceil_div(64) + vector_words
+  words = List.filled(vector_words + stride * rows, u64(0))
   Bitmap { columns, rows, stride, words, row_step: scattering_step(rows) }
 }
 
 // The position of row y's first word.
-inline fn Bitmap.row_at(self, y: Int) -> Int { lanes + y * @stride }
+inline fn Bitmap.row_at(self, y: Int) -> Int { vector_words + y * @stride }
 
 // Everything outside the picture is clear.
 pub fn Bitmap.is_set(self, x: Int, y: Int) -> Bool {
@@ -228,12 +229,12 @@ pub simd fn Bitmap.find_overlap(self, piece: Bitmap, at: Pixel, first_row: Int) 
   claim if result is some(pixel) { @is_first_overlap(piece, at, first_row, pixel) }
 
   // Pieces up to a meter long get a copy of the loop in which a row is unrolled.
-  match piece.columns.ceil_div(64 * lanes) {
-    1 => @scan_rows(piece, at, first_row, lanes)
-    2 => @scan_rows(piece, at, first_row, 2 * lanes)
-    3 => @scan_rows(piece, at, first_row, 3 * lanes)
-    4 => @scan_rows(piece, at, first_row, 4 * lanes)
-    vectors => @scan_rows(piece, at, first_row, vectors * lanes)
+  match piece.columns.ceil_div(64 * vector_words) {
+    1 => @scan_rows(piece, at, first_row, vector_words)
+    2 => @scan_rows(piece, at, first_row, 2 * vector_words)
+    3 => @scan_rows(piece, at, first_row, 3 * vector_words)
+    4 => @scan_rows(piece, at, first_row, 4 * vector_words)
+    vectors => @scan_rows(piece, at, first_row, vectors * vector_words)
   }
 }
 
@@ -264,7 +265,7 @@ pub spec fn Bitmap.is_first_overlap(
 // `count` is the number of words to mask in each row.
 inline fn Bitmap.scan_rows(self, piece: Bitmap, at: Pixel, first_row: Size, count: Size) -> Pixel? {
   require @has_room(piece, at), first_row < piece.rows
-  proved require count == piece.columns.ceil_div(64 * lanes) * lanes
+  proved require count == piece.columns.ceil_div(64 * vector_words) * vector_words
   claim @is_overlap_answer(piece, at, result)
   claim if result is some(pixel) { @is_first_overlap(piece, at, first_row, pixel) }
 
@@ -324,24 +325,24 @@ spec fn shared_word(mask: [u64], taken: [u64], shift: Shift, k: Int) -> u64 {
 
 // Masks a whole row, a vector at a time, and looks at the result only once.
 inline fn rows_overlap(mask: [u64], taken: [u64], shift: Shift) -> Bool {
-  require taken.size == mask.size + 1, mask.size % lanes == 0
+  require taken.size == mask.size + 1, mask.size % vector_words == 0
   claim result == any k in 0..mask.size { shared_word(mask, taken, shift, k) != 0 }
 
-  var shared = [u64(0); lanes], at: Size = 0
-  while at + lanes <= mask.size {
-    invariant at % lanes == 0 and at <= mask.size
+  var shared = [u64(0); vector_words], at: Size = 0
+  while at + vector_words <= mask.size {
+    invariant at % vector_words == 0 and at <= mask.size
     invariant (shared[0] | shared[1] | shared[2] | shared[3] != 0)
       == any k in 0..at { shared_word(mask, taken, shift, k) != 0 }
 
-    for k in 0..lanes {
+    for k in 0..vector_words {
       shared[k] |= mask[at + k] & window(taken[at + k], taken[at + k + 1], shift)
     }
 
-    at += lanes
+    at += vector_words
   }
 
   var any_shared: u64 = 0
-  for k in 0..lanes { any_shared |= shared[k] }
+  for k in 0..vector_words { any_shared |= shared[k] }
   any_shared != 0
 }
 
@@ -376,11 +377,11 @@ pub inline fn Bitmap.overlaps_near(self, y: Int, other: Bitmap, at: Pixel, colum
   proved require 0 <= y < @rows, 0 <= column < @columns
   proved require 0 <= at.y < other.rows, 0 <= at.x + column < other.columns
   spec end = 64 * (column / 64 + 1)
-  claim result == any x in end - 64 * lanes..end { @shares(x, y, other, at) }
+  claim result == any x in end - 64 * vector_words..end { @shares(x, y, other, at) }
 
-  first = (column >> 6) - (lanes - 1)
+  first = (column >> 6) - (vector_words - 1)
   (from, under) = (@row_at(y) + first, other.row_at(at.y) + first + (at.x >> 6))
-  (mask, taken) = (@words[from..from + lanes], other.words[under..under + lanes + 1])
+  (mask, taken) = (@words[from..from + vector_words], other.words[under..under + vector_words + 1])
   proof words_are_rows(self, y, other, at.x, at.y, first, mask, taken)
   rows_overlap(mask, taken, at.x & 63)
 }
@@ -407,15 +408,16 @@ pub inline fn Bitmap.last_shared(
   while 64 * word + 63 >= start {
     invariant every x in 64 * word + 64..end { not @shares(x, y, other, at) }
 
-    first = word - (lanes - 1)
+    first = word - (vector_words - 1)
     (from, under) = (@row_at(y) + first, other.row_at(at.y) + first + (at.x >> 6))
-    (mask, taken) = (@words[from..from + lanes], other.words[under..under + lanes + 1])
+    (mask, taken) =
+      (@words[from..from + vector_words], other.words[under..under + vector_words + 1])
     proof words_are_rows(self, y, other, at.x, at.y, first, mask, taken)
     if rows_overlap(mask, taken, at.x & 63) {
       return 64 * first + last_overlap(mask, taken, at.x & 63)
     }
 
-    word -= lanes
+    word -= vector_words
   }
 
   none
@@ -467,7 +469,8 @@ pub fn Bitmap.run_end(self, inside: Pixel) -> Int {
   var at = inside.x / 64, clear = ~row[at] & (u64.max_value() <<% (inside.x % 64))
   proof word_has_pixels(self, at, inside.y)
   while clear == 0 {
-    invariant inside.x / 64 <= at <= @stride - lanes and @has_run(inside.y, inside.x, 64 * at)
+    invariant inside.x / 64 <= at <= @stride - vector_words
+      and @has_run(inside.y, inside.x, 64 * at)
     invariant every x in 64 * at..64 * at + 64 {
       has_bit(clear, x - 64 * at) == (x >= inside.x and not @has_pixel(x, inside.y))
     }
@@ -489,7 +492,7 @@ pub fn Bitmap.extent(self, y: Int) -> (Int, Int)? {
     if @has_pixel(x, y) { result is some((start, end)) and start <= x < end }
   }
 
-  row = @words[@row_at(y)..][..@stride - lanes]
+  row = @words[@row_at(y)..][..@stride - vector_words]
   prove every x in 0..64 * row.size { @has_pixel(x, y) == has_bit(row[x / 64], x % 64) } by {
     word_has_pixels(self, x / 64, y)
   }

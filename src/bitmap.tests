@@ -82,7 +82,7 @@ test "masking two rows agrees with a pixel-by-pixel check" (a: Sketch, b: Sketch
 
       expect piece.last_shared(y, other, at, start, end) == shared.last()
       for column in start..end by 61 {
-        is_near = shared.any(each => 0 <= column / 64 - each / 64 < lanes)
+        is_near = shared.any(each => 0 <= column / 64 - each / 64 < vector_words)
         expect piece.overlaps_near(y, other, at, column) == is_near
       }
     }

@@ -45,7 +45,11 @@ pub fn render_below_fold(half: Outline) -> Bitmap {
 
 // The outline's box has to start in the pixel at 0,0.
 pub fn render(outline: Outline) -> Bitmap {
-  claim covers(result, outline) and outline.ends_by(Int.max_value())
+  claim covers(result, outline)
+
+  // `covers` only speaks of points whose numbers fit in an Int. `render_below_fold` moves its half
+  // down, and so has to know that this takes none of its cloth beyond those.
+  claim outline.ends_by(Int.max_value())
 
   (low, high) = outline.bounds()
   if not (0 <= low.x < pixel and 0 <= low.y < pixel) {

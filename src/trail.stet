@@ -15,12 +15,12 @@ import ./stencil { Stencil, max_columns }
 // have the same stencil, edge and first column, and so begin with the same slides.
 data Search { kind: Int, first_slide: Size }
 
-// A piece on the cloth. Two that are equal take the same pixels.
-data Laid { stencil: u8, y: u16, x: Place }
+// Which stencil lies where on the cloth. Two that are equal take the same pixels.
+data Footprint { stencil: u8, y: u16, x: Place }
 
 pub type Trail {
   pub readonly steps: List<Step> = [],
-  laid: List<Laid> = [],
+  footprints: List<Footprint> = [],
 
   // There's one for each step, and one more if the last piece found no spot.
   searches: List<Search> = [],
@@ -38,7 +38,10 @@ pub spec fn Trail.is_of(self, kit: Kit) -> Bool {
   }
 
   table = @order(kit).table
-  table.are_apart() and table.is_compact(max_columns) and @has_laid(kit) and @has_searches(kit)
+  table.are_apart()
+    and table.is_compact(max_columns)
+    and @has_footprints(kit)
+    and @has_searches(kit)
 }
 
 // Whether the next piece's search has been made.
@@ -69,7 +72,7 @@ pub fn Trail.start_like(edit self, other: Trail, count: Size) {
   }
 
   refill(edit @steps, other.steps, count)
-  refill(edit @laid, other.laid, count)
+  refill(edit @footprints, other.footprints, count)
   refill(edit @searches, other.searches, count)
   refill(edit @slides, other.slides, other.slides_end(count))
 }
@@ -83,15 +86,20 @@ fn refill<T: Plain>(edit list: List<T>, other: [T], count: Size) {
   list.extend(other[..count])
 }
 
+// A stencil's number is a u8, which has this many values.
+const stencil_numbers = 256
+
+// Packs the first column, the edge and the stencil into one number, which is quick to compare. The
+// stencil is the remainder after dividing by `stencil_numbers`.
 pub fn search_kind(kit: Kit, choice: Choice, first: Int) -> Int {
   claim picture_for(kit, result) == picture_of(kit.job, choice)
 
-  (2 * first + Int(choice.from_bottom)) * 256 + kit.number(choice)
+  (2 * first + Int(choice.from_bottom)) * stencil_numbers + kit.number(choice)
 }
 
 // The picture of the piece that this kind of search is for.
 pub spec fn picture_for(kit: Kit, kind: Int) -> Bitmap? {
-  kit.stencils.get(kind.floor_mod(256))?.picture
+  kit.stencils.get(kind.floor_mod(stencil_numbers))?.picture
 }
 
 // Stands for a slide that wasn't made. No piece can start in its row.
@@ -108,7 +116,7 @@ pub fn Trail.add_search(edit self, kind: Int, slides: Size) -> edit [Slide] {
 // Whether this is `before`, with one more search that made these slides.
 pub spec fn Trail.is_with_search(self, before: Trail, kind: Int, slides: [Slide]) -> Bool {
   @steps == before.steps
-    and @laid == before.laid
+    and @footprints == before.footprints
     and @slides == before.slides + slides
     and @searches == before.searches + [Search { kind, first_slide: before.slides.size }]
 }
@@ -133,7 +141,11 @@ pub fn Trail.add_step(edit self, kit: Kit, step: Step) {
   }
 
   @steps.push(step)
-  @laid.push(Laid { stencil: kit.number(step.choice), y: u16(step.at.y), x: i32(step.at.x) })
+  @footprints.push(Footprint {
+    stencil: kit.number(step.choice),
+    y: u16(step.at.y),
+    x: i32(step.at.x),
+  })
 }
 
 // The slides of an earlier search, if there was one, and the pieces that are on the cloth now but
@@ -157,8 +169,8 @@ pub fn Precedent.find(edit self, kit: Kit, trail: Trail, next: Trail, kind: Int)
   }
 
   @slides = []
-  count = trail.nearest_search(kind, next.laid.size) else return
-  (before, now) = (trail.laid[..count], next.laid[..])
+  count = trail.nearest_search(kind, next.footprints.size) else return
+  (before, now) = (trail.footprints[..count], next.footprints[..])
   var same = 0
   while same < min(before.size, now.size) and before[same] == now[same] { same += 1 }
 
@@ -190,9 +202,9 @@ pub fn Precedent.find(edit self, kit: Kit, trail: Trail, next: Trail, kind: Int)
   proof if trail.is_of(kit) and next.is_of(kit) { precedent_is_for(self, kit, trail, next, count) }
 }
 
-inline fn Precedent.add_moved(edit self, kit: Kit, piece: Laid) {
+inline fn Precedent.add_moved(edit self, kit: Kit, piece: Footprint) {
   claim @slides == old @slides and has_moved(kit, piece, @moved)
-  claim every other: Laid {
+  claim every other: Footprint {
     has_moved(kit, other, @moved) or not has_moved(kit, other, old @moved)
   }
 

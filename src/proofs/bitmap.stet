@@ -3,8 +3,9 @@ part of bitmap
 
 // A bit that's set in a row, or in the spare words on either side of it, is one of its pixels.
 proof fn bit_is_pixel(picture: Bitmap, x: Int, y: Int) {
-  require 0 <= y < picture.rows, -64 * lanes <= x < 64 * picture.stride
-  claim bit_at(picture.words, 64 * (lanes + y * picture.stride) + x) == picture.has_pixel(x, y)
+  require 0 <= y < picture.rows, -64 * vector_words <= x < 64 * picture.stride
+  claim bit_at(picture.words, 64 * (vector_words + y * picture.stride) + x)
+    == picture.has_pixel(x, y)
 
   if x >= picture.columns { prove not is_stored(picture.words, picture.stride, x, y) }
   if x < 0 and y > 0 {
@@ -14,10 +15,11 @@ proof fn bit_is_pixel(picture: Bitmap, x: Int, y: Int) {
 
 // The same for all of word i of a row.
 proof fn word_has_pixels(picture: Bitmap, i: Int, y: Int) {
-  require 0 <= y < picture.rows, -lanes <= i < picture.stride
-  claim 0 <= lanes + y * picture.stride + i < picture.words.size
+  require 0 <= y < picture.rows, -vector_words <= i < picture.stride
+  claim 0 <= vector_words + y * picture.stride + i < picture.words.size
   claim every x in 64 * i..64 * i + 64 {
-    picture.has_pixel(x, y) == has_bit(picture.words[lanes + y * picture.stride + i], x - 64 * i)
+    picture.has_pixel(x, y)
+      == has_bit(picture.words[vector_words + y * picture.stride + i], x - 64 * i)
   } by {
     bit_is_pixel(picture, x, y)
   }
@@ -39,7 +41,7 @@ proof fn one_word_changed(before: [u64], after: [u64], i: Int) {
 // Where bit x of a row is, in relation to the bits of row y.
 proof fn bit_is_in_its_row(picture: Bitmap, x: Int, row: Int, y: Int) {
   require 0 <= x < 64 * picture.stride, 0 <= row < picture.rows
-  claim 0 <= 64 * (lanes + row * picture.stride) + x < 64 * picture.words.size
+  claim 0 <= 64 * (vector_words + row * picture.stride) + x < 64 * picture.words.size
   claim if row < y { 64 * row * picture.stride + x < 64 * y * picture.stride }
   claim if row > y { row * picture.stride >= y * picture.stride + picture.stride }
 }
@@ -49,7 +51,8 @@ proof fn run_was_set(before: Bitmap, after: [u64], y: Int, start: Int, end: Int)
 
   require 0 <= y < before.rows, 0 <= start <= end <= before.columns
   require every n in 0..64 * before.words.size {
-    bit_at(after, n) == (bit_at(before.words, n) or start <= n - 64 * (lanes + y * stride) < end)
+    bit_at(after, n)
+      == (bit_at(before.words, n) or start <= n - 64 * (vector_words + y * stride) < end)
   }
 
   claim every row in 0..before.rows, x in 0..64 * stride {
@@ -68,9 +71,9 @@ spec fn shifted_word(row: [u64], shift: Shift, i: Int) -> u64 {
 }
 
 spec fn is_flipped(before: Bitmap, after: [u64], piece: Bitmap, at: Pixel, y: Int) -> Bool {
-  first = lanes + (at.y + y) * before.stride + at.x / 64
-  from = lanes + y * piece.stride
-  size = piece.stride - lanes + 1
+  first = vector_words + (at.y + y) * before.stride + at.x / 64
+  from = vector_words + y * piece.stride
+  size = piece.stride - vector_words + 1
   0 <= from
     and from + size <= piece.words.size
     and at.x >= 0
@@ -86,14 +89,14 @@ spec fn is_flipped(before: Bitmap, after: [u64], piece: Bitmap, at: Pixel, y: In
 }
 
 proof fn bit_was_flipped(before: Bitmap, after: [u64], piece: Bitmap, at: Pixel, y: Int, n: Int) {
-  spec origin = 64 * (lanes + (at.y + y) * before.stride) + at.x
+  spec origin = 64 * (vector_words + (at.y + y) * before.stride) + at.x
 
   require is_flipped(before, after, piece, at, y), 0 <= y < piece.rows, 0 <= n < 64 * after.size
 
   claim bit_at(after, n) == (bit_at(before.words, n) != piece.has_pixel(n - origin, y))
 
-  i = n / 64 - (lanes + (at.y + y) * before.stride + at.x / 64)
-  size = piece.stride - lanes + 1
+  i = n / 64 - (vector_words + (at.y + y) * before.stride + at.x / 64)
+  size = piece.stride - vector_words + 1
   if 0 <= i < size {
     word_has_pixels(piece, i, y)
     word_has_pixels(piece, i - 1, y)
@@ -112,7 +115,7 @@ proof fn row_was_flipped(before: Bitmap, after: [u64], piece: Bitmap, at: Pixel,
         != (row == at.y + y and piece.has_pixel(x - at.x, y)))
   } by {
     bit_is_in_its_row(before, x, row, at.y + y)
-    bit_was_flipped(before, after, piece, at, y, 64 * (lanes + row * stride) + x)
+    bit_was_flipped(before, after, piece, at, y, 64 * (vector_words + row * stride) + x)
   }
 
   claim is_padded(after, stride, before.columns, before.rows)
@@ -130,13 +133,15 @@ spec fn are_row_words(
   mask: [u64],
   taken: [u64],
 ) -> Bool {
-  (from, under) =
-    (lanes + y * piece.stride + first, lanes + other_y * other.stride + first + left.floor_div(64))
+  (from, under) = (
+    vector_words + y * piece.stride + first,
+    vector_words + other_y * other.stride + first + left.floor_div(64),
+  )
   0 <= y < piece.rows
     and 0 <= other_y < other.rows
-    and -lanes <= first
+    and -vector_words <= first
     and first + mask.size <= piece.stride
-    and -lanes <= first + left.floor_div(64)
+    and -vector_words <= first + left.floor_div(64)
     and first + left.floor_div(64) + taken.size <= other.stride
     and taken.size == mask.size + 1
     and 0 <= from

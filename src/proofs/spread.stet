@@ -225,13 +225,13 @@ proof fn compares_extents(other: Laid, piece: Stencil, x: Int, y: Int, row: Int,
       and 2 * other.x + other.starts[at] < 2 * x + piece.ends[row])
 }
 
-// The least of the first `count` lanes.
-spec fn lowest(lanes: [u16; sweep], count: Int) -> u16 {
+// The least of the first `count` ranks.
+spec fn lowest(ranks: [u16; sweep], count: Int) -> u16 {
   require 0 <= count <= sweep
-  claim every k in 0..count { result <= lanes[k] }
-  claim result == u16.max_value() or any k in 0..count { result == lanes[k] }
+  claim every k in 0..count { result <= ranks[k] }
+  claim result == u16.max_value() or any k in 0..count { result == ranks[k] }
 
-  if count == 0 { u16.max_value() } else { min(lowest(lanes, count - 1), lanes[count - 1]) }
+  if count == 0 { u16.max_value() } else { min(lowest(ranks, count - 1), ranks[count - 1]) }
 }
 
 proof fn lowest_falls(before: [u16; sweep], after: [u16; sweep]) {
@@ -244,8 +244,8 @@ spec fn is_rank(counted: u16, piece: Stencil, next: u16) -> Bool {
   counted == u16.max_value() or ((counted +% next) % 2 == 0 and counted +% next < 2 * piece.rows)
 }
 
-spec fn are_ranks(lanes: [u16; sweep], piece: Stencil, next: u16) -> Bool {
-  every k in 0..sweep { is_rank(lanes[k], piece, next) }
+spec fn are_ranks(ranks: [u16; sweep], piece: Stencil, next: u16) -> Bool {
+  every k in 0..sweep { is_rank(ranks[k], piece, next) }
 }
 
 // Whether no row above `end` that meets `other` has a rank below `least`, counted from `next`.

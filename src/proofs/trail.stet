@@ -3,14 +3,14 @@ part of trail
 
 import ../slide_record
 
-spec fn Laid.stands_for(self, kit: Kit, piece: Lying) -> Bool {
+spec fn Footprint.stands_for(self, kit: Kit, piece: Lying) -> Bool {
   kit.stencils.get(@stencil) is some(each)
     and piece == Lying { picture: each.picture, x: @x, y: @y }
 }
 
-spec fn Trail.has_laid(self, kit: Kit) -> Bool {
-  @laid.size == @steps.size
-    and every i, each in @laid { each.stands_for(kit, @order(kit).table.pieces[i]) }
+spec fn Trail.has_footprints(self, kit: Kit) -> Bool {
+  @footprints.size == @steps.size
+    and every i, each in @footprints { each.stands_for(kit, @order(kit).table.pieces[i]) }
 }
 
 spec fn Trail.end_of(self, count: Int) -> Int {
@@ -47,9 +47,9 @@ spec fn Trail.has_searches(self, kit: Kit) -> Bool {
 
 proof fn start_is_of(trail: Trail, other: Trail, count: Size, kit: Kit) {
   require other.is_of(kit),
-    count <= min(other.steps.size, min(other.laid.size, other.searches.size))
+    count <= min(other.steps.size, min(other.footprints.size, other.searches.size))
   require trail.steps == other.steps[..count],
-    trail.laid == other.laid[..count],
+    trail.footprints == other.footprints[..count],
     trail.searches == other.searches[..count]
   require other.end_of(count) <= other.slides.size,
     trail.slides == other.slides[..other.end_of(count)]
@@ -69,8 +69,9 @@ proof fn step_is_added(after: Trail, before: Trail, kit: Kit, step: Step) {
   require after.steps == before.steps + [step],
     after.searches == before.searches,
     after.slides == before.slides
-  require after.laid.size == before.laid.size + 1, after.laid[..before.laid.size] == before.laid
-  require after.laid[before.laid.size].stands_for(kit, lying(kit.job, step))
+  require after.footprints.size == before.footprints.size + 1,
+    after.footprints[..before.footprints.size] == before.footprints
+  require after.footprints[before.footprints.size].stands_for(kit, lying(kit.job, step))
 
   claim after.is_of(kit) and not after.is_searched()
 
@@ -82,12 +83,17 @@ proof fn step_is_added(after: Trail, before: Trail, kit: Kit, step: Step) {
   }
 }
 
-spec fn has_moved(kit: Kit, piece: Laid, moved: Boxes) -> Bool {
+spec fn has_moved(kit: Kit, piece: Footprint, moved: Boxes) -> Bool {
   kit.stencils.get(piece.stencil) is some(each) and moved.has(box_of(each, piece.x, piece.y))
 }
 
 // Whether each of these pieces is among the others, or else is listed as having moved.
-spec fn are_accounted_for(kit: Kit, pieces: [Laid], others: [Laid], moved: Boxes) -> Bool {
+spec fn are_accounted_for(
+  kit: Kit,
+  pieces: [Footprint],
+  others: [Footprint],
+  moved: Boxes,
+) -> Bool {
   every piece in pieces { others.has(piece) or has_moved(kit, piece, moved) }
 }
 
@@ -100,9 +106,9 @@ spec fn is_disturbed(moved: Boxes, slide: Slide, piece: Bitmap) -> Bool {
 
 proof fn pieces_stayed(
   kit: Kit,
-  pieces: [Laid],
+  pieces: [Footprint],
   table: Table,
-  others: [Laid],
+  others: [Footprint],
   other_table: Table,
   moved: Boxes,
   slide: Slide,
@@ -122,10 +128,13 @@ proof fn pieces_stayed(
 }
 
 proof fn precedent_is_for(precedent: Precedent, kit: Kit, trail: Trail, next: Trail, k: Int) {
-  require trail.is_of(kit), next.is_of(kit), 0 <= k < trail.searches.size, k <= trail.laid.size
+  require trail.is_of(kit),
+    next.is_of(kit),
+    0 <= k < trail.searches.size,
+    k <= trail.footprints.size
   require precedent.slides == trail.slides_of(k)
-  require are_accounted_for(kit, trail.laid[..k], next.laid, precedent.moved)
-  require are_accounted_for(kit, next.laid, trail.laid[..k], precedent.moved)
+  require are_accounted_for(kit, trail.footprints[..k], next.footprints, precedent.moved)
+  require are_accounted_for(kit, next.footprints, trail.footprints[..k], precedent.moved)
   claim picture_for(kit, trail.searches[k].kind) is some(piece)
     and precedent.is_for(next.order(kit).table, piece)
 
@@ -136,8 +145,26 @@ proof fn precedent_is_for(precedent: Precedent, kit: Kit, trail: Trail, next: Tr
         or is_disturbed(precedent.moved, slide, piece)
         or slide.is_models(now, piece)
     } by {
-      pieces_stayed(kit, trail.laid[..k], before, next.laid, now, precedent.moved, slide, piece)
-      pieces_stayed(kit, next.laid, now, trail.laid[..k], before, precedent.moved, slide, piece)
+      pieces_stayed(
+        kit,
+        trail.footprints[..k],
+        before,
+        next.footprints,
+        now,
+        precedent.moved,
+        slide,
+        piece,
+      )
+      pieces_stayed(
+        kit,
+        next.footprints,
+        now,
+        trail.footprints[..k],
+        before,
+        precedent.moved,
+        slide,
+        piece,
+      )
       slide_record.record_holds(
         Track { table: before, piece, y: slide.y },
         now,
