@@ -6,7 +6,7 @@ import ./label { Label, rim }
 import ./measure { add_millimeters, in_millimeters }
 import ./outline { Outline, Point }
 import ./parts { Plans }
-import ./plan { Placement, Plan }
+import ./plan { Plan }
 
 // Every drawing begins with this, and no pattern can.
 pub const signature = "<svg"
@@ -167,16 +167,15 @@ fn ruler(length: Int, y: Int) -> List<Html> {
 
 // The plan's part of the cloth begins at `start`.
 fn add_pieces(edit svg: Text, plan: Plan, start: Int) {
-  // A pose's copies share one label.
-  var labels = Map<(Int, Bool), Label>()
+  // A pose's copies differ only in where they are.
+  var drawn = Map<(Int, Bool), Text>()
   for each in plan.placements {
-    shape = plan.job.shapes[each.shape]
-    label = labels.get_or_insert_by((each.shape, each.is_turned), () => {
-      letters = label_text(shape).map(line => line.char_count())
-      Label(shape.pose(each.is_turned).outline, letters)
-    })
-
-    svg.add(piece(shape, each, start, colors[shape.cut.piece % colors.size], label).xml())
+    key = (each.shape, each.is_turned)
+    svg.add("<g transform=\"translate({start + each.at.x} {each.at.y})\">\n")
+    svg.add(
+      drawn.get_or_insert_by(key, () => piece(plan.job.shapes[each.shape], each.is_turned).xml())
+    )
+    svg.add("</g>\n")
   }
 }
 
@@ -188,14 +187,13 @@ fn label_text(shape: Shape) -> List<Text> {
   if shape.cut.layers.note is some(note) { [caption(shape), note] } else { [caption(shape)] }
 }
 
-fn piece(shape: Shape, placement: Placement, start: Int, color: Str, label: Label) -> Html {
-  pose = shape.pose(placement.is_turned)
+fn piece(shape: Shape, is_turned: Bool) -> Html {
+  (pose, text) = (shape.pose(is_turned), label_text(shape))
+  label = Label(pose.outline, text.map(line => line.char_count()))
   """
-    <g transform="translate({start + placement.at.x} {placement.at.y})">
     <title>{caption(shape)}</title>
-    {clipped_lines(pose, color)}
-    {writing(label_text(shape), label, placement.is_turned)}
-    </g>
+    {clipped_lines(pose, colors[shape.cut.piece % colors.size])}
+    {writing(text, label, is_turned)}
 
     """
 }

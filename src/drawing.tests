@@ -4,6 +4,7 @@ import ./job { Fabric, Job }
 import ./lettering { Area, Lettering, read_lettering }
 import ./parts { Jobs }
 import ./pattern
+import ./plan { Placement }
 
 fn one_wedge(name: Str, allowance: Str, is_turned: Bool) -> Text {
   text = "units mm\nallowance {allowance}\npiece {name}\ngrain 0,0 1,0\nline 0,0 60,0 0,40"
