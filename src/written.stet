@@ -1,7 +1,7 @@
 // A half as its pattern gives it. Rounding to micrometers can take a point off a slanted fold, or
 // tilt a grain line, so what's on the fold or parallel to it is judged before that.
 import ./exact { Exact, add_up_to_zero }
-import ./line { Line, are_parallel, is_on }
+import ./line { Line, are_parallel, is_on, side }
 import ./measure { Unit }
 import ./outline { Point, nearest, rounding_error }
 import ./seam { Stretch }
@@ -102,7 +102,19 @@ fn pointed_like(grain: Line<Mark>, fold: Line<Mark>, line: Line<Point>) -> Line<
   if along > 0.0 { line } else { Line { tail: line.head, head: line.tail } }
 }
 
-fn is_written_on(line: Line<Mark>, mark: Mark) -> Bool { runs_like(line, line.tail, mark) }
+fn is_written_on(line: Line<Mark>, mark: Mark) -> Bool {
+  // The exact test is slow, and most marks are plainly off the line.
+  is_within_rounding(rounded(line), mark.at) and runs_like(line, line.tail, mark)
+}
+
+// Whether the point could have been on the line before they were rounded. That changes each of the
+// four lengths that `side` multiplies by up to 1, and so its result by up to their sum and 2 more.
+fn is_within_rounding(line: Line<Point>, point: Point) -> Bool {
+  lengths = [line.head, point].sum(at => (at.x - line.tail.x).abs() + (at.y - line.tail.y).abs())
+
+  // Twice that leaves room for the floats that the numbers are read through.
+  side(line, point).abs() <= 2 * (lengths + 2)
+}
 
 // Whether the way from one mark to another is exactly parallel to the line, as all were written.
 fn runs_like(line: Line<Mark>, from: Mark, to: Mark) -> Bool {
