@@ -1,41 +1,44 @@
 # cutplan
 
-Arranges a dressmaker's pattern pieces on cloth with little waste, draws the cutting plan as SVG,
-and says how much to buy.
+cutplan tells a dressmaker how much cloth to buy for a garment, and how to cut it. You give it the
+pattern's pieces in a text file, and the width of the cloth. It arranges the pieces with little
+waste, prints the length to buy and saves a drawing of the cutting plan.
+
+## Planning a garment
+From this folder, build the program and plan one of the five garments in examples/:
 
     stet build -o tmp/cutplan
     tmp/cutplan examples/shirt-dress.txt --width 140cm --out tmp/plan.svg
 
-prints
+The second command prints:
 
     Buy 2.2 m (2 3/8 yd).
     The plan has 21 pieces, and is 2137 mm long.
 
-| Option | |
+Open tmp/plan.svg in a browser to see the plan or to print it. Cut on its solid lines, and sew on the
+dashed ones. The length to buy is rounded up to a tenth of a meter and to an eighth of a yard, and has
+nothing extra for shrinking or for matching a print.
+
+| Option | What it does |
 |-|-|
-| `-w`, `--width` | The cloth's usable width, without its selvages, in `mm`, `cm`, `m` or `in`. |
-| `-o`, `--out` | Where to save the drawing. A browser can show and print it. |
-| `--nap` | Keeps every piece the same way up, for velvet or a one-way print. Otherwise a piece may be turned end for end. |
-| `--folded` | Plans for cloth that's folded in half along its length, as described below. |
-| `--trials` | About how many placements to try. The default is a million, which takes about 30 ms on the example, with four cores. Ten million take a quarter of a second, and save another 13 cm. |
+| `-w`, `--width` | It gives the cloth's usable width, without its selvages, in `mm`, `cm`, `m` or `in`. |
+| `-o`, `--out` | It says where to save the drawing, which is an SVG file. |
+| `--nap` | It keeps every piece the same way up, for velvet or a one-way print. Otherwise a piece may be turned end for end. |
+| `--folded` | It plans for cloth that's folded in half along its length, as described below. Otherwise the plan is for one layer, right side up. |
+| `--trials` | It says about how many placements to try. The default is a million, which takes about 30 ms on the example, with four cores. Ten million take a quarter of a second, and save another 13 cm. |
+
+The search uses up to six cores, and `STET_CORES=1` keeps it to one. The same pattern and options
+always give the same plan, on any number of cores.
 
 **`--out` replaces an ordinary file only if it's empty or begins with `<svg`,** as the drawings do.
 Any other is refused before the search, with its name and exit code 2, so a slip such as `-o *.txt`
 can't cost you a pattern. Devices such as /dev/null are written to as usual.
-
-Without `--folded`, the plan is for one layer of cloth, right side up. The length is rounded up to a
-tenth of a meter and to an eighth of a yard, and has nothing extra for shrinking or for matching a
-print.
 
 **Each outline's name, layer note and grain arrow are inside its cutting line,** whatever its shape.
 They read along the cloth, with a letter counted as 0.6 times as wide as its size. Letters are from
 5 to 30 mm, or down to 0.1 mm where there's no room for larger ones. So a label always fits a piece
 that has room for a rectangle 1 mm across the cloth, and along it 0.1 mm plus 0.06 mm for each
 letter of the name or the note, whichever is longer. On a thinner piece it may overflow.
-
-It uses up to six cores for the search, and `STET_CORES=1` keeps it to one. The same pattern and
-options always give the same plan, on any number of cores. examples/ has five garments, and
-bench/load.sh times a build on them.
 
 ## Patterns
 A pattern is a text file:
@@ -52,7 +55,7 @@ A pattern is a text file:
       curve 8,0 9,14 18,14
       line 12,55 -12,55
 
-| Line | |
+| Line | What it means |
 |-|-|
 | `units U` | `mm`, `cm`, `m` or `in`. It comes first. |
 | `allowance N` | The seam allowance. Before the first piece it's for all of them, and in a piece it's for that one. |
@@ -64,8 +67,8 @@ A pattern is a text file:
 | `curve X,Y X,Y X,Y` | Continues it by a cubic Bézier curve: two handles, and then the end. |
 
 X goes right and Y goes down, seen from the right side of the cloth. The seam line closes by itself.
-The allowance is round at corners, so if your paper pieces include theirs, give their cutting lines
-and `allowance 0`.
+The allowance is all the cloth that's within that distance of the seam line, so its corners are round.
+If your paper pieces include theirs, give their cutting lines and `allowance 0`.
 
 **An `allowance` between two pieces has to be indented.** Once the first piece has begun, if the
 next line after an allowance is a `piece` line, blanks and comments aside, the allowance needs more
@@ -73,6 +76,8 @@ spaces or tabs before it than that line has. It's then for the piece above. Othe
 with its line number and exit code 1. For the piece below, put it after the `piece` line.
 
 ### Half pieces
+A piece that's the same on both sides of a fold can be given as a half:
+
     piece Back
       fold 0,0 0,60
       line 0,0 24,0 24,60 0,60
@@ -89,9 +94,11 @@ The whole piece is the half joined to its mirror image in the fold.
 - On one layer, a half is opened out, and is planned and drawn as its whole piece.
 
 ## Folded cloth
+Add `--folded` to cut through two layers at once:
+
     tmp/cutplan examples/tea-dress.txt --width 140cm --folded --out tmp/plan.svg
 
-prints
+That prints:
 
     Buy 1.8 m (2 yd).
     The plan has 18 pieces, and is 1723 mm long.
@@ -144,98 +151,66 @@ does folded. Folding saves cutting, so plan both ways before you buy.
   option is given twice.
 - `--out /dev/stdout` mixes the drawing with the printed lines.
 
-## How it works
-Each piece is rendered as a one-bit silhouette of 1 mm pixels (src/silhouette.stet). A trial masks
-its rows against the cloth that's taken, 256 pixels at a time with AVX2 (src/bitmap.stet). Pieces
-slide along the cloth until they fit, and simulated annealing looks for a good order to lay them in
-(src/annealing.stet). A half on the fold only slides along it. The folded part and the opened one
-are each searched by themselves (src/parts.stet).
+## What's proved, and what's only tested
+The proofs are about runs that give a plan. They start from each piece as it was read, with its
+curves replaced by short straight edges, and they stop before anything is drawn or printed.
 
-There are two searches, which give the same plan. The plain one (src/search.stet) keeps a picture of
-the whole cloth (src/cloth.stet). It's used for more than 64 pieces, for a piece over 8 m long, and
-for a job that's mostly rings or slivers. The quick one is used for the rest, and does less work:
+**These are checked on every run,** by a check that's proved, and no plan is drawn unless they hold:
+- No two pieces share any cloth, allowances included, and each is wholly on the cloth to buy. Pieces
+  may touch along a line between two pixels.
+- Each outline is placed as often as it's needed, and with a nap none is turned.
+- Each half that's cut on the fold has its fold on the cloth's.
+
+**These are proved:**
+- The plan gives just as many of each piece as the pattern asks for, and a pair is a piece and its
+  mirror image. Each keeps its size, to the micrometer, and has its grain line along the cloth.
+- An opened half is the half joined to its mirror image. A half goes on the cloth's fold only if its
+  own fold is parallel to its grain line, and is then neither over the fold nor off it.
+- A half has the fold and the grain line that were read, direction included, unless rounding takes a
+  point off that fold or changes whether the two are parallel.
+- A silhouette covers all of its piece, so a fit in pixels is a real fit. The vector overlap test
+  gives the same answers as a pixel-by-pixel check.
+- On one core, the quick search gives the same plan as the plain one.
+- The length to buy is rounded up no further than to the next tenth of a meter or eighth of a yard.
+- Only the file that `--out` names is written, and only if the latest look found no other work there.
+
+**Everything else is only tested.** That includes:
+- Patterns and options are read correctly, and a piece is refused just when it should be. Curves are
+  followed to within 0.051 mm, and a half's edges along its fold are found.
+- What's on a fold or parallel to it as written is found to be so. Where rounding upsets that, the
+  half still keeps its size and points the way its grain line does.
+- A `cut N` piece is cut two at a time just if the bottom layer gives the same piece, and a piece goes
+  on the opened part just if it's too wide for the folded one.
+- The drawing that you cut from shows the plan, with its labels inside the cutting lines, and the
+  printed lines are right.
+- A file that holds other work is told from a drawing.
+- The search always passes the check, several cores give one core's plan, and the program doesn't
+  panic or hang.
+
+## Working on the program
+Run `stet prove --thorough` and `stet test --thorough --scripts` before you land a change. NOTES.md
+has the rules that must always hold, and bench/load.sh times a build on the examples.
+
+A pattern is read into pieces (src/pattern.stet), which make a job for each part of the cloth
+(src/parts.stet, src/job.stet). Each piece is rendered as a one-bit silhouette of 1 mm pixels
+(src/silhouette.stet). A trial masks its rows against the cloth that's taken, 256 pixels at a time
+with AVX2 (src/bitmap.stet). Pieces slide along the cloth until they fit, and simulated annealing
+looks for a good order to lay them in (src/annealing.stet). The best layout is checked
+(src/plan.stet) and then drawn (src/drawing.stet).
+
+There are two searches. The plain one (src/search.stet) keeps a picture of the whole cloth
+(src/cloth.stet). It's used for more than 64 pieces, for a piece over 8 m long, and for a job that's
+mostly rings or slivers. The quick one is used for the rest, and does less work:
 - It masks a row against the silhouettes that are on the cloth, and only where their rows' extents
   meet. It compares those 32 rows at a time (src/spread.stet).
 - It recalls how a piece slid before, if nothing in its way has moved (src/trail.stet).
 - Other cores start on the next few attempts, on a guess at how the earlier ones will turn out
   (src/quick_search.stet).
 
-## What's proved, and what isn't
-The proofs are about runs that give a plan. They start from each piece as it was read, with its
-curves already replaced by short straight edges. A half that rounding would take off its slanted
-fold has already been measured from that fold. They stop before anything is drawn or printed. **So
-reading the pattern, the drawing that you cut from and the printed lines are only tested.** So is
-that the program never panics or hangs.
-
-**Checked on every run, by a check that's proved** (src/plan.stet). No plan is drawn unless,
-in each part of the cloth:
-- no pixel is in two pieces' silhouettes
-- every silhouette is inside that part's width and length, and the part ends where the last one does
-- each outline is placed as many times as it's needed
-- with a nap, no piece is turned
-- each half that's cut on the fold has its fold on the cloth's.
-
-That check doesn't rely on the search or the vector code. That the search always passes it is only
-tested.
-
-**Proved of the pieces.**
-- Each piece keeps its size, and has its grain line along the cloth. It may be turned end for end
-  (src/outline.stet, src/job.stet).
-- An opened half is the half joined to its mirror image (src/half.stet).
-- A half goes on the cloth's fold only if its own fold is parallel to its grain line. It keeps its
-  size there, and is neither over the fold nor off it (src/half.stet).
-- Where a slanted grain line or fold means rounding, it's to the nearest micrometer, and the piece
-  gets a micrometer more all around.
-- The plan gives just as many of each piece as the pattern asks for, with no spare, all in one part
-  of the cloth. A pair is the piece and its mirror image (src/job.stet, src/parts.stet).
-- A `cut N` piece is cut two at a time only if the program judges it symmetrical (src/job.stet).
-  That judgment is only tested, so it isn't proved that the bottom layer gives the same piece.
-- A silhouette covers all of its piece, allowance included (src/silhouette.stet). So no two pieces
-  share any cloth, and each is wholly in its part of the cloth to buy (src/plan.stet,
-  src/parts.stet). That's to the micrometer, and leaves out the lines between pixels, where pieces
-  may touch. On folded cloth it's proved of the top layer, and all that's cut from the bottom one is
-  directly beneath a piece there.
-- The width is rounded down to a millimeter. The length is rounded up to a tenth of a meter and to an
-  eighth of a yard, and no further (src/measure.stet).
-
-**Proved of the search.**
-- The vector overlap test gives the same answers as a pixel-by-pixel check, in both searches
-  (src/bitmap.stet, src/spread.stet).
-- A piece that slides along the cloth stops at the first place where it fits (src/cloth.stet,
-  src/spread.stet, src/trail.stet).
-- On one core, the quick search gives the plain one's plan (src/quick_search.stet). The proof allows
-  its tasks to run in any order, but running them on several cores is only tested.
-
 Both searches are proved to follow one model, trial for trial, which is in src/slide_model.stet,
 src/spot_model.stet and src/search_model.stet. So a change to how a spot is chosen has to be made
 in the model too. The model takes the dice, the temperature and the first order from
-src/annealing.stet as they are. `stet prove` lists those as assumed to return, and nothing is proved
-about how short a plan they find.
+src/annealing.stet as they are.
 
-**Proved of saving** (src/main.stet). Only the file that `--out` names is written, and only if the
-latest look at it found no other work there. Telling a drawing from other work is only tested.
-
-**Only tested.**
-- A pattern and the options are read correctly and handed to the proved code, and a piece is refused
-  just if it's too wide, has no area or breaks a rule for folds.
-- A half's edges along its fold are found and joined, and the rest of its seam line is kept. What's
-  on a slanted fold or parallel to it as written is found so, and the half keeps its size.
-- Repeating a point changes neither a piece's silhouette nor the layers that it's cut from.
-- A piece goes on the opened part just if it's too wide for the folded one.
-- A piece is judged symmetrical just if the bottom layer gives the same piece, on grain and with any
-  nap. The plan then leaves only an odd one for the top layer.
-- The plan's length is no more than the sum of its two parts'.
-- A curve's edges stay within 0.051 mm of it, which is the margin that its piece is given.
-- A tail with no width and no allowance, which can lie wholly on a line between pixels, is kept out
-  of other pieces.
-- A silhouette takes no more pixels than it has to, so a fold has no allowance.
-- The drawing shows the plan, with the right layers named and no line along a fold, and the lengths
-  and the count of pieces are written out correctly. test/drawing.py measures the drawing against
-  the pattern file, true curves included. It does so for 24 made-up patterns in every unit and at
-  any grain, both folded and on one layer for all five examples and 32 patterns with halves, and
-  folded for 12 patterns with symmetrical pieces. All of a piece's outlines have one name and color.
-- Each outline's name, note and arrow are inside its cutting line, and clear of each other. Letters
-  are under 5 mm only where a plain search finds no room for larger ones.
-- Real threads give one core's plan, on each of test/drawing.py's patterns. test/same_plans.sh also
-  checks that nine plans are still what they were before the quick search was written, and three
-  folded ones what they were before pieces were cut two at a time, lettering and arrows aside.
+Among the scripts, test/drawing.py measures real drawings against their pattern files with none of
+the program's code, and test/same_plans.sh notices any change to twelve recorded plans.

@@ -1,7 +1,6 @@
 #!/bin/sh
 # The same pattern and options always give the same plan, on any number of cores. Each line below
-# has the checksum of what the program prints and draws. Apart from the pieces' lettering and
-# arrows, that's as it was before it was tuned, or for a folded plan, before it cut two at a time.
+# has the checksum of what the program prints and draws.
 set -eu
 examples="$(dirname "$0")/../examples"
 
