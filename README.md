@@ -153,11 +153,13 @@ does folded. Folding saves cutting, so plan both ways before you buy.
 
 ## What's proved, and what's only tested
 The proofs are about runs that give a plan. They start from each piece as it was read, with its
-curves replaced by short straight edges, and they stop before anything is drawn or printed.
+curves replaced by short straight edges. A half that rounding would take off its fold has by then
+been measured from that fold. They stop before anything is drawn or printed.
 
 **These are checked on every run,** by a check that's proved, and no plan is drawn unless they hold:
 - No two pieces share any cloth, allowances included, and each is wholly on the cloth to buy. Pieces
-  may touch along a line between two pixels.
+  may touch along a line between two pixels. On folded cloth this is about the top layer, and all
+  that's cut from the bottom one is directly beneath a piece there.
 - Each outline is placed as often as it's needed, and with a nap none is turned.
 - Each half that's cut on the fold has its fold on the cloth's.
 
