@@ -242,6 +242,8 @@ fn parse_fold(text: Str, unit: Unit) -> Line<Mark> {
 
 // Returns none unless there are two, which are still apart once they're rounded.
 fn line_through(marks: [Mark]) -> Line<Mark>? {
+  claim if result is some(found) { found.tail.at != found.head.at }
+
   [tail, head] = marks else return none
   if tail.at == head.at { none } else { Line { tail, head } }
 }

@@ -9,9 +9,18 @@ import ./seam { Stretch }
 // A point to the nearest micrometer, and its numbers as they were written.
 pub data Mark { at: Point, unit: Unit, x: Text, y: Text }
 
-pub fn rounded(line: Line<Mark>) -> Line<Point> { Line { tail: line.tail.at, head: line.head.at } }
+pub fn rounded(line: Line<Mark>) -> Line<Point> {
+  claim result.tail == line.tail.at and result.head == line.head.at
+
+  Line { tail: line.tail.at, head: line.head.at }
+}
 
 pub fn rounded_seam(seam: [Stretch<Mark>]) -> List<Stretch<Point>> {
+  claim result.size == seam.size
+  claim every i, stretch in seam {
+    result[i].end == stretch.end.at and result[i].handles == stretch.handles.map(mark => mark.at)
+  }
+
   seam.map(stretch => stretch.map(mark => mark.at))
 }
 
